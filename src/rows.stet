@@ -46,6 +46,25 @@ pub fn Rows.write(edit self, id: RowId, size: Size, change: fn(edit [u64])) -> R
   own
 }
 
+// Like `write`, for a change that reads a different row.
+pub fn Rows.write_from(
+  edit self,
+  id: RowId,
+  size: Size,
+  source: RowId,
+  change: fn(edit [u64], [u64]),
+) -> RowId {
+  require id != source
+
+  own = @unshare(id, size)
+  @rows.edit_two(
+    u32(own),
+    u32(source),
+    (edit row, edit other) => change(edit row.words, other.words),
+  )
+  own
+}
+
 fn Rows.unshare(edit self, id: RowId, size: Size) -> RowId {
   row = @rows[u32(id)]
   if row.users == 1 and row.words.size >= size { return id }
