@@ -1,0 +1,151 @@
+// Compares the package with a model that has no clocks and never forgets. In the model, each task,
+// message and event just has the set of all the events that came before it.
+import bitset { BitSet }
+import clocks { Clocks, Event, Message, Order, Task }
+import random
+
+data RunningTask { handle: Task, past: BitSet }
+data SentMessage { handle: Message, past: BitSet }
+data HeldEvent { handle: Event, number: Size, past: BitSet }
+
+type World {
+  clocks: Clocks,
+  tasks: List<RunningTask> = [],
+  messages: List<SentMessage> = [],
+  events: List<HeldEvent> = [],
+  events_recorded: Size = 0,
+}
+
+// A step's numbers pick from the tasks, messages or events that there are. If there are none to
+// pick from, it does nothing. A burst records many events, so that a column outgrows its lane, and
+// holds only the last.
+type Step =
+  | start
+  | spawn(u8)
+  | finish(u8)
+  | record(u8)
+  | burst(u8, u8)
+  | release(u8)
+  | send(u8)
+  | receive(u8, u8)
+  | discard(u8)
+  | observe(u8, u8)
+
+fn pick(choice: u8, size: Size) -> Int? {
+  if size > 0 { Int(choice) % size } else { none }
+}
+
+fn World.apply(edit self, step: Step) {
+  match step {
+    :start => @tasks.push(RunningTask { handle: @clocks.start(), past: BitSet.new() })
+    :spawn(task) => {
+      parent = @tasks[pick(task, @tasks.size) else return]
+      @tasks.push(RunningTask { handle: @clocks.spawn(parent.handle), past: parent.past })
+    }
+    :finish(task) => @clocks.finish(@tasks.remove(pick(task, @tasks.size) else return).handle)
+    :record(task) => @record(pick(task, @tasks.size) else return)
+    :burst(task, count) => {
+      at = pick(task, @tasks.size) else return
+      for _ in 0..count { @clocks.release(@clocks.record(@tasks[at].handle)) }
+      @record(at)
+    }
+    :release(event) => {
+      @clocks.release(@events.remove(pick(event, @events.size) else return).handle)
+    }
+    :send(task) => {
+      sender = @tasks[pick(task, @tasks.size) else return]
+      @messages.push(SentMessage { handle: @clocks.send(sender.handle), past: sender.past })
+    }
+    :receive(task, message) => {
+      edit receiver = @tasks[pick(task, @tasks.size) else return]
+      sent = @messages.remove(pick(message, @messages.size) else return)
+      @clocks.receive(receiver.handle, sent.handle)
+      receiver.past.add_all(sent.past)
+    }
+    :discard(message) => {
+      @clocks.discard(@messages.remove(pick(message, @messages.size) else return).handle)
+    }
+    :observe(task, event) => {
+      edit observer = @tasks[pick(task, @tasks.size) else return]
+      held = @events[pick(event, @events.size) else return]
+      @clocks.observe(observer.handle, held.handle)
+      observer.past.add_all(held.past)
+      observer.past.add(held.number)
+    }
+  }
+}
+
+fn World.record(edit self, at: Int) {
+  edit task = @tasks[at]
+  number = @events_recorded
+  @events_recorded += 1
+  @events.push(HeldEvent { handle: @clocks.record(task.handle), number, past: task.past })
+  task.past.add(number)
+}
+
+fn true_order(a: HeldEvent, b: HeldEvent) -> Order {
+  if a.number == b.number { return :same }
+  if b.past.has(a.number) { return :before }
+  if a.past.has(b.number) { :after } else { :concurrent }
+}
+
+fn World.expect_true_orders(self) {
+  for a in @events {
+    for b in @events {
+      expect @clocks.compare(a.handle, b.handle) == true_order(a, b)
+    }
+  }
+}
+
+// Turns all that the tasks and messages know into events, where a comparison can see it.
+fn World.expose_knowledge(edit self) {
+  for at in 0..@tasks.size { @record(at) }
+  while not @messages.is_empty() {
+    @apply(:start)
+    @apply(:receive(u8(@tasks.size - 1), 0))
+    @record(@tasks.size - 1)
+    @apply(:finish(u8(@tasks.size - 1)))
+  }
+}
+
+test "any steps give the model's answers" (steps: List<Step>) {
+  var world = World { clocks: Clocks.new() }
+  for _ in 0..2 { world.apply(:start) }
+  for step in steps {
+    world.apply(step)
+    world.expect_true_orders()
+  }
+
+  world.expose_knowledge()
+  world.expect_true_orders()
+}
+
+// Returns a step that keeps the world near a number of tasks, with a few events for each.
+fn World.busy_step(self, edit rng: random.Rng, task_count: Int) -> Step {
+  a = u8(rng.below(256))
+  b = u8(rng.below(256))
+  if @tasks.size > task_count { return :finish(a) }
+  if @events.size > 3 * task_count { return :release(a) }
+  if @messages.size > task_count { return :discard(a) }
+  match rng.below(20) {
+    0 => :start
+    1..=2 => :spawn(a)
+    3..=7 => :record(a)
+    8 => :burst(a, b % 40)
+    9..=13 => :send(a)
+    14..=18 => :receive(a, b)
+    else => :observe(a, b)
+  }
+}
+
+test "a long, busy run gives the model's answers" (seed: u32) {
+  var rng = random.new(seed), world = World { clocks: Clocks.new() }
+  task_count = rng.between(2, 24)
+  for _ in 0..10 {
+    for _ in 0..200 { world.apply(world.busy_step(edit rng, task_count)) }
+    world.expect_true_orders()
+  }
+
+  world.expose_knowledge()
+  world.expect_true_orders()
+}
