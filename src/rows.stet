@@ -6,18 +6,20 @@ pub type RowId = distinct u32
 // The row whose counters are all zero. It's never written or freed.
 pub const empty_row = RowId(0)
 
-type Row { words: List<u64>, users: Int }
+// copied_at orders the rows by age.
+type Row { words: List<u64>, users: Int, copied_at: Int }
 
 pub type Rows {
   rows: List<Row>,
   vacant: List<RowId> = [],
+  copies_made: Int = 0,
 
   // The total size of the rows.
   pub readonly word_count: Int = 0,
 }
 
 // The empty row starts with one user, who never lets go.
-pub fn Rows.new() -> Rows { Rows { rows: [Row { words: [], users: 1 }] } }
+pub fn Rows.new() -> Rows { Rows { rows: [Row { words: [], users: 1, copied_at: 0 }] } }
 
 pub fn Rows.words(self, id: RowId) -> [u64] { @rows[u32(id)].words }
 
@@ -74,13 +76,13 @@ fn Rows.unshare(edit self, id: RowId, size: Size) -> RowId {
   words.extend(row.words)
   words.grow_to(size, 0)
   @release(id)
-  @add(words)
+  @add(words, 1)
 }
 
-// Stores a row that has one user.
-fn Rows.add(edit self, take words: List<u64>) -> RowId {
+fn Rows.add(edit self, take words: List<u64>, users: Int) -> RowId {
+  @copies_made += 1
   @word_count += words.size
-  row = Row { words, users: 1 }
+  row = Row { words, users, copied_at: @copies_made }
   if @vacant.pop() is some(id) {
     @rows[u32(id)] = row
     return id
@@ -88,4 +90,41 @@ fn Rows.add(edit self, take words: List<u64>) -> RowId {
 
   @rows.push(row)
   RowId(u32(@rows.size - 1))
+}
+
+// Replaces every row with a translation, and returns a table of the new id for each old one.
+//
+// Rows of about the same age mostly agree, so they're translated in order of age, each from the
+// last. `update(previous, row, edit translation)` turns previous's translation into row's, starting
+// from two empty rows. Neighbors whose translations are equal become one row.
+pub fn Rows.translate(edit self, update: fn([u64], [u64], edit List<u64>)) -> List<RowId> {
+  var old_rows = replace(edit self, Rows.new()).rows
+  var by_age = List<Int>()
+  for index in 1..old_rows.size {
+    if old_rows[index].users > 0 { by_age.push(index) }
+  }
+
+  by_age.sort_by_int(index => old_rows[index].copied_at)
+  @rows[u32(empty_row)].users = old_rows[u32(empty_row)].users
+
+  var new_ids = List.filled(old_rows.size, empty_row), last_id = empty_row
+  var previous = List<u64>(), translation = List<u64>()
+  for index in by_age {
+    // Each old row is freed as soon as it's done with, so there are never two full sets.
+    edit row = old_rows[index]
+    update(previous, row.words, edit translation)
+    previous = row.words.take()
+
+    while translation.last() == 0 { translation.pop() }
+    if translation.is_empty() { last_id = empty_row }
+    if translation == @words(last_id) {
+      @rows[u32(last_id)].users += row.users
+    } else {
+      last_id = @add(copy translation, row.users)
+    }
+
+    new_ids[index] = last_id
+  }
+
+  new_ids
 }

@@ -24,3 +24,20 @@ test "a row is freed with its last user" {
   reused = rows.write(rows.share(empty_row), 2, (edit words) => { words[0] = 5 })
   expect reused == id and rows.words(reused) == [5, 0]
 }
+
+test "translated rows keep their users, and equal ones are stored once" {
+  var rows = Rows.new(), ids = List<RowId>()
+  for word in [u64(1), 4, 5, 6] {
+    ids.push(rows.write(rows.share(empty_row), 2, (edit words) => { words[0] = word }))
+  }
+
+  new_ids = rows.translate((_, row, edit translation) => { translation = [row[0] / 2, 0] })
+  moved = ids.map(id => new_ids[u32(id)])
+  expect moved[0] == empty_row and moved[1] == moved[2]
+  expect rows.words(moved[1]) == [2] and rows.words(moved[3]) == [3] and rows.word_count == 2
+
+  rows.release(moved[1])
+  expect rows.words(moved[2]) == [2]
+  for id in [moved[0], moved[2], moved[3]] { rows.release(id) }
+  expect rows.word_count == 0 and rows.rows[0].users == 1
+}
