@@ -3,8 +3,9 @@
 
 pub module
 
-import ./src/slots { Handle, Slots }
-import ./src/store { Stamp, Store, VectorClock }
+import ./src/collector
+import ./src/slots { Handle }
+import ./src/store { Roots, Store, VectorClock }
 
 // A handle stays valid across collections. Use it only with the Clocks that it came from.
 pub type Task { handle: Handle }
@@ -31,78 +32,104 @@ Stale is Shown {
   }
 }
 
-pub type Clocks {
-  store: Store,
-  tasks: Slots<VectorClock>,
-  messages: Slots<VectorClock>,
-  events: Slots<Stamp>,
+// What a Clocks holds at one moment.
+pub data Usage {
+  running_tasks: Int,
+  undelivered_messages: Int,
+  held_events: Int,
+
+  // This includes the columns that the next collection will retire.
+  columns: Int,
+
+  // The size of a clock that has a counter in every column.
+  bytes_per_clock: Int,
+
+  // The size of all the stored clocks. One that's shared is counted once.
+  clock_bytes: Int,
 }
 
-pub fn Clocks.new() -> Clocks {
-  Clocks { store: Store.new(), tasks: Slots.new(), messages: Slots.new(), events: Slots.new() }
-}
+pub type Clocks { store: Store, roots: Roots }
+
+pub fn Clocks.new() -> Clocks { Clocks { store: Store.new(), roots: Roots.new() } }
 
 // Starts a task that comes after nothing.
-pub fn Clocks.start(edit self) -> Task { Task { handle: @tasks.insert(@store.blank()) } }
+pub fn Clocks.start(edit self) -> Task { Task { handle: @roots.tasks.insert(@store.blank()) } }
 
 // Starts a task that comes after all that its parent has done or learned so far.
 pub fn Clocks.spawn(edit self, parent: Task) -> Task fails Stale {
-  edit clock = @tasks.get(parent.handle) else fail :finished_task
+  edit clock = @roots.tasks.get(parent.handle) else fail :finished_task
   child = @store.fork(edit clock)
-  Task { handle: @tasks.insert(child) }
+  Task { handle: @roots.tasks.insert(child) }
 }
 
 // Ends a task. Its held events can still be compared, and its messages can still be received.
 pub fn Clocks.finish(edit self, task: Task) fails Stale {
-  clock = @tasks.remove(task.handle) else fail :finished_task
+  clock = @roots.tasks.remove(task.handle) else fail :finished_task
   @store.rows.release(clock.row)
 }
 
 // Records a task's next event, and holds it until it's released.
 pub fn Clocks.record(edit self, task: Task) -> Event fails Stale {
-  edit clock = @tasks.get(task.handle) else fail :finished_task
-  Event { handle: @events.insert(@store.advance(edit clock)) }
+  edit clock = @roots.tasks.get(task.handle) else fail :finished_task
+  Event { handle: @roots.events.insert(@store.advance(edit clock)) }
 }
 
 // Forgets an event. Any order that passed through it still holds between the others.
 pub fn Clocks.release(edit self, event: Event) fails Stale {
-  stamp = @events.remove(event.handle) else fail :released_event
+  stamp = @roots.events.remove(event.handle) else fail :released_event
   @store.rows.release(stamp.row)
 }
 
 // Makes a message that carries all that a task has done or learned so far.
 pub fn Clocks.send(edit self, sender: Task) -> Message fails Stale {
-  clock = @tasks.get(sender.handle) else fail :finished_task
-  Message { handle: @messages.insert(VectorClock { ..clock, row: @store.rows.share(clock.row) }) }
+  clock = @roots.tasks.get(sender.handle) else fail :finished_task
+  Message {
+    handle: @roots.messages.insert(VectorClock { ..clock, row: @store.rows.share(clock.row) }),
+  }
 }
 
 // Delivers a message, which spends it. The task's later events come after all that it carried.
 pub fn Clocks.receive(edit self, receiver: Task, message: Message) fails Stale {
-  edit clock = @tasks.get(receiver.handle) else fail :finished_task
-  sent = @messages.remove(message.handle) else fail :spent_message
+  edit clock = @roots.tasks.get(receiver.handle) else fail :finished_task
+  sent = @roots.messages.remove(message.handle) else fail :spent_message
   @store.merge(edit clock, sent)
   @store.rows.release(sent.row)
 }
 
 // Spends a message that will never be delivered.
 pub fn Clocks.discard(edit self, message: Message) fails Stale {
-  sent = @messages.remove(message.handle) else fail :spent_message
+  sent = @roots.messages.remove(message.handle) else fail :spent_message
   @store.rows.release(sent.row)
 }
 
 // Puts a task's later events after a held event, as when it takes a lock that the event released.
 // Unlike a message, an event can be observed any number of times.
 pub fn Clocks.observe(edit self, task: Task, event: Event) fails Stale {
-  edit clock = @tasks.get(task.handle) else fail :finished_task
-  stamp = @events.get(event.handle) else fail :released_event
+  edit clock = @roots.tasks.get(task.handle) else fail :finished_task
+  stamp = @roots.events.get(event.handle) else fail :released_event
   @store.merge(edit clock, VectorClock { row: stamp.row, own: stamp.own })
 }
 
 // Says whether the first event happened before the second, after it, or concurrently with it.
 pub fn Clocks.compare(self, first: Event, second: Event) -> Order fails Stale {
-  a = @events.get(first.handle) else fail :released_event
-  b = @events.get(second.handle) else fail :released_event
+  a = @roots.events.get(first.handle) else fail :released_event
+  b = @roots.events.get(second.handle) else fail :released_event
   if first == second { return :same }
   if @store.is_before(a, b) { return :before }
   if @store.is_before(b, a) { :after } else { :concurrent }
+}
+
+// Retires the columns of finished tasks that have no held event, renumbers the ticks that are left,
+// and repacks every clock. No handle and no answer changes.
+pub fn Clocks.collect(edit self) { collector.collect(edit @store, edit @roots) }
+
+pub fn Clocks.usage(self) -> Usage {
+  Usage {
+    running_tasks: @roots.tasks.count(),
+    undelivered_messages: @roots.messages.count(),
+    held_events: @roots.events.count(),
+    columns: @store.columns.size,
+    bytes_per_clock: 8 * @store.layout.word_count(),
+    clock_bytes: 8 * @store.rows.word_count,
+  }
 }

@@ -76,3 +76,76 @@ test "stale handles are refused, and change nothing" {
   expect clocks.compare(released, released) fails :released_event
   expect clocks == untouched
 }
+
+test "a finished task's column lasts exactly as long as one of its events is held" {
+  var clocks = Clocks.new()
+  task = clocks.start()
+  event = clocks.record(task)
+  clocks.finish(task)
+  clocks.collect()
+  expect clocks.usage().columns == 1
+  clocks.release(event)
+  clocks.collect()
+  expect clocks.usage().columns == 0
+}
+
+test "a running task keeps its column, even with no held event" {
+  var clocks = Clocks.new()
+  task = clocks.start()
+  forgotten = clocks.record(task)
+  watcher = clocks.start()
+  clocks.observe(watcher, forgotten)
+  clocks.release(forgotten)
+  clocks.collect()
+  expect clocks.usage().columns == 1
+
+  // This is the column's tick 1 again, and the watcher only saw the earlier one.
+  expect clocks.compare(clocks.record(task), clocks.record(watcher)) == :concurrent
+}
+
+test "a new task doesn't inherit the ordering of its column's previous owner" {
+  var clocks = Clocks.new()
+  old_owner = clocks.start()
+  old_event = clocks.record(old_owner)
+  late_message = clocks.send(old_owner)
+  watcher = clocks.start()
+  clocks.observe(watcher, old_event)
+  clocks.release(old_event)
+  clocks.finish(old_owner)
+  clocks.collect()
+
+  new_event = clocks.record(clocks.start())
+  expect clocks.usage().columns == 1
+  if each(false, true) { clocks.receive(watcher, late_message) }
+  expect clocks.compare(new_event, clocks.record(watcher)) == :concurrent
+}
+
+test "order survives in a message whose sender's column is retired" {
+  var clocks = Clocks.new()
+  cause = clocks.record(clocks.start())
+  relay = clocks.start()
+  clocks.observe(relay, cause)
+  clocks.release(clocks.record(relay))
+  message = clocks.send(relay)
+  clocks.finish(relay)
+  clocks.collect()
+  expect clocks.usage().columns == 1
+
+  receiver = clocks.start()
+  clocks.receive(receiver, message)
+  expect clocks.compare(cause, clocks.record(receiver)) == :before
+}
+
+test "a column is as narrow as its number of held events allows" {
+  (held_each, bits) = each((1, 1), (2, 2), (3, 2), (4, 4), (15, 4), (16, 8), (255, 8), (256, 16))
+  var clocks = Clocks.new()
+  for _ in 0..64 {
+    task = clocks.start()
+    for _ in 0..300 { clocks.release(clocks.record(task)) }
+    for _ in 0..held_each { _ = clocks.record(task) }
+    clocks.finish(task)
+  }
+
+  clocks.collect()
+  expect clocks.usage().bytes_per_clock * 8 == 64 * bits
+}

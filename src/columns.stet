@@ -20,6 +20,14 @@ pub fn Column.running(edit layout: Layout, last_tick: u64) -> Column {
   Column { lane: layout.add_lane(Width.holding(max(last_tick + 1, starting_room))), last_tick }
 }
 
+// Returns what takes a column's place once its held events are numbered from 1, or none if the
+// column is retired. A finished task's column will never count higher, so it needs no spare room.
+pub fn Column.after_collection(edit layout: Layout, is_running: Bool, held: u64) -> Column? {
+  if is_running { return Column.running(edit layout, held) }
+  if held == 0 { return none }
+  Column { lane: layout.add_lane(Width.holding(held)), last_tick: held }
+}
+
 // Returns the column's counter in a row.
 pub fn Column.get(self, row: [u64]) -> u64 {
   var tick = @lane.get(row)

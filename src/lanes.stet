@@ -30,6 +30,9 @@ pub fn Width.holding(counter: u64) -> Width {
   }
 }
 
+// Returns the bits of the lane that a bit is in, for a word of this width.
+pub fn Width.mask_around(self, bit: Int) -> u64 { @largest << (bit & ~(@bits - 1)) }
+
 pub data Lane { word: u32, shift: Shift, width: Width }
 
 // Returns the lane's bits within its word.

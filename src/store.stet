@@ -2,6 +2,7 @@
 import ./columns { Column, Counter }
 import ./lanes { Layout }
 import ./rows { RowId, Rows, empty_row }
+import ./slots { Slots }
 
 // What a task or a message knows. The task's own counter is kept beside the row, which may lag
 // behind it, so that recording an event doesn't copy the row. A task has no column, and so no
@@ -10,6 +11,13 @@ pub data VectorClock { row: RowId, own: Counter? }
 
 // The clock of an event. Its own counter names the event.
 pub data Stamp { row: RowId, own: Counter }
+
+// All the clocks that are still in use. Each is one user of its row.
+pub data Roots { tasks: Slots<VectorClock>, messages: Slots<VectorClock>, events: Slots<Stamp> }
+
+pub fn Roots.new() -> Roots {
+  Roots { tasks: Slots.new(), messages: Slots.new(), events: Slots.new() }
+}
 
 pub data Store { layout: Layout, columns: List<Column>, rows: Rows }
 

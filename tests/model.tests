@@ -4,9 +4,10 @@ import bitset { BitSet }
 import clocks { Clocks, Event, Message, Order, Task }
 import random
 
-data RunningTask { handle: Task, past: BitSet }
+// A task is named by its first event, so one that has recorded nothing has no name.
+data RunningTask { handle: Task, past: BitSet, name: Size? = none }
 data SentMessage { handle: Message, past: BitSet }
-data HeldEvent { handle: Event, number: Size, past: BitSet }
+data HeldEvent { handle: Event, number: Size, past: BitSet, task_name: Size }
 
 type World {
   clocks: Clocks,
@@ -30,6 +31,7 @@ type Step =
   | receive(u8, u8)
   | discard(u8)
   | observe(u8, u8)
+  | collect
 
 fn pick(choice: u8, size: Size) -> Int? {
   if size > 0 { Int(choice) % size } else { none }
@@ -72,6 +74,10 @@ fn World.apply(edit self, step: Step) {
       observer.past.add_all(held.past)
       observer.past.add(held.number)
     }
+    :collect => {
+      @clocks.collect()
+      @expect_only_needed_columns()
+    }
   }
 }
 
@@ -79,7 +85,15 @@ fn World.record(edit self, at: Int) {
   edit task = @tasks[at]
   number = @events_recorded
   @events_recorded += 1
-  @events.push(HeldEvent { handle: @clocks.record(task.handle), number, past: task.past })
+  task_name = task.name else number
+  task.name = task_name
+  @events.push(HeldEvent {
+    handle: @clocks.record(task.handle),
+    number,
+    past: task.past,
+    task_name,
+  })
+
   task.past.add(number)
 }
 
@@ -95,6 +109,22 @@ fn World.expect_true_orders(self) {
       expect @clocks.compare(a.handle, b.handle) == true_order(a, b)
     }
   }
+}
+
+fn World.expect_only_needed_columns(self) {
+  var needed = Set.of(@events.map(event => event.task_name))
+  needed.extend(@tasks.filter_map(task => task.name))
+  expect @clocks.usage().columns == needed.size
+}
+
+// A row that lost count of its users would be left over here.
+fn World.expect_to_end_empty(edit self) {
+  while not @tasks.is_empty() { @apply(:finish(0)) }
+  while not @messages.is_empty() { @apply(:discard(0)) }
+  while not @events.is_empty() { @apply(:release(0)) }
+  expect @clocks.usage().clock_bytes == 0
+  @apply(:collect)
+  expect @clocks.usage() == Clocks.new().usage()
 }
 
 // Turns all that the tasks and messages know into events, where a comparison can see it.
@@ -118,10 +148,12 @@ test "any steps give the model's answers" (steps: List<Step>) {
 
   world.expose_knowledge()
   world.expect_true_orders()
+  world.expect_to_end_empty()
 }
 
 // Returns a step that keeps the world near a number of tasks, with a few events for each.
 fn World.busy_step(self, edit rng: random.Rng, task_count: Int) -> Step {
+  if rng.below(100) == 0 { return :collect }
   a = u8(rng.below(256))
   b = u8(rng.below(256))
   if @tasks.size > task_count { return :finish(a) }
@@ -148,4 +180,5 @@ test "a long, busy run gives the model's answers" (seed: u32) {
 
   world.expose_knowledge()
   world.expect_true_orders()
+  world.expect_to_end_empty()
 }
