@@ -4,6 +4,7 @@
 pub module
 
 import ./src/collector
+import ./src/pacer { Pacer }
 import ./src/slots { Handle }
 import ./src/store { Roots, Store, VectorClock }
 
@@ -48,44 +49,60 @@ pub data Usage {
   clock_bytes: Int,
 }
 
-pub type Clocks { store: Store, roots: Roots }
+// With `automatic`, any call that changes the clocks may also collect. With `manual`, only
+// `collect` does, which lets you choose when to pause.
+pub type Collection = automatic | manual
 
-pub fn Clocks.new() -> Clocks { Clocks { store: Store.new(), roots: Roots.new() } }
+pub type Clocks { store: Store, roots: Roots, collection: Collection, pacer: Pacer }
+
+pub fn Clocks.new(collection: Collection = :automatic) -> Clocks {
+  Clocks { store: Store.new(), roots: Roots.new(), collection, pacer: Pacer.new() }
+}
 
 // Starts a task that comes after nothing.
-pub fn Clocks.start(edit self) -> Task { Task { handle: @roots.tasks.insert(@store.blank()) } }
+pub fn Clocks.start(edit self) -> Task {
+  handle = @roots.tasks.insert(@store.blank())
+  @collect_if_due()
+  Task { handle }
+}
 
 // Starts a task that comes after all that its parent has done or learned so far.
 pub fn Clocks.spawn(edit self, parent: Task) -> Task fails Stale {
   edit clock = @roots.tasks.get(parent.handle) else fail :finished_task
   child = @store.fork(edit clock)
-  Task { handle: @roots.tasks.insert(child) }
+  handle = @roots.tasks.insert(child)
+  @collect_if_due()
+  Task { handle }
 }
 
 // Ends a task. Its held events can still be compared, and its messages can still be received.
 pub fn Clocks.finish(edit self, task: Task) fails Stale {
   clock = @roots.tasks.remove(task.handle) else fail :finished_task
   @store.rows.release(clock.row)
+  @collect_if_due()
 }
 
 // Records a task's next event, and holds it until it's released.
 pub fn Clocks.record(edit self, task: Task) -> Event fails Stale {
   edit clock = @roots.tasks.get(task.handle) else fail :finished_task
-  Event { handle: @roots.events.insert(@store.advance(edit clock)) }
+  handle = @roots.events.insert(@store.advance(edit clock))
+  @collect_if_due()
+  Event { handle }
 }
 
 // Forgets an event. Any order that passed through it still holds between the others.
 pub fn Clocks.release(edit self, event: Event) fails Stale {
   stamp = @roots.events.remove(event.handle) else fail :released_event
   @store.rows.release(stamp.row)
+  @collect_if_due()
 }
 
 // Makes a message that carries all that a task has done or learned so far.
 pub fn Clocks.send(edit self, sender: Task) -> Message fails Stale {
   clock = @roots.tasks.get(sender.handle) else fail :finished_task
-  Message {
-    handle: @roots.messages.insert(VectorClock { ..clock, row: @store.rows.share(clock.row) }),
-  }
+  handle = @roots.messages.insert(VectorClock { ..clock, row: @store.rows.share(clock.row) })
+  @collect_if_due()
+  Message { handle }
 }
 
 // Delivers a message, which spends it. The task's later events come after all that it carried.
@@ -94,12 +111,14 @@ pub fn Clocks.receive(edit self, receiver: Task, message: Message) fails Stale {
   sent = @roots.messages.remove(message.handle) else fail :spent_message
   @store.merge(edit clock, sent)
   @store.rows.release(sent.row)
+  @collect_if_due()
 }
 
 // Spends a message that will never be delivered.
 pub fn Clocks.discard(edit self, message: Message) fails Stale {
   sent = @roots.messages.remove(message.handle) else fail :spent_message
   @store.rows.release(sent.row)
+  @collect_if_due()
 }
 
 // Puts a task's later events after a held event, as when it takes a lock that the event released.
@@ -108,6 +127,7 @@ pub fn Clocks.observe(edit self, task: Task, event: Event) fails Stale {
   edit clock = @roots.tasks.get(task.handle) else fail :finished_task
   stamp = @roots.events.get(event.handle) else fail :released_event
   @store.merge(edit clock, VectorClock { row: stamp.row, own: stamp.own })
+  @collect_if_due()
 }
 
 // Says whether the first event happened before the second, after it, or concurrently with it.
@@ -121,7 +141,10 @@ pub fn Clocks.compare(self, first: Event, second: Event) -> Order fails Stale {
 
 // Retires the columns of finished tasks that have no held event, renumbers the ticks that are left,
 // and repacks every clock. No handle and no answer changes.
-pub fn Clocks.collect(edit self) { collector.collect(edit @store, edit @roots) }
+pub fn Clocks.collect(edit self) {
+  collector.collect(edit @store, edit @roots)
+  @pacer.note_collection(@size())
+}
 
 pub fn Clocks.usage(self) -> Usage {
   Usage {
@@ -133,3 +156,13 @@ pub fn Clocks.usage(self) -> Usage {
     clock_bytes: 8 * @store.rows.word_count,
   }
 }
+
+// Ends each call that changes the clocks. A collection moves every row and column, so it has to
+// wait until the call has put all of its clocks back in the roots.
+fn Clocks.collect_if_due(edit self) {
+  if @collection is :manual { return }
+  @pacer.count_call()
+  if @pacer.is_due(@size(), @store.rows.words_written) { @collect() }
+}
+
+fn Clocks.size(self) -> Int { @store.size() + @roots.size() }

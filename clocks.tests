@@ -138,7 +138,7 @@ test "order survives in a message whose sender's column is retired" {
 
 test "a column is as narrow as its number of held events allows" {
   (held_each, bits) = each((1, 1), (2, 2), (3, 2), (4, 4), (15, 4), (16, 8), (255, 8), (256, 16))
-  var clocks = Clocks.new()
+  var clocks = Clocks.new(:manual)
   for _ in 0..64 {
     task = clocks.start()
     for _ in 0..300 { clocks.release(clocks.record(task)) }
@@ -148,4 +148,41 @@ test "a column is as narrow as its number of held events allows" {
 
   clocks.collect()
   expect clocks.usage().bytes_per_clock * 8 == 64 * bits
+}
+
+// Runs tasks one after another, and returns an event from each.
+fn run_chain(edit clocks: Clocks, length: Int) -> List<Event> {
+  var events = List<Event>(), task = clocks.start()
+  for _ in 0..length {
+    events.push(clocks.record(task))
+    next = clocks.spawn(task)
+    clocks.finish(task)
+    task = next
+  }
+
+  clocks.finish(task)
+  events
+}
+
+test "short tasks don't pile up, unless collection is manual" {
+  collection = each(Collection.all)
+  var clocks = Clocks.new(collection), most_columns = 0
+  for _ in 0..500 {
+    events = run_chain(edit clocks, 10)
+    expect clocks.compare(events[0], events[9]) == :before
+    for event in events { clocks.release(event) }
+    most_columns = max(most_columns, clocks.usage().columns)
+  }
+
+  expect if collection is :manual { most_columns == 5000 } else { most_columns < 1000 }
+}
+
+test "the clocks narrow by themselves after a large history is released" {
+  var clocks = Clocks.new()
+  for event in run_chain(edit clocks, 500) { clocks.release(event) }
+
+  // These calls add nothing, so it isn't growth that starts the collection.
+  task = clocks.start()
+  for _ in 0..200_000 { clocks.release(clocks.record(task)) }
+  expect clocks.usage().columns == 1
 }

@@ -16,6 +16,9 @@ pub type Rows {
 
   // The total size of the rows.
   pub readonly word_count: Int = 0,
+
+  // How many words have been copied or merged since the rows were last translated.
+  pub readonly words_written: Int = 0,
 }
 
 // The empty row starts with one user, who never lets go.
@@ -59,6 +62,7 @@ pub fn Rows.write_from(
   require id != source
 
   own = @unshare(id, size)
+  @words_written += size
   @rows.edit_two(
     u32(own),
     u32(source),
@@ -75,6 +79,7 @@ fn Rows.unshare(edit self, id: RowId, size: Size) -> RowId {
   words.reserve_exact(max(size, row.words.size))
   words.extend(row.words)
   words.grow_to(size, 0)
+  @words_written += words.size
   @release(id)
   @add(words, 1)
 }

@@ -19,11 +19,19 @@ pub fn Roots.new() -> Roots {
   Roots { tasks: Slots.new(), messages: Slots.new(), events: Slots.new() }
 }
 
+// Returns roughly how many words the roots take.
+pub fn Roots.size(self) -> Int {
+  4 * (@tasks.capacity() + @messages.capacity() + @events.capacity())
+}
+
 pub data Store { layout: Layout, columns: List<Column>, rows: Rows }
 
 pub fn Store.new() -> Store {
   Store { layout: Layout.new(), columns: [], rows: Rows.new() }
 }
+
+// Returns roughly how many words the store takes.
+pub fn Store.size(self) -> Int { @rows.word_count + 6 * @columns.size }
 
 // Returns a clock that knows nothing.
 pub fn Store.blank(edit self) -> VectorClock {

@@ -1,7 +1,7 @@
 // Compares the package with a model that has no clocks and never forgets. In the model, each task,
 // message and event just has the set of all the events that came before it.
 import bitset { BitSet }
-import clocks { Clocks, Event, Message, Order, Task }
+import clocks { Clocks, Collection, Event, Message, Order, Task }
 import random
 
 // A task is named by its first event, so one that has recorded nothing has no name.
@@ -153,7 +153,6 @@ test "any steps give the model's answers" (steps: List<Step>) {
 
 // Returns a step that keeps the world near a number of tasks, with a few events for each.
 fn World.busy_step(self, edit rng: random.Rng, task_count: Int) -> Step {
-  if rng.below(100) == 0 { return :collect }
   a = u8(rng.below(256))
   b = u8(rng.below(256))
   if @tasks.size > task_count { return :finish(a) }
@@ -170,11 +169,15 @@ fn World.busy_step(self, edit rng: random.Rng, task_count: Int) -> Step {
   }
 }
 
-test "a long, busy run gives the model's answers" (seed: u32) {
-  var rng = random.new(seed), world = World { clocks: Clocks.new() }
+test "a long, busy run gives the model's answers" (seed: u32, collection: Collection) {
+  var rng = random.new(seed), world = World { clocks: Clocks.new(collection) }
   task_count = rng.between(2, 24)
   for _ in 0..10 {
-    for _ in 0..200 { world.apply(world.busy_step(edit rng, task_count)) }
+    for _ in 0..400 {
+      world.apply(world.busy_step(edit rng, task_count))
+      if collection is :manual and rng.below(100) == 0 { world.apply(:collect) }
+    }
+
     world.expect_true_orders()
   }
 
