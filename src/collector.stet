@@ -4,7 +4,7 @@
 // only while it has a held event or its task can record one, and a counter matters only for how
 // many of its column's held events it has reached. That count becomes the counter's new value.
 import ./columns { Column, Counter }
-import ./lanes { Lane, Layout, Width }
+import ./lanes { Lane, Layout, Shift }
 import ./ranks { Ranks, blank_bitmap, mark }
 import ./rows { RowId }
 import ./store { Roots, Store, VectorClock }
@@ -84,43 +84,78 @@ fn Plan.moved_clock(self, clock: VectorClock, new_rows: [RowId]) -> VectorClock 
   VectorClock { row: new_rows[u32(clock.row)], own }
 }
 
-// Describes a word of the old layout. kept_bits covers the lanes of the kept columns, and owners
-// has the old column for each bit of those lanes.
-type OldWord { kept_bits: u64 = 0, width: Width = :bits1, owners: [u32; 64] = [0; 64] }
+// Describes a word of the old layout. kept_bits covers the lanes of the kept columns. The word's
+// lanes are 2^width_log bits wide, and their routes are in order from first_route.
+type OldWord { kept_bits: u64, lowest_lane: u64, width_log: Shift, first_route: u32 }
 
-fn OldWord.keep(edit self, lane: Lane, owner: u32) {
-  @kept_bits |= lane.mask()
-  @width = lane.width
-  @owners[lane.shift..lane.shift + lane.width.bits].fill(owner)
-}
+// Says where a lane of the old layout goes. A column that outgrew a lane has several, which have to
+// be read together.
+type Route { move: Move, old_column: u32, is_only_lane: Bool }
 
-fn describe_words(store: Store, plan: Plan) -> List<OldWord> {
-  var words = List.filled(store.layout.word_count(), OldWord {})
-  for index, column in store.columns {
-    if plan.moves[index] is none { continue }
-    words[column.lane.word].keep(column.lane, u32(index))
-    for lane in column.outgrown { words[lane.word].keep(lane, u32(index)) }
+// The plan, arranged to be looked up by a bit of an old row.
+type Routes { words: List<OldWord>, lanes: List<Route?> }
+
+fn Routes.new(store: Store, plan: Plan) -> Routes {
+  var routes = Routes { words: [], lanes: [] }
+  for at in 0..store.layout.word_count() {
+    width = store.layout.width_of(at)
+    routes.words.push(OldWord {
+      kept_bits: 0,
+      lowest_lane: width.largest,
+      width_log: u8(width.bits.trailing_zeros()),
+      first_route: u32(routes.lanes.size),
+    })
+
+    routes.lanes.grow_by(64 / width.bits, none)
   }
 
-  words
+  for index, column in store.columns {
+    move = plan.moves[index] else continue
+    route = Route { move, old_column: u32(index), is_only_lane: column.outgrown.is_empty() }
+    routes.add(column.lane, route)
+    for lane in column.outgrown { routes.add(lane, route) }
+  }
+
+  routes
+}
+
+fn Routes.add(edit self, lane: Lane, route: Route) {
+  edit word = @words[lane.word]
+  word.kept_bits |= lane.mask()
+  @lanes[word.first_route + (lane.shift >> word.width_log)] = route
 }
 
 // Rewrites the rows in the new layout, and returns the new id for each old one. Only the counters
 // that differ from the previous row's are translated, which is usually a small part of them.
 fn repack_rows(edit store: Store, plan: Plan) -> List<RowId> {
-  old_words = describe_words(store, plan)
+  routes = Routes.new(store, plan)
+  var changed_words = List.filled(routes.words.size, u32(0))
   store.rows.translate((previous, row, edit packed) => {
+    // Which words differ is hard to predict, so they're listed first, without a branch.
+    var count = 0
     for at in 0..max(previous.size, row.size) {
-      word = old_words[at]
-      var changed = (word_at(previous, at) ^ word_at(row, at)) & word.kept_bits
-      while changed != 0 {
-        bit = changed.trailing_zeros()
-        changed &= ~word.width.mask_around(bit)
+      changed_words[count] = u32(at)
+      count += Int((word_at(previous, at) ^ word_at(row, at)) & routes.words[at].kept_bits != 0)
+    }
 
-        owner = word.owners[bit]
-        move = plan.moves[owner] else panic("kept_bits only covers kept columns")
-        packed.grow_to(Int(move.lane.word) + 1, 0)
-        move.lane.set(edit packed, plan.new_tick(move, store.columns[owner].get(row)))
+    for at in changed_words[..count] {
+      word = routes.words[at]
+      bits = word_at(row, at)
+      var changed = (word_at(previous, at) ^ bits) & word.kept_bits
+      while changed != 0 {
+        number = changed.trailing_zeros() >> word.width_log
+        shift = number << word.width_log
+        changed &= ~(word.lowest_lane <<% shift)
+
+        route = routes.lanes[word.first_route + number] else panic("a kept lane has a route")
+        old_tick = if route.is_only_lane {
+          (bits >> shift) & word.lowest_lane
+        } else {
+          store.columns[route.old_column].get(row)
+        }
+
+        packed.grow_to(Int(route.move.lane.word) + 1, 0)
+        route.move.lane.set(edit packed, plan.new_tick(route.move, old_tick))
       }
     }
   })

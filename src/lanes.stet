@@ -30,9 +30,6 @@ pub fn Width.holding(counter: u64) -> Width {
   }
 }
 
-// Returns the bits of the lane that a bit is in, for a word of this width.
-pub fn Width.mask_around(self, bit: Int) -> u64 { @largest << (bit & ~(@bits - 1)) }
-
 pub data Lane { word: u32, shift: Shift, width: Width }
 
 // Returns the lane's bits within its word.
@@ -45,7 +42,7 @@ pub fn Lane.get(self, row: [u64]) -> u64 {
 pub fn Lane.set(self, edit row: [u64], counter: u64) {
   require @word < row.size, counter <= @width.largest
 
-  row[@word] = (row[@word] & ~@mask()) | (counter << @shift)
+  row[@word] = (row[@word] & ~@mask()) | (counter <<% @shift)
 }
 
 // Says how each word of a row is divided into lanes.
@@ -61,6 +58,8 @@ pub type Layout {
 pub fn Layout.new() -> Layout { Layout {} }
 
 pub fn Layout.word_count(self) -> Size { @top_bits.size }
+
+pub fn Layout.width_of(self, word: Size) -> Width { Width.all[Int(@top_shifts[word]).bit_width()] }
 
 // Returns a lane that this layout has never returned before, so it's zero in every row.
 pub fn Layout.add_lane(edit self, width: Width) -> Lane {
