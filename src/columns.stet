@@ -23,6 +23,11 @@ pub fn Column.running(edit layout: Layout, last_tick: u64) -> Column {
 // Returns what takes a column's place once its held events are numbered from 1, or none if the
 // column is retired. A finished task's column will never count higher, so it needs no spare room.
 pub fn Column.after_collection(edit layout: Layout, is_running: Bool, held: u64) -> Column? {
+  claim (result is none) == (not is_running and held == 0)
+  claim if result is some(column) {
+    column.last_tick == held and held <= column.lane.width.largest
+  }
+
   if is_running { return Column.running(edit layout, held) }
   if held == 0 { return none }
   Column { lane: layout.add_lane(Width.holding(held)), last_tick: held }

@@ -19,6 +19,11 @@ pub type Shift = u8 where it < 64
 
 // Returns the narrowest width that holds a counter.
 pub fn Width.holding(counter: u64) -> Width {
+  claim counter <= result.largest
+  claim every width: Width {
+    if counter <= width.largest { result.bits <= width.bits }
+  }
+
   match counter {
     0..=0x1 => :bits1
     0x2..=0x3 => :bits2
@@ -54,6 +59,9 @@ pub type Layout {
   // For each width, the next lane of a word that isn't full yet.
   spare: [Lane?; 7] = [none; 7],
 }
+  claim every width: Width {
+    if @spare[Int(width)] is some(lane) { lane.width == width }
+  }
 
 pub fn Layout.new() -> Layout { Layout {} }
 
@@ -63,6 +71,8 @@ pub fn Layout.width_of(self, word: Size) -> Width { Width.all[Int(@top_shifts[wo
 
 // Returns a lane that this layout has never returned before, so it's zero in every row.
 pub fn Layout.add_lane(edit self, width: Width) -> Lane {
+  claim result.width == width
+
   lane = @spare[Int(width)] else @add_word(width)
   end = lane.shift + width.bits
   @spare[Int(width)] = if end < 64 { Lane { ..lane, shift: u8(end) } } else { none }
@@ -102,4 +112,14 @@ inline fn lane_maximums(a: u64, b: u64, top_bits: u64, top_shift: Shift) -> u64 
   // Spread each top bit over its lane.
   from_a = wins | (wins -% (wins >> top_shift))
   (a & from_a) | (b & ~from_a)
+}
+
+pub proof fn every_lane_gets_its_maximum(a: u64, b: u64, width: Width, shift: Shift) {
+  require shift % width.bits == 0
+
+  spec merged = lane_maximums(a, b, width.top_bits, u8(width.bits - 1))
+  claim (merged >> shift) & width.largest
+      == max((a >> shift) & width.largest, (b >> shift) & width.largest) by {
+    cases width
+  }
 }

@@ -3,17 +3,29 @@
 
 // totals has the number of marks in all the words before each one.
 pub type Ranks { words: List<u64>, totals: List<Int> }
+  claim @totals.size == @words.size
+  claim every at, total in @totals { total == marks_below(@words, 64 * at) }
 
 // Returns a bitmap with no marks, for the positions up to and including `last`.
 pub fn blank_bitmap(last: Size) -> List<u64> { List.filled(last / 64 + 1, u64(0)) }
 
 pub fn mark(edit bitmap: [u64], position: Size) {
+  claim every other in 0..64 * bitmap.size {
+    is_marked(bitmap, other) == (other == position or is_marked(old bitmap, other))
+  }
+
   bitmap[position / 64] |= u64(1) << (position % 64)
 }
 
 pub fn Ranks.of(take bitmap: List<u64>) -> Ranks {
+  claim result.words == bitmap
+
   var totals = List<Int>(), total = 0
-  for word in bitmap {
+  for at, word in bitmap {
+    invariant totals.size == at and total == marks_below(bitmap, 64 * at)
+    invariant every i in 0..at { totals[i] == marks_below(bitmap, 64 * i) }
+
+    proof counts_within_word(bitmap, at, 64)
     totals.push(total)
     total += word.count_ones()
   }
@@ -21,8 +33,69 @@ pub fn Ranks.of(take bitmap: List<u64>) -> Ranks {
   Ranks { words: bitmap, totals }
 }
 
-// Returns the number of marks at lower positions.
 pub fn Ranks.below(self, position: Size) -> Int {
+  require position < 64 * @words.size
+
+  claim result == marks_below(@words, position)
+
+  proof counts_within_word(@words, position / 64, position % 64)
   lower_bits = (u64(1) << (position % 64)) - 1
   @totals[position / 64] + (@words[position / 64] & lower_bits).count_ones()
+}
+
+spec fn is_marked(bitmap: [u64], position: Int) -> Bool {
+  0 <= position < 64 * bitmap.size and (bitmap[position / 64] >> (position % 64)) & 1 == 1
+}
+
+spec fn marks_below(bitmap: [u64], position: Int) -> Int {
+  if position <= 0 { return 0 }
+  marks_below(bitmap, position - 1) + Int(is_marked(bitmap, position - 1))
+}
+
+// This is why renumbering changes no answer. A held tick is marked at the position just below it,
+// and a counter has reached that tick exactly when the counter's rank has reached the tick's.
+pub proof fn ranks_keep_order(ranks: Ranks, held: Size, counter: Size) {
+  require held < 64 * ranks.words.size, counter < 64 * ranks.words.size
+  require is_marked(ranks.words, held - 1)
+
+  claim (counter >= held) == (ranks.below(counter) >= ranks.below(held))
+
+  if counter >= held {
+    counts_rise(ranks.words, held, counter)
+  } else {
+    counts_rise(ranks.words, counter, held - 1)
+  }
+}
+
+proof fn counts_rise(bitmap: [u64], low: Int, high: Int) {
+  require 0 <= low <= high
+
+  claim marks_below(bitmap, low) <= marks_below(bitmap, high)
+
+  if low < high { counts_rise(bitmap, low, high - 1) }
+}
+
+spec fn ones_below(word: u64, bit: Int) -> Int {
+  if 0 <= bit < 64 { (word & ((u64(1) << bit) - 1)).count_ones() } else { word.count_ones() }
+}
+
+proof fn counts_within_word(bitmap: [u64], at: Int, bit: Int) {
+  require 0 <= at < bitmap.size, 0 <= bit <= 64
+
+  claim marks_below(bitmap, 64 * at + bit)
+    == marks_below(bitmap, 64 * at) + ones_below(bitmap[at], bit)
+
+  if bit > 0 {
+    counts_within_word(bitmap, at, bit - 1)
+    one_more_bit(bitmap[at], bit)
+    prove is_marked(bitmap, 64 * at + bit - 1) == ((bitmap[at] >> (bit - 1)) & 1 == 1)
+  }
+}
+
+proof fn one_more_bit(word: u64, bit: Int) {
+  require 1 <= bit <= 64
+
+  claim ones_below(word, bit) == ones_below(word, bit - 1) + Int((word >> (bit - 1)) & 1 == 1) by {
+    cases bit
+  }
 }
