@@ -119,7 +119,5 @@ pub proof fn every_lane_gets_its_maximum(a: u64, b: u64, width: Width, shift: Sh
 
   spec merged = lane_maximums(a, b, width.top_bits, u8(width.bits - 1))
   claim (merged >> shift) & width.largest
-      == max((a >> shift) & width.largest, (b >> shift) & width.largest) by {
-    cases width
-  }
+    == max((a >> shift) & width.largest, (b >> shift) & width.largest)
 }

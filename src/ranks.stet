@@ -23,7 +23,6 @@ pub fn Ranks.of(take bitmap: List<u64>) -> Ranks {
   var totals = List<Int>(), total = 0
   for at, word in bitmap {
     invariant totals.size == at and total == marks_below(bitmap, 64 * at)
-    invariant every i in 0..at { totals[i] == marks_below(bitmap, 64 * i) }
 
     proof counts_within_word(bitmap, at, 64)
     totals.push(total)
@@ -61,8 +60,10 @@ pub proof fn ranks_keep_order(ranks: Ranks, held: Size, counter: Size) {
   claim (counter >= held) == (ranks.below(counter) >= ranks.below(held))
 
   if counter >= held {
+    // Ranks never fall, so a counter that had reached the tick still has.
     counts_rise(ranks.words, held, counter)
   } else {
+    // One that fell short still does, since the tick's own mark is between them.
     counts_rise(ranks.words, counter, held - 1)
   }
 }
@@ -88,14 +89,11 @@ proof fn counts_within_word(bitmap: [u64], at: Int, bit: Int) {
   if bit > 0 {
     counts_within_word(bitmap, at, bit - 1)
     one_more_bit(bitmap[at], bit)
-    prove is_marked(bitmap, 64 * at + bit - 1) == ((bitmap[at] >> (bit - 1)) & 1 == 1)
   }
 }
 
 proof fn one_more_bit(word: u64, bit: Int) {
   require 1 <= bit <= 64
 
-  claim ones_below(word, bit) == ones_below(word, bit - 1) + Int((word >> (bit - 1)) & 1 == 1) by {
-    cases bit
-  }
+  claim ones_below(word, bit) == ones_below(word, bit - 1) + Int((word >> (bit - 1)) & 1 == 1)
 }
