@@ -186,3 +186,17 @@ test "the clocks narrow by themselves after a large history is released" {
   for _ in 0..200_000 { clocks.release(clocks.record(task)) }
   expect clocks.usage().columns == 1
 }
+
+test "what a collection leaves doesn't depend on how much has been forgotten" {
+  var usages = List<Usage>()
+  for forgotten in [0, 1000] {
+    var clocks = Clocks.new(:manual)
+    for event in run_chain(edit clocks, forgotten) { clocks.release(event) }
+    _ = run_chain(edit clocks, 100)
+    clocks.collect()
+    usages.push(clocks.usage())
+  }
+
+  expect usages[0] == usages[1]
+  expect usages[0].columns == 100 and usages[0].bytes_per_clock == 16
+}
