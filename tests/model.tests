@@ -130,15 +130,15 @@ fn World.expect_to_end_empty(edit self) {
 // Turns all that the tasks and messages know into events, where a comparison can see it.
 fn World.expose_knowledge(edit self) {
   for at in 0..@tasks.size { @record(at) }
-  while not @messages.is_empty() {
-    @apply(:start)
-    @apply(:receive(u8(@tasks.size - 1), 0))
+  while @messages.pop() is some(sent) {
+    receiver = @clocks.start()
+    @clocks.receive(receiver, sent.handle)
+    @tasks.push(RunningTask { handle: receiver, past: sent.past })
     @record(@tasks.size - 1)
-    @apply(:finish(u8(@tasks.size - 1)))
   }
 }
 
-test "any steps give the model's answers" (steps: List<Step>) {
+fn expect_model_answers(steps: [Step]) {
   var world = World { clocks: Clocks.new() }
   for _ in 0..2 { world.apply(:start) }
   for step in steps {
@@ -149,6 +149,12 @@ test "any steps give the model's answers" (steps: List<Step>) {
   world.expose_knowledge()
   world.expect_true_orders()
   world.expect_to_end_empty()
+}
+
+test "any steps give the model's answers" (steps: List<Step>) { expect_model_answers(steps) }
+
+test "more tasks than a step can pick from give the model's answers" {
+  expect_model_answers(List.filled(254, Step.start) + [Step.send(0)])
 }
 
 // Returns a step that keeps the world near a number of tasks, with a few events for each.
