@@ -111,6 +111,11 @@ fn World.expect_true_orders(self) {
   }
 }
 
+fn World.expect_true_order(self, a: HeldEvent, b: HeldEvent) {
+  expect @clocks.compare(a.handle, b.handle) == true_order(a, b)
+  expect @clocks.compare(b.handle, a.handle) == true_order(b, a)
+}
+
 fn World.expect_only_needed_columns(self) {
   var needed = Set.of(@events.map(event => event.task_name))
   needed.extend(@tasks.filter_map(task => task.name))
@@ -184,6 +189,81 @@ test "a long, busy run gives the model's answers" (seed: u32, collection: Collec
       if collection is :manual and rng.below(100) == 0 { world.apply(:collect) }
     }
 
+    world.expect_true_orders()
+  }
+
+  world.expose_knowledge()
+  world.expect_true_orders()
+  world.expect_to_end_empty()
+}
+
+// How tasks learn from each other. With `joins` they only report to the first task as they end.
+// With `lock` each one observes the newest event.
+type Pattern = joins | gossip | lock
+
+// Unlike a busy run, a shaped one tells every event to every task in the end, except where a stray
+// step gets in the way.
+data Shape {
+  pattern: Pattern,
+  task_count: u8,
+  events_per_task: Int,
+  held_count: Int,
+  strays_per_thousand: Int,
+}
+
+fn World.shaped_step(edit self, edit rng: random.Rng, shape: Shape) {
+  while @tasks.size <= shape.task_count {
+    @apply(if @tasks.is_empty() { :start } else { :spawn(0) })
+  }
+
+  task = u8(rng.between(1, shape.task_count))
+  match shape.pattern {
+    :joins => {}
+    :gossip => {
+      @apply(:send(u8(rng.below(256))))
+      if @messages.size > shape.task_count { @apply(:receive(task, u8(rng.below(256)))) }
+    }
+    :lock => @apply(:observe(task, u8(max(@events.size - 1, 0))))
+  }
+
+  @record(task)
+  @expect_true_order(@events[@events.size - 1], @events[rng.below(@events.size)])
+  while @events.size > shape.held_count { @apply(:release(u8(rng.below(256)))) }
+
+  if rng.below(shape.events_per_task) == 0 {
+    if shape.pattern is :joins {
+      @apply(:send(task))
+      @apply(:receive(0, u8(@messages.size - 1)))
+    } else {
+      @apply(:spawn(task))
+    }
+
+    @apply(:finish(task))
+  }
+
+  if rng.below(1000) < shape.strays_per_thousand {
+    @apply(@busy_step(edit rng, 2 * Int(shape.task_count)))
+  }
+}
+
+test "a shaped run gives the model's answers" (
+  seed: u32,
+  pattern: Pattern,
+  collection: Collection,
+) {
+  var rng = random.new(seed), world = World { clocks: Clocks.new(collection) }
+  shape = Shape {
+    pattern,
+    task_count: u8(1 << rng.below(7)),
+    events_per_task: [1, 4, 4, 30, 300][rng.below(5)],
+    held_count: [4, 40, 120][rng.below(3)],
+    strays_per_thousand: [0, 2, 50][rng.below(3)],
+  }
+
+  trace(shape)
+  for _ in 0..4 {
+    for _ in 0..1000 { world.shaped_step(edit rng, shape) }
+    if rng.below(2) == 0 { world.apply(:collect) }
     world.expect_true_orders()
   }
 
