@@ -148,9 +148,9 @@ pub fn Clocks.collect(edit self) {
 
 pub fn Clocks.usage(self) -> Usage {
   Usage {
-    running_tasks: @roots.tasks.count(),
-    undelivered_messages: @roots.messages.count(),
-    held_events: @roots.events.count(),
+    running_tasks: @roots.tasks.count,
+    undelivered_messages: @roots.messages.count,
+    held_events: @roots.events.count,
     columns: @store.columns.size,
     bytes_per_clock: 8 * @store.layout.word_count(),
     clock_bytes: 8 * @store.rows.word_count,

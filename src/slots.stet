@@ -1,73 +1,102 @@
-// A table of values that are found by handle. No two values ever get the same serial number, so a
-// removed value's handle finds nothing, even after its slot has been reused or given up.
+// A table of values that are found by handle. No handle is ever given out twice, so a removed
+// value's handle finds nothing, even after its slot has been reused or given up.
+import hint
 
-const vacant_serial = 0
-
-pub type Handle { slot: u32, serial: Int }
+// The low half is a slot's index, and the high half is a generation, which rises each time that the
+// slot is vacated. They're one number so that a handle is copied and compared in one step.
+pub type Handle { bits: u64 }
 
 Handle is Equal
 
-type Slot<T: Plain> { serial: Int, value: T }
+// A slot that reaches this generation is never used again.
+const worn_out = 0xffff_ffff
+
+inline fn Handle.of(slot: u32, generation: u32) -> Handle {
+  Handle { bits: (u64(generation) << 32) | u64(slot) }
+}
+
+inline fn Handle.slot(self) -> u32 { u32.wrap(@bits) }
+
+inline fn Handle.generation(self) -> u32 { u32(@bits >> 32) }
+
+// A filled slot's tag is its value's handle. A vacant one's has the generation that it will use
+// next, and the index of the next vacant slot, which is never its own.
+type Slot<T: Plain> { tag: Handle, value: T }
 
 pub type Slots<T: Plain> {
   slots: List<Slot<T>> = [],
-  vacant: List<u32> = [],
-  last_serial: Int = vacant_serial,
+  pub readonly count: u32 = 0,
+
+  // The list of vacant slots ends at the table's size.
+  first_vacant: u32 = 0,
+
+  // A slot that's added starts here, above all that was used by the slots that were given up.
+  first_generation: u32 = 0,
 }
 
 pub fn Slots.new() -> Slots<T> { Slots {} }
 
-pub fn Slots.count(self) -> Int { @slots.size - @vacant.size }
-
 // Returns the number of slots, including the vacant ones.
 pub fn Slots.capacity(self) -> Size { @slots.size }
 
-pub fn Slots.insert(edit self, value: T) -> Handle {
-  @last_serial += 1
-  filled = Slot { serial: @last_serial, value }
-  if @vacant.pop() is some(slot) {
-    @slots[slot] = filled
-    return Handle { slot, serial: @last_serial }
+pub inline fn Slots.insert(edit self, value: T) -> Handle {
+  index = @first_vacant
+  if index >= @slots.size {
+    hint.cold_path()
+    @slots.push(Slot { tag: Handle.of(index + 1, @first_generation), value })
   }
 
-  slot = u32(@slots.size)
-  @slots.push(filled)
-  Handle { slot, serial: @last_serial }
+  edit slot = @slots[index]
+  handle = Handle.of(index, slot.tag.generation())
+  @first_vacant = slot.tag.slot()
+  @count += 1
+  slot = Slot { tag: handle, value }
+  handle
 }
 
-pub fn Slots.get(self, handle: Handle) -> edit T? {
-  edit slot = try @slots.get(handle.slot)
-  if slot.serial == handle.serial { slot.value } else { none }
+pub inline fn Slots.get(self, handle: Handle) -> edit T? {
+  edit slot = try @slots.get(handle.slot())
+  if slot.tag == handle { slot.value } else { none }
 }
 
-pub fn Slots.remove(edit self, handle: Handle) -> T? {
-  edit slot = try @slots.get(handle.slot)
-  if slot.serial != handle.serial { return none }
-  slot.serial = vacant_serial
-  @vacant.push(handle.slot)
+pub inline fn Slots.remove(edit self, handle: Handle) -> T? {
+  edit slot = try @slots.get(handle.slot())
+  if slot.tag != handle { return none }
+  generation = handle.generation() + 1
+  slot.tag = Handle.of(@first_vacant, generation)
+  if generation != worn_out { @first_vacant = handle.slot() }
+  @count -= 1
   slot.value
 }
 
 pub fn Slots.each(self, visit: fn(T)) {
-  for slot in @slots {
-    if slot.serial != vacant_serial { visit(slot.value) }
+  for index, slot in @slots {
+    if slot.tag.slot() == index { visit(slot.value) }
   }
 }
 
 pub fn Slots.edit_each(edit self, change: fn(edit T)) {
-  for edit slot in @slots {
-    if slot.serial != vacant_serial { change(edit slot.value) }
+  for index, edit slot in @slots {
+    if slot.tag.slot() == index { change(edit slot.value) }
   }
 }
 
 // Gives up the vacant slots at the end. The lowest of the others are filled first from now on, so
 // that the end empties as its values are removed.
 pub fn Slots.trim(edit self) {
-  while @slots.last() is some(last) and last.serial == vacant_serial { @slots.pop() }
-  @slots.shrink_to_fit()
+  while @slots.last() is some(last) and last.tag.slot() != @slots.size - 1 {
+    // A slot that's half worn is kept, or every slot that's added later would be too.
+    if last.tag.generation() > worn_out / 2 { break }
+    @first_generation = max(@first_generation, last.tag.generation())
+    @slots.pop()
+  }
 
-  @vacant = []
-  for index, slot in reverse @slots {
-    if slot.serial == vacant_serial { @vacant.push(u32(index)) }
+  @slots.shrink_to_fit()
+  @first_vacant = u32(@slots.size)
+  for index in reverse 0..@slots.size {
+    edit tag = @slots[index].tag
+    if tag.slot() == index or tag.generation() == worn_out { continue }
+    tag = Handle.of(@first_vacant, tag.generation())
+    @first_vacant = u32(index)
   }
 }

@@ -5,7 +5,7 @@ test "a removed value isn't mistaken for the one that takes its slot" {
   if each(false, true) { slots.trim() }
 
   newer = slots.insert(2)
-  expect newer.slot == removed.slot
+  expect newer.slot() == removed.slot()
   expect slots.get(removed) is none and slots.remove(removed) is none and slots.get(newer) == 2
 }
 
@@ -18,6 +18,21 @@ test "a table that was once large shrinks as its values are replaced" {
   _ = slots.remove(handles[99])
   slots.trim()
   expect slots.capacity() == 1
+}
+
+test "a slot that has used all of its generations isn't used again" {
+  var slots = Slots<Int> { first_generation: worn_out - 2 }, handles = List<Handle>()
+  trims = each(false, true)
+  for n in 0..5 {
+    handle = slots.insert(n)
+    expect handles.all(earlier => slots.get(earlier) is none)
+    expect slots.remove(handle) == n
+    handles.push(handle)
+    if trims { slots.trim() }
+  }
+
+  expect handles.map(handle => handle.slot()) == [0, 0, 1, 1, 2] and slots.count == 0
+  slots.each(_ => panic("no slot is filled"))
 }
 
 // A step's number picks one of the handles so far, whether or not it's still in use.
@@ -44,7 +59,7 @@ test "it behaves like a Map whose keys are never reused" (steps: List<Step>) {
       :trim => slots.trim()
     }
 
-    expect slots.count() == model.size
+    expect slots.count == model.size
     expect handles.all(handle => slots.get(handle) == model.get(handle))
   }
 
