@@ -6,7 +6,7 @@ pub module
 import ./src/collector
 import ./src/pacer { Pacer }
 import ./src/slots { Handle }
-import ./src/store { Roots, Store, VectorClock }
+import ./src/store { Roots, Store }
 
 // A handle stays valid across collections. Use it only with the Clocks that it came from.
 pub type Task { handle: Handle }
@@ -42,7 +42,7 @@ pub data Usage {
   // This includes the columns that the next collection will retire.
   columns: Int,
 
-  // The size of a clock that has a counter in every column.
+  // The size of a clock that has a counter in every column, rounded up to a multiple of 8.
   bytes_per_clock: Int,
 
   // The size of all the stored clocks. One that's shared is counted once.
@@ -100,7 +100,7 @@ pub fn Clocks.release(edit self, event: Event) fails Stale {
 // Makes a message that carries all that a task has done or learned so far.
 pub fn Clocks.send(edit self, sender: Task) -> Message fails Stale {
   clock = @roots.tasks.get(sender.handle) else fail :finished_task
-  handle = @roots.messages.insert(VectorClock { ..clock, row: @store.rows.share(clock.row) })
+  handle = @roots.messages.insert(@store.snapshot(clock))
   @collect_if_due()
   Message { handle }
 }
@@ -126,7 +126,7 @@ pub fn Clocks.discard(edit self, message: Message) fails Stale {
 pub fn Clocks.observe(edit self, task: Task, event: Event) fails Stale {
   edit clock = @roots.tasks.get(task.handle) else fail :finished_task
   stamp = @roots.events.get(event.handle) else fail :released_event
-  @store.merge(edit clock, VectorClock { row: stamp.row, own: stamp.own })
+  @store.merge(edit clock, stamp)
   @collect_if_due()
 }
 
@@ -135,8 +135,8 @@ pub fn Clocks.compare(self, first: Event, second: Event) -> Order fails Stale {
   a = @roots.events.get(first.handle) else fail :released_event
   b = @roots.events.get(second.handle) else fail :released_event
   if first == second { return :same }
-  if @store.is_before(a, b) { return :before }
-  if @store.is_before(b, a) { :after } else { :concurrent }
+  if @store.reaches(b, a.counter) { return :before }
+  if @store.reaches(a, b.counter) { :after } else { :concurrent }
 }
 
 // Retires the columns of finished tasks that have no held event, renumbers the ticks that are left,
@@ -151,9 +151,9 @@ pub fn Clocks.usage(self) -> Usage {
     running_tasks: @roots.tasks.count,
     undelivered_messages: @roots.messages.count,
     held_events: @roots.events.count,
-    columns: @store.columns.size,
-    bytes_per_clock: 8 * @store.layout.word_count(),
-    clock_bytes: 8 * @store.rows.word_count,
+    columns: @store.columns.count,
+    bytes_per_clock: (4 * @store.columns.layout.word_count()).round_up(8),
+    clock_bytes: 4 * @store.rows.word_count,
   }
 }
 

@@ -1,167 +1,120 @@
 // Shrinks the clocks to what can still be compared.
-//
-// A comparison only asks whether a clock has reached the tick of a held event. So a column matters
-// only while it has a held event or its task can record one, and a counter matters only for how
-// many of its column's held events it has reached. That count becomes the counter's new value.
-import ./columns { Column, Counter }
-import ./lanes { Lane, Layout, Shift }
-import ./ranks { Ranks, blank_bitmap, mark }
+import ./columns { Columns }
+import ./layout { Layout }
+import ./plan { LiveLanes, Plan }
 import ./rows { RowId }
 import ./store { Roots, Store, VectorClock }
 
-// Where a kept column goes. Its tick t is at position first_tick + t - 1 of the bitmap of held
-// ticks, and held_before counts the marks that belong to earlier columns.
-type Move { column: u32, lane: Lane, first_tick: Size, held_before: Int }
-
-// The new layout and columns, and the way to them from the old. A retired column has no move.
-type Plan { layout: Layout, columns: List<Column>, moves: List<Move?>, held_ticks: Ranks }
-
 pub fn collect(edit store: Store, edit roots: Roots) {
-  plan = trace_roots(store.columns, roots)
-  new_rows = repack_rows(edit store, plan)
+  live = LiveLanes.trace(store.columns.layout, roots)
+  store.columns.retire(live.count(), lane => live.has(lane))
+  (plan, layout) = Plan.new(store.columns, live, roots)
 
-  roots.tasks.edit_each((edit clock) => { clock = plan.moved_clock(clock, new_rows) })
-  roots.messages.edit_each((edit clock) => { clock = plan.moved_clock(clock, new_rows) })
-  roots.events.edit_each((edit stamp) => {
-    stamp.row = new_rows[u32(stamp.row)]
-    stamp.own = plan.moved_counter(stamp.own) else panic("a held event keeps its column")
+  old_layout = store.columns.layout
+  var translator = Translator.new(old_layout, plan, layout)
+  new_rows = store.rows.translate((previous, row, edit packed) => {
+    translator.update(plan, previous, row, edit packed)
   })
 
-  roots.tasks.trim()
-  roots.messages.trim()
-  roots.events.trim()
-
-  Plan { layout, columns, .. } = take plan
-  store.layout = layout
-  store.columns = columns
-}
-
-// Finds the ticks and columns that are still needed, and gives each such column a new lane.
-fn trace_roots(old_columns: [Column], roots: Roots) -> Plan {
-  var first_ticks = List<Size>(), tick_count: Size = 0
-  for column in old_columns {
-    first_ticks.push(tick_count)
-    tick_count += Int(column.last_tick)
-  }
-
-  var bitmap = blank_bitmap(tick_count), is_running = List.filled(old_columns.size, false)
-  roots.events.each(stamp => {
-    mark(edit bitmap, first_ticks[stamp.own.column] + Int(stamp.own.tick) - 1)
+  roots.tasks.edit_each((edit task) => {
+    task.row = new_rows[u32(task.row)]
+    if task.cursor.has_lane() {
+      counter = plan.moved(old_layout, task.cursor.counter)
+      lane = layout.lane_of(counter)
+      task.cursor.move_to(lane, lane.tick_in(counter.value()))
+    }
   })
 
-  roots.tasks.each(clock => if clock.own is some(own) { is_running[own.column] = true })
-  held_ticks = Ranks.of(bitmap)
+  roots.messages.edit_each((edit clock) => {
+    clock = moved_clock(clock, old_layout, plan, new_rows)
+  })
 
-  var layout = Layout.new(), columns = List<Column>(), moves = List<Move?>()
-  for index, old_column in old_columns {
-    first_tick = first_ticks[index]
-    held_before = held_ticks.below(first_tick)
-    held = u64(held_ticks.below(first_tick + Int(old_column.last_tick)) - held_before)
-    column = Column.after_collection(edit layout, is_running[index], held) else {
-      moves.push(none)
-      continue
-    }
+  roots.events.edit_each((edit clock) => { clock = moved_clock(clock, old_layout, plan, new_rows) })
+  roots.trim()
+  store.columns = Columns.new(layout, store.columns.count)
+}
 
-    moves.push(Move { column: u32(columns.size), lane: column.lane, first_tick, held_before })
-    columns.push(column)
+fn moved_clock(
+  clock: VectorClock,
+  old_layout: Layout,
+  plan: Plan,
+  new_rows: [RowId],
+) -> VectorClock {
+  VectorClock { row: new_rows[u32(clock.row)], counter: plan.moved(old_layout, clock.counter) }
+}
+
+// Rewrites rows in the new layout. Only the counters that differ from the previous row's are
+// translated, which is usually a small part of them.
+type Translator {
+  words: List<OldWord>,
+
+  // For each live lane, its rank in the previous row.
+  ranks: List<u32>,
+
+  // These are scratch space.
+  changed_words: List<u32>,
+  changed_lanes: List<u32>,
+  new_size: Size,
+}
+
+// live_tops has the top bit of each of a word's live lanes, whose moves start at first_move.
+type OldWord { top_bits: u32 = 0, live_tops: u32 = 0, first_move: u32 = 0 }
+
+// Returns the top bit of each live lane that isn't zero in `bits`.
+inline fn OldWord.live_lanes_in(self, bits: u32) -> u32 {
+  (((bits & ~@top_bits) +% ~@top_bits) | bits) & @live_tops
+}
+
+fn Translator.new(old_layout: Layout, plan: Plan, new_layout: Layout) -> Translator {
+  var words = List.filled(old_layout.word_count(), OldWord {})
+  for index, move in reverse plan.moves {
+    edit word = words[move.from.word]
+    word.top_bits = move.from.width.top_bits
+    word.live_tops |= move.from.mask() & word.top_bits
+    word.first_move = u32(index)
   }
 
-  Plan { layout, columns, moves, held_ticks }
+  Translator {
+    words,
+    ranks: List.filled(plan.moves.size, u32(0)),
+    changed_words: List.filled(words.size, u32(0)),
+    changed_lanes: List.filled(plan.moves.size + 1, u32(0)),
+    new_size: new_layout.word_count(),
+  }
 }
 
-fn Plan.new_tick(self, move: Move, old_tick: u64) -> u64 {
-  u64(@held_ticks.below(move.first_tick + Int(old_tick)) - move.held_before)
-}
-
-// Returns none if the counter's column is retired.
-fn Plan.moved_counter(self, counter: Counter) -> Counter? {
-  move = try @moves[counter.column]
-  Counter { column: move.column, tick: @new_tick(move, counter.tick) }
-}
-
-fn Plan.moved_clock(self, clock: VectorClock, new_rows: [RowId]) -> VectorClock {
-  own = if clock.own is some(counter) { @moved_counter(counter) } else { none }
-  VectorClock { row: new_rows[u32(clock.row)], own }
-}
-
-// Describes a word of the old layout. kept_bits covers the lanes of the kept columns. The word's
-// lanes are 2^width_log bits wide, and their routes are in order from first_route.
-type OldWord { kept_bits: u64, lowest_lane: u64, width_log: Shift, first_route: u32 }
-
-// Says where a lane of the old layout goes. A column that outgrew a lane has several, which have to
-// be read together.
-type Route { move: Move, old_column: u32, is_only_lane: Bool }
-
-// The plan, arranged to be looked up by a bit of an old row.
-type Routes { words: List<OldWord>, lanes: List<Route?> }
-
-fn Routes.new(store: Store, plan: Plan) -> Routes {
-  var routes = Routes { words: [], lanes: [] }
-  for at in 0..store.layout.word_count() {
-    width = store.layout.width_of(at)
-    routes.words.push(OldWord {
-      kept_bits: 0,
-      lowest_lane: width.largest,
-      width_log: u8(width.bits.trailing_zeros()),
-      first_route: u32(routes.lanes.size),
-    })
-
-    routes.lanes.grow_by(64 / width.bits, none)
+// Turns previous's translation into row's.
+fn Translator.update(edit self, plan: Plan, previous: [u32], row: [u32], edit packed: List<u32>) {
+  // Which words and lanes differ is hard to predict, so they're listed first, with few branches.
+  var word_count = 0, lane_count = 0
+  for at in 0..max(previous.size, row.size) {
+    @changed_words[word_count] = u32(at)
+    word_count += Int(@words[at].live_lanes_in(word_at(previous, at) ^ word_at(row, at)) != 0)
   }
 
-  for index, column in store.columns {
-    move = plan.moves[index] else continue
-    route = Route { move, old_column: u32(index), is_only_lane: column.outgrown.is_empty() }
-    routes.add(column.lane, route)
-    for lane in column.outgrown { routes.add(lane, route) }
-  }
-
-  routes
-}
-
-fn Routes.add(edit self, lane: Lane, route: Route) {
-  edit word = @words[lane.word]
-  word.kept_bits |= lane.mask()
-  @lanes[word.first_route + (lane.shift >> word.width_log)] = route
-}
-
-// Rewrites the rows in the new layout, and returns the new id for each old one. Only the counters
-// that differ from the previous row's are translated, which is usually a small part of them.
-fn repack_rows(edit store: Store, plan: Plan) -> List<RowId> {
-  routes = Routes.new(store, plan)
-  var changed_words = List.filled(routes.words.size, u32(0))
-  store.rows.translate((previous, row, edit packed) => {
-    // Which words differ is hard to predict, so they're listed first, without a branch.
-    var count = 0
-    for at in 0..max(previous.size, row.size) {
-      changed_words[count] = u32(at)
-      count += Int((word_at(previous, at) ^ word_at(row, at)) & routes.words[at].kept_bits != 0)
-    }
-
-    for at in changed_words[..count] {
-      word = routes.words[at]
-      bits = word_at(row, at)
-      var changed = (word_at(previous, at) ^ bits) & word.kept_bits
-      while changed != 0 {
-        number = changed.trailing_zeros() >> word.width_log
-        shift = number << word.width_log
-        changed &= ~(word.lowest_lane <<% shift)
-
-        route = routes.lanes[word.first_route + number] else panic("a kept lane has a route")
-        old_tick = if route.is_only_lane {
-          (bits >> shift) & word.lowest_lane
-        } else {
-          store.columns[route.old_column].get(row)
-        }
-
-        packed.grow_to(Int(route.move.lane.word) + 1, 0)
-        route.move.lane.set(edit packed, plan.new_tick(route.move, old_tick))
+  for at in @changed_words[..word_count] {
+    word = @words[at]
+    var changed = word.live_lanes_in(word_at(previous, at) ^ word_at(row, at))
+    while changed != 0 {
+      for _ in 0..4 {
+        below = (changed -% 1) & ~changed
+        @changed_lanes[lane_count] = word.first_move + u32((word.live_tops & below).count_ones())
+        lane_count += Int(changed != 0)
+        changed &= changed -% 1
       }
     }
-  })
+  }
+
+  // A column's new counter is the sum of its lanes' ranks, and a rank may fall.
+  packed.grow_to(@new_size, 0)
+  for index in @changed_lanes[..lane_count] {
+    move = plan.moves[index]
+    rank = plan.rank(move, word_at(row, move.from.word))
+    packed[move.to.word] +%= (rank -% replace(edit @ranks[index], rank)) <<% move.to.shift
+  }
 }
 
 // A row's words past its end are zero.
-fn word_at(row: [u64], at: Size) -> u64 {
+fn word_at(row: [u32], at: Size) -> u32 {
   if at < row.size { row[at] } else { 0 }
 }

@@ -1,52 +1,111 @@
 // A column belongs to one task, and counts the events that the task has recorded.
-import ./lanes { Lane, Layout, Width }
+//
+// Most columns are one short lane, and nothing else is stored about them. A column that fills its
+// lane goes on in a later one, which counts from zero again, until a collection joins them. So a
+// clock that has reached any event of a lane has reached all of the column's earlier lanes.
+import ./lanes { Counter, Lane, Width, no_counter }
+import ./layout { Layout, short_width }
 
-// A running task's column has room for at least this count, which is enough for most short tasks.
-const starting_room = 15
+// A column only moves on to wider lanes once it has filled this many.
+const lanes_before_widening = 3
 
-// Says that the first `tick` events of a column have happened.
-pub data Counter { column: u32, tick: u64 }
+// Where a task counts its events. It has no lane until the first one.
+pub type Cursor {
+  pub readonly counter: Counter,
 
-// A column that outgrows its lane moves on to a wider one. Rewriting every clock then would be too
-// slow, so older clocks keep their counter in an outgrown lane until the next collection.
-pub type Column {
-  pub readonly lane: Lane,
-  pub readonly outgrown: List<Lane> = [],
-  pub readonly last_tick: u64,
+  // The counter at which the lane is full.
+  last: Counter,
+
+  // What an event adds to the counter, or zero if there's no lane.
+  step: u32,
+  lanes_filled: u8 = 0,
 }
 
-// Returns a column for a task that may still record events.
-pub fn Column.running(edit layout: Layout, last_tick: u64) -> Column {
-  Column { lane: layout.add_lane(Width.holding(max(last_tick + 1, starting_room))), last_tick }
+pub inline fn Cursor.new() -> Cursor {
+  Cursor { counter: no_counter, last: Counter { bits: 1 }, step: 0 }
 }
 
-// Returns what takes a column's place once its held events are numbered from 1, or none if the
-// column is retired. A finished task's column will never count higher, so it needs no spare room.
-pub fn Column.after_collection(edit layout: Layout, is_running: Bool, held: u64) -> Column? {
-  claim (result is none) == (not is_running and held == 0)
-  claim if result is some(column) {
-    column.last_tick == held and held <= column.lane.width.largest
+pub inline fn Cursor.has_lane(self) -> Bool { @step != 0 }
+
+pub fn Cursor.move_to(edit self, lane: Lane, tick: u32) {
+  @counter = lane.counter(tick)
+  @last = lane.counter(lane.width.largest)
+  @step = lane.counter(1).value()
+}
+
+// Says that two lanes are in the same column. The second is always the later in the layout.
+pub data Link { from: Lane, to: Lane }
+
+pub type Columns {
+  pub layout: Layout,
+  pub readonly count: Int = 0,
+
+  // Each column's links are in order.
+  pub readonly links: List<Link> = [],
+}
+
+// Returns columns that each have one lane.
+pub fn Columns.new(take layout: Layout = Layout.new(), count: Int = 0) -> Columns {
+  Columns { layout, count }
+}
+
+// Returns how wide a column has to be once its ticks are numbered from 1. A finished task's column
+// will never count higher, so it needs no spare room.
+pub fn width_after_collection(is_running: Bool, ticks: u32) -> Width {
+  claim ticks <= result.largest
+
+  Width.holding(if is_running { max(ticks.saturating_add(1), short_width.largest) } else { ticks })
+}
+
+// Whether the cursor has to be renewed before it can advance.
+pub inline fn Columns.is_blocked(self, cursor: Cursor) -> Bool {
+  cursor.counter.bits >= cursor.last.bits
+}
+
+// Counts one more event. A task's first one adds a column, and that's too hard to predict for a
+// branch.
+pub inline fn Columns.advance(edit self, edit cursor: Cursor) {
+  is_first = not cursor.has_lane()
+  lane = @layout.add_short_lane(is_first)
+  @count += Int(is_first)
+
+  if_first = u64(0) -% u64(is_first)
+  cursor.step |= lane.counter(1).value() & u32.wrap(if_first)
+  cursor.last.bits = max(cursor.last.bits, lane.counter(short_width.largest).bits & if_first)
+  cursor.counter.bits = (cursor.counter.bits | (lane.counter(0).bits & if_first)) + u64(cursor.step)
+  @layout.count_events(Counter.of(cursor.counter.word(), cursor.step))
+}
+
+// Moves a cursor on to a new lane. Its task's clock has to keep the old counter somewhere else.
+pub fn Columns.renew(edit self, edit cursor: Cursor) {
+  from = @layout.lane_of(cursor.counter)
+  cursor.lanes_filled = min(cursor.lanes_filled + 1, lanes_before_widening)
+  room = from.width.largest.saturating_add(u32(cursor.lanes_filled == lanes_before_widening))
+
+  width = Width.holding(room)
+  to = if width == short_width {
+    @layout.add_short_lane()
+  } else {
+    @layout.add_lane(width, from.word + 1)
   }
 
-  if is_running { return Column.running(edit layout, held) }
-  if held == 0 { return none }
-  Column { lane: layout.add_lane(Width.holding(held)), last_tick: held }
+  @links.push(Link { from, to })
+  cursor.move_to(to, 0)
 }
 
-// Returns the column's counter in a row.
-pub fn Column.get(self, row: [u64]) -> u64 {
-  var tick = @lane.get(row)
-  for lane in @outgrown { tick = max(tick, lane.get(row)) }
-  tick
-}
-
-// Counts one more event, and returns its tick.
-pub fn Column.advance(edit self, edit layout: Layout) -> u64 {
-  @last_tick += 1
-  if @last_tick > @lane.width.largest {
-    @outgrown.push(@lane)
-    @lane = layout.add_lane(Width.holding(@last_tick))
+// Retires every column that has none of the live lanes, of which there are `live_count`. Afterward
+// the links join just the live lanes.
+pub fn Columns.retire(edit self, live_count: Int, is_live: fn(Lane) -> Bool) {
+  // For a dead lane, the nearest live one before it in its column.
+  var live_before = Map<Lane, Lane>()
+  for link in @links.take() {
+    from = if is_live(link.from) { link.from } else { live_before.get(link.from) else continue }
+    if is_live(link.to) {
+      @links.push(Link { from, to: link.to })
+    } else {
+      live_before[link.to] = from
+    }
   }
 
-  @last_tick
+  @count = live_count - @links.size
 }

@@ -1,10 +1,10 @@
 // Decides when to collect. A collection takes time in proportion to the size of what is stored, so
 // each one waits until the calls since the last have done enough to pay for it.
 //
-// Sizes and work are both counted in words, and a call counts as one.
+// Sizes and work are both counted in words, and a call counts as two.
 
 // Less than this isn't worth a collection.
-const slack = 4096
+const slack = 8192
 
 const work_per_stored_word = 64
 
@@ -22,6 +22,6 @@ pub fn Pacer.note_collection(edit self, size: Int) {
 // Growth keeps memory within twice what was last needed. Work catches the clocks that are wider
 // than they need be but take little memory, as after most of the history has been released.
 pub fn Pacer.is_due(self, size: Int, words_written: Int) -> Bool {
-  work = @calls + words_written
+  work = 2 * @calls + words_written
   size > 2 * @size_after_last + slack or work > work_per_stored_word * size + slack
 }

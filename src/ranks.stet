@@ -2,7 +2,7 @@
 // of held events, and these counts are the ticks' new numbers.
 
 // totals has the number of marks in all the words before each one.
-pub type Ranks { words: List<u64>, totals: List<Int> }
+pub type Ranks { pub readonly words: List<u64>, totals: List<Int> }
   claim @totals.size == @words.size
   claim every at, total in @totals { total == marks_below(@words, 64 * at) }
 
@@ -42,7 +42,7 @@ pub fn Ranks.below(self, position: Size) -> Int {
   @totals[position / 64] + (@words[position / 64] & lower_bits).count_ones()
 }
 
-spec fn is_marked(bitmap: [u64], position: Int) -> Bool {
+pub fn is_marked(bitmap: [u64], position: Int) -> Bool {
   0 <= position < 64 * bitmap.size and (bitmap[position / 64] >> (position % 64)) & 1 == 1
 }
 

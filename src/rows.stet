@@ -7,7 +7,7 @@ pub type RowId = distinct u32
 pub const empty_row = RowId(0)
 
 // copied_at orders the rows by age.
-type Row { words: List<u64>, users: Int, copied_at: Int }
+type Row { words: List<u32>, users: Int, copied_at: Int }
 
 pub type Rows {
   rows: List<Row>,
@@ -24,7 +24,7 @@ pub type Rows {
 // The empty row starts with one user, who never lets go.
 pub fn Rows.new() -> Rows { Rows { rows: [Row { words: [], users: 1, copied_at: 0 }] } }
 
-pub fn Rows.words(self, id: RowId) -> [u64] { @rows[u32(id)].words }
+pub fn Rows.words(self, id: RowId) -> [u32] { @rows[u32(id)].words }
 
 // Adds a user to a row.
 pub fn Rows.share(edit self, id: RowId) -> RowId {
@@ -45,7 +45,7 @@ pub fn Rows.release(edit self, id: RowId) {
 
 // Lets one user change its row, which first grows to at least `size` words. Returns the row that
 // the user has afterward, which is a new one if the old one had other users.
-pub fn Rows.write(edit self, id: RowId, size: Size, change: fn(edit [u64])) -> RowId {
+pub fn Rows.write(edit self, id: RowId, size: Size, change: fn(edit [u32])) -> RowId {
   own = @unshare(id, size)
   change(edit @rows[u32(own)].words)
   own
@@ -57,7 +57,7 @@ pub fn Rows.write_from(
   id: RowId,
   size: Size,
   source: RowId,
-  change: fn(edit [u64], [u64]),
+  change: fn(edit [u32], [u32]),
 ) -> RowId {
   require id != source
 
@@ -75,7 +75,7 @@ fn Rows.unshare(edit self, id: RowId, size: Size) -> RowId {
   row = @rows[u32(id)]
   if row.users == 1 and row.words.size >= size { return id }
 
-  var words = List<u64>()
+  var words = List<u32>()
   words.reserve_exact(max(size, row.words.size))
   words.extend(row.words)
   words.grow_to(size, 0)
@@ -84,7 +84,7 @@ fn Rows.unshare(edit self, id: RowId, size: Size) -> RowId {
   @add(words, 1)
 }
 
-fn Rows.add(edit self, take words: List<u64>, users: Int) -> RowId {
+fn Rows.add(edit self, take words: List<u32>, users: Int) -> RowId {
   @copies_made += 1
   @word_count += words.size
   row = Row { words, users, copied_at: @copies_made }
@@ -102,7 +102,7 @@ fn Rows.add(edit self, take words: List<u64>, users: Int) -> RowId {
 // Rows of about the same age mostly agree, so they're translated in order of age, each from the
 // last. `update(previous, row, edit translation)` turns previous's translation into row's, starting
 // from two empty rows. Neighbors whose translations are equal become one row.
-pub fn Rows.translate(edit self, update: fn([u64], [u64], edit List<u64>)) -> List<RowId> {
+pub fn Rows.translate(edit self, update: fn([u32], [u32], edit List<u32>)) -> List<RowId> {
   var old_rows = replace(edit self, Rows.new()).rows
   var by_age = List<Int>()
   for index in 1..old_rows.size {
@@ -113,7 +113,7 @@ pub fn Rows.translate(edit self, update: fn([u64], [u64], edit List<u64>)) -> Li
   @rows[u32(empty_row)].users = old_rows[u32(empty_row)].users
 
   var new_ids = List.filled(old_rows.size, empty_row), last_id = empty_row
-  var previous = List<u64>(), translation = List<u64>()
+  var previous = List<u32>(), translation = List<u32>()
   for index in by_age {
     // Each old row is freed as soon as it's done with, so there are never two full sets.
     edit row = old_rows[index]

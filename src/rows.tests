@@ -27,7 +27,7 @@ test "a row is freed with its last user" {
 
 test "translated rows keep their users, and equal ones are stored once" {
   var rows = Rows.new(), ids = List<RowId>()
-  for word in [u64(1), 4, 5, 6] {
+  for word in [u32(1), 4, 5, 6] {
     ids.push(rows.write(rows.share(empty_row), 2, (edit words) => { words[0] = word }))
   }
 

@@ -1,0 +1,111 @@
+// Says how each word of a clock is divided into lanes, and how far each lane has counted. Lanes are
+// only added at the end, or in a word's spare room, so adding one never touches a stored clock.
+import hint
+import ./lanes { Counter, Lane, Shift, Width, lane_maximums }
+
+// A task starts in a short lane, which is enough for most.
+pub const short_width = Width.bits4
+const short_lanes_per_word = 8
+
+// The tables grow by this many words at a time. Words that aren't in use yet have short lanes.
+const table_step = 32
+
+pub type Layout {
+  // These have an item for each word. They repeat what its Width says, in a form that vectorizes.
+  top_bits: List<u32> = [],
+  top_shifts: List<Shift> = [],
+
+  // The clock that has reached every event so far.
+  latest: List<u32> = [],
+
+  // The number of the next short lane, as if all the words before it had short lanes too.
+  next_short_lane: Size = 0,
+
+  // For each width, the next lane of a word that isn't full yet.
+  spare: [Lane?; 6] = [none; 6],
+}
+  claim every width: Width {
+    if @spare[Int(width)] is some(lane) { lane.width == width }
+  }
+
+pub fn Layout.new() -> Layout { Layout {} }
+
+pub fn Layout.word_count(self) -> Size { @next_short_lane.ceil_div(short_lanes_per_word) }
+
+pub inline fn Layout.latest_word(self, word: u32) -> u32 { @latest[word] }
+
+// Returns the lane that holds a bit of a word.
+pub inline fn Layout.lane_at(self, word: u32, bit: Shift) -> Lane {
+  top_shift = @top_shifts[word]
+  Lane { word, shift: bit & ~top_shift, width: Width.all[top_shift.bit_width()] }
+}
+
+pub inline fn Layout.lane_of(self, counter: Counter) -> Lane {
+  require counter.value() != 0
+
+  @lane_at(counter.word(), u8(counter.value().trailing_zeros()))
+}
+
+// Returns the next short lane, and only uses it up if it's wanted. That's hard to predict, so this
+// doesn't branch on it.
+pub inline fn Layout.add_short_lane(edit self, is_wanted: Bool = true) -> Lane {
+  number = @next_short_lane
+  @next_short_lane += Int(is_wanted)
+  word = u32(number / short_lanes_per_word)
+  @grow_past(word)
+  Lane { word, shift: u8(number % short_lanes_per_word * short_width.bits), width: short_width }
+}
+
+// Returns a lane that this layout has never returned before, in `lowest_word` or later.
+pub fn Layout.add_lane(edit self, width: Width, lowest_word: u32 = 0) -> Lane {
+  claim result.width == width
+
+  spare = @spare[Int(width)]
+  lane = if spare is some(next) and next.word >= lowest_word { next } else { @add_word(width) }
+  end = lane.shift + width.bits
+  @spare[Int(width)] = if end < 32 { Lane { ..lane, shift: u8(end) } } else { none }
+  lane
+}
+
+fn Layout.add_word(edit self, width: Width) -> Lane {
+  word = u32(@word_count())
+  @next_short_lane = (Int(word) + 1) * short_lanes_per_word
+  @grow_past(word)
+  @top_bits[word] = width.top_bits
+  @top_shifts[word] = u8(width.bits - 1)
+  Lane { word, shift: 0, width }
+}
+
+inline fn Layout.grow_past(edit self, word: u32) {
+  if word < @latest.size { return }
+  hint.cold_path()
+  @top_bits.grow_by(table_step, short_width.top_bits)
+  @top_shifts.grow_by(table_step, u8(short_width.bits - 1))
+  @latest.grow_by(table_step, 0)
+}
+
+// Counts more events in a lane, which has to have room for them.
+pub inline fn Layout.count_events(edit self, events: Counter) {
+  @latest[events.word()] += events.value()
+}
+
+// Returns a word of a clock, raised to a counter in that word.
+pub inline fn Layout.raised(self, word: u32, counter: Counter) -> u32 {
+  lane_maximums(word, counter.value(), @top_bits[counter.word()], @top_shifts[counter.word()])
+}
+
+// Raises each counter of a clock's words to the other's, where that's larger.
+pub fn Layout.merge(self, edit words: [u32], other: [u32]) {
+  require other.size <= words.size
+
+  size = other.size
+  merge_words(edit words[..size], other, @top_bits[..size], @top_shifts[..size])
+}
+
+simd fn merge_words(edit words: [u32], other: [u32], top_bits: [u32], top_shifts: [Shift]) {
+  require other.size == words.size, top_bits.size == words.size, top_shifts.size == words.size
+
+  for i in 0..words.size {
+    words[i] = lane_maximums(words[i], other[i], top_bits[i], top_shifts[i])
+  }
+}
