@@ -45,7 +45,8 @@ pub data Usage {
   // The size of a clock that has a counter in every column, rounded up to a multiple of 8.
   bytes_per_clock: Int,
 
-  // The size of all the stored clocks. One that's shared is counted once.
+  // The size of all the stored clocks. One that's shared is counted once. They're kept in pages,
+  // and a page counts until all of its clocks are gone.
   clock_bytes: Int,
 }
 
@@ -153,7 +154,7 @@ pub fn Clocks.usage(self) -> Usage {
     held_events: @roots.events.count,
     columns: @store.columns.count,
     bytes_per_clock: (4 * @store.columns.layout.word_count()).round_up(8),
-    clock_bytes: 4 * @store.rows.word_count,
+    clock_bytes: 4 * @store.rows.word_count(),
   }
 }
 

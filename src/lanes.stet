@@ -60,6 +60,9 @@ pub inline fn Counter.word(self) -> u32 { u32(@bits >> 32) }
 
 pub inline fn Counter.value(self) -> u32 { u32.wrap(@bits) }
 
+// Returns the index of the word after the counter's, or 0 for no_counter.
+pub inline fn Counter.end(self) -> u32 { u32((@bits + 0xffff_ffff) >> 32) }
+
 // Returns the larger of a's and b's counters in each lane.
 pub inline fn lane_maximums(a: u32, b: u32, top_bits: u32, top_shift: Shift) -> u32 {
   // With a's top bits set and b's cleared, no lane borrows from the next. A top bit survives if

@@ -1,135 +1,111 @@
 // Stores the words of every clock. A task shares its row with the events and messages that it
-// makes, and only gets a copy when it learns something new. A row is freed with its last user.
+// makes, and gets a new one when it learns something.
+//
+// A row may stop short of the layout, and the counters past its end are zero. In its page, its
+// words are followed by a header, which has their number.
+import ./lanes { Counter, no_counter }
+import ./layout { Layout }
+import ./pages { Pages }
 
-pub type RowId = distinct u32
+const header_size = 2
 
-// The row whose counters are all zero. It's never written or freed.
-pub const empty_row = RowId(0)
+// The address of a row's header.
+pub data Row { header: Size }
 
-// copied_at orders the rows by age.
-type Row { words: List<u32>, users: Int, copied_at: Int }
+// The row whose counters are all zero.
+pub const empty_row = Row { header: 0 }
+
+// One counter is kept beside the row, which may lag behind it, so that recording an event doesn't
+// copy the row. An event's counter names the event.
+pub data VectorClock { row: Row, counter: Counter }
+
+pub const blank_clock = VectorClock { row: empty_row, counter: no_counter }
 
 pub type Rows {
-  rows: List<Row>,
-  vacant: List<RowId> = [],
-  copies_made: Int = 0,
+  pages: Pages,
 
-  // The total size of the rows.
-  pub readonly word_count: Int = 0,
-
-  // How many words have been copied or merged since the rows were last translated.
+  // How many words have been merged.
   pub readonly words_written: Int = 0,
 }
 
-// The empty row starts with one user, who never lets go.
-pub fn Rows.new() -> Rows { Rows { rows: [Row { words: [], users: 1, copied_at: 0 }] } }
+pub fn Rows.new() -> Rows { Rows { pages: Pages.new() } }
 
-pub fn Rows.words(self, id: RowId) -> [u32] { @rows[u32(id)].words }
+pub fn Rows.word_count(self) -> Int { @pages.words_in_use() }
 
 // Adds a user to a row.
-pub fn Rows.share(edit self, id: RowId) -> RowId {
-  @rows[u32(id)].users += 1
-  id
+pub inline fn Rows.share(edit self, row: Row) -> Row {
+  @pages.share(row.header)
+  row
 }
 
 // Takes a user from a row.
-pub fn Rows.release(edit self, id: RowId) {
-  edit row = @rows[u32(id)]
-  row.users -= 1
-  if row.users == 0 {
-    @word_count -= row.words.size
-    row.words = []
-    @vacant.push(id)
-  }
+pub inline fn Rows.release(edit self, row: Row) { @pages.release(row.header) }
+
+// Returns the index of the word after a row's last.
+pub inline fn Rows.end(self, row: Row) -> u32 { @pages.words[row.header + 1] }
+
+pub fn Rows.words(self, row: Row) -> [u32] { @pages.words[row.header - Int(@end(row))..row.header] }
+
+// Returns a new row, which has one user.
+pub fn Rows.add(edit self, words: [u32]) -> Row {
+  start = @pages.allocate(words.size + header_size)
+  @pages.words[start..start + words.size].copy_from(words)
+  @write_header(start + words.size, u32(words.size))
 }
 
-// Lets one user change its row, which first grows to at least `size` words. Returns the row that
-// the user has afterward, which is a new one if the old one had other users.
-pub fn Rows.write(edit self, id: RowId, size: Size, change: fn(edit [u32])) -> RowId {
-  own = @unshare(id, size)
-  change(edit @rows[u32(own)].words)
-  own
+inline fn Rows.write_header(edit self, header: Size, end: u32) -> Row {
+  @pages.words[header + 1] = end
+  Row { header }
 }
 
-// Like `write`, for a change that reads a different row.
-pub fn Rows.write_from(
-  edit self,
-  id: RowId,
-  size: Size,
-  source: RowId,
-  change: fn(edit [u32], [u32]),
-) -> RowId {
-  require id != source
-
-  own = @unshare(id, size)
-  @words_written += size
-  @rows.edit_two(
-    u32(own),
-    u32(source),
-    (edit row, edit other) => change(edit row.words, other.words),
-  )
-  own
-}
-
-fn Rows.unshare(edit self, id: RowId, size: Size) -> RowId {
-  row = @rows[u32(id)]
-  if row.users == 1 and row.words.size >= size { return id }
-
-  var words = List<u32>()
-  words.reserve_exact(max(size, row.words.size))
-  words.extend(row.words)
-  words.grow_to(size, 0)
-  @words_written += words.size
-  @release(id)
-  @add(words, 1)
-}
-
-fn Rows.add(edit self, take words: List<u32>, users: Int) -> RowId {
-  @copies_made += 1
-  @word_count += words.size
-  row = Row { words, users, copied_at: @copies_made }
-  if @vacant.pop() is some(id) {
-    @rows[u32(id)] = row
-    return id
+// Returns a new row that has all that two clocks know, and one user.
+pub fn Rows.merge(edit self, layout: Layout, a: VectorClock, b: VectorClock) -> Row {
+  end = max(max(@end(a.row), @end(b.row)), max(a.counter.end(), b.counter.end()))
+  start = @pages.allocate(Int(end) + header_size)
+  @merge_words(layout, start, end, a.row, b.row)
+  for counter in [a.counter, b.counter] {
+    if counter == no_counter { continue }
+    edit word = @pages.words[start + Int(counter.word())]
+    word = layout.raised(word, counter)
   }
 
-  @rows.push(row)
-  RowId(u32(@rows.size - 1))
+  @write_header(start + Int(end), end)
 }
 
-// Replaces every row with a translation, and returns a table of the new id for each old one.
-//
-// Rows of about the same age mostly agree, so they're translated in order of age, each from the
-// last. `update(previous, row, edit translation)` turns previous's translation into row's, starting
-// from two empty rows. Neighbors whose translations are equal become one row.
-pub fn Rows.translate(edit self, update: fn([u32], [u32], edit List<u32>)) -> List<RowId> {
-  var old_rows = replace(edit self, Rows.new()).rows
-  var by_age = List<Int>()
-  for index in 1..old_rows.size {
-    if old_rows[index].users > 0 { by_age.push(index) }
-  }
+// Fills the words from `start` with the larger of two rows' counters.
+fn Rows.merge_words(edit self, layout: Layout, start: Size, size: Size, a: Row, b: Row) {
+  (longer, shorter) = if @end(a) >= @end(b) { (a, b) } else { (b, a) }
+  copied = Int(@end(longer))
+  @pages.words.copy_items(longer.header - copied, start, copied)
+  @pages.words[start + copied..start + size].fill(0)
 
-  by_age.sort_by_int(index => old_rows[index].copied_at)
-  @rows[u32(empty_row)].users = old_rows[u32(empty_row)].users
-
-  var new_ids = List.filled(old_rows.size, empty_row), last_id = empty_row
-  var previous = List<u32>(), translation = List<u32>()
-  for index in by_age {
-    // Each old row is freed as soon as it's done with, so there are never two full sets.
-    edit row = old_rows[index]
-    update(previous, row.words, edit translation)
-    previous = row.words.take()
-
-    while translation.last() == 0 { translation.pop() }
-    if translation.is_empty() { last_id = empty_row }
-    if translation == @words(last_id) {
-      @rows[u32(last_id)].users += row.users
+  merged = Int(@end(shorter))
+  source = shorter.header - merged
+  @pages.words.edit_split(max(start, source), (edit low, edit high) => {
+    if source < start {
+      layout.merge(edit high[..merged], low[source..source + merged])
     } else {
-      last_id = @add(copy translation, row.users)
+      layout.merge(edit low[start..start + merged], high[..merged])
     }
+  })
 
-    new_ids[index] = last_id
-  }
+  @words_written += size
+}
 
-  new_ids
+// Whether a clock has reached an event. It reads just one lane, the event's.
+pub fn Rows.reaches(self, layout: Layout, clock: VectorClock, event: Counter) -> Bool {
+  mask = layout.lane_of(event).mask()
+  if event.bits <= clock.counter.bits <= event.bits | u64(mask) { return true }
+  word = @words(clock.row).get(event.word()) else return false
+  word & mask >= event.value()
+}
+
+// Overwrites a row's header with the row that replaces it, after which it can't be read.
+pub fn Rows.forward(edit self, row: Row, replacement: Row) {
+  @pages.words[row.header] = u32.wrap(replacement.header)
+  @pages.words[row.header + 1] = u32(replacement.header >> 32)
+}
+
+pub fn Rows.replacement(self, row: Row) -> Row {
+  Row { header: Int(@pages.words[row.header]) | (Int(@pages.words[row.header + 1]) << 32) }
 }

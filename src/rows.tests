@@ -1,43 +1,66 @@
-test "a write isn't seen by the row's other users" {
-  var rows = Rows.new()
-  first = rows.write(rows.share(empty_row), 1, (edit words) => { words[0] = 7 })
-  second = rows.write(rows.share(first), 2, (edit words) => { words[1] = 8 })
-  expect rows.words(empty_row).is_empty()
-  expect rows.words(first) == [7] and rows.words(second) == [7, 8]
+import ./lanes { Lane, Width }
+
+// A lane, with its counter in each of two rows.
+data Column { width: Width, a: u32, b: u32 }
+
+// Returns the words of a clock that has these ticks in the first few lanes.
+fn packed(lanes: [Lane], ticks: [u32]) -> List<u32> {
+  var words = List<u32>()
+  for i, tick in ticks {
+    words.grow_to(Int(lanes[i].word) + 1, 0)
+    words[lanes[i].word] |= lanes[i].counter(tick).value()
+  }
+
+  words
 }
 
-test "a row's only user writes in place" {
-  var rows = Rows.new()
-  id = rows.write(rows.share(empty_row), 2, (edit words) => { words[1] = 7 })
-  expect rows.write(id, 1, (edit words) => { words[0] = 8 }) == id
-  expect rows.words(id) == [8, 7]
+fn Rows.expect_tick(self, layout: Layout, row: Row, lane: Lane, tick: u32) {
+  clock = VectorClock { row, counter: no_counter }
+  if tick > 0 { expect @reaches(layout, clock, lane.counter(tick)) }
+  if tick < lane.width.largest { expect not @reaches(layout, clock, lane.counter(tick + 1)) }
+}
+
+test "a merge has the larger of each counter, and changes neither row" (
+  columns: List<Column>,
+  rounds: u8,
+  b_size: u16,
+) {
+  var layout = Layout.new(), rows = Rows.new()
+  var lanes = List<Lane>(), a = List<u32>(), b = List<u32>()
+  for column in columns.repeat(1 + rounds % 40) {
+    lanes.push(layout.add_lane(column.width))
+    a.push(column.a & column.width.largest)
+    b.push(column.b & column.width.largest)
+  }
+
+  b.truncate(Int(b_size) % (b.size + 1))
+  a_row = rows.add(packed(lanes, a))
+  b_row = rows.add(packed(lanes, b))
+
+  // Each clock also has a counter beside its row, in a lane that neither row has.
+  beside = [layout.add_short_lane(), layout.add_short_lane()]
+  a_clock = VectorClock { row: a_row, counter: beside[0].counter(3) }
+  b_clock = VectorClock { row: b_row, counter: beside[1].counter(15) }
+  merged = [rows.merge(layout, a_clock, b_clock), rows.merge(layout, b_clock, a_clock)]
+
+  b.grow_to(a.size, 0)
+  for row in merged {
+    rows.expect_tick(layout, row, beside[0], 3)
+    rows.expect_tick(layout, row, beside[1], 15)
+    for i, lane in lanes { rows.expect_tick(layout, row, lane, max(a[i], b[i])) }
+  }
+
+  for i, lane in lanes {
+    rows.expect_tick(layout, a_row, lane, a[i])
+    rows.expect_tick(layout, b_row, lane, b[i])
+  }
 }
 
 test "a row is freed with its last user" {
   var rows = Rows.new()
-  id = rows.write(rows.share(empty_row), 3, (edit words) => words.fill(1))
-  rows.release(rows.share(id))
-  expect rows.word_count == 3
-  rows.release(id)
-  expect rows.word_count == 0
-
-  reused = rows.write(rows.share(empty_row), 2, (edit words) => { words[0] = 5 })
-  expect reused == id and rows.words(reused) == [5, 0]
-}
-
-test "translated rows keep their users, and equal ones are stored once" {
-  var rows = Rows.new(), ids = List<RowId>()
-  for word in [u32(1), 4, 5, 6] {
-    ids.push(rows.write(rows.share(empty_row), 2, (edit words) => { words[0] = word }))
-  }
-
-  new_ids = rows.translate((_, row, edit translation) => { translation = [row[0] / 2, 0] })
-  moved = ids.map(id => new_ids[u32(id)])
-  expect moved[0] == empty_row and moved[1] == moved[2]
-  expect rows.words(moved[1]) == [2] and rows.words(moved[3]) == [3] and rows.word_count == 2
-
-  rows.release(moved[1])
-  expect rows.words(moved[2]) == [2]
-  for id in [moved[0], moved[2], moved[3]] { rows.release(id) }
-  expect rows.word_count == 0 and rows.rows[0].users == 1
+  row = rows.add([1, 1, 1])
+  rows.release(rows.share(row))
+  expect rows.word_count() == 3 + header_size
+  rows.release(row)
+  expect rows.word_count() == 0
 }

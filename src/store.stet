@@ -1,15 +1,11 @@
 // Vector clocks, stored as packed rows.
 import ./columns { Columns, Cursor }
-import ./lanes { Counter }
-import ./rows { RowId, Rows, empty_row }
+import ./lanes { Counter, no_counter }
+import ./rows { Row, Rows, VectorClock, blank_clock, empty_row }
 import ./slots { Slots }
 
-// What a message or an event knows. One counter is kept beside the row, which may lag behind it, so
-// that recording an event doesn't copy the row. An event's counter names the event.
-pub data VectorClock { row: RowId, counter: Counter }
-
 // What a task knows. The counter beside its row is the cursor's.
-pub data TaskClock { row: RowId, cursor: Cursor }
+pub data TaskClock { row: Row, cursor: Cursor }
 
 // All the clocks that are still in use. Each is one user of its row.
 pub data Roots { tasks: Slots<TaskClock>, messages: Slots<VectorClock>, events: Slots<VectorClock> }
@@ -34,6 +30,18 @@ pub fn Roots.each_needed_counter(self, visit: fn(Counter)) {
   @each_running_counter(visit)
 }
 
+pub fn Roots.each_row(self, visit: fn(Row)) {
+  @tasks.each(task => visit(task.row))
+  @messages.each(sent => visit(sent.row))
+  @events.each(event => visit(event.row))
+}
+
+pub fn Roots.edit_each_row(edit self, change: fn(edit Row)) {
+  @tasks.edit_each((edit task) => change(edit task.row))
+  @messages.edit_each((edit sent) => change(edit sent.row))
+  @events.edit_each((edit event) => change(edit event.row))
+}
+
 pub fn Roots.trim(edit self) {
   @tasks.trim()
   @messages.trim()
@@ -46,7 +54,7 @@ pub fn Store.new() -> Store { Store { columns: Columns.new(), rows: Rows.new() }
 
 // Returns roughly how many words the store takes.
 pub fn Store.size(self) -> Int {
-  @rows.word_count + 12 * (@columns.count + @columns.links.size)
+  @rows.word_count() + 12 * (@columns.count + @columns.links.size)
 }
 
 // Returns a clock that knows nothing.
@@ -57,7 +65,7 @@ pub fn Store.blank(edit self) -> TaskClock {
 // Returns a clock for a new task that knows all that its parent does. The parent's counter goes
 // into the parent's row, so that any number of children can share that row.
 pub fn Store.fork(edit self, edit parent: TaskClock) -> TaskClock {
-  parent.row = @raise(parent.row, parent.cursor.counter)
+  if parent.cursor.counter != no_counter { @merge(edit parent, blank_clock) }
   TaskClock { row: @rows.share(parent.row), cursor: Cursor.new() }
 }
 
@@ -69,7 +77,7 @@ pub inline fn Store.snapshot(edit self, task: TaskClock) -> VectorClock {
 // Counts an event on a task's clock.
 pub inline fn Store.advance(edit self, edit task: TaskClock) -> VectorClock {
   if @columns.is_blocked(task.cursor) {
-    task.row = @raise(task.row, task.cursor.counter)
+    @merge(edit task, blank_clock)
     @columns.renew(edit task.cursor)
   }
 
@@ -77,36 +85,13 @@ pub inline fn Store.advance(edit self, edit task: TaskClock) -> VectorClock {
   @snapshot(task)
 }
 
-// Teaches a task all that another clock knows.
+// Teaches a task all that another clock knows. Its new row also has its own counter.
 pub fn Store.merge(edit self, edit task: TaskClock, other: VectorClock) {
-  if task.row == empty_row {
-    @rows.release(task.row)
-    task.row = @rows.share(other.row)
-  } else if other.row != empty_row and other.row != task.row {
-    size = @rows.words(other.row).size
-    task.row = @rows.write_from(task.row, size, other.row, (edit words, other_words) => {
-      @columns.layout.merge(edit words, other_words)
-    })
-  }
-
-  task.row = @raise(task.row, other.counter)
+  own = VectorClock { row: task.row, counter: task.cursor.counter }
+  task.row = @rows.merge(@columns.layout, own, other)
+  @rows.release(own.row)
 }
 
-// Makes one user's row reach a counter, and returns the row that the user has afterward.
-fn Store.raise(edit self, row: RowId, counter: Counter) -> RowId {
-  if counter.value() == 0 or @row_reaches(row, counter) { return row }
-  @rows.write(row, Int(counter.word()) + 1, (edit words) => {
-    words[counter.word()] = @columns.layout.raised(words[counter.word()], counter)
-  })
-}
-
-fn Store.row_reaches(self, row: RowId, counter: Counter) -> Bool {
-  word = @rows.words(row).get(counter.word()) else return false
-  @columns.layout.raised(word, counter) == word
-}
-
-// Whether a clock has reached an event. It reads just one lane, the event's.
-pub fn Store.reaches(self, clock: VectorClock, event: Counter) -> Bool {
-  last = event.bits | u64(@columns.layout.lane_of(event).mask())
-  event.bits <= clock.counter.bits <= last or @row_reaches(clock.row, event)
+pub inline fn Store.reaches(self, clock: VectorClock, event: Counter) -> Bool {
+  @rows.reaches(@columns.layout, clock, event)
 }

@@ -1,0 +1,82 @@
+// Hands out runs of words from pages. A run is never freed by itself. Each page counts the users of
+// all its runs, and is reused when the last one leaves. So runs that are made together are written
+// in order, and sharing one only touches a small table.
+import hint
+
+// A page starts at 2^11 words, and doubles until it can hold this many of the longest run.
+const first_page_bits = 11
+const runs_per_page = 8
+
+// This many words from address 0 are always zero, and can be shared like any run.
+const zero_words = 2
+
+type PageBits = u8 where it < 48
+
+pub type Pages {
+  pub words: List<u32>,
+  page_bits: PageBits = first_page_bits,
+
+  // The first page only has the zero words. It and the open page each have an extra user.
+  users: List<Int> = [1],
+  vacant: List<u32> = [],
+
+  // The room that's left in the open page. Both are zero if there isn't one.
+  next: Size = 0,
+  limit: Size = 0,
+}
+
+pub fn Pages.new() -> Pages { Pages { words: List.filled(zero_words, u32(0)) } }
+
+fn Pages.page_size(self) -> Size { 1 << @page_bits }
+
+// Returns how many words are kept from reuse, which includes dead runs beside live ones.
+pub fn Pages.words_in_use(self) -> Int {
+  whole = (@users.size - 1 - @vacant.size) * @page_size()
+  if @limit == 0 { return whole }
+  is_used = @users[(@limit - 1) >> @page_bits] > 1
+  whole - if is_used { @limit - @next } else { @page_size() }
+}
+
+// Returns the address of a new run, which has one user. Its words may hold anything.
+pub inline fn Pages.allocate(edit self, size: Size) -> Size {
+  if @next + size > @limit { @open_page(size) }
+  address = @next
+  @next = address + size
+  @share(address)
+  address
+}
+
+// Adds a user to the run that has this address in it.
+pub inline fn Pages.share(edit self, address: Size) { @users[address >> @page_bits] += 1 }
+
+pub inline fn Pages.release(edit self, address: Size) {
+  page = address >> @page_bits
+  @users[page] -= 1
+  if @users[page] == 0 {
+    hint.cold_path()
+    @vacant.push(u32(page))
+  }
+}
+
+fn Pages.open_page(edit self, run_size: Size) {
+  hint.no_inline()
+  if @limit != 0 { @release(@limit - 1) }
+  while @page_size() < runs_per_page * run_size { @double_page_size() }
+
+  page = @vacant.pop() else u32(@users.size)
+  @users.grow_to(Int(page) + 1, 0)
+  @users[page] = 1
+  @next = Int(page) * @page_size()
+  @limit = @next + @page_size()
+  @words.grow_to(@users.size * @page_size(), 0)
+}
+
+// Joins the pages in pairs, which moves no run.
+fn Pages.double_page_size(edit self) {
+  @page_bits += 1
+  @users = @users.chunks(2).map(pair => pair.sum())
+  @vacant.clear()
+  for page, users in reverse @users {
+    if users == 0 { @vacant.push(u32(page)) }
+  }
+}

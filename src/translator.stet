@@ -1,0 +1,121 @@
+// Rewrites rows in a plan's new layout. Rows of about the same age mostly agree, so each is made
+// from the one before, by translating just the counters that differ.
+import ./layout { Layout }
+import ./plan { Plan }
+import ./rows { Row, Rows, empty_row }
+
+// Words are compared this many at a time.
+const block_size = 32
+
+pub type Translator {
+  // These have an item for each old word. live_bits covers its live lanes.
+  words: List<OldWord>,
+  live_bits: List<u32>,
+
+  // The last row, and each live lane's rank in it.
+  source: List<u32>,
+  ranks: List<u32>,
+
+  // Its translation, which is zero from `end` on, and the row where that's stored.
+  packed: List<u32>,
+  end: Size = 0,
+  stored: Row = empty_row,
+
+  // The first changed_count of these are the live lanes whose ranks are out of date.
+  changed: List<u32>,
+  changed_count: Size = 0,
+}
+
+// live_tops has the top bit of each of a word's live lanes, whose moves start at first_move.
+type OldWord { top_bits: u32 = 0, live_tops: u32 = 0, first_move: u32 = 0 }
+
+pub fn Translator.new(plan: Plan, old_layout: Layout, new_layout: Layout) -> Translator {
+  size = old_layout.word_count()
+  var words = List.filled(size, OldWord {}), live_bits = List.filled(size, u32(0))
+  for index, move in reverse plan.moves {
+    edit word = words[move.from.word]
+    word.top_bits = move.from.width.top_bits
+    word.live_tops |= move.from.mask() & word.top_bits
+    word.first_move = u32(index)
+    live_bits[move.from.word] |= move.from.mask()
+  }
+
+  Translator {
+    words,
+    live_bits,
+    source: List.filled(size, u32(0)),
+    ranks: List.filled(plan.moves.size, u32(0)),
+    packed: List.filled(new_layout.word_count(), u32(0)),
+    changed: List.filled(plan.moves.size + 1, u32(0)),
+  }
+}
+
+// Adds a row's translation to new_rows, and returns it with a user for the caller. Rows have to
+// come in order of their ends. Neighbors whose translations are equal become one row.
+pub fn Translator.translate(edit self, plan: Plan, words: [u32], edit new_rows: Rows) -> Row {
+  @read_words(0, words)
+  if not @update_ranks(plan) { return new_rows.share(@stored) }
+
+  while @end > 0 and @packed[@end - 1] == 0 { @end -= 1 }
+  @stored = if @end == 0 { new_rows.share(empty_row) } else { new_rows.add(@packed[..@end]) }
+  @stored
+}
+
+// Takes the source's words from `first` on, and lists the lanes that change.
+simd fn Translator.read_words(edit self, first: Size, words: [u32]) {
+  var at: Size = 0
+  while at + block_size <= words.size {
+    start = first + at
+    block = words[at..at + block_size]
+    source = @source[start..start + block_size]
+    live_bits = @live_bits[start..start + block_size]
+    var differing: u32 = 0
+    for k in 0..block_size {
+      differing |= if (block[k] ^ source[k]) & live_bits[k] != 0 { u32(1) << k } else { 0 }
+    }
+
+    while differing != 0 {
+      @read_word(start + differing.trailing_zeros(), block[differing.trailing_zeros()])
+      differing &= differing - 1
+    }
+
+    at += block_size
+  }
+
+  for rest in at..words.size { @read_word(first + rest, words[rest]) }
+}
+
+inline fn Translator.read_word(edit self, at: Size, value: u32) {
+  word = @words[at]
+  difference = replace(edit @source[at], value) ^ value
+
+  // Adding to the rest of a lane carries into its top bit, unless the rest is zero.
+  var tops = (((difference & ~word.top_bits) +% ~word.top_bits) | difference) & word.live_tops
+  while tops != 0 {
+    // The number of lanes is hard to predict, so they're listed four at a time.
+    for _ in 0..4 {
+      lower_tops = word.live_tops & (tops -% 1) & ~tops
+      @changed[@changed_count] = word.first_move + u32(lower_tops.count_ones())
+      @changed_count += Int(tops != 0)
+      tops &= tops -% 1
+    }
+  }
+}
+
+// Brings the translation up to date with the source, and returns whether any rank changed.
+fn Translator.update_ranks(edit self, plan: Plan) -> Bool {
+  var changes: u32 = 0
+  for index in @changed[..@changed_count] {
+    move = plan.moves[index]
+    rank = plan.rank(move, @source[move.from.word])
+
+    // A column's new counter is the sum of its lanes' ranks. This wraps if the rank has fallen.
+    change = rank -% replace(edit @ranks[index], rank)
+    @packed[move.to.word] +%= change <<% move.to.shift
+    @end = max(@end, Int(move.to.word) + 1)
+    changes |= change
+  }
+
+  @changed_count = 0
+  changes != 0
+}
