@@ -200,3 +200,12 @@ test "what a collection leaves doesn't depend on how much has been forgotten" {
   expect usages[0] == usages[1]
   expect usages[0].columns == 100 and usages[0].bytes_per_clock == 16
 }
+
+test "clocks that have heard of every finished task stay short, however many events are held" {
+  var clocks = Clocks.new(each(Collection.all))
+  events = run_chain(edit clocks, 5000)
+  expect clocks.usage().clock_bytes < 5000 * 64
+  clocks.collect()
+  expect clocks.usage().clock_bytes < 5000 * 64 and clocks.usage().columns == 5000
+  expect clocks.compare(events[0], events[4999]) == :before
+}

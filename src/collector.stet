@@ -11,23 +11,29 @@ pub fn collect(edit store: Store, edit roots: Roots) {
   store.columns.retire(live.count(), lane => live.has(lane))
 
   (plan, layout) = Plan.new(store.columns, live, roots)
-  repack_rows(edit store, edit roots, plan, layout)
   move_counters(edit roots, plan, store.columns.layout, layout)
-  store.columns = Columns.new(layout, store.columns.count)
+  repack_rows(edit store, edit roots, plan, layout)
   roots.trim()
 }
 
-fn repack_rows(edit store: Store, edit roots: Roots, plan: Plan, new_layout: Layout) {
-  var old_rows = replace(edit store.rows, Rows.new()), rows = rows_in_use(old_rows, roots)
+fn repack_rows(edit store: Store, edit roots: Roots, plan: Plan, take new_layout: Layout) {
+  var rows = rows_in_use(store.rows, roots)
   var translator = Translator.new(plan, store.columns.layout, new_layout)
   for edit row in rows {
-    translation = translator.translate(plan, old_rows.words(row), edit store.rows)
-    old_rows.forward(row, translation)
+    translation = translator.translate(plan, store.columns.layout, store.rows, row)
+    store.rows.forward(row, translation)
     row = translation
   }
 
-  roots.edit_each_row((edit row) => { row = store.rows.share(old_rows.replacement(row)) })
-  for row in rows { store.rows.release(row) }
+  roots.edit_each_row((edit row) => {
+    row = translator.new_rows.share(store.rows.replacement(row))
+  })
+
+  for row in rows { translator.new_rows.release(row) }
+  store = Store {
+    columns: Columns.new(take translator.new_layout, store.columns.count),
+    rows: take translator.new_rows,
+  }
 }
 
 // Returns each row once, in order of their ends, and otherwise as they lie in their pages. That's

@@ -1,8 +1,9 @@
 // A column belongs to one task, and counts the events that the task has recorded.
 //
 // Most columns are one short lane, and nothing else is stored about them. A column that fills its
-// lane goes on in a later one, which counts from zero again, until a collection joins them. So a
-// clock that has reached any event of a lane has reached all of the column's earlier lanes.
+// lane, or finds it closed, goes on in a later one, which counts from zero again, until a
+// collection joins them. So a clock that has reached any event of a lane has reached the column's
+// earlier lanes.
 import ./lanes { Counter, Lane, Width, no_counter }
 import ./layout { Layout, short_width }
 
@@ -59,7 +60,9 @@ pub fn width_after_collection(is_running: Bool, ticks: u32) -> Width {
 
 // Whether the cursor has to be renewed before it can advance.
 pub inline fn Columns.is_blocked(self, cursor: Cursor) -> Bool {
+  // With no_counter, the subtraction wraps to the largest number.
   cursor.counter.bits >= cursor.last.bits
+    or cursor.counter.bits -% 1 < Counter.of(@layout.first_open, 0).bits
 }
 
 // Counts one more event. A task's first one adds a column, and that's too hard to predict for a
@@ -79,10 +82,13 @@ pub inline fn Columns.advance(edit self, edit cursor: Cursor) {
 // Moves a cursor on to a new lane. Its task's clock has to keep the old counter somewhere else.
 pub fn Columns.renew(edit self, edit cursor: Cursor) {
   from = @layout.lane_of(cursor.counter)
-  cursor.lanes_filled = min(cursor.lanes_filled + 1, lanes_before_widening)
-  room = from.width.largest.saturating_add(u32(cursor.lanes_filled == lanes_before_widening))
+  is_full = cursor.counter == cursor.last
+  cursor.lanes_filled = min(cursor.lanes_filled + u8(is_full), lanes_before_widening)
 
-  width = Width.holding(room)
+  // The new lane has room for as many events as the old one counted.
+  widens = is_full and cursor.lanes_filled == lanes_before_widening
+  room = from.tick_in(cursor.counter.value()).saturating_add(u32(widens))
+  width = Width.holding(max(room, short_width.largest))
   to = if width == short_width {
     @layout.add_short_lane()
   } else {

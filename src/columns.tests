@@ -43,3 +43,14 @@ test "a column stays while any of its lanes is live" (is_live: [Bool; 4]) {
   expect columns.links
     == List.filled_by(max(live.size - 1, 0), i => Link { from: live[i], to: live[i + 1] })
 }
+
+test "a column leaves a closed lane as it was, and goes on in an open one" {
+  var columns = Columns.new(), cursor = Cursor.new()
+  (closed, _) = columns.record(edit cursor)
+  for _ in 0..8 { _ = columns.layout.add_short_lane() }
+  columns.layout.close_before(1)
+
+  (open, tick) = columns.record(edit cursor)
+  expect open.word == 1 and tick == 1 and columns.layout.latest_word(0) == 1
+  expect columns.links == [Link { from: closed, to: open }] and columns.count == 1
+}

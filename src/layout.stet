@@ -18,6 +18,9 @@ pub type Layout {
   // The clock that has reached every event so far.
   latest: List<u32> = [],
 
+  // No more events are counted in the words before this one, since some row has left them out.
+  pub readonly first_open: u32 = 0,
+
   // The number of the next short lane, as if all the words before it had short lanes too.
   next_short_lane: Size = 0,
 
@@ -33,6 +36,11 @@ pub fn Layout.new() -> Layout { Layout {} }
 pub fn Layout.word_count(self) -> Size { @next_short_lane.ceil_div(short_lanes_per_word) }
 
 pub inline fn Layout.latest_word(self, word: u32) -> u32 { @latest[word] }
+
+pub inline fn Layout.latest_words(self, first: Size, end: Size) -> [u32] { @latest[first..end] }
+
+// Closes the lanes before a word, so that a clock that has all of their events always will.
+pub inline fn Layout.close_before(edit self, word: u32) { @first_open = max(@first_open, word) }
 
 // Returns the lane that holds a bit of a word.
 pub inline fn Layout.lane_at(self, word: u32, bit: Shift) -> Lane {
@@ -56,12 +64,17 @@ pub inline fn Layout.add_short_lane(edit self, is_wanted: Bool = true) -> Lane {
   Lane { word, shift: u8(number % short_lanes_per_word * short_width.bits), width: short_width }
 }
 
-// Returns a lane that this layout has never returned before, in `lowest_word` or later.
+// Returns an open lane that this layout has never returned before, in `lowest_word` or later.
 pub fn Layout.add_lane(edit self, width: Width, lowest_word: u32 = 0) -> Lane {
   claim result.width == width
 
   spare = @spare[Int(width)]
-  lane = if spare is some(next) and next.word >= lowest_word { next } else { @add_word(width) }
+  lane = if spare is some(next) and next.word >= max(lowest_word, @first_open) {
+    next
+  } else {
+    @add_word(width)
+  }
+
   end = lane.shift + width.bits
   @spare[Int(width)] = if end < 32 { Lane { ..lane, shift: u8(end) } } else { none }
   lane
@@ -94,12 +107,13 @@ pub inline fn Layout.raised(self, word: u32, counter: Counter) -> u32 {
   lane_maximums(word, counter.value(), @top_bits[counter.word()], @top_shifts[counter.word()])
 }
 
-// Raises each counter of a clock's words to the other's, where that's larger.
-pub fn Layout.merge(self, edit words: [u32], other: [u32]) {
+// Raises each counter of a clock's words to the other's, where that's larger. Both start at
+// `first`.
+pub fn Layout.merge(self, first: Size, edit words: [u32], other: [u32]) {
   require other.size <= words.size
 
-  size = other.size
-  merge_words(edit words[..size], other, @top_bits[..size], @top_shifts[..size])
+  end = first + other.size
+  merge_words(edit words[..other.size], other, @top_bits[first..end], @top_shifts[first..end])
 }
 
 simd fn merge_words(edit words: [u32], other: [u32], top_bits: [u32], top_shifts: [Shift]) {

@@ -38,7 +38,14 @@ test "merging takes the larger counter in every lane" (pairs: List<Pair>, rounds
   }
 
   expect lanes.map(lane => lane.tick_in(ours[lane.word])) == counters.map(pair => pair.ours)
-  layout.merge(edit ours, theirs)
+  layout.merge(0, edit ours, theirs)
   expect lanes.map(lane => lane.tick_in(ours[lane.word]))
     == counters.map(pair => max(pair.ours, pair.theirs))
+}
+
+test "a closed word's spare lanes aren't used" {
+  var layout = Layout.new()
+  _ = layout.add_lane(:bits8)
+  layout.close_before(1)
+  expect layout.add_lane(:bits8).word == 1
 }

@@ -1,13 +1,19 @@
 // Stores the words of every clock. A task shares its row with the events and messages that it
 // makes, and gets a new one when it learns something.
 //
-// A row may stop short of the layout, and the counters past its end are zero. In its page, its
-// words are followed by a header, which has their number.
+// A row only stores a window of its clock's words. Lanes are in order of age, so a clock tends to
+// have reached every event of the oldest lanes, and none of the newest. The words before the window
+// are the layout's latest, and those after it are zero. In its page, the window is followed by a
+// header, which has the indexes of its first word and of the word after its last.
 import ./lanes { Counter, no_counter }
 import ./layout { Layout }
 import ./pages { Pages }
 
 const header_size = 2
+
+// A window keeps at least this many words. Without them, a few tasks that hear from each other at
+// every step would keep closing each other's lanes.
+pub const shortest_window = 8
 
 // The address of a row's header.
 pub data Row { header: Size }
@@ -41,51 +47,68 @@ pub inline fn Rows.share(edit self, row: Row) -> Row {
 // Takes a user from a row.
 pub inline fn Rows.release(edit self, row: Row) { @pages.release(row.header) }
 
-// Returns the index of the word after a row's last.
+pub inline fn Rows.first(self, row: Row) -> u32 { @pages.words[row.header] }
+
 pub inline fn Rows.end(self, row: Row) -> u32 { @pages.words[row.header + 1] }
 
-pub fn Rows.words(self, row: Row) -> [u32] { @pages.words[row.header - Int(@end(row))..row.header] }
-
-// Returns a new row, which has one user.
-pub fn Rows.add(edit self, words: [u32]) -> Row {
-  start = @pages.allocate(words.size + header_size)
-  @pages.words[start..start + words.size].copy_from(words)
-  @write_header(start + words.size, u32(words.size))
+pub inline fn Rows.window(self, row: Row) -> [u32] {
+  @pages.words[row.header - Int(@end(row) - @first(row))..row.header]
 }
 
-inline fn Rows.write_header(edit self, header: Size, end: u32) -> Row {
+// Returns a new row, which has one user. The layout has to be closed before `first`.
+pub fn Rows.add(edit self, first: u32, window: [u32]) -> Row {
+  start = @pages.allocate(window.size + header_size)
+  @pages.words[start..start + window.size].copy_from(window)
+  @write_header(start + window.size, first, first + u32(window.size))
+}
+
+inline fn Rows.write_header(edit self, header: Size, first: u32, end: u32) -> Row {
+  @pages.words[header] = first
   @pages.words[header + 1] = end
   Row { header }
 }
 
 // Returns a new row that has all that two clocks know, and one user.
-pub fn Rows.merge(edit self, layout: Layout, a: VectorClock, b: VectorClock) -> Row {
+pub fn Rows.merge(edit self, edit layout: Layout, a: VectorClock, b: VectorClock) -> Row {
+  first = max(@first(a.row), @first(b.row))
   end = max(max(@end(a.row), @end(b.row)), max(a.counter.end(), b.counter.end()))
-  start = @pages.allocate(Int(end) + header_size)
-  @merge_words(layout, start, end, a.row, b.row)
+  size = Int(end - first)
+  start = @pages.allocate(size + header_size)
+  @merge_words(layout, start, first, size, a.row, b.row)
   for counter in [a.counter, b.counter] {
-    if counter == no_counter { continue }
-    edit word = @pages.words[start + Int(counter.word())]
+    if counter.end() <= first { continue }
+    edit word = @pages.words[start + Int(counter.word() - first)]
     word = layout.raised(word, counter)
   }
 
-  @write_header(start + Int(end), end)
+  window = @pages.words[start..start + max(size - shortest_window, 0)]
+  complete = window.common_prefix(layout.latest_words(first, Int(first) + window.size)).size
+  layout.close_before(first + u32(complete))
+  @write_header(start + size, first + u32(complete), end)
 }
 
-// Fills the words from `start` with the larger of two rows' counters.
-fn Rows.merge_words(edit self, layout: Layout, start: Size, size: Size, a: Row, b: Row) {
+// Fills a window at `start` with the larger of two rows' counters.
+fn Rows.merge_words(
+  edit self,
+  layout: Layout,
+  start: Size,
+  first: u32,
+  size: Size,
+  a: Row,
+  b: Row,
+) {
   (longer, shorter) = if @end(a) >= @end(b) { (a, b) } else { (b, a) }
-  copied = Int(@end(longer))
+  copied = Int(@end(longer).saturating_sub(first))
   @pages.words.copy_items(longer.header - copied, start, copied)
   @pages.words[start + copied..start + size].fill(0)
 
-  merged = Int(@end(shorter))
+  merged = Int(@end(shorter).saturating_sub(first))
   source = shorter.header - merged
   @pages.words.edit_split(max(start, source), (edit low, edit high) => {
     if source < start {
-      layout.merge(edit high[..merged], low[source..source + merged])
+      layout.merge(first, edit high[..merged], low[source..source + merged])
     } else {
-      layout.merge(edit low[start..start + merged], high[..merged])
+      layout.merge(first, edit low[start..start + merged], high[..merged])
     }
   })
 
@@ -94,9 +117,11 @@ fn Rows.merge_words(edit self, layout: Layout, start: Size, size: Size, a: Row, 
 
 // Whether a clock has reached an event. It reads just one lane, the event's.
 pub fn Rows.reaches(self, layout: Layout, clock: VectorClock, event: Counter) -> Bool {
+  first = @first(clock.row)
+  if event.word() < first { return true }
   mask = layout.lane_of(event).mask()
   if event.bits <= clock.counter.bits <= event.bits | u64(mask) { return true }
-  word = @words(clock.row).get(event.word()) else return false
+  word = @window(clock.row).get(event.word() - first) else return false
   word & mask >= event.value()
 }
 

@@ -33,15 +33,17 @@ test "a merge has the larger of each counter, and changes neither row" (
     b.push(column.b & column.width.largest)
   }
 
+  // No row has the last event of any lane, unless its counter there is full.
+  for lane in lanes { layout.count_events(lane.counter(lane.width.largest)) }
   b.truncate(Int(b_size) % (b.size + 1))
-  a_row = rows.add(packed(lanes, a))
-  b_row = rows.add(packed(lanes, b))
+  a_row = rows.add(0, packed(lanes, a))
+  b_row = rows.add(0, packed(lanes, b))
 
   // Each clock also has a counter beside its row, in a lane that neither row has.
   beside = [layout.add_short_lane(), layout.add_short_lane()]
   a_clock = VectorClock { row: a_row, counter: beside[0].counter(3) }
   b_clock = VectorClock { row: b_row, counter: beside[1].counter(15) }
-  merged = [rows.merge(layout, a_clock, b_clock), rows.merge(layout, b_clock, a_clock)]
+  merged = [rows.merge(edit layout, a_clock, b_clock), rows.merge(edit layout, b_clock, a_clock)]
 
   b.grow_to(a.size, 0)
   for row in merged {
@@ -58,9 +60,30 @@ test "a merge has the larger of each counter, and changes neither row" (
 
 test "a row is freed with its last user" {
   var rows = Rows.new()
-  row = rows.add([1, 1, 1])
+  row = rows.add(0, [1, 1, 1])
   rows.release(rows.share(row))
   expect rows.word_count() == 3 + header_size
   rows.release(row)
   expect rows.word_count() == 0
+}
+
+test "a row leaves out the words that it has every event of, up to the first that it doesn't" {
+  var layout = Layout.new(), rows = Rows.new()
+  lanes = List.filled_by(8 * 40, _ => layout.add_short_lane())
+  for lane in lanes { layout.count_events(lane.counter(2)) }
+
+  behind = each(0, 7, 8, 100, 319)
+  var ticks = List.filled(lanes.size, u32(2))
+  ticks[behind] = 1
+  var row = rows.add(0, packed(lanes, ticks))
+  for _ in 0..3 {
+    row = rows.merge(edit layout, VectorClock { row, counter: no_counter }, blank_clock)
+  }
+
+  expect rows.first(row) == min(behind / 8, 40 - shortest_window) and rows.end(row) == 40
+  expect layout.first_open == rows.first(row)
+  for i, lane in lanes {
+    expect rows.reaches(layout, VectorClock { row, counter: no_counter }, lane.counter(2))
+      == (i != behind)
+  }
 }

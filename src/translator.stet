@@ -2,22 +2,28 @@
 // from the one before, by translating just the counters that differ.
 import ./layout { Layout }
 import ./plan { Plan }
-import ./rows { Row, Rows, empty_row }
+import ./rows { Row, Rows, empty_row, shortest_window }
 
 // Words are compared this many at a time.
 const block_size = 32
 
 pub type Translator {
+  pub new_layout: Layout,
+  pub new_rows: Rows,
+
   // These have an item for each old word. live_bits covers its live lanes.
   words: List<OldWord>,
   live_bits: List<u32>,
 
-  // The last row, and each live lane's rank in it.
+  // All the words of the last row, where its window starts, and each live lane's rank in it.
   source: List<u32>,
+  source_first: u32 = 0,
   ranks: List<u32>,
 
-  // Its translation, which is zero from `end` on, and the row where that's stored.
+  // Its translation, which is complete before `first` and zero from `end` on, and the row where
+  // that's stored.
   packed: List<u32>,
+  first: Size = 0,
   end: Size = 0,
   stored: Row = empty_row,
 
@@ -29,7 +35,7 @@ pub type Translator {
 // live_tops has the top bit of each of a word's live lanes, whose moves start at first_move.
 type OldWord { top_bits: u32 = 0, live_tops: u32 = 0, first_move: u32 = 0 }
 
-pub fn Translator.new(plan: Plan, old_layout: Layout, new_layout: Layout) -> Translator {
+pub fn Translator.new(plan: Plan, old_layout: Layout, take new_layout: Layout) -> Translator {
   size = old_layout.word_count()
   var words = List.filled(size, OldWord {}), live_bits = List.filled(size, u32(0))
   for index, move in reverse plan.moves {
@@ -47,17 +53,37 @@ pub fn Translator.new(plan: Plan, old_layout: Layout, new_layout: Layout) -> Tra
     ranks: List.filled(plan.moves.size, u32(0)),
     packed: List.filled(new_layout.word_count(), u32(0)),
     changed: List.filled(plan.moves.size + 1, u32(0)),
+    new_layout,
+    new_rows: Rows.new(),
   }
 }
 
 // Adds a row's translation to new_rows, and returns it with a user for the caller. Rows have to
 // come in order of their ends. Neighbors whose translations are equal become one row.
-pub fn Translator.translate(edit self, plan: Plan, words: [u32], edit new_rows: Rows) -> Row {
-  @read_words(0, words)
-  if not @update_ranks(plan) { return new_rows.share(@stored) }
+pub fn Translator.translate(edit self, plan: Plan, layout: Layout, rows: Rows, row: Row) -> Row {
+  first = rows.first(row)
+  if first > @source_first {
+    @read_words(@source_first, layout.latest_words(@source_first, first))
+  }
+
+  @source_first = first
+  @read_words(first, rows.window(row))
+  if not @update_ranks(plan) { return @new_rows.share(@stored) }
 
   while @end > 0 and @packed[@end - 1] == 0 { @end -= 1 }
-  @stored = if @end == 0 { new_rows.share(empty_row) } else { new_rows.add(@packed[..@end]) }
+  last_first = max(@end - shortest_window, 0)
+  @first = min(@first, last_first)
+  while @first < last_first and @packed[@first] == @new_layout.latest_word(u32(@first)) {
+    @first += 1
+  }
+
+  @new_layout.close_before(u32(@first))
+  @stored = if @end == 0 {
+    @new_rows.share(empty_row)
+  } else {
+    @new_rows.add(u32(@first), @packed[@first..@end])
+  }
+
   @stored
 }
 
@@ -112,6 +138,7 @@ fn Translator.update_ranks(edit self, plan: Plan) -> Bool {
     // A column's new counter is the sum of its lanes' ranks. This wraps if the rank has fallen.
     change = rank -% replace(edit @ranks[index], rank)
     @packed[move.to.word] +%= change <<% move.to.shift
+    @first = min(@first, move.to.word)
     @end = max(@end, Int(move.to.word) + 1)
     changes |= change
   }
