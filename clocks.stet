@@ -3,10 +3,14 @@
 
 pub module
 
+import hint
 import ./src/collector
-import ./src/pacer { Pacer }
+import ./src/pacer { Chore, Load, Pacer }
 import ./src/slots { Handle }
 import ./src/store { Roots, Store }
+
+// Roughly what a task, a message or an event takes, apart from its row.
+const words_per_slot = 6
 
 // A handle stays valid across collections. Use it only with the Clocks that it came from.
 pub type Task { handle: Handle }
@@ -50,7 +54,7 @@ pub data Usage {
   clock_bytes: Int,
 }
 
-// With `automatic`, any call that changes the clocks may also collect. With `manual`, only
+// With `automatic`, `record`, `receive` and `observe` may also collect. With `manual`, only
 // `collect` does, which lets you choose when to pause.
 pub type Collection = automatic | manual
 
@@ -61,26 +65,19 @@ pub fn Clocks.new(collection: Collection = :automatic) -> Clocks {
 }
 
 // Starts a task that comes after nothing.
-pub fn Clocks.start(edit self) -> Task {
-  handle = @roots.tasks.insert(@store.blank())
-  @collect_if_due()
-  Task { handle }
-}
+pub fn Clocks.start(edit self) -> Task { Task { handle: @roots.tasks.insert(@store.blank()) } }
 
 // Starts a task that comes after all that its parent has done or learned so far.
 pub fn Clocks.spawn(edit self, parent: Task) -> Task fails Stale {
   edit clock = @roots.tasks.get(parent.handle) else fail :finished_task
   child = @store.fork(edit clock)
-  handle = @roots.tasks.insert(child)
-  @collect_if_due()
-  Task { handle }
+  Task { handle: @roots.tasks.insert(child) }
 }
 
 // Ends a task. Its held events can still be compared, and its messages can still be received.
 pub fn Clocks.finish(edit self, task: Task) fails Stale {
   clock = @roots.tasks.remove(task.handle) else fail :finished_task
   @store.rows.release(clock.row)
-  @collect_if_due()
 }
 
 // Records a task's next event, and holds it until it's released.
@@ -95,15 +92,12 @@ pub fn Clocks.record(edit self, task: Task) -> Event fails Stale {
 pub fn Clocks.release(edit self, event: Event) fails Stale {
   stamp = @roots.events.remove(event.handle) else fail :released_event
   @store.rows.release(stamp.row)
-  @collect_if_due()
 }
 
 // Makes a message that carries all that a task has done or learned so far.
 pub fn Clocks.send(edit self, sender: Task) -> Message fails Stale {
   clock = @roots.tasks.get(sender.handle) else fail :finished_task
-  handle = @roots.messages.insert(@store.snapshot(clock))
-  @collect_if_due()
-  Message { handle }
+  Message { handle: @roots.messages.insert(@store.snapshot(clock)) }
 }
 
 // Delivers a message, which spends it. The task's later events come after all that it carried.
@@ -119,7 +113,6 @@ pub fn Clocks.receive(edit self, receiver: Task, message: Message) fails Stale {
 pub fn Clocks.discard(edit self, message: Message) fails Stale {
   sent = @roots.messages.remove(message.handle) else fail :spent_message
   @store.rows.release(sent.row)
-  @collect_if_due()
 }
 
 // Puts a task's later events after a held event, as when it takes a lock that the event released.
@@ -142,10 +135,7 @@ pub fn Clocks.compare(self, first: Event, second: Event) -> Order fails Stale {
 
 // Retires the columns of finished tasks that have no held event, renumbers the ticks that are left,
 // and repacks every clock. No handle and no answer changes.
-pub fn Clocks.collect(edit self) {
-  collector.collect(edit @store, edit @roots)
-  @pacer.note_collection(@size())
-}
+pub fn Clocks.collect(edit self) { @carry_out(:repack) }
 
 pub fn Clocks.usage(self) -> Usage {
   Usage {
@@ -158,12 +148,33 @@ pub fn Clocks.usage(self) -> Usage {
   }
 }
 
-// Ends each call that changes the clocks. A collection moves every row and column, so it has to
-// wait until the call has put all of its clocks back in the roots.
-fn Clocks.collect_if_due(edit self) {
-  if @collection is :manual { return }
-  @pacer.count_call()
-  if @pacer.is_due(@size(), @store.rows.words_written) { @collect() }
+// Ends each call that adds lanes or rows. A collection may move them all, so it has to wait until
+// the call has put all of its clocks back in the roots.
+inline fn Clocks.collect_if_due(edit self) {
+  if @pacer.count_call() { @check_pacer() }
 }
 
-fn Clocks.size(self) -> Int { @store.size() + @roots.size() }
+fn Clocks.check_pacer(edit self) {
+  hint.no_inline()
+  if @pacer.check(@load()) is some(chore) and @collection is :automatic { @carry_out(chore) }
+}
+
+fn Clocks.carry_out(edit self, chore: Chore) {
+  match chore {
+    :retire => collector.retire(edit @store, @roots)
+    :repack => collector.repack(edit @store, edit @roots)
+  }
+
+  @pacer.note_done(chore, @load())
+}
+
+fn Clocks.load(self) -> Load {
+  Load {
+    size: @store.size() + words_per_slot * @roots.capacity(),
+    clocks: @roots.count(),
+    slots: @roots.capacity(),
+    columns: @store.columns.count + @store.columns.links.size,
+    layout_end: @store.columns.layout.end(),
+    words_merged: @store.rows.words_written,
+  }
+}

@@ -209,3 +209,24 @@ test "clocks that have heard of every finished task stay short, however many eve
   expect clocks.usage().clock_bytes < 5000 * 64 and clocks.usage().columns == 5000
   expect clocks.compare(events[0], events[4999]) == :before
 }
+
+test "order survives in a task and a message that sit idle while their columns are retired" {
+  var clocks = Clocks.new()
+  idle = clocks.start()
+  sender = clocks.start()
+  clocks.release(clocks.record(sender))
+  clocks.receive(idle, clocks.send(sender))
+  message = clocks.send(sender)
+  clocks.finish(sender)
+
+  for _ in 0..300 {
+    for event in run_chain(edit clocks, 10) { clocks.release(event) }
+  }
+
+  expect clocks.usage().bytes_per_clock < 500
+  unrelated = run_chain(edit clocks, 100)
+  if each(false, true) { clocks.collect() }
+  clocks.receive(idle, message)
+  last = clocks.record(idle)
+  expect unrelated.all(event => clocks.compare(event, last) == :concurrent)
+}

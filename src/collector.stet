@@ -6,10 +6,18 @@ import ./rows { Row, Rows, empty_row }
 import ./store { Roots, Store }
 import ./translator { Translator }
 
-pub fn collect(edit store: Store, edit roots: Roots) {
+// Retires the columns that aren't needed. No row is rewritten, so their lanes only leave the layout
+// if they're older than every live one. The others keep their room until the next repacking.
+pub fn retire(edit store: Store, roots: Roots) -> ignorable LiveLanes {
   live = LiveLanes.trace(store.columns.layout, roots)
   store.columns.retire(live.count(), lane => live.has(lane))
+  store.columns.layout.drop_before(live.oldest_word())
+  live
+}
 
+// Retires columns, renumbers the ticks of the others, and rewrites every clock to match.
+pub fn repack(edit store: Store, edit roots: Roots) {
+  live = retire(edit store, roots)
   (plan, layout) = Plan.new(store.columns, live, roots)
   move_counters(edit roots, plan, store.columns.layout, layout)
   repack_rows(edit store, edit roots, plan, layout)

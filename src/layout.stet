@@ -11,6 +11,9 @@ const short_lanes_per_word = 8
 const table_step = 32
 
 pub type Layout {
+  // The words before this one have been dropped, and the tables start with it.
+  pub readonly first: u32 = 0,
+
   // These have an item for each word. They repeat what its Width says, in a form that vectorizes.
   top_bits: List<u32> = [],
   top_shifts: List<Shift> = [],
@@ -33,18 +36,37 @@ pub type Layout {
 
 pub fn Layout.new() -> Layout { Layout {} }
 
-pub fn Layout.word_count(self) -> Size { @next_short_lane.ceil_div(short_lanes_per_word) }
+// Returns the index of the word after the last.
+pub fn Layout.end(self) -> u32 { u32(@next_short_lane.ceil_div(short_lanes_per_word)) }
 
-pub inline fn Layout.latest_word(self, word: u32) -> u32 { @latest[word] }
+pub fn Layout.word_count(self) -> Size { @end() - @first }
 
-pub inline fn Layout.latest_words(self, first: Size, end: Size) -> [u32] { @latest[first..end] }
+// Returns a word's place in a table that starts at the layout's first word.
+pub inline fn Layout.offset(self, word: u32) -> Int { Int(word) - Int(@first) }
+
+// Drops the words before one that's still needed. If there's none, it drops all that are full.
+pub fn Layout.drop_before(edit self, needed: u32?) {
+  word = needed else u32(@next_short_lane / short_lanes_per_word)
+  count = @offset(word)
+  @top_bits.remove_range(0, count)
+  @top_shifts.remove_range(0, count)
+  @latest.remove_range(0, count)
+  @first = word
+  @close_before(word)
+}
+
+pub inline fn Layout.latest_word(self, word: u32) -> u32 { @latest[@offset(word)] }
+
+pub inline fn Layout.latest_words(self, first: u32, count: Size) -> [u32] {
+  @latest[@offset(first)..@offset(first) + count]
+}
 
 // Closes the lanes before a word, so that a clock that has all of their events always will.
 pub inline fn Layout.close_before(edit self, word: u32) { @first_open = max(@first_open, word) }
 
 // Returns the lane that holds a bit of a word.
 pub inline fn Layout.lane_at(self, word: u32, bit: Shift) -> Lane {
-  top_shift = @top_shifts[word]
+  top_shift = @top_shifts[@offset(word)]
   Lane { word, shift: bit & ~top_shift, width: Width.all[top_shift.bit_width()] }
 }
 
@@ -81,16 +103,16 @@ pub fn Layout.add_lane(edit self, width: Width, lowest_word: u32 = 0) -> Lane {
 }
 
 fn Layout.add_word(edit self, width: Width) -> Lane {
-  word = u32(@word_count())
+  word = @end()
   @next_short_lane = (Int(word) + 1) * short_lanes_per_word
   @grow_past(word)
-  @top_bits[word] = width.top_bits
-  @top_shifts[word] = u8(width.bits - 1)
+  @top_bits[@offset(word)] = width.top_bits
+  @top_shifts[@offset(word)] = u8(width.bits - 1)
   Lane { word, shift: 0, width }
 }
 
 inline fn Layout.grow_past(edit self, word: u32) {
-  if word < @latest.size { return }
+  if @offset(word) < @latest.size { return }
   hint.cold_path()
   @top_bits.grow_by(table_step, short_width.top_bits)
   @top_shifts.grow_by(table_step, u8(short_width.bits - 1))
@@ -99,21 +121,23 @@ inline fn Layout.grow_past(edit self, word: u32) {
 
 // Counts more events in a lane, which has to have room for them.
 pub inline fn Layout.count_events(edit self, events: Counter) {
-  @latest[events.word()] += events.value()
+  @latest[@offset(events.word())] += events.value()
 }
 
 // Returns a word of a clock, raised to a counter in that word.
 pub inline fn Layout.raised(self, word: u32, counter: Counter) -> u32 {
-  lane_maximums(word, counter.value(), @top_bits[counter.word()], @top_shifts[counter.word()])
+  at = @offset(counter.word())
+  lane_maximums(word, counter.value(), @top_bits[at], @top_shifts[at])
 }
 
 // Raises each counter of a clock's words to the other's, where that's larger. Both start at
 // `first`.
-pub fn Layout.merge(self, first: Size, edit words: [u32], other: [u32]) {
+pub fn Layout.merge(self, first: u32, edit words: [u32], other: [u32]) {
   require other.size <= words.size
 
-  end = first + other.size
-  merge_words(edit words[..other.size], other, @top_bits[first..end], @top_shifts[first..end])
+  start = @offset(first)
+  end = start + other.size
+  merge_words(edit words[..other.size], other, @top_bits[start..end], @top_shifts[start..end])
 }
 
 simd fn merge_words(edit words: [u32], other: [u32], top_bits: [u32], top_shifts: [Shift]) {

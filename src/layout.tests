@@ -49,3 +49,18 @@ test "a closed word's spare lanes aren't used" {
   layout.close_before(1)
   expect layout.add_lane(:bits8).word == 1
 }
+
+test "dropping old words leaves the others where they were" {
+  var layout = Layout.new()
+  lanes = List.filled_by(100, i => layout.add_lane(if i % 2 == 0 { :bits16 } else { :bits32 }))
+  for i, lane in lanes { layout.count_events(lane.counter(u32(i))) }
+  layout.drop_before(lanes[60].word)
+  expect layout.word_count() == 30 and layout.end() == 75
+  for i in 60..100 {
+    expect layout.lane_of(lanes[i].counter(1)) == lanes[i]
+    expect lanes[i].tick_in(layout.latest_word(lanes[i].word)) == i
+  }
+
+  layout.drop_before(none)
+  expect layout.word_count() == 0 and layout.add_short_lane().word == 75
+}

@@ -1,27 +1,77 @@
-// Decides when to collect. A collection takes time in proportion to the size of what is stored, so
-// each one waits until the calls since the last have done enough to pay for it.
+// Decides when to collect, and how much of a collection to do. It takes time in proportion to the
+// size of what is stored, so each one waits until the calls since the last have paid for it.
 //
 // Sizes and work are both counted in words, and a call counts as two.
 
-// Less than this isn't worth a collection.
+const calls_between_checks = 256
+
+// Less than this isn't worth repacking.
 const slack = 8192
 
-const work_per_stored_word = 64
+// Nor are clocks that average less than this many words, unless there are very many of them.
+const words_allowed_per_clock = 80
+const most_words_allowed = 1 << 21
 
-pub type Pacer { size_after_last: Int = 0, calls: Int = 0 }
+const work_per_stored_word = 64
+const columns_per_slot = 4
+const column_slack = 256
+
+// Words are numbered in 32 bits, and only repacking starts their numbers again.
+const last_comfortable_word = 1 << 31
+
+// Retiring columns only reads the roots. Repacking does that too, and then rewrites every row.
+pub type Chore = retire | repack
+
+pub data Load {
+  size: Int,
+
+  // The number of tasks, messages and events, and of the slots for them.
+  clocks: Int,
+  slots: Int,
+
+  // Each lane after a column's first counts as a column here.
+  columns: Int,
+  layout_end: Int,
+
+  // How many words have been merged since the last repacking.
+  words_merged: Int,
+}
+
+pub type Pacer {
+  calls_until_check: Int = calls_between_checks,
+  calls_since_repacking: Int = 0,
+  size_after_repacking: Int = 0,
+  columns_after_retiring: Int = 0,
+}
 
 pub fn Pacer.new() -> Pacer { Pacer {} }
 
-pub fn Pacer.count_call(edit self) { @calls += 1 }
-
-pub fn Pacer.note_collection(edit self, size: Int) {
-  @size_after_last = size
-  @calls = 0
+// Returns whether it's time to check.
+pub inline fn Pacer.count_call(edit self) -> Bool {
+  @calls_until_check -= 1
+  @calls_until_check == 0
 }
 
 // Growth keeps memory within twice what was last needed. Work catches the clocks that are wider
 // than they need be but take little memory, as after most of the history has been released.
-pub fn Pacer.is_due(self, size: Int, words_written: Int) -> Bool {
-  work = 2 * @calls + words_written
-  size > 2 * @size_after_last + slack or work > work_per_stored_word * size + slack
+pub fn Pacer.check(edit self, load: Load) -> Chore? {
+  @calls_until_check = calls_between_checks
+  @calls_since_repacking += calls_between_checks
+
+  allowed = min(words_allowed_per_clock * load.clocks, most_words_allowed)
+  has_grown = load.size > max(2 * @size_after_repacking, allowed) + slack
+  work = 2 * @calls_since_repacking + load.words_merged
+  has_worked = work > work_per_stored_word * load.size + slack
+  if has_grown or has_worked or load.layout_end > last_comfortable_word { return :repack }
+
+  new_columns = load.columns - @columns_after_retiring
+  if new_columns > columns_per_slot * load.slots + column_slack { :retire } else { none }
+}
+
+pub fn Pacer.note_done(edit self, chore: Chore, load: Load) {
+  @columns_after_retiring = load.columns
+  if chore is :repack {
+    @size_after_repacking = load.size
+    @calls_since_repacking = 0
+  }
 }

@@ -9,23 +9,36 @@ import ./layout { Layout }
 import ./ranks { Ranks, blank_bitmap, is_marked, mark }
 import ./store { Roots }
 
-// A mark at the lowest bit of each live lane.
-pub type LiveLanes { marks: Ranks }
+// A mark at the lowest bit of each live lane, counting from the layout's first word.
+pub type LiveLanes { marks: Ranks, first_word: u32 }
 
 pub fn LiveLanes.trace(layout: Layout, roots: Roots) -> LiveLanes {
   var bitmap = blank_bitmap(32 * layout.word_count())
-  roots.each_needed_counter(counter => mark(edit bitmap, position(layout.lane_of(counter))))
-  LiveLanes { marks: Ranks.of(bitmap) }
+  roots.each_needed_counter(counter => {
+    mark(edit bitmap, position(layout.lane_of(counter), layout.first))
+  })
+
+  LiveLanes { marks: Ranks.of(bitmap), first_word: layout.first }
 }
 
-inline fn position(lane: Lane) -> Size { 32 * Int(lane.word) + Int(lane.shift) }
+inline fn position(lane: Lane, first_word: u32) -> Size {
+  32 * Int(lane.word - first_word) + Int(lane.shift)
+}
 
 pub fn LiveLanes.count(self) -> Int { @marks.below(64 * @marks.words.size - 1) }
 
-pub fn LiveLanes.has(self, lane: Lane) -> Bool { is_marked(@marks.words, position(lane)) }
+pub fn LiveLanes.has(self, lane: Lane) -> Bool {
+  is_marked(@marks.words, position(lane, @first_word))
+}
 
 // Returns the number of live lanes before this one.
-pub inline fn LiveLanes.index_of(self, lane: Lane) -> Int { @marks.below(position(lane)) }
+inline fn LiveLanes.index_of(self, lane: Lane) -> Int { @marks.below(position(lane, @first_word)) }
+
+// Returns the first word that has a live lane.
+pub fn LiveLanes.oldest_word(self) -> u32? {
+  at = try @marks.words.find_where(marks => marks != 0)
+  @first_word + u32((64 * at + @marks.words[at].trailing_zeros()) / 32)
+}
 
 fn LiveLanes.list(self, layout: Layout) -> List<Lane> {
   var lanes = List<Lane>()
@@ -33,7 +46,7 @@ fn LiveLanes.list(self, layout: Layout) -> List<Lane> {
     var rest = marks
     while rest != 0 {
       bit = 64 * at + rest.trailing_zeros()
-      lanes.push(layout.lane_at(u32(bit / 32), u8(bit % 32)))
+      lanes.push(layout.lane_at(@first_word + u32(bit / 32), u8(bit % 32)))
       rest &= rest - 1
     }
   }
@@ -47,7 +60,7 @@ fn LiveLanes.list(self, layout: Layout) -> List<Lane> {
 pub data Move { from: Lane, to: Lane, first_tick: Size, needed_before: Int = 0, earlier: u32 = 0 }
 
 pub type Plan {
-  pub readonly live: LiveLanes,
+  live: LiveLanes,
 
   // There's one for each live lane.
   pub readonly moves: List<Move>,
@@ -113,7 +126,7 @@ pub inline fn Plan.rank(self, move: Move, word: u32) -> u32 {
 
 // Returns what a counter becomes, which is no_counter if it has nothing left to say.
 pub fn Plan.moved(self, old_layout: Layout, counter: Counter) -> Counter {
-  if counter == no_counter { return no_counter }
+  if counter.end() <= old_layout.first { return no_counter }
   lane = old_layout.lane_of(counter)
   if not @live.has(lane) { return no_counter }
   move = @moves[@live.index_of(lane)]

@@ -70,8 +70,8 @@ inline fn Rows.write_header(edit self, header: Size, first: u32, end: u32) -> Ro
 
 // Returns a new row that has all that two clocks know, and one user.
 pub fn Rows.merge(edit self, edit layout: Layout, a: VectorClock, b: VectorClock) -> Row {
-  first = max(@first(a.row), @first(b.row))
-  end = max(max(@end(a.row), @end(b.row)), max(a.counter.end(), b.counter.end()))
+  first = max(max(@first(a.row), @first(b.row)), layout.first)
+  end = max(max(@end(a.row), @end(b.row)), max(max(a.counter.end(), b.counter.end()), first))
   size = Int(end - first)
   start = @pages.allocate(size + header_size)
   @merge_words(layout, start, first, size, a.row, b.row)
@@ -82,7 +82,7 @@ pub fn Rows.merge(edit self, edit layout: Layout, a: VectorClock, b: VectorClock
   }
 
   window = @pages.words[start..start + max(size - shortest_window, 0)]
-  complete = window.common_prefix(layout.latest_words(first, Int(first) + window.size)).size
+  complete = window.common_prefix(layout.latest_words(first, window.size)).size
   layout.close_before(first + u32(complete))
   @write_header(start + size, first + u32(complete), end)
 }

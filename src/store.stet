@@ -14,9 +14,12 @@ pub fn Roots.new() -> Roots {
   Roots { tasks: Slots.new(), messages: Slots.new(), events: Slots.new() }
 }
 
-// Returns roughly how many words the roots take.
-pub fn Roots.size(self) -> Int {
-  6 * (@tasks.capacity() + @messages.capacity() + @events.capacity())
+pub fn Roots.count(self) -> Int {
+  Int(@tasks.count) + Int(@messages.count) + Int(@events.count)
+}
+
+pub fn Roots.capacity(self) -> Int {
+  @tasks.capacity() + @messages.capacity() + @events.capacity()
 }
 
 // Visits the last event of each running task that has recorded any.
@@ -54,7 +57,7 @@ pub fn Store.new() -> Store { Store { columns: Columns.new(), rows: Rows.new() }
 
 // Returns roughly how many words the store takes.
 pub fn Store.size(self) -> Int {
-  @rows.word_count() + 12 * (@columns.count + @columns.links.size)
+  @rows.word_count() + 3 * (@columns.layout.word_count() + @columns.links.size)
 }
 
 // Returns a clock that knows nothing.

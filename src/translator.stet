@@ -17,7 +17,7 @@ pub type Translator {
 
   // All the words of the last row, where its window starts, and each live lane's rank in it.
   source: List<u32>,
-  source_first: u32 = 0,
+  source_first: u32,
   ranks: List<u32>,
 
   // Its translation, which is complete before `first` and zero from `end` on, and the row where
@@ -39,17 +39,18 @@ pub fn Translator.new(plan: Plan, old_layout: Layout, take new_layout: Layout) -
   size = old_layout.word_count()
   var words = List.filled(size, OldWord {}), live_bits = List.filled(size, u32(0))
   for index, move in reverse plan.moves {
-    edit word = words[move.from.word]
+    edit word = words[old_layout.offset(move.from.word)]
     word.top_bits = move.from.width.top_bits
     word.live_tops |= move.from.mask() & word.top_bits
     word.first_move = u32(index)
-    live_bits[move.from.word] |= move.from.mask()
+    live_bits[old_layout.offset(move.from.word)] |= move.from.mask()
   }
 
   Translator {
     words,
     live_bits,
     source: List.filled(size, u32(0)),
+    source_first: old_layout.first,
     ranks: List.filled(plan.moves.size, u32(0)),
     packed: List.filled(new_layout.word_count(), u32(0)),
     changed: List.filled(plan.moves.size + 1, u32(0)),
@@ -61,14 +62,15 @@ pub fn Translator.new(plan: Plan, old_layout: Layout, take new_layout: Layout) -
 // Adds a row's translation to new_rows, and returns it with a user for the caller. Rows have to
 // come in order of their ends. Neighbors whose translations are equal become one row.
 pub fn Translator.translate(edit self, plan: Plan, layout: Layout, rows: Rows, row: Row) -> Row {
-  first = rows.first(row)
-  if first > @source_first {
-    @read_words(@source_first, layout.latest_words(@source_first, first))
-  }
-
+  first = max(rows.first(row), layout.first)
+  complete = layout.latest_words(@source_first, first.saturating_sub(@source_first))
+  @read_words(layout.offset(@source_first), complete)
+  @read_words(
+    layout.offset(first),
+    rows.window(row).last_items(rows.end(row).saturating_sub(first)),
+  )
   @source_first = first
-  @read_words(first, rows.window(row))
-  if not @update_ranks(plan) { return @new_rows.share(@stored) }
+  if not @update_ranks(plan, layout) { return @new_rows.share(@stored) }
 
   while @end > 0 and @packed[@end - 1] == 0 { @end -= 1 }
   last_first = max(@end - shortest_window, 0)
@@ -87,11 +89,11 @@ pub fn Translator.translate(edit self, plan: Plan, layout: Layout, rows: Rows, r
   @stored
 }
 
-// Takes the source's words from `first` on, and lists the lanes that change.
-simd fn Translator.read_words(edit self, first: Size, words: [u32]) {
+// Takes the source's words from an offset on, and lists the lanes that change.
+simd fn Translator.read_words(edit self, offset: Size, words: [u32]) {
   var at: Size = 0
   while at + block_size <= words.size {
-    start = first + at
+    start = offset + at
     block = words[at..at + block_size]
     source = @source[start..start + block_size]
     live_bits = @live_bits[start..start + block_size]
@@ -108,7 +110,7 @@ simd fn Translator.read_words(edit self, first: Size, words: [u32]) {
     at += block_size
   }
 
-  for rest in at..words.size { @read_word(first + rest, words[rest]) }
+  for rest in at..words.size { @read_word(offset + rest, words[rest]) }
 }
 
 inline fn Translator.read_word(edit self, at: Size, value: u32) {
@@ -129,11 +131,11 @@ inline fn Translator.read_word(edit self, at: Size, value: u32) {
 }
 
 // Brings the translation up to date with the source, and returns whether any rank changed.
-fn Translator.update_ranks(edit self, plan: Plan) -> Bool {
+fn Translator.update_ranks(edit self, plan: Plan, layout: Layout) -> Bool {
   var changes: u32 = 0
   for index in @changed[..@changed_count] {
     move = plan.moves[index]
-    rank = plan.rank(move, @source[move.from.word])
+    rank = plan.rank(move, @source[layout.offset(move.from.word)])
 
     // A column's new counter is the sum of its lanes' ranks. This wraps if the rank has fallen.
     change = rank -% replace(edit @ranks[index], rank)
