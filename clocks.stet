@@ -175,6 +175,6 @@ fn Clocks.load(self) -> Load {
     slots: @roots.capacity(),
     columns: @store.columns.count + @store.columns.links.size,
     layout_end: @store.columns.layout.end(),
-    words_merged: @store.rows.words_written,
+    words_merged: @store.rows.words_merged,
   }
 }

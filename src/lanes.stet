@@ -75,6 +75,19 @@ pub inline fn lane_maximums(a: u32, b: u32, top_bits: u32, top_shift: Shift) -> 
   (a & from_a) | (b & ~from_a)
 }
 
+// Does the same for a byte of 4-bit lanes. Processors have a vector instruction for max on bytes.
+pub inline fn nibble_maximums(a: u8, b: u8) -> u8 {
+  claim result >> 4 == max(a >> 4, b >> 4) and result & 0xf == max(a & 0xf, b & 0xf)
+
+  (max(a, b) & 0xf0) | max(a & 0xf, b & 0xf)
+}
+
+// Returns a word of 4-bit lanes, raised to the value of a counter.
+pub inline fn nibble_raised(word: u32, value: u32) -> u32 {
+  mask = u32(0xf) << (value.trailing_zeros() & 28)
+  (word & ~mask) | max(word & mask, value)
+}
+
 pub proof fn every_lane_gets_its_maximum(a: u32, b: u32, width: Width, shift: Shift) {
   require shift % width.bits == 0
 

@@ -8,7 +8,11 @@ pub const short_width = Width.bits4
 const short_lanes_per_word = 8
 
 // The tables grow by this many words at a time. Words that aren't in use yet have short lanes.
-const table_step = 32
+const table_step = 64
+
+// Words are merged and compared in blocks of this many. The tables always have at least a
+// block to spare.
+pub const block_size = 16
 
 pub type Layout {
   // The words before this one have been dropped, and the tables start with it.
@@ -24,6 +28,9 @@ pub type Layout {
   // No more events are counted in the words before this one, since some row has left them out.
   pub readonly first_open: u32 = 0,
 
+  // From this word on, every lane is short.
+  pub readonly first_all_short: u32 = 0,
+
   // The number of the next short lane, as if all the words before it had short lanes too.
   next_short_lane: Size = 0,
 
@@ -34,7 +41,11 @@ pub type Layout {
     if @spare[Int(width)] is some(lane) { lane.width == width }
   }
 
-pub fn Layout.new() -> Layout { Layout {} }
+pub fn Layout.new() -> Layout {
+  var layout = Layout {}
+  layout.grow()
+  layout
+}
 
 // Returns the index of the word after the last.
 pub fn Layout.end(self) -> u32 { u32(@next_short_lane.ceil_div(short_lanes_per_word)) }
@@ -105,6 +116,7 @@ pub fn Layout.add_lane(edit self, width: Width, lowest_word: u32 = 0) -> Lane {
 fn Layout.add_word(edit self, width: Width) -> Lane {
   word = @end()
   @next_short_lane = (Int(word) + 1) * short_lanes_per_word
+  if width != short_width { @first_all_short = word + 1 }
   @grow_past(word)
   @top_bits[@offset(word)] = width.top_bits
   @top_shifts[@offset(word)] = u8(width.bits - 1)
@@ -112,8 +124,11 @@ fn Layout.add_word(edit self, width: Width) -> Lane {
 }
 
 inline fn Layout.grow_past(edit self, word: u32) {
-  if @offset(word) < @latest.size { return }
-  hint.cold_path()
+  if @offset(word) + block_size >= @latest.size { @grow() }
+}
+
+fn Layout.grow(edit self) {
+  hint.no_inline()
   @top_bits.grow_by(table_step, short_width.top_bits)
   @top_shifts.grow_by(table_step, u8(short_width.bits - 1))
   @latest.grow_by(table_step, 0)

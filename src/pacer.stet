@@ -2,14 +2,15 @@
 // size of what is stored, so each one waits until the calls since the last have paid for it.
 //
 // Sizes and work are both counted in words, and a call counts as two.
+import ./pages { reach }
 
 const calls_between_checks = 256
 
 // Less than this isn't worth repacking.
 const slack = 8192
 
-// Nor are clocks that average less than this many words, unless there are very many of them.
-const words_allowed_per_clock = 80
+// Nor are clocks that are already short enough to merge without a loop, unless there are very many.
+const words_allowed_per_clock = reach
 const most_words_allowed = 1 << 21
 
 const work_per_stored_word = 64
@@ -33,7 +34,7 @@ pub data Load {
   columns: Int,
   layout_end: Int,
 
-  // How many words have been merged since the last repacking.
+  // How many words of long clocks have been merged since the last repacking.
   words_merged: Int,
 }
 

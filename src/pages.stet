@@ -7,6 +7,10 @@ import hint
 const first_page_bits = 11
 const runs_per_page = 8
 
+// So that a short run can be handled without a loop, this many words can be written from the start
+// of a new one, and read from anywhere in any.
+pub const reach = 80
+
 // This many words from address 0 are always zero, and can be shared like any run.
 const zero_words = 2
 
@@ -25,7 +29,7 @@ pub type Pages {
   limit: Size = 0,
 }
 
-pub fn Pages.new() -> Pages { Pages { words: List.filled(zero_words, u32(0)) } }
+pub fn Pages.new() -> Pages { Pages { words: List.filled(zero_words + reach, u32(0)) } }
 
 fn Pages.page_size(self) -> Size { 1 << @page_bits }
 
@@ -39,7 +43,7 @@ pub fn Pages.words_in_use(self) -> Int {
 
 // Returns the address of a new run, which has one user. Its words may hold anything.
 pub inline fn Pages.allocate(edit self, size: Size) -> Size {
-  if @next + size > @limit { @open_page(size) }
+  if @next + max(size, reach) > @limit { @open_page(size) }
   address = @next
   @next = address + size
   @share(address)
@@ -68,7 +72,7 @@ fn Pages.open_page(edit self, run_size: Size) {
   @users[page] = 1
   @next = Int(page) * @page_size()
   @limit = @next + @page_size()
-  @words.grow_to(@users.size * @page_size(), 0)
+  @words.grow_to(@users.size * @page_size() + reach, 0)
 }
 
 // Joins the pages in pairs, which moves no run.

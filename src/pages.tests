@@ -22,7 +22,7 @@ test "no run is overwritten while it has a user" (steps: List<Step>) {
       :allocate(n) | :allocate_huge(n) => {
         size = 1 + Int(n) * if step is :allocate(_) { 1 } else { 9 }
         address = pages.allocate(size)
-        pages.words[address..address + size].fill(u32(number + 1))
+        pages.words[address..address + max(size, reach)].fill(u32(number + 1))
         runs.push(Run { address, size, users: 1, filling: u32(number + 1) })
       }
       :share(pick) => if not runs.is_empty() {
@@ -41,6 +41,7 @@ test "no run is overwritten while it has a user" (steps: List<Step>) {
 
   expect pages.words[..zero_words].all(word => word == 0)
   for run in runs {
+    expect run.address + run.size + reach <= pages.words.size
     expect pages.words[run.address..run.address + run.size].all(word => word == run.filling)
     for _ in 0..run.users { pages.release(run.address) }
   }

@@ -5,9 +5,11 @@
 // have reached every event of the oldest lanes, and none of the newest. The words before the window
 // are the layout's latest, and those after it are zero. In its page, the window is followed by a
 // header, which has the indexes of its first word and of the word after its last.
-import ./lanes { Counter, no_counter }
-import ./layout { Layout }
-import ./pages { Pages }
+import hint
+import ./blocks { block_maximums, block_of, blocks_in_reach, words_in_common }
+import ./lanes { Counter, nibble_raised, no_counter }
+import ./layout { Layout, block_size }
+import ./pages { Pages, reach }
 
 const header_size = 2
 
@@ -30,8 +32,8 @@ pub const blank_clock = VectorClock { row: empty_row, counter: no_counter }
 pub type Rows {
   pages: Pages,
 
-  // How many words have been merged.
-  pub readonly words_written: Int = 0,
+  // How many words have been merged outside the fast path for short windows.
+  pub readonly words_merged: Int = 0,
 }
 
 pub fn Rows.new() -> Rows { Rows { pages: Pages.new() } }
@@ -69,9 +71,56 @@ inline fn Rows.write_header(edit self, header: Size, first: u32, end: u32) -> Ro
 }
 
 // Returns a new row that has all that two clocks know, and one user.
-pub fn Rows.merge(edit self, edit layout: Layout, a: VectorClock, b: VectorClock) -> Row {
+pub inline fn Rows.merge(edit self, edit layout: Layout, a: VectorClock, b: VectorClock) -> Row {
+  (a_end, b_end) = (@end(a.row), @end(b.row))
   first = max(max(@first(a.row), @first(b.row)), layout.first)
-  end = max(max(@end(a.row), @end(b.row)), max(max(a.counter.end(), b.counter.end()), first))
+  end = max(max(a_end, b_end), max(max(a.counter.end(), b.counter.end()), first))
+  size = Int(end - first)
+  if size > reach or first < layout.first_all_short {
+    return @merge_any(edit layout, a, b, first, end)
+  }
+
+  // A window's size is hard to predict, so this merges all the words in reach, without a branch.
+  start = @pages.allocate(size + header_size)
+  a_size = Int(max(a_end, first) - first)
+  b_size = Int(max(b_end, first) - first)
+  var blocks = [[u32(0); block_size]; blocks_in_reach]
+  a_words = @pages.words[a.row.header - a_size..a.row.header - a_size + reach]
+  b_words = @pages.words[b.row.header - b_size..b.row.header - b_size + reach]
+  for n in 0..blocks_in_reach {
+    blocks[n] = block_maximums(block_of(a_words, a_size, n), block_of(b_words, b_size, n))
+  }
+
+  edit window = @pages.words[start..start + reach]
+  for n in 0..blocks_in_reach {
+    for k in 0..block_size { window[n * block_size + k] = blocks[n][k] }
+  }
+
+  // A counter from before the window goes where the header will be.
+  for counter in [a.counter, b.counter] {
+    edit word = @pages.words[start + min(Int(counter.word() -% first), size)]
+    word = nibble_raised(word, counter.value())
+  }
+
+  // Only the first block is checked, so a long run of complete words takes a few merges to drop.
+  complete = min(
+    words_in_common(blocks[0], layout.latest_words(first, block_size)),
+    max(size - shortest_window, 0),
+  )
+  layout.close_before(first + u32(complete))
+  @write_header(start + size, first + u32(complete), end)
+}
+
+// Merges into a window of any size, whose lanes may have any widths.
+fn Rows.merge_any(
+  edit self,
+  edit layout: Layout,
+  a: VectorClock,
+  b: VectorClock,
+  first: u32,
+  end: u32,
+) -> Row {
+  hint.no_inline()
   size = Int(end - first)
   start = @pages.allocate(size + header_size)
   @merge_words(layout, start, first, size, a.row, b.row)
@@ -112,7 +161,7 @@ fn Rows.merge_words(
     }
   })
 
-  @words_written += size
+  @words_merged += size
 }
 
 // Whether a clock has reached an event. It reads just one lane, the event's.

@@ -1,3 +1,4 @@
+import random
 import ./lanes { Lane, Width }
 
 // A lane, with its counter in each of two rows.
@@ -24,13 +25,15 @@ test "a merge has the larger of each counter, and changes neither row" (
   columns: List<Column>,
   rounds: u8,
   b_size: u16,
+  all_short: Bool,
 ) {
   var layout = Layout.new(), rows = Rows.new()
   var lanes = List<Lane>(), a = List<u32>(), b = List<u32>()
   for column in columns.repeat(1 + rounds % 40) {
-    lanes.push(layout.add_lane(column.width))
-    a.push(column.a & column.width.largest)
-    b.push(column.b & column.width.largest)
+    width = if all_short { Width.bits4 } else { column.width }
+    lanes.push(layout.add_lane(width))
+    a.push(column.a & width.largest)
+    b.push(column.b & width.largest)
   }
 
   // No row has the last event of any lane, unless its counter there is full.
@@ -85,5 +88,24 @@ test "a row leaves out the words that it has every event of, up to the first tha
   for i, lane in lanes {
     expect rows.reaches(layout, VectorClock { row, counter: no_counter }, lane.counter(2))
       == (i != behind)
+  }
+}
+
+test "windows on either side of the fast path's limit merge alike" (seed: u32) {
+  var rng = random.new(seed)
+  for size in [1, 15, 16, 17, reach - 1, reach, reach + 1] {
+    var layout = Layout.new(), rows = Rows.new()
+    lanes = List.filled_by(8 * size, _ => layout.add_short_lane())
+    a = List.filled_by(lanes.size, _ => u32(rng.below(16)))
+    b = List.filled_by(rng.below(lanes.size), _ => u32(rng.below(16)))
+    for lane in lanes { layout.count_events(lane.counter(15)) }
+
+    // b's row comes first, so that it's a's words that lie past its end.
+    b_clock = VectorClock { row: rows.add(0, packed(lanes, b)), counter: no_counter }
+    a_clock = VectorClock { row: rows.add(0, packed(lanes, a)), counter: no_counter }
+    merged = rows.merge(edit layout, a_clock, b_clock)
+    for i, lane in lanes {
+      rows.expect_tick(layout, merged, lane, max(a[i], b.get(i) else 0))
+    }
   }
 }

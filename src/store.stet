@@ -89,7 +89,7 @@ pub inline fn Store.advance(edit self, edit task: TaskClock) -> VectorClock {
 }
 
 // Teaches a task all that another clock knows. Its new row also has its own counter.
-pub fn Store.merge(edit self, edit task: TaskClock, other: VectorClock) {
+pub simd fn Store.merge(edit self, edit task: TaskClock, other: VectorClock) {
   own = VectorClock { row: task.row, counter: task.cursor.counter }
   task.row = @rows.merge(edit @columns.layout, own, other)
   @rows.release(own.row)
