@@ -68,7 +68,7 @@ pub fn Clocks.new(collection: Collection = :automatic) -> Clocks {
 pub fn Clocks.start(edit self) -> Task { Task { handle: @roots.tasks.insert(@store.blank()) } }
 
 // Starts a task that comes after all that its parent has done or learned so far.
-pub fn Clocks.spawn(edit self, parent: Task) -> Task fails Stale {
+pub inline fn Clocks.spawn(edit self, parent: Task) -> Task fails Stale {
   edit clock = @roots.tasks.get(parent.handle) else fail :finished_task
   child = @store.fork(edit clock)
   Task { handle: @roots.tasks.insert(child) }

@@ -230,3 +230,23 @@ test "order survives in a task and a message that sit idle while their columns a
   last = clocks.record(idle)
   expect unrelated.all(event => clocks.compare(event, last) == :concurrent)
 }
+
+test "each of many children comes after just what its parent had recorded, and they share a clock" {
+  var clocks = Clocks.new(:manual), causes = List<Event>(), effects = List<Event>()
+  parent = clocks.start()
+  collects = each(false, true)
+  for _ in 0..3 {
+    causes.push(clocks.record(parent))
+    children = List.filled_by(100, _ => clocks.spawn(parent))
+    if collects { clocks.collect() }
+    for child in children { effects.push(clocks.record(clocks.spawn(child))) }
+  }
+
+  expect clocks.usage().clock_bytes < 1000
+  for round, cause in causes {
+    for number, effect in effects {
+      expect clocks.compare(cause, effect)
+        == if number / 100 >= round { :before } else { :concurrent }
+    }
+  }
+}

@@ -1,5 +1,6 @@
 // Shrinks the clocks to what can still be compared.
-import ./columns { Columns }
+import ./columns { Columns, Cursor }
+import ./lanes { no_counter }
 import ./layout { Layout }
 import ./plan { LiveLanes, Plan }
 import ./rows { Row, Rows, empty_row }
@@ -58,9 +59,14 @@ fn rows_in_use(stored: Rows, roots: Roots) -> List<Row> {
 fn move_counters(edit roots: Roots, plan: Plan, old_layout: Layout, new_layout: Layout) {
   roots.messages.edit_each((edit sent) => { sent.counter = plan.moved(old_layout, sent.counter) })
   roots.events.edit_each((edit event) => { event.counter = plan.moved(old_layout, event.counter) })
-  roots.tasks.edit_each((edit task) => if task.cursor.has_lane() {
+  roots.tasks.edit_each((edit task) => {
+    task.stored_for_children = no_counter
     counter = plan.moved(old_layout, task.cursor.counter)
-    lane = new_layout.lane_of(counter)
-    task.cursor.move_to(lane, lane.tick_in(counter.value()))
+    if task.cursor.has_lane() {
+      lane = new_layout.lane_of(counter)
+      task.cursor.move_to(lane, lane.tick_in(counter.value()))
+    } else {
+      task.cursor = Cursor.new(counter)
+    }
   })
 }

@@ -10,7 +10,8 @@ import ./layout { Layout, short_width }
 // A column only moves on to wider lanes once it has filled this many.
 const lanes_before_widening = 3
 
-// Where a task counts its events. It has no lane until the first one.
+// Where a task counts its events. It has no lane until the first one, and meanwhile its counter may
+// be one that it inherited.
 pub type Cursor {
   pub readonly counter: Counter,
 
@@ -22,11 +23,14 @@ pub type Cursor {
   lanes_filled: u8 = 0,
 }
 
-pub inline fn Cursor.new() -> Cursor {
-  Cursor { counter: no_counter, last: Counter { bits: 1 }, step: 0 }
+pub inline fn Cursor.new(inherited: Counter = no_counter) -> Cursor {
+  Cursor { counter: inherited, last: Counter { bits: 1 }, step: 0 }
 }
 
 pub inline fn Cursor.has_lane(self) -> Bool { @step != 0 }
+
+// Drops the counter unless it's the task's own. That's too hard to predict for a branch.
+pub inline fn Cursor.drop_inherited(edit self) { @counter.bits &= u64(0) -% u64(@has_lane()) }
 
 pub fn Cursor.move_to(edit self, lane: Lane, tick: u32) {
   @counter = lane.counter(tick)
@@ -58,7 +62,7 @@ pub fn width_after_collection(is_running: Bool, ticks: u32) -> Width {
   Width.holding(if is_running { max(ticks.saturating_add(1), short_width.largest) } else { ticks })
 }
 
-// Whether the cursor has to be renewed before it can advance.
+// Whether the cursor has to be renewed, or drop an inherited counter, before it can advance.
 pub inline fn Columns.is_blocked(self, cursor: Cursor) -> Bool {
   // With no_counter, the subtraction wraps to the largest number.
   cursor.counter.bits >= cursor.last.bits

@@ -1,11 +1,20 @@
 // Vector clocks, stored as packed rows.
+import hint
 import ./columns { Columns, Cursor }
 import ./lanes { Counter, no_counter }
 import ./rows { Row, Rows, VectorClock, blank_clock, empty_row }
 import ./slots { Slots }
 
 // What a task knows. The counter beside its row is the cursor's.
-pub data TaskClock { row: Row, cursor: Cursor }
+pub data TaskClock {
+  row: Row,
+  cursor: Cursor,
+
+  // Whether a child has inherited a counter from it, and the last one that it put in its row
+  // instead.
+  has_heir: Bool = false,
+  stored_for_children: Counter = no_counter,
+}
 
 // All the clocks that are still in use. Each is one user of its row.
 pub data Roots { tasks: Slots<TaskClock>, messages: Slots<VectorClock>, events: Slots<VectorClock> }
@@ -65,11 +74,22 @@ pub fn Store.blank(edit self) -> TaskClock {
   TaskClock { row: @rows.share(empty_row), cursor: Cursor.new() }
 }
 
-// Returns a clock for a new task that knows all that its parent does. The parent's counter goes
-// into the parent's row, so that any number of children can share that row.
-pub fn Store.fork(edit self, edit parent: TaskClock) -> TaskClock {
-  if parent.cursor.counter != no_counter { @merge(edit parent, blank_clock) }
-  TaskClock { row: @rows.share(parent.row), cursor: Cursor.new() }
+// Returns a clock for a new task that knows all that its parent does. The first child inherits the
+// parent's counter, since a task that hands over has no other. For later ones it goes into the
+// parent's row, so that any number of them can share that row.
+pub inline fn Store.fork(edit self, edit parent: TaskClock) -> TaskClock {
+  var inherited = no_counter
+  if parent.cursor.counter != parent.stored_for_children {
+    if parent.has_heir {
+      parent.stored_for_children = parent.cursor.counter
+      @merge(edit parent, blank_clock)
+    } else {
+      parent.has_heir = true
+      inherited = parent.cursor.counter
+    }
+  }
+
+  TaskClock { row: @rows.share(parent.row), cursor: Cursor.new(inherited) }
 }
 
 // Returns a copy of what a task knows.
@@ -79,19 +99,22 @@ pub inline fn Store.snapshot(edit self, task: TaskClock) -> VectorClock {
 
 // Counts an event on a task's clock.
 pub inline fn Store.advance(edit self, edit task: TaskClock) -> VectorClock {
-  if @columns.is_blocked(task.cursor) {
-    @merge(edit task, blank_clock)
-    @columns.renew(edit task.cursor)
-  }
-
+  if @columns.is_blocked(task.cursor) { @unblock(edit task) }
   @columns.advance(edit task.cursor)
   @snapshot(task)
 }
 
-// Teaches a task all that another clock knows. Its new row also has its own counter.
+fn Store.unblock(edit self, edit task: TaskClock) {
+  hint.no_inline()
+  @merge(edit task, blank_clock)
+  if task.cursor.has_lane() { @columns.renew(edit task.cursor) }
+}
+
+// Teaches a task all that another clock knows. Its new row also has its cursor's counter.
 pub simd fn Store.merge(edit self, edit task: TaskClock, other: VectorClock) {
   own = VectorClock { row: task.row, counter: task.cursor.counter }
   task.row = @rows.merge(edit @columns.layout, own, other)
+  task.cursor.drop_inherited()
   @rows.release(own.row)
 }
 
