@@ -6,8 +6,8 @@ pub module
 import hint
 import ./src/collector
 import ./src/pacer { Chore, Load, Pacer }
-import ./src/slots { Handle }
-import ./src/store { Roots, Store }
+import ./src/slots { Handle, no_handle }
+import ./src/store { Roots, SentClock, Store }
 
 // Roughly what a task, a message or an event takes, apart from its row.
 const words_per_slot = 6
@@ -70,7 +70,7 @@ pub fn Clocks.start(edit self) -> Task { Task { handle: @roots.tasks.insert(@sto
 // Starts a task that comes after all that its parent has done or learned so far.
 pub inline fn Clocks.spawn(edit self, parent: Task) -> Task fails Stale {
   edit clock = @roots.tasks.get(parent.handle) else fail :finished_task
-  child = @store.fork(edit clock)
+  child = @store.fork(edit clock, parent.handle)
   Task { handle: @roots.tasks.insert(child) }
 }
 
@@ -83,7 +83,7 @@ pub fn Clocks.finish(edit self, task: Task) fails Stale {
 // Records a task's next event, and holds it until it's released.
 pub fn Clocks.record(edit self, task: Task) -> Event fails Stale {
   edit clock = @roots.tasks.get(task.handle) else fail :finished_task
-  handle = @roots.events.insert(@store.advance(edit clock))
+  handle = @roots.events.insert(@store.advance(edit clock, task.handle))
   @collect_if_due()
   Event { handle }
 }
@@ -97,22 +97,23 @@ pub fn Clocks.release(edit self, event: Event) fails Stale {
 // Makes a message that carries all that a task has done or learned so far.
 pub fn Clocks.send(edit self, sender: Task) -> Message fails Stale {
   clock = @roots.tasks.get(sender.handle) else fail :finished_task
-  Message { handle: @roots.messages.insert(@store.snapshot(clock)) }
+  sent = SentClock { clock: @store.snapshot(clock), author: clock.author }
+  Message { handle: @roots.messages.insert(sent) }
 }
 
 // Delivers a message, which spends it. The task's later events come after all that it carried.
 pub fn Clocks.receive(edit self, receiver: Task, message: Message) fails Stale {
   edit clock = @roots.tasks.get(receiver.handle) else fail :finished_task
   sent = @roots.messages.remove(message.handle) else fail :spent_message
-  @store.merge(edit clock, sent)
-  @store.rows.release(sent.row)
+  @store.learn(edit clock, receiver.handle, sent)
+  @store.rows.release(sent.clock.row)
   @collect_if_due()
 }
 
 // Spends a message that will never be delivered.
 pub fn Clocks.discard(edit self, message: Message) fails Stale {
   sent = @roots.messages.remove(message.handle) else fail :spent_message
-  @store.rows.release(sent.row)
+  @store.rows.release(sent.clock.row)
 }
 
 // Puts a task's later events after a held event, as when it takes a lock that the event released.
@@ -120,7 +121,7 @@ pub fn Clocks.discard(edit self, message: Message) fails Stale {
 pub fn Clocks.observe(edit self, task: Task, event: Event) fails Stale {
   edit clock = @roots.tasks.get(task.handle) else fail :finished_task
   stamp = @roots.events.get(event.handle) else fail :released_event
-  @store.merge(edit clock, stamp)
+  @store.learn(edit clock, task.handle, SentClock { clock: stamp, author: no_handle })
   @collect_if_due()
 }
 

@@ -250,3 +250,20 @@ test "each of many children comes after just what its parent had recorded, and t
     }
   }
 }
+
+test "a task that waits for its children doesn't take a new clock for each" {
+  var clocks = Clocks.new(:manual), events = List<Event>()
+  _ = clocks.record(clocks.start())
+  bench = clocks.start()
+  for _ in 0..1600 {
+    child = clocks.spawn(bench)
+    events.push(clocks.record(child))
+    clocks.receive(bench, clocks.send(child))
+    clocks.finish(child)
+  }
+
+  // The first event is never heard of, so each clock has a counter for every task before it.
+  expect clocks.usage().clock_bytes < 1600 * clocks.usage().bytes_per_clock / 16
+  if each(false, true) { clocks.collect() }
+  for i in 1..events.size { expect clocks.compare(events[i - 1], events[i]) == :before }
+}

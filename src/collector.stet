@@ -45,22 +45,26 @@ fn repack_rows(edit store: Store, edit roots: Roots, plan: Plan, take new_layout
   }
 }
 
-// Returns each row once, in order of their ends, and otherwise as they lie in their pages. That's
-// roughly their order of age.
+// Returns each row once, with the most patches that any user has. They are in order of their ends,
+// and otherwise as they lie in their pages. That's roughly their order of age.
 fn rows_in_use(stored: Rows, roots: Roots) -> List<Row> {
   var rows = List<Row>()
   roots.each_row(row => if row != empty_row { rows.push(row) })
-  rows.sort_by_int(row => row.header)
-  rows.dedup()
+  rows.sort_by_int(row => Int(row.bits ^ 0xff))
+  rows.dedup_by(row => row.header())
   rows.sort_by_int(row => stored.end(row))
   rows
 }
 
 fn move_counters(edit roots: Roots, plan: Plan, old_layout: Layout, new_layout: Layout) {
-  roots.messages.edit_each((edit sent) => { sent.counter = plan.moved(old_layout, sent.counter) })
+  roots.messages.edit_each((edit sent) => {
+    sent.clock.counter = plan.moved(old_layout, sent.clock.counter)
+  })
+
   roots.events.edit_each((edit event) => { event.counter = plan.moved(old_layout, event.counter) })
   roots.tasks.edit_each((edit task) => {
     task.stored_for_children = no_counter
+    task.patch_room = 0
     counter = plan.moved(old_layout, task.cursor.counter)
     if task.cursor.has_lane() {
       lane = new_layout.lane_of(counter)

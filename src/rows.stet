@@ -5,6 +5,9 @@
 // have reached every event of the oldest lanes, and none of the newest. The words before the window
 // are the layout's latest, and those after it are zero. In its page, the window is followed by a
 // header, which has the indexes of its first word and of the word after its last.
+//
+// Room for patches may follow that. A patch is one more counter that the clock has reached. Each
+// user knows how many of them apply to it, so one can be added without disturbing the others.
 import hint
 import ./blocks { block_maximums, block_of, blocks_in_reach, words_in_common }
 import ./lanes { Counter, nibble_raised, no_counter }
@@ -17,11 +20,20 @@ const header_size = 2
 // every step would keep closing each other's lanes.
 pub const shortest_window = 8
 
-// The address of a row's header.
-pub data Row { header: Size }
+// A comparison may read all of a row's patches, so there are few.
+pub const most_patches = 16
+
+// The address of a row's header, above a byte that says how many of its patches apply.
+pub data Row { bits: u64 }
 
 // The row whose counters are all zero.
-pub const empty_row = Row { header: 0 }
+pub const empty_row = Row { bits: 0 }
+
+pub inline fn Row.header(self) -> Size { Int(@bits >> 8) }
+
+pub inline fn Row.patch_count(self) -> u8 { u8.wrap(@bits) }
+
+inline fn Row.patch_address(self, number: u8) -> Size { @header() + header_size + 2 * Int(number) }
 
 // One counter is kept beside the row, which may lag behind it, so that recording an event doesn't
 // copy the row. An event's counter names the event.
@@ -42,24 +54,24 @@ pub fn Rows.word_count(self) -> Int { @pages.words_in_use() }
 
 // Adds a user to a row.
 pub inline fn Rows.share(edit self, row: Row) -> Row {
-  @pages.share(row.header)
+  @pages.share(row.header())
   row
 }
 
 // Takes a user from a row.
-pub inline fn Rows.release(edit self, row: Row) { @pages.release(row.header) }
+pub inline fn Rows.release(edit self, row: Row) { @pages.release(row.header()) }
 
-pub inline fn Rows.first(self, row: Row) -> u32 { @pages.words[row.header] }
+pub inline fn Rows.first(self, row: Row) -> u32 { @pages.words[row.header()] }
 
-pub inline fn Rows.end(self, row: Row) -> u32 { @pages.words[row.header + 1] }
+pub inline fn Rows.end(self, row: Row) -> u32 { @pages.words[row.header() + 1] }
 
 pub inline fn Rows.window(self, row: Row) -> [u32] {
-  @pages.words[row.header - Int(@end(row) - @first(row))..row.header]
+  @pages.words[row.header() - Int(@end(row) - @first(row))..row.header()]
 }
 
 // Returns a new row, which has one user. The layout has to be closed before `first`.
-pub fn Rows.add(edit self, first: u32, window: [u32]) -> Row {
-  start = @pages.allocate(window.size + header_size)
+pub fn Rows.add(edit self, first: u32, window: [u32], patch_room: u8 = 0) -> Row {
+  start = @pages.allocate(window.size + header_size + 2 * Int(patch_room))
   @pages.words[start..start + window.size].copy_from(window)
   @write_header(start + window.size, first, first + u32(window.size))
 }
@@ -67,26 +79,48 @@ pub fn Rows.add(edit self, first: u32, window: [u32]) -> Row {
 inline fn Rows.write_header(edit self, header: Size, first: u32, end: u32) -> Row {
   @pages.words[header] = first
   @pages.words[header + 1] = end
-  Row { header }
+  Row { bits: u64(header) << 8 }
 }
 
-// Returns a new row that has all that two clocks know, and one user.
-pub inline fn Rows.merge(edit self, edit layout: Layout, a: VectorClock, b: VectorClock) -> Row {
+// Returns a row with one more patch, for the same user. The row has to have room that's still
+// unused.
+pub inline fn Rows.patch(edit self, row: Row, counter: Counter) -> Row {
+  at = row.patch_address(row.patch_count())
+  @pages.words[at + 1] = counter.word()
+  @pages.words[at] = counter.value()
+  Row { bits: row.bits + 1 }
+}
+
+pub inline fn Rows.patch_at(self, row: Row, number: u8) -> Counter {
+  at = row.patch_address(number)
+  Counter.of(@pages.words[at + 1], @pages.words[at])
+}
+
+// Returns a new row that has all that two clocks know, no patches, and one user.
+pub inline fn Rows.merge(
+  edit self,
+  edit layout: Layout,
+  a: VectorClock,
+  b: VectorClock,
+  patch_room: u8 = 0,
+) -> Row {
   (a_end, b_end) = (@end(a.row), @end(b.row))
   first = max(max(@first(a.row), @first(b.row)), layout.first)
-  end = max(max(a_end, b_end), max(max(a.counter.end(), b.counter.end()), first))
+  var end = max(max(a_end, b_end), max(max(a.counter.end(), b.counter.end()), first))
+  is_patched = a.row.patch_count() | b.row.patch_count() != 0
+  if is_patched { end = max(end, @end_of_patches(a.row, b.row)) }
   size = Int(end - first)
   if size > reach or first < layout.first_all_short {
-    return @merge_any(edit layout, a, b, first, end)
+    return @merge_any(edit layout, a, b, first, end, patch_room)
   }
 
   // A window's size is hard to predict, so this merges all the words in reach, without a branch.
-  start = @pages.allocate(size + header_size)
+  start = @pages.allocate(size + header_size + 2 * Int(patch_room))
   a_size = Int(max(a_end, first) - first)
   b_size = Int(max(b_end, first) - first)
   var blocks = [[u32(0); block_size]; blocks_in_reach]
-  a_words = @pages.words[a.row.header - a_size..a.row.header - a_size + reach]
-  b_words = @pages.words[b.row.header - b_size..b.row.header - b_size + reach]
+  a_words = @pages.words[a.row.header() - a_size..a.row.header() - a_size + reach]
+  b_words = @pages.words[b.row.header() - b_size..b.row.header() - b_size + reach]
   for n in 0..blocks_in_reach {
     blocks[n] = block_maximums(block_of(a_words, a_size, n), block_of(b_words, b_size, n))
   }
@@ -101,6 +135,8 @@ pub inline fn Rows.merge(edit self, edit layout: Layout, a: VectorClock, b: Vect
     edit word = @pages.words[start + min(Int(counter.word() -% first), size)]
     word = nibble_raised(word, counter.value())
   }
+
+  if is_patched { @apply_patches(layout, start, first, a.row, b.row) }
 
   // Only the first block is checked, so a long run of complete words takes a few merges to drop.
   complete = min(
@@ -119,21 +155,43 @@ fn Rows.merge_any(
   b: VectorClock,
   first: u32,
   end: u32,
+  patch_room: u8,
 ) -> Row {
   hint.no_inline()
   size = Int(end - first)
-  start = @pages.allocate(size + header_size)
+  start = @pages.allocate(size + header_size + 2 * Int(patch_room))
   @merge_words(layout, start, first, size, a.row, b.row)
-  for counter in [a.counter, b.counter] {
-    if counter.end() <= first { continue }
-    edit word = @pages.words[start + Int(counter.word() - first)]
-    word = layout.raised(word, counter)
-  }
+  for counter in [a.counter, b.counter] { @raise(layout, start, first, counter) }
+  @apply_patches(layout, start, first, a.row, b.row)
 
   window = @pages.words[start..start + max(size - shortest_window, 0)]
   complete = window.common_prefix(layout.latest_words(first, window.size)).size
   layout.close_before(first + u32(complete))
   @write_header(start + size, first + u32(complete), end)
+}
+
+fn Rows.end_of_patches(self, a: Row, b: Row) -> u32 {
+  hint.no_inline()
+  var end: u32 = 0
+  for row in [a, b] {
+    for number in 0..row.patch_count() { end = max(end, @patch_at(row, number).end()) }
+  }
+
+  end
+}
+
+fn Rows.apply_patches(edit self, layout: Layout, start: Size, first: u32, a: Row, b: Row) {
+  hint.no_inline()
+  for row in [a, b] {
+    for number in 0..row.patch_count() { @raise(layout, start, first, @patch_at(row, number)) }
+  }
+}
+
+// Makes the window at `start` reach a counter.
+inline fn Rows.raise(edit self, layout: Layout, start: Size, first: u32, counter: Counter) {
+  if counter.end() <= first { return }
+  edit word = @pages.words[start + Int(counter.word() - first)]
+  word = layout.raised(word, counter)
 }
 
 // Fills a window at `start` with the larger of two rows' counters.
@@ -148,11 +206,11 @@ fn Rows.merge_words(
 ) {
   (longer, shorter) = if @end(a) >= @end(b) { (a, b) } else { (b, a) }
   copied = Int(@end(longer).saturating_sub(first))
-  @pages.words.copy_items(longer.header - copied, start, copied)
+  @pages.words.copy_items(longer.header() - copied, start, copied)
   @pages.words[start + copied..start + size].fill(0)
 
   merged = Int(@end(shorter).saturating_sub(first))
-  source = shorter.header - merged
+  source = shorter.header() - merged
   @pages.words.edit_split(max(start, source), (edit low, edit high) => {
     if source < start {
       layout.merge(first, edit high[..merged], low[source..source + merged])
@@ -169,17 +227,24 @@ pub fn Rows.reaches(self, layout: Layout, clock: VectorClock, event: Counter) ->
   first = @first(clock.row)
   if event.word() < first { return true }
   mask = layout.lane_of(event).mask()
-  if event.bits <= clock.counter.bits <= event.bits | u64(mask) { return true }
+  last = event.bits | u64(mask)
+  if event.bits <= clock.counter.bits <= last { return true }
+  for number in 0..clock.row.patch_count() {
+    if event.bits <= @patch_at(clock.row, number).bits <= last { return true }
+  }
+
   word = @window(clock.row).get(event.word() - first) else return false
   word & mask >= event.value()
 }
 
 // Overwrites a row's header with the row that replaces it, after which it can't be read.
 pub fn Rows.forward(edit self, row: Row, replacement: Row) {
-  @pages.words[row.header] = u32.wrap(replacement.header)
-  @pages.words[row.header + 1] = u32(replacement.header >> 32)
+  @pages.words[row.header()] = u32.wrap(replacement.header())
+  @pages.words[row.header() + 1] = u32(replacement.header() >> 32)
 }
 
+// Returns a forwarded row's replacement, with as many patches.
 pub fn Rows.replacement(self, row: Row) -> Row {
-  Row { header: Int(@pages.words[row.header]) | (Int(@pages.words[row.header + 1]) << 32) }
+  header = u64(@pages.words[row.header()]) | (u64(@pages.words[row.header() + 1]) << 32)
+  Row { bits: (header << 8) | u64(row.patch_count()) }
 }

@@ -109,3 +109,20 @@ test "windows on either side of the fast path's limit merge alike" (seed: u32) {
     }
   }
 }
+
+test "a patch isn't seen by the row's earlier users, and is kept by a merge" {
+  var layout = Layout.new(), rows = Rows.new()
+  width = each(Width.bits4, :bits16)
+  lanes = List.filled_by(most_patches, _ => layout.add_lane(width))
+  for lane in lanes { layout.count_events(lane.counter(9)) }
+
+  var versions: List<Row> = [rows.merge(edit layout, blank_clock, blank_clock, most_patches)]
+  for i, lane in lanes { versions.push(rows.patch(versions[i], lane.counter(7))) }
+  for count, row in versions {
+    merged = rows.merge(edit layout, blank_clock, VectorClock { row, counter: no_counter })
+    for i, lane in lanes {
+      rows.expect_tick(layout, row, lane, if i < count { 7 } else { 0 })
+      rows.expect_tick(layout, merged, lane, if i < count { 7 } else { 0 })
+    }
+  }
+}

@@ -11,6 +11,9 @@ Handle is Equal
 // A slot that reaches this generation is never used again.
 const worn_out = 0xffff_ffff
 
+// No value ever has this handle.
+pub const no_handle = Handle.of(0, worn_out)
+
 inline fn Handle.of(slot: u32, generation: u32) -> Handle {
   Handle { bits: (u64(generation) << 32) | u64(slot) }
 }

@@ -2,13 +2,17 @@
 import hint
 import ./columns { Columns, Cursor }
 import ./lanes { Counter, no_counter }
-import ./rows { Row, Rows, VectorClock, blank_clock, empty_row }
-import ./slots { Slots }
+import ./rows { Row, Rows, VectorClock, blank_clock, empty_row, most_patches }
+import ./slots { Handle, Slots, no_handle }
 
 // What a task knows. The counter beside its row is the cursor's.
 pub data TaskClock {
   row: Row,
   cursor: Cursor,
+
+  // The task that made the row. Only it may add patches, so it knows all that the row's users do.
+  author: Handle,
+  patch_room: u8 = 0,
 
   // Whether a child has inherited a counter from it, and the last one that it put in its row
   // instead.
@@ -16,8 +20,11 @@ pub data TaskClock {
   stored_for_children: Counter = no_counter,
 }
 
+// What a message knows, and the task that made its row.
+pub data SentClock { clock: VectorClock, author: Handle }
+
 // All the clocks that are still in use. Each is one user of its row.
-pub data Roots { tasks: Slots<TaskClock>, messages: Slots<VectorClock>, events: Slots<VectorClock> }
+pub data Roots { tasks: Slots<TaskClock>, messages: Slots<SentClock>, events: Slots<VectorClock> }
 
 pub fn Roots.new() -> Roots {
   Roots { tasks: Slots.new(), messages: Slots.new(), events: Slots.new() }
@@ -44,13 +51,13 @@ pub fn Roots.each_needed_counter(self, visit: fn(Counter)) {
 
 pub fn Roots.each_row(self, visit: fn(Row)) {
   @tasks.each(task => visit(task.row))
-  @messages.each(sent => visit(sent.row))
+  @messages.each(sent => visit(sent.clock.row))
   @events.each(event => visit(event.row))
 }
 
 pub fn Roots.edit_each_row(edit self, change: fn(edit Row)) {
   @tasks.edit_each((edit task) => change(edit task.row))
-  @messages.edit_each((edit sent) => change(edit sent.row))
+  @messages.edit_each((edit sent) => change(edit sent.clock.row))
   @events.edit_each((edit event) => change(edit event.row))
 }
 
@@ -71,25 +78,25 @@ pub fn Store.size(self) -> Int {
 
 // Returns a clock that knows nothing.
 pub fn Store.blank(edit self) -> TaskClock {
-  TaskClock { row: @rows.share(empty_row), cursor: Cursor.new() }
+  TaskClock { row: @rows.share(empty_row), cursor: Cursor.new(), author: no_handle }
 }
 
 // Returns a clock for a new task that knows all that its parent does. The first child inherits the
 // parent's counter, since a task that hands over has no other. For later ones it goes into the
 // parent's row, so that any number of them can share that row.
-pub inline fn Store.fork(edit self, edit parent: TaskClock) -> TaskClock {
+pub inline fn Store.fork(edit self, edit parent: TaskClock, handle: Handle) -> TaskClock {
   var inherited = no_counter
   if parent.cursor.counter != parent.stored_for_children {
     if parent.has_heir {
       parent.stored_for_children = parent.cursor.counter
-      @merge(edit parent, blank_clock)
+      @patch(edit parent, handle, parent.cursor.counter)
     } else {
       parent.has_heir = true
       inherited = parent.cursor.counter
     }
   }
 
-  TaskClock { row: @rows.share(parent.row), cursor: Cursor.new(inherited) }
+  TaskClock { row: @rows.share(parent.row), cursor: Cursor.new(inherited), author: parent.author }
 }
 
 // Returns a copy of what a task knows.
@@ -98,23 +105,52 @@ pub inline fn Store.snapshot(edit self, task: TaskClock) -> VectorClock {
 }
 
 // Counts an event on a task's clock.
-pub inline fn Store.advance(edit self, edit task: TaskClock) -> VectorClock {
-  if @columns.is_blocked(task.cursor) { @unblock(edit task) }
+pub inline fn Store.advance(edit self, edit task: TaskClock, handle: Handle) -> VectorClock {
+  if @columns.is_blocked(task.cursor) { @unblock(edit task, handle) }
   @columns.advance(edit task.cursor)
   @snapshot(task)
 }
 
-fn Store.unblock(edit self, edit task: TaskClock) {
+fn Store.unblock(edit self, edit task: TaskClock, handle: Handle) {
   hint.no_inline()
-  @merge(edit task, blank_clock)
+  @merge(edit task, handle, blank_clock, 0)
   if task.cursor.has_lane() { @columns.renew(edit task.cursor) }
 }
 
-// Teaches a task all that another clock knows. Its new row also has its cursor's counter.
-pub simd fn Store.merge(edit self, edit task: TaskClock, other: VectorClock) {
+// Teaches a task all that another clock knows. If the task already has that clock's row, as when it
+// hears back from its own child, only the counter is news.
+pub inline fn Store.learn(edit self, edit task: TaskClock, handle: Handle, other: SentClock) {
+  if other.author == handle or other.clock.row == task.row or other.clock.row == empty_row {
+    @patch(edit task, handle, other.clock.counter)
+  } else {
+    @merge(edit task, handle, other.clock, 0)
+  }
+}
+
+// Makes a task's row reach a counter. It only takes a new row once in a while.
+inline fn Store.patch(edit self, edit task: TaskClock, handle: Handle, counter: Counter) {
+  if counter == no_counter { return }
+  if task.patch_room == 0 {
+    @merge(edit task, handle, VectorClock { row: empty_row, counter }, most_patches)
+  } else {
+    task.patch_room -= 1
+    task.row = @rows.patch(task.row, counter)
+  }
+}
+
+// Gives a task a new row, which has all that it and another clock know.
+simd fn Store.merge(
+  edit self,
+  edit task: TaskClock,
+  handle: Handle,
+  other: VectorClock,
+  patch_room: u8,
+) {
   own = VectorClock { row: task.row, counter: task.cursor.counter }
-  task.row = @rows.merge(edit @columns.layout, own, other)
+  task.author = handle
+  task.patch_room = patch_room
   task.cursor.drop_inherited()
+  task.row = @rows.merge(edit @columns.layout, own, other, patch_room)
   @rows.release(own.row)
 }
 

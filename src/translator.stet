@@ -70,7 +70,7 @@ pub fn Translator.translate(edit self, plan: Plan, layout: Layout, rows: Rows, r
     rows.window(row).last_items(rows.end(row).saturating_sub(first)),
   )
   @source_first = first
-  if not @update_ranks(plan, layout) { return @new_rows.share(@stored) }
+  if not @update_ranks(plan, layout) and row.patch_count() == 0 { return @new_rows.share(@stored) }
 
   while @end > 0 and @packed[@end - 1] == 0 { @end -= 1 }
   last_first = max(@end - shortest_window, 0)
@@ -80,13 +80,18 @@ pub fn Translator.translate(edit self, plan: Plan, layout: Layout, rows: Rows, r
   }
 
   @new_layout.close_before(u32(@first))
-  @stored = if @end == 0 {
+  @stored = if @end == 0 and row.patch_count() == 0 {
     @new_rows.share(empty_row)
   } else {
-    @new_rows.add(u32(@first), @packed[@first..@end])
+    @new_rows.add(u32(@first), @packed[@first..@end], row.patch_count())
   }
 
-  @stored
+  var patched = @stored
+  for number in 0..row.patch_count() {
+    patched = @new_rows.patch(patched, plan.moved(layout, rows.patch_at(row, number)))
+  }
+
+  patched
 }
 
 // Takes the source's words from an offset on, and lists the lanes that change.
