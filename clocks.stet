@@ -6,6 +6,7 @@ pub module
 import hint
 import ./src/collector
 import ./src/pacer { Chore, Load, Pacer }
+import ./src/rows { VectorClock }
 import ./src/slots { Handle, no_handle }
 import ./src/store { Roots, SentClock, Store }
 
@@ -68,7 +69,7 @@ pub fn Clocks.new(collection: Collection = :automatic) -> Clocks {
 pub fn Clocks.start(edit self) -> Task { Task { handle: @roots.tasks.insert(@store.blank()) } }
 
 // Starts a task that comes after all that its parent has done or learned so far.
-pub inline fn Clocks.spawn(edit self, parent: Task) -> Task fails Stale {
+pub fn Clocks.spawn(edit self, parent: Task) -> Task fails Stale {
   edit clock = @roots.tasks.get(parent.handle) else fail :finished_task
   child = @store.fork(edit clock, parent.handle)
   Task { handle: @roots.tasks.insert(child) }
@@ -81,7 +82,7 @@ pub fn Clocks.finish(edit self, task: Task) fails Stale {
 }
 
 // Records a task's next event, and holds it until it's released.
-pub fn Clocks.record(edit self, task: Task) -> Event fails Stale {
+pub inline fn Clocks.record(edit self, task: Task) -> Event fails Stale {
   edit clock = @roots.tasks.get(task.handle) else fail :finished_task
   handle = @roots.events.insert(@store.advance(edit clock, task.handle))
   @collect_if_due()
@@ -129,9 +130,22 @@ pub fn Clocks.observe(edit self, task: Task, event: Event) fails Stale {
 pub fn Clocks.compare(self, first: Event, second: Event) -> Order fails Stale {
   a = @roots.events.get(first.handle) else fail :released_event
   b = @roots.events.get(second.handle) else fail :released_event
-  if first == second { return :same }
-  if @store.reaches(b, a.counter) { return :before }
-  if @store.reaches(a, b.counter) { :after } else { :concurrent }
+
+  // Most events that are held are far apart, and the later one's window has moved past the other.
+  if a.counter.bits < b.counter.bits {
+    if @store.rows.has_completed(b.row, a.counter) { return :before }
+  } else if @store.rows.has_completed(a.row, b.counter) {
+    return :after
+  }
+
+  order_of(@store, a, b)
+}
+
+// Which of two events that are close together came first is hard to predict, so this doesn't
+// branch.
+simd fn order_of(store: Store, a: VectorClock, b: VectorClock) -> Order {
+  orders = [Order.concurrent, :before, :after, :same]
+  orders[Int(store.reaches(b, a.counter)) + 2 * Int(store.reaches(a, b.counter))]
 }
 
 // Retires the columns of finished tasks that have no held event, renumbers the ticks that are left,
@@ -152,7 +166,10 @@ pub fn Clocks.usage(self) -> Usage {
 // Ends each call that adds lanes or rows. A collection may move them all, so it has to wait until
 // the call has put all of its clocks back in the roots.
 inline fn Clocks.collect_if_due(edit self) {
-  if @pacer.count_call() { @check_pacer() }
+  if @pacer.count_call() {
+    hint.cold_path()
+    @check_pacer()
+  }
 }
 
 fn Clocks.check_pacer(edit self) {

@@ -15,7 +15,7 @@ const lanes_before_widening = 3
 pub type Cursor {
   pub readonly counter: Counter,
 
-  // The counter at which the lane is full.
+  // The counter at which the lane is full, or no_counter if there's no lane.
   last: Counter,
 
   // What an event adds to the counter, or zero if there's no lane.
@@ -24,7 +24,7 @@ pub type Cursor {
 }
 
 pub inline fn Cursor.new(inherited: Counter = no_counter) -> Cursor {
-  Cursor { counter: inherited, last: Counter { bits: 1 }, step: 0 }
+  Cursor { counter: inherited, last: no_counter, step: 0 }
 }
 
 pub inline fn Cursor.has_lane(self) -> Bool { @step != 0 }
@@ -64,8 +64,8 @@ pub fn width_after_collection(is_running: Bool, ticks: u32) -> Width {
 
 // Whether the cursor has to be renewed, or drop an inherited counter, before it can advance.
 pub inline fn Columns.is_blocked(self, cursor: Cursor) -> Bool {
-  // With no_counter, the subtraction wraps to the largest number.
-  cursor.counter.bits >= cursor.last.bits
+  // For no_counter the subtraction wraps to the largest number.
+  cursor.counter.bits + u64(cursor.step) > cursor.last.bits
     or cursor.counter.bits -% 1 < Counter.of(@layout.first_open, 0).bits
 }
 
@@ -73,13 +73,11 @@ pub inline fn Columns.is_blocked(self, cursor: Cursor) -> Bool {
 // branch.
 pub inline fn Columns.advance(edit self, edit cursor: Cursor) {
   is_first = not cursor.has_lane()
-  lane = @layout.add_short_lane(is_first)
+  first = @layout.take_short_lane(is_first)
   @count += Int(is_first)
-
-  if_first = u64(0) -% u64(is_first)
-  cursor.step |= lane.counter(1).value() & u32.wrap(if_first)
-  cursor.last.bits = max(cursor.last.bits, lane.counter(short_width.largest).bits & if_first)
-  cursor.counter.bits = (cursor.counter.bits | (lane.counter(0).bits & if_first)) + u64(cursor.step)
+  cursor.counter.bits = (cursor.counter.bits + u64(cursor.step)) | first.bits
+  cursor.last.bits |= first.bits | (u64(first.value()) * short_width.largest)
+  cursor.step |= first.value()
   @layout.count_events(Counter.of(cursor.counter.word(), cursor.step))
 }
 

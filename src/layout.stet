@@ -5,7 +5,6 @@ import ./lanes { Counter, Lane, Shift, Width, lane_maximums }
 
 // A task starts in a short lane, which is enough for most.
 pub const short_width = Width.bits4
-const short_lanes_per_word = 8
 
 // The tables grow by this many words at a time. Words that aren't in use yet have short lanes.
 const table_step = 64
@@ -31,8 +30,8 @@ pub type Layout {
   // From this word on, every lane is short.
   pub readonly first_all_short: u32 = 0,
 
-  // The number of the next short lane, as if all the words before it had short lanes too.
-  next_short_lane: Size = 0,
+  // The first tick of the next short lane. No later word is in use.
+  next_short: Counter = Counter { bits: 1 },
 
   // For each width, the next lane of a word that isn't full yet.
   spare: [Lane?; 6] = [none; 6],
@@ -48,7 +47,7 @@ pub fn Layout.new() -> Layout {
 }
 
 // Returns the index of the word after the last.
-pub fn Layout.end(self) -> u32 { u32(@next_short_lane.ceil_div(short_lanes_per_word)) }
+pub fn Layout.end(self) -> u32 { @next_short.word() + u32(@next_short.value() > 1) }
 
 pub fn Layout.word_count(self) -> Size { @end() - @first }
 
@@ -57,7 +56,7 @@ pub inline fn Layout.offset(self, word: u32) -> Int { Int(word) - Int(@first) }
 
 // Drops the words before one that's still needed. If there's none, it drops all that are full.
 pub fn Layout.drop_before(edit self, needed: u32?) {
-  word = needed else u32(@next_short_lane / short_lanes_per_word)
+  word = needed else @next_short.word()
   count = @offset(word)
   @top_bits.remove_range(0, count)
   @top_shifts.remove_range(0, count)
@@ -87,14 +86,29 @@ pub inline fn Layout.lane_of(self, counter: Counter) -> Lane {
   @lane_at(counter.word(), u8(counter.value().trailing_zeros()))
 }
 
-// Returns the next short lane, and only uses it up if it's wanted. That's hard to predict, so this
-// doesn't branch on it.
-pub inline fn Layout.add_short_lane(edit self, is_wanted: Bool = true) -> Lane {
-  number = @next_short_lane
-  @next_short_lane += Int(is_wanted)
-  word = u32(number / short_lanes_per_word)
-  @grow_past(word)
-  Lane { word, shift: u8(number % short_lanes_per_word * short_width.bits), width: short_width }
+// Returns the bits of a counter's lane and of those below it. Comparing just those bits of a word
+// with the counter's value compares their ticks, since the value is zero in the lower lanes.
+pub inline fn Layout.mask_through_lane(self, counter: Counter) -> u32 {
+  value = counter.value()
+  tops = @top_bits[@offset(counter.word())] & (value | (u32(0) -% value))
+  tops ^ (tops -% 1)
+}
+
+// Returns the first tick of a new short lane if one is wanted, or else no_counter. That's hard to
+// predict, so this doesn't branch on it.
+pub inline fn Layout.take_short_lane(edit self, is_wanted: Bool) -> Counter {
+  taken = Counter { bits: @next_short.bits & (u64(0) -% u64(is_wanted)) }
+
+  // The tick moves up four bits, and from a word's last lane it carries into the word's index.
+  step = u64(taken.value())
+  @next_short.bits += 15 * step + (step >> 28)
+  taken
+}
+
+pub fn Layout.add_short_lane(edit self) -> Lane {
+  first = @take_short_lane(true)
+  @grow_past(first.word())
+  @lane_of(first)
 }
 
 // Returns an open lane that this layout has never returned before, in `lowest_word` or later.
@@ -115,7 +129,7 @@ pub fn Layout.add_lane(edit self, width: Width, lowest_word: u32 = 0) -> Lane {
 
 fn Layout.add_word(edit self, width: Width) -> Lane {
   word = @end()
-  @next_short_lane = (Int(word) + 1) * short_lanes_per_word
+  @next_short = Counter.of(word + 1, 1)
   if width != short_width { @first_all_short = word + 1 }
   @grow_past(word)
   @top_bits[@offset(word)] = width.top_bits
@@ -124,7 +138,10 @@ fn Layout.add_word(edit self, width: Width) -> Lane {
 }
 
 inline fn Layout.grow_past(edit self, word: u32) {
-  if @offset(word) + block_size >= @latest.size { @grow() }
+  if @offset(word) + block_size >= @latest.size {
+    hint.cold_path()
+    @grow()
+  }
 }
 
 fn Layout.grow(edit self) {
@@ -136,6 +153,7 @@ fn Layout.grow(edit self) {
 
 // Counts more events in a lane, which has to have room for them.
 pub inline fn Layout.count_events(edit self, events: Counter) {
+  @grow_past(events.word())
   @latest[@offset(events.word())] += events.value()
 }
 

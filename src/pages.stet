@@ -43,7 +43,11 @@ pub fn Pages.words_in_use(self) -> Int {
 
 // Returns the address of a new run, which has one user. Its words may hold anything.
 pub inline fn Pages.allocate(edit self, size: Size) -> Size {
-  if @next + max(size, reach) > @limit { @open_page(size) }
+  if @next + max(size, reach) > @limit {
+    hint.cold_path()
+    @open_page(size)
+  }
+
   address = @next
   @next = address + size
   @share(address)
@@ -58,8 +62,13 @@ pub inline fn Pages.release(edit self, address: Size) {
   @users[page] -= 1
   if @users[page] == 0 {
     hint.cold_path()
-    @vacant.push(u32(page))
+    @vacate(page)
   }
+}
+
+fn Pages.vacate(edit self, page: Size) {
+  hint.no_inline()
+  @vacant.push(u32(page))
 }
 
 fn Pages.open_page(edit self, run_size: Size) {

@@ -108,9 +108,14 @@ pub inline fn Rows.merge(
   first = max(max(@first(a.row), @first(b.row)), layout.first)
   var end = max(max(a_end, b_end), max(max(a.counter.end(), b.counter.end()), first))
   is_patched = a.row.patch_count() | b.row.patch_count() != 0
-  if is_patched { end = max(end, @end_of_patches(a.row, b.row)) }
+  if is_patched {
+    hint.cold_path()
+    end = max(end, @end_of_patches(a.row, b.row))
+  }
+
   size = Int(end - first)
   if size > reach or first < layout.first_all_short {
+    hint.cold_path()
     return @merge_any(edit layout, a, b, first, end, patch_room)
   }
 
@@ -136,7 +141,10 @@ pub inline fn Rows.merge(
     word = nibble_raised(word, counter.value())
   }
 
-  if is_patched { @apply_patches(layout, start, first, a.row, b.row) }
+  if is_patched {
+    hint.cold_path()
+    @apply_patches(layout, start, first, a.row, b.row)
+  }
 
   // Only the first block is checked, so a long run of complete words takes a few merges to drop.
   complete = min(
@@ -222,19 +230,39 @@ fn Rows.merge_words(
   @words_merged += size
 }
 
-// Whether a clock has reached an event. It reads just one lane, the event's.
-pub fn Rows.reaches(self, layout: Layout, clock: VectorClock, event: Counter) -> Bool {
-  first = @first(clock.row)
-  if event.word() < first { return true }
-  mask = layout.lane_of(event).mask()
-  last = event.bits | u64(mask)
-  if event.bits <= clock.counter.bits <= last { return true }
-  for number in 0..clock.row.patch_count() {
-    if event.bits <= @patch_at(clock.row, number).bits <= last { return true }
+// Whether an event is before a row's window, so that the row has reached it.
+pub inline fn Rows.has_completed(self, row: Row, event: Counter) -> Bool {
+  event.word() < @first(row)
+}
+
+// Whether a clock has reached an event. It reads just one lane, the event's, and doesn't branch.
+pub inline fn Rows.reaches(self, layout: Layout, clock: VectorClock, event: Counter) -> Bool {
+  row = clock.row
+  (first, end) = (@first(row), @end(row))
+  mask = layout.mask_through_lane(event)
+
+  // If the event's word isn't in the window, this reads some other word and ignores it.
+  word = @pages.words[row.header() - Int(end - event.word().clamp(first, end))]
+  in_window = (event.word() < end) & (word & mask >= event.value())
+
+  // A counter has reached the event if it's at most this far above it.
+  range = u64(mask - event.value())
+  patches = @pages.words[row.patch_address(0)..row.patch_address(0) + 2 * most_patches]
+  in_patches = counters_within(patches, event, range) & ((u32(1) << row.patch_count()) - 1) != 0
+  (event.word() < first) | in_window | in_patches | (clock.counter.bits -% event.bits <= range)
+}
+
+// Returns a bit for each patch that's from `low` to `range` above it.
+inline fn counters_within(patches: [u32], low: Counter, range: u64) -> u32 {
+  require patches.size == 2 * most_patches
+
+  var found: u16 = 0
+  for k in 0..most_patches {
+    counter = Counter.of(patches[2 * k + 1], patches[2 * k])
+    found |= if counter.bits -% low.bits <= range { u16(1) << k } else { 0 }
   }
 
-  word = @window(clock.row).get(event.word() - first) else return false
-  word & mask >= event.value()
+  found
 }
 
 // Overwrites a row's header with the row that replaces it, after which it can't be read.

@@ -46,7 +46,7 @@ pub inline fn Slots.insert(edit self, value: T) -> Handle {
   index = @first_vacant
   if index >= @slots.size {
     hint.cold_path()
-    @slots.push(Slot { tag: Handle.of(index + 1, @first_generation), value })
+    @add_slot(value)
   }
 
   edit slot = @slots[index]
@@ -55,6 +55,12 @@ pub inline fn Slots.insert(edit self, value: T) -> Handle {
   @count += 1
   slot = Slot { tag: handle, value }
   handle
+}
+
+// Adds a vacant slot, whose value doesn't matter.
+fn Slots.add_slot(edit self, value: T) {
+  hint.no_inline()
+  @slots.push(Slot { tag: Handle.of(u32(@slots.size + 1), @first_generation), value })
 }
 
 pub inline fn Slots.get(self, handle: Handle) -> edit T? {

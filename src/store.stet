@@ -106,7 +106,11 @@ pub inline fn Store.snapshot(edit self, task: TaskClock) -> VectorClock {
 
 // Counts an event on a task's clock.
 pub inline fn Store.advance(edit self, edit task: TaskClock, handle: Handle) -> VectorClock {
-  if @columns.is_blocked(task.cursor) { @unblock(edit task, handle) }
+  if @columns.is_blocked(task.cursor) {
+    hint.cold_path()
+    @unblock(edit task, handle)
+  }
+
   @columns.advance(edit task.cursor)
   @snapshot(task)
 }
