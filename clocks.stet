@@ -178,12 +178,8 @@ fn Clocks.check_pacer(edit self) {
 }
 
 fn Clocks.carry_out(edit self, chore: Chore) {
-  match chore {
-    :retire => collector.retire(edit @store, @roots)
-    :repack => collector.repack(edit @store, edit @roots)
-  }
-
-  @pacer.note_done(chore, @load())
+  done = collector.carry_out(chore, edit @store, edit @roots, @load())
+  @pacer.note_done(done, @load())
 }
 
 fn Clocks.load(self) -> Load {

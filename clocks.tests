@@ -267,3 +267,24 @@ test "a task that waits for its children doesn't take a new clock for each" {
   if each(false, true) { clocks.collect() }
   for i in 1..events.size { expect clocks.compare(events[i - 1], events[i]) == :before }
 }
+
+test "a few held events don't keep the pages of many dead clocks" {
+  var clocks = Clocks.new(), pings = List<Event>(), pongs = List<Event>()
+  (left, right) = (clocks.start(), clocks.start())
+  for _ in 0..100 {
+    for _ in 0..300 {
+      clocks.receive(left, clocks.send(right))
+      clocks.receive(right, clocks.send(left))
+      clocks.release(clocks.record(right))
+    }
+
+    pings.push(clocks.record(left))
+    pongs.push(clocks.record(right))
+    expect clocks.usage().clock_bytes < 150_000
+  }
+
+  for i in 1..100 {
+    expect clocks.compare(pings[i], pongs[i]) == :concurrent
+    expect clocks.compare(pings[i - 1], pongs[i]) == :before
+  }
+}

@@ -20,8 +20,9 @@ const column_slack = 256
 // Words are numbered in 32 bits, and only repacking starts their numbers again.
 const last_comfortable_word = 1 << 31
 
-// Retiring columns only reads the roots. Repacking does that too, and then rewrites every row.
-pub type Chore = retire | repack
+// Retiring columns only reads the roots. Repacking does that too, and then translates every row.
+// Compacting just copies the rows, which frees the pages that few of them were keeping.
+pub type Chore = retire | compact | repack
 
 pub data Load {
   size: Int,
@@ -37,6 +38,14 @@ pub data Load {
   // How many words of long clocks have been merged since the last repacking.
   words_merged: Int,
 }
+
+// Returns the size that the clocks may always grow to.
+pub fn Load.allowance(self) -> Int {
+  min(words_allowed_per_clock * @clocks, most_words_allowed) + slack
+}
+
+// Compacting has to free more words than this, or it gives way to repacking.
+pub fn Load.worth_compacting(self) -> Int { @size / 4 }
 
 pub type Pacer {
   calls_until_check: Int = calls_between_checks,
@@ -59,18 +68,18 @@ pub fn Pacer.check(edit self, load: Load) -> Chore? {
   @calls_until_check = calls_between_checks
   @calls_since_repacking += calls_between_checks
 
-  allowed = min(words_allowed_per_clock * load.clocks, most_words_allowed)
-  has_grown = load.size > max(2 * @size_after_repacking, allowed) + slack
+  has_grown = load.size > max(2 * @size_after_repacking + slack, load.allowance())
   work = 2 * @calls_since_repacking + load.words_merged
   has_worked = work > work_per_stored_word * load.size + slack
-  if has_grown or has_worked or load.layout_end > last_comfortable_word { return :repack }
+  if has_worked or load.layout_end > last_comfortable_word { return :repack }
+  if has_grown { return :compact }
 
   new_columns = load.columns - @columns_after_retiring
   if new_columns > columns_per_slot * load.slots + column_slack { :retire } else { none }
 }
 
 pub fn Pacer.note_done(edit self, chore: Chore, load: Load) {
-  @columns_after_retiring = load.columns
+  if chore is not :compact { @columns_after_retiring = load.columns }
   if chore is :repack {
     @size_after_repacking = load.size
     @calls_since_repacking = 0

@@ -15,13 +15,17 @@ test "many new columns are only retired, while the clocks stay short" {
   expect pacer.check(Load { ..calm, columns: 5000 }) is none
 }
 
-test "long clocks are repacked each time that they double" {
+test "long clocks are shrunk each time that they double" {
   var pacer = Pacer.new()
   long = Load { ..calm, size: 100_000 }
-  expect pacer.check(long) == :repack
+  expect pacer.check(long) == :compact
   pacer.note_done(:repack, long)
   expect pacer.check(Load { ..long, size: 200_000 }) is none
-  expect pacer.check(Load { ..long, size: 220_000 }) == :repack
+  expect pacer.check(Load { ..long, size: 220_000 }) == :compact
+
+  // Only repacking finds out what's needed, so compacting doesn't raise the limit.
+  pacer.note_done(:compact, Load { ..long, size: 150_000 })
+  expect pacer.check(Load { ..long, size: 220_000 }) == :compact
 }
 
 test "clocks are repacked after much merging, and before the words' numbers run out" {

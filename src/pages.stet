@@ -20,7 +20,8 @@ pub type Pages {
   pub words: List<u32>,
   page_bits: PageBits = first_page_bits,
 
-  // The first page only has the zero words. It and the open page each have an extra user.
+  // The first page has the zero words, and is never opened. It and the open page each have an extra
+  // user.
   users: List<Int> = [1],
   vacant: List<u32> = [],
 
@@ -71,9 +72,15 @@ fn Pages.vacate(edit self, page: Size) {
   @vacant.push(u32(page))
 }
 
+// Makes the next run start a page.
+pub fn Pages.close_page(edit self) {
+  if @limit != 0 { @release(@limit - 1) }
+  (@next, @limit) = (0, 0)
+}
+
 fn Pages.open_page(edit self, run_size: Size) {
   hint.no_inline()
-  if @limit != 0 { @release(@limit - 1) }
+  @close_page()
   while @page_size() < runs_per_page * run_size { @double_page_size() }
 
   page = @vacant.pop() else u32(@users.size)

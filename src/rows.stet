@@ -33,6 +33,9 @@ pub inline fn Row.header(self) -> Size { Int(@bits >> 8) }
 
 pub inline fn Row.patch_count(self) -> u8 { u8.wrap(@bits) }
 
+// Returns the row with as many patches whose header is at another address.
+pub fn Row.at(self, header: Size) -> Row { Row { bits: (u64(header) << 8) | u64(@patch_count()) } }
+
 inline fn Row.patch_address(self, number: u8) -> Size { @header() + header_size + 2 * Int(number) }
 
 // One counter is kept beside the row, which may lag behind it, so that recording an event doesn't
@@ -45,12 +48,16 @@ pub type Rows {
   pages: Pages,
 
   // How many words have been merged outside the fast path for short windows.
-  pub readonly words_merged: Int = 0,
+  pub words_merged: Int = 0,
 }
 
 pub fn Rows.new() -> Rows { Rows { pages: Pages.new() } }
 
 pub fn Rows.word_count(self) -> Int { @pages.words_in_use() }
+
+pub fn Rows.capacity(self) -> Size { @pages.words.size }
+
+pub fn Rows.close_page(edit self) { @pages.close_page() }
 
 // Adds a user to a row.
 pub inline fn Rows.share(edit self, row: Row) -> Row {
@@ -265,14 +272,36 @@ inline fn counters_within(patches: [u32], low: Counter, range: u64) -> u32 {
   found
 }
 
-// Overwrites a row's header with the row that replaces it, after which it can't be read.
-pub fn Rows.forward(edit self, row: Row, replacement: Row) {
-  @pages.words[row.header()] = u32.wrap(replacement.header())
-  @pages.words[row.header() + 1] = u32(replacement.header() >> 32)
+// Returns how many words a row takes in its page, without any unused room.
+pub fn Rows.size_of(self, row: Row) -> Size {
+  @window(row).size + header_size + 2 * Int(row.patch_count())
 }
 
-// Returns a forwarded row's replacement, with as many patches.
-pub fn Rows.replacement(self, row: Row) -> Row {
-  header = u64(@pages.words[row.header()]) | (u64(@pages.words[row.header() + 1]) << 32)
-  Row { bits: (header << 8) | u64(row.patch_count()) }
+// Returns a copy of a row, which has one user.
+pub fn Rows.duplicate(edit self, row: Row) -> Row {
+  (size, window_size) = (@size_of(row), @window(row).size)
+  start = @pages.allocate(size)
+  @pages.words.copy_items(row.header() - window_size, start, size)
+  row.at(start + window_size)
+}
+
+// Like `duplicate`, for a row that's stored elsewhere.
+pub fn Rows.copy_of(edit self, source: Rows, row: Row) -> Row {
+  if row == empty_row { return @share(row) }
+  var copied = @add(source.first(row), source.window(row), row.patch_count())
+  for number in 0..row.patch_count() { copied = @patch(copied, source.patch_at(row, number)) }
+  copied
+}
+
+pub fn Rows.header_bits(self, row: Row) -> u64 {
+  u64(@pages.words[row.header()]) | (u64(@pages.words[row.header() + 1]) << 32)
+}
+
+// Stores a number in a row's header, and returns what was there. The row can't be read until that's
+// put back.
+pub fn Rows.swap_header(edit self, row: Row, bits: u64) -> u64 {
+  previous = @header_bits(row)
+  @pages.words[row.header()] = u32.wrap(bits)
+  @pages.words[row.header() + 1] = u32(bits >> 32)
+  previous
 }

@@ -9,7 +9,6 @@ const block_size = 32
 
 pub type Translator {
   pub new_layout: Layout,
-  pub new_rows: Rows,
 
   // These have an item for each old word. live_bits covers its live lanes.
   words: List<OldWord>,
@@ -55,13 +54,19 @@ pub fn Translator.new(plan: Plan, old_layout: Layout, take new_layout: Layout) -
     packed: List.filled(new_layout.word_count(), u32(0)),
     changed: List.filled(plan.moves.size + 1, u32(0)),
     new_layout,
-    new_rows: Rows.new(),
   }
 }
 
-// Adds a row's translation to new_rows, and returns it with a user for the caller. Rows have to
-// come in order of their ends. Neighbors whose translations are equal become one row.
-pub fn Translator.translate(edit self, plan: Plan, layout: Layout, rows: Rows, row: Row) -> Row {
+// Returns a row's translation, with a user for the caller, who has to keep it until the last row is
+// done. Rows have to come in order of their ends. Neighbors whose translations are equal become one
+// row.
+pub fn Translator.translate(
+  edit self,
+  plan: Plan,
+  layout: Layout,
+  edit rows: Rows,
+  row: Row,
+) -> Row {
   first = max(rows.first(row), layout.first)
   complete = layout.latest_words(@source_first, first.saturating_sub(@source_first))
   @read_words(layout.offset(@source_first), complete)
@@ -70,7 +75,7 @@ pub fn Translator.translate(edit self, plan: Plan, layout: Layout, rows: Rows, r
     rows.window(row).last_items(rows.end(row).saturating_sub(first)),
   )
   @source_first = first
-  if not @update_ranks(plan, layout) and row.patch_count() == 0 { return @new_rows.share(@stored) }
+  if not @update_ranks(plan, layout) and row.patch_count() == 0 { return rows.share(@stored) }
 
   while @end > 0 and @packed[@end - 1] == 0 { @end -= 1 }
   last_first = max(@end - shortest_window, 0)
@@ -81,14 +86,14 @@ pub fn Translator.translate(edit self, plan: Plan, layout: Layout, rows: Rows, r
 
   @new_layout.close_before(u32(@first))
   @stored = if @end == 0 and row.patch_count() == 0 {
-    @new_rows.share(empty_row)
+    rows.share(empty_row)
   } else {
-    @new_rows.add(u32(@first), @packed[@first..@end], row.patch_count())
+    rows.add(u32(@first), @packed[@first..@end], row.patch_count())
   }
 
   var patched = @stored
   for number in 0..row.patch_count() {
-    patched = @new_rows.patch(patched, plan.moved(layout, rows.patch_at(row, number)))
+    patched = rows.patch(patched, plan.moved(layout, rows.patch_at(row, number)))
   }
 
   patched
