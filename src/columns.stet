@@ -29,6 +29,11 @@ pub inline fn Cursor.new(inherited: Counter = no_counter) -> Cursor {
 
 pub inline fn Cursor.has_lane(self) -> Bool { @step != 0 }
 
+// Whether a counter is one that the cursor has passed in its present lane.
+pub inline fn Cursor.has_counted(self, counter: Counter) -> Bool {
+  @has_lane() and Counter.of(@counter.word(), @step).bits <= counter.bits <= @counter.bits
+}
+
 // Drops the counter unless it's the task's own. That's too hard to predict for a branch.
 pub inline fn Cursor.drop_inherited(edit self) { @counter.bits &= u64(0) -% u64(@has_lane()) }
 

@@ -173,6 +173,24 @@ pub fn Layout.merge(self, first: u32, edit words: [u32], other: [u32]) {
   merge_words(edit words[..other.size], other, @top_bits[start..end], @top_shifts[start..end])
 }
 
+// Returns the larger of two blocks' counters. Both start at `first`.
+pub inline fn Layout.block_maximums(
+  self,
+  first: u32,
+  a: [u32; block_size],
+  b: [u32; block_size],
+) -> [u32; block_size] {
+  start = @offset(first)
+  top_bits = @top_bits[start..start + block_size]
+  top_shifts = @top_shifts[start..start + block_size]
+  var block = [u32(0); block_size]
+  for k in 0..block_size {
+    block[k] = lane_maximums(a[k], b[k], top_bits[k], top_shifts[k])
+  }
+
+  block
+}
+
 simd fn merge_words(edit words: [u32], other: [u32], top_bits: [u32], top_shifts: [Shift]) {
   require other.size == words.size, top_bits.size == words.size, top_shifts.size == words.size
 

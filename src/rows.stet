@@ -163,7 +163,7 @@ pub inline fn Rows.merge(
 }
 
 // Merges into a window of any size, whose lanes may have any widths.
-fn Rows.merge_any(
+simd fn Rows.merge_any(
   edit self,
   edit layout: Layout,
   a: VectorClock,
@@ -175,9 +175,17 @@ fn Rows.merge_any(
   hint.no_inline()
   size = Int(end - first)
   start = @pages.allocate(size + header_size + 2 * Int(patch_room))
-  @merge_words(layout, start, first, size, a.row, b.row)
+  if size <= block_size {
+    @merge_block(layout, start, first, a.row, b.row)
+  } else {
+    @merge_words(layout, start, first, size, a.row, b.row)
+  }
+
+  @words_merged += size
   for counter in [a.counter, b.counter] { @raise(layout, start, first, counter) }
-  @apply_patches(layout, start, first, a.row, b.row)
+  if a.row.patch_count() | b.row.patch_count() != 0 {
+    @apply_patches(layout, start, first, a.row, b.row)
+  }
 
   window = @pages.words[start..start + max(size - shortest_window, 0)]
   complete = window.common_prefix(layout.latest_words(first, window.size)).size
@@ -209,6 +217,17 @@ inline fn Rows.raise(edit self, layout: Layout, start: Size, first: u32, counter
   word = layout.raised(word, counter)
 }
 
+// Like merge_words, for a window that fits in a block, as when there are only a few long tasks.
+inline fn Rows.merge_block(edit self, layout: Layout, start: Size, first: u32, a: Row, b: Row) {
+  block = layout.block_maximums(first, @first_block(a, first), @first_block(b, first))
+  @pages.words[start..start + block_size].copy_from(block)
+}
+
+inline fn Rows.first_block(self, row: Row, first: u32) -> [u32; block_size] {
+  size = Int(@end(row).saturating_sub(first))
+  block_of(@pages.words[row.header() - size..row.header() - size + reach], size, 0)
+}
+
 // Fills a window at `start` with the larger of two rows' counters.
 fn Rows.merge_words(
   edit self,
@@ -233,8 +252,6 @@ fn Rows.merge_words(
       layout.merge(first, edit low[start..start + merged], high[..merged])
     }
   })
-
-  @words_merged += size
 }
 
 // Whether an event is before a row's window, so that the row has reached it.

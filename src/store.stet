@@ -125,7 +125,8 @@ fn Store.unblock(edit self, edit task: TaskClock, handle: Handle) {
 // hears back from its own child, only the counter is news.
 pub inline fn Store.learn(edit self, edit task: TaskClock, handle: Handle, other: SentClock) {
   if other.author == handle or other.clock.row == task.row or other.clock.row == empty_row {
-    @patch(edit task, handle, other.clock.counter)
+    counter = other.clock.counter
+    if not task.cursor.has_counted(counter) { @patch(edit task, handle, counter) }
   } else {
     @merge(edit task, handle, other.clock, 0)
   }
