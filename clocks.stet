@@ -3,7 +3,6 @@
 
 pub module
 
-import hint
 import ./src/collector
 import ./src/pacer { Chore, Load, Pacer }
 import ./src/rows { VectorClock }
@@ -103,7 +102,7 @@ pub fn Clocks.send(edit self, sender: Task) -> Message fails Stale {
 }
 
 // Delivers a message, which spends it. The task's later events come after all that it carried.
-pub fn Clocks.receive(edit self, receiver: Task, message: Message) fails Stale {
+pub inline fn Clocks.receive(edit self, receiver: Task, message: Message) fails Stale {
   edit clock = @roots.tasks.get(receiver.handle) else fail :finished_task
   sent = @roots.messages.remove(message.handle) else fail :spent_message
   @store.learn(edit clock, receiver.handle, sent)
@@ -166,14 +165,10 @@ pub fn Clocks.usage(self) -> Usage {
 // Ends each call that adds lanes or rows. A collection may move them all, so it has to wait until
 // the call has put all of its clocks back in the roots.
 inline fn Clocks.collect_if_due(edit self) {
-  if @pacer.count_call() {
-    hint.cold_path()
-    @check_pacer()
-  }
+  if @pacer.count_call() { @check_pacer() }
 }
 
 fn Clocks.check_pacer(edit self) {
-  hint.no_inline()
   if @pacer.check(@load()) is some(chore) and @collection is :automatic { @carry_out(chore) }
 }
 

@@ -1,6 +1,5 @@
 // Says how each word of a clock is divided into lanes, and how far each lane has counted. Lanes are
 // only added at the end, or in a word's spare room, so adding one never touches a stored clock.
-import hint
 import ./lanes { Counter, Lane, Shift, Width, lane_maximums }
 
 // A task starts in a short lane, which is enough for most.
@@ -138,14 +137,10 @@ fn Layout.add_word(edit self, width: Width) -> Lane {
 }
 
 inline fn Layout.grow_past(edit self, word: u32) {
-  if @offset(word) + block_size >= @latest.size {
-    hint.cold_path()
-    @grow()
-  }
+  if @offset(word) + block_size >= @latest.size { @grow() }
 }
 
 fn Layout.grow(edit self) {
-  hint.no_inline()
   @top_bits.grow_by(table_step, short_width.top_bits)
   @top_shifts.grow_by(table_step, u8(short_width.bits - 1))
   @latest.grow_by(table_step, 0)

@@ -1,7 +1,6 @@
 // Hands out runs of words from pages. A run is never freed by itself. Each page counts the users of
 // all its runs, and is reused when the last one leaves. So runs that are made together are written
 // in order, and sharing one only touches a small table.
-import hint
 
 // A page starts at 2^11 words, and doubles until it can hold this many of the longest run.
 const first_page_bits = 11
@@ -44,10 +43,7 @@ pub fn Pages.words_in_use(self) -> Int {
 
 // Returns the address of a new run, which has one user. Its words may hold anything.
 pub inline fn Pages.allocate(edit self, size: Size) -> Size {
-  if @next + max(size, reach) > @limit {
-    hint.cold_path()
-    @open_page(size)
-  }
+  if @next + max(size, reach) > @limit { @open_page(size) }
 
   address = @next
   @next = address + size
@@ -61,16 +57,10 @@ pub inline fn Pages.share(edit self, address: Size) { @users[address >> @page_bi
 pub inline fn Pages.release(edit self, address: Size) {
   page = address >> @page_bits
   @users[page] -= 1
-  if @users[page] == 0 {
-    hint.cold_path()
-    @vacate(page)
-  }
+  if @users[page] == 0 { @vacate(page) }
 }
 
-fn Pages.vacate(edit self, page: Size) {
-  hint.no_inline()
-  @vacant.push(u32(page))
-}
+fn Pages.vacate(edit self, page: Size) { @vacant.push(u32(page)) }
 
 // Makes the next run start a page.
 pub fn Pages.close_page(edit self) {
@@ -79,7 +69,6 @@ pub fn Pages.close_page(edit self) {
 }
 
 fn Pages.open_page(edit self, run_size: Size) {
-  hint.no_inline()
   @close_page()
   while @page_size() < runs_per_page * run_size { @double_page_size() }
 

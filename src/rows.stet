@@ -8,7 +8,6 @@
 //
 // Room for patches may follow that. A patch is one more counter that the clock has reached. Each
 // user knows how many of them apply to it, so one can be added without disturbing the others.
-import hint
 import ./blocks { block_maximums, block_of, blocks_in_reach, words_in_common }
 import ./lanes { Counter, nibble_raised, no_counter }
 import ./layout { Layout, block_size }
@@ -115,14 +114,10 @@ pub inline fn Rows.merge(
   first = max(max(@first(a.row), @first(b.row)), layout.first)
   var end = max(max(a_end, b_end), max(max(a.counter.end(), b.counter.end()), first))
   is_patched = a.row.patch_count() | b.row.patch_count() != 0
-  if is_patched {
-    hint.cold_path()
-    end = max(end, @end_of_patches(a.row, b.row))
-  }
+  if is_patched { end = max(end, @end_of_patches(a.row, b.row)) }
 
   size = Int(end - first)
   if size > reach or first < layout.first_all_short {
-    hint.cold_path()
     return @merge_any(edit layout, a, b, first, end, patch_room)
   }
 
@@ -148,10 +143,7 @@ pub inline fn Rows.merge(
     word = nibble_raised(word, counter.value())
   }
 
-  if is_patched {
-    hint.cold_path()
-    @apply_patches(layout, start, first, a.row, b.row)
-  }
+  if is_patched { @apply_patches(layout, start, first, a.row, b.row) }
 
   // Only the first block is checked, so a long run of complete words takes a few merges to drop.
   complete = min(
@@ -172,7 +164,6 @@ simd fn Rows.merge_any(
   end: u32,
   patch_room: u8,
 ) -> Row {
-  hint.no_inline()
   size = Int(end - first)
   start = @pages.allocate(size + header_size + 2 * Int(patch_room))
   if size <= block_size {
@@ -194,7 +185,6 @@ simd fn Rows.merge_any(
 }
 
 fn Rows.end_of_patches(self, a: Row, b: Row) -> u32 {
-  hint.no_inline()
   var end: u32 = 0
   for row in [a, b] {
     for number in 0..row.patch_count() { end = max(end, @patch_at(row, number).end()) }
@@ -204,7 +194,6 @@ fn Rows.end_of_patches(self, a: Row, b: Row) -> u32 {
 }
 
 fn Rows.apply_patches(edit self, layout: Layout, start: Size, first: u32, a: Row, b: Row) {
-  hint.no_inline()
   for row in [a, b] {
     for number in 0..row.patch_count() { @raise(layout, start, first, @patch_at(row, number)) }
   }

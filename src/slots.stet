@@ -1,6 +1,5 @@
 // A table of values that are found by handle. No handle is ever given out twice, so a removed
 // value's handle finds nothing, even after its slot has been reused or given up.
-import hint
 
 // The low half is a slot's index, and the high half is a generation, which rises each time that the
 // slot is vacated. They're one number so that a handle is copied and compared in one step.
@@ -44,10 +43,7 @@ pub fn Slots.capacity(self) -> Size { @slots.size }
 
 pub inline fn Slots.insert(edit self, value: T) -> Handle {
   index = @first_vacant
-  if index >= @slots.size {
-    hint.cold_path()
-    @add_slot(value)
-  }
+  if index >= @slots.size { @add_slot(value) }
 
   edit slot = @slots[index]
   handle = Handle.of(index, slot.tag.generation())
@@ -59,7 +55,6 @@ pub inline fn Slots.insert(edit self, value: T) -> Handle {
 
 // Adds a vacant slot, whose value doesn't matter.
 fn Slots.add_slot(edit self, value: T) {
-  hint.no_inline()
   @slots.push(Slot { tag: Handle.of(u32(@slots.size + 1), @first_generation), value })
 }
 

@@ -1,5 +1,4 @@
 // Vector clocks, stored as packed rows.
-import hint
 import ./columns { Columns, Cursor }
 import ./lanes { Counter, no_counter }
 import ./rows { Row, Rows, VectorClock, blank_clock, empty_row, most_patches }
@@ -106,17 +105,13 @@ pub inline fn Store.snapshot(edit self, task: TaskClock) -> VectorClock {
 
 // Counts an event on a task's clock.
 pub inline fn Store.advance(edit self, edit task: TaskClock, handle: Handle) -> VectorClock {
-  if @columns.is_blocked(task.cursor) {
-    hint.cold_path()
-    @unblock(edit task, handle)
-  }
+  if @columns.is_blocked(task.cursor) { @unblock(edit task, handle) }
 
   @columns.advance(edit task.cursor)
   @snapshot(task)
 }
 
 fn Store.unblock(edit self, edit task: TaskClock, handle: Handle) {
-  hint.no_inline()
   @merge(edit task, handle, blank_clock, 0)
   if task.cursor.has_lane() { @columns.renew(edit task.cursor) }
 }
