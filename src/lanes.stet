@@ -84,6 +84,12 @@ pub inline fn nibble_maximums(a: u8, b: u8) -> u8 {
 
 // Returns a word of 4-bit lanes, raised to the value of a counter.
 pub inline fn nibble_raised(word: u32, value: u32) -> u32 {
+  claim every shift in [0, 4, 8, 12, 16, 20, 24, 28] {
+    if value & ~(u32(0xf) << shift) == 0 {
+      result == lane_maximums(word, value, Width.bits4.top_bits, 3)
+    }
+  }
+
   mask = u32(0xf) << (value.trailing_zeros() & 28)
   (word & ~mask) | max(word & mask, value)
 }
