@@ -10,7 +10,7 @@
 2. Collection never changes the answer for two held events. That includes events that are recorded later, and order that was still in an undelivered message when it ran.
 3. A column is reused only when its task has ended and none of its events is held.
 4. A new task never inherits the ordering of a column's previous owner.
-5. After `collect`, the clocks' size depends on what is retained, and not on how many tasks or events there have been.
+5. After `collect`, the clocks' size depends on what is retained, and not on how many tasks or events there have been. Automatic collection keeps it within a bound that depends on the same.
 6. A finished task, a spent message or a released event is refused, and never mistaken for a newer one. A refused call changes nothing.
 
 ## Other rules that a user would notice
