@@ -288,3 +288,39 @@ test "a few held events don't keep the pages of many dead clocks" {
     expect clocks.compare(pings[i - 1], pongs[i]) == :before
   }
 }
+
+// The second event has tick 2, which goes into the parent's row for its children. The collection
+// renumbers it to 1, so the cause has tick 2 as well, and mustn't be taken as stored already.
+test "a child comes after an event whose tick was used before a collection" {
+  var clocks = Clocks.new(:manual)
+  parent = clocks.start()
+  clocks.release(clocks.record(parent))
+  _ = clocks.record(parent)
+  for _ in 0..2 { _ = clocks.spawn(parent) }
+  clocks.collect()
+
+  cause = clocks.record(parent)
+  effect = clocks.record(clocks.spawn(parent))
+  expect clocks.compare(cause, effect) == :before
+}
+
+// The later clocks have all of the idle task's events, so a merge or a repacking leaves its word
+// out of their rows.
+test "an idle task's next event isn't before the clocks that had all of its earlier ones" {
+  var clocks = Clocks.new(each(Collection.all)), events = List<Event>()
+  idle = clocks.start()
+  first = clocks.record(idle)
+  var task = clocks.spawn(idle)
+  for _ in 0..400 {
+    events.push(clocks.record(task))
+    next = clocks.spawn(task)
+    clocks.finish(task)
+    task = next
+  }
+
+  if each(false, true) { clocks.collect() }
+  late = clocks.record(idle)
+  for event in events {
+    expect clocks.compare(first, event) == :before and clocks.compare(late, event) == :concurrent
+  }
+}
