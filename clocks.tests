@@ -1,3 +1,10 @@
+import ./src/store { expect_sound_store }
+
+// These let the model's tests look inside, and do any of the collector's chores at any time.
+pub fn expect_sound(clocks: Clocks) { expect_sound_store(clocks.store, clocks.roots) }
+
+pub fn force(edit clocks: Clocks, chore: Chore) { clocks.carry_out(chore) }
+
 test "a task's own events are in order, and separate tasks' are concurrent" {
   var clocks = Clocks.new()
   task = clocks.start()

@@ -48,3 +48,19 @@ test "no run is overwritten while it has a user" (steps: List<Step>) {
 
   expect pages.words_in_use() == 0
 }
+
+// Expects that the pages have just these users. Each is the start and the size of a run.
+pub fn expect_page_users(pages: Pages, runs: [(Int, Int)]) {
+  var users = List.filled(pages.users.size, 0)
+  users[0] += 1
+  if pages.limit != 0 { users[(pages.limit - 1) >> pages.page_bits] += 1 }
+  for (start, size) in runs {
+    users[start >> pages.page_bits] += 1
+    expect start >> pages.page_bits == (start + size - 1) >> pages.page_bits
+    expect start + size <= pages.next or start >= pages.limit
+  }
+
+  expect pages.users == users
+  expect pages.vacant.sorted()
+    == List.filled_by(users.size, page => u32(page)).filter(page => users[page] == 0)
+}

@@ -1,5 +1,6 @@
 import random
 import ./lanes { Lane, Width }
+import ./pages { expect_page_users }
 
 // A lane, with its counter in each of two rows.
 data Column { width: Width, a: u32, b: u32 }
@@ -125,4 +126,10 @@ test "a patch isn't seen by the row's earlier users, and is kept by a merge" {
       rows.expect_tick(layout, merged, lane, if i < count { 7 } else { 0 })
     }
   }
+}
+
+// Expects that these are the only users of any row.
+pub fn expect_row_users(rows: Rows, used: [Row]) {
+  runs = used.map(row => (row.header() - rows.window(row).size, Int(rows.size_of(row))))
+  expect_page_users(rows.pages, runs)
 }

@@ -1,8 +1,9 @@
 // Compares the package with a model that has no clocks and never forgets. In the model, each task,
 // message and event just has the set of all the events that came before it.
 import bitset { BitSet }
-import clocks { Clocks, Collection, Event, Message, Order, Task }
+import clocks { Clocks, Collection, Event, Message, Order, Task, expect_sound, force }
 import random
+import /src/pacer { Chore }
 
 // A task is named by its first event, so one that has recorded nothing has no name.
 data RunningTask { handle: Task, past: BitSet, name: Size? = none }
@@ -19,7 +20,7 @@ type World {
 
 // A step's numbers pick from the tasks, messages or events that there are. If there are none to
 // pick from, it does nothing. A burst records many events, so that a column outgrows its lane, and
-// holds only the last.
+// holds only the last. A chore is one that automatic collection might have chosen.
 type Step =
   | start
   | spawn(u8)
@@ -32,6 +33,7 @@ type Step =
   | discard(u8)
   | observe(u8, u8)
   | collect
+  | chore(Chore)
 
 fn pick(choice: u8, size: Size) -> Int? {
   if size > 0 { Int(choice) % size } else { none }
@@ -78,6 +80,10 @@ fn World.apply(edit self, step: Step) {
       @clocks.collect()
       @expect_only_needed_columns()
     }
+    :chore(chore) => {
+      force(edit @clocks, chore)
+      if chore is not :compact { @expect_only_needed_columns() }
+    }
   }
 }
 
@@ -104,6 +110,7 @@ fn true_order(a: HeldEvent, b: HeldEvent) -> Order {
 }
 
 fn World.expect_true_orders(self) {
+  expect_sound(@clocks)
   for a in @events {
     for b in @events {
       expect @clocks.compare(a.handle, b.handle) == true_order(a, b)
@@ -187,6 +194,9 @@ test "a long, busy run gives the model's answers" (seed: u32, collection: Collec
     for _ in 0..400 {
       world.apply(world.busy_step(edit rng, task_count))
       if collection is :manual and rng.below(100) == 0 { world.apply(:collect) }
+      if collection is :manual and rng.below(100) == 0 {
+        world.apply(:chore(Chore.all[rng.below(Chore.all.size)]))
+      }
     }
 
     world.expect_true_orders()
@@ -263,6 +273,7 @@ test "a shaped run gives the model's answers" (
   trace(shape)
   for _ in 0..4 {
     for _ in 0..1000 { world.shaped_step(edit rng, shape) }
+    expect_sound(world.clocks)
     if rng.below(2) == 0 { world.apply(:collect) }
     world.expect_true_orders()
   }
@@ -270,4 +281,47 @@ test "a shaped run gives the model's answers" (
   world.expose_knowledge()
   world.expect_true_orders()
   world.expect_to_end_empty()
+}
+
+// One task hands over to the next, and each keeps an event, so that repacked clocks are long enough
+// to leave words out. Meanwhile a few others mostly sit idle, and the chain soon hears from them.
+test "handovers among idle tasks give the model's answers, whenever each chore is done" (
+  seed: u32,
+) {
+  var rng = random.new(seed), world = World { clocks: Clocks.new(:manual) }
+  idle_count = u8(rng.between(1, 4))
+  for _ in 0..=idle_count { world.apply(:start) }
+  for _ in 0..500 {
+    world.apply(:burst(idle_count, [u8(0), 0, 0, 3, 20][rng.below(5)]))
+    world.apply(:spawn(idle_count))
+    world.apply(:finish(idle_count))
+    if rng.below(8) == 0 { world.apply(:release(u8(rng.below(256)))) }
+    if rng.below(100) == 0 { world.wake(u8(rng.below(idle_count)), idle_count) }
+    if rng.below(40) == 0 {
+      world.apply(:chore(Chore.all[rng.below(Chore.all.size)]))
+      expect_sound(world.clocks)
+    }
+  }
+
+  world.apply(:collect)
+  for idle in 0..idle_count { world.wake(idle, idle_count) }
+  expect_sound(world.clocks)
+  world.expect_to_end_empty()
+}
+
+// Has an idle task record an event, spawn some children and tell another task.
+fn World.wake(edit self, idle: u8, listener: u8) {
+  @record(idle)
+  for _ in 0..3 {
+    @apply(:spawn(idle))
+    @record(@tasks.size - 1)
+    @apply(:finish(u8(@tasks.size - 1)))
+  }
+
+  for newest in @events.last_items(4) {
+    for held in @events { @expect_true_order(newest, held) }
+  }
+
+  @apply(:send(idle))
+  @apply(:receive(listener, 0))
 }
