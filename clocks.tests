@@ -5,6 +5,11 @@ pub fn expect_sound(clocks: Clocks) { expect_sound_store(clocks.store, clocks.ro
 
 pub fn force(edit clocks: Clocks, chore: Chore) { clocks.carry_out(chore) }
 
+// Unlike `usage`, this counts the vacant pages, the tables of handles and the layout.
+pub fn bytes_kept(clocks: Clocks) -> Int {
+  4 * (clocks.load().size - clocks.store.rows.word_count() + clocks.store.rows.capacity())
+}
+
 test "a task's own events are in order, and separate tasks' are concurrent" {
   var clocks = Clocks.new()
   task = clocks.start()

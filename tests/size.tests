@@ -1,0 +1,168 @@
+// Holds collection to rule 5 of NOTES.md: the size depends on what is retained, and not on how many
+// tasks and events there have been.
+import clocks { Clocks, Collection, Event, Message, Task, bytes_kept }
+import random
+
+// How each short task starts and ends. An `unjoined` child ends without telling its parent.
+type Work = handover | joined | unjoined | gossip | unrelated
+
+// Something from the start of the run that stays for ever, and so keeps the oldest word.
+type Straggler = nothing | known_event | unknown_event | idle_task | undelivered_message
+
+const running_count = 8
+const held_count = 50
+
+type Run {
+  clocks: Clocks,
+  rng: random.Rng,
+  parent: Task,
+  running: List<Task>,
+  held: Deque<Event> = Deque(),
+}
+
+fn Run.new(straggler: Straggler) -> Run {
+  var clocks = Clocks.new()
+  (early, parent) = (clocks.start(), clocks.start())
+  event = clocks.record(early)
+  if straggler is :known_event { clocks.observe(parent, event) }
+  if straggler is :undelivered_message { _ = clocks.send(early) }
+  if straggler is not :known_event | :unknown_event { clocks.release(event) }
+  if straggler is not :idle_task { clocks.finish(early) }
+
+  running = List.filled_by(running_count, _ => clocks.spawn(parent))
+  Run { clocks, rng: random.new(1), parent, running }
+}
+
+// Has a task record an event and end, and starts another in its place.
+fn Run.replace_task(edit self, work: Work) {
+  at = @rng.below(running_count)
+  task = @running[at]
+  if work is :gossip {
+    @clocks.receive(task, @clocks.send(@running[@rng.below(running_count)]))
+  }
+
+  @held.push_back(@clocks.record(task))
+  if @held.size > held_count and @held.pop_front() is some(oldest) { @clocks.release(oldest) }
+
+  if work is :joined { @clocks.receive(@parent, @clocks.send(task)) }
+  if work is :unjoined { @clocks.release(@clocks.record(@parent)) }
+  @running[at] = match work {
+    :handover | :gossip => @clocks.spawn(task)
+    :joined | :unjoined => @clocks.spawn(@parent)
+    :unrelated => @clocks.start()
+  }
+
+  @clocks.finish(task)
+}
+
+// Runs more tasks, and returns the most bytes and columns that were kept meanwhile.
+fn Run.peaks(edit self, work: Work, task_count: Int) -> (Int, Int) {
+  var bytes = 0, columns = 0
+  for _ in 0..task_count / 16 {
+    for _ in 0..16 { @replace_task(work) }
+    bytes = max(bytes, bytes_kept(@clocks))
+    columns = max(columns, @clocks.usage().columns)
+  }
+
+  (bytes, columns)
+}
+
+// The size levels off within the first 40,000 tasks. One that grew with each task would double.
+test "automatic collection keeps the size level as the tasks go by" {
+  work = each(Work.all)
+  var run = Run.new(each(Straggler.all))
+  (early_bytes, _) = run.peaks(work, 40_000)
+  (late_bytes, late_columns) = run.peaks(work, 60_000)
+  expect late_bytes <= early_bytes * 5 / 4 and late_bytes < 256_000
+
+  // Columns aren't retired while growth is being dealt with by compacting.
+  expect late_columns < if work is :joined { 8000 } else { 1000 }
+}
+
+// The calls that may collect.
+type Call = record | receive | observe
+
+// Makes a call that leaves nothing more to be retained.
+fn make_call(edit clocks: Clocks, call: Call, task: Task, event: Event) {
+  match call {
+    :record => clocks.release(clocks.record(task))
+    :receive => clocks.receive(task, clocks.send(task))
+    :observe => clocks.observe(task, event)
+  }
+}
+
+test "any one kind of call is enough to retire the columns of a released history" {
+  call = each(Call.all)
+  var clocks = Clocks.new()
+  task = clocks.start()
+  event = clocks.record(task)
+  forget_history(edit clocks, 100)
+  expect clocks.usage().columns == 101
+
+  for _ in 0..100_000 { make_call(edit clocks, call, task, event) }
+  expect clocks.usage().columns == 1
+}
+
+// Starts tasks that each have an event, a message and a clock of their own, and then ends them all.
+fn forget_history(edit clocks: Clocks, task_count: Int) {
+  var tasks = List<Task>(), events = List<Event>(), messages = List<Message>()
+  for number in 0..task_count {
+    tasks.push(clocks.start())
+    if number >= 2 { clocks.observe(tasks[number], events[number - 2]) }
+    events.push(clocks.record(tasks[number]))
+    messages.push(clocks.send(tasks[number]))
+  }
+
+  for task in tasks { clocks.finish(task) }
+  for event in events { clocks.release(event) }
+  for message in messages { clocks.discard(message) }
+}
+
+test "collect gives back the pages and the slots of a released history" {
+  collection = each(Collection.all)
+  var kept = List<Int>()
+  for task_count in [1000, 3000] {
+    var clocks = Clocks.new(collection)
+    task = clocks.start()
+    clocks.observe(task, clocks.record(clocks.start()))
+    forget_history(edit clocks, task_count)
+    expect bytes_kept(clocks) > 100_000
+    clocks.collect()
+    kept.push(bytes_kept(clocks))
+  }
+
+  expect kept[0] == kept[1] and kept[0] < 20_000
+}
+
+test "automatic collection gives them back too" {
+  var clocks = Clocks.new()
+  task = clocks.start()
+  event = clocks.record(task)
+  forget_history(edit clocks, 1000)
+  expect bytes_kept(clocks) > 100_000
+
+  for _ in 0..1_000_000 { make_call(edit clocks, :observe, task, event) }
+  expect bytes_kept(clocks) < 20_000
+}
+
+// With 40,000 events held, 320 bytes for each would be 12.8 MB.
+test "dead clocks are allowed 8 MB at most, however many events are held" {
+  var clocks = Clocks.new()
+  for _ in 0..400 { _ = clocks.record(clocks.start()) }
+  (left, right) = (clocks.start(), clocks.start())
+  for _ in 0..40_000 { _ = clocks.record(left) }
+
+  // Each of these events keeps a page that's otherwise full of dead clocks.
+  var peak = 0
+  for _ in 0..1500 {
+    for _ in 0..20 {
+      clocks.receive(left, clocks.send(right))
+      clocks.receive(right, clocks.send(left))
+    }
+
+    _ = clocks.record(right)
+    peak = max(peak, clocks.usage().clock_bytes)
+  }
+
+  expect 4_000_000 < peak < 8 << 20
+}
