@@ -65,6 +65,14 @@ pub inline fn Pacer.count_call(edit self) -> Bool {
 // Growth keeps memory within twice what was last needed. Work catches the clocks that are wider
 // than they need be but take little memory, as after most of the history has been released.
 pub fn Pacer.check(edit self, load: Load) -> Chore? {
+  // Growth past the limit in NOTES.md is never ignored. Its figures are in bytes.
+  spec doubled = 2 * 4 * old @size_after_repacking
+  claim if 4 * load.size > max(doubled, min(320 * load.clocks, 8 << 20)) + (32 << 10) {
+    result is some(:compact | :repack)
+  }
+
+  claim if load.columns > old @columns_after_retiring + 4 * load.slots + 256 { result is not none }
+
   @calls_until_check = calls_between_checks
   @calls_since_repacking += calls_between_checks
 
