@@ -59,16 +59,84 @@ pub data Usage {
 pub type Collection = automatic | manual
 
 pub type Clocks { store: Store, roots: Roots, collection: Collection, pacer: Pacer }
+  // A handle whose life is over never comes back, so it can't be mistaken for a newer one.
+  claim every pub method {
+    (every task: Task {
+      if (old self).has_finished(task) { @has_finished(task) }
+    })
+      and (every message: Message {
+        if (old self).has_spent(message) { @has_spent(message) }
+      })
+      and (every event: Event {
+        if (old self).has_released(event) { @has_released(event) }
+      })
+  }
+
+  // A call that's refused changes nothing.
+  claim every pub method {
+    if fails { identical(self, old self) }
+  }
+
+// These are for the claims. A handle that's in use is never one whose life is over.
+spec fn Clocks.is_running(self, task: Task) -> Bool { @roots.tasks.has(task.handle) }
+
+spec fn Clocks.is_undelivered(self, message: Message) -> Bool {
+  @roots.messages.has(message.handle)
+}
+
+spec fn Clocks.is_held(self, event: Event) -> Bool { @roots.events.has(event.handle) }
+
+spec fn Clocks.has_finished(self, task: Task) -> Bool {
+  claim if result { not @is_running(task) }
+
+  @roots.tasks.has_expired(task.handle)
+}
+
+spec fn Clocks.has_spent(self, message: Message) -> Bool {
+  claim if result { not @is_undelivered(message) }
+
+  @roots.messages.has_expired(message.handle)
+}
+
+spec fn Clocks.has_released(self, event: Event) -> Bool {
+  claim if result { not @is_held(event) }
+
+  @roots.events.has_expired(event.handle)
+}
+
+spec type Changed = nothing | task(Task) | message(Message) | event(Event)
+
+// Whether the same handles are in use as before, apart from the one that's named.
+spec fn Clocks.keeps_handles(self, earlier: Clocks, changed: Changed) -> Bool {
+  (every task: Task {
+    changed == :task(task) or @is_running(task) == earlier.is_running(task)
+  })
+    and (every message: Message {
+      changed == :message(message) or @is_undelivered(message) == earlier.is_undelivered(message)
+    })
+    and (every event: Event {
+      changed == :event(event) or @is_held(event) == earlier.is_held(event)
+    })
+}
 
 pub fn Clocks.new(collection: Collection = :automatic) -> Clocks {
   Clocks { store: Store.new(), roots: Roots.new(), collection, pacer: Pacer.new() }
 }
 
 // Starts a task that comes after nothing.
-pub fn Clocks.start(edit self) -> Task { Task { handle: @roots.tasks.insert(@store.blank()) } }
+pub fn Clocks.start(edit self) -> Task {
+  claim @is_running(result) and not (old self).is_running(result)
+  claim @keeps_handles(old self, :task(result))
+
+  Task { handle: @roots.tasks.insert(@store.blank()) }
+}
 
 // Starts a task that comes after all that its parent has done or learned so far.
 pub fn Clocks.spawn(edit self, parent: Task) -> Task fails Stale {
+  claim if (old self).is_running(parent) { succeeds } else { fails :finished_task }
+  claim if succeeds { @is_running(result) and not (old self).is_running(result) }
+  claim if succeeds { @keeps_handles(old self, :task(result)) }
+
   edit clock = @roots.tasks.get(parent.handle) else fail :finished_task
   child = @store.fork(edit clock, parent.handle)
   Task { handle: @roots.tasks.insert(child) }
@@ -76,12 +144,21 @@ pub fn Clocks.spawn(edit self, parent: Task) -> Task fails Stale {
 
 // Ends a task. Its held events can still be compared, and its messages can still be received.
 pub fn Clocks.finish(edit self, task: Task) fails Stale {
+  claim if (old self).is_running(task) { succeeds } else { fails :finished_task }
+  claim if succeeds {
+    @has_finished(task) and @keeps_handles(old self, :task(task))
+  }
+
   clock = @roots.tasks.remove(task.handle) else fail :finished_task
   @store.rows.release(clock.row)
 }
 
 // Records a task's next event, and holds it until it's released.
 pub inline fn Clocks.record(edit self, task: Task) -> Event fails Stale {
+  claim if (old self).is_running(task) { succeeds } else { fails :finished_task }
+  claim if succeeds { @is_held(result) and not (old self).is_held(result) }
+  claim if succeeds { @keeps_handles(old self, :event(result)) }
+
   edit clock = @roots.tasks.get(task.handle) else fail :finished_task
   handle = @roots.events.insert(@store.advance(edit clock, task.handle))
   @collect_if_due()
@@ -90,12 +167,24 @@ pub inline fn Clocks.record(edit self, task: Task) -> Event fails Stale {
 
 // Forgets an event. Any order that passed through it still holds between the others.
 pub fn Clocks.release(edit self, event: Event) fails Stale {
+  claim if (old self).is_held(event) { succeeds } else { fails :released_event }
+  claim if succeeds {
+    @has_released(event) and @keeps_handles(old self, :event(event))
+  }
+
   stamp = @roots.events.remove(event.handle) else fail :released_event
   @store.rows.release(stamp.row)
 }
 
 // Makes a message that carries all that a task has done or learned so far.
 pub fn Clocks.send(edit self, sender: Task) -> Message fails Stale {
+  claim if (old self).is_running(sender) { succeeds } else { fails :finished_task }
+  claim if succeeds {
+    @is_undelivered(result) and not (old self).is_undelivered(result)
+  }
+
+  claim if succeeds { @keeps_handles(old self, :message(result)) }
+
   clock = @roots.tasks.get(sender.handle) else fail :finished_task
   sent = SentClock { clock: @store.snapshot(clock), author: clock.author }
   Message { handle: @roots.messages.insert(sent) }
@@ -103,6 +192,18 @@ pub fn Clocks.send(edit self, sender: Task) -> Message fails Stale {
 
 // Delivers a message, which spends it. The task's later events come after all that it carried.
 pub inline fn Clocks.receive(edit self, receiver: Task, message: Message) fails Stale {
+  claim if not (old self).is_running(receiver) {
+    fails :finished_task
+  } else if (old self).is_undelivered(message) {
+    succeeds
+  } else {
+    fails :spent_message
+  }
+
+  claim if succeeds {
+    @has_spent(message) and @keeps_handles(old self, :message(message))
+  }
+
   edit clock = @roots.tasks.get(receiver.handle) else fail :finished_task
   sent = @roots.messages.remove(message.handle) else fail :spent_message
   @store.learn(edit clock, receiver.handle, sent)
@@ -112,6 +213,11 @@ pub inline fn Clocks.receive(edit self, receiver: Task, message: Message) fails 
 
 // Spends a message that will never be delivered.
 pub fn Clocks.discard(edit self, message: Message) fails Stale {
+  claim if (old self).is_undelivered(message) { succeeds } else { fails :spent_message }
+  claim if succeeds {
+    @has_spent(message) and @keeps_handles(old self, :message(message))
+  }
+
   sent = @roots.messages.remove(message.handle) else fail :spent_message
   @store.rows.release(sent.clock.row)
 }
@@ -119,6 +225,16 @@ pub fn Clocks.discard(edit self, message: Message) fails Stale {
 // Puts a task's later events after a held event, as when it takes a lock that the event released.
 // Unlike a message, an event can be observed any number of times.
 pub fn Clocks.observe(edit self, task: Task, event: Event) fails Stale {
+  claim if not (old self).is_running(task) {
+    fails :finished_task
+  } else if (old self).is_held(event) {
+    succeeds
+  } else {
+    fails :released_event
+  }
+
+  claim @keeps_handles(old self, :nothing)
+
   edit clock = @roots.tasks.get(task.handle) else fail :finished_task
   stamp = @roots.events.get(event.handle) else fail :released_event
   @store.learn(edit clock, task.handle, SentClock { clock: stamp, author: no_handle })
@@ -127,6 +243,8 @@ pub fn Clocks.observe(edit self, task: Task, event: Event) fails Stale {
 
 // Says whether the first event happened before the second, after it, or concurrently with it.
 pub fn Clocks.compare(self, first: Event, second: Event) -> Order fails Stale {
+  claim if @is_held(first) and @is_held(second) { succeeds } else { fails :released_event }
+
   a = @roots.events.get(first.handle) else fail :released_event
   b = @roots.events.get(second.handle) else fail :released_event
 
@@ -149,7 +267,11 @@ simd fn order_of(store: Store, a: VectorClock, b: VectorClock) -> Order {
 
 // Retires the columns of finished tasks that have no held event, renumbers the ticks that are left,
 // and repacks every clock. No handle and no answer changes.
-pub fn Clocks.collect(edit self) { @carry_out(:repack) }
+pub fn Clocks.collect(edit self) {
+  claim @keeps_handles(old self, :nothing)
+
+  @carry_out(:repack)
+}
 
 pub fn Clocks.usage(self) -> Usage {
   Usage {
@@ -169,6 +291,8 @@ inline fn Clocks.collect_if_due(edit self) {
 }
 
 fn Clocks.check_pacer(edit self) {
+  claim @roots.keeps_handles(old @roots)
+
   if @pacer.check(@load()) is some(chore) and @collection is :automatic { @carry_out(chore) }
 }
 

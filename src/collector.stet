@@ -12,6 +12,8 @@ import ./translator { Translator }
 // Returns the chore that it did, since repacking takes the place of compacting if that frees too
 // little.
 pub fn carry_out(chore: Chore, edit store: Store, edit roots: Roots, load: Load) -> Chore {
+  claim roots.keeps_handles(old roots)
+
   if chore is :retire {
     retire(edit store, roots)
     return :retire
@@ -46,6 +48,8 @@ fn retire(edit store: Store, roots: Roots) -> ignorable LiveLanes {
 
 // Retires columns, renumbers the ticks of the others, and rewrites every clock to match.
 fn repack(edit store: Store, edit roots: Roots, take rows: List<Row>, spare_words: Int) {
+  claim roots.keeps_handles(old roots)
+
   live = retire(edit store, roots)
   (plan, layout) = Plan.new(store.columns, live, roots)
   move_counters(edit roots, plan, store.columns.layout, layout)
@@ -63,6 +67,8 @@ fn repack(edit store: Store, edit roots: Roots, take rows: List<Row>, spare_word
 }
 
 fn move_counters(edit roots: Roots, plan: Plan, old_layout: Layout, new_layout: Layout) {
+  claim roots.keeps_handles(old roots)
+
   roots.messages.edit_each((edit sent) => {
     sent.clock.counter = plan.moved(old_layout, sent.clock.counter)
   })

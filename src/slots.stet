@@ -35,6 +35,57 @@ pub type Slots<T: Plain> {
   // A slot that's added starts here, above all that was used by the slots that were given up.
   first_generation: u32 = 0,
 }
+  claim @first_generation < worn_out
+  claim lists_vacant_slots(@slots, @first_vacant, 0)
+
+  // A handle that has expired always will have.
+  claim every method except [get] {
+    every handle: Handle {
+      if (old self).has_expired(handle) { @has_expired(handle) }
+    }
+  }
+
+// From an index on, the list of vacant slots has only ones that can be filled, and none twice.
+spec fn lists_vacant_slots<T: Plain>(slots: [Slot<T>], first: Int, from: Int) -> Bool {
+  from <= first and is_fillable(slots, first) and every i, slot in slots {
+    if i >= from and is_fillable(slots, i) {
+      next = slot.tag.slot()
+      from <= next and is_fillable(slots, next) and next != first and every j, other in slots {
+        if j > i and is_fillable(slots, j) { other.tag.slot() != next }
+      }
+    }
+  }
+}
+
+// Whether a slot is vacant and not worn out, or is the next to be added.
+spec fn is_fillable<T: Plain>(slots: [Slot<T>], index: Int) -> Bool {
+  index == slots.size
+    or 0 <= index < slots.size
+      and slots[index].tag.slot() != index
+      and slots[index].tag.generation() != worn_out
+}
+
+pub spec fn Slots.has(self, handle: Handle) -> Bool { @get(handle) is not none }
+
+// Whether a handle's slot has moved on to a later generation, so that the handle finds nothing.
+pub spec fn Slots.has_expired(self, handle: Handle) -> Bool {
+  claim if result { not @has(handle) }
+
+  handle.generation()
+    < if handle.slot() < @slots.size {
+      @slots[handle.slot()].tag.generation()
+    } else {
+      @first_generation
+    }
+}
+
+// Whether just the same handles are in use as in an earlier table, and none has been revived.
+pub spec fn Slots.keeps_handles(self, earlier: Slots<T>) -> Bool {
+  every handle: Handle {
+    @has(handle) == earlier.has(handle)
+      and if earlier.has_expired(handle) { @has_expired(handle) } else { true }
+  }
+}
 
 pub fn Slots.new() -> Slots<T> { Slots {} }
 
@@ -42,6 +93,12 @@ pub fn Slots.new() -> Slots<T> { Slots {} }
 pub fn Slots.capacity(self) -> Size { @slots.size }
 
 pub inline fn Slots.insert(edit self, value: T) -> Handle {
+  claim not (old self).has(result) and not (old self).has_expired(result)
+  claim identical(@get(result), some(value))
+  claim every other: Handle {
+    other == result or identical(@get(other), (old self).get(other))
+  }
+
   index = @first_vacant
   if index >= @slots.size { @add_slot(value) }
 
@@ -64,6 +121,12 @@ pub inline fn Slots.get(self, handle: Handle) -> edit T? {
 }
 
 pub inline fn Slots.remove(edit self, handle: Handle) -> T? {
+  claim identical(result, (old self).get(handle))
+  claim if result is none { identical(self, old self) } else { @has_expired(handle) }
+  claim every other: Handle {
+    other == handle or identical(@get(other), (old self).get(other))
+  }
+
   edit slot = try @slots.get(handle.slot())
   if slot.tag != handle { return none }
   generation = handle.generation() + 1
@@ -80,6 +143,8 @@ pub fn Slots.each(self, visit: fn(T)) {
 }
 
 pub fn Slots.edit_each(edit self, change: fn(edit T)) {
+  claim @keeps_handles(old self)
+
   for index, edit slot in @slots {
     if slot.tag.slot() == index { change(edit slot.value) }
   }
@@ -88,7 +153,19 @@ pub fn Slots.edit_each(edit self, change: fn(edit T)) {
 // Gives up the vacant slots at the end. The lowest of the others are filled first from now on, so
 // that the end empties as its values are removed.
 pub fn Slots.trim(edit self) {
+  claim every handle: Handle { identical(@get(handle), (old self).get(handle)) }
+
   while @slots.last() is some(last) and last.tag.slot() != @slots.size - 1 {
+    invariant @slots.size <= old @slots.size
+      and old @first_generation <= @first_generation < worn_out
+    invariant every i, slot in old @slots {
+      if i < @slots.size {
+        identical(@slots[i], slot)
+      } else {
+        slot.tag.slot() != i and slot.tag.generation() <= @first_generation
+      }
+    }
+
     // A slot that's half worn is kept, or every slot that's added later would be too.
     if last.tag.generation() > worn_out / 2 { break }
     @first_generation = max(@first_generation, last.tag.generation())
@@ -97,7 +174,18 @@ pub fn Slots.trim(edit self) {
 
   @slots.shrink_to_fit()
   @first_vacant = u32(@slots.size)
+  spec kept = @slots
   for index in reverse 0..@slots.size {
+    invariant @slots.size == kept.size and lists_vacant_slots(@slots, @first_vacant, index)
+    invariant every i, slot in kept {
+      @slots[i].tag.generation() == slot.tag.generation()
+        and if slot.tag.slot() == i {
+          identical(@slots[i], slot)
+        } else {
+          @slots[i].tag.slot() != i
+        }
+    }
+
     edit tag = @slots[index].tag
     if tag.slot() == index or tag.generation() == worn_out { continue }
     tag = Handle.of(@first_vacant, tag.generation())

@@ -29,6 +29,13 @@ pub fn Roots.new() -> Roots {
   Roots { tasks: Slots.new(), messages: Slots.new(), events: Slots.new() }
 }
 
+// Whether just the same handles are in use as before, and none has been revived.
+pub spec fn Roots.keeps_handles(self, earlier: Roots) -> Bool {
+  @tasks.keeps_handles(earlier.tasks)
+    and @messages.keeps_handles(earlier.messages)
+    and @events.keeps_handles(earlier.events)
+}
+
 pub fn Roots.count(self) -> Int {
   Int(@tasks.count) + Int(@messages.count) + Int(@events.count)
 }
@@ -55,6 +62,8 @@ pub fn Roots.each_row(self, visit: fn(Row)) {
 }
 
 pub fn Roots.edit_each_row(edit self, change: fn(edit Row)) {
+  claim @keeps_handles(old self)
+
   @tasks.edit_each((edit task) => change(edit task.row))
   @messages.edit_each((edit sent) => change(edit sent.clock.row))
   @events.edit_each((edit event) => change(edit event.row))
