@@ -35,6 +35,19 @@ pub data Lane { word: u32, shift: Shift, width: Width }
 // Returns the lane's bits within its word.
 pub inline fn Lane.mask(self) -> u32 { @width.largest <<% @shift }
 
+pub spec fn Lane.is_aligned(self) -> Bool { @shift % @width.bits == 0 }
+
+pub spec fn Lane.overlaps(self, other: Lane) -> Bool {
+  @word == other.word and @mask() & other.mask() != 0
+}
+
+// Whether a counter is in this lane. Its lowest bit decides.
+pub spec fn Lane.has(self, counter: Counter) -> Bool {
+  counter.word() == @word
+    and counter.value() != 0
+    and @shift <= counter.value().trailing_zeros() < @shift + @width.bits
+}
+
 // Returns the lane's counter, given its word.
 pub inline fn Lane.tick_in(self, word: u32) -> u32 { (word >> @shift) & @width.largest }
 
@@ -100,4 +113,10 @@ pub proof fn every_lane_gets_its_maximum(a: u32, b: u32, width: Width, shift: Sh
   spec merged = lane_maximums(a, b, width.top_bits, u8(width.bits - 1))
   claim (merged >> shift) & width.largest
     == max((a >> shift) & width.largest, (b >> shift) & width.largest)
+}
+
+pub proof fn masks_are_apart(width: Width, a: Shift, b: Shift) {
+  require a % width.bits == 0, b % width.bits == 0
+
+  claim ((width.largest <<% a) & (width.largest <<% b) != 0) == (a == b)
 }

@@ -1,6 +1,6 @@
 // Says how each word of a clock is divided into lanes, and how far each lane has counted. Lanes are
 // only added at the end, or in a word's spare room, so adding one never touches a stored clock.
-import ./lanes { Counter, Lane, Shift, Width, lane_maximums }
+import ./lanes { Counter, Lane, Shift, Width, lane_maximums, no_counter, masks_are_apart }
 
 // A task starts in a short lane, which is enough for most.
 pub const short_width = Width.bits4
@@ -35,11 +35,81 @@ pub type Layout {
   // For each width, the next lane of a word that isn't full yet.
   spare: [Lane?; 6] = [none; 6],
 }
+  claim @top_bits.size == @latest.size and @top_shifts.size == @latest.size
+  claim every at, top_shift in @top_shifts {
+    width = width_with(top_shift)
+    top_shift == width.bits - 1
+      and @top_bits[at] == width.top_bits
+      and (@first + at < @first_all_short or width == short_width)
+  }
+  claim @first <= @first_open <= @next_short.word() and @first_all_short <= @next_short.word()
+  claim @next_short.value() & 0x1111_1111 != 0
+    and @next_short.value() & (@next_short.value() - 1) == 0
   claim every width: Width {
-    if @spare[Int(width)] is some(lane) { lane.width == width }
+    if @spare[Int(width)] is some(lane) {
+      lane.width == width
+        and lane.is_aligned()
+        and lane.word < @next_short.word()
+        and (lane.word < @first or @width_of(lane.word) == width)
+    }
   }
 
+  // A lane stays in use, just as it is, until its word is dropped.
+  claim every pub method {
+    every lane: Lane {
+      if (old self).is_in_use(lane) and lane.word >= @first { @is_in_use(lane) }
+    }
+  }
+
+spec fn width_with(top_shift: Shift) -> Width {
+  match top_shift {
+    0 => :bits1
+    1 => :bits2
+    3 => :bits4
+    7 => :bits8
+    15 => :bits16
+    else => :bits32
+  }
+}
+
+pub spec fn Layout.width_of(self, word: Int) -> Width {
+  if @top_shifts.get(word - @first) is some(top_shift) {
+    width_with(top_shift)
+  } else {
+    short_width
+  }
+}
+
+// Whether a lane is one of those that the layout's words are divided into.
+pub spec fn Layout.is_lane(self, lane: Lane) -> Bool {
+  lane.word >= @first and lane.width == @width_of(lane.word) and lane.is_aligned()
+}
+
+// Whether a lane has been given out, or passed over.
+pub spec fn Layout.is_in_use(self, lane: Lane) -> Bool {
+  is_spare =
+    @spare[Int(lane.width)] is some(next) and next.word == lane.word and next.shift <= lane.shift
+  is_reached = lane.word < @next_short.word()
+    or lane.word == @next_short.word() and lane.shift < @next_short.value().trailing_zeros()
+  @is_lane(lane) and is_reached and not is_spare
+}
+
+// Whether a lane is in use now, and wasn't in an earlier layout.
+pub spec fn Layout.has_added(self, earlier: Layout, lane: Lane) -> Bool {
+  @is_in_use(lane) and not earlier.is_in_use(lane) and lane.word >= @first_open
+}
+
+pub proof fn lanes_never_overlap(layout: Layout, a: Lane, b: Lane) {
+  require layout.is_lane(a), layout.is_lane(b)
+
+  claim a.overlaps(b) == (a == b)
+
+  if a.word == b.word { masks_are_apart(a.width, a.shift, b.shift) }
+}
+
 pub fn Layout.new() -> Layout {
+  claim every lane: Lane { not result.is_in_use(lane) }
+
   var layout = Layout {}
   layout.grow()
   layout
@@ -56,12 +126,12 @@ pub inline fn Layout.offset(self, word: u32) -> Int { Int(word) - Int(@first) }
 // Drops the words before one that's still needed. If there's none, it drops all that are full.
 pub fn Layout.drop_before(edit self, needed: u32?) {
   word = needed else @next_short.word()
+  @close_before(word)
   count = @offset(word)
   @top_bits.remove_range(0, count)
   @top_shifts.remove_range(0, count)
   @latest.remove_range(0, count)
   @first = word
-  @close_before(word)
 }
 
 pub inline fn Layout.latest_word(self, word: u32) -> u32 { @latest[@offset(word)] }
@@ -71,16 +141,26 @@ pub inline fn Layout.latest_words(self, first: u32, count: Size) -> [u32] {
 }
 
 // Closes the lanes before a word, so that a clock that has all of their events always will.
-pub inline fn Layout.close_before(edit self, word: u32) { @first_open = max(@first_open, word) }
+pub inline fn Layout.close_before(edit self, word: u32) {
+  require word <= @next_short.word()
+
+  @first_open = max(@first_open, word)
+}
 
 // Returns the lane that holds a bit of a word.
 pub inline fn Layout.lane_at(self, word: u32, bit: Shift) -> Lane {
+  claim @is_lane(result)
+    and result.word == word
+    and result.shift <= bit < result.shift + result.width.bits
+
   top_shift = @top_shifts[@offset(word)]
   Lane { word, shift: bit & ~top_shift, width: Width.all[top_shift.bit_width()] }
 }
 
 pub inline fn Layout.lane_of(self, counter: Counter) -> Lane {
   require counter.value() != 0
+
+  claim every lane: Lane { (lane == result) == (@is_lane(lane) and lane.has(counter)) }
 
   @lane_at(counter.word(), u8(counter.value().trailing_zeros()))
 }
@@ -96,6 +176,19 @@ pub inline fn Layout.mask_through_lane(self, counter: Counter) -> u32 {
 // Returns the first tick of a new short lane if one is wanted, or else no_counter. That's hard to
 // predict, so this doesn't branch on it.
 pub inline fn Layout.take_short_lane(edit self, is_wanted: Bool) -> Counter {
+  spec lane = Lane {
+    word: result.word(),
+    shift: u8(result.value().trailing_zeros() % 32),
+    width: short_width,
+  }
+
+  claim if is_wanted {
+    result == lane.counter(1) and @has_added(old self, lane)
+  } else {
+    result == no_counter and self == old self
+  }
+
+  proof next_short_lane(@next_short)
   taken = Counter { bits: @next_short.bits & (u64(0) -% u64(is_wanted)) }
 
   // The tick moves up four bits, and from a word's last lane it carries into the word's index.
@@ -104,7 +197,26 @@ pub inline fn Layout.take_short_lane(edit self, is_wanted: Bool) -> Counter {
   taken
 }
 
+proof fn next_short_lane(first: Counter) {
+  require first.value() & 0x1111_1111 != 0 and first.value() & (first.value() - 1) == 0
+
+  spec shift = first.value().trailing_zeros()
+  spec next = first.bits + 15 * u64(first.value()) + (u64(first.value()) >> 28)
+  claim shift < 32 and shift % 4 == 0 and first == Counter.of(first.word(), u32(1) <<% shift)
+  claim first.bits & 0xffff_ffff_ffff_ffff == first.bits
+  claim if next < 1 << 64 {
+    Counter { bits: next }
+      == if shift == 28 {
+        Counter.of(first.word() + 1, 1)
+      } else {
+        Counter.of(first.word(), u32(1) <<% (shift + 4))
+      }
+  }
+}
+
 pub fn Layout.add_short_lane(edit self) -> Lane {
+  claim result.width == short_width and @has_added(old self, result)
+
   first = @take_short_lane(true)
   @grow_past(first.word())
   @lane_of(first)
@@ -112,7 +224,7 @@ pub fn Layout.add_short_lane(edit self) -> Lane {
 
 // Returns an open lane that this layout has never returned before, in `lowest_word` or later.
 pub fn Layout.add_lane(edit self, width: Width, lowest_word: u32 = 0) -> Lane {
-  claim result.width == width
+  claim result.width == width and @has_added(old self, result)
 
   spare = @spare[Int(width)]
   lane = if spare is some(next) and next.word >= max(lowest_word, @first_open) {
@@ -131,8 +243,9 @@ fn Layout.add_word(edit self, width: Width) -> Lane {
   @next_short = Counter.of(word + 1, 1)
   if width != short_width { @first_all_short = word + 1 }
   @grow_past(word)
-  @top_bits[@offset(word)] = width.top_bits
-  @top_shifts[@offset(word)] = u8(width.bits - 1)
+  at = @offset(word)
+  @top_bits[at] = width.top_bits
+  @top_shifts[at] = u8(width.bits - 1)
   Lane { word, shift: 0, width }
 }
 
