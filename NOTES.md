@@ -12,6 +12,7 @@
 4. A new task never inherits the ordering of a column's previous owner.
 5. After `collect`, the clocks' size depends on what is retained, and not on how many tasks or events there have been. Automatic collection keeps it within a bound that depends on the same.
 6. A finished task, a spent message or a released event is refused, and never mistaken for a newer one. A refused call changes nothing.
+7. No event is ever counted in a word that some clock has left out as complete, or that clock would seem to come after it. So the layout is closed before a row's window by the time that the row is made, and a task whose lane is closed goes on in a new one.
 
 ## Other rules that a user would notice
 - A task takes no column until it records an event. It then keeps that column while it runs, even if none of its events is held.

@@ -22,6 +22,7 @@ pub type Cursor {
   step: u32,
   lanes_filled: u8 = 0,
 }
+  claim @step != 0 or @last == no_counter
 
 pub inline fn Cursor.new(inherited: Counter = no_counter) -> Cursor {
   Cursor { counter: inherited, last: no_counter, step: 0 }
@@ -70,13 +71,22 @@ pub fn width_after_collection(is_running: Bool, ticks: u32) -> Width {
 // Whether the cursor has to be renewed, or drop an inherited counter, before it can advance.
 pub inline fn Columns.is_blocked(self, cursor: Cursor) -> Bool {
   // For no_counter the subtraction wraps to the largest number.
-  cursor.counter.bits + u64(cursor.step) > cursor.last.bits
-    or cursor.counter.bits -% 1 < Counter.of(@layout.first_open, 0).bits
+  next = cursor.counter.bits + u64(cursor.step)
+  next > cursor.last.bits or next -% 1 < Counter.of(@layout.first_open, 0).bits
 }
 
 // Counts one more event. A task's first one adds a column, and that's too hard to predict for a
 // branch.
 pub inline fn Columns.advance(edit self, edit cursor: Cursor) {
+  proved require not @is_blocked(cursor)
+
+  // A new task's first event is the first tick of a lane that nobody has had.
+  claim if not (old cursor).has_lane() {
+    any lane: Lane {
+      @layout.has_added(old @layout, lane) and cursor.counter == lane.counter(1)
+    }
+  }
+
   is_first = not cursor.has_lane()
   first = @layout.take_short_lane(is_first)
   @count += Int(is_first)
@@ -88,6 +98,15 @@ pub inline fn Columns.advance(edit self, edit cursor: Cursor) {
 
 // Moves a cursor on to a new lane. Its task's clock has to keep the old counter somewhere else.
 pub fn Columns.renew(edit self, edit cursor: Cursor) {
+  claim not @is_blocked(cursor)
+
+  // The new link leads from the task's old lane to one that nobody has had.
+  claim @links.last() is some(link)
+    and @links == old @links + [link]
+    and link.from.has(old cursor.counter)
+    and @layout.has_added(old @layout, link.to)
+    and cursor.counter == link.to.counter(0)
+
   from = @layout.lane_of(cursor.counter)
   is_full = cursor.counter == cursor.last
   cursor.lanes_filled = min(cursor.lanes_filled + u8(is_full), lanes_before_widening)

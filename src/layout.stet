@@ -61,6 +61,12 @@ pub type Layout {
     }
   }
 
+  // A closed word stays closed, and no event is counted in it.
+  claim every pub method {
+    @first_open >= old @first_open
+      and every word in @first..old @first_open { @latest_of(word) == (old self).latest_of(word) }
+  }
+
 spec fn width_with(top_shift: Shift) -> Width {
   match top_shift {
     0 => :bits1
@@ -79,6 +85,8 @@ pub spec fn Layout.width_of(self, word: Int) -> Width {
     short_width
   }
 }
+
+pub spec fn Layout.latest_of(self, word: Int) -> u32 { @latest.get(word - @first) else 0 }
 
 // Whether a lane is one of those that the layout's words are divided into.
 pub spec fn Layout.is_lane(self, lane: Lane) -> Bool {
@@ -261,6 +269,8 @@ fn Layout.grow(edit self) {
 
 // Counts more events in a lane, which has to have room for them.
 pub inline fn Layout.count_events(edit self, events: Counter) {
+  proved require events.word() >= @first_open
+
   @grow_past(events.word())
   @latest[@offset(events.word())] += events.value()
 }

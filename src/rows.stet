@@ -75,14 +75,20 @@ pub inline fn Rows.window(self, row: Row) -> [u32] {
   @pages.words[row.header() - Int(@end(row) - @first(row))..row.header()]
 }
 
-// Returns a new row, which has one user. The layout has to be closed before `first`.
-pub fn Rows.add(edit self, first: u32, window: [u32], patch_room: u8 = 0) -> Row {
+// Returns a new row, which has one user.
+pub fn Rows.add(edit self, layout: Layout, first: u32, window: [u32], patch_room: u8 = 0) -> Row {
+  proved require first <= layout.first_open
+
   start = @pages.allocate(window.size + header_size + 2 * Int(patch_room))
   @pages.words[start..start + window.size].copy_from(window)
-  @write_header(start + window.size, first, first + u32(window.size))
+  @write_header(layout, start + window.size, first, first + u32(window.size))
 }
 
-inline fn Rows.write_header(edit self, header: Size, first: u32, end: u32) -> Row {
+// Every row is made here, or is a copy of one that was.
+inline fn Rows.write_header(edit self, _layout: Layout, header: Size, first: u32, end: u32) -> Row {
+  // The row says that it has every event of the words before `first`, so there can't be any more.
+  proved require first <= _layout.first_open
+
   @pages.words[header] = first
   @pages.words[header + 1] = end
   Row { bits: u64(header) << 8 }
@@ -151,7 +157,7 @@ pub inline fn Rows.merge(
     max(size - shortest_window, 0),
   )
   layout.close_before(first + u32(complete))
-  @write_header(start + size, first + u32(complete), end)
+  @write_header(layout, start + size, first + u32(complete), end)
 }
 
 // Merges into a window of any size, whose lanes may have any widths.
@@ -181,7 +187,7 @@ simd fn Rows.merge_any(
   window = @pages.words[start..start + max(size - shortest_window, 0)]
   complete = window.common_prefix(layout.latest_words(first, window.size)).size
   layout.close_before(first + u32(complete))
-  @write_header(start + size, first + u32(complete), end)
+  @write_header(layout, start + size, first + u32(complete), end)
 }
 
 fn Rows.end_of_patches(self, a: Row, b: Row) -> u32 {
@@ -294,9 +300,10 @@ pub fn Rows.duplicate(edit self, row: Row) -> Row {
 // Like `duplicate`, for a row that's stored elsewhere.
 pub fn Rows.copy_of(edit self, source: Rows, row: Row) -> Row {
   if row == empty_row { return @share(row) }
-  var copied = @add(source.first(row), source.window(row), row.patch_count())
-  for number in 0..row.patch_count() { copied = @patch(copied, source.patch_at(row, number)) }
-  copied
+  (size, window_size) = (source.size_of(row), source.window(row).size)
+  (start, from) = (@pages.allocate(size), row.header() - window_size)
+  @pages.words[start..start + size].copy_from(source.pages.words[from..from + size])
+  row.at(start + window_size)
 }
 
 pub fn Rows.header_bits(self, row: Row) -> u64 {

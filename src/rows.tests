@@ -40,8 +40,8 @@ test "a merge has the larger of each counter, and changes neither row" (
   // No row has the last event of any lane, unless its counter there is full.
   for lane in lanes { layout.count_events(lane.counter(lane.width.largest)) }
   b.truncate(Int(b_size) % (b.size + 1))
-  a_row = rows.add(0, packed(lanes, a))
-  b_row = rows.add(0, packed(lanes, b))
+  a_row = rows.add(layout, 0, packed(lanes, a))
+  b_row = rows.add(layout, 0, packed(lanes, b))
 
   // Each clock also has a counter beside its row, in a lane that neither row has.
   beside = [layout.add_short_lane(), layout.add_short_lane()]
@@ -64,7 +64,7 @@ test "a merge has the larger of each counter, and changes neither row" (
 
 test "a row is freed with its last user" {
   var rows = Rows.new()
-  row = rows.add(0, [1, 1, 1])
+  row = rows.add(Layout.new(), 0, [1, 1, 1])
   rows.release(rows.share(row))
   expect rows.word_count() == 3 + header_size
   rows.release(row)
@@ -79,7 +79,7 @@ test "a row leaves out the words that it has every event of, up to the first tha
   behind = each(0, 7, 8, 100, 319)
   var ticks = List.filled(lanes.size, u32(2))
   ticks[behind] = 1
-  var row = rows.add(0, packed(lanes, ticks))
+  var row = rows.add(layout, 0, packed(lanes, ticks))
   for _ in 0..3 {
     row = rows.merge(edit layout, VectorClock { row, counter: no_counter }, blank_clock)
   }
@@ -102,8 +102,8 @@ test "windows on either side of the fast path's limit merge alike" (seed: u32) {
     for lane in lanes { layout.count_events(lane.counter(15)) }
 
     // b's row comes first, so that it's a's words that lie past its end.
-    b_clock = VectorClock { row: rows.add(0, packed(lanes, b)), counter: no_counter }
-    a_clock = VectorClock { row: rows.add(0, packed(lanes, a)), counter: no_counter }
+    b_clock = VectorClock { row: rows.add(layout, 0, packed(lanes, b)), counter: no_counter }
+    a_clock = VectorClock { row: rows.add(layout, 0, packed(lanes, a)), counter: no_counter }
     merged = rows.merge(edit layout, a_clock, b_clock)
     for i, lane in lanes {
       rows.expect_tick(layout, merged, lane, max(a[i], b.get(i) else 0))

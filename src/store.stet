@@ -121,6 +121,8 @@ pub inline fn Store.advance(edit self, edit task: TaskClock, handle: Handle) -> 
 }
 
 fn Store.unblock(edit self, edit task: TaskClock, handle: Handle) {
+  claim not @columns.is_blocked(task.cursor)
+
   @merge(edit task, handle, blank_clock, 0)
   if task.cursor.has_lane() { @columns.renew(edit task.cursor) }
 }
@@ -155,6 +157,8 @@ simd fn Store.merge(
   other: VectorClock,
   patch_room: u8,
 ) {
+  claim task.cursor.has_lane() or task.cursor.counter == no_counter
+
   own = VectorClock { row: task.row, counter: task.cursor.counter }
   task.author = handle
   task.patch_room = patch_room

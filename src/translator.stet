@@ -88,7 +88,7 @@ pub fn Translator.translate(
   @stored = if @end == 0 and row.patch_count() == 0 {
     rows.share(empty_row)
   } else {
-    rows.add(u32(@first), @packed[@first..@end], row.patch_count())
+    rows.add(@new_layout, u32(@first), @packed[@first..@end], row.patch_count())
   }
 
   var patched = @stored
