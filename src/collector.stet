@@ -1,6 +1,6 @@
 // Shrinks the clocks to what can still be compared.
 import ./columns { Columns, Cursor }
-import ./lanes { no_counter }
+import ./lanes { Counter, no_counter }
 import ./layout { Layout }
 import ./mover { move_rows, rows_in_use }
 import ./pacer { Chore, Load }
@@ -40,7 +40,22 @@ pub fn carry_out(chore: Chore, edit store: Store, edit roots: Roots, load: Load)
 // Retires the columns that aren't needed. No row is rewritten, so their lanes only leave the layout
 // if they're older than every live one. The others keep their room until the next repacking.
 fn retire(edit store: Store, roots: Roots) -> ignorable LiveLanes {
+  claim result.is_exact(old store.columns.layout, roots)
+
+  // No lane that's needed is dropped or changed.
+  claim result.is_exact(store.columns.layout, roots)
+  claim every word: u32 {
+    if word >= store.columns.layout.first {
+      store.columns.layout.width_of(word) == (old store.columns.layout).width_of(word)
+        and store.columns.layout.latest_of(word) == (old store.columns.layout).latest_of(word)
+    }
+  }
+
   live = LiveLanes.trace(store.columns.layout, roots)
+  prove every counter: Counter {
+    if roots.needs(counter) { live.has_mark(store.columns.layout.lane_for(counter)) }
+  }
+
   store.columns.retire(live.count(), lane => live.has(lane))
   store.columns.layout.drop_before(live.oldest_word())
   live

@@ -93,6 +93,17 @@ pub spec fn Layout.is_lane(self, lane: Lane) -> Bool {
   lane.word >= @first and lane.width == @width_of(lane.word) and lane.is_aligned()
 }
 
+// Returns the one lane that has a counter.
+pub spec fn Layout.lane_for(self, counter: Counter) -> Lane {
+  claim if counter.word() >= @first and counter.value() != 0 {
+    every lane: Lane { (lane == result) == (@is_lane(lane) and lane.has(counter)) }
+  }
+
+  width = @width_of(counter.word())
+  bit = counter.value().trailing_zeros() % 32
+  Lane { word: counter.word(), shift: u8(bit - bit % width.bits), width }
+}
+
 // Whether a lane has been given out, or passed over.
 pub spec fn Layout.is_in_use(self, lane: Lane) -> Bool {
   is_spare =
@@ -133,6 +144,15 @@ pub inline fn Layout.offset(self, word: u32) -> Int { Int(word) - Int(@first) }
 
 // Drops the words before one that's still needed. If there's none, it drops all that are full.
 pub fn Layout.drop_before(edit self, needed: u32?) {
+  claim if needed is some(word) { @first == word }
+  claim @first >= old @first
+  claim every word: u32 {
+    if word >= @first {
+      @width_of(word) == (old self).width_of(word)
+        and @latest_of(word) == (old self).latest_of(word)
+    }
+  }
+
   word = needed else @next_short.word()
   @close_before(word)
   count = @offset(word)

@@ -7,16 +7,56 @@ import ./columns { Columns, width_after_collection }
 import ./lanes { Counter, Lane, no_counter }
 import ./layout { Layout }
 import ./ranks { Ranks, blank_bitmap, is_marked, mark }
-import ./store { Roots }
+import ./store { Roots, tracing_finds_what_is_needed }
 
 // A mark at the lowest bit of each live lane, counting from the layout's first word.
 pub type LiveLanes { marks: Ranks, first_word: u32 }
 
-pub fn LiveLanes.trace(layout: Layout, roots: Roots) -> LiveLanes {
-  var bitmap = blank_bitmap(32 * layout.word_count())
-  roots.each_needed_counter(counter => {
-    mark(edit bitmap, position(layout.lane_of(counter), layout.first))
+pub spec fn LiveLanes.position_of(self, lane: Lane) -> Int {
+  32 * (lane.word - @first_word) + lane.shift
+}
+
+pub spec fn LiveLanes.has_mark(self, lane: Lane) -> Bool {
+  is_marked(@marks.words, @position_of(lane))
+}
+
+// Whether the marks are at just those lanes that have a held event or a running task, and the
+// layout has them all.
+pub spec fn LiveLanes.is_exact(self, layout: Layout, roots: Roots) -> Bool {
+  (every lane: Lane {
+    if lane.width == layout.width_of(lane.word) {
+      @has_mark(lane) == (layout.is_lane(lane) and roots.needs_lane(lane))
+    }
   })
+    and every counter: Counter {
+      if roots.needs(counter) { counter.word() >= layout.first and counter.value() != 0 }
+    }
+}
+
+pub fn LiveLanes.trace(layout: Layout, roots: Roots) -> LiveLanes {
+  claim result.is_exact(layout, roots)
+
+  proof tracing_finds_what_is_needed(roots)
+  var bitmap = blank_bitmap(32 * layout.word_count())
+  for slot in 0..roots.traced_slots() {
+    invariant every lane: Lane {
+      if lane.width == layout.width_of(lane.word) {
+        is_marked(bitmap, 32 * (lane.word - layout.first) + lane.shift)
+          == (layout.is_lane(lane) and any done in 0..slot {
+            roots.needed_at(done) is some(counter) and lane.has(counter)
+          })
+      }
+    }
+
+    invariant every done in 0..slot {
+      if roots.needed_at(done) is some(counter) {
+        counter.word() >= layout.first and counter.value() != 0
+      }
+    }
+
+    counter = roots.needed_at(slot) else continue
+    mark(edit bitmap, position(layout.lane_of(counter), layout.first))
+  }
 
   LiveLanes { marks: Ranks.of(bitmap), first_word: layout.first }
 }
@@ -28,6 +68,8 @@ inline fn position(lane: Lane, first_word: u32) -> Size {
 pub fn LiveLanes.count(self) -> Int { @marks.below(64 * @marks.words.size - 1) }
 
 pub fn LiveLanes.has(self, lane: Lane) -> Bool {
+  claim result == @has_mark(lane)
+
   is_marked(@marks.words, position(lane, @first_word))
 }
 
@@ -36,6 +78,10 @@ inline fn LiveLanes.index_of(self, lane: Lane) -> Int { @marks.below(position(la
 
 // Returns the first word that has a live lane.
 pub fn LiveLanes.oldest_word(self) -> u32? {
+  claim every lane: Lane {
+    if @has_mark(lane) { result is some(word) and word <= lane.word }
+  }
+
   at = try @marks.words.find_where(marks => marks != 0)
   @first_word + u32((64 * at + @marks.words[at].trailing_zeros()) / 32)
 }
@@ -77,13 +123,14 @@ pub fn Plan.new(columns: Columns, take live: LiveLanes, roots: Roots) -> (Plan, 
   }
 
   var bitmap = blank_bitmap(tick_count)
-  roots.each_needed_counter(counter => {
+  for slot in 0..roots.traced_slots() {
+    counter = roots.needed_at(slot) else continue
     lane = layout.lane_of(counter)
     mark(
       edit bitmap,
       moves[live.index_of(lane)].first_tick + Int(lane.tick_in(counter.value())) - 1,
     )
-  })
+  }
 
   var plan = Plan { live, moves, needed_ticks: Ranks.of(bitmap) }
   new_layout = plan.place_columns(columns, roots)

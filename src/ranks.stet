@@ -7,7 +7,12 @@ pub type Ranks { pub readonly words: List<u64>, totals: List<Int> }
   claim every at, total in @totals { total == marks_below(@words, 64 * at) }
 
 // Returns a bitmap with no marks, for the positions up to and including `last`.
-pub fn blank_bitmap(last: Size) -> List<u64> { List.filled(last / 64 + 1, u64(0)) }
+pub fn blank_bitmap(last: Size) -> List<u64> {
+  claim last < 64 * result.size
+    and every position in 0..64 * result.size { not is_marked(result, position) }
+
+  List.filled(last / 64 + 1, u64(0))
+}
 
 pub fn mark(edit bitmap: [u64], position: Size) {
   claim every other in 0..64 * bitmap.size {

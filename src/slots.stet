@@ -136,6 +136,35 @@ pub inline fn Slots.remove(edit self, handle: Handle) -> T? {
   slot.value
 }
 
+// Returns the value in a slot, if it's filled.
+pub inline fn Slots.value_at(self, index: Int) -> T? {
+  slot = try @slots.get(index)
+  if slot.tag.slot() == index { slot.value } else { none }
+}
+
+// Going through the slots finds just the values that handles do.
+pub proof fn slots_have_the_values<T: Plain>(table: Slots<T>) {
+  claim every handle: Handle {
+    if table.get(handle) is some(value) {
+      any index in 0..table.capacity() { identical(table.value_at(index), some(value)) }
+    }
+  }
+
+  claim every index in 0..table.capacity() {
+    if table.value_at(index) is some(value) {
+      any handle: Handle { identical(table.get(handle), some(value)) }
+    }
+  }
+
+  prove every handle: Handle {
+    if table.has(handle) { identical(table.value_at(handle.slot()), table.get(handle)) }
+  }
+
+  prove every index, slot in table.slots {
+    if slot.tag.slot() == index { identical(table.value_at(index), table.get(slot.tag)) }
+  }
+}
+
 pub fn Slots.each(self, visit: fn(T)) {
   for index, slot in @slots {
     if slot.tag.slot() == index { visit(slot.value) }

@@ -1,8 +1,8 @@
 // Vector clocks, stored as packed rows.
 import ./columns { Columns, Cursor }
-import ./lanes { Counter, no_counter }
+import ./lanes { Counter, Lane, no_counter }
 import ./rows { Row, Rows, VectorClock, blank_clock, empty_row, most_patches }
-import ./slots { Handle, Slots, no_handle }
+import ./slots { Handle, Slots, no_handle, slots_have_the_values }
 
 // What a task knows. The counter beside its row is the cursor's.
 pub data TaskClock {
@@ -49,10 +49,45 @@ pub fn Roots.each_running_counter(self, visit: fn(Counter)) {
   @tasks.each(task => if task.cursor.has_lane() { visit(task.cursor.counter) })
 }
 
-// Visits the counters that a collection has to keep.
-pub fn Roots.each_needed_counter(self, visit: fn(Counter)) {
-  @events.each(event => visit(event.counter))
-  @each_running_counter(visit)
+// Whether a counter is that of a held event, or of a running task's last event.
+pub spec fn Roots.needs(self, counter: Counter) -> Bool {
+  (any handle: Handle {
+    @events.get(handle) is some(event) and event.counter == counter
+  })
+    or any handle: Handle {
+      @tasks.get(handle) is some(task) and task.cursor.has_lane() and task.cursor.counter == counter
+    }
+}
+
+pub spec fn Roots.needs_lane(self, lane: Lane) -> Bool {
+  any counter: Counter { @needs(counter) and lane.has(counter) }
+}
+
+// The collector looks for needed counters in this many slots, the events' and then the tasks'.
+pub inline fn Roots.traced_slots(self) -> Int { @events.capacity() + @tasks.capacity() }
+
+pub inline fn Roots.needed_at(self, slot: Size) -> Counter? {
+  if slot < @events.capacity() { return @events.value_at(slot)?.counter }
+  task = try @tasks.value_at(slot - @events.capacity())
+  if task.cursor.has_lane() { task.cursor.counter } else { none }
+}
+
+pub proof fn tracing_finds_what_is_needed(roots: Roots) {
+  claim every counter: Counter {
+    roots.needs(counter) == any slot in 0..roots.traced_slots() { roots.needed_at(slot) == counter }
+  }
+
+  slots_have_the_values(roots.events)
+  slots_have_the_values(roots.tasks)
+  prove every index in 0..roots.events.capacity() {
+    if roots.events.value_at(index) is some(event) { roots.needed_at(index) == event.counter }
+  }
+
+  prove every index in 0..roots.tasks.capacity() {
+    if roots.tasks.value_at(index) is some(task) and task.cursor.has_lane() {
+      roots.needed_at(roots.events.capacity() + index) == task.cursor.counter
+    }
+  }
 }
 
 pub fn Roots.each_row(self, visit: fn(Row)) {
