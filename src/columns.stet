@@ -4,6 +4,8 @@
 // lane, or finds it closed, goes on in a later one, which counts from zero again, until a
 // collection joins them. So a clock that has reached any event of a lane has reached the column's
 // earlier lanes.
+part proofs/columns
+
 import ./lanes { Counter, Lane, Width, no_counter }
 import ./layout { Layout, short_width }
 
@@ -46,6 +48,21 @@ pub fn Cursor.move_to(edit self, lane: Lane, tick: u32) {
 
 // Says that two lanes are in the same column. The second is always the later in the layout.
 pub data Link { from: Lane, to: Lane }
+
+// Names a lane's column by its first lane.
+pub spec fn column_of(links: [Link], lane: Lane) -> Lane {
+  link = links.last() else return lane
+  column_of(links[..links.size - 1], if lane == link.to { link.from } else { lane })
+}
+
+// Whether the links make chains, each in order, that never fork or join.
+pub spec fn are_chains(links: [Link]) -> Bool {
+  every j, later in links {
+    later.from != later.to and every i in 0..j {
+      links[i].from != later.from and links[i].from != later.to and links[i].to != later.to
+    }
+  }
+}
 
 pub type Columns {
   pub layout: Layout,
@@ -128,12 +145,75 @@ pub fn Columns.renew(edit self, edit cursor: Cursor) {
 // Retires every column that has none of the live lanes, of which there are `live_count`. Afterward
 // the links join just the live lanes.
 pub fn Columns.retire(edit self, live_count: Int, is_live: fn(Lane) -> Bool) {
+  claim every link in @links { is_live(link.from) and is_live(link.to) }
+  claim @layout == old @layout
+
+  // No column is split, and no two are joined.
+  claim if are_chains(old @links) {
+    every a: Lane {
+      every b: Lane {
+        if is_live(a) and is_live(b) {
+          (column_of(@links, a) == column_of(@links, b))
+            == (column_of(old @links, a) == column_of(old @links, b))
+        }
+      }
+    }
+  }
+
   // For a dead lane, the nearest live one before it in its column.
   var live_before = Map<Lane, Lane>()
-  for link in @links.take() {
+  links = @links.take()
+  for done, link in links {
+    spec before = links[..done]
+
+    invariant every kept in @links { is_live(kept.from) and is_live(kept.to) }
+    invariant every _, live in live_before { is_live(live) }
+    invariant if are_chains(links) {
+      every dead, live in live_before {
+        column_of(before, dead) == column_of(before, live)
+          and any i in 0..done { links[i].to == dead }
+      }
+    }
+
+    invariant if are_chains(links) {
+      every a: Lane {
+        every b: Lane {
+          if is_live(a) and is_live(b) {
+            (column_of(@links, a) == column_of(@links, b))
+              == (column_of(before, a) == column_of(before, b))
+          }
+        }
+      }
+    }
+
+    // If a column so far ends in a dead lane with no live one before it, it has none at all.
+    invariant if are_chains(links) {
+      every end: Lane {
+        every live: Lane {
+          if not is_live(end)
+              and not live_before.has(end)
+              and is_live(live)
+              and ends_column(links, done, end) {
+            column_of(before, end) != column_of(before, live)
+          }
+        }
+      }
+    }
+
+    proof {
+      if are_chains(links) {
+        link_adds_one_lane(links, done)
+        column_has_one_end(links, done)
+      }
+    }
+
+    spec kept = @links
     from = if is_live(link.from) { link.from } else { live_before.get(link.from) else continue }
     if is_live(link.to) {
       @links.push(Link { from, to: link.to })
+      prove every lane: Lane {
+        column_of(@links, lane) == column_of(kept, if lane == link.to { from } else { lane })
+      }
     } else {
       live_before[link.to] = from
     }
