@@ -2,9 +2,10 @@
 import ./columns { Columns, Cursor }
 import ./lanes { Counter, no_counter }
 import ./layout { Layout }
+import ./live { LiveLanes }
 import ./mover { move_rows, rows_in_use }
 import ./pacer { Chore, Load }
-import ./plan { LiveLanes, Plan }
+import ./plan { Plan }
 import ./rows { Row }
 import ./store { Roots, Store }
 import ./translator { Translator }

@@ -295,6 +295,14 @@ pub inline fn Layout.count_events(edit self, events: Counter) {
   @latest[@offset(events.word())] += events.value()
 }
 
+// Says how many events an open lane has counted.
+pub fn Layout.set_last_tick(edit self, lane: Lane, tick: u32) {
+  proved require lane.word >= @first_open
+
+  edit word = @latest[@offset(lane.word)]
+  word = (word & ~lane.mask()) | lane.counter(tick).value()
+}
+
 // Returns a word of a clock, raised to a counter in that word.
 pub inline fn Layout.raised(self, word: u32, counter: Counter) -> u32 {
   at = @offset(counter.word())

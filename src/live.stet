@@ -1,0 +1,98 @@
+// Finds the lanes that have a held event, or a running task's last one.
+import ./lanes { Counter, Lane }
+import ./layout { Layout }
+import ./ranks { Ranks, blank_bitmap, is_marked, mark }
+import ./store { Roots, tracing_finds_what_is_needed }
+
+// A mark at the lowest bit of each live lane, counting from the layout's first word.
+pub type LiveLanes { marks: Ranks, first_word: u32 }
+
+pub spec fn LiveLanes.position_of(self, lane: Lane) -> Int {
+  32 * (lane.word - @first_word) + lane.shift
+}
+
+pub spec fn LiveLanes.has_mark(self, lane: Lane) -> Bool {
+  is_marked(@marks.words, @position_of(lane))
+}
+
+// Whether the marks are at just those lanes that have a held event or a running task, and the
+// layout has them all.
+pub spec fn LiveLanes.is_exact(self, layout: Layout, roots: Roots) -> Bool {
+  (every lane: Lane {
+    if lane.width == layout.width_of(lane.word) {
+      @has_mark(lane) == (layout.is_lane(lane) and roots.needs_lane(lane))
+    }
+  })
+    and every counter: Counter {
+      if roots.needs(counter) { counter.word() >= layout.first and counter.value() != 0 }
+    }
+}
+
+pub fn LiveLanes.trace(layout: Layout, roots: Roots) -> LiveLanes {
+  claim result.is_exact(layout, roots)
+
+  proof tracing_finds_what_is_needed(roots)
+  var bitmap = blank_bitmap(32 * layout.word_count())
+  for slot in 0..roots.traced_slots() {
+    invariant every lane: Lane {
+      if lane.width == layout.width_of(lane.word) {
+        is_marked(bitmap, 32 * (lane.word - layout.first) + lane.shift)
+          == (layout.is_lane(lane) and any done in 0..slot {
+            roots.needed_at(done) is some(counter) and lane.has(counter)
+          })
+      }
+    }
+
+    invariant every done in 0..slot {
+      if roots.needed_at(done) is some(counter) {
+        counter.word() >= layout.first and counter.value() != 0
+      }
+    }
+
+    counter = roots.needed_at(slot) else continue
+    mark(edit bitmap, position(layout.lane_of(counter), layout.first))
+  }
+
+  LiveLanes { marks: Ranks.of(bitmap), first_word: layout.first }
+}
+
+inline fn position(lane: Lane, first_word: u32) -> Size {
+  32 * Int(lane.word - first_word) + Int(lane.shift)
+}
+
+pub fn LiveLanes.count(self) -> Int { @marks.below(64 * @marks.words.size - 1) }
+
+pub fn LiveLanes.has(self, lane: Lane) -> Bool {
+  claim result == @has_mark(lane)
+
+  is_marked(@marks.words, position(lane, @first_word))
+}
+
+// Returns the number of live lanes before this one.
+pub inline fn LiveLanes.index_of(self, lane: Lane) -> Int {
+  @marks.below(position(lane, @first_word))
+}
+
+// Returns the first word that has a live lane.
+pub fn LiveLanes.oldest_word(self) -> u32? {
+  claim every lane: Lane {
+    if @has_mark(lane) { result is some(word) and word <= lane.word }
+  }
+
+  at = try @marks.words.find_where(marks => marks != 0)
+  @first_word + u32((64 * at + @marks.words[at].trailing_zeros()) / 32)
+}
+
+pub fn LiveLanes.list(self, layout: Layout) -> List<Lane> {
+  var lanes = List<Lane>()
+  for at, marks in @marks.words {
+    var rest = marks
+    while rest != 0 {
+      bit = 64 * at + rest.trailing_zeros()
+      lanes.push(layout.lane_at(@first_word + u32(bit / 32), u8(bit % 32)))
+      rest &= rest - 1
+    }
+  }
+
+  lanes
+}
