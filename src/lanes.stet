@@ -37,6 +37,10 @@ pub inline fn Lane.mask(self) -> u32 { @width.largest <<% @shift }
 
 pub spec fn Lane.is_aligned(self) -> Bool { @shift % @width.bits == 0 }
 
+pub spec fn Lane.precedes(self, other: Lane) -> Bool {
+  @word < other.word or @word == other.word and @shift < other.shift
+}
+
 pub spec fn Lane.overlaps(self, other: Lane) -> Bool {
   @word == other.word and @mask() & other.mask() != 0
 }
@@ -119,4 +123,41 @@ pub proof fn masks_are_apart(width: Width, a: Shift, b: Shift) {
   require a % width.bits == 0, b % width.bits == 0
 
   claim ((width.largest <<% a) & (width.largest <<% b) != 0) == (a == b)
+}
+
+pub proof fn setting_a_lane(word: u32, lane: Lane, tick: u32, other: Lane) {
+  require lane.is_aligned(),
+    other.is_aligned(),
+    other.width == lane.width,
+    tick <= lane.width.largest
+
+  claim other.tick_in((word & ~lane.mask()) | lane.counter(tick).value())
+    == if other.shift == lane.shift { tick } else { other.tick_in(word) }
+
+  spec changed = (word & ~lane.mask()) | lane.counter(tick).value()
+  counter_fits_lane(lane, tick)
+  masks_are_apart(lane.width, lane.shift, other.shift)
+  if other.shift == lane.shift {
+    tick_is_under_mask(lane, changed, lane.counter(tick).value())
+  } else {
+    tick_is_under_mask(other, changed, word)
+  }
+}
+
+pub proof fn tick_is_under_mask(lane: Lane, a: u32, b: u32) {
+  claim (lane.tick_in(a) == lane.tick_in(b)) == (a & lane.mask() == b & lane.mask())
+}
+
+pub proof fn counter_fits_lane(lane: Lane, tick: u32) {
+  require lane.is_aligned(), tick <= lane.width.largest
+
+  spec counter = lane.counter(tick)
+  claim counter.word() == lane.word and counter.value() & ~lane.mask() == 0
+  claim lane.tick_in(counter.value()) == tick and lane.has(counter) == (tick > 0)
+}
+
+pub proof fn counter_has_a_tick(lane: Lane, counter: Counter) {
+  require lane.has(counter)
+
+  claim lane.tick_in(counter.value()) >= 1
 }

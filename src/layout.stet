@@ -1,6 +1,8 @@
 // Says how each word of a clock is divided into lanes, and how far each lane has counted. Lanes are
 // only added at the end, or in a word's spare room, so adding one never touches a stored clock.
-import ./lanes { Counter, Lane, Shift, Width, lane_maximums, no_counter, masks_are_apart }
+import ./lanes {
+  Counter, Lane, Shift, Width, lane_maximums, no_counter, masks_are_apart, setting_a_lane,
+}
 
 // A task starts in a short lane, which is enough for most.
 pub const short_width = Width.bits4
@@ -88,6 +90,9 @@ pub spec fn Layout.width_of(self, word: Int) -> Width {
 
 pub spec fn Layout.latest_of(self, word: Int) -> u32 { @latest.get(word - @first) else 0 }
 
+// Returns how many events a lane has counted.
+pub spec fn Layout.last_tick(self, lane: Lane) -> u32 { lane.tick_in(@latest_of(lane.word)) }
+
 // Whether a lane is one of those that the layout's words are divided into.
 pub spec fn Layout.is_lane(self, lane: Lane) -> Bool {
   lane.word >= @first and lane.width == @width_of(lane.word) and lane.is_aligned()
@@ -102,6 +107,18 @@ pub spec fn Layout.lane_for(self, counter: Counter) -> Lane {
   width = @width_of(counter.word())
   bit = counter.value().trailing_zeros() % 32
   Lane { word: counter.word(), shift: u8(bit - bit % width.bits), width }
+}
+
+// Returns a counter's tick in its lane.
+pub spec fn Layout.tick_of(self, counter: Counter) -> u32 {
+  @lane_for(counter).tick_in(counter.value())
+}
+
+// Whether a counter names an event that has been recorded, in a word that hasn't been dropped.
+pub spec fn Layout.has_counted(self, counter: Counter) -> Bool {
+  counter.word() >= @first
+    and counter.value() != 0
+    and @tick_of(counter) <= @last_tick(@lane_for(counter))
 }
 
 // Whether a lane has been given out, or passed over.
@@ -127,7 +144,7 @@ pub proof fn lanes_never_overlap(layout: Layout, a: Lane, b: Lane) {
 }
 
 pub fn Layout.new() -> Layout {
-  claim every lane: Lane { not result.is_in_use(lane) }
+  claim result.first == 0 and every lane: Lane { not result.is_in_use(lane) }
 
   var layout = Layout {}
   layout.grow()
@@ -252,7 +269,8 @@ pub fn Layout.add_short_lane(edit self) -> Lane {
 
 // Returns an open lane that this layout has never returned before, in `lowest_word` or later.
 pub fn Layout.add_lane(edit self, width: Width, lowest_word: u32 = 0) -> Lane {
-  claim result.width == width and @has_added(old self, result)
+  claim result.width == width and @has_added(old self, result) and @first == old @first
+  claim every word: u32 { @latest_of(word) == (old self).latest_of(word) }
 
   spare = @spare[Int(width)]
   lane = if spare is some(next) and next.word >= max(lowest_word, @first_open) {
@@ -297,7 +315,21 @@ pub inline fn Layout.count_events(edit self, events: Counter) {
 
 // Says how many events an open lane has counted.
 pub fn Layout.set_last_tick(edit self, lane: Lane, tick: u32) {
-  proved require lane.word >= @first_open
+  proved require lane.word >= @first_open and @is_lane(lane)
+
+  claim @last_tick(lane) == tick
+  claim every other: Lane {
+    if other != lane and @is_lane(other) { @last_tick(other) == (old self).last_tick(other) }
+  }
+
+  prove every other: Lane {
+    if other.word == lane.word and @is_lane(other) and tick <= lane.width.largest {
+      other.tick_in((@latest_of(lane.word) & ~lane.mask()) | lane.counter(tick).value())
+        == if other == lane { tick } else { @last_tick(other) }
+    }
+  } by {
+    setting_a_lane(@latest_of(lane.word), lane, tick, other)
+  }
 
   edit word = @latest[@offset(lane.word)]
   word = (word & ~lane.mask()) | lane.counter(tick).value()

@@ -1,7 +1,9 @@
 // Finds the lanes that have a held event, or a running task's last one.
+part proofs/live
+
 import ./lanes { Counter, Lane }
 import ./layout { Layout }
-import ./ranks { Ranks, blank_bitmap, is_marked, mark }
+import ./ranks { Ranks, blank_bitmap, counts_rise, is_marked, mark, marks_below }
 import ./store { Roots, tracing_finds_what_is_needed }
 
 // A mark at the lowest bit of each live lane, counting from the layout's first word.
@@ -13,6 +15,28 @@ pub spec fn LiveLanes.position_of(self, lane: Lane) -> Int {
 
 pub spec fn LiveLanes.has_mark(self, lane: Lane) -> Bool {
   is_marked(@marks.words, @position_of(lane))
+}
+
+// Returns the number of live lanes before this one.
+pub spec fn LiveLanes.place_of(self, lane: Lane) -> Int {
+  marks_below(@marks.words, @position_of(lane))
+}
+
+// Whether a list has each live lane, in order.
+pub spec fn LiveLanes.lists(self, layout: Layout, lanes: [Lane]) -> Bool {
+  (every at, lane in lanes {
+    @has_mark(lane) and layout.is_lane(lane) and @place_of(lane) == at
+  })
+    and every lane: Lane {
+      if @has_mark(lane) and layout.is_lane(lane) { lanes.get(@place_of(lane)) == lane }
+    }
+}
+
+// Whether every mark is at the start of a lane.
+pub spec fn LiveLanes.fits(self, layout: Layout) -> Bool {
+  every lane: Lane {
+    if lane.width == layout.width_of(lane.word) and @has_mark(lane) { layout.is_lane(lane) }
+  }
 }
 
 // Whether the marks are at just those lanes that have a held event or a running task, and the
@@ -68,8 +92,9 @@ pub fn LiveLanes.has(self, lane: Lane) -> Bool {
   is_marked(@marks.words, position(lane, @first_word))
 }
 
-// Returns the number of live lanes before this one.
 pub inline fn LiveLanes.index_of(self, lane: Lane) -> Int {
+  claim result == @place_of(lane)
+
   @marks.below(position(lane, @first_word))
 }
 
@@ -84,14 +109,31 @@ pub fn LiveLanes.oldest_word(self) -> u32? {
 }
 
 pub fn LiveLanes.list(self, layout: Layout) -> List<Lane> {
+  proved require @fits(layout)
+
+  claim @lists(layout, result)
+
   var lanes = List<Lane>()
   for at, marks in @marks.words {
+    invariant @lists_below(layout, lanes, 64 * at)
+
     var rest = marks
+    spec var done: Int = 0
     while rest != 0 {
+      invariant 0 <= done <= 64 and rest == bits_from(marks, done)
+      invariant @lists_below(layout, lanes, 64 * at + done)
+
       bit = 64 * at + rest.trailing_zeros()
+      proof skip_to_next_mark(self, layout, lanes, at, done)
+      spec earlier = lanes
       lanes.push(layout.lane_at(@first_word + u32(bit / 32), u8(bit % 32)))
+      prove @has_mark(Lane { ..lanes[earlier.size], shift: u8(bit % 32) })
+      proof list_one_more(self, layout, earlier, lanes[earlier.size])
+      spec done = rest.trailing_zeros() + 1
       rest &= rest - 1
     }
+
+    proof skip_to_next_mark(self, layout, lanes, at, done)
   }
 
   lanes

@@ -3,12 +3,14 @@
 // A comparison only asks whether a clock has reached the tick of a held event, and a running task
 // counts on from its last tick. Those ticks are the needed ones. A lane is live if it has any, and
 // a counter matters only for how many of its column's it has reached. That count is its new value.
-import ./columns { Columns, Link, width_after_collection }
-import ./lanes { Counter, Lane, no_counter }
+part proofs/plan
+
+import ./columns { Columns, Link, column_of, width_after_collection }
+import ./lanes { Counter, Lane, counter_has_a_tick, no_counter }
 import ./layout { Layout }
 import ./live { LiveLanes }
-import ./ranks { Ranks, blank_bitmap, mark }
-import ./store { Roots }
+import ./ranks { Ranks, blank_bitmap, is_marked, mark, marks_below }
+import ./store { Roots, tracing_finds_what_is_needed }
 
 // Where a live lane goes. Its tick t is at position first_tick + t - 1 of the bitmap of needed
 // ticks, and needed_before counts the marks there that belong to other lanes. `earlier` is the
@@ -16,31 +18,107 @@ import ./store { Roots }
 pub data Move { from: Lane, to: Lane, first_tick: Size, needed_before: Int = 0, earlier: u32 = 0 }
 
 pub type Plan {
-  live: LiveLanes,
+  pub readonly live: LiveLanes,
+  pub readonly lanes: ProofOnly<List<Lane>>,
 
   // There's one for each live lane.
   pub readonly moves: List<Move>,
   needed_ticks: Ranks,
 }
 
+// Returns how many ticks are needed in those of the first `end` lanes that belong to a column.
+pub spec fn column_ticks(
+  columns: Columns,
+  roots: Roots,
+  lanes: [Lane],
+  column: Lane,
+  end: Int,
+) -> Int {
+  claim result >= 0
+
+  lane = lanes.get(end - 1) else return 0
+  own = if column_of(columns.links, lane) == column {
+    roots.needed_ticks(lane, columns.layout.last_tick(lane))
+  } else {
+    0
+  }
+
+  column_ticks(columns, roots, lanes, column, end - 1) + own
+}
+
+// Whether the plan has a move for just the lanes that are needed, and takes each column to a new
+// lane of its own. A column's last tick there is its count of needed ticks.
+pub spec fn Plan.is_right(self, columns: Columns, roots: Roots, new_layout: Layout) -> Bool {
+  @live.is_exact(columns.layout, roots)
+    and @live.lists(columns.layout, @lanes)
+    and @moves.size == @lanes.size
+    and has_counted(columns.layout, roots)
+    and every at, move in @moves {
+      column = column_of(columns.links, move.from)
+      move.from == @lanes[at]
+        and move.has_marks(@needed_ticks, columns.layout, roots)
+        and move.needed_before == marks_below(@needed_ticks.words, move.first_tick)
+        and move.earlier == column_ticks(columns, roots, @lanes, column, at)
+        and new_layout.is_in_use(move.to)
+        and new_layout.last_tick(move.to)
+          == column_ticks(columns, roots, @lanes, column, @lanes.size)
+        and every other in @moves {
+          (other.to == move.to) == (column_of(columns.links, other.from) == column)
+        }
+    }
+}
+
+spec fn has_counted(layout: Layout, roots: Roots) -> Bool {
+  every counter: Counter {
+    if roots.needs(counter) { layout.has_counted(counter) }
+  }
+}
+
+// Whether a lane's marks are those of its needed ticks.
+spec fn Move.has_marks(self, marks: Ranks, layout: Layout, roots: Roots) -> Bool {
+  every tick in 1..=layout.last_tick(@from) {
+    is_marked(marks.words, @first_tick + tick - 1) == roots.needs_tick(@from, tick)
+  }
+}
+
 // A column's needed ticks, and the index of its last move.
 type Tally { ticks: u32 = 0, last: Size = 0 }
 
-// Returns a plan, and the layout that it leads to. The columns' links have to join live lanes only.
+// Returns a plan, and the layout that it leads to.
 pub fn Plan.new(columns: Columns, take live: LiveLanes, roots: Roots) -> (Plan, Layout) {
-  var (moves, tick_count) = line_up_ticks(columns.layout, live.list(columns.layout))
-  needed_ticks = mark_needed_ticks(columns.layout, live, moves, tick_count, roots)
-  names = name_columns(columns.links, live, moves.size)
+  proved require live.is_exact(columns.layout, roots)
+
+  claim result.0.is_right(columns, roots, result.1)
+
+  lanes = live.list(columns.layout)
+  var (moves, tick_count) = line_up_ticks(columns.layout, lanes)
+  needed_ticks =
+    mark_needed_ticks(columns.layout, live, proof_only(lanes), moves, tick_count, roots)
+  names = name_columns(columns.links, live, lanes)
+  prove every at, name in names {
+    every end in 0..=lanes.size {
+      ticks_named(moves, columns.layout, needed_ticks, names, name, end)
+        == column_ticks(columns, roots, lanes, lanes[name], end)
+    }
+  } by {
+    names_add_up(columns, roots, lanes, moves, needed_ticks, names, at, lanes.size)
+  }
+
   tallies = add_up_ticks(edit moves, columns.layout, needed_ticks, names)
   is_running = find_running(columns.layout, live, moves.size, roots)
   new_layout = place_columns(edit moves, names, tallies, is_running)
-  (Plan { live, moves, needed_ticks }, new_layout)
+  (Plan { live, lanes: proof_only(lanes), moves, needed_ticks }, new_layout)
 }
 
 // Starts a move for each lane, with room for all of its ticks. Also returns how many those are.
 fn line_up_ticks(layout: Layout, lanes: [Lane]) -> (List<Move>, Size) {
+  claim are_lined_up(layout, lanes, result.0)
+
   var moves = List<Move>(), tick_count: Size = 0
-  for from in lanes {
+  for at, from in lanes {
+    invariant are_lined_up(layout, lanes[..at], moves)
+    invariant every move in moves { move.first_tick + layout.last_tick(move.from) <= tick_count }
+
     moves.push(Move { from, to: from, first_tick: tick_count })
     tick_count += Int(from.tick_in(layout.latest_word(from.word)))
   }
@@ -51,15 +129,40 @@ fn line_up_ticks(layout: Layout, lanes: [Lane]) -> (List<Move>, Size) {
 fn mark_needed_ticks(
   layout: Layout,
   live: LiveLanes,
+  lanes: ProofOnly<List<Lane>>,
   moves: [Move],
   tick_count: Size,
   roots: Roots,
 ) -> Ranks {
+  proved require live.is_exact(layout, roots)
+    and live.lists(layout, lanes)
+    and are_lined_up(layout, lanes, moves)
+
+  claim every move in moves { move.has_marks(result, layout, roots) }
+  claim has_counted(layout, roots)
+
+  proof tracing_finds_what_is_needed(roots)
   var bitmap = blank_bitmap(tick_count)
   for slot in 0..roots.traced_slots() {
+    invariant every move in moves {
+      every tick in 1..=layout.last_tick(move.from) {
+        is_marked(bitmap, move.first_tick + tick - 1) == any done in 0..slot {
+          roots.needed_at(done) is some(counter)
+            and move.from.has(counter)
+            and move.from.tick_in(counter.value()) == tick
+        }
+      }
+    }
+
+    invariant every done in 0..slot {
+      if roots.needed_at(done) is some(counter) { layout.has_counted(counter) }
+    }
+
     counter = roots.needed_at(slot) else continue
     lane = layout.lane_of(counter)
     tick = lane.tick_in(counter.value())
+    prove roots.needs(counter) and live.has_mark(lane) and lane == layout.lane_for(counter)
+    proof counter_has_a_tick(lane, counter)
 
     // Its mark would be among another lane's.
     if tick > lane.tick_in(layout.latest_word(lane.word)) { panic("an event wasn't counted") }
@@ -70,10 +173,25 @@ fn mark_needed_ticks(
 }
 
 // Returns, for each live lane, the index of the first one in its column.
-fn name_columns(links: [Link], live: LiveLanes, count: Size) -> List<Size> {
-  var names = List<Size>.filled_by(count, index => index)
-  for link in links {
-    names[live.index_of(link.to)] = names[live.index_of(link.from)]
+fn name_columns(links: [Link], live: LiveLanes, lanes: [Lane]) -> List<Size> {
+  proved require every at, lane in lanes { live.place_of(lane) == at }
+
+  claim result.size == lanes.size
+    and every at, name in result { lanes.get(name) == column_of(links, lanes[at]) }
+
+  var names = List<Size>.filled_by(lanes.size, index => index)
+  for done, link in links {
+    invariant names.size == lanes.size
+      and every at, name in names { lanes.get(name) == column_of(links[..done], lanes[at]) }
+
+    prove every lane: Lane {
+      column_of(links[..done + 1], lane)
+        == column_of(links[..done], if lane == link.to { link.from } else { lane })
+    }
+
+    (from, to) = (live.index_of(link.from), live.index_of(link.to))
+    if lanes[from] != link.from or lanes[to] != link.to { panic("a link isn't between live lanes") }
+    names[to] = names[from]
   }
 
   names
@@ -86,8 +204,14 @@ fn add_up_ticks(
   needed_ticks: Ranks,
   names: [Size],
 ) -> List<Tally> {
+  proved require names.size == moves.size
+
+  claim have_added_up(old moves, moves, layout, needed_ticks, names, result, moves.size)
+
   var tallies = List.filled(moves.size, Tally {})
   for index, edit move in moves {
+    invariant have_added_up(old moves, moves, layout, needed_ticks, names, tallies, index)
+
     edit tally = tallies[names[index]]
     move.needed_before = needed_ticks.below(move.first_tick)
     move.earlier = tally.ticks
@@ -114,8 +238,29 @@ fn place_columns(
   tallies: [Tally],
   is_running: [Bool],
 ) -> Layout {
+  proved require names.size == moves.size and have_last_lanes(names, tallies, names.size)
+
+  claim every at, move in moves {
+    move == Move { ..(old moves)[at], to: move.to }
+      and result.is_in_use(move.to)
+      and result.last_tick(move.to) == tallies[names[at]].ticks
+      and every other_at, other in moves { (other.to == move.to) == (names[other_at] == names[at]) }
+  }
+
   var layout = Layout.new()
   for index, name in names {
+    invariant layout.first == 0
+    invariant every at, move in moves { move == Move { ..(old moves)[at], to: move.to } }
+    invariant every at in 0..index {
+      if tallies[names[at]].last == at {
+        layout.is_in_use(moves[at].to)
+          and layout.last_tick(moves[at].to) == tallies[names[at]].ticks
+          and every other in 0..at {
+            tallies[names[other]].last != other or moves[other].to != moves[at].to
+          }
+      }
+    }
+
     tally = tallies[name]
     if tally.last != index { continue }
     lane = layout.add_lane(width_after_collection(is_running[index], tally.ticks))
@@ -123,7 +268,18 @@ fn place_columns(
     moves[index].to = lane
   }
 
-  for index, name in names { moves[index].to = moves[tallies[name].last].to }
+  spec placed = moves
+  for index, name in names {
+    invariant every at, move in moves {
+      move == Move {
+        ..placed[at],
+        to: placed[if at < index { tallies[names[at]].last } else { at }].to,
+      }
+    }
+
+    moves[index].to = moves[tallies[name].last].to
+  }
+
   layout
 }
 

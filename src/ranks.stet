@@ -51,7 +51,7 @@ pub fn is_marked(bitmap: [u64], position: Int) -> Bool {
   0 <= position < 64 * bitmap.size and (bitmap[position / 64] >> (position % 64)) & 1 == 1
 }
 
-spec fn marks_below(bitmap: [u64], position: Int) -> Int {
+pub spec fn marks_below(bitmap: [u64], position: Int) -> Int {
   if position <= 0 { return 0 }
   marks_below(bitmap, position - 1) + Int(is_marked(bitmap, position - 1))
 }
@@ -73,7 +73,7 @@ pub proof fn ranks_keep_order(ranks: Ranks, held: Size, counter: Size) {
   }
 }
 
-proof fn counts_rise(bitmap: [u64], low: Int, high: Int) {
+pub proof fn counts_rise(bitmap: [u64], low: Int, high: Int) {
   require 0 <= low <= high
 
   claim marks_below(bitmap, low) <= marks_below(bitmap, high)

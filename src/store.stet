@@ -63,6 +63,19 @@ pub spec fn Roots.needs_lane(self, lane: Lane) -> Bool {
   any counter: Counter { @needs(counter) and lane.has(counter) }
 }
 
+pub spec fn Roots.needs_tick(self, lane: Lane, tick: Int) -> Bool {
+  any counter: Counter {
+    @needs(counter) and lane.has(counter) and lane.tick_in(counter.value()) == tick
+  }
+}
+
+// Returns how many of a lane's ticks are needed, up to and including `last`.
+pub spec fn Roots.needed_ticks(self, lane: Lane, last: Int) -> Int {
+  claim result >= 0
+
+  if last <= 0 { 0 } else { @needed_ticks(lane, last - 1) + Int(@needs_tick(lane, last)) }
+}
+
 // The collector looks for needed counters in this many slots, the events' and then the tasks'.
 pub inline fn Roots.traced_slots(self) -> Int { @events.capacity() + @tasks.capacity() }
 
