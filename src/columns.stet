@@ -55,6 +55,21 @@ pub spec fn column_of(links: [Link], lane: Lane) -> Lane {
   column_of(links[..links.size - 1], if lane == link.to { link.from } else { lane })
 }
 
+// Whether a counter and an event are in the same column.
+pub spec fn share_column(layout: Layout, links: [Link], counter: Counter, event: Counter) -> Bool {
+  counter.word() >= layout.first
+    and counter.value() != 0
+    and column_of(links, layout.lane_for(counter)) == column_of(links, layout.lane_for(event))
+}
+
+// Whether a counter has reached an event: it's in the same column, at the event or after it.
+pub spec fn has_reached(layout: Layout, links: [Link], counter: Counter, event: Counter) -> Bool {
+  (lane, event_lane) = (layout.lane_for(counter), layout.lane_for(event))
+  share_column(layout, links, counter, event)
+    and (event_lane.precedes(lane)
+      or event_lane == lane and layout.tick_of(event) <= layout.tick_of(counter))
+}
+
 // Whether the links make chains, each in order, that never fork or join.
 pub spec fn are_chains(links: [Link]) -> Bool {
   every j, later in links {

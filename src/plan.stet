@@ -3,12 +3,12 @@
 // A comparison only asks whether a clock has reached the tick of a held event, and a running task
 // counts on from its last tick. Those ticks are the needed ones. A lane is live if it has any, and
 // a counter matters only for how many of its column's it has reached. That count is its new value.
-part proofs/plan
+part proofs/plan, proofs/order
 
-import ./columns { Columns, Link, column_of, width_after_collection }
-import ./lanes { Counter, Lane, counter_has_a_tick, no_counter }
+import ./columns { Columns, Link, column_of, has_reached, share_column, width_after_collection }
+import ./lanes { Counter, Lane, counter_fits_lane, counter_has_a_tick, no_counter }
 import ./layout { Layout }
-import ./live { LiveLanes }
+import ./live { LiveLanes, places_keep_order }
 import ./ranks { Ranks, blank_bitmap, is_marked, mark, marks_below }
 import ./store { Roots, tracing_finds_what_is_needed }
 
@@ -290,8 +290,23 @@ inline fn Move.rank(self, needed_ticks: Ranks, word: u32) -> u32 {
 // Returns how many of a lane's needed ticks a word has reached.
 pub inline fn Plan.rank(self, move: Move, word: u32) -> u32 { move.rank(@needed_ticks, word) }
 
+pub spec fn Plan.destination(self, old_layout: Layout, counter: Counter) -> Counter {
+  lane = old_layout.lane_for(counter)
+  if counter.word() < old_layout.first or counter.value() == 0 or not @live.has_mark(lane) {
+    return no_counter
+  }
+
+  move = @moves.get(@live.place_of(lane)) else return no_counter
+  tick = move.earlier
+    + marks_below(@needed_ticks.words, move.first_tick + move.from.tick_in(counter.value()))
+    - move.needed_before
+  if 0 < tick <= move.to.width.largest { move.to.counter(u32(tick)) } else { no_counter }
+}
+
 // Returns what a counter becomes, which is no_counter if it has nothing left to say.
 pub fn Plan.moved(self, old_layout: Layout, counter: Counter) -> Counter {
+  claim result == @destination(old_layout, counter)
+
   if counter.end() <= old_layout.first { return no_counter }
   lane = old_layout.lane_of(counter)
   if not @live.has(lane) { return no_counter }

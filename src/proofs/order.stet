@@ -1,0 +1,215 @@
+// Why a plan keeps the order of events.
+part of plan
+
+// A counter in a needed lane has reached a needed event after the move exactly when it had before.
+// The two also share a column exactly when they did, unless the counter has nothing left to say.
+pub proof fn plan_keeps_order(
+  plan: Plan,
+  columns: Columns,
+  roots: Roots,
+  new_layout: Layout,
+  counter: Counter,
+  event: Counter,
+) {
+  require plan.is_right(columns, roots, new_layout), roots.needs(event)
+  require columns.layout.has_counted(counter), roots.needs_lane(columns.layout.lane_for(counter))
+
+  spec new_counter = plan.destination(columns.layout, counter)
+  spec new_event = plan.destination(columns.layout, event)
+  claim has_reached(new_layout, [], new_counter, new_event)
+    == has_reached(columns.layout, columns.links, counter, event)
+  claim new_counter == no_counter
+    or share_column(new_layout, [], new_counter, new_event)
+      == share_column(columns.layout, columns.links, counter, event)
+
+  spec layout = columns.layout
+  spec lane = layout.lane_for(counter)
+  spec event_lane = layout.lane_for(event)
+  spec column = column_of(columns.links, event_lane)
+  spec at = plan.live.place_of(lane)
+  spec event_at = plan.live.place_of(event_lane)
+  needed_tick_stays(plan, columns, roots, new_layout, event)
+  new_tick_is_a_count(plan, columns, roots, new_layout, counter)
+  new_tick_is_a_count(plan, columns, roots, new_layout, event)
+  places_keep_order(plan.live, lane, event_lane)
+  places_keep_order(plan.live, event_lane, lane)
+  prove (plan.moves[at].to == plan.moves[event_at].to) == (column_of(columns.links, lane) == column)
+  if column_of(columns.links, lane) == column {
+    counts_keep_order(
+      columns,
+      roots,
+      plan.lanes,
+      at,
+      layout.tick_of(counter),
+      event_at,
+      layout.tick_of(event),
+    )
+  }
+}
+
+// Returns how many of its column's needed ticks a counter has reached.
+spec fn Plan.new_tick(self, columns: Columns, roots: Roots, counter: Counter) -> Int {
+  lane = columns.layout.lane_for(counter)
+  column_ticks(columns, roots, @lanes, column_of(columns.links, lane), @live.place_of(lane))
+    + roots.needed_ticks(lane, columns.layout.tick_of(counter))
+}
+
+proof fn new_tick_is_a_count(
+  plan: Plan,
+  columns: Columns,
+  roots: Roots,
+  new_layout: Layout,
+  counter: Counter,
+) {
+  require plan.is_right(columns, roots, new_layout)
+  require columns.layout.has_counted(counter), roots.needs_lane(columns.layout.lane_for(counter))
+
+  spec lane = columns.layout.lane_for(counter)
+  spec at = plan.live.place_of(lane)
+  spec tick = plan.new_tick(columns, roots, counter)
+  spec moved = plan.destination(columns.layout, counter)
+  claim plan.live.has_mark(lane)
+    and 0 <= at < plan.moves.size
+    and plan.lanes[at] == lane
+    and plan.moves[at].from == lane
+  claim if tick == 0 {
+    moved == no_counter
+  } else {
+    new_layout.has_counted(moved)
+      and new_layout.lane_for(moved) == plan.moves[at].to
+      and new_layout.tick_of(moved) == tick
+  }
+
+  prove plan.live.has_mark(lane) and plan.lanes.get(at) == lane
+  spec move = plan.moves[at]
+  ranks_count_needed_ticks(
+    move,
+    plan.needed_ticks,
+    columns.layout,
+    roots,
+    columns.layout.tick_of(counter),
+  )
+  needed_ticks_rise(roots, lane, columns.layout.tick_of(counter), columns.layout.last_tick(lane))
+  column_ticks_rise(
+    columns,
+    roots,
+    plan.lanes,
+    column_of(columns.links, lane),
+    at + 1,
+    plan.lanes.size,
+  )
+  prove tick <= new_layout.last_tick(move.to) <= move.to.width.largest
+  counter_fits_lane(move.to, u32(tick))
+}
+
+// A held event, or a running task's last one, is still there after the move.
+pub proof fn needed_tick_stays(
+  plan: Plan,
+  columns: Columns,
+  roots: Roots,
+  new_layout: Layout,
+  event: Counter,
+) {
+  require plan.is_right(columns, roots, new_layout), roots.needs(event)
+
+  spec lane = columns.layout.lane_for(event)
+  claim columns.layout.has_counted(event) and roots.needs_lane(lane)
+  claim columns.layout.tick_of(event) >= 1 and roots.needs_tick(lane, columns.layout.tick_of(event))
+  claim new_layout.has_counted(plan.destination(columns.layout, event))
+
+  counter_has_a_tick(lane, event)
+  prove roots.needs_tick(lane, columns.layout.tick_of(event))
+  prove roots.needed_ticks(lane, columns.layout.tick_of(event)) >= 1
+  new_tick_is_a_count(plan, columns, roots, new_layout, event)
+}
+
+// Whatever a counter was, it ends up in no lane that could be given to a new task.
+pub proof fn destination_is_in_use(
+  plan: Plan,
+  columns: Columns,
+  roots: Roots,
+  new_layout: Layout,
+  counter: Counter,
+) {
+  require plan.is_right(columns, roots, new_layout)
+
+  spec moved = plan.destination(columns.layout, counter)
+  spec lane = new_layout.lane_for(moved)
+  claim moved == no_counter
+    or new_layout.is_in_use(lane)
+      and moved.value() != 0
+      and moved == lane.counter(new_layout.tick_of(moved))
+
+  if plan.moves.get(plan.live.place_of(columns.layout.lane_for(counter))) is some(move) {
+    prove every tick: u32 {
+      if 0 < tick <= move.to.width.largest {
+        new_layout.lane_for(move.to.counter(tick)) == move.to
+          and new_layout.tick_of(move.to.counter(tick)) == tick
+          and move.to.counter(tick).value() != 0
+      }
+    } by {
+      counter_fits_lane(move.to, tick)
+    }
+  }
+}
+
+// The event's own tick is counted, so a counter that fell short of it gets a smaller count.
+proof fn counts_keep_order(
+  columns: Columns,
+  roots: Roots,
+  lanes: [Lane],
+  at: Int,
+  tick: Int,
+  event_at: Int,
+  event_tick: Int,
+) {
+  require 0 <= at < lanes.size, 0 <= event_at < lanes.size
+  require 0 <= tick <= columns.layout.last_tick(lanes[at]),
+    1 <= event_tick <= columns.layout.last_tick(lanes[event_at])
+  require roots.needs_tick(lanes[event_at], event_tick)
+  require column_of(columns.links, lanes[at]) == column_of(columns.links, lanes[event_at])
+
+  spec column = column_of(columns.links, lanes[at])
+  spec count = column_ticks(columns, roots, lanes, column, at) + roots.needed_ticks(lanes[at], tick)
+  spec event_count = column_ticks(columns, roots, lanes, column, event_at)
+    + roots.needed_ticks(lanes[event_at], event_tick)
+  claim (count >= event_count) == (at > event_at or at == event_at and tick >= event_tick)
+
+  if at > event_at {
+    needed_ticks_rise(roots, lanes[event_at], event_tick, columns.layout.last_tick(lanes[event_at]))
+    column_ticks_rise(columns, roots, lanes, column, event_at + 1, at)
+  } else if at < event_at {
+    needed_ticks_rise(roots, lanes[at], tick, columns.layout.last_tick(lanes[at]))
+    column_ticks_rise(columns, roots, lanes, column, at + 1, event_at)
+  } else if tick >= event_tick {
+    needed_ticks_rise(roots, lanes[at], event_tick, tick)
+  } else {
+    needed_ticks_rise(roots, lanes[at], tick, event_tick - 1)
+  }
+}
+
+proof fn needed_ticks_rise(roots: Roots, lane: Lane, low: Int, high: Int) {
+  require 0 <= low <= high
+
+  claim roots.needed_ticks(lane, low) <= roots.needed_ticks(lane, high)
+
+  if low < high { needed_ticks_rise(roots, lane, low, high - 1) }
+}
+
+proof fn column_ticks_rise(
+  columns: Columns,
+  roots: Roots,
+  lanes: [Lane],
+  column: Lane,
+  low: Int,
+  high: Int,
+) {
+  require 0 <= low <= high <= lanes.size
+
+  claim column_ticks(columns, roots, lanes, column, low)
+    <= column_ticks(columns, roots, lanes, column, high)
+
+  if low < high {
+    column_ticks_rise(columns, roots, lanes, column, low, high - 1)
+  }
+}
