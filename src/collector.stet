@@ -5,9 +5,10 @@ import ./layout { Layout }
 import ./live { LiveLanes }
 import ./mover { move_rows, rows_in_use }
 import ./pacer { Chore, Load }
-import ./plan { Plan }
+import ./plan { Plan, destination_is_in_use }
 import ./rows { Row }
-import ./store { Roots, Store }
+import ./slots { Handle }
+import ./store { Root, Roots, Store }
 import ./translator { Translator }
 
 // Returns the chore that it did, since repacking takes the place of compacting if that frees too
@@ -68,6 +69,12 @@ fn repack(edit store: Store, edit roots: Roots, take rows: List<Row>, spare_word
 
   live = retire(edit store, roots)
   (plan, layout) = Plan.new(store.columns, live, roots)
+  prove every counter: Counter {
+    layout.is_whole(plan.destination(store.columns.layout, counter))
+  } by {
+    destination_is_in_use(plan, store.columns, roots, layout, counter)
+  }
+
   move_counters(edit roots, plan, store.columns.layout, layout)
 
   // This is roughly their order of age.
@@ -83,14 +90,80 @@ fn repack(edit store: Store, edit roots: Roots, take rows: List<Row>, spare_word
 }
 
 fn move_counters(edit roots: Roots, plan: Plan, old_layout: Layout, new_layout: Layout) {
+  proved require every counter: Counter {
+    new_layout.is_whole(plan.destination(old_layout, counter))
+  }
+
   claim roots.keeps_handles(old roots)
+  claim every root: Root {
+    roots.is_needed(root) == (old roots).is_needed(root)
+      and if (old roots).counter_of(root) is some(counter) {
+        roots.counter_of(root) == plan.destination(old_layout, counter)
+      } else {
+        roots.counter_of(root) is none
+      }
+  }
 
-  roots.messages.edit_each((edit sent) => {
+  // No task remembers a counter in the old numbering.
+  claim every handle: Handle {
+    if roots.tasks.get(handle) is some(task) { task.stored_for_children == no_counter }
+  }
+
+  for slot in 0..roots.messages.capacity() {
+    invariant roots.messages.keeps_handles(old roots.messages)
+      and roots.messages.capacity() == (old roots.messages).capacity()
+    invariant every handle: Handle {
+      if (old roots.messages).get(handle) is some(was) {
+        roots.messages.get(handle) is some(now)
+          and if handle.slot() < slot {
+            now.clock.counter == plan.destination(old_layout, was.clock.counter)
+          } else {
+            now == was
+          }
+      }
+    }
+
+    var sent = roots.messages.value_at(slot) else continue
     sent.clock.counter = plan.moved(old_layout, sent.clock.counter)
-  })
+    roots.messages.set_at(slot, sent)
+  }
 
-  roots.events.edit_each((edit event) => { event.counter = plan.moved(old_layout, event.counter) })
-  roots.tasks.edit_each((edit task) => {
+  for slot in 0..roots.events.capacity() {
+    invariant roots.events.keeps_handles(old roots.events)
+      and roots.events.capacity() == (old roots.events).capacity()
+    invariant every handle: Handle {
+      if (old roots.events).get(handle) is some(was) {
+        roots.events.get(handle) is some(now)
+          and if handle.slot() < slot {
+            now.counter == plan.destination(old_layout, was.counter)
+          } else {
+            now == was
+          }
+      }
+    }
+
+    var event = roots.events.value_at(slot) else continue
+    event.counter = plan.moved(old_layout, event.counter)
+    roots.events.set_at(slot, event)
+  }
+
+  for slot in 0..roots.tasks.capacity() {
+    invariant roots.tasks.keeps_handles(old roots.tasks)
+      and roots.tasks.capacity() == (old roots).tasks.capacity()
+    invariant every handle: Handle {
+      if (old roots).tasks.get(handle) is some(was) {
+        roots.tasks.get(handle) is some(now)
+          and if handle.slot() < slot {
+            now.stored_for_children == no_counter
+              and now.cursor.has_lane() == was.cursor.has_lane()
+              and now.cursor.counter == plan.destination(old_layout, was.cursor.counter)
+          } else {
+            now == was
+          }
+      }
+    }
+
+    var task = roots.tasks.value_at(slot) else continue
     task.stored_for_children = no_counter
     counter = plan.moved(old_layout, task.cursor.counter)
     if task.cursor.has_lane() {
@@ -99,5 +172,7 @@ fn move_counters(edit roots: Roots, plan: Plan, old_layout: Layout, new_layout: 
     } else {
       task.cursor = Cursor.new(counter)
     }
-  })
+
+    roots.tasks.set_at(slot, task)
+  }
 }

@@ -130,6 +130,15 @@ pub spec fn Layout.is_in_use(self, lane: Lane) -> Bool {
   @is_lane(lane) and is_reached and not is_spare
 }
 
+// Whether a counter says nothing, or is a tick of one lane that's in use.
+pub spec fn Layout.is_whole(self, counter: Counter) -> Bool {
+  lane = @lane_for(counter)
+  counter == no_counter
+    or counter.value() != 0
+      and @is_in_use(lane)
+      and counter == Counter.of(lane.word, @tick_of(counter) <<% lane.shift)
+}
+
 // Whether a lane is in use now, and wasn't in an earlier layout.
 pub spec fn Layout.has_added(self, earlier: Layout, lane: Lane) -> Bool {
   @is_in_use(lane) and not earlier.is_in_use(lane) and lane.word >= @first_open

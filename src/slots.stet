@@ -17,7 +17,7 @@ inline fn Handle.of(slot: u32, generation: u32) -> Handle {
   Handle { bits: (u64(generation) << 32) | u64(slot) }
 }
 
-inline fn Handle.slot(self) -> u32 { u32.wrap(@bits) }
+pub inline fn Handle.slot(self) -> u32 { u32.wrap(@bits) }
 
 inline fn Handle.generation(self) -> u32 { u32(@bits >> 32) }
 
@@ -140,6 +140,18 @@ pub inline fn Slots.remove(edit self, handle: Handle) -> T? {
 pub inline fn Slots.value_at(self, index: Int) -> T? {
   slot = try @slots.get(index)
   if slot.tag.slot() == index { slot.value } else { none }
+}
+
+// Replaces the value in a slot that's filled.
+pub inline fn Slots.set_at(edit self, index: Size, value: T) {
+  claim @keeps_handles(old self) and @capacity() == (old self).capacity()
+  claim every handle: Handle {
+    if (old self).get(handle) is some(was) {
+      identical(@get(handle), some(if handle.slot() == index { value } else { was }))
+    }
+  }
+
+  @slots[index].value = value
 }
 
 // Going through the slots finds just the values that handles do.

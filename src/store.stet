@@ -49,6 +49,33 @@ pub fn Roots.each_running_counter(self, visit: fn(Counter)) {
   @tasks.each(task => if task.cursor.has_lane() { visit(task.cursor.counter) })
 }
 
+pub spec type Root = task(Handle) | message(Handle) | event(Handle)
+
+// Returns the counter that's beside a root's row.
+pub spec fn Roots.counter_of(self, root: Root) -> Counter? {
+  match root {
+    :task(handle) => @tasks.get(handle)?.cursor.counter
+    :message(handle) => @messages.get(handle)?.clock.counter
+    :event(handle) => @events.get(handle)?.counter
+  }
+}
+
+// Whether a root is a held event, or a running task that has recorded any.
+pub spec fn Roots.is_needed(self, root: Root) -> Bool {
+  match root {
+    :task(handle) => @tasks.get(handle) is some(task) and task.cursor.has_lane()
+    :message(_) => false
+    :event(handle) => @events.has(handle)
+  }
+}
+
+// Whether nothing about the roots has changed but their rows.
+pub spec fn Roots.keeps_counters(self, earlier: Roots) -> Bool {
+  every root: Root {
+    @counter_of(root) == earlier.counter_of(root) and @is_needed(root) == earlier.is_needed(root)
+  }
+}
+
 // Whether a counter is that of a held event, or of a running task's last event.
 pub spec fn Roots.needs(self, counter: Counter) -> Bool {
   (any handle: Handle {
@@ -110,7 +137,7 @@ pub fn Roots.each_row(self, visit: fn(Row)) {
 }
 
 pub fn Roots.edit_each_row(edit self, change: fn(edit Row)) {
-  claim @keeps_handles(old self)
+  claim @keeps_handles(old self) and @keeps_counters(old self)
 
   @tasks.edit_each((edit task) => change(edit task.row))
   @messages.edit_each((edit sent) => change(edit sent.clock.row))

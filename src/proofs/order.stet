@@ -133,12 +133,7 @@ pub proof fn destination_is_in_use(
 ) {
   require plan.is_right(columns, roots, new_layout)
 
-  spec moved = plan.destination(columns.layout, counter)
-  spec lane = new_layout.lane_for(moved)
-  claim moved == no_counter
-    or new_layout.is_in_use(lane)
-      and moved.value() != 0
-      and moved == lane.counter(new_layout.tick_of(moved))
+  claim new_layout.is_whole(plan.destination(columns.layout, counter))
 
   if plan.moves.get(plan.live.place_of(columns.layout.lane_for(counter))) is some(move) {
     prove every tick: u32 {
