@@ -4,6 +4,7 @@
 pub module
 
 import ./src/collector
+import ./src/columns { are_chains }
 import ./src/pacer { Chore, Load, Pacer }
 import ./src/rows { VectorClock }
 import ./src/slots { Handle, no_handle }
@@ -269,6 +270,11 @@ simd fn order_of(store: Store, a: VectorClock, b: VectorClock) -> Order {
 // and repacks every clock. No handle and no answer changes.
 pub fn Clocks.collect(edit self) {
   claim @keeps_handles(old self, :nothing)
+  claim collector.counts_just_needed_ticks(@store.columns, @roots)
+  claim collector.leaves_new_lanes_blank(@store.columns.layout, @roots)
+  claim if are_chains(old @store.columns.links) {
+    collector.keeps_order(old @store.columns, old @roots, @store.columns, @roots)
+  }
 
   @carry_out(:repack)
 }

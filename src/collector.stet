@@ -1,20 +1,77 @@
 // Shrinks the clocks to what can still be compared.
-import ./columns { Columns, Cursor }
-import ./lanes { Counter, no_counter }
+part proofs/collector
+
+import ./columns { Columns, Cursor, are_chains, has_reached, share_column }
+import ./lanes { Counter, Lane, no_counter }
 import ./layout { Layout }
 import ./live { LiveLanes }
 import ./mover { move_rows, rows_in_use }
 import ./pacer { Chore, Load }
-import ./plan { Plan, destination_is_in_use }
+import ./plan {
+  Plan, destination_is_in_use, needed_tick_stays, new_tick_is_needed, plan_keeps_order,
+}
 import ./rows { Row }
 import ./slots { Handle }
 import ./store { Root, Roots, Store }
 import ./translator { Translator }
 
+// Whether the layout counts just the ticks of the held events, and each running task's last. So a
+// column is there exactly when its task is running or one of its events is held, and its last tick
+// is the number of those.
+pub spec fn counts_just_needed_ticks(columns: Columns, roots: Roots) -> Bool {
+  columns.links.is_empty()
+    and (every counter: Counter {
+      if roots.needs(counter) { columns.layout.has_counted(counter) }
+    })
+    and every lane: Lane {
+      if columns.layout.is_lane(lane) {
+        every tick in 1..=columns.layout.last_tick(lane) { roots.needs_tick(lane, tick) }
+      }
+    }
+}
+
+// Whether no root's counter is in a lane that a new task could be given.
+pub spec fn leaves_new_lanes_blank(layout: Layout, roots: Roots) -> Bool {
+  every root: Root {
+    if roots.counter_of(root) is some(counter) { layout.is_whole(counter) }
+  }
+}
+
+// Whether each root's counter has reached just the needed events that it had before, and is in the
+// same column as just those that it was. That leaves out counters whose lanes weren't needed.
+pub spec fn keeps_order(was: Columns, old_roots: Roots, now: Columns, roots: Roots) -> Bool {
+  every root: Root {
+    every needed: Root {
+      if old_roots.is_needed(needed)
+          and old_roots.counter_of(needed) is some(event)
+          and old_roots.counter_of(root) is some(counter)
+          and was.layout.has_counted(counter)
+          and old_roots.needs_lane(was.layout.lane_for(counter)) {
+        roots.counter_of(needed) is some(new_event)
+          and roots.counter_of(root) is some(new_counter)
+          and has_reached(now.layout, now.links, new_counter, new_event)
+            == has_reached(was.layout, was.links, counter, event)
+          and (new_counter == no_counter
+            or share_column(now.layout, now.links, new_counter, new_event)
+              == share_column(was.layout, was.links, counter, event))
+      }
+    }
+  }
+}
+
 // Returns the chore that it did, since repacking takes the place of compacting if that frees too
 // little.
 pub fn carry_out(chore: Chore, edit store: Store, edit roots: Roots, load: Load) -> Chore {
   claim roots.keeps_handles(old roots)
+    and (result == chore or chore is :compact and result is :repack)
+  claim if are_chains(old store.columns.links) {
+    keeps_order(old store.columns, old roots, store.columns, roots)
+  }
+
+  claim if result is :repack {
+    counts_just_needed_ticks(store.columns, roots)
+      and leaves_new_lanes_blank(store.columns.layout, roots)
+  }
 
   if chore is :retire {
     retire(edit store, roots)
@@ -35,7 +92,15 @@ pub fn carry_out(chore: Chore, edit store: Store, edit roots: Roots, load: Load)
     return :compact
   }
 
-  repack(edit store, edit roots, rows, spare_words)
+  live = retire(edit store, roots)
+  spec retired = store.columns
+  repack(edit store, edit roots, live, rows, spare_words)
+  proof {
+    if are_chains(old store.columns.links) {
+      both_keep_order(old store.columns, retired, store.columns, old roots, roots)
+    }
+  }
+
   :repack
 }
 
@@ -53,6 +118,10 @@ fn retire(edit store: Store, roots: Roots) -> ignorable LiveLanes {
     }
   }
 
+  claim if are_chains(old store.columns.links) {
+    keeps_columns(old store.columns, store.columns, roots)
+  }
+
   live = LiveLanes.trace(store.columns.layout, roots)
   prove every counter: Counter {
     if roots.needs(counter) { live.has_mark(store.columns.layout.lane_for(counter)) }
@@ -60,14 +129,35 @@ fn retire(edit store: Store, roots: Roots) -> ignorable LiveLanes {
 
   store.columns.retire(live.count(), lane => live.has(lane))
   store.columns.layout.drop_before(live.oldest_word())
+  prove every counter: Counter {
+    lane = (old store.columns.layout).lane_for(counter)
+    if (old store.columns.layout).has_counted(counter) and roots.needs_lane(lane)
+        or roots.needs(counter) {
+      live.has_mark(lane)
+        and live.has(lane)
+        and counter.word() >= store.columns.layout.first
+        and store.columns.layout.lane_for(counter) == lane
+    }
+  }
+
   live
 }
 
-// Retires columns, renumbers the ticks of the others, and rewrites every clock to match.
-fn repack(edit store: Store, edit roots: Roots, take rows: List<Row>, spare_words: Int) {
-  claim roots.keeps_handles(old roots)
+// Renumbers the ticks of the columns that weren't retired, and rewrites every clock to match.
+fn repack(
+  edit store: Store,
+  edit roots: Roots,
+  take live: LiveLanes,
+  take rows: List<Row>,
+  spare_words: Int,
+) {
+  proved require live.is_exact(store.columns.layout, roots)
 
-  live = retire(edit store, roots)
+  claim roots.keeps_handles(old roots)
+    and keeps_order(old store.columns, old roots, store.columns, roots)
+  claim counts_just_needed_ticks(store.columns, roots)
+    and leaves_new_lanes_blank(store.columns.layout, roots)
+
   (plan, layout) = Plan.new(store.columns, live, roots)
   prove every counter: Counter {
     layout.is_whole(plan.destination(store.columns.layout, counter))
@@ -77,16 +167,21 @@ fn repack(edit store: Store, edit roots: Roots, take rows: List<Row>, spare_word
 
   move_counters(edit roots, plan, store.columns.layout, layout)
 
+  spec planned = layout
+
   // This is roughly their order of age.
   rows.sort_by_int(row => store.rows.end(row))
   var translator = Translator.new(plan, store.columns.layout, layout)
   move_rows(edit store.rows, edit roots, rows, spare_words, (edit stored, row) => {
+    invariant translator.new_layout.has_only_closed(planned)
+
     translator.translate(plan, store.columns.layout, edit stored, row)
   })
 
   store.columns = Columns.new(take translator.new_layout, store.columns.count)
   store.rows.words_merged = 0
   roots.trim()
+  proof moving_keeps_the_rules(plan, old store.columns, old roots, planned, store.columns, roots)
 }
 
 fn move_counters(edit roots: Roots, plan: Plan, old_layout: Layout, new_layout: Layout) {
@@ -95,14 +190,7 @@ fn move_counters(edit roots: Roots, plan: Plan, old_layout: Layout, new_layout: 
   }
 
   claim roots.keeps_handles(old roots)
-  claim every root: Root {
-    roots.is_needed(root) == (old roots).is_needed(root)
-      and if (old roots).counter_of(root) is some(counter) {
-        roots.counter_of(root) == plan.destination(old_layout, counter)
-      } else {
-        roots.counter_of(root) is none
-      }
-  }
+  claim have_moved(plan, old_layout, old roots, roots)
 
   // No task remembers a counter in the old numbering.
   claim every handle: Handle {

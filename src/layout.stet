@@ -144,6 +144,18 @@ pub spec fn Layout.has_added(self, earlier: Layout, lane: Lane) -> Bool {
   @is_in_use(lane) and not earlier.is_in_use(lane) and lane.word >= @first_open
 }
 
+// Whether nothing has changed since an earlier layout, except that more of it may be closed.
+pub spec fn Layout.has_only_closed(self, earlier: Layout) -> Bool {
+  @first == earlier.first
+    and @first_open >= earlier.first_open
+    and @first_all_short == earlier.first_all_short
+    and @top_bits == earlier.top_bits
+    and @top_shifts == earlier.top_shifts
+    and @latest == earlier.latest
+    and @next_short == earlier.next_short
+    and @spare == earlier.spare
+}
+
 pub proof fn lanes_never_overlap(layout: Layout, a: Lane, b: Lane) {
   require layout.is_lane(a), layout.is_lane(b)
 
@@ -153,6 +165,7 @@ pub proof fn lanes_never_overlap(layout: Layout, a: Lane, b: Lane) {
 }
 
 pub fn Layout.new() -> Layout {
+  claim every word: u32 { result.latest_of(word) == 0 }
   claim result.first == 0 and every lane: Lane { not result.is_in_use(lane) }
 
   var layout = Layout {}
@@ -327,6 +340,11 @@ pub fn Layout.set_last_tick(edit self, lane: Lane, tick: u32) {
   proved require lane.word >= @first_open and @is_lane(lane)
 
   claim @last_tick(lane) == tick
+  claim every word: u32 {
+    @width_of(word) == (old self).width_of(word)
+      and (word == lane.word or @latest_of(word) == (old self).latest_of(word))
+  }
+
   claim every other: Lane {
     if other != lane and @is_lane(other) { @last_tick(other) == (old self).last_tick(other) }
   }

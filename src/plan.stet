@@ -53,6 +53,7 @@ pub spec fn Plan.is_right(self, columns: Columns, roots: Roots, new_layout: Layo
     and @live.lists(columns.layout, @lanes)
     and @moves.size == @lanes.size
     and has_counted(columns.layout, roots)
+    and counts_only_in(new_layout, @moves)
     and every at, move in @moves {
       column = column_of(columns.links, move.from)
       move.from == @lanes[at]
@@ -71,6 +72,14 @@ pub spec fn Plan.is_right(self, columns: Columns, roots: Roots, new_layout: Layo
 spec fn has_counted(layout: Layout, roots: Roots) -> Bool {
   every counter: Counter {
     if roots.needs(counter) { layout.has_counted(counter) }
+  }
+}
+
+spec fn counts_only_in(new_layout: Layout, moves: [Move]) -> Bool {
+  every lane: Lane {
+    if new_layout.is_lane(lane) and new_layout.last_tick(lane) > 0 {
+      any move in moves { move.to == lane }
+    }
   }
 }
 
@@ -240,6 +249,7 @@ fn place_columns(
 ) -> Layout {
   proved require names.size == moves.size and have_last_lanes(names, tallies, names.size)
 
+  claim counts_only_in(result, moves)
   claim every at, move in moves {
     move == Move { ..(old moves)[at], to: move.to }
       and result.is_in_use(move.to)
@@ -250,6 +260,18 @@ fn place_columns(
   var layout = Layout.new()
   for index, name in names {
     invariant layout.first == 0
+    invariant every word: u32 {
+      if layout.latest_of(word) != 0 {
+        any at in 0..index { tallies[names[at]].last == at and moves[at].to.word == word }
+      }
+    }
+
+    invariant every lane: Lane {
+      if layout.is_lane(lane) and layout.last_tick(lane) > 0 {
+        any at in 0..index { tallies[names[at]].last == at and moves[at].to == lane }
+      }
+    }
+
     invariant every at, move in moves { move == Move { ..(old moves)[at], to: move.to } }
     invariant every at in 0..index {
       if tallies[names[at]].last == at {

@@ -145,6 +145,8 @@ pub fn Roots.edit_each_row(edit self, change: fn(edit Row)) {
 }
 
 pub fn Roots.trim(edit self) {
+  claim @keeps_handles(old self) and @keeps_counters(old self)
+
   @tasks.trim()
   @messages.trim()
   @events.trim()

@@ -67,6 +67,8 @@ pub fn Translator.translate(
   edit rows: Rows,
   row: Row,
 ) -> Row {
+  claim @new_layout.has_only_closed(old @new_layout)
+
   first = max(rows.first(row), layout.first)
   complete = layout.latest_words(@source_first, first.saturating_sub(@source_first))
   @read_words(layout.offset(@source_first), complete)

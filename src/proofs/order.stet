@@ -148,6 +148,84 @@ pub proof fn destination_is_in_use(
   }
 }
 
+// Each tick of the new layout is that of some needed event.
+pub proof fn new_tick_is_needed(
+  plan: Plan,
+  columns: Columns,
+  roots: Roots,
+  new_layout: Layout,
+  lane: Lane,
+  tick: Int,
+) {
+  require plan.is_right(columns, roots, new_layout),
+    new_layout.is_lane(lane),
+    1 <= tick <= new_layout.last_tick(lane)
+
+  claim any event: Counter {
+    moved = plan.destination(columns.layout, event)
+    roots.needs(event) and lane.has(moved) and lane.tick_in(moved.value()) == tick
+  }
+
+  if plan.moves.first_where(move => move.to == lane) is some(move) {
+    spec column = column_of(columns.links, move.from)
+    some_event_has_count(plan, columns, roots, column, plan.lanes.size, tick)
+    prove every event: Counter {
+      if roots.needs(event)
+          and column_of(columns.links, columns.layout.lane_for(event)) == column
+          and plan.new_tick(columns, roots, event) == tick {
+        lane.has(plan.destination(columns.layout, event))
+          and lane.tick_in(plan.destination(columns.layout, event).value()) == tick
+      }
+    } by {
+      needed_tick_stays(plan, columns, roots, new_layout, event)
+      new_tick_is_a_count(plan, columns, roots, new_layout, event)
+    }
+  }
+}
+
+proof fn some_event_has_count(
+  plan: Plan,
+  columns: Columns,
+  roots: Roots,
+  column: Lane,
+  end: Int,
+  count: Int,
+) {
+  require plan.live.lists(columns.layout, plan.lanes), 0 <= end <= plan.lanes.size
+  require 1 <= count <= column_ticks(columns, roots, plan.lanes, column, end)
+
+  claim any event: Counter {
+    roots.needs(event)
+      and column_of(columns.links, columns.layout.lane_for(event)) == column
+      and plan.new_tick(columns, roots, event) == count
+  }
+
+  spec earlier = column_ticks(columns, roots, plan.lanes, column, end - 1)
+  if count <= earlier {
+    some_event_has_count(plan, columns, roots, column, end - 1, count)
+  } else {
+    spec lane = plan.lanes[end - 1]
+    some_tick_has_count(roots, lane, columns.layout.last_tick(lane), count - earlier)
+    prove every event: Counter {
+      if lane.has(event) { columns.layout.lane_for(event) == lane }
+    }
+  }
+}
+
+proof fn some_tick_has_count(roots: Roots, lane: Lane, last: Int, count: Int) {
+  require 1 <= count <= roots.needed_ticks(lane, last)
+
+  claim any event: Counter {
+    roots.needs(event)
+      and lane.has(event)
+      and roots.needed_ticks(lane, lane.tick_in(event.value())) == count
+  }
+
+  if count <= roots.needed_ticks(lane, last - 1) {
+    some_tick_has_count(roots, lane, last - 1, count)
+  }
+}
+
 // The event's own tick is counted, so a counter that fell short of it gets a smaller count.
 proof fn counts_keep_order(
   columns: Columns,

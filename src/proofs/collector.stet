@@ -1,0 +1,140 @@
+// Puts together what tracing, retiring and planning have each been proved to do.
+part of collector
+
+// Whether the needed lanes, and their columns, are as they were.
+spec fn keeps_columns(was: Columns, now: Columns, roots: Roots) -> Bool {
+  every counter: Counter {
+    if was.layout.has_counted(counter) and roots.needs_lane(was.layout.lane_for(counter)) {
+      now.layout.has_counted(counter)
+        and now.layout.lane_for(counter) == was.layout.lane_for(counter)
+        and every event: Counter {
+          if roots.needs(event) {
+            now.layout.lane_for(event) == was.layout.lane_for(event)
+              and share_column(now.layout, now.links, counter, event)
+                == share_column(was.layout, was.links, counter, event)
+          }
+        }
+    }
+  }
+}
+
+spec fn have_moved(plan: Plan, old_layout: Layout, old_roots: Roots, roots: Roots) -> Bool {
+  every root: Root {
+    roots.is_needed(root) == old_roots.is_needed(root)
+      and if old_roots.counter_of(root) is some(counter) {
+        roots.counter_of(root) == plan.destination(old_layout, counter)
+      } else {
+        roots.counter_of(root) is none
+      }
+  }
+}
+
+proof fn needed_roots_have_the_needed_counters(roots: Roots) {
+  claim every root: Root {
+    if roots.is_needed(root) {
+      roots.counter_of(root) is some(counter) and roots.needs(counter)
+    }
+  }
+
+  claim every counter: Counter {
+    if roots.needs(counter) {
+      any root: Root { roots.is_needed(root) and roots.counter_of(root) == counter }
+    }
+  }
+
+  prove every handle: Handle {
+    if roots.events.get(handle) is some(event) {
+      roots.is_needed(:event(handle)) and roots.counter_of(:event(handle)) == event.counter
+    }
+  }
+
+  prove every handle: Handle {
+    if roots.tasks.get(handle) is some(task) and task.cursor.has_lane() {
+      roots.is_needed(:task(handle)) and roots.counter_of(:task(handle)) == task.cursor.counter
+    }
+  }
+}
+
+proof fn both_keep_order(
+  was: Columns,
+  retired: Columns,
+  now: Columns,
+  old_roots: Roots,
+  roots: Roots,
+) {
+  require keeps_columns(was, retired, old_roots), keeps_order(retired, old_roots, now, roots)
+
+  claim keeps_order(was, old_roots, now, roots)
+
+  needed_roots_have_the_needed_counters(old_roots)
+}
+
+proof fn moving_keeps_the_rules(
+  plan: Plan,
+  was: Columns,
+  old_roots: Roots,
+  planned: Layout,
+  now: Columns,
+  roots: Roots,
+) {
+  require plan.is_right(was, old_roots, planned), have_moved(plan, was.layout, old_roots, roots)
+  require now.layout.has_only_closed(planned), now.links.is_empty()
+
+  claim keeps_order(was, old_roots, now, roots)
+  claim counts_just_needed_ticks(now, roots)
+  claim leaves_new_lanes_blank(now.layout, roots)
+
+  needed_roots_have_the_needed_counters(old_roots)
+  needed_roots_have_the_needed_counters(roots)
+  closing_keeps_plan(plan, was, old_roots, planned, now.layout)
+  prove every counter: Counter { now.layout.is_whole(plan.destination(was.layout, counter)) } by {
+    destination_is_in_use(plan, was, old_roots, now.layout, counter)
+  }
+
+  prove every event: Counter {
+    if old_roots.needs(event) {
+      now.layout.has_counted(plan.destination(was.layout, event))
+        and roots.needs(plan.destination(was.layout, event))
+    }
+  } by {
+    needed_tick_stays(plan, was, old_roots, now.layout, event)
+  }
+
+  prove every lane: Lane {
+    every tick in 1..=now.layout.last_tick(lane) {
+      if now.layout.is_lane(lane) { roots.needs_tick(lane, tick) }
+    }
+  } by {
+    new_tick_is_needed(plan, was, old_roots, now.layout, lane, tick)
+  }
+
+  prove every counter: Counter {
+    every event: Counter {
+      if old_roots.needs(event)
+          and was.layout.has_counted(counter)
+          and old_roots.needs_lane(was.layout.lane_for(counter)) {
+        (new_counter, new_event) =
+          (plan.destination(was.layout, counter), plan.destination(was.layout, event))
+        has_reached(now.layout, [], new_counter, new_event)
+            == has_reached(was.layout, was.links, counter, event)
+          and (new_counter == no_counter
+            or share_column(now.layout, [], new_counter, new_event)
+              == share_column(was.layout, was.links, counter, event))
+      }
+    }
+  } by {
+    plan_keeps_order(plan, was, old_roots, now.layout, counter, event)
+  }
+}
+
+proof fn closing_keeps_plan(
+  plan: Plan,
+  columns: Columns,
+  roots: Roots,
+  planned: Layout,
+  closed: Layout,
+) {
+  require plan.is_right(columns, roots, planned), closed.has_only_closed(planned)
+
+  claim plan.is_right(columns, roots, closed)
+}
