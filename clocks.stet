@@ -246,6 +246,20 @@ pub fn Clocks.observe(edit self, task: Task, event: Event) fails Stale {
 pub fn Clocks.compare(self, first: Event, second: Event) -> Order fails Stale {
   claim if @is_held(first) and @is_held(second) { succeeds } else { fails :released_event }
 
+  // The answer is what the two clocks say, if they're well formed.
+  claim if succeeds
+      and @roots.events.get(first.handle) is some(a)
+      and @roots.events.get(second.handle) is some(b)
+      and @store.can_compare(a)
+      and @store.can_compare(b) {
+    match (@store.is_after(b, a), @store.is_after(a, b)) {
+      (false, false) => result == :concurrent
+      (true, false) => result == :before
+      (false, true) => result == :after
+      (true, true) => result != :concurrent
+    }
+  }
+
   a = @roots.events.get(first.handle) else fail :released_event
   b = @roots.events.get(second.handle) else fail :released_event
 

@@ -52,6 +52,11 @@ pub spec fn Lane.has(self, counter: Counter) -> Bool {
     and @shift <= counter.value().trailing_zeros() < @shift + @width.bits
 }
 
+// Whether a counter is in this lane, at a tick or after it.
+pub spec fn Lane.is_reached_by(self, counter: Counter, tick: Int) -> Bool {
+  @has(counter) and @tick_in(counter.value()) >= tick
+}
+
 // Returns the lane's counter, given its word.
 pub inline fn Lane.tick_in(self, word: u32) -> u32 { (word >> @shift) & @width.largest }
 
@@ -160,4 +165,43 @@ pub proof fn counter_has_a_tick(lane: Lane, counter: Counter) {
   require lane.has(counter)
 
   claim lane.tick_in(counter.value()) >= 1
+}
+
+// Comparing the bits of a lane and those below it compares its ticks.
+pub proof fn low_bits_compare_ticks(lane: Lane, tick: u32, word: u32) {
+  require lane.is_aligned(), 1 <= tick <= lane.width.largest
+
+  spec value = tick <<% lane.shift
+  spec tops = lane.width.top_bits & (value | (u32(0) -% value))
+  spec mask = tops ^ (tops -% 1)
+  claim mask == lane.mask() | (lane.mask() -% 1) and value <= mask by { cases lane.width }
+  claim (word & mask >= value) == (lane.tick_in(word) >= tick) by { cases lane.width }
+}
+
+// Among counters that are each in one lane, a lane's are a range of numbers.
+pub proof fn range_compares_ticks(lane: Lane, tick: u32, its_lane: Lane, value: u32) {
+  require lane.is_aligned(), 1 <= tick <= lane.width.largest
+  require its_lane.is_aligned(), its_lane.width == lane.width, value & ~its_lane.mask() == 0
+
+  claim (tick <<% lane.shift <= value <= lane.mask() | (lane.mask() -% 1))
+    == (its_lane.shift == lane.shift and lane.tick_in(value) >= tick)
+
+  spec through = lane.mask() | (lane.mask() -% 1)
+  low_bits_compare_ticks(lane, tick, value)
+  masks_are_apart(lane.width, lane.shift, its_lane.shift)
+  tick_is_under_mask(lane, value, 0)
+  low_mask_is_a_limit(lane, value)
+  bits_stay_in_mask(value, its_lane.mask(), lane.mask())
+}
+
+proof fn low_mask_is_a_limit(lane: Lane, value: u32) {
+  require lane.is_aligned()
+
+  spec through = lane.mask() | (lane.mask() -% 1)
+  claim (value <= through) == (value & through == value) by { cases lane.width }
+  claim value & ~lane.mask() != 0 or value <= through by { cases lane.width }
+}
+
+proof fn bits_stay_in_mask(value: u32, mask: u32, other: u32) {
+  claim if value & ~mask == 0 and mask & other == 0 { value & other == 0 }
 }

@@ -139,6 +139,11 @@ pub spec fn Layout.is_whole(self, counter: Counter) -> Bool {
       and counter == Counter.of(lane.word, @tick_of(counter) <<% lane.shift)
 }
 
+// Whether a counter has no bits outside one lane. That doesn't matter once its word is dropped.
+pub spec fn Layout.is_in_one_lane(self, counter: Counter) -> Bool {
+  counter.word() < @first or counter.value() & ~@lane_for(counter).mask() == 0
+}
+
 // Whether a lane is in use now, and wasn't in an earlier layout.
 pub spec fn Layout.has_added(self, earlier: Layout, lane: Lane) -> Bool {
   @is_in_use(lane) and not earlier.is_in_use(lane) and lane.word >= @first_open
@@ -235,6 +240,10 @@ pub inline fn Layout.lane_of(self, counter: Counter) -> Lane {
 // Returns the bits of a counter's lane and of those below it. Comparing just those bits of a word
 // with the counter's value compares their ticks, since the value is zero in the lower lanes.
 pub inline fn Layout.mask_through_lane(self, counter: Counter) -> u32 {
+  spec own_tops =
+    @width_of(counter.word()).top_bits & (counter.value() | (u32(0) -% counter.value()))
+  claim result == own_tops ^ (own_tops -% 1)
+
   value = counter.value()
   tops = @top_bits[@offset(counter.word())] & (value | (u32(0) -% value))
   tops ^ (tops -% 1)

@@ -8,8 +8,12 @@
 //
 // Room for patches may follow that. A patch is one more counter that the clock has reached. Each
 // user knows how many of them apply to it, so one can be added without disturbing the others.
+part proofs/reaches
+
 import ./blocks { block_maximums, block_of, blocks_in_reach, words_in_common }
-import ./lanes { Counter, nibble_raised, no_counter }
+import ./lanes {
+  Counter, Lane, low_bits_compare_ticks, range_compares_ticks, nibble_raised, no_counter,
+}
 import ./layout { Layout, block_size }
 import ./pages { Pages, reach }
 
@@ -48,6 +52,51 @@ pub type Rows {
 
   // How many words have been merged outside the fast path for short windows.
   pub words_merged: Int = 0,
+}
+
+spec fn Rows.word_at(self, address: Int) -> u32 { @pages.words.get(address) else 0 }
+
+spec fn Rows.first_of(self, row: Row) -> u32 { @word_at(row.header()) }
+
+spec fn Rows.end_of(self, row: Row) -> u32 { @word_at(row.header() + 1) }
+
+// Returns a word that's in a row's window or after it.
+spec fn Rows.word_of(self, row: Row, word: Int) -> u32 {
+  if word < @end_of(row) { @word_at(row.header() - (@end_of(row) - word)) } else { 0 }
+}
+
+spec fn Rows.patch_of(self, row: Row, number: Int) -> Counter {
+  at = row.header() + header_size + 2 * number
+  Counter.of(@word_at(at + 1), @word_at(at))
+}
+
+// What a clock means: it has reached a lane's tick if its row has left that word out, or if its
+// window, a patch or its own counter has.
+pub spec fn Rows.knows(self, clock: VectorClock, lane: Lane, tick: Int) -> Bool {
+  lane.word < @first_of(clock.row)
+    or lane.tick_in(@word_of(clock.row, lane.word)) >= tick
+    or (any number in 0..clock.row.patch_count() {
+      lane.is_reached_by(@patch_of(clock.row, number), tick)
+    })
+    or lane.is_reached_by(clock.counter, tick)
+}
+
+pub spec fn Rows.is_well_formed(self, layout: Layout, clock: VectorClock) -> Bool {
+  @first_of(clock.row) <= @end_of(clock.row)
+    and clock.row.patch_count() <= most_patches
+    and layout.is_in_one_lane(clock.counter)
+    and every number in 0..clock.row.patch_count() {
+      layout.is_in_one_lane(@patch_of(clock.row, number))
+    }
+}
+
+// Whether a counter names a tick of one of the layout's lanes.
+pub spec fn is_event(layout: Layout, event: Counter) -> Bool {
+  event.word() >= layout.first and event.value() != 0 and layout.is_in_one_lane(event)
+}
+
+pub spec fn Rows.knows_event(self, layout: Layout, clock: VectorClock, event: Counter) -> Bool {
+  @knows(clock, layout.lane_for(event), layout.tick_of(event))
 }
 
 pub fn Rows.new() -> Rows { Rows { pages: Pages.new() } }
@@ -256,6 +305,10 @@ pub inline fn Rows.has_completed(self, row: Row, event: Counter) -> Bool {
 
 // Whether a clock has reached an event. It reads just one lane, the event's, and doesn't branch.
 pub inline fn Rows.reaches(self, layout: Layout, clock: VectorClock, event: Counter) -> Bool {
+  claim if @is_well_formed(layout, clock) and is_event(layout, event) {
+    result == @knows_event(layout, clock, event)
+  }
+
   row = clock.row
   (first, end) = (@first(row), @end(row))
   mask = layout.mask_through_lane(event)
@@ -268,6 +321,32 @@ pub inline fn Rows.reaches(self, layout: Layout, clock: VectorClock, event: Coun
   range = u64(mask - event.value())
   patches = @pages.words[row.patch_address(0)..row.patch_address(0) + 2 * most_patches]
   in_patches = counters_within(patches, event, range) & ((u32(1) << row.patch_count()) - 1) != 0
+  proof {
+    if @is_well_formed(layout, clock) and is_event(layout, event) {
+      event_is_a_tick(layout, event)
+      low_bits_compare_ticks(layout.lane_for(event), layout.tick_of(event), word)
+      prove in_window
+          == (layout.lane_for(event).tick_in(@word_of(row, event.word())) >= layout.tick_of(event))
+        or event.word() < first
+      prove every counter: Counter {
+        if layout.is_in_one_lane(counter) {
+          (counter.bits -% event.bits <= range)
+            == layout.lane_for(event).is_reached_by(counter, layout.tick_of(event))
+        }
+      } by {
+        range_holds_later_ticks(layout, event, counter)
+      }
+
+      prove every k in 0..most_patches {
+        @patch_of(row, k) == Counter.of(patches[2 * k + 1], patches[2 * k])
+      }
+
+      some_low_bit(counters_within(patches, event, range), row.patch_count())
+      prove in_patches
+        == any number in 0..row.patch_count() { @patch_of(row, number).bits -% event.bits <= range }
+    }
+  }
+
   (event.word() < first) | in_window | in_patches | (clock.counter.bits -% event.bits <= range)
 }
 
@@ -275,8 +354,19 @@ pub inline fn Rows.reaches(self, layout: Layout, clock: VectorClock, event: Coun
 inline fn counters_within(patches: [u32], low: Counter, range: u64) -> u32 {
   require patches.size == 2 * most_patches
 
+  claim every k in 0..most_patches {
+    has_bit32(result, k)
+      == (Counter.of(patches[2 * k + 1], patches[2 * k]).bits -% low.bits <= range)
+  }
+
   var found: u16 = 0
   for k in 0..most_patches {
+    invariant every done in 0..most_patches {
+      has_bit32(found, done)
+        == (done < k
+          and Counter.of(patches[2 * done + 1], patches[2 * done]).bits -% low.bits <= range)
+    }
+
     counter = Counter.of(patches[2 * k + 1], patches[2 * k])
     found |= if counter.bits -% low.bits <= range { u16(1) << k } else { 0 }
   }

@@ -1,7 +1,7 @@
 // Vector clocks, stored as packed rows.
 import ./columns { Columns, Cursor }
 import ./lanes { Counter, Lane, no_counter }
-import ./rows { Row, Rows, VectorClock, blank_clock, empty_row, most_patches }
+import ./rows { Row, Rows, VectorClock, blank_clock, empty_row, is_event, most_patches }
 import ./slots { Handle, Slots, no_handle, slots_have_the_values }
 
 // What a task knows. The counter beside its row is the cursor's.
@@ -246,4 +246,13 @@ simd fn Store.merge(
 
 pub inline fn Store.reaches(self, clock: VectorClock, event: Counter) -> Bool {
   @rows.reaches(@columns.layout, clock, event)
+}
+
+pub spec fn Store.can_compare(self, event: VectorClock) -> Bool {
+  @rows.is_well_formed(@columns.layout, event) and is_event(@columns.layout, event.counter)
+}
+
+// Whether one event's clock has reached another event.
+pub spec fn Store.is_after(self, later: VectorClock, earlier: VectorClock) -> Bool {
+  @rows.knows_event(@columns.layout, later, earlier.counter)
 }
