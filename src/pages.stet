@@ -13,7 +13,7 @@ pub const reach = 80
 // This many words from address 0 are always zero, and can be shared like any run.
 const zero_words = 2
 
-type PageBits = u8 where it < 48
+type PageBits = u8 where first_page_bits <= it < 48
 
 pub type Pages {
   pub words: List<u32>,
@@ -27,6 +27,31 @@ pub type Pages {
   // The room that's left in the open page. Both are zero if there isn't one.
   next: Size = 0,
   limit: Size = 0,
+}
+
+// Whether no page has been released too often, the vacant ones are unused, and the room is in the
+// open one.
+pub spec fn Pages.is_sound(self) -> Bool {
+  (every users in @users { users >= 0 })
+    and (every page in @vacant { @users.get(page) == 0 })
+    and (@limit == 0 or @users.get((@limit - 1) >> @page_bits) is some(users) and users > 0)
+}
+
+// Whether a word is outside the room that's left, in a page that has a user of some run.
+pub spec fn Pages.is_kept(self, address: Int) -> Bool {
+  0 <= address < @words.size
+    and not (@next <= address < @limit)
+    and @users.get(address >> @page_bits) is some(users)
+    and users > Int(@limit != 0 and address >> @page_bits == (@limit - 1) >> @page_bits)
+}
+
+// Whether the words that an earlier Pages was keeping are as they were, and none is in a range.
+pub spec fn Pages.spares_kept_words(self, earlier: Pages, start: Int, end: Int) -> Bool {
+  every address in 0..earlier.words.size {
+    if earlier.is_kept(address) {
+      not (start <= address < end) and @words.get(address) == earlier.words[address]
+    }
+  }
 }
 
 pub fn Pages.new() -> Pages { Pages { words: List.filled(zero_words + reach, u32(0)) } }
@@ -43,6 +68,10 @@ pub fn Pages.words_in_use(self) -> Int {
 
 // Returns the address of a new run, which has one user. Its words may hold anything.
 pub inline fn Pages.allocate(edit self, size: Size) -> Size {
+  claim if (old self).is_sound() {
+    @spares_kept_words(old self, result, result + max(size, reach))
+  }
+
   if @next + max(size, reach) > @limit { @open_page(size) }
 
   address = @next
@@ -69,8 +98,20 @@ pub fn Pages.close_page(edit self) {
 }
 
 fn Pages.open_page(edit self, run_size: Size) {
+  claim @next + max(run_size, reach) <= @limit
+  claim if (old self).is_sound() { @spares_kept_words(old self, @next, @limit) }
+
   @close_page()
-  while @page_size() < runs_per_page * run_size { @double_page_size() }
+  while @page_size() < runs_per_page * run_size {
+    invariant @words == old @words and @limit == 0 and @next == 0 and @page_bits >= old @page_bits
+    invariant if (old self).is_sound() {
+      @is_sound() and every address in 0..@words.size {
+        if (old self).is_kept(address) { @is_kept(address) }
+      }
+    }
+
+    @double_page_size()
+  }
 
   page = @vacant.pop() else u32(@users.size)
   @users.grow_to(Int(page) + 1, 0)
@@ -82,8 +123,22 @@ fn Pages.open_page(edit self, run_size: Size) {
 
 // Joins the pages in pairs, which moves no run.
 fn Pages.double_page_size(edit self) {
+  claim @words == old @words
+    and @limit == old @limit
+    and @next == old @next
+    and @page_bits == old @page_bits + 1
+  claim if (old self).is_sound() and @limit == 0 {
+    @is_sound() and every address in 0..@words.size {
+      if (old self).is_kept(address) { @is_kept(address) }
+    }
+  }
+
   @page_bits += 1
-  @users = @users.chunks(2).map(pair => pair.sum())
+  @users = List.filled_by(
+    @users.size.ceil_div(2),
+    page => @users[2 * page] + (@users.get(2 * page + 1) else 0),
+  )
+  prove every address in 0..@words.size { address >> @page_bits == (address >> old @page_bits) / 2 }
   @vacant.clear()
   for page, users in reverse @users {
     if users == 0 { @vacant.push(u32(page)) }
