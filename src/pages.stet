@@ -29,8 +29,7 @@ pub type Pages {
   limit: Size = 0,
 }
 
-// Whether no page has been released too often, the vacant ones are unused, and the room is in the
-// open one.
+// Whether no page has been released too often, the vacant ones have no user and the open one has.
 pub spec fn Pages.is_sound(self) -> Bool {
   (every users in @users { users >= 0 })
     and (every page in @vacant { @users.get(page) == 0 })

@@ -165,24 +165,63 @@ pub inline fn Rows.merge(
   b: VectorClock,
   patch_room: u8 = 0,
 ) -> Row {
-  (a_end, b_end) = (@end(a.row), @end(b.row))
   first = max(max(@first(a.row), @first(b.row)), layout.first)
-  var end = max(max(a_end, b_end), max(max(a.counter.end(), b.counter.end()), first))
-  is_patched = a.row.patch_count() | b.row.patch_count() != 0
-  if is_patched { end = max(end, @end_of_patches(a.row, b.row)) }
-
-  size = Int(end - first)
-  if size > reach or first < layout.first_all_short {
-    return @merge_any(edit layout, a, b, first, end, patch_room)
+  var end = max(max(@end(a.row), @end(b.row)), max(max(a.counter.end(), b.counter.end()), first))
+  if a.row.patch_count() | b.row.patch_count() != 0 {
+    end = max(end, max(@end_of_patches(a.row), @end_of_patches(b.row)))
   }
 
-  // A window's size is hard to predict, so this merges all the words in reach, without a branch.
+  size = Int(end - first)
   start = @pages.allocate(size + header_size + 2 * Int(patch_room))
-  a_size = Int(max(a_end, first) - first)
-  b_size = Int(max(b_end, first) - first)
+  complete = if size > reach or first < layout.first_all_short {
+    @merge_any(layout, start, first, size, a, b)
+  } else {
+    @merge_short(layout, start, first, size, a, b)
+  }
+
+  layout.close_before(first + u32(complete))
+  @write_header(layout, start + size, first + u32(complete), end)
+}
+
+// Fills a window of short lanes that's within reach, and returns how many words it can leave out.
+// A window's size is hard to predict, so this merges all the words in reach, without a branch.
+inline fn Rows.merge_short(
+  edit self,
+  layout: Layout,
+  start: Size,
+  first: u32,
+  size: Size,
+  a: VectorClock,
+  b: VectorClock,
+) -> Int {
+  first_block = @merge_blocks(start, first, a.row, b.row)
+  @raise_short(start, first, size, a.counter)
+  @raise_short(start, first, size, b.counter)
+  if a.row.patch_count() | b.row.patch_count() != 0 {
+    @apply_patches(layout, start, first, a.row, b.row)
+  }
+
+  // Only the first block is checked, so a long run of complete words takes a few merges to drop.
+  min(
+    words_in_common(first_block, layout.latest_words(first, block_size)),
+    max(size - shortest_window, 0),
+  )
+}
+
+// Fills the words in reach with the larger of two rows' short counters, and returns the first
+// block.
+inline fn Rows.merge_blocks(
+  edit self,
+  start: Size,
+  first: u32,
+  a: Row,
+  b: Row,
+) -> [u32; block_size] {
+  a_size = Int(max(@end(a), first) - first)
+  b_size = Int(max(@end(b), first) - first)
   var blocks = [[u32(0); block_size]; blocks_in_reach]
-  a_words = @pages.words[a.row.header() - a_size..a.row.header() - a_size + reach]
-  b_words = @pages.words[b.row.header() - b_size..b.row.header() - b_size + reach]
+  a_words = @pages.words[a.header() - a_size..a.header() - a_size + reach]
+  b_words = @pages.words[b.header() - b_size..b.header() - b_size + reach]
   for n in 0..blocks_in_reach {
     blocks[n] = block_maximums(block_of(a_words, a_size, n), block_of(b_words, b_size, n))
   }
@@ -192,35 +231,25 @@ pub inline fn Rows.merge(
     for k in 0..block_size { window[n * block_size + k] = blocks[n][k] }
   }
 
-  // A counter from before the window goes where the header will be.
-  for counter in [a.counter, b.counter] {
-    edit word = @pages.words[start + min(Int(counter.word() -% first), size)]
-    word = nibble_raised(word, counter.value())
-  }
-
-  if is_patched { @apply_patches(layout, start, first, a.row, b.row) }
-
-  // Only the first block is checked, so a long run of complete words takes a few merges to drop.
-  complete = min(
-    words_in_common(blocks[0], layout.latest_words(first, block_size)),
-    max(size - shortest_window, 0),
-  )
-  layout.close_before(first + u32(complete))
-  @write_header(layout, start + size, first + u32(complete), end)
+  blocks[0]
 }
 
-// Merges into a window of any size, whose lanes may have any widths.
+// Like `raise`, with no branch. A counter from before the window goes where the header will be.
+inline fn Rows.raise_short(edit self, start: Size, first: u32, size: Size, counter: Counter) {
+  edit word = @pages.words[start + min(Int(counter.word() -% first), size)]
+  word = nibble_raised(word, counter.value())
+}
+
+// Like merge_short, for a window of any size, whose lanes may have any widths.
 simd fn Rows.merge_any(
   edit self,
-  edit layout: Layout,
+  layout: Layout,
+  start: Size,
+  first: u32,
+  size: Size,
   a: VectorClock,
   b: VectorClock,
-  first: u32,
-  end: u32,
-  patch_room: u8,
-) -> Row {
-  size = Int(end - first)
-  start = @pages.allocate(size + header_size + 2 * Int(patch_room))
+) -> Int {
   if size <= block_size {
     @merge_block(layout, start, first, a.row, b.row)
   } else {
@@ -228,30 +257,29 @@ simd fn Rows.merge_any(
   }
 
   @words_merged += size
-  for counter in [a.counter, b.counter] { @raise(layout, start, first, counter) }
+  @raise(layout, start, first, a.counter)
+  @raise(layout, start, first, b.counter)
   if a.row.patch_count() | b.row.patch_count() != 0 {
     @apply_patches(layout, start, first, a.row, b.row)
   }
 
   window = @pages.words[start..start + max(size - shortest_window, 0)]
-  complete = window.common_prefix(layout.latest_words(first, window.size)).size
-  layout.close_before(first + u32(complete))
-  @write_header(layout, start + size, first + u32(complete), end)
+  window.common_prefix(layout.latest_words(first, window.size)).size
 }
 
-fn Rows.end_of_patches(self, a: Row, b: Row) -> u32 {
+fn Rows.end_of_patches(self, row: Row) -> u32 {
   var end: u32 = 0
-  for row in [a, b] {
-    for number in 0..row.patch_count() { end = max(end, @patch_at(row, number).end()) }
-  }
-
+  for number in 0..row.patch_count() { end = max(end, @patch_at(row, number).end()) }
   end
 }
 
 fn Rows.apply_patches(edit self, layout: Layout, start: Size, first: u32, a: Row, b: Row) {
-  for row in [a, b] {
-    for number in 0..row.patch_count() { @raise(layout, start, first, @patch_at(row, number)) }
-  }
+  @raise_to_patches(layout, start, first, a)
+  @raise_to_patches(layout, start, first, b)
+}
+
+inline fn Rows.raise_to_patches(edit self, layout: Layout, start: Size, first: u32, row: Row) {
+  for number in 0..row.patch_count() { @raise(layout, start, first, @patch_at(row, number)) }
 }
 
 // Makes the window at `start` reach a counter.
