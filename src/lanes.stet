@@ -85,6 +85,15 @@ pub inline fn Counter.value(self) -> u32 { u32.wrap(@bits) }
 // Returns the index of the word after the counter's, or 0 for no_counter.
 pub inline fn Counter.end(self) -> u32 { u32((@bits + 0xffff_ffff) >> 32) }
 
+// Whether a word has the larger of a's and b's ticks in each lane of a width.
+pub spec fn has_maximums(width: Width, merged: u32, a: u32, b: u32) -> Bool {
+  every lane: Lane {
+    if lane.width == width and lane.is_aligned() {
+      lane.tick_in(merged) == max(lane.tick_in(a), lane.tick_in(b))
+    }
+  }
+}
+
 // Returns the larger of a's and b's counters in each lane.
 pub inline fn lane_maximums(a: u32, b: u32, top_bits: u32, top_shift: Shift) -> u32 {
   // With a's top bits set and b's cleared, no lane borrows from the next. A top bit survives if
@@ -122,6 +131,19 @@ pub proof fn every_lane_gets_its_maximum(a: u32, b: u32, width: Width, shift: Sh
   spec merged = lane_maximums(a, b, width.top_bits, u8(width.bits - 1))
   claim (merged >> shift) & width.largest
     == max((a >> shift) & width.largest, (b >> shift) & width.largest)
+}
+
+pub proof fn merging_gives_maximums(a: u32, b: u32, width: Width) {
+  claim has_maximums(width, lane_maximums(a, b, width.top_bits, u8(width.bits - 1)), a, b)
+
+  prove every lane: Lane {
+    if lane.width == width and lane.is_aligned() {
+      lane.tick_in(lane_maximums(a, b, width.top_bits, u8(width.bits - 1)))
+        == max(lane.tick_in(a), lane.tick_in(b))
+    }
+  } by {
+    every_lane_gets_its_maximum(a, b, width, lane.shift)
+  }
 }
 
 pub proof fn masks_are_apart(width: Width, a: Shift, b: Shift) {

@@ -1,7 +1,8 @@
 // Says how each word of a clock is divided into lanes, and how far each lane has counted. Lanes are
 // only added at the end, or in a word's spare room, so adding one never touches a stored clock.
 import ./lanes {
-  Counter, Lane, Shift, Width, lane_maximums, no_counter, masks_are_apart, setting_a_lane,
+  Counter, Lane, Shift, Width, has_maximums, lane_maximums, merging_gives_maximums, no_counter,
+  masks_are_apart, setting_a_lane,
 }
 
 // A task starts in a short lane, which is enough for most.
@@ -373,6 +374,9 @@ pub fn Layout.set_last_tick(edit self, lane: Lane, tick: u32) {
 
 // Returns a word of a clock, raised to a counter in that word.
 pub inline fn Layout.raised(self, word: u32, counter: Counter) -> u32 {
+  claim has_maximums(@width_of(counter.word()), result, word, counter.value())
+
+  proof merging_gives_maximums(word, counter.value(), @width_of(counter.word()))
   at = @offset(counter.word())
   lane_maximums(word, counter.value(), @top_bits[at], @top_shifts[at])
 }
@@ -381,6 +385,26 @@ pub inline fn Layout.raised(self, word: u32, counter: Counter) -> u32 {
 // `first`.
 pub fn Layout.merge(self, first: u32, edit words: [u32], other: [u32]) {
   require other.size <= words.size
+
+  claim every at, word in words {
+    if at < other.size {
+      has_maximums(@width_of(first + at), word, (old words)[at], other[at])
+    } else {
+      word == (old words)[at]
+    }
+  }
+
+  prove every at, word in other {
+    width = @width_of(first + at)
+    has_maximums(
+      width,
+      lane_maximums(words[at], word, width.top_bits, u8(width.bits - 1)),
+      words[at],
+      word,
+    )
+  } by {
+    merging_gives_maximums(words[at], word, @width_of(first + at))
+  }
 
   start = @offset(first)
   end = start + other.size
@@ -394,11 +418,18 @@ pub inline fn Layout.block_maximums(
   a: [u32; block_size],
   b: [u32; block_size],
 ) -> [u32; block_size] {
+  claim every k in 0..block_size { has_maximums(@width_of(first + k), result[k], a[k], b[k]) }
+
   start = @offset(first)
   top_bits = @top_bits[start..start + block_size]
   top_shifts = @top_shifts[start..start + block_size]
   var block = [u32(0); block_size]
   for k in 0..block_size {
+    invariant every done in 0..k {
+      has_maximums(@width_of(first + done), block[done], a[done], b[done])
+    }
+
+    proof merging_gives_maximums(a[k], b[k], @width_of(first + k))
     block[k] = lane_maximums(a[k], b[k], top_bits[k], top_shifts[k])
   }
 
@@ -407,6 +438,10 @@ pub inline fn Layout.block_maximums(
 
 simd fn merge_words(edit words: [u32], other: [u32], top_bits: [u32], top_shifts: [Shift]) {
   require other.size == words.size, top_bits.size == words.size, top_shifts.size == words.size
+
+  claim every i, word in words {
+    word == lane_maximums((old words)[i], other[i], top_bits[i], top_shifts[i])
+  }
 
   for i in 0..words.size {
     words[i] = lane_maximums(words[i], other[i], top_bits[i], top_shifts[i])
