@@ -52,6 +52,11 @@ pub spec fn Lane.has(self, counter: Counter) -> Bool {
     and @shift <= counter.value().trailing_zeros() < @shift + @width.bits
 }
 
+// Returns the tick that a counter has in this lane, as a clock of one word.
+pub spec fn Lane.tick_from(self, counter: Counter) -> u32 {
+  if counter.word() == @word { @tick_in(counter.value()) } else { 0 }
+}
+
 // Whether a counter is in this lane, at a tick or after it.
 pub spec fn Lane.is_reached_by(self, counter: Counter, tick: Int) -> Bool {
   @has(counter) and @tick_in(counter.value()) >= tick
@@ -224,6 +229,6 @@ proof fn low_mask_is_a_limit(lane: Lane, value: u32) {
   claim value & ~lane.mask() != 0 or value <= through by { cases lane.width }
 }
 
-proof fn bits_stay_in_mask(value: u32, mask: u32, other: u32) {
+pub proof fn bits_stay_in_mask(value: u32, mask: u32, other: u32) {
   claim if value & ~mask == 0 and mask & other == 0 { value & other == 0 }
 }

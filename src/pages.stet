@@ -53,6 +53,12 @@ pub spec fn Pages.spares_kept_words(self, earlier: Pages, start: Int, end: Int) 
   }
 }
 
+// Whether no word has changed outside a range.
+pub spec fn Pages.has_only_written(self, earlier: Pages, start: Int, end: Int) -> Bool {
+  @words.size == earlier.words.size
+    and every address, word in @words { start <= address < end or word == earlier.words[address] }
+}
+
 pub fn Pages.new() -> Pages { Pages { words: List.filled(zero_words + reach, u32(0)) } }
 
 fn Pages.page_size(self) -> Size { 1 << @page_bits }

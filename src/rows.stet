@@ -8,11 +8,12 @@
 //
 // Room for patches may follow that. A patch is one more counter that the clock has reached. Each
 // user knows how many of them apply to it, so one can be added without disturbing the others.
-part proofs/reaches
+part proofs/reaches, proofs/merges
 
 import ./blocks { block_maximums, block_of, blocks_in_reach, words_in_common }
 import ./lanes {
-  Counter, Lane, low_bits_compare_ticks, range_compares_ticks, nibble_raised, no_counter,
+  Counter, Lane, bits_stay_in_mask, has_maximums, masks_are_apart, merging_gives_maximums,
+  tick_is_under_mask, low_bits_compare_ticks, range_compares_ticks, nibble_raised, no_counter,
 }
 import ./layout { Layout, block_size }
 import ./pages { Pages, reach }
@@ -60,6 +61,11 @@ spec fn Rows.first_of(self, row: Row) -> u32 { @word_at(row.header()) }
 
 spec fn Rows.end_of(self, row: Row) -> u32 { @word_at(row.header() + 1) }
 
+// A row's words are from the address of its window's start up to its limit.
+spec fn Rows.start_of(self, row: Row) -> Int { row.header() - (@end_of(row) - @first_of(row)) }
+
+spec fn Row.limit(self) -> Int { @header() + header_size + 2 * @patch_count() }
+
 // Returns a word that's in a row's window or after it.
 spec fn Rows.word_of(self, row: Row, word: Int) -> u32 {
   if word < @end_of(row) { @word_at(row.header() - (@end_of(row) - word)) } else { 0 }
@@ -97,6 +103,36 @@ pub spec fn is_event(layout: Layout, event: Counter) -> Bool {
 
 pub spec fn Rows.knows_event(self, layout: Layout, clock: VectorClock, event: Counter) -> Bool {
   @knows(clock, layout.lane_for(event), layout.tick_of(event))
+}
+
+// Whether a clock is well formed, and the pages are keeping all of its row.
+pub spec fn Rows.can_merge(self, layout: Layout, clock: VectorClock) -> Bool {
+  @pages.is_sound()
+    and @is_well_formed(layout, clock)
+    and every address in @start_of(clock.row)..clock.row.limit() { @pages.is_kept(address) }
+}
+
+// Whether a clock has reached just those recorded events that either of two earlier clocks had.
+pub spec fn Rows.knows_both(
+  self,
+  layout: Layout,
+  clock: VectorClock,
+  earlier: Rows,
+  a: VectorClock,
+  b: VectorClock,
+) -> Bool {
+  every lane: Lane {
+    every tick in 1..=layout.last_tick(lane) {
+      if layout.is_lane(lane) {
+        @knows(clock, lane, tick) == (earlier.knows(a, lane, tick) or earlier.knows(b, lane, tick))
+      }
+    }
+  }
+}
+
+// Whether the rows that were in use earlier are untouched.
+pub spec fn Rows.keeps_rows(self, earlier: Rows) -> Bool {
+  @pages.spares_kept_words(earlier.pages, 0, 0)
 }
 
 pub fn Rows.new() -> Rows { Rows { pages: Pages.new() } }
@@ -138,6 +174,12 @@ inline fn Rows.write_header(edit self, _layout: Layout, header: Size, first: u32
   // The row says that it has every event of the words before `first`, so there can't be any more.
   proved require first <= _layout.first_open
 
+  claim result.header() == header
+    and result.patch_count() == 0
+    and @first_of(result) == first
+    and @end_of(result) == end
+  claim @pages.has_only_written(old @pages, header, header + header_size)
+
   @pages.words[header] = first
   @pages.words[header + 1] = end
   Row { bits: u64(header) << 8 }
@@ -165,6 +207,12 @@ pub inline fn Rows.merge(
   b: VectorClock,
   patch_room: u8 = 0,
 ) -> Row {
+  claim layout.has_only_closed(old layout)
+  claim if (old self).can_merge(old layout, a) and (old self).can_merge(old layout, b) {
+    @knows_both(old layout, VectorClock { row: result, counter: no_counter }, old self, a, b)
+      and @keeps_rows(old self)
+  }
+
   first = max(max(@first(a.row), @first(b.row)), layout.first)
   var end = max(max(@end(a.row), @end(b.row)), max(max(a.counter.end(), b.counter.end()), first))
   if a.row.patch_count() | b.row.patch_count() != 0 {
@@ -173,14 +221,43 @@ pub inline fn Rows.merge(
 
   size = Int(end - first)
   start = @pages.allocate(size + header_size + 2 * Int(patch_room))
+  spec window = Window { start, first, size }
+  spec allocated = self
+  spec is_sound = (old self).can_merge(layout, a) and (old self).can_merge(layout, b)
+  proof {
+    if is_sound {
+      allocating_makes_ready(old self, self, layout, window, a)
+      allocating_makes_ready(old self, self, layout, window, b)
+    }
+  }
+
   complete = if size > reach or first < layout.first_all_short {
     @merge_any(layout, start, first, size, a, b)
   } else {
     @merge_short(layout, start, first, size, a, b)
   }
 
+  spec filled = self
   layout.close_before(first + u32(complete))
-  @write_header(layout, start + size, first + u32(complete), end)
+  row = @write_header(layout, start + size, first + u32(complete), end)
+  proof {
+    if is_sound {
+      header_completes_merge(
+        old self,
+        allocated,
+        filled,
+        self,
+        old layout,
+        window,
+        a,
+        b,
+        complete,
+        row,
+      )
+    }
+  }
+
+  row
 }
 
 // Fills a window of short lanes that's within reach, and returns how many words it can leave out.
@@ -194,11 +271,34 @@ inline fn Rows.merge_short(
   a: VectorClock,
   b: VectorClock,
 ) -> Int {
+  proved require size <= reach
+    and first >= layout.first_all_short
+    and first >= layout.first
+    and first + size <= u32.max_value()
+
+  spec window = Window { start, first, size }
+  spec is_ready = (old self).is_ready(layout, window, a) and (old self).is_ready(layout, window, b)
+  claim if is_ready { @has_filled(old self, layout, window, a, b, result) }
+
   first_block = @merge_blocks(start, first, a.row, b.row)
-  @raise_short(start, first, size, a.counter)
-  @raise_short(start, first, size, b.counter)
+  spec merged = self
+  prove every word in first..first + reach { layout.width_of(word) == :bits4 }
+  prove if is_ready { @has_larger_words(old self, layout, window, a.row, b.row) }
+  @raise_short(proof_only(layout), start, first, size, a.counter)
+  @raise_short(proof_only(layout), start, first, size, b.counter)
+  spec raised = self
+  proof {
+    if is_ready { rows_are_unchanged(old self, raised, layout, window, a, b) }
+  }
+
   if a.row.patch_count() | b.row.patch_count() != 0 {
-    @apply_patches(layout, start, first, a.row, b.row)
+    @apply_patches(layout, start, first, size, a.row, b.row)
+  }
+
+  proof {
+    if is_ready {
+      raising_fills_window(old self, merged, raised, self, layout, window, a, b)
+    }
   }
 
   // Only the first block is checked, so a long run of complete words takes a few merges to drop.
@@ -217,25 +317,79 @@ inline fn Rows.merge_blocks(
   a: Row,
   b: Row,
 ) -> [u32; block_size] {
+  claim @pages.has_only_written(old @pages, start, start + reach)
+  claim every k in 0..block_size { result[k] == @word_at(start + k) }
+  claim every at in 0..reach {
+    has_maximums(
+      :bits4,
+      @word_at(start + at),
+      (old self).word_of(a, first + at),
+      (old self).word_of(b, first + at),
+    )
+  }
+
   a_size = Int(max(@end(a), first) - first)
   b_size = Int(max(@end(b), first) - first)
   var blocks = [[u32(0); block_size]; blocks_in_reach]
   a_words = @pages.words[a.header() - a_size..a.header() - a_size + reach]
   b_words = @pages.words[b.header() - b_size..b.header() - b_size + reach]
   for n in 0..blocks_in_reach {
+    invariant every done in 0..n {
+      every k in 0..block_size {
+        has_maximums(
+          :bits4,
+          blocks[done][k],
+          @word_of(a, first + done * block_size + k),
+          @word_of(b, first + done * block_size + k),
+        )
+      }
+    }
+
     blocks[n] = block_maximums(block_of(a_words, a_size, n), block_of(b_words, b_size, n))
   }
 
   edit window = @pages.words[start..start + reach]
   for n in 0..blocks_in_reach {
-    for k in 0..block_size { window[n * block_size + k] = blocks[n][k] }
+    invariant every at in 0..n * block_size {
+      window[at] == blocks[at / block_size][at % block_size]
+    }
+
+    for k in 0..block_size {
+      invariant every at in 0..n * block_size + k {
+        window[at] == blocks[at / block_size][at % block_size]
+      }
+
+      window[n * block_size + k] = blocks[n][k]
+    }
   }
 
   blocks[0]
 }
 
 // Like `raise`, with no branch. A counter from before the window goes where the header will be.
-inline fn Rows.raise_short(edit self, start: Size, first: u32, size: Size, counter: Counter) {
+inline fn Rows.raise_short(
+  edit self,
+  layout: ProofOnly<Layout>,
+  start: Size,
+  first: u32,
+  size: Size,
+  counter: Counter,
+) {
+  proved require first >= layout.first_all_short
+    and first >= layout.first
+    and first + size <= u32.max_value()
+
+  claim @pages.has_only_written(old @pages, start, start + size + 1)
+  claim if layout.is_in_one_lane(counter) {
+    @has_raised(old self, layout, Window { start, first, size }, counter)
+  }
+
+  proof {
+    if layout.is_in_one_lane(counter) and counter.word() >= first {
+      raising_a_short_lane(layout, @word_at(start + counter.word() - first), counter)
+    }
+  }
+
   edit word = @pages.words[start + min(Int(counter.word() -% first), size)]
   word = nibble_raised(word, counter.value())
 }
@@ -250,40 +404,107 @@ simd fn Rows.merge_any(
   a: VectorClock,
   b: VectorClock,
 ) -> Int {
+  spec window = Window { start, first, size }
+  spec is_ready = (old self).is_ready(layout, window, a) and (old self).is_ready(layout, window, b)
+  claim if is_ready { @has_filled(old self, layout, window, a, b, result) }
+
   if size <= block_size {
     @merge_block(layout, start, first, a.row, b.row)
   } else {
     @merge_words(layout, start, first, size, a.row, b.row)
   }
 
+  spec merged = self
+  prove if is_ready { @has_larger_words(old self, layout, window, a.row, b.row) }
   @words_merged += size
   @raise(layout, start, first, a.counter)
   @raise(layout, start, first, b.counter)
-  if a.row.patch_count() | b.row.patch_count() != 0 {
-    @apply_patches(layout, start, first, a.row, b.row)
+  spec raised = self
+  proof {
+    if is_ready { rows_are_unchanged(old self, raised, layout, window, a, b) }
   }
 
-  window = @pages.words[start..start + max(size - shortest_window, 0)]
-  window.common_prefix(layout.latest_words(first, window.size)).size
+  if a.row.patch_count() | b.row.patch_count() != 0 {
+    @apply_patches(layout, start, first, size, a.row, b.row)
+  }
+
+  proof {
+    if is_ready {
+      raising_fills_window(old self, merged, raised, self, layout, window, a, b)
+    }
+  }
+
+  words = @pages.words[start..start + max(size - shortest_window, 0)]
+  words.common_prefix(layout.latest_words(first, words.size)).size
 }
 
 fn Rows.end_of_patches(self, row: Row) -> u32 {
+  claim @has_patches_before(row, result)
+
   var end: u32 = 0
   for number in 0..row.patch_count() { end = max(end, @patch_at(row, number).end()) }
   end
 }
 
-fn Rows.apply_patches(edit self, layout: Layout, start: Size, first: u32, a: Row, b: Row) {
-  @raise_to_patches(layout, start, first, a)
-  @raise_to_patches(layout, start, first, b)
+fn Rows.apply_patches(
+  edit self,
+  layout: Layout,
+  start: Size,
+  first: u32,
+  size: Size,
+  a: Row,
+  b: Row,
+) {
+  spec window = Window { start, first, size }
+  claim if (old self).can_patch(window, a) and (old self).can_patch(window, b) {
+    @pages.has_only_written(old @pages, start, window.limit())
+      and @has_patched(old self, layout, window, a, b)
+  }
+
+  @raise_to_patches(layout, start, first, size, a)
+  prove if (old self).can_patch(window, a) and (old self).can_patch(window, b) {
+    every number in 0..b.patch_count() { @patch_of(b, number) == (old self).patch_of(b, number) }
+  }
+
+  @raise_to_patches(layout, start, first, size, b)
 }
 
-inline fn Rows.raise_to_patches(edit self, layout: Layout, start: Size, first: u32, row: Row) {
-  for number in 0..row.patch_count() { @raise(layout, start, first, @patch_at(row, number)) }
+inline fn Rows.raise_to_patches(
+  edit self,
+  layout: Layout,
+  start: Size,
+  first: u32,
+  _size: Size,
+  row: Row,
+) {
+  spec window = Window { start, first, size: _size }
+  claim if (old self).can_patch(window, row) {
+    @has_applied(old self, layout, window, row, row.patch_count())
+  }
+
+  for number in 0..row.patch_count() {
+    invariant if (old self).can_patch(window, row) {
+      @has_applied(old self, layout, window, row, number)
+    }
+
+    prove if (old self).can_patch(window, row) {
+      @patch_of(row, number) == (old self).patch_of(row, number)
+    }
+
+    @raise(layout, start, first, @patch_at(row, number))
+  }
 }
 
 // Makes the window at `start` reach a counter.
 inline fn Rows.raise(edit self, layout: Layout, start: Size, first: u32, counter: Counter) {
+  claim @pages.has_only_written(old @pages, start, start + counter.word() - first + 1)
+  claim every lane: Lane {
+    if layout.is_lane(lane) and lane.word >= first {
+      @tick_at(start, first, lane)
+        == max((old self).tick_at(start, first, lane), lane.tick_from(counter))
+    }
+  }
+
   if counter.end() <= first { return }
   edit word = @pages.words[start + Int(counter.word() - first)]
   word = layout.raised(word, counter)
@@ -291,11 +512,16 @@ inline fn Rows.raise(edit self, layout: Layout, start: Size, first: u32, counter
 
 // Like merge_words, for a window that fits in a block, as when there are only a few long tasks.
 inline fn Rows.merge_block(edit self, layout: Layout, start: Size, first: u32, a: Row, b: Row) {
+  claim @pages.has_only_written(old @pages, start, start + block_size)
+  claim @has_larger_words(old self, layout, Window { start, first, size: block_size }, a, b)
+
   block = layout.block_maximums(first, @first_block(a, first), @first_block(b, first))
   @pages.words[start..start + block_size].copy_from(block)
 }
 
 inline fn Rows.first_block(self, row: Row, first: u32) -> [u32; block_size] {
+  claim every k in 0..block_size { result[k] == @word_of(row, first + k) }
+
   size = Int(@end(row).saturating_sub(first))
   block_of(@pages.words[row.header() - size..row.header() - size + reach], size, 0)
 }
@@ -310,10 +536,23 @@ fn Rows.merge_words(
   a: Row,
   b: Row,
 ) {
+  spec window = Window { start, first, size }
+  claim if (old self).can_copy(window, a) and (old self).can_copy(window, b) {
+    @pages.has_only_written(old @pages, start, start + size)
+      and @has_larger_words(old self, layout, window, a, b)
+  }
+
   (longer, shorter) = if @end(a) >= @end(b) { (a, b) } else { (b, a) }
   copied = Int(@end(longer).saturating_sub(first))
   @pages.words.copy_items(longer.header() - copied, start, copied)
   @pages.words[start + copied..start + size].fill(0)
+
+  spec can_copy = (old self).can_copy(window, a) and (old self).can_copy(window, b)
+  prove if can_copy {
+    @pages.has_only_written(old @pages, start, start + size) and every at in 0..size {
+      @word_at(start + at) == (old self).word_of(longer, first + at)
+    }
+  }
 
   merged = Int(@end(shorter).saturating_sub(first))
   source = shorter.header() - merged
@@ -324,6 +563,17 @@ fn Rows.merge_words(
       layout.merge(first, edit low[start..start + merged], high[..merged])
     }
   })
+
+  prove if can_copy {
+    every at in 0..size {
+      has_maximums(
+        layout.width_of(first + at),
+        @word_at(start + at),
+        (old self).word_of(longer, first + at),
+        (old self).word_of(shorter, first + at),
+      )
+    }
+  }
 }
 
 // Whether an event is before a row's window, so that the row has reached it.
