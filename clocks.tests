@@ -1,3 +1,4 @@
+import random
 import ./src/store { expect_sound_store }
 
 // These let the model's tests look inside, and do any of the collector's chores at any time.
@@ -335,4 +336,28 @@ test "an idle task's next event isn't before the clocks that had all of its earl
   for event in events {
     expect clocks.compare(first, event) == :before and clocks.compare(late, event) == :concurrent
   }
+}
+
+// The claims about merging, comparing and collecting suppose these, and they aren't proved.
+fn check_premises(store: Store, event: VectorClock) {
+  tested claim store.rows.can_merge(store.columns.layout, event) and store.can_compare(event)
+  tested claim store.columns.layout.has_counted(event.counter) and are_chains(store.columns.links)
+}
+
+test "real clocks meet the conditions of the claims" (seed: u32) {
+  var clocks = Clocks.new(), rng = random.new(seed), events = List<Event>()
+  var tasks = List.filled_by(4, _ => clocks.start())
+  for _ in 0..300 {
+    edit task = tasks[rng.below(4)]
+    child = clocks.spawn(task)
+    events.push(clocks.record(child))
+    if rng.below(2) == 0 { clocks.receive(task, clocks.send(child)) }
+    clocks.finish(if rng.below(20) == 0 { replace(edit task, child) } else { child })
+    if rng.below(4) == 0 { clocks.observe(task, events[rng.below(events.size)]) }
+    events.push(clocks.record(task))
+    if events.size > 20 { clocks.release(events.swap_remove(rng.below(events.size))) }
+    if rng.below(50) == 0 { clocks.carry_out(Chore.all[rng.below(Chore.all.size)]) }
+  }
+
+  clocks.roots.events.each(event => check_premises(clocks.store, event))
 }
