@@ -3,7 +3,7 @@
 // A comparison only asks whether a clock has reached the tick of a held event, and a running task
 // counts on from its last tick. Those ticks are the needed ones. A lane is live if it has any, and
 // a counter matters only for how many of its column's it has reached. That count is its new value.
-part proofs/plan, proofs/order
+part proofs/plan, proofs/order, proofs/sums
 
 import ./columns { Columns, Link, column_of, has_reached, share_column, width_after_collection }
 import ./lanes { Counter, Lane, counter_fits_lane, counter_has_a_tick, no_counter }
@@ -24,6 +24,11 @@ pub type Plan {
   // There's one for each live lane.
   pub readonly moves: List<Move>,
   needed_ticks: Ranks,
+
+  // What it was made from, and the layout that it leads to.
+  pub readonly columns: ProofOnly<Columns>,
+  pub readonly roots: ProofOnly<Roots>,
+  pub readonly new_layout: ProofOnly<Layout>,
 }
 
 // Returns how many ticks are needed in those of the first `end` lanes that belong to a column.
@@ -53,6 +58,7 @@ pub spec fn Plan.is_right(self, columns: Columns, roots: Roots, new_layout: Layo
     and @live.lists(columns.layout, @lanes)
     and @moves.size == @lanes.size
     and has_counted(columns.layout, roots)
+    and new_layout.first == 0
     and counts_only_in(new_layout, @moves)
     and every at, move in @moves {
       column = column_of(columns.links, move.from)
@@ -98,6 +104,7 @@ pub fn Plan.new(columns: Columns, take live: LiveLanes, roots: Roots) -> (Plan, 
   proved require live.is_exact(columns.layout, roots)
 
   claim result.0.is_right(columns, roots, result.1)
+  claim result.0.columns == columns and result.0.roots == roots and result.0.new_layout == result.1
 
   lanes = live.list(columns.layout)
   var (moves, tick_count) = line_up_ticks(columns.layout, lanes)
@@ -116,7 +123,18 @@ pub fn Plan.new(columns: Columns, take live: LiveLanes, roots: Roots) -> (Plan, 
   tallies = add_up_ticks(edit moves, columns.layout, needed_ticks, names)
   is_running = find_running(columns.layout, live, moves.size, roots)
   new_layout = place_columns(edit moves, names, tallies, is_running)
-  (Plan { live, lanes: proof_only(lanes), moves, needed_ticks }, new_layout)
+  (
+    Plan {
+      live,
+      lanes: proof_only(lanes),
+      moves,
+      needed_ticks,
+      columns: proof_only(columns),
+      roots: proof_only(roots),
+      new_layout: proof_only(new_layout),
+    },
+    new_layout,
+  )
 }
 
 // Starts a move for each lane, with room for all of its ticks. Also returns how many those are.
@@ -249,7 +267,7 @@ fn place_columns(
 ) -> Layout {
   proved require names.size == moves.size and have_last_lanes(names, tallies, names.size)
 
-  claim counts_only_in(result, moves)
+  claim result.first == 0 and counts_only_in(result, moves)
   claim every at, move in moves {
     move == Move { ..(old moves)[at], to: move.to }
       and result.is_in_use(move.to)
@@ -309,8 +327,16 @@ inline fn Move.rank(self, needed_ticks: Ranks, word: u32) -> u32 {
   u32(needed_ticks.below(@first_tick + Int(@from.tick_in(word))) - @needed_before)
 }
 
+pub spec fn Plan.rank_of(self, move: Move, tick: Int) -> Int {
+  marks_below(@needed_ticks.words, move.first_tick + tick) - move.needed_before
+}
+
 // Returns how many of a lane's needed ticks a word has reached.
-pub inline fn Plan.rank(self, move: Move, word: u32) -> u32 { move.rank(@needed_ticks, word) }
+pub inline fn Plan.rank(self, move: Move, word: u32) -> u32 {
+  claim result == @rank_of(move, move.from.tick_in(word))
+
+  move.rank(@needed_ticks, word)
+}
 
 pub spec fn Plan.destination(self, old_layout: Layout, counter: Counter) -> Counter {
   lane = old_layout.lane_for(counter)
