@@ -232,3 +232,36 @@ proof fn low_mask_is_a_limit(lane: Lane, value: u32) {
 pub proof fn bits_stay_in_mask(value: u32, mask: u32, other: u32) {
   claim if value & ~mask == 0 and mask & other == 0 { value & other == 0 }
 }
+
+// A change to one lane's tick that stays in range, up or down, doesn't carry into the others.
+pub proof fn adding_to_a_lane(word: u32, lane: Lane, less: u32, more: u32) {
+  require lane.is_aligned(), 0 <= lane.tick_in(word) - less + more <= lane.width.largest
+
+  spec tick = u32(lane.tick_in(word) - less + more)
+  spec changed = word +% ((more -% less) <<% lane.shift)
+  claim every other: Lane {
+    if other.width == lane.width and other.is_aligned() {
+      other.tick_in(changed) == if other.shift == lane.shift { tick } else { other.tick_in(word) }
+    }
+  }
+
+  prove more -% less == tick -% lane.tick_in(word)
+  adding_a_difference(word, lane, tick)
+  prove every other: Lane {
+    if other.width == lane.width and other.is_aligned() {
+      other.tick_in((word & ~lane.mask()) | lane.counter(tick).value())
+        == if other.shift == lane.shift { tick } else { other.tick_in(word) }
+    }
+  } by {
+    setting_a_lane(word, lane, tick, other)
+  }
+}
+
+proof fn adding_a_difference(word: u32, lane: Lane, tick: u32) {
+  require lane.is_aligned(), tick <= lane.width.largest
+
+  claim word +% ((tick -% lane.tick_in(word)) <<% lane.shift)
+      == (word & ~lane.mask()) | (tick <<% lane.shift) by {
+    cases lane.shift
+  }
+}

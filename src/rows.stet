@@ -57,9 +57,9 @@ pub type Rows {
 
 spec fn Rows.word_at(self, address: Int) -> u32 { @pages.words.get(address) else 0 }
 
-spec fn Rows.first_of(self, row: Row) -> u32 { @word_at(row.header()) }
+pub spec fn Rows.first_of(self, row: Row) -> u32 { @word_at(row.header()) }
 
-spec fn Rows.end_of(self, row: Row) -> u32 { @word_at(row.header() + 1) }
+pub spec fn Rows.end_of(self, row: Row) -> u32 { @word_at(row.header() + 1) }
 
 // A row's words are from the address of its window's start up to its limit.
 spec fn Rows.start_of(self, row: Row) -> Int { row.header() - (@end_of(row) - @first_of(row)) }
@@ -71,7 +71,12 @@ spec fn Rows.word_of(self, row: Row, word: Int) -> u32 {
   if word < @end_of(row) { @word_at(row.header() - (@end_of(row) - word)) } else { 0 }
 }
 
-spec fn Rows.patch_of(self, row: Row, number: Int) -> Counter {
+// Returns any word of a row, without its patches.
+pub spec fn Rows.full_word(self, layout: Layout, row: Row, word: Int) -> u32 {
+  if word < @first_of(row) { layout.latest_of(word) } else { @word_of(row, word) }
+}
+
+pub spec fn Rows.patch_of(self, row: Row, number: Int) -> Counter {
   at = row.header() + header_size + 2 * number
   Counter.of(@word_at(at + 1), @word_at(at))
 }
@@ -163,6 +168,15 @@ pub inline fn Rows.window(self, row: Row) -> [u32] {
 // Returns a new row, which has one user.
 pub fn Rows.add(edit self, layout: Layout, first: u32, window: [u32], patch_room: u8 = 0) -> Row {
   proved require first <= layout.first_open
+
+  claim result.patch_count() == 0 and @first_of(result) == first
+  claim every word: u32 {
+    word < first or @word_of(result, word) == (window.get(word - first) else 0)
+  }
+
+  claim if (old @pages).is_sound() {
+    @pages.spares_kept_words(old @pages, result.header(), result.limit() + 2 * patch_room)
+  }
 
   start = @pages.allocate(window.size + header_size + 2 * Int(patch_room))
   @pages.words[start..start + window.size].copy_from(window)

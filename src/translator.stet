@@ -1,8 +1,14 @@
 // Rewrites rows in a plan's new layout. Rows of about the same age mostly agree, so each is made
 // from the one before, by translating just the counters that differ.
+part proofs/translator
+
+import ./lanes { Counter, Lane, adding_to_a_lane, no_counter, tick_is_under_mask }
 import ./layout { Layout }
-import ./plan { Plan }
-import ./rows { Row, Rows, empty_row, shortest_window }
+import ./plan {
+  Move, Plan, changing_one_rank, moves_are_in_order, rank_is_a_count, sum_fits, sum_keeps_order,
+  sum_stays_level,
+}
+import ./rows { Row, Rows, VectorClock, empty_row, shortest_window }
 
 // Words are compared this many at a time.
 const block_size = 32
@@ -35,14 +41,39 @@ pub type Translator {
 type OldWord { top_bits: u32 = 0, live_tops: u32 = 0, first_move: u32 = 0 }
 
 pub fn Translator.new(plan: Plan, old_layout: Layout, take new_layout: Layout) -> Translator {
+  proved require plan.is_sound()
+    and old_layout == plan.columns.layout
+    and new_layout == plan.new_layout
+
+  claim result.new_layout == new_layout
+    and result.is_in_step(plan, 0)
+    and result.stored == empty_row
+  claim every word in result.packed { word == 0 }
+
+  proof moves_are_in_order(plan)
   size = old_layout.word_count()
   var words = List.filled(size, OldWord {}), live_bits = List.filled(size, u32(0))
   for index, move in reverse plan.moves {
+    invariant have_tables_from(plan, words, live_bits, index)
+
+    proof tabulating_one_more(plan, words, live_bits, index)
     edit word = words[old_layout.offset(move.from.word)]
     word.top_bits = move.from.width.top_bits
     word.live_tops |= move.from.mask() & word.top_bits
     word.first_move = u32(index)
     live_bits[old_layout.offset(move.from.word)] |= move.from.mask()
+  }
+
+  prove every lane: Lane {
+    plan.sum_in(List.filled(plan.moves.size, u32(0)), lane, plan.moves.size) == 0
+  } by {
+    sum_stays_level(plan, List.filled(plan.moves.size, u32(0)), lane, 0, plan.moves.size)
+  }
+
+  prove every at, move in plan.moves {
+    plan.rank_of(move, old_layout.last_tick(move.from)) >= 0
+  } by {
+    rank_is_a_count(plan, at, 0)
   }
 
   Translator {
@@ -69,30 +100,10 @@ pub fn Translator.translate(
 ) -> Row {
   claim @new_layout.has_only_closed(old @new_layout)
 
-  first = max(rows.first(row), layout.first)
-  complete = layout.latest_words(@source_first, first.saturating_sub(@source_first))
-  @read_words(layout.offset(@source_first), complete)
-  @read_words(
-    layout.offset(first),
-    rows.window(row).last_items(rows.end(row).saturating_sub(first)),
-  )
-  @source_first = first
+  @read_row(plan, layout, rows, row)
   if not @update_ranks(plan, layout) and row.patch_count() == 0 { return rows.share(@stored) }
 
-  while @end > 0 and @packed[@end - 1] == 0 { @end -= 1 }
-  last_first = max(@end - shortest_window, 0)
-  @first = min(@first, last_first)
-  while @first < last_first and @packed[@first] == @new_layout.latest_word(u32(@first)) {
-    @first += 1
-  }
-
-  @new_layout.close_before(u32(@first))
-  @stored = if @end == 0 and row.patch_count() == 0 {
-    rows.share(empty_row)
-  } else {
-    rows.add(@new_layout, u32(@first), @packed[@first..@end], row.patch_count())
-  }
-
+  @store(edit rows, row.patch_count())
   var patched = @stored
   for number in 0..row.patch_count() {
     patched = rows.patch(patched, plan.moved(layout, rows.patch_at(row, number)))
@@ -101,42 +112,138 @@ pub fn Translator.translate(
   patched
 }
 
+// Makes a row the source.
+inline fn Translator.read_row(edit self, plan: Plan, layout: Layout, rows: Rows, row: Row) {
+  claim @new_layout == old @new_layout
+    and @packed == old @packed
+    and @ranks == old @ranks
+    and @first == old @first
+    and @end == old @end
+    and @stored == old @stored
+  claim if (old self).is_in_step(plan, rows.end_of(row))
+      and layout == plan.columns.layout
+      and rows.first_of(row) <= rows.end_of(row) {
+    @lists_changes(plan) and @has_source_ends(plan, rows.end_of(row)) and every move in plan.moves {
+      @source_tick(plan, move) == row_tick(rows, layout, row, move.from)
+    }
+  }
+
+  proof {
+    if plan.is_sound() { moves_are_in_order(plan) }
+  }
+
+  first = max(rows.first(row), layout.first)
+  complete = layout.latest_words(@source_first, first.saturating_sub(@source_first))
+  @read_words(proof_only(plan), layout.offset(@source_first), complete)
+  window = rows.window(row).last_items(rows.end(row).saturating_sub(first))
+  @read_words(proof_only(plan), layout.offset(first), window)
+  @source_first = first
+}
+
+// Stores the translation as a new row, without the words at either end that it can leave out.
+inline fn Translator.store(edit self, edit rows: Rows, patch_room: u8) {
+  while @end > 0 and @packed[@end - 1] == 0 { @end -= 1 }
+  last_first = max(@end - shortest_window, 0)
+  @first = min(@first, last_first)
+  while @first < last_first and @packed[@first] == @new_layout.latest_word(u32(@first)) {
+    @first += 1
+  }
+
+  @new_layout.close_before(u32(@first))
+  @stored = if @end == 0 and patch_room == 0 {
+    rows.share(empty_row)
+  } else {
+    rows.add(@new_layout, u32(@first), @packed[@first..@end], patch_room)
+  }
+}
+
 // Takes the source's words from an offset on, and lists the lanes that change.
-simd fn Translator.read_words(edit self, offset: Size, words: [u32]) {
+simd fn Translator.read_words(edit self, plan: ProofOnly<Plan>, offset: Size, words: [u32]) {
+  claim @has_only_read(old self)
+  claim if (old self).lists_changes(plan) { @has_read(old self, plan, offset, words, words.size) }
+
   var at: Size = 0
   while at + block_size <= words.size {
+    invariant @has_only_read(old self) and at <= words.size
+    invariant if (old self).lists_changes(plan) { @has_read(old self, plan, offset, words, at) }
+
     start = offset + at
     block = words[at..at + block_size]
     source = @source[start..start + block_size]
     live_bits = @live_bits[start..start + block_size]
     var differing: u32 = 0
     for k in 0..block_size {
+      invariant every done in 0..block_size {
+        has_bit32(differing, done)
+          == (done < k and (block[done] ^ source[done]) & live_bits[done] != 0)
+      }
+
       differing |= if (block[k] ^ source[k]) & live_bits[k] != 0 { u32(1) << k } else { 0 }
     }
 
+    spec before = self
+    proof {
+      if (old self).lists_changes(plan) {
+        unflagged_words_are_read(self, plan, start, block, differing)
+      }
+    }
+
     while differing != 0 {
-      @read_word(start + differing.trailing_zeros(), block[differing.trailing_zeros()])
+      invariant @has_only_read(old self)
+      invariant if (old self).lists_changes(plan) {
+        @has_read_block(before, plan, start, block, differing)
+      }
+
+      proof clearing_lowest_bit(differing)
+      @read_word(plan, start + differing.trailing_zeros(), block[differing.trailing_zeros()])
       differing &= differing - 1
     }
 
     at += block_size
   }
 
-  for rest in at..words.size { @read_word(offset + rest, words[rest]) }
+  for rest in at..words.size {
+    invariant @has_only_read(old self)
+    invariant if (old self).lists_changes(plan) { @has_read(old self, plan, offset, words, rest) }
+
+    @read_word(plan, offset + rest, words[rest])
+  }
 }
 
-inline fn Translator.read_word(edit self, at: Size, value: u32) {
+inline fn Translator.read_word(edit self, plan: ProofOnly<Plan>, at: Size, value: u32) {
+  claim @has_only_read(old self) and @source == (old @source).with_item_at(at, value)
+  claim if (old self).lists_changes(plan) { @lists_changes(plan) }
+
   word = @words[at]
   difference = replace(edit @source[at], value) ^ value
 
   // Adding to the rest of a lane carries into its top bit, unless the rest is zero.
   var tops = (((difference & ~word.top_bits) +% ~word.top_bits) | difference) & word.live_tops
+  spec was_listing = (old self).lists_changes(plan)
+  prove every move in plan.moves {
+    if was_listing
+        and offset_of(plan, move) == at
+        and move.from.tick_in(value) != move.from.tick_in((old @source)[at]) {
+      has_bit32(tops, top_of(move.from))
+    }
+  } by {
+    changed_lane_sets_top(move.from, (old @source)[at], value, word.live_tops)
+  }
+
   while tops != 0 {
+    invariant if was_listing { @lists_changes_but(plan, at, tops) }
+
     // The number of lanes is hard to predict, so they're listed four at a time.
     for _ in 0..4 {
+      invariant if was_listing { @lists_changes_but(plan, at, tops) }
+
+      proof clearing_lowest_bit(tops)
+      spec earlier = self
       lower_tops = word.live_tops & (tops -% 1) & ~tops
       @changed[@changed_count] = word.first_move + u32(lower_tops.count_ones())
       @changed_count += Int(tops != 0)
+      prove every place in 0..earlier.changed_count { @changed[place] == earlier.changed[place] }
+      prove tops == 0 or @is_listed(word.first_move + lower_tops.count_ones())
       tops &= tops -% 1
     }
   }
@@ -144,8 +251,25 @@ inline fn Translator.read_word(edit self, at: Size, value: u32) {
 
 // Brings the translation up to date with the source, and returns whether any rank changed.
 fn Translator.update_ranks(edit self, plan: Plan, layout: Layout) -> Bool {
+  spec is_ready = (old self).lists_changes(plan)
+    and (old self).has_sums(plan)
+    and (old self).has_possible_source(plan)
+    and layout == plan.columns.layout
+  claim @has_only_summed(old self) and @changed_count == 0 and (result or @packed == old @packed)
+  claim if is_ready { @has_sums(plan) and @lists_changes(plan) }
+
   var changes: u32 = 0
-  for index in @changed[..@changed_count] {
+  for done, index in @changed[..@changed_count] {
+    invariant @has_only_summed(old self) and (changes != 0 or @packed == old @packed)
+    invariant if is_ready { @has_sums(plan) }
+    invariant if is_ready {
+      every at, move in plan.moves {
+        @ranks[at] == plan.rank_of(move, @source_tick(plan, move))
+          or any place in done..@changed_count { @changed[place] == at }
+      }
+    }
+
+    spec earlier = self
     move = plan.moves[index]
     rank = plan.rank(move, @source[layout.offset(move.from.word)])
 
@@ -155,6 +279,9 @@ fn Translator.update_ranks(edit self, plan: Plan, layout: Layout) -> Bool {
     @first = min(@first, move.to.word)
     @end = max(@end, Int(move.to.word) + 1)
     changes |= change
+    proof {
+      if is_ready { one_rank_updates_sums(earlier, self, plan, index, rank) }
+    }
   }
 
   @changed_count = 0
