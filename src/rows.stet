@@ -135,6 +135,30 @@ pub spec fn Rows.knows_both(
   }
 }
 
+// Whether the pages are sound, and the empty row's header hasn't been overwritten.
+pub spec fn Rows.has_empty_row(self) -> Bool {
+  @pages.is_sound() and @first_of(empty_row) == 0 and @end_of(empty_row) == 0
+}
+
+// Whether the words after a row's header have room for some patches, clear of the rows that were in
+// use earlier.
+pub spec fn Rows.has_room(self, earlier: Rows, row: Row, patches: Int) -> Bool {
+  @pages.spares_kept_words(
+    earlier.pages,
+    row.header() + header_size,
+    row.header() + header_size + 2 * patches,
+  )
+}
+
+// Whether nothing has been written since but the first few of a row's patches.
+pub spec fn Rows.has_only_patched(self, earlier: Rows, row: Row, patches: Int) -> Bool {
+  @pages.has_only_written(
+    earlier.pages,
+    row.header() + header_size,
+    row.header() + header_size + 2 * patches,
+  )
+}
+
 // Whether the rows that were in use earlier are untouched.
 pub spec fn Rows.keeps_rows(self, earlier: Rows) -> Bool {
   @pages.spares_kept_words(earlier.pages, 0, 0)
@@ -174,9 +198,7 @@ pub fn Rows.add(edit self, layout: Layout, first: u32, window: [u32], patch_room
     word < first or @word_of(result, word) == (window.get(word - first) else 0)
   }
 
-  claim if (old @pages).is_sound() {
-    @pages.spares_kept_words(old @pages, result.header(), result.limit() + 2 * patch_room)
-  }
+  claim if (old @pages).is_sound() { @has_room(old self, result, patch_room) }
 
   start = @pages.allocate(window.size + header_size + 2 * Int(patch_room))
   @pages.words[start..start + window.size].copy_from(window)
@@ -202,6 +224,13 @@ inline fn Rows.write_header(edit self, _layout: Layout, header: Size, first: u32
 // Returns a row with one more patch, for the same user. The row has to have room that's still
 // unused.
 pub inline fn Rows.patch(edit self, row: Row, counter: Counter) -> Row {
+  claim if row.patch_count() < most_patches {
+    result.header() == row.header() and result.patch_count() == row.patch_count() + 1
+  }
+
+  claim @patch_of(row, row.patch_count()) == counter
+    and @pages.has_only_written(old @pages, row.limit(), row.limit() + 2)
+
   at = row.patch_address(row.patch_count())
   @pages.words[at + 1] = counter.word()
   @pages.words[at] = counter.value()

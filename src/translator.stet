@@ -45,10 +45,10 @@ pub fn Translator.new(plan: Plan, old_layout: Layout, take new_layout: Layout) -
     and old_layout == plan.columns.layout
     and new_layout == plan.new_layout
 
-  claim result.new_layout == new_layout
-    and result.is_in_step(plan, 0)
-    and result.stored == empty_row
-  claim every word in result.packed { word == 0 }
+  claim result.new_layout == new_layout and result.is_in_step(plan, 0)
+  claim every rows: Rows {
+    if rows.has_empty_row() { result.has_stored(rows) }
+  }
 
   proof moves_are_in_order(plan)
   size = old_layout.word_count()
@@ -88,6 +88,38 @@ pub fn Translator.new(plan: Plan, old_layout: Layout, take new_layout: Layout) -
   }
 }
 
+// Whether a row is one that a real clock could have, and is stored soundly.
+pub spec fn can_translate(plan: Plan, rows: Rows, row: Row) -> Bool {
+  layout = plan.columns.layout
+  rows.can_merge(layout, VectorClock { row, counter: no_counter })
+    and rows.has_empty_row()
+    and plan.is_possible(plan.moves.map(move => row_tick(rows, layout, row, move.from)))
+}
+
+// Whether a new row's words have reached just the needed events that an old row's had, and are zero
+// in any lane that a new task could be given. Its patches have moved like any other counters.
+pub spec fn is_translation(plan: Plan, old_rows: Rows, old_row: Row, rows: Rows, row: Row) -> Bool {
+  (was, now) = (plan.columns.layout, plan.new_layout)
+  (every event: Counter {
+    moved = plan.destination(was, event)
+    if plan.roots.needs(event) {
+      (row_tick(rows, now, row, now.lane_for(moved)) >= now.tick_of(moved))
+        == (row_tick(old_rows, was, old_row, was.lane_for(event)) >= was.tick_of(event))
+    }
+  })
+    and (every lane: Lane {
+      if now.is_lane(lane) and not now.is_in_use(lane) { row_tick(rows, now, row, lane) == 0 }
+    })
+    and row.patch_count() == old_row.patch_count()
+    and every number in 0..row.patch_count() {
+      rows.patch_of(row, number) == plan.destination(was, old_rows.patch_of(old_row, number))
+    }
+}
+
+spec fn row_tick(rows: Rows, layout: Layout, row: Row, lane: Lane) -> u32 {
+  lane.tick_in(rows.full_word(layout, row, lane.word))
+}
+
 // Returns a row's translation, with a user for the caller, who has to keep it until the last row is
 // done. Rows have to come in order of their ends. Neighbors whose translations are equal become one
 // row.
@@ -98,15 +130,52 @@ pub fn Translator.translate(
   edit rows: Rows,
   row: Row,
 ) -> Row {
+  spec is_ready = layout == plan.columns.layout
+    and can_translate(plan, old rows, row)
+    and (old self).is_in_step(plan, (old rows).end_of(row))
+    and (old self).has_stored(old rows)
   claim @new_layout.has_only_closed(old @new_layout)
+  claim if is_ready {
+    is_translation(plan, old rows, row, rows, result) and rows.keeps_rows(old rows)
+  }
+
+  claim if is_ready {
+    @is_in_step(plan, (old rows).end_of(row)) and @has_stored(rows)
+  }
 
   @read_row(plan, layout, rows, row)
-  if not @update_ranks(plan, layout) and row.patch_count() == 0 { return rows.share(@stored) }
+  has_changed = @update_ranks(plan, layout)
+  proof {
+    if is_ready { sums_are_a_translation(self, plan, rows, row) }
+  }
+
+  if not has_changed and row.patch_count() == 0 { return rows.share(@stored) }
 
   @store(edit rows, row.patch_count())
+  spec unpatched = rows
   var patched = @stored
   for number in 0..row.patch_count() {
+    invariant if is_ready {
+      patched.header() == @stored.header()
+        and patched.patch_count() == number
+        and rows.has_only_patched(unpatched, @stored, number)
+        and every done in 0..number {
+          rows.patch_of(patched, done) == plan.destination(layout, (old rows).patch_of(row, done))
+        }
+    }
+
+    prove if is_ready {
+      rows.patch_of(row, number) == (old rows).patch_of(row, number)
+    }
+
     patched = rows.patch(patched, plan.moved(layout, rows.patch_at(row, number)))
+  }
+
+  prove if is_ready {
+    every word: u32 {
+      rows.full_word(@new_layout, @stored, word) == unpatched.full_word(@new_layout, @stored, word)
+        and rows.full_word(plan.new_layout, patched, word) == @packed_word(word)
+    }
   }
 
   patched
@@ -142,10 +211,25 @@ inline fn Translator.read_row(edit self, plan: Plan, layout: Layout, rows: Rows,
 
 // Stores the translation as a new row, without the words at either end that it can leave out.
 inline fn Translator.store(edit self, edit rows: Rows, patch_room: u8) {
-  while @end > 0 and @packed[@end - 1] == 0 { @end -= 1 }
+  claim @new_layout.has_only_closed(old @new_layout)
+  claim self
+    == Translator { ..old self, new_layout: @new_layout, first: @first, end: @end, stored: @stored }
+  claim if (old self).has_packed_ends() and (old rows).has_empty_row() {
+    @has_packed_ends() and @has_stored(rows) and rows.has_room(old rows, @stored, patch_room)
+  }
+
+  while @end > 0 and @packed[@end - 1] == 0 {
+    invariant if (old self).has_packed_ends() { @has_packed_ends() }
+
+    @end -= 1
+  }
+
   last_first = max(@end - shortest_window, 0)
   @first = min(@first, last_first)
   while @first < last_first and @packed[@first] == @new_layout.latest_word(u32(@first)) {
+    invariant @first <= last_first
+    invariant if (old self).has_packed_ends() { @has_packed_ends() }
+
     @first += 1
   }
 

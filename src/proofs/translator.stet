@@ -9,10 +9,6 @@ spec fn bits_below(bit: Int) -> u32 {
   if 0 <= bit < 32 { (u32(1) << bit) - 1 } else { 0 }
 }
 
-spec fn row_tick(rows: Rows, layout: Layout, row: Row, lane: Lane) -> u32 {
-  lane.tick_in(rows.full_word(layout, row, lane.word))
-}
-
 spec fn Translator.source_tick(self, plan: Plan, move: Move) -> u32 {
   move.from.tick_in(@source.get(offset_of(plan, move)) else 0)
 }
@@ -163,6 +159,50 @@ spec fn Translator.is_in_step(self, plan: Plan, end: Int) -> Bool {
     and @lists_changes(plan)
     and @has_sums(plan)
     and @has_source_ends(plan, end)
+}
+
+// Whether the last row that it stored still has the packed words.
+spec fn Translator.has_stored(self, rows: Rows) -> Bool {
+  @stored.patch_count() == 0 and every word: u32 {
+    rows.full_word(@new_layout, @stored, word) == @packed_word(word)
+  }
+}
+
+proof fn sums_are_a_translation(translator: Translator, plan: Plan, rows: Rows, row: Row) {
+  spec was = plan.columns.layout
+  spec now = plan.new_layout
+
+  require can_translate(plan, rows, row),
+    translator.has_sums(plan),
+    translator.lists_changes(plan),
+    translator.changed_count == 0
+  require every move in plan.moves {
+    translator.source_tick(plan, move) == row_tick(rows, was, row, move.from)
+  }
+
+  claim every event: Counter {
+    moved = plan.destination(was, event)
+    if plan.roots.needs(event) {
+      (now.lane_for(moved).tick_in(translator.packed_word(moved.word())) >= now.tick_of(moved))
+        == (row_tick(rows, was, row, was.lane_for(event)) >= was.tick_of(event))
+    }
+  } by {
+    sum_keeps_order(
+      plan,
+      plan.moves.map(move => row_tick(rows, was, row, move.from)),
+      translator.ranks,
+      event,
+    )
+  }
+
+  claim every lane: Lane {
+    if now.is_lane(lane) and not now.is_in_use(lane) {
+      lane.tick_in(translator.packed_word(lane.word)) == 0
+    }
+  } by {
+    moves_are_in_order(plan)
+    sum_stays_level(plan, translator.ranks, lane, 0, plan.moves.size)
+  }
 }
 
 proof fn clearing_lowest_bit(bits: u32) {
