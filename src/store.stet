@@ -234,6 +234,18 @@ simd fn Store.merge(
   other: VectorClock,
   patch_room: u8,
 ) {
+  spec layout = old @columns.layout
+  spec was = VectorClock { row: old task.row, counter: old task.cursor.counter }
+  claim if (old @rows).can_merge(layout, was) and (old @rows).can_merge(layout, other) {
+    @rows.knows_both(
+      layout,
+      VectorClock { row: task.row, counter: task.cursor.counter },
+      old @rows,
+      was,
+      other,
+    ) and @rows.keeps_rows(old @rows)
+  }
+
   claim task.cursor.has_lane() or task.cursor.counter == no_counter
 
   own = VectorClock { row: task.row, counter: task.cursor.counter }
