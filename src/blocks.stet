@@ -38,8 +38,6 @@ pub inline fn block_maximums(a: [u32; block_size], b: [u32; block_size]) -> [u32
   }
 
   for k in 0..block_size {
-    invariant every done in 0..k { has_maximums(:bits4, words[done], a[done], b[done]) }
-
     words[k] = bytes.load_le32(4 * k)
     proof merged_bytes_make_a_word(a[k], b[k], words[k])
   }

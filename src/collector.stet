@@ -123,10 +123,6 @@ fn retire(edit store: Store, roots: Roots) -> ignorable LiveLanes {
   }
 
   live = LiveLanes.trace(store.columns.layout, roots)
-  prove every counter: Counter {
-    if roots.needs(counter) { live.has_mark(store.columns.layout.lane_for(counter)) }
-  }
-
   store.columns.retire(live.count(), lane => live.has(lane))
   store.columns.layout.drop_before(live.oldest_word())
   prove every counter: Counter {
@@ -166,7 +162,6 @@ fn repack(
   }
 
   move_counters(edit roots, plan, store.columns.layout, layout)
-
   spec planned = layout
 
   // This is roughly their order of age.
@@ -237,9 +232,9 @@ fn move_counters(edit roots: Roots, plan: Plan, old_layout: Layout, new_layout: 
 
   for slot in 0..roots.tasks.capacity() {
     invariant roots.tasks.keeps_handles(old roots.tasks)
-      and roots.tasks.capacity() == (old roots).tasks.capacity()
+      and roots.tasks.capacity() == (old roots.tasks).capacity()
     invariant every handle: Handle {
-      if (old roots).tasks.get(handle) is some(was) {
+      if (old roots.tasks).get(handle) is some(was) {
         roots.tasks.get(handle) is some(now)
           and if handle.slot() < slot {
             now.stored_for_children == no_counter

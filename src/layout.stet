@@ -425,10 +425,6 @@ pub inline fn Layout.block_maximums(
   top_shifts = @top_shifts[start..start + block_size]
   var block = [u32(0); block_size]
   for k in 0..block_size {
-    invariant every done in 0..k {
-      has_maximums(@width_of(first + done), block[done], a[done], b[done])
-    }
-
     proof merging_gives_maximums(a[k], b[k], @width_of(first + k))
     block[k] = lane_maximums(a[k], b[k], top_bits[k], top_shifts[k])
   }

@@ -128,7 +128,6 @@ pub fn LiveLanes.list(self, layout: Layout) -> List<Lane> {
       spec earlier = lanes
       lanes.push(layout.lane_at(@first_word + u32(bit / 32), u8(bit % 32)))
       prove @has_mark(Lane { ..lanes[earlier.size], shift: u8(bit % 32) })
-      proof list_one_more(self, layout, earlier, lanes[earlier.size])
       spec done = rest.trailing_zeros() + 1
       rest &= rest - 1
     }

@@ -108,7 +108,6 @@ fn Pages.open_page(edit self, run_size: Size) {
 
   @close_page()
   while @page_size() < runs_per_page * run_size {
-    invariant @words == old @words and @limit == 0 and @next == 0 and @page_bits >= old @page_bits
     invariant if (old self).is_sound() {
       @is_sound() and every address in 0..@words.size {
         if (old self).is_kept(address) { @is_kept(address) }
@@ -143,7 +142,6 @@ fn Pages.double_page_size(edit self) {
     @users.size.ceil_div(2),
     page => @users[2 * page] + (@users.get(2 * page + 1) else 0),
   )
-  prove every address in 0..@words.size { address >> @page_bits == (address >> old @page_bits) / 2 }
   @vacant.clear()
   for page, users in reverse @users {
     if users == 0 { @vacant.push(u32(page)) }

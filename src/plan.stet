@@ -142,10 +142,7 @@ fn line_up_ticks(layout: Layout, lanes: [Lane]) -> (List<Move>, Size) {
   claim are_lined_up(layout, lanes, result.0)
 
   var moves = List<Move>(), tick_count: Size = 0
-  for at, from in lanes {
-    invariant are_lined_up(layout, lanes[..at], moves)
-    invariant every move in moves { move.first_tick + layout.last_tick(move.from) <= tick_count }
-
+  for from in lanes {
     moves.push(Move { from, to: from, first_tick: tick_count })
     tick_count += Int(from.tick_in(layout.latest_word(from.word)))
   }
@@ -211,11 +208,6 @@ fn name_columns(links: [Link], live: LiveLanes, lanes: [Lane]) -> List<Size> {
     invariant names.size == lanes.size
       and every at, name in names { lanes.get(name) == column_of(links[..done], lanes[at]) }
 
-    prove every lane: Lane {
-      column_of(links[..done + 1], lane)
-        == column_of(links[..done], if lane == link.to { link.from } else { lane })
-    }
-
     (from, to) = (live.index_of(link.from), live.index_of(link.to))
     if lanes[from] != link.from or lanes[to] != link.to { panic("a link isn't between live lanes") }
     names[to] = names[from]
@@ -277,7 +269,6 @@ fn place_columns(
 
   var layout = Layout.new()
   for index, name in names {
-    invariant layout.first == 0
     invariant every word: u32 {
       if layout.latest_of(word) != 0 {
         any at in 0..index { tallies[names[at]].last == at and moves[at].to.word == word }
@@ -290,7 +281,6 @@ fn place_columns(
       }
     }
 
-    invariant every at, move in moves { move == Move { ..(old moves)[at], to: move.to } }
     invariant every at in 0..index {
       if tallies[names[at]].last == at {
         layout.is_in_use(moves[at].to)
@@ -308,17 +298,7 @@ fn place_columns(
     moves[index].to = lane
   }
 
-  spec placed = moves
-  for index, name in names {
-    invariant every at, move in moves {
-      move == Move {
-        ..placed[at],
-        to: placed[if at < index { tallies[names[at]].last } else { at }].to,
-      }
-    }
-
-    moves[index].to = moves[tallies[name].last].to
-  }
+  for index, name in names { moves[index].to = moves[tallies[name].last].to }
 
   layout
 }

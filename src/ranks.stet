@@ -27,6 +27,7 @@ pub fn Ranks.of(take bitmap: List<u64>) -> Ranks {
 
   var totals = List<Int>(), total = 0
   for at, word in bitmap {
+    // The running total is the rank at the start of this word.
     invariant totals.size == at and total == marks_below(bitmap, 64 * at)
 
     proof counts_within_word(bitmap, at, 64)
@@ -56,8 +57,9 @@ pub spec fn marks_below(bitmap: [u64], position: Int) -> Int {
   marks_below(bitmap, position - 1) + Int(is_marked(bitmap, position - 1))
 }
 
-// This is why renumbering changes no answer. A held tick is marked at the position just below it,
-// and a counter has reached that tick exactly when the counter's rank has reached the tick's.
+// This is the idea behind renumbering, which proofs/order.stet proves of the real plan. A held tick
+// is marked at the position just below it, and a counter has reached that tick exactly when the
+// counter's rank has reached the tick's.
 pub proof fn ranks_keep_order(ranks: Ranks, held: Size, counter: Size) {
   require held < 64 * ranks.words.size, counter < 64 * ranks.words.size
   require is_marked(ranks.words, held - 1)

@@ -325,8 +325,6 @@ inline fn Rows.merge_short(
 
   first_block = @merge_blocks(start, first, a.row, b.row)
   spec merged = self
-  prove every word in first..first + reach { layout.width_of(word) == :bits4 }
-  prove if is_ready { @has_larger_words(old self, layout, window, a.row, b.row) }
   @raise_short(proof_only(layout), start, first, size, a.counter)
   @raise_short(proof_only(layout), start, first, size, b.counter)
   spec raised = self
@@ -397,13 +395,7 @@ inline fn Rows.merge_blocks(
       window[at] == blocks[at / block_size][at % block_size]
     }
 
-    for k in 0..block_size {
-      invariant every at in 0..n * block_size + k {
-        window[at] == blocks[at / block_size][at % block_size]
-      }
-
-      window[n * block_size + k] = blocks[n][k]
-    }
+    for k in 0..block_size { window[n * block_size + k] = blocks[n][k] }
   }
 
   blocks[0]
@@ -458,7 +450,6 @@ simd fn Rows.merge_any(
   }
 
   spec merged = self
-  prove if is_ready { @has_larger_words(old self, layout, window, a.row, b.row) }
   @words_merged += size
   @raise(layout, start, first, a.counter)
   @raise(layout, start, first, b.counter)
@@ -682,12 +673,6 @@ inline fn counters_within(patches: [u32], low: Counter, range: u64) -> u32 {
 
   var found: u16 = 0
   for k in 0..most_patches {
-    invariant every done in 0..most_patches {
-      has_bit32(found, done)
-        == (done < k
-          and Counter.of(patches[2 * done + 1], patches[2 * done]).bits -% low.bits <= range)
-    }
-
     counter = Counter.of(patches[2 * k + 1], patches[2 * k])
     found |= if counter.bits -% low.bits <= range { u16(1) << k } else { 0 }
   }

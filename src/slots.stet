@@ -154,29 +154,6 @@ pub inline fn Slots.set_at(edit self, index: Size, value: T) {
   @slots[index].value = value
 }
 
-// Going through the slots finds just the values that handles do.
-pub proof fn slots_have_the_values<T: Plain>(table: Slots<T>) {
-  claim every handle: Handle {
-    if table.get(handle) is some(value) {
-      any index in 0..table.capacity() { identical(table.value_at(index), some(value)) }
-    }
-  }
-
-  claim every index in 0..table.capacity() {
-    if table.value_at(index) is some(value) {
-      any handle: Handle { identical(table.get(handle), some(value)) }
-    }
-  }
-
-  prove every handle: Handle {
-    if table.has(handle) { identical(table.value_at(handle.slot()), table.get(handle)) }
-  }
-
-  prove every index, slot in table.slots {
-    if slot.tag.slot() == index { identical(table.value_at(index), table.get(slot.tag)) }
-  }
-}
-
 pub fn Slots.each(self, visit: fn(T)) {
   for index, slot in @slots {
     if slot.tag.slot() == index { visit(slot.value) }
@@ -218,14 +195,6 @@ pub fn Slots.trim(edit self) {
   spec kept = @slots
   for index in reverse 0..@slots.size {
     invariant @slots.size == kept.size and lists_vacant_slots(@slots, @first_vacant, index)
-    invariant every i, slot in kept {
-      @slots[i].tag.generation() == slot.tag.generation()
-        and if slot.tag.slot() == i {
-          identical(@slots[i], slot)
-        } else {
-          @slots[i].tag.slot() != i
-        }
-    }
 
     edit tag = @slots[index].tag
     if tag.slot() == index or tag.generation() == worn_out { continue }

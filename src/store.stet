@@ -2,7 +2,7 @@
 import ./columns { Columns, Cursor }
 import ./lanes { Counter, Lane, no_counter }
 import ./rows { Row, Rows, VectorClock, blank_clock, empty_row, is_event, most_patches }
-import ./slots { Handle, Slots, no_handle, slots_have_the_values }
+import ./slots { Handle, Slots, no_handle }
 
 // What a task knows. The counter beside its row is the cursor's.
 pub data TaskClock {
@@ -115,18 +115,6 @@ pub inline fn Roots.needed_at(self, slot: Size) -> Counter? {
 pub proof fn tracing_finds_what_is_needed(roots: Roots) {
   claim every counter: Counter {
     roots.needs(counter) == any slot in 0..roots.traced_slots() { roots.needed_at(slot) == counter }
-  }
-
-  slots_have_the_values(roots.events)
-  slots_have_the_values(roots.tasks)
-  prove every index in 0..roots.events.capacity() {
-    if roots.events.value_at(index) is some(event) { roots.needed_at(index) == event.counter }
-  }
-
-  prove every index in 0..roots.tasks.capacity() {
-    if roots.tasks.value_at(index) is some(task) and task.cursor.has_lane() {
-      roots.needed_at(roots.events.capacity() + index) == task.cursor.counter
-    }
   }
 }
 

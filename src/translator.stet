@@ -218,16 +218,11 @@ inline fn Translator.store(edit self, edit rows: Rows, patch_room: u8) {
     @has_packed_ends() and @has_stored(rows) and rows.has_room(old rows, @stored, patch_room)
   }
 
-  while @end > 0 and @packed[@end - 1] == 0 {
-    invariant if (old self).has_packed_ends() { @has_packed_ends() }
-
-    @end -= 1
-  }
+  while @end > 0 and @packed[@end - 1] == 0 { @end -= 1 }
 
   last_first = max(@end - shortest_window, 0)
   @first = min(@first, last_first)
   while @first < last_first and @packed[@first] == @new_layout.latest_word(u32(@first)) {
-    invariant @first <= last_first
     invariant if (old self).has_packed_ends() { @has_packed_ends() }
 
     @first += 1

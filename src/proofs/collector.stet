@@ -65,8 +65,6 @@ proof fn both_keep_order(
   require keeps_columns(was, retired, old_roots), keeps_order(retired, old_roots, now, roots)
 
   claim keeps_order(was, old_roots, now, roots)
-
-  needed_roots_have_the_needed_counters(old_roots)
 }
 
 proof fn moving_keeps_the_rules(

@@ -52,9 +52,5 @@ proof fn column_has_one_end(links: [Link], count: Int) {
     }
   }
 
-  if count > 0 {
-    column_has_one_end(links, count - 1)
-    link_adds_one_lane(links, count - 1)
-    prove ends_column(links, count - 1, links[count - 1].from)
-  }
+  if count > 0 { column_has_one_end(links, count - 1) }
 }

@@ -35,6 +35,7 @@ pub proof fn setting_a_lane(word: u32, lane: Lane, tick: u32, other: Lane) {
   if other.shift == lane.shift {
     tick_is_under_mask(lane, changed, lane.counter(tick).value())
   } else {
+    // The other lane's bits are untouched. Without this step, the proof takes a long search.
     tick_is_under_mask(other, changed, word)
   }
 }
@@ -64,8 +65,8 @@ pub proof fn low_bits_compare_ticks(lane: Lane, tick: u32, word: u32) {
   spec value = tick <<% lane.shift
   spec tops = lane.width.top_bits & (value | (u32(0) -% value))
   spec mask = tops ^ (tops -% 1)
-  claim mask == lane.mask() | (lane.mask() -% 1) and value <= mask by { cases lane.width }
-  claim (word & mask >= value) == (lane.tick_in(word) >= tick) by { cases lane.width }
+  claim mask == lane.mask() | (lane.mask() -% 1) and value <= mask
+  claim (word & mask >= value) == (lane.tick_in(word) >= tick)
 }
 
 // Among counters that are each in one lane, a lane's are a range of numbers.
@@ -88,8 +89,8 @@ proof fn low_mask_is_a_limit(lane: Lane, value: u32) {
   require lane.is_aligned()
 
   spec through = lane.mask() | (lane.mask() -% 1)
-  claim (value <= through) == (value & through == value) by { cases lane.width }
-  claim value & ~lane.mask() != 0 or value <= through by { cases lane.width }
+  claim (value <= through) == (value & through == value)
+  claim value & ~lane.mask() != 0 or value <= through
 }
 
 pub proof fn bits_stay_in_mask(value: u32, mask: u32, other: u32) {
@@ -108,7 +109,6 @@ pub proof fn adding_to_a_lane(word: u32, lane: Lane, less: u32, more: u32) {
     }
   }
 
-  prove more -% less == tick -% lane.tick_in(word)
   adding_a_difference(word, lane, tick)
   prove every other: Lane {
     if other.width == lane.width and other.is_aligned() {
@@ -124,7 +124,5 @@ proof fn adding_a_difference(word: u32, lane: Lane, tick: u32) {
   require lane.is_aligned(), tick <= lane.width.largest
 
   claim word +% ((tick -% lane.tick_in(word)) <<% lane.shift)
-      == (word & ~lane.mask()) | (tick <<% lane.shift) by {
-    cases lane.shift
-  }
+    == (word & ~lane.mask()) | (tick <<% lane.shift)
 }

@@ -54,16 +54,7 @@ proof fn skip_to_next_mark(live: LiveLanes, layout: Layout, lanes: [Lane], at: I
   }
 
   lowest_bit_from(live.marks.words[at], done)
-  prove every position in 64 * at + done..next { not is_marked(live.marks.words, position) }
   no_marks_between(live.marks.words, 64 * at + done, next)
-}
-
-proof fn list_one_more(live: LiveLanes, layout: Layout, lanes: [Lane], lane: Lane) {
-  require live.lists_below(layout, lanes, live.position_of(lane)),
-    live.has_mark(lane),
-    layout.is_lane(lane)
-
-  claim live.lists_below(layout, lanes + [lane], live.position_of(lane) + 1)
 }
 
 // The list is in the layout's order.
@@ -71,10 +62,4 @@ pub proof fn places_keep_order(live: LiveLanes, a: Lane, b: Lane) {
   require live.has_mark(a), live.has_mark(b)
 
   claim (live.place_of(a) < live.place_of(b)) == a.precedes(b)
-
-  if a.precedes(b) {
-    counts_rise(live.marks.words, live.position_of(a) + 1, live.position_of(b))
-  } else {
-    counts_rise(live.marks.words, live.position_of(b), live.position_of(a))
-  }
 }

@@ -183,7 +183,6 @@ proof fn allocating_makes_ready(
 
   spec meeting = max(window.start, earlier.start_of(clock.row))
   prove meeting >= clock.row.limit() or earlier.pages.is_kept(meeting)
-  prove rows.has_same_row(earlier, clock.row)
 }
 
 proof fn rows_are_unchanged(

@@ -31,7 +31,6 @@ pub proof fn plan_keeps_order(
   needed_tick_stays(plan, columns, roots, new_layout, event)
   new_tick_is_a_count(plan, columns, roots, new_layout, counter)
   new_tick_is_a_count(plan, columns, roots, new_layout, event)
-  places_keep_order(plan.live, lane, event_lane)
   places_keep_order(plan.live, event_lane, lane)
   prove (plan.moves[at].to == plan.moves[event_at].to) == (column_of(columns.links, lane) == column)
   if column_of(columns.links, lane) == column {
@@ -118,8 +117,6 @@ pub proof fn needed_tick_stays(
   claim new_layout.has_counted(plan.destination(columns.layout, event))
 
   counter_has_a_tick(lane, event)
-  prove roots.needs_tick(lane, columns.layout.tick_of(event))
-  prove roots.needed_ticks(lane, columns.layout.tick_of(event)) >= 1
   new_tick_is_a_count(plan, columns, roots, new_layout, event)
 }
 
@@ -177,7 +174,6 @@ pub proof fn new_tick_is_needed(
           and lane.tick_in(plan.destination(columns.layout, event).value()) == tick
       }
     } by {
-      needed_tick_stays(plan, columns, roots, new_layout, event)
       new_tick_is_a_count(plan, columns, roots, new_layout, event)
     }
   }
@@ -206,9 +202,6 @@ proof fn some_event_has_count(
   } else {
     spec lane = plan.lanes[end - 1]
     some_tick_has_count(roots, lane, columns.layout.last_tick(lane), count - earlier)
-    prove every event: Counter {
-      if lane.has(event) { columns.layout.lane_for(event) == lane }
-    }
   }
 }
 
@@ -254,9 +247,7 @@ proof fn counts_keep_order(
   } else if at < event_at {
     needed_ticks_rise(roots, lanes[at], tick, columns.layout.last_tick(lanes[at]))
     column_ticks_rise(columns, roots, lanes, column, at + 1, event_at)
-  } else if tick >= event_tick {
-    needed_ticks_rise(roots, lanes[at], event_tick, tick)
-  } else {
+  } else if tick < event_tick {
     needed_ticks_rise(roots, lanes[at], tick, event_tick - 1)
   }
 }

@@ -20,7 +20,6 @@ proof fn range_holds_later_ticks(layout: Layout, event: Counter, counter: Counte
     == lane.is_reached_by(counter, layout.tick_of(event))
 
   event_is_a_tick(layout, event)
-  low_bits_compare_ticks(lane, layout.tick_of(event), 0)
   prove (counter.bits -% event.bits <= mask - event.value())
     == (counter.word() == event.word() and event.value() <= counter.value() <= mask)
   if counter.word() == event.word() and counter.value() != 0 {

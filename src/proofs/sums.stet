@@ -46,9 +46,7 @@ pub proof fn rank_is_a_count(plan: Plan, at: Int, tick: Int) {
   claim plan.rank_of(move, tick) == plan.roots.needed_ticks(move.from, tick)
   claim plan.rank_of(move, tick) <= plan.rank_of(move, last)
 
-  ranks_count_needed_ticks(move, plan.needed_ticks, plan.columns.layout, plan.roots, tick)
   ranks_count_needed_ticks(move, plan.needed_ticks, plan.columns.layout, plan.roots, last)
-  needed_ticks_rise(plan.roots, move.from, tick, last)
 }
 
 pub proof fn changing_one_rank(plan: Plan, ranks: [u32], at: Int, rank: u32, lane: Lane, end: Int) {
@@ -148,8 +146,6 @@ pub proof fn sum_keeps_order(plan: Plan, ticks: [u32], ranks: [u32], event: Coun
   prove plan.allows(ranks) by {
     prove every i, move in plan.moves {
       ranks[i] <= plan.rank_of(move, layout.last_tick(move.from))
-    } by {
-      rank_is_a_count(plan, i, ticks[i])
     }
   }
 
@@ -157,8 +153,10 @@ pub proof fn sum_keeps_order(plan: Plan, ticks: [u32], ranks: [u32], event: Coun
   sum_is_within_column(plan, ranks, at, at)
   sum_stays_level(plan, ranks, plan.moves[at].to, at + 1, ticks.size)
   counts_keep_order(plan.columns, plan.roots, plan.lanes, at, ticks[at], at, layout.tick_of(event))
-  if ticks[at] < layout.tick_of(event) {
-    prove every later in at + 1..ticks.size {
+
+  // A clock that fell short of the event has nothing in the column's later lanes to add.
+  prove if ticks[at] < layout.tick_of(event) {
+    every later in at + 1..ticks.size {
       plan.moves[later].to != plan.moves[at].to or ticks[later] == 0
     }
   }

@@ -200,7 +200,6 @@ proof fn sums_are_a_translation(translator: Translator, plan: Plan, rows: Rows, 
       lane.tick_in(translator.packed_word(lane.word)) == 0
     }
   } by {
-    moves_are_in_order(plan)
     sum_stays_level(plan, translator.ranks, lane, 0, plan.moves.size)
   }
 }
@@ -268,9 +267,7 @@ proof fn same_live_bits_have_same_tick(lane: Lane, a: u32, b: u32, live_bits: u3
 proof fn lane_has_one_top(lane: Lane) {
   require lane.is_aligned()
 
-  claim top_of(lane) < 32 and lane.mask() & lane.width.top_bits == u32(1) << top_of(lane) by {
-    cases lane.width
-  }
+  claim top_of(lane) < 32 and lane.mask() & lane.width.top_bits == u32(1) << top_of(lane)
 }
 
 // A bit that's set below all the others adds one to the count below each of them.
@@ -278,9 +275,7 @@ proof fn setting_a_lower_bit(bits: u32, low: Int, high: Int) {
   require 0 <= low < high < 32, not has_bit32(bits, low)
 
   claim ((bits | (u32(1) << low)) & bits_below(high)).count_ones()
-      == (bits & bits_below(high)).count_ones() + 1 by {
-    cases low
-  }
+    == (bits & bits_below(high)).count_ones() + 1
 
   claim has_bit32(bits | (u32(1) << low), high) == has_bit32(bits, high)
 }
@@ -372,7 +367,6 @@ proof fn one_rank_updates_sums(
   claim now.has_sums(plan)
 
   moves_are_in_order(plan)
-  rank_is_a_count(plan, index, earlier.source_tick(plan, plan.moves[index]))
   prove every lane: Lane {
     plan.sum_in(now.ranks, lane, plan.moves.size)
       == plan.sum_in(earlier.ranks, lane, plan.moves.size)
