@@ -302,6 +302,26 @@ test "a few held events don't keep the pages of many dead clocks" {
   }
 }
 
+test "compacting doesn't forget the work that's been done toward the next repacking" {
+  var clocks = Clocks.new(:manual), events = List<Event>()
+  for _ in 0..1000 { _ = clocks.record(clocks.start()) }
+  (left, right) = (clocks.start(), clocks.start())
+  for _ in 0..2000 {
+    events.push(clocks.record(left))
+    clocks.receive(right, clocks.send(left))
+    clocks.receive(left, clocks.send(right))
+  }
+
+  for number, event in events {
+    if number % 100 != 0 { clocks.release(event) }
+  }
+
+  before = clocks.load()
+  clocks.carry_out(:compact)
+  expect clocks.load().size < before.size / 2
+  expect before.words_merged > 0 and clocks.load().words_merged == before.words_merged
+}
+
 // The second event has tick 2, which goes into the parent's row for its children. The collection
 // renumbers it to 1, so the cause has tick 2 as well, and mustn't be taken as stored already.
 test "a child comes after an event whose tick was used before a collection" {

@@ -166,3 +166,26 @@ test "dead clocks are allowed 8 MB at most, however many events are held" {
 
   expect 4_000_000 < peak < 8 << 20
 }
+
+// Two tasks hear from each other and hand over at every step, and one event in 16 is held for a
+// while. Each of those keeps a page of dead clocks, so there's always something to compact.
+test "columns are retired even while there are always dead clocks to clear" {
+  var clocks = Clocks.new(), rng = random.new(1), held = Deque<Event>()
+  unheard = clocks.start()
+  clocks.release(clocks.record(unheard))
+  clocks.finish(unheard)
+
+  var running = [clocks.start(), clocks.start()]
+  for step in 0..30_000 {
+    at = rng.below(2)
+    task = running[at]
+    clocks.receive(task, clocks.send(running[rng.below(2)]))
+    event = clocks.record(task)
+    if step % 16 == 0 { held.push_back(event) } else { clocks.release(event) }
+    if held.size > 16 and held.pop_front() is some(oldest) { clocks.release(oldest) }
+    running[at] = clocks.spawn(task)
+    clocks.finish(task)
+  }
+
+  expect clocks.usage().columns < 1000 and bytes_kept(clocks) < 256_000
+}
