@@ -313,6 +313,9 @@ inline fn Clocks.collect_if_due(edit self) {
 fn Clocks.check_pacer(edit self) {
   claim @roots.keeps_handles(old @roots)
 
+  // Whichever chores are done, they leave the size within its limit.
+  claim if @collection is :automatic { not @pacer.is_over_limit(@load()) }
+
   if @pacer.check(@load()) is some(chore) and @collection is :automatic { @carry_out(chore) }
 }
 

@@ -62,15 +62,16 @@ pub inline fn Pacer.count_call(edit self) -> Bool {
   @calls_until_check == 0
 }
 
+// Whether the size is over the limit in NOTES.md, whose figures are in bytes.
+pub spec fn Pacer.is_over_limit(self, load: Load) -> Bool {
+  doubled = 2 * 4 * @size_after_repacking
+  4 * load.size > max(doubled, min(320 * load.clocks, 8 << 20)) + (32 << 10)
+}
+
 // Growth keeps memory within twice what was last needed. Work catches the clocks that are wider
 // than they need be but take little memory, as after most of the history has been released.
 pub fn Pacer.check(edit self, load: Load) -> Chore? {
-  // Growth past the limit in NOTES.md is never ignored. Its figures are in bytes.
-  spec doubled = 2 * 4 * old @size_after_repacking
-  claim if 4 * load.size > max(doubled, min(320 * load.clocks, 8 << 20)) + (32 << 10) {
-    result is some(:compact | :repack)
-  }
-
+  claim if (old self).is_over_limit(load) { result is some(:compact | :repack) }
   claim if load.columns > old @columns_after_retiring + 4 * load.slots + 256 { result is not none }
 
   @calls_until_check = calls_between_checks

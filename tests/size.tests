@@ -9,18 +9,20 @@ type Work = handover | joined | unjoined | gossip | unrelated
 // Something from the start of the run that stays for ever, and so keeps the oldest word.
 type Straggler = nothing | known_event | unknown_event | idle_task | undelivered_message
 
-const running_count = 8
-const held_count = 50
+// One event in `hold_every` is held, until there are `held_count` newer ones.
+data Scale { running_count: Int = 8, held_count: Int = 50, hold_every: Int = 1 }
 
 type Run {
+  scale: Scale,
   clocks: Clocks,
   rng: random.Rng,
   parent: Task,
   running: List<Task>,
   held: Deque<Event> = Deque(),
+  replaced: Int = 0,
 }
 
-fn Run.new(straggler: Straggler) -> Run {
+fn Run.new(straggler: Straggler, scale: Scale = Scale {}) -> Run {
   var clocks = Clocks.new()
   (early, parent) = (clocks.start(), clocks.start())
   event = clocks.record(early)
@@ -29,20 +31,24 @@ fn Run.new(straggler: Straggler) -> Run {
   if straggler is not :known_event | :unknown_event { clocks.release(event) }
   if straggler is not :idle_task { clocks.finish(early) }
 
-  running = List.filled_by(running_count, _ => clocks.spawn(parent))
-  Run { clocks, rng: random.new(1), parent, running }
+  running = List.filled_by(scale.running_count, _ => clocks.spawn(parent))
+  Run { scale, clocks, rng: random.new(1), parent, running }
 }
 
 // Has a task record an event and end, and starts another in its place.
 fn Run.replace_task(edit self, work: Work) {
-  at = @rng.below(running_count)
+  at = @rng.below(@running.size)
   task = @running[at]
   if work is :gossip {
-    @clocks.receive(task, @clocks.send(@running[@rng.below(running_count)]))
+    @clocks.receive(task, @clocks.send(@running[@rng.below(@running.size)]))
   }
 
-  @held.push_back(@clocks.record(task))
-  if @held.size > held_count and @held.pop_front() is some(oldest) { @clocks.release(oldest) }
+  event = @clocks.record(task)
+  @replaced += 1
+  if @replaced % @scale.hold_every == 0 { @held.push_back(event) } else { @clocks.release(event) }
+  if @held.size > @scale.held_count and @held.pop_front() is some(oldest) {
+    @clocks.release(oldest)
+  }
 
   if work is :joined { @clocks.receive(@parent, @clocks.send(task)) }
   if work is :unjoined { @clocks.release(@clocks.record(@parent)) }
@@ -77,6 +83,29 @@ test "automatic collection keeps the size level as the tasks go by" {
 
   // Columns aren't retired while growth is being dealt with by compacting.
   expect late_columns < if work is :joined { 8000 } else { 1000 }
+}
+
+// NOTES.md allows four new columns for each handle, plus 256, and they're checked once in 256
+// calls.
+test "the columns stay in proportion to the handles, at any scale" (
+  work: Work,
+  straggler: Straggler,
+  seed: u32,
+) {
+  var rng = random.new(seed)
+  scale = Scale {
+    running_count: 1 << rng.below(5),
+    held_count: 1 << rng.below(7),
+    hold_every: 1 << rng.below(7),
+  }
+
+  trace(scale)
+  var run = Run.new(straggler, scale)
+  (_, columns) = run.peaks(work, 4000)
+
+  // The parent, the straggler and the calls in progress have a few more.
+  handles = scale.running_count + scale.held_count + 6
+  expect columns <= handles + 4 * handles + 256 + 256
 }
 
 // The calls that may collect.
