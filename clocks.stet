@@ -316,7 +316,12 @@ fn Clocks.check_pacer(edit self) {
   // Whichever chores are done, they leave the size within its limit.
   claim if @collection is :automatic { not @pacer.is_over_limit(@load()) }
 
-  if @pacer.check(@load()) is some(chore) and @collection is :automatic { @carry_out(chore) }
+  chore = @pacer.check(@load()) else return
+  if @collection is :manual { return }
+  @carry_out(chore)
+
+  // Compacting isn't enough if the live clocks alone are over the limit.
+  if @pacer.has_grown(@load()) { @carry_out(:repack) }
 }
 
 fn Clocks.carry_out(edit self, chore: Chore) {

@@ -73,10 +73,8 @@ pub fn carry_out(chore: Chore, edit store: Store, edit roots: Roots, load: Load)
       and leaves_new_lanes_blank(store.columns.layout, roots)
   }
 
-  if chore is :retire {
-    retire(edit store, roots)
-    return :retire
-  }
+  live = retire(edit store, roots)
+  if chore is :retire { return :retire }
 
   rows = rows_in_use(roots)
   spare_words = load.allowance()
@@ -92,7 +90,6 @@ pub fn carry_out(chore: Chore, edit store: Store, edit roots: Roots, load: Load)
     return :compact
   }
 
-  live = retire(edit store, roots)
   spec retired = store.columns
   repack(edit store, edit roots, live, rows, spare_words)
   proof {
@@ -106,7 +103,7 @@ pub fn carry_out(chore: Chore, edit store: Store, edit roots: Roots, load: Load)
 
 // Retires the columns that aren't needed. No row is rewritten, so their lanes only leave the layout
 // if they're older than every live one. The others keep their room until the next repacking.
-fn retire(edit store: Store, roots: Roots) -> ignorable LiveLanes {
+fn retire(edit store: Store, roots: Roots) -> LiveLanes {
   claim result.is_exact(old store.columns.layout, roots)
 
   // No lane that's needed is dropped or changed.

@@ -56,6 +56,7 @@ pub fn move_rows(
 // stored once.
 fn copy_out(rows: Rows, edit list: [Row]) -> Rows {
   var copies = Rows.new(), last = empty_row, last_copy = empty_row
+  copies.words_merged = rows.words_merged
   for edit row in list {
     if row.header() == last.header() {
       row = copies.share(last_copy)

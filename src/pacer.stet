@@ -20,7 +20,7 @@ const column_slack = 256
 // Words are numbered in 32 bits, and only repacking starts their numbers again.
 const last_comfortable_word = 1 << 31
 
-// Retiring columns only reads the roots. Repacking does that too, and then translates every row.
+// Every chore retires columns, which only reads the roots. Repacking then translates every row.
 // Compacting just copies the rows, which frees the pages that few of them were keeping.
 pub type Chore = retire | compact | repack
 
@@ -68,6 +68,10 @@ pub spec fn Pacer.is_over_limit(self, load: Load) -> Bool {
   4 * load.size > max(doubled, min(320 * load.clocks, 8 << 20)) + (32 << 10)
 }
 
+pub fn Pacer.has_grown(self, load: Load) -> Bool {
+  load.size > max(2 * @size_after_repacking + slack, load.allowance())
+}
+
 // Growth keeps memory within twice what was last needed. Work catches the clocks that are wider
 // than they need be but take little memory, as after most of the history has been released.
 pub fn Pacer.check(edit self, load: Load) -> Chore? {
@@ -77,18 +81,17 @@ pub fn Pacer.check(edit self, load: Load) -> Chore? {
   @calls_until_check = calls_between_checks
   @calls_since_repacking += calls_between_checks
 
-  has_grown = load.size > max(2 * @size_after_repacking + slack, load.allowance())
   work = 2 * @calls_since_repacking + load.words_merged
   has_worked = work > work_per_stored_word * load.size + slack
   if has_worked or load.layout_end > last_comfortable_word { return :repack }
-  if has_grown { return :compact }
+  if @has_grown(load) { return :compact }
 
   new_columns = load.columns - @columns_after_retiring
   if new_columns > columns_per_slot * load.slots + column_slack { :retire } else { none }
 }
 
 pub fn Pacer.note_done(edit self, chore: Chore, load: Load) {
-  if chore is not :compact { @columns_after_retiring = load.columns }
+  @columns_after_retiring = load.columns
   if chore is :repack {
     @size_after_repacking = load.size
     @calls_since_repacking = 0

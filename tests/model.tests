@@ -82,7 +82,7 @@ fn World.apply(edit self, step: Step) {
     }
     :chore(chore) => {
       force(edit @clocks, chore)
-      if chore is not :compact { @expect_only_needed_columns() }
+      @expect_only_needed_columns()
     }
   }
 }

@@ -80,9 +80,7 @@ test "automatic collection keeps the size level as the tasks go by" {
   (early_bytes, _) = run.peaks(work, 40_000)
   (late_bytes, late_columns) = run.peaks(work, 60_000)
   expect late_bytes <= early_bytes * 5 / 4 and late_bytes < 256_000
-
-  // Columns aren't retired while growth is being dealt with by compacting.
-  expect late_columns < if work is :joined { 8000 } else { 1000 }
+  expect late_columns < 1000
 }
 
 // NOTES.md allows four new columns for each handle, plus 256, and they're checked once in 256
