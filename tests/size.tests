@@ -216,3 +216,37 @@ test "columns are retired even while there are always dead clocks to clear" {
 
   expect clocks.usage().columns < 1000 and bytes_kept(clocks) < 256_000
 }
+
+// A bench task waits for each child in turn, so each clock has heard of all the tasks before it.
+fn run_children(edit clocks: Clocks, bench: Task, count: Int, events_each: Int = 1) {
+  for _ in 0..count {
+    child = clocks.spawn(bench)
+    for _ in 0..events_each { _ = clocks.record(child) }
+    clocks.receive(bench, clocks.send(child))
+    clocks.finish(child)
+  }
+}
+
+fn expect_no_growth_in_collect(edit clocks: Clocks) {
+  before = clocks.usage().clock_bytes
+  clocks.collect()
+  expect clocks.usage().clock_bytes < 2 * before
+}
+
+test "clocks stay short when the first task and the last have columns of one width" {
+  var clocks = Clocks.new()
+  bench = clocks.start()
+  run_children(edit clocks, bench, 1, events_each: 2)
+  run_children(edit clocks, bench, 20_000)
+  run_children(edit clocks, bench, 1, events_each: 2)
+  expect_no_growth_in_collect(edit clocks)
+}
+
+test "clocks stay short when a long task has an event at each end of the history" {
+  var clocks = Clocks.new()
+  bench = clocks.start()
+  _ = clocks.record(bench)
+  run_children(edit clocks, bench, 20_000)
+  _ = clocks.record(bench)
+  expect_no_growth_in_collect(edit clocks)
+}
