@@ -250,3 +250,27 @@ test "clocks stay short when a long task has an event at each end of the history
   _ = clocks.record(bench)
   expect_no_growth_in_collect(edit clocks)
 }
+
+// Runs a history in which every task soon hears of every event, and returns the size of its clocks.
+// A few long tasks take turns to wait for a child, and they and the children record at drawn rates.
+fn size_of_known_history(seed: u32, collect_every: Int?) -> Int {
+  var clocks = Clocks.new(:manual), rng = random.new(seed)
+  benches = List.filled_by(rng.between(1, 3), _ => clocks.start())
+  (bench_odds, busy_child_odds) = (1 << rng.below(13), 1 << rng.below(13))
+  for turn in 1..=6000 {
+    bench = benches[turn % benches.size]
+    clocks.receive(bench, clocks.send(benches[(turn - 1) % benches.size]))
+    if rng.below(bench_odds) == 0 { _ = clocks.record(bench) }
+    events_each = if rng.below(busy_child_odds) == 0 { [2, 4, 20][rng.below(3)] } else { 1 }
+    run_children(edit clocks, bench, 1, events_each)
+    if collect_every is some(period) and turn % period == 0 { clocks.collect() }
+  }
+
+  clocks.usage().clock_bytes
+}
+
+// Collecting often matters too, since a little stretching each time would add up.
+test "collecting never makes the clocks much larger than they'd be without it" (seed: u32) {
+  period = [300, 2000, 6000][seed % 3]
+  expect size_of_known_history(seed, period) < 2 * size_of_known_history(seed, none)
+}
