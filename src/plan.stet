@@ -10,6 +10,7 @@ import ./lanes { Counter, Lane, counter_fits_lane, counter_has_a_tick, no_counte
 import ./layout { Layout }
 import ./live { LiveLanes, places_keep_order }
 import ./ranks { Ranks, blank_bitmap, is_marked, mark, marks_below }
+import ./rows { shortest_window }
 import ./store { Roots, tracing_finds_what_is_needed }
 
 // Where a live lane goes. Its tick t is at position first_tick + t - 1 of the bitmap of needed
@@ -293,7 +294,10 @@ fn place_columns(
 
     tally = tallies[name]
     if tally.last != index { continue }
-    lane = layout.add_lane(width_after_collection(is_running[index], tally.ticks))
+
+    // No row can leave a word out until it has all of its lanes, so they have to be of one age.
+    recent_word = layout.end().saturating_sub(shortest_window)
+    lane = layout.add_lane(width_after_collection(is_running[index], tally.ticks), recent_word)
     layout.set_last_tick(lane, tally.ticks)
     moves[index].to = lane
   }
