@@ -22,6 +22,7 @@
 - Only `record`, `receive` and `observe` collect automatically, and they check once in 256 calls.
 - An automatic collection retires columns when there are four new ones for each slot in the tables of handles, plus 256. A retired column's bits stay in `usage().bytes_per_clock` until no older column is left, or until the next repacking.
 - It also renumbers and repacks when the stored size has doubled since it last did, plus 32 kB, or when the calls since then have done 64 times as much work as that size. Growth is ignored below 320 bytes for each task, message and event, or 8 MB if that's less. If over a quarter of the size is dead clocks in pages that are still in use, it first moves the live ones together, and only repacks if that isn't enough. Either way it retires columns too.
+- A repacking only joins a long task's lanes if the clocks are long anyway. Otherwise `usage().bytes_per_clock` counts each lane that has a held event, though no stored clock has them all.
 - Repacking briefly needs two bits for each event that was recorded since the last time, held or not, by the tasks whose columns stay. That only matters if collection is manual and rare.
 - If collection is manual, memory can grow with each event as well as each task, by up to 16 bytes, since a long task's counter may move on to a new place. `collect` gives that back.
 - `usage().clock_bytes` counts the pages that hold the clocks, which are 8 kB or more, so it includes dead clocks that share a page with a live one. Each handle also takes a few words. A table of handles only shrinks as far as its last slot in use, or one that has been reused about 2^31 times.

@@ -163,6 +163,30 @@ test "a column is as narrow as its number of held events allows" {
   expect clocks.usage().bytes_per_clock * 8 == 64 * bits
 }
 
+test "a long task's lanes are kept apart among short clocks, and joined when those are gone" {
+  var clocks = Clocks.new(:manual), own = List<Event>(), others = List<Event>()
+  bench = clocks.start()
+  for round in 0..30 {
+    // The lanes get different widths, which mustn't change their order.
+    for _ in 0..[4, 1, 2][round % 3] { own.push(clocks.record(bench)) }
+    for _ in 0..100 {
+      child = clocks.spawn(bench)
+      others.push(clocks.record(child))
+      clocks.receive(bench, clocks.send(child))
+      clocks.finish(child)
+    }
+  }
+
+  clocks.collect()
+  expect clocks.store.columns.links.size > 20 and clocks.usage().columns == 3001
+  expect_sound(clocks)
+
+  for event in others { clocks.release(event) }
+  clocks.collect()
+  expect clocks.store.columns.links.is_empty() and clocks.usage().columns == 1
+  for i in 1..own.size { expect clocks.compare(own[i - 1], own[i]) == :before }
+}
+
 // Runs tasks one after another, and returns an event from each.
 fn run_chain(edit clocks: Clocks, length: Int) -> List<Event> {
   var events = List<Event>(), task = clocks.start()

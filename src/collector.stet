@@ -8,7 +8,8 @@ import ./live { LiveLanes }
 import ./mover { move_rows, rows_in_use }
 import ./pacer { Chore, Load }
 import ./plan {
-  Plan, destination_is_in_use, needed_tick_stays, new_tick_is_needed, plan_keeps_order,
+  Plan, destination_is_in_use, links_keep_order, needed_tick_stays, new_tick_is_needed,
+  plan_keeps_order,
 }
 import ./rows { Row }
 import ./slots { Handle }
@@ -16,13 +17,12 @@ import ./store { Root, Roots, Store }
 import ./translator { Translator }
 
 // Whether the layout counts just the ticks of the held events, and each running task's last. So a
-// column is there exactly when its task is running or one of its events is held, and its last tick
-// is the number of those.
+// column is there exactly when its task is running or one of its events is held, and has a tick for
+// each of those.
 pub spec fn counts_just_needed_ticks(columns: Columns, roots: Roots) -> Bool {
-  columns.links.is_empty()
-    and (every counter: Counter {
-      if roots.needs(counter) { columns.layout.has_counted(counter) }
-    })
+  (every counter: Counter {
+    if roots.needs(counter) { columns.layout.has_counted(counter) }
+  })
     and every lane: Lane {
       if columns.layout.is_lane(lane) {
         every tick in 1..=columns.layout.last_tick(lane) { roots.needs_tick(lane, tick) }
@@ -39,6 +39,8 @@ pub spec fn leaves_new_lanes_blank(layout: Layout, roots: Roots) -> Bool {
 
 // Whether each root's counter has reached just the needed events that it had before, and is in the
 // same column as just those that it was. That leaves out counters whose lanes weren't needed.
+// One may be dropped if it had reached no needed event in its own lane, which is all that a
+// comparison reads it for.
 pub spec fn keeps_order(was: Columns, old_roots: Roots, now: Columns, roots: Roots) -> Bool {
   every root: Root {
     every needed: Root {
@@ -49,14 +51,25 @@ pub spec fn keeps_order(was: Columns, old_roots: Roots, now: Columns, roots: Roo
           and old_roots.needs_lane(was.layout.lane_for(counter)) {
         roots.counter_of(needed) is some(new_event)
           and roots.counter_of(root) is some(new_counter)
-          and has_reached(now.layout, now.links, new_counter, new_event)
-            == has_reached(was.layout, was.links, counter, event)
-          and (new_counter == no_counter
-            or share_column(now.layout, now.links, new_counter, new_event)
-              == share_column(was.layout, was.links, counter, event))
+          and is_same_order(was, counter, event, now, new_counter, new_event)
       }
     }
   }
+}
+
+spec fn is_same_order(
+  was: Columns,
+  counter: Counter,
+  event: Counter,
+  now: Columns,
+  new_counter: Counter,
+  new_event: Counter,
+) -> Bool {
+  if new_counter == no_counter { return not has_reached(was.layout, [], counter, event) }
+  has_reached(now.layout, now.links, new_counter, new_event)
+      == has_reached(was.layout, was.links, counter, event)
+    and share_column(now.layout, now.links, new_counter, new_event)
+      == share_column(was.layout, was.links, counter, event)
 }
 
 // Returns the chore that it did, since repacking takes the place of compacting if that frees too
@@ -151,11 +164,12 @@ fn repack(
   claim counts_just_needed_ticks(store.columns, roots)
     and leaves_new_lanes_blank(store.columns.layout, roots)
 
-  (plan, layout) = Plan.new(store.columns, live, roots)
+  joins = is_worth_joining(store, live, rows)
+  (plan, layout) = Plan.new(store.columns, live, roots, joins)
   prove every counter: Counter {
     layout.is_whole(plan.destination(store.columns.layout, counter))
   } by {
-    destination_is_in_use(plan, store.columns, roots, layout, counter)
+    destination_is_in_use(plan, plan.columns, roots, layout, counter)
   }
 
   move_counters(edit roots, plan, store.columns.layout, layout)
@@ -170,10 +184,20 @@ fn repack(
     translator.translate(plan, store.columns.layout, edit stored, row)
   })
 
-  store.columns = Columns.new(take translator.new_layout, store.columns.count)
+  store.columns = Columns.new(take translator.new_layout, store.columns.count, copy plan.new_links)
   store.rows.words_merged = 0
   roots.trim()
   proof moving_keeps_the_rules(plan, old store.columns, old roots, planned, store.columns, roots)
+}
+
+// A joined column goes where its last lane was, so each row that has any of its events has to reach
+// that far, however short it was. That only pays if the rows are long anyway: on average, each has
+// as many live lanes in its window as there are columns.
+fn is_worth_joining(store: Store, live: LiveLanes, rows: [Row]) -> Bool {
+  stored_lanes = rows.sum(
+    row => live.count_before(store.rows.end(row)) - live.count_before(store.rows.first(row))
+  )
+  stored_lanes >= store.columns.count * rows.size
 }
 
 fn move_counters(edit roots: Roots, plan: Plan, old_layout: Layout, new_layout: Layout) {

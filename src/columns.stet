@@ -1,8 +1,8 @@
 // A column belongs to one task, and counts the events that the task has recorded.
 //
 // Most columns are one short lane, and nothing else is stored about them. A column that fills its
-// lane, or finds it closed, goes on in a later one, which counts from zero again, until a
-// collection joins them. So a clock that has reached any event of a lane has reached the column's
+// lane, or finds it closed, goes on in a later one, which counts from zero again. A collection may
+// join them. So a clock that has reached any event of a lane has reached the column's
 // earlier lanes.
 part proofs/columns
 
@@ -87,10 +87,16 @@ pub type Columns {
   pub readonly links: List<Link> = [],
 }
 
-// Returns columns that each have one lane.
-pub fn Columns.new(take layout: Layout = Layout.new(), count: Int = 0) -> Columns {
-  Columns { layout, count }
+pub fn Columns.new(
+  take layout: Layout = Layout.new(),
+  count: Int = 0,
+  take links: List<Link> = [],
+) -> Columns {
+  Columns { layout, count, links }
 }
+
+// Returns the same lanes, each as a column of its own.
+pub spec fn Columns.without_links(self) -> Columns { Columns { ..self, links: [] } }
 
 // Returns how wide a column has to be once its ticks are numbered from 1. A finished task's column
 // will never count higher, so it needs no spare room.

@@ -303,6 +303,9 @@ pub fn Layout.add_short_lane(edit self) -> Lane {
 pub fn Layout.add_lane(edit self, width: Width, lowest_word: u32 = 0) -> Lane {
   claim result.width == width and @has_added(old self, result) and @first == old @first
   claim every word: u32 { @latest_of(word) == (old self).latest_of(word) }
+  claim every lane: Lane {
+    if (old self).is_in_use(lane) and lane.word <= lowest_word { lane.precedes(result) }
+  }
 
   spare = @spare[Int(width)]
   lane = if spare is some(next) and next.word >= max(lowest_word, @first_open) {

@@ -22,6 +22,10 @@ pub spec fn LiveLanes.place_of(self, lane: Lane) -> Int {
   marks_below(@marks.words, @position_of(lane))
 }
 
+pub spec fn LiveLanes.is_listed(self, lanes: [Lane], lane: Lane) -> Bool {
+  lanes.get(@place_of(lane)) == lane
+}
+
 // Whether a list has each live lane, in order.
 pub spec fn LiveLanes.lists(self, layout: Layout, lanes: [Lane]) -> Bool {
   (every at, lane in lanes {
@@ -96,6 +100,11 @@ pub inline fn LiveLanes.index_of(self, lane: Lane) -> Int {
   claim result == @place_of(lane)
 
   @marks.below(position(lane, @first_word))
+}
+
+// Returns the number of live lanes before a word.
+pub fn LiveLanes.count_before(self, word: u32) -> Int {
+  @marks.below(32 * Int(word.saturating_sub(@first_word)))
 }
 
 // Returns the first word that has a live lane.

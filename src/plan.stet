@@ -3,6 +3,9 @@
 // A comparison only asks whether a clock has reached the tick of a held event, and a running task
 // counts on from its last tick. Those ticks are the needed ones. A lane is live if it has any, and
 // a counter matters only for how many of its column's it has reached. That count is its new value.
+//
+// A plan either joins each column's lanes into one, or keeps them apart. Then it counts each lane
+// as if it were a column, and the links move with the lanes.
 part proofs/plan, proofs/order, proofs/sums
 
 import ./columns { Columns, Link, column_of, has_reached, share_column, width_after_collection }
@@ -26,7 +29,10 @@ pub type Plan {
   pub readonly moves: List<Move>,
   needed_ticks: Ranks,
 
-  // What it was made from, and the layout that it leads to.
+  // The links between the new lanes.
+  pub readonly new_links: List<Link>,
+
+  // What it was made from, with just the links that it joins, and the layout that it leads to.
   pub readonly columns: ProofOnly<Columns>,
   pub readonly roots: ProofOnly<Roots>,
   pub readonly new_layout: ProofOnly<Layout>,
@@ -76,6 +82,28 @@ pub spec fn Plan.is_right(self, columns: Columns, roots: Roots, new_layout: Layo
     }
 }
 
+// Returns where a live lane goes.
+pub spec fn Plan.new_lane(self, lane: Lane) -> Lane {
+  @moves.get(@live.place_of(lane))?.to else lane
+}
+
+// Whether the links have moved with their lanes, and each column's lanes are still in order.
+pub spec fn Plan.keeps_links(self, links: [Link]) -> Bool {
+  @new_links.size == links.size
+    and (every at, link in links {
+      @live.is_listed(@lanes, link.from)
+        and @live.is_listed(@lanes, link.to)
+        and @new_links[at] == Link { from: @new_lane(link.from), to: @new_lane(link.to) }
+    })
+    and every j, later in @moves {
+      every i in 0..j {
+        if column_of(links, @moves[i].from) == column_of(links, later.from) {
+          @moves[i].to.precedes(later.to)
+        }
+      }
+    }
+}
+
 spec fn has_counted(layout: Layout, roots: Roots) -> Bool {
   every counter: Counter {
     if roots.needs(counter) { layout.has_counted(counter) }
@@ -101,36 +129,52 @@ spec fn Move.has_marks(self, marks: Ranks, layout: Layout, roots: Roots) -> Bool
 type Tally { ticks: u32 = 0, last: Size = 0 }
 
 // Returns a plan, and the layout that it leads to.
-pub fn Plan.new(columns: Columns, take live: LiveLanes, roots: Roots) -> (Plan, Layout) {
+pub fn Plan.new(
+  columns: Columns,
+  take live: LiveLanes,
+  roots: Roots,
+  joins: Bool,
+) -> (Plan, Layout) {
   proved require live.is_exact(columns.layout, roots)
 
-  claim result.0.is_right(columns, roots, result.1)
-  claim result.0.columns == columns and result.0.roots == roots and result.0.new_layout == result.1
+  spec counted = if joins { columns } else { columns.without_links() }
+  claim result.0.is_right(counted, roots, result.1)
+  claim result.0.columns == counted and result.0.roots == roots and result.0.new_layout == result.1
+  claim if joins { result.0.new_links.is_empty() } else { result.0.keeps_links(columns.links) }
 
+  joined_links: [Link] = if joins { columns.links } else { [] }
+  kept_links: [Link] = if joins { [] } else { columns.links }
   lanes = live.list(columns.layout)
   var (moves, tick_count) = line_up_ticks(columns.layout, lanes)
   needed_ticks =
     mark_needed_ticks(columns.layout, live, proof_only(lanes), moves, tick_count, roots)
-  names = name_columns(columns.links, live, lanes)
+  names = name_columns(joined_links, live, lanes)
   prove every at, name in names {
     every end in 0..=lanes.size {
       ticks_named(moves, columns.layout, needed_ticks, names, name, end)
-        == column_ticks(columns, roots, lanes, lanes[name], end)
+        == column_ticks(counted, roots, lanes, lanes[name], end)
     }
   } by {
-    names_add_up(columns, roots, lanes, moves, needed_ticks, names, at, lanes.size)
+    names_add_up(counted, roots, lanes, moves, needed_ticks, names, at, lanes.size)
   }
 
   tallies = add_up_ticks(edit moves, columns.layout, needed_ticks, names)
   is_running = find_running(columns.layout, live, moves.size, roots)
-  new_layout = place_columns(edit moves, names, tallies, is_running)
+  chains = name_columns(kept_links, live, lanes)
+  new_layout = place_columns(edit moves, names, tallies, is_running, chains)
+  new_links = kept_links.map(link => Link {
+    from: moves[live.index_of(link.from)].to,
+    to: moves[live.index_of(link.to)].to,
+  })
+
   (
     Plan {
       live,
       lanes: proof_only(lanes),
       moves,
       needed_ticks,
-      columns: proof_only(columns),
+      new_links,
+      columns: proof_only(counted),
       roots: proof_only(roots),
       new_layout: proof_only(new_layout),
     },
@@ -203,6 +247,9 @@ fn name_columns(links: [Link], live: LiveLanes, lanes: [Lane]) -> List<Size> {
 
   claim result.size == lanes.size
     and every at, name in result { lanes.get(name) == column_of(links, lanes[at]) }
+  claim every link in links {
+    live.is_listed(lanes, link.from) and live.is_listed(lanes, link.to)
+  }
 
   var names = List<Size>.filled_by(lanes.size, index => index)
   for done, link in links {
@@ -251,14 +298,17 @@ fn find_running(layout: Layout, live: LiveLanes, count: Size, roots: Roots) -> L
   is_running
 }
 
-// Gives each column one new lane, in the order of their last lanes.
+// Gives each column one new lane, in the order of their last lanes. Those that have the same name
+// in `chains` will be linked, so they keep their order even if their widths differ.
 fn place_columns(
   edit moves: [Move],
   names: [Size],
   tallies: [Tally],
   is_running: [Bool],
+  chains: [Size],
 ) -> Layout {
   proved require names.size == moves.size and have_last_lanes(names, tallies, names.size)
+  proved require chains.size == moves.size
 
   claim result.first == 0 and counts_only_in(result, moves)
   claim every at, move in moves {
@@ -268,8 +318,17 @@ fn place_columns(
       and every other_at, other in moves { (other.to == move.to) == (names[other_at] == names[at]) }
   }
 
-  var layout = Layout.new()
+  claim keep_chains_in_order(moves, names, tallies, chains, moves.size)
+
+  var layout = Layout.new(), last_words = List.filled(moves.size, u32(0))
   for index, name in names {
+    invariant keep_chains_in_order(moves, names, tallies, chains, index)
+    invariant every at in 0..index {
+      if tallies[names[at]].last == at {
+        last_words.get(chains[at]) is some(word) and moves[at].to.word <= word
+      }
+    }
+
     invariant every word: u32 {
       if layout.latest_of(word) != 0 {
         any at in 0..index { tallies[names[at]].last == at and moves[at].to.word == word }
@@ -297,7 +356,9 @@ fn place_columns(
 
     // No row can leave a word out until it has all of its lanes, so they have to be of one age.
     recent_word = layout.end().saturating_sub(shortest_window)
-    lane = layout.add_lane(width_after_collection(is_running[index], tally.ticks), recent_word)
+    width = width_after_collection(is_running[index], tally.ticks)
+    lane = layout.add_lane(width, max(recent_word, last_words[chains[index]]))
+    last_words[chains[index]] = lane.word
     layout.set_last_tick(lane, tally.ticks)
     moves[index].to = lane
   }

@@ -75,8 +75,11 @@ proof fn moving_keeps_the_rules(
   now: Columns,
   roots: Roots,
 ) {
-  require plan.is_right(was, old_roots, planned), have_moved(plan, was.layout, old_roots, roots)
-  require now.layout.has_only_closed(planned), now.links.is_empty()
+  require plan.is_right(plan.columns, old_roots, planned),
+    have_moved(plan, was.layout, old_roots, roots)
+  require now.layout.has_only_closed(planned), now.links == plan.new_links
+  require plan.columns == was and now.links.is_empty()
+    or plan.columns == was.without_links() and plan.keeps_links(was.links)
 
   claim keeps_order(was, old_roots, now, roots)
   claim counts_just_needed_ticks(now, roots)
@@ -84,9 +87,9 @@ proof fn moving_keeps_the_rules(
 
   needed_roots_have_the_needed_counters(old_roots)
   needed_roots_have_the_needed_counters(roots)
-  closing_keeps_plan(plan, was, old_roots, planned, now.layout)
+  closing_keeps_plan(plan, plan.columns, old_roots, planned, now.layout)
   prove every counter: Counter { now.layout.is_whole(plan.destination(was.layout, counter)) } by {
-    destination_is_in_use(plan, was, old_roots, now.layout, counter)
+    destination_is_in_use(plan, plan.columns, old_roots, now.layout, counter)
   }
 
   prove every event: Counter {
@@ -95,7 +98,7 @@ proof fn moving_keeps_the_rules(
         and roots.needs(plan.destination(was.layout, event))
     }
   } by {
-    needed_tick_stays(plan, was, old_roots, now.layout, event)
+    needed_tick_stays(plan, plan.columns, old_roots, now.layout, event)
   }
 
   prove every lane: Lane {
@@ -103,7 +106,7 @@ proof fn moving_keeps_the_rules(
       if now.layout.is_lane(lane) { roots.needs_tick(lane, tick) }
     }
   } by {
-    new_tick_is_needed(plan, was, old_roots, now.layout, lane, tick)
+    new_tick_is_needed(plan, plan.columns, old_roots, now.layout, lane, tick)
   }
 
   prove every counter: Counter {
@@ -111,17 +114,48 @@ proof fn moving_keeps_the_rules(
       if old_roots.needs(event)
           and was.layout.has_counted(counter)
           and old_roots.needs_lane(was.layout.lane_for(counter)) {
-        (new_counter, new_event) =
-          (plan.destination(was.layout, counter), plan.destination(was.layout, event))
-        has_reached(now.layout, [], new_counter, new_event)
-            == has_reached(was.layout, was.links, counter, event)
-          and (new_counter == no_counter
-            or share_column(now.layout, [], new_counter, new_event)
-              == share_column(was.layout, was.links, counter, event))
+        is_same_order(
+          was,
+          counter,
+          event,
+          now,
+          plan.destination(was.layout, counter),
+          plan.destination(was.layout, event),
+        )
       }
     }
   } by {
-    plan_keeps_order(plan, was, old_roots, now.layout, counter, event)
+    moving_keeps_order(plan, was, old_roots, now, counter, event)
+  }
+}
+
+proof fn moving_keeps_order(
+  plan: Plan,
+  was: Columns,
+  roots: Roots,
+  now: Columns,
+  counter: Counter,
+  event: Counter,
+) {
+  require plan.is_right(plan.columns, roots, now.layout), now.links == plan.new_links
+  require plan.columns == was and now.links.is_empty()
+    or plan.columns == was.without_links() and plan.keeps_links(was.links)
+  require roots.needs(event),
+    was.layout.has_counted(counter),
+    roots.needs_lane(was.layout.lane_for(counter))
+
+  claim is_same_order(
+    was,
+    counter,
+    event,
+    now,
+    plan.destination(was.layout, counter),
+    plan.destination(was.layout, event),
+  )
+
+  plan_keeps_order(plan, plan.columns, roots, now.layout, counter, event)
+  if plan.columns != was or not now.links.is_empty() {
+    links_keep_order(plan, was.links, roots, now.layout, counter, event)
   }
 }
 

@@ -46,6 +46,78 @@ pub proof fn plan_keeps_order(
   }
 }
 
+// The same holds across the lanes of a column that's kept apart, unless the counter is dropped.
+pub proof fn links_keep_order(
+  plan: Plan,
+  links: [Link],
+  roots: Roots,
+  new_layout: Layout,
+  counter: Counter,
+  event: Counter,
+) {
+  spec layout = plan.columns.layout
+
+  require plan.is_right(plan.columns, roots, new_layout),
+    plan.columns.links.is_empty(),
+    plan.keeps_links(links)
+  require roots.needs(event),
+    layout.has_counted(counter),
+    roots.needs_lane(layout.lane_for(counter))
+
+  spec new_counter = plan.destination(layout, counter)
+  spec new_event = plan.destination(layout, event)
+  claim new_counter == no_counter
+    or has_reached(new_layout, plan.new_links, new_counter, new_event)
+        == has_reached(layout, links, counter, event)
+      and share_column(new_layout, plan.new_links, new_counter, new_event)
+        == share_column(layout, links, counter, event)
+
+  spec lane = layout.lane_for(counter)
+  spec event_lane = layout.lane_for(event)
+  plan_keeps_order(plan, plan.columns, roots, new_layout, counter, event)
+  needed_tick_stays(plan, plan.columns, roots, new_layout, event)
+  new_tick_is_a_count(plan, plan.columns, roots, new_layout, counter)
+  new_tick_is_a_count(plan, plan.columns, roots, new_layout, event)
+  places_keep_order(plan.live, event_lane, lane)
+  places_keep_order(plan.live, lane, event_lane)
+  lanes_stay_apart(plan, roots, new_layout)
+  columns_move_whole(plan, links, links.size, lane)
+  columns_move_whole(plan, links, links.size, event_lane)
+}
+
+spec fn Plan.keeps_lanes_apart(self) -> Bool {
+  every a: Lane {
+    every b: Lane {
+      if @live.is_listed(@lanes, a) and @live.is_listed(@lanes, b) {
+        (@new_lane(a) == @new_lane(b)) == (a == b)
+      }
+    }
+  }
+}
+
+proof fn lanes_stay_apart(plan: Plan, roots: Roots, new_layout: Layout) {
+  require plan.is_right(plan.columns, roots, new_layout), plan.columns.links.is_empty()
+
+  claim plan.keeps_lanes_apart()
+}
+
+// A moved lane's column is named by the place where its old column's first lane went.
+proof fn columns_move_whole(plan: Plan, links: [Link], count: Int, lane: Lane) {
+  require plan.keeps_lanes_apart(),
+    plan.keeps_links(links),
+    0 <= count <= links.size,
+    plan.live.is_listed(plan.lanes, lane)
+
+  spec column = column_of(links[..count], lane)
+  claim plan.live.is_listed(plan.lanes, column)
+    and column_of(plan.new_links[..count], plan.new_lane(lane)) == plan.new_lane(column)
+
+  if count > 0 {
+    spec link = links[count - 1]
+    columns_move_whole(plan, links, count - 1, if lane == link.to { link.from } else { lane })
+  }
+}
+
 // Returns how many of its column's needed ticks a counter has reached.
 spec fn Plan.new_tick(self, columns: Columns, roots: Roots, counter: Counter) -> Int {
   lane = columns.layout.lane_for(counter)

@@ -33,6 +33,30 @@ spec fn have_last_lanes(names: [Size], tallies: [Tally], end: Int) -> Bool {
   }
 }
 
+// Whether those of the first `end` moves that were given new lanes are in order within each chain.
+spec fn keep_chains_in_order(
+  moves: [Move],
+  names: [Size],
+  tallies: [Tally],
+  chains: [Size],
+  end: Int,
+) -> Bool {
+  every j, later in moves {
+    every i in 0..j {
+      if j < end
+          and chains.get(i) == chains.get(j)
+          and is_last_lane(names, tallies, i)
+          and is_last_lane(names, tallies, j) {
+        moves[i].to.precedes(later.to)
+      }
+    }
+  }
+}
+
+spec fn is_last_lane(names: [Size], tallies: [Tally], at: Int) -> Bool {
+  names.get(at) is some(name) and tallies.get(name) is some(tally) and tally.last == at
+}
+
 spec fn have_added_up(
   before: [Move],
   moves: [Move],
