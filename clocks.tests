@@ -326,6 +326,18 @@ test "a few held events don't keep the pages of many dead clocks" {
   }
 }
 
+test "the clocks' bytes are still counted after one long clock makes the pages larger" {
+  var clocks = Clocks.new(:manual)
+  _ = run_chain(edit clocks, 1000)
+  before = clocks.usage().clock_bytes
+
+  for _ in 0..20_000 { _ = clocks.record(clocks.start()) }
+  parent = clocks.start()
+  _ = clocks.record(parent)
+  _ = clocks.record(clocks.spawn(parent))
+  expect clocks.usage().clock_bytes >= before > 30_000
+}
+
 test "compacting doesn't forget the work that's been done toward the next repacking" {
   var clocks = Clocks.new(:manual), events = List<Event>()
   for _ in 0..1000 { _ = clocks.record(clocks.start()) }
