@@ -15,7 +15,7 @@ data Run { address: Size, size: Size, users: Int, filling: u32 }
 // A step's number picks one of the live runs. A huge run makes the pages double.
 type Step = allocate(u8) | allocate_huge(u8) | share(u8) | release(u8)
 
-test "no run is overwritten while it has a user" (steps: List<Step>) {
+test "a run is counted, and isn't overwritten, while it has a user" (steps: List<Step>) {
   var pages = Pages.new(), runs = List<Run>()
   for number, step in steps {
     match step {
@@ -37,6 +37,8 @@ test "no run is overwritten while it has a user" (steps: List<Step>) {
         runs.retain(other => other.users > 0)
       }
     }
+
+    expect pages.words_in_use() >= runs.sum(run => run.size)
   }
 
   expect pages.words[..zero_words].all(word => word == 0)
@@ -60,6 +62,8 @@ pub fn expect_page_users(pages: Pages, runs: [(Int, Int)]) {
     expect start + size <= pages.next or start >= pages.limit
   }
 
+  stored_sizes = Map.of_pairs(runs.filter(((start, _)) => start >= zero_words))
+  expect pages.words_in_use() >= stored_sizes.values().sum()
   expect pages.users == users
   expect pages.vacant.sorted()
     == List.filled_by(users.size, page => u32(page)).filter(page => users[page] == 0)
