@@ -19,8 +19,8 @@ pub type Pages {
   pub words: List<u32>,
   page_bits: PageBits = first_page_bits,
 
-  // The first page has the zero words, and is never opened. It and the open page each have an extra
-  // user.
+  // The first page is just the zero words, however large the others are. It and the open page each
+  // have an extra user.
   users: List<Int> = [1],
   vacant: List<u32> = [],
 
@@ -33,15 +33,15 @@ pub type Pages {
 pub spec fn Pages.is_sound(self) -> Bool {
   (every users in @users { users >= 0 })
     and (every page in @vacant { @users.get(page) == 0 })
-    and (@limit == 0 or @users.get((@limit - 1) >> @page_bits) is some(users) and users > 0)
+    and (@limit == 0 or @users.get(@page_of(@limit - 1)) is some(users) and users > 0)
 }
 
 // Whether a word is outside the room that's left, in a page that has a user of some run.
 pub spec fn Pages.is_kept(self, address: Int) -> Bool {
   0 <= address < @words.size
     and not (@next <= address < @limit)
-    and @users.get(address >> @page_bits) is some(users)
-    and users > Int(@limit != 0 and address >> @page_bits == (@limit - 1) >> @page_bits)
+    and @users.get(@page_of(address)) is some(users)
+    and users > Int(@limit != 0 and @page_of(address) == @page_of(@limit - 1))
 }
 
 // Whether the words that an earlier Pages was keeping are as they were, and none is in a range.
@@ -63,11 +63,15 @@ pub fn Pages.new() -> Pages { Pages { words: List.filled(zero_words + reach, u32
 
 fn Pages.page_size(self) -> Size { 1 << @page_bits }
 
+inline fn Pages.page_of(self, address: Int) -> Int { ((address - zero_words) >> @page_bits) + 1 }
+
+fn Pages.start_of(self, page: Int) -> Size { zero_words + (page - 1) * @page_size() }
+
 // Returns how many words are kept from reuse, which includes dead runs beside live ones.
 pub fn Pages.words_in_use(self) -> Int {
   whole = (@users.size - 1 - @vacant.size) * @page_size()
   if @limit == 0 { return whole }
-  is_used = @users[(@limit - 1) >> @page_bits] > 1
+  is_used = @users[@page_of(@limit - 1)] > 1
   whole - if is_used { @limit - @next } else { @page_size() }
 }
 
@@ -86,10 +90,10 @@ pub inline fn Pages.allocate(edit self, size: Size) -> Size {
 }
 
 // Adds a user to the run that has this address in it.
-pub inline fn Pages.share(edit self, address: Size) { @users[address >> @page_bits] += 1 }
+pub inline fn Pages.share(edit self, address: Size) { @users[@page_of(address)] += 1 }
 
 pub inline fn Pages.release(edit self, address: Size) {
-  page = address >> @page_bits
+  page = @page_of(address)
   @users[page] -= 1
   if @users[page] == 0 { @vacate(page) }
 }
@@ -120,12 +124,12 @@ fn Pages.open_page(edit self, run_size: Size) {
   page = @vacant.pop() else u32(@users.size)
   @users.grow_to(Int(page) + 1, 0)
   @users[page] = 1
-  @next = Int(page) * @page_size()
+  @next = @start_of(page)
   @limit = @next + @page_size()
-  @words.grow_to(@users.size * @page_size() + reach, 0)
+  @words.grow_to(@start_of(@users.size) + reach, 0)
 }
 
-// Joins the pages in pairs, which moves no run.
+// Joins the pages after the first in pairs, which moves no run.
 fn Pages.double_page_size(edit self) {
   claim @words == old @words
     and @limit == old @limit
@@ -139,8 +143,8 @@ fn Pages.double_page_size(edit self) {
 
   @page_bits += 1
   @users = List.filled_by(
-    @users.size.ceil_div(2),
-    page => @users[2 * page] + (@users.get(2 * page + 1) else 0),
+    @users.size / 2 + 1,
+    page => (@users.get(2 * page - 1) else 0) + (@users.get(2 * page) else 0),
   )
   @vacant.clear()
   for page, users in reverse @users {

@@ -55,10 +55,10 @@ test "a run is counted, and isn't overwritten, while it has a user" (steps: List
 pub fn expect_page_users(pages: Pages, runs: [(Int, Int)]) {
   var users = List.filled(pages.users.size, 0)
   users[0] += 1
-  if pages.limit != 0 { users[(pages.limit - 1) >> pages.page_bits] += 1 }
+  if pages.limit != 0 { users[pages.page_of(pages.limit - 1)] += 1 }
   for (start, size) in runs {
-    users[start >> pages.page_bits] += 1
-    expect start >> pages.page_bits == (start + size - 1) >> pages.page_bits
+    users[pages.page_of(start)] += 1
+    expect pages.page_of(start) == pages.page_of(start + size - 1)
     expect start + size <= pages.next or start >= pages.limit
   }
 

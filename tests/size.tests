@@ -79,7 +79,9 @@ test "automatic collection keeps the size level as the tasks go by" {
   var run = Run.new(each(Straggler.all))
   (early_bytes, _) = run.peaks(work, 40_000)
   (late_bytes, late_columns) = run.peaks(work, 60_000)
-  expect late_bytes <= early_bytes * 5 / 4 and late_bytes < 256_000
+
+  // Memory is taken a page at a time, and one is over a quarter of the smallest runs' size.
+  expect late_bytes <= max(early_bytes * 5 / 4, early_bytes + 8192) and late_bytes < 256_000
   expect late_columns < 1000
 }
 
