@@ -133,7 +133,7 @@ pub fn Clocks.start(edit self) -> Task {
 }
 
 // Starts a task that comes after all that its parent has done or learned so far.
-pub fn Clocks.spawn(edit self, parent: Task) -> Task fails Stale {
+pub inline fn Clocks.spawn(edit self, parent: Task) -> Task fails Stale {
   claim if (old self).is_running(parent) { succeeds } else { fails :finished_task }
   claim if succeeds { @is_running(result) and not (old self).is_running(result) }
   claim if succeeds { @keeps_handles(old self, :task(result)) }
@@ -144,7 +144,7 @@ pub fn Clocks.spawn(edit self, parent: Task) -> Task fails Stale {
 }
 
 // Ends a task. Its held events can still be compared, and its messages can still be received.
-pub fn Clocks.finish(edit self, task: Task) fails Stale {
+pub inline fn Clocks.finish(edit self, task: Task) fails Stale {
   claim if (old self).is_running(task) { succeeds } else { fails :finished_task }
   claim if succeeds {
     @has_finished(task) and @keeps_handles(old self, :task(task))
@@ -167,7 +167,7 @@ pub inline fn Clocks.record(edit self, task: Task) -> Event fails Stale {
 }
 
 // Forgets an event. Any order that passed through it still holds between the others.
-pub fn Clocks.release(edit self, event: Event) fails Stale {
+pub inline fn Clocks.release(edit self, event: Event) fails Stale {
   claim if (old self).is_held(event) { succeeds } else { fails :released_event }
   claim if succeeds {
     @has_released(event) and @keeps_handles(old self, :event(event))
@@ -178,7 +178,7 @@ pub fn Clocks.release(edit self, event: Event) fails Stale {
 }
 
 // Makes a message that carries all that a task has done or learned so far.
-pub fn Clocks.send(edit self, sender: Task) -> Message fails Stale {
+pub inline fn Clocks.send(edit self, sender: Task) -> Message fails Stale {
   claim if (old self).is_running(sender) { succeeds } else { fails :finished_task }
   claim if succeeds {
     @is_undelivered(result) and not (old self).is_undelivered(result)
@@ -243,7 +243,7 @@ pub fn Clocks.observe(edit self, task: Task, event: Event) fails Stale {
 }
 
 // Says whether the first event happened before the second, after it, or concurrently with it.
-pub fn Clocks.compare(self, first: Event, second: Event) -> Order fails Stale {
+pub inline fn Clocks.compare(self, first: Event, second: Event) -> Order fails Stale {
   claim if @is_held(first) and @is_held(second) { succeeds } else { fails :released_event }
 
   // The answer is what the two clocks say, if they're well formed.
