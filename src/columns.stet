@@ -102,6 +102,9 @@ pub spec fn Columns.without_links(self) -> Columns { Columns { ..self, links: []
 // will never count higher, so it needs no spare room.
 pub fn width_after_collection(is_running: Bool, ticks: u32) -> Width {
   claim ticks <= result.largest
+  claim every width: Width {
+    if not is_running and ticks <= width.largest { result.bits <= width.bits }
+  }
 
   Width.holding(if is_running { max(ticks.saturating_add(1), short_width.largest) } else { ticks })
 }
