@@ -253,6 +253,7 @@ fn name_columns(links: [Link], live: LiveLanes, lanes: [Lane]) -> List<Size> {
 
   var names = List<Size>.filled_by(lanes.size, index => index)
   for done, link in links {
+    // The names are those that the links so far would give.
     invariant names.size == lanes.size
       and every at, name in names { lanes.get(name) == column_of(links[..done], lanes[at]) }
 

@@ -176,6 +176,8 @@ pub fn Slots.trim(edit self) {
   while @slots.last() is some(last) and last.tag.slot() != @slots.size - 1 {
     invariant @slots.size <= old @slots.size
       and old @first_generation <= @first_generation < worn_out
+
+    // A slot that's given up was vacant, and later ones will start at its generation or above.
     invariant every i, slot in old @slots {
       if i < @slots.size {
         identical(@slots[i], slot)

@@ -33,6 +33,7 @@ pub proof fn setting_a_lane(word: u32, lane: Lane, tick: u32, other: Lane) {
   counter_fits_lane(lane, tick)
   masks_are_apart(lane.width, lane.shift, other.shift)
   if other.shift == lane.shift {
+    // This lane has just the new tick's bits.
     tick_is_under_mask(lane, changed, lane.counter(tick).value())
   } else {
     // The other lane's bits are untouched. Without this step, the proof takes a long search.

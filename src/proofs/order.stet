@@ -79,7 +79,6 @@ pub proof fn links_keep_order(
   new_tick_is_a_count(plan, plan.columns, roots, new_layout, counter)
   new_tick_is_a_count(plan, plan.columns, roots, new_layout, event)
   places_keep_order(plan.live, event_lane, lane)
-  places_keep_order(plan.live, lane, event_lane)
   lanes_stay_apart(plan, roots, new_layout)
   columns_move_whole(plan, links, links.size, lane)
   columns_move_whole(plan, links, links.size, event_lane)

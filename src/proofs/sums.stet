@@ -45,8 +45,6 @@ pub proof fn rank_is_a_count(plan: Plan, at: Int, tick: Int) {
   spec last = plan.columns.layout.last_tick(move.from)
   claim plan.rank_of(move, tick) == plan.roots.needed_ticks(move.from, tick)
   claim plan.rank_of(move, tick) <= plan.rank_of(move, last)
-
-  ranks_count_needed_ticks(move, plan.needed_ticks, plan.columns.layout, plan.roots, last)
 }
 
 pub proof fn changing_one_rank(plan: Plan, ranks: [u32], at: Int, rank: u32, lane: Lane, end: Int) {
