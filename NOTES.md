@@ -4,6 +4,9 @@
 - **When does a remembered event "need" a column?** Here, when it was recorded in that column, since comparing two events reads only their own two columns. So an event that merely came after a finished task doesn't keep that task's column, and neither does an undelivered message from it.
 - **Who starts a collection?** The spec doesn't say. Here the package does, as the clocks grow, unless the caller turns that off. The caller can also collect at any time.
 - **Does every collection have to renumber and repack?** Here `collect` always does. An automatic one always traces and retires columns, but only repacks when the clocks have grown, since clocks that leave out the columns they've completed often stay small without it.
+- **Should a handle from another `Clocks` be refused?** Here it isn't, and it can give a wrong answer with no warning, since every `Clocks` numbers its handles alike. Refusing it would take an identity in each handle, from the caller or from a random source.
+- **Is n² bits for n held events small enough?** That's what they can take when some held event is never heard of, as when children aren't waited for. It's tied to the retained history, as the spec asks, but only sparse clocks would keep it near n.
+- **Should `collect` give back all of a table of handles?** Here one late handle keeps every slot before it, which is an exception to rule 5. After a million events are released but the last, that's 24 MB, and each `collect` takes 15 ms. Handles that could move would cost a lookup in every call.
 
 ## Rules that must always hold
 1. One event is before another exactly when a chain of steps within tasks, spawns and deliveries leads from the first to the second.
