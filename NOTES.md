@@ -1,32 +1,40 @@
 # Notes
 
 ## Open questions about the spec
-- **When does a remembered event "need" a column?** Here, when it was recorded in that column, since comparing two events reads only their own two columns. So an event that merely came after a finished task doesn't keep that task's column, and neither does an undelivered message from it.
-- **Who starts a collection?** The spec doesn't say. Here the package does, as the clocks grow, unless the caller turns that off. The caller can also collect at any time.
-- **Does every collection have to renumber and repack?** Here `collect` always does. An automatic one always traces and retires columns, but only repacks when the clocks have grown, since clocks that leave out the columns they've completed often stay small without it.
-- **Should a handle from another `Clocks` be refused?** Here it isn't, and it can give a wrong answer with no warning, since every `Clocks` numbers its handles alike. Refusing it would take an identity in each handle, from the caller or from a random source.
-- **Is n² bits for n held events small enough?** That's what they can take when some held event is never heard of, as when children aren't waited for. It's tied to the retained history, as the spec asks, but only sparse clocks would keep it near n.
-- **Should `collect` give back all of a table of handles?** Here one late handle keeps every slot before it, which is an exception to rule 5. After a million events are released but the last, that's 24 MB, and each `collect` takes 15 ms. Handles that could move would cost a lookup in every call.
+There are none.
 
 ## Rules that must always hold
 1. One event is before another exactly when a chain of steps within tasks, spawns and deliveries leads from the first to the second.
 2. Collection never changes the answer for two held events. That includes events that are recorded later, and order that was still in an undelivered message when it ran.
-3. A column is reused only when its task has ended and none of its events is held.
+3. A column is reused only when its task has ended and none of its events is held. An event only needs the column that it was recorded in. So one that merely came after a finished task doesn't keep that task's column, and neither does an undelivered message from it.
 4. A new task never inherits the ordering of a column's previous owner.
-5. After `collect`, the clocks' size depends on what is retained, and not on how many tasks or events there have been. Automatic collection keeps it within a bound that depends on the same.
+5. After `collect`, the clocks' size depends on what is retained, and not on how many tasks or events there have been. Automatic collection keeps it within a bound that depends on the same. The exception is that a table of handles can stay as large as it once was until its late handles go, since one late handle keeps every slot before it.
 6. A finished task, a spent message or a released event is refused, and never mistaken for a newer one. A refused call changes nothing.
 7. No event is ever counted in a word that some clock has left out as complete, or that clock would seem to come after it. So the layout is closed before a row's window by the time that the row is made, and a task whose lane is closed goes on in a new one.
+8. A running task has seen a held event exactly when its next event would come after it.
+9. Once the clocks are sealed, they stay sealed, and no task starts without a parent.
+10. A held event is settled exactly when the clocks are sealed and every running task has seen it, even one that has never recorded. Finished tasks and undelivered messages don't count. The list of settled events has each of them once, and no other.
+11. A settled event is before every event that's recorded afterward, and stays settled until it's released. So releasing it never hides a race with a later event.
+12. No collection changes what's seen or settled. Asking changes nothing: it records no event, takes no column and starts no collection.
 
 ## Other rules that a user would notice
 - A task takes no column until it records an event. It then keeps that column while it runs, even if none of its events is held.
 - Sending, receiving and spawning aren't events. To compare one, record an event beside it.
 - A task may receive its own message, and messages may be received in any order.
 - If both of a call's handles are stale, the failure names the first.
+- Asking whether a task has seen an event takes constant time. Listing the settled events takes no longer than a few collections, even with 2,000 tasks running and 100,000 events held. A checker that never asks pays nothing for either.
+- The package starts collections as the clocks grow, unless the caller turns that off. The caller can also collect at any time.
 - Only `record`, `receive` and `observe` collect automatically, and they check once in 256 calls.
+- `collect` always renumbers and repacks. An automatic collection always traces and retires columns, but only repacks as below, since clocks that leave out the columns they've completed often stay small without it.
 - An automatic collection retires columns when there are four new ones for each slot in the tables of handles, plus 256. A retired column's bits stay in `usage().bytes_per_clock` until no older column is left, or until the next repacking.
 - It also renumbers and repacks when the stored size has doubled since it last did, plus 32 kB, or when the calls since then have done 64 times as much work as that size. Growth is ignored below 320 bytes for each task, message and event, or 8 MB if that's less. If over a quarter of the size is dead clocks in pages that are still in use, it first moves the live ones together, and only repacks if that isn't enough. Either way it retires columns too.
 - A repacking only joins a long task's lanes if the clocks are long anyway. Otherwise `usage().bytes_per_clock` counts each lane that has a held event, though no stored clock has them all.
 - Repacking briefly needs two bits for each event that was recorded since the last time, held or not, by the tasks whose columns stay. That only matters if collection is manual and rare.
 - If collection is manual, memory can grow with each event as well as each task, by up to 16 bytes, since a long task's counter may move on to a new place. `collect` gives that back.
-- `usage().clock_bytes` counts the pages that hold the clocks, which are 8 kB or more, so it includes dead clocks that share a page with a live one. Each handle also takes a few words. A table of handles only shrinks as far as its last slot in use, or one that has been reused about 2^31 times.
+- `usage().clock_bytes` counts the pages that hold the clocks, which are 8 kB or more, so it includes dead clocks that share a page with a live one. Each handle also takes a few words.
+
+## Limits
+- A handle from another `Clocks` isn't refused, and can give a wrong answer with no warning, since every `Clocks` numbers its handles alike.
+- n held events can take n² bits when one of them is never heard of, as when a child isn't waited for.
+- A table of handles only shrinks as far as its last slot in use, or one that has been reused about 2^31 times. After a million events are released but the last, that's 24 MB, and each `collect` takes 15 ms.
 - Slots are numbered in 32 bits, so 2^32 tasks, messages or events at one time panic. So may more than 2^32 columns, or moves of a counter, between two manual collections. There's no practical limit on how many there are over time.
