@@ -105,6 +105,25 @@ spec fn Clocks.has_released(self, event: Event) -> Bool {
   @roots.events.has_expired(event.handle)
 }
 
+// Whether each running task's clock is well formed, and each held event's is too.
+spec fn Clocks.is_well_formed(self) -> Bool {
+  (every handle: Handle {
+    if @roots.tasks.get(handle) is some(clock) {
+      @store.rows.is_well_formed(@store.columns.layout, clock.vector())
+    }
+  })
+    and every handle: Handle {
+      if @roots.events.get(handle) is some(stamp) { @store.can_compare(stamp) }
+    }
+}
+
+// Whether a running task's clock has reached a held event.
+spec fn Clocks.has_reached(self, task: Task, event: Event) -> Bool {
+  @roots.tasks.get(task.handle) is some(clock)
+    and @roots.events.get(event.handle) is some(stamp)
+    and @store.is_after(clock.vector(), stamp)
+}
+
 spec type Changed = nothing | task(Task) | message(Message) | event(Event)
 
 // Whether the same handles are in use as before, apart from the one that's named.
@@ -278,6 +297,24 @@ pub inline fn Clocks.compare(self, first: Event, second: Event) -> Order fails S
 simd fn order_of(store: Store, a: VectorClock, b: VectorClock) -> Order {
   orders = [Order.concurrent, :before, :after, :same]
   orders[Int(store.reaches(b, a.counter)) + 2 * Int(store.reaches(a, b.counter))]
+}
+
+// Says whether a task's next event would come after a held event, in constant time. A task has seen
+// its own events.
+pub fn Clocks.has_seen(self, task: Task, event: Event) -> Bool fails Stale {
+  claim if not @is_running(task) {
+    fails :finished_task
+  } else if @is_held(event) {
+    succeeds
+  } else {
+    fails :released_event
+  }
+
+  claim if succeeds and @is_well_formed() { result == @has_reached(task, event) }
+
+  clock = @roots.tasks.get(task.handle) else fail :finished_task
+  stamp = @roots.events.get(event.handle) else fail :released_event
+  @store.reaches(clock.vector(), stamp.counter)
 }
 
 // Retires the columns of finished tasks that have no held event, renumbers the ticks that are left,

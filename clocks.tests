@@ -87,6 +87,9 @@ test "stale handles are refused, and change nothing" {
   expect clocks.compare(event, released) fails :released_event
   expect clocks.compare(released, event) fails :released_event
   expect clocks.compare(released, released) fails :released_event
+  expect clocks.has_seen(finished, event) fails :finished_task
+  expect clocks.has_seen(finished, released) fails :finished_task
+  expect clocks.has_seen(task, released) fails :released_event
   expect clocks == untouched
 }
 
@@ -400,6 +403,10 @@ fn check_premises(store: Store, event: VectorClock) {
   tested claim store.columns.layout.has_counted(event.counter) and are_chains(store.columns.links)
 }
 
+fn check_task_premises(store: Store, task: VectorClock) {
+  tested claim store.rows.can_merge(store.columns.layout, task)
+}
+
 test "real clocks meet the conditions of the claims" (seed: u32) {
   var clocks = Clocks.new(), rng = random.new(seed), events = List<Event>()
   var tasks = List.filled_by(4, _ => clocks.start())
@@ -416,4 +423,5 @@ test "real clocks meet the conditions of the claims" (seed: u32) {
   }
 
   clocks.roots.events.each(event => check_premises(clocks.store, event))
+  clocks.roots.tasks.each(task => check_task_premises(clocks.store, task.vector()))
 }

@@ -19,6 +19,10 @@ pub data TaskClock {
   stored_for_children: Counter = no_counter,
 }
 
+pub inline fn TaskClock.vector(self) -> VectorClock {
+  VectorClock { row: @row, counter: @cursor.counter }
+}
+
 // What a message knows, and the task that made its row.
 pub data SentClock { clock: VectorClock, author: Handle }
 

@@ -116,6 +116,17 @@ fn World.expect_true_orders(self) {
       expect @clocks.compare(a.handle, b.handle) == true_order(a, b)
     }
   }
+
+  @expect_true_sightings()
+}
+
+// A task's past is the one that its next event would be given.
+fn World.expect_true_sightings(self) {
+  for event in @events {
+    for task in @tasks {
+      expect @clocks.has_seen(task.handle, event.handle) == task.past.has(event.number)
+    }
+  }
 }
 
 fn World.expect_true_order(self, a: HeldEvent, b: HeldEvent) {
@@ -300,6 +311,7 @@ test "handovers among idle tasks give the model's answers, whenever each chore i
     if rng.below(40) == 0 {
       world.apply(:chore(Chore.all[rng.below(Chore.all.size)]))
       expect_sound(world.clocks)
+      world.expect_true_sightings()
     }
   }
 
