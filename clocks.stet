@@ -38,6 +38,13 @@ Stale is Shown {
   }
 }
 
+// A task with no parent was refused, since the clocks are sealed. Such a call changes nothing.
+pub data Sealed {}
+
+Sealed is Shown {
+  fn text(self) -> Text { "the clocks are sealed, so a new task needs a parent" }
+}
+
 // What a Clocks holds at one moment.
 pub data Usage {
   running_tasks: Int,
@@ -59,7 +66,13 @@ pub data Usage {
 // `collect` does, which lets you choose when to pause.
 pub type Collection = automatic | manual
 
-pub type Clocks { store: Store, roots: Roots, collection: Collection, pacer: Pacer }
+pub type Clocks {
+  store: Store,
+  roots: Roots,
+  collection: Collection,
+  pacer: Pacer,
+  is_sealed: Bool = false,
+}
   // A handle whose life is over never comes back, so it can't be mistaken for a newer one.
   claim every pub method {
     (every task: Task {
@@ -77,6 +90,9 @@ pub type Clocks { store: Store, roots: Roots, collection: Collection, pacer: Pac
   claim every pub method {
     if fails { identical(self, old self) }
   }
+
+  // Sealing can't be undone, and nothing else seals the clocks.
+  claim every pub method except [seal] { @is_sealed == old @is_sealed }
 
 // These are for the claims. A handle that's in use is never one whose life is over.
 spec fn Clocks.is_running(self, task: Task) -> Bool { @roots.tasks.has(task.handle) }
@@ -140,15 +156,27 @@ spec fn Clocks.keeps_handles(self, earlier: Clocks, changed: Changed) -> Bool {
 }
 
 pub fn Clocks.new(collection: Collection = :automatic) -> Clocks {
+  claim not result.is_sealed
+
   Clocks { store: Store.new(), roots: Roots.new(), collection, pacer: Pacer.new() }
 }
 
 // Starts a task that comes after nothing.
-pub fn Clocks.start(edit self) -> Task {
-  claim @is_running(result) and not (old self).is_running(result)
-  claim @keeps_handles(old self, :task(result))
+pub fn Clocks.start(edit self) -> Task fails Sealed {
+  claim fails == old @is_sealed
+  claim if succeeds { @is_running(result) and not (old self).is_running(result) }
+  claim if succeeds { @keeps_handles(old self, :task(result)) }
 
+  if @is_sealed { fail Sealed {} }
   Task { handle: @roots.tasks.insert(@store.blank()) }
+}
+
+// Refuses `start` from now on, for good. A task that comes after nothing could race with anything,
+// so no event is settled until then.
+pub fn Clocks.seal(edit self) {
+  claim identical(self, Clocks { ..old self, is_sealed: true })
+
+  @is_sealed = true
 }
 
 // Starts a task that comes after all that its parent has done or learned so far.

@@ -93,6 +93,23 @@ test "stale handles are refused, and change nothing" {
   expect clocks == untouched
 }
 
+test "sealed clocks refuse a task with no parent, and neither that nor sealing again changes them" {
+  var clocks = Clocks.new()
+  parent = clocks.start()
+  cause = clocks.record(parent)
+  clocks.seal()
+  untouched = copy clocks
+  clocks.seal()
+  expect clocks.start() fails Sealed {}
+  expect clocks == untouched
+
+  child = clocks.spawn(parent)
+  expect clocks.compare(cause, clocks.record(child)) == :before
+  for task in [parent, child] { clocks.finish(task) }
+  clocks.collect()
+  expect clocks.start() fails Sealed {}
+}
+
 test "a finished task's column lasts exactly as long as one of its events is held" {
   var clocks = Clocks.new()
   task = clocks.start()
