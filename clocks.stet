@@ -140,6 +140,18 @@ spec fn Clocks.has_reached(self, task: Task, event: Event) -> Bool {
     and @store.is_after(clock.vector(), stamp)
 }
 
+spec fn Clocks.has_settled(self, event: Event) -> Bool {
+  @is_sealed and @is_held(event) and every task: Task {
+    if @is_running(task) { @has_reached(task, event) }
+  }
+}
+
+spec fn has_no_repeats<T: Exact>(handles: [T]) -> Bool {
+  every j, later in handles {
+    every i in 0..j { not identical(handles[i], later) }
+  }
+}
+
 spec type Changed = nothing | task(Task) | message(Message) | event(Event)
 
 // Whether the same handles are in use as before, apart from the one that's named.
@@ -342,7 +354,60 @@ pub fn Clocks.has_seen(self, task: Task, event: Event) -> Bool fails Stale {
 
   clock = @roots.tasks.get(task.handle) else fail :finished_task
   stamp = @roots.events.get(event.handle) else fail :released_event
-  @store.reaches(clock.vector(), stamp.counter)
+  @store.has_seen(clock, stamp)
+}
+
+// Lists the running tasks that haven't seen a held event, each once, in any order.
+pub fn Clocks.tasks_yet_to_see(self, event: Event) -> List<Task> fails Stale {
+  claim if @is_held(event) { succeeds } else { fails :released_event }
+  claim if succeeds { has_no_repeats(result) }
+  claim if succeeds and @is_well_formed() {
+    every task: Task {
+      result.has(task) == (@is_running(task) and not @has_reached(task, event))
+    }
+  }
+
+  stamp = @roots.events.get(event.handle) else fail :released_event
+  var tasks = List<Task>()
+  for slot in 0..@roots.tasks.capacity() {
+    invariant has_no_repeats(tasks) and every task in tasks { task.handle.slot() < slot }
+    invariant if @is_well_formed() {
+      every task: Task {
+        tasks.has(task)
+          == (task.handle.slot() < slot and @is_running(task) and not @has_reached(task, event))
+      }
+    }
+
+    clock = @roots.tasks.value_at(slot) else continue
+    if not @store.has_seen(clock, stamp) {
+      tasks.push(Task { handle: @roots.tasks.handle_at(slot) })
+    }
+  }
+
+  tasks
+}
+
+// Says whether the clocks are sealed and every running task has seen a held event. It's then before
+// every event that's still to be recorded, so releasing it hides no race with those.
+pub fn Clocks.is_settled(self, event: Event) -> Bool fails Stale {
+  claim if @is_held(event) { succeeds } else { fails :released_event }
+  claim if succeeds and @is_well_formed() { result == @has_settled(event) }
+
+  stamp = @roots.events.get(event.handle) else fail :released_event
+  if not @is_sealed { return false }
+  for slot in 0..@roots.tasks.capacity() {
+    invariant every task: Task {
+      if @is_well_formed() and @is_running(task) and task.handle.slot() < slot {
+        @has_reached(task, event)
+      }
+    }
+
+    clock = @roots.tasks.value_at(slot) else continue
+    prove @is_running(Task { handle: @roots.tasks.handle_at(slot) })
+    if not @store.has_seen(clock, stamp) { return false }
+  }
+
+  true
 }
 
 // Retires the columns of finished tasks that have no held event, renumbers the ticks that are left,

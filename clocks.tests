@@ -90,6 +90,8 @@ test "stale handles are refused, and change nothing" {
   expect clocks.has_seen(finished, event) fails :finished_task
   expect clocks.has_seen(finished, released) fails :finished_task
   expect clocks.has_seen(task, released) fails :released_event
+  expect clocks.tasks_yet_to_see(released) fails :released_event
+  expect clocks.is_settled(released) fails :released_event
   expect clocks == untouched
 }
 

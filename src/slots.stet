@@ -142,6 +142,9 @@ pub inline fn Slots.value_at(self, index: Int) -> T? {
   if slot.tag.slot() == index { slot.value } else { none }
 }
 
+// Returns the handle of a slot that's filled.
+pub inline fn Slots.handle_at(self, index: Size) -> Handle { @slots[index].tag }
+
 // Replaces the value in a slot that's filled.
 pub inline fn Slots.set_at(edit self, index: Size, value: T) {
   claim @keeps_handles(old self) and @capacity() == (old self).capacity()

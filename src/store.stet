@@ -252,11 +252,22 @@ pub inline fn Store.reaches(self, clock: VectorClock, event: Counter) -> Bool {
   @rows.reaches(@columns.layout, clock, event)
 }
 
+// Whether a task's next event would come after an event.
+pub fn Store.has_seen(self, task: TaskClock, event: VectorClock) -> Bool {
+  claim if @rows.is_well_formed(@columns.layout, task.vector()) and @can_compare(event) {
+    result == @is_after(task.vector(), event)
+  }
+
+  @reaches(task.vector(), event.counter)
+}
+
 pub spec fn Store.can_compare(self, event: VectorClock) -> Bool {
   @rows.is_well_formed(@columns.layout, event) and is_event(@columns.layout, event.counter)
 }
 
 // Whether one event's clock has reached another event.
 pub spec fn Store.is_after(self, later: VectorClock, earlier: VectorClock) -> Bool {
+  opaque
+
   @rows.knows_event(@columns.layout, later, earlier.counter)
 }

@@ -120,13 +120,25 @@ fn World.expect_true_orders(self) {
   @expect_true_sightings()
 }
 
-// A task's past is the one that its next event would be given.
+// A task's past is the one that its next event would be given. This also seals a copy of the
+// clocks, so that runs which go on starting tasks can ask what's settled.
 fn World.expect_true_sightings(self) {
+  var sealed = copy @clocks
+  sealed.seal()
   for event in @events {
     for task in @tasks {
       expect @clocks.has_seen(task.handle, event.handle) == task.past.has(event.number)
     }
+
+    unaware = @tasks.filter(task => not task.past.has(event.number)).map(task => task.handle)
+    expect_same_handles(@clocks.tasks_yet_to_see(event.handle), unaware)
+    expect not @clocks.is_settled(event.handle)
+    expect sealed.is_settled(event.handle) == unaware.is_empty()
   }
+}
+
+fn expect_same_handles<T: Key + Copy + Owned>(listed: [T], expected: [T]) {
+  expect listed.size == expected.size and Set.of(listed) == Set.of(expected)
 }
 
 fn World.expect_true_order(self, a: HeldEvent, b: HeldEvent) {

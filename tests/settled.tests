@@ -20,6 +20,16 @@ fn Run.spawn(edit self, parent: Task) -> Task {
   task
 }
 
+fn Run.seal(edit self) {
+  @clocks.seal()
+  @after_call()
+}
+
+fn Run.finish(edit self, task: Task) {
+  @clocks.finish(task)
+  @after_call()
+}
+
 fn Run.record(edit self, task: Task) -> Event {
   event = @clocks.record(task)
   @after_call()
@@ -57,4 +67,21 @@ test "a task has seen its own events, and those that it's told of, inherits or o
   run.observe(c, f)
   expect run.clocks.has_seen(c, f) and not run.clocks.has_seen(b, f)
   expect run.clocks.usage().held_events == 2 and run.clocks.usage().columns == 1
+}
+
+test "a finish can settle an event, and an undelivered message doesn't hold it back" {
+  var run = Run { collects: each(false, true) }
+  a = run.start()
+  (b, c) = (run.spawn(a), run.spawn(a))
+  run.seal()
+  (m, e, n) = (run.send(a), run.record(a), run.send(a))
+  expect run.clocks.tasks_yet_to_see(e).size == 2
+  expect Set.of(run.clocks.tasks_yet_to_see(e)) == Set.of([b, c])
+
+  run.receive(b, n)
+  expect run.clocks.tasks_yet_to_see(e) == [c] and not run.clocks.is_settled(e)
+  run.finish(c)
+  expect run.clocks.is_settled(e)
+  run.receive(b, m)
+  expect run.clocks.is_settled(e)
 }
