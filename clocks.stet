@@ -5,6 +5,7 @@ pub module
 
 import ./src/collector
 import ./src/columns { are_chains }
+import ./src/common { CommonPast }
 import ./src/pacer { Chore, Load, Pacer }
 import ./src/rows { VectorClock }
 import ./src/slots { Handle, no_handle }
@@ -408,6 +409,23 @@ pub fn Clocks.is_settled(self, event: Event) -> Bool fails Stale {
   }
 
   true
+}
+
+// Lists the settled events, each once, in any order. It takes about as long as a collection at
+// most, which is far less than asking about each event.
+pub fn Clocks.settled_events(self) -> List<Event> {
+  var events = List<Event>()
+  if not @is_sealed { return events }
+
+  past = CommonPast.of(@store.rows, @store.columns.layout, @roots.running_clocks())
+  for slot in 0..@roots.events.capacity() {
+    stamp = @roots.events.value_at(slot) else continue
+    if past.has(@store.columns.layout, stamp.counter) {
+      events.push(Event { handle: @roots.events.handle_at(slot) })
+    }
+  }
+
+  events
 }
 
 // Retires the columns of finished tasks that have no held event, renumbers the ticks that are left,

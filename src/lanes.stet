@@ -112,7 +112,13 @@ pub inline fn lane_maximums(a: u32, b: u32, top_bits: u32, top_shift: Shift) -> 
   (a & from_a) | (b & ~from_a)
 }
 
-// Does the same for a byte of 4-bit lanes. Processors have a vector instruction for max on bytes.
+// Returns the smaller of a's and b's counters in each lane, which is whichever isn't the larger.
+pub inline fn lane_minimums(a: u32, b: u32, top_bits: u32, top_shift: Shift) -> u32 {
+  a ^ b ^ lane_maximums(a, b, top_bits, top_shift)
+}
+
+// Like lane_maximums, for a byte of 4-bit lanes. Processors have a vector instruction for max on
+// bytes.
 pub inline fn nibble_maximums(a: u8, b: u8) -> u8 {
   claim result >> 4 == max(a >> 4, b >> 4) and result & 0xf == max(a & 0xf, b & 0xf)
 

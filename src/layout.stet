@@ -1,8 +1,8 @@
 // Says how each word of a clock is divided into lanes, and how far each lane has counted. Lanes are
 // only added at the end, or in a word's spare room, so adding one never touches a stored clock.
 import ./lanes {
-  Counter, Lane, Shift, Width, has_maximums, lane_maximums, merging_gives_maximums, no_counter,
-  masks_are_apart, setting_a_lane,
+  Counter, Lane, Shift, Width, has_maximums, lane_maximums, lane_minimums, merging_gives_maximums,
+  no_counter, masks_are_apart, setting_a_lane,
 }
 
 // A task starts in a short lane, which is enough for most.
@@ -433,6 +433,24 @@ pub inline fn Layout.block_maximums(
   }
 
   block
+}
+
+// Returns the smaller of each counter, given two values of one word.
+pub inline fn Layout.minimums(self, word: u32, a: u32, b: u32) -> u32 {
+  lane_minimums(a, b, @top_bits[@offset(word)], @top_shifts[@offset(word)])
+}
+
+// Lowers each counter of a clock's words to the other's, where that's smaller. Both start at
+// `first`.
+pub simd fn Layout.lower(self, first: u32, edit words: [u32], other: [u32]) {
+  require other.size == words.size
+
+  start = @offset(first)
+  top_bits = @top_bits[start..start + words.size]
+  top_shifts = @top_shifts[start..start + words.size]
+  for i in 0..words.size {
+    words[i] = lane_minimums(words[i], other[i], top_bits[i], top_shifts[i])
+  }
 }
 
 simd fn merge_words(edit words: [u32], other: [u32], top_bits: [u32], top_shifts: [Shift]) {

@@ -53,6 +53,12 @@ pub fn Roots.each_running_counter(self, visit: fn(Counter)) {
   @tasks.each(task => if task.cursor.has_lane() { visit(task.cursor.counter) })
 }
 
+pub fn Roots.running_clocks(self) -> List<VectorClock> {
+  var clocks = List<VectorClock>()
+  @tasks.each(task => clocks.push(task.vector()))
+  clocks
+}
+
 pub spec type Root = task(Handle) | message(Handle) | event(Handle)
 
 // Returns the counter that's beside a root's row.

@@ -135,6 +135,13 @@ fn World.expect_true_sightings(self) {
     expect not @clocks.is_settled(event.handle)
     expect sealed.is_settled(event.handle) == unaware.is_empty()
   }
+
+  expect @clocks.settled_events().is_empty()
+  expect_same_handles(sealed.settled_events(), @seen_by_all().map(event => event.handle))
+}
+
+fn World.seen_by_all(self) -> List<HeldEvent> {
+  @events.filter(event => @tasks.all(task => task.past.has(event.number)))
 }
 
 fn expect_same_handles<T: Key + Copy + Owned>(listed: [T], expected: [T]) {

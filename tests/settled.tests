@@ -1,5 +1,5 @@
 // Which tasks have seen an event, and when it can no longer race.
-import clocks { Clocks, Event, Message, Task }
+import clocks { Clocks, Event, Message, Sealed, Task }
 
 // Makes calls, with a collection after each or with none.
 type Run { clocks: Clocks = Clocks.new(), collects: Bool }
@@ -36,6 +36,11 @@ fn Run.record(edit self, task: Task) -> Event {
   event
 }
 
+fn Run.release(edit self, event: Event) {
+  @clocks.release(event)
+  @after_call()
+}
+
 fn Run.send(edit self, task: Task) -> Message {
   message = @clocks.send(task)
   @after_call()
@@ -44,6 +49,11 @@ fn Run.send(edit self, task: Task) -> Message {
 
 fn Run.receive(edit self, task: Task, message: Message) {
   @clocks.receive(task, message)
+  @after_call()
+}
+
+fn Run.discard(edit self, message: Message) {
+  @clocks.discard(message)
   @after_call()
 }
 
@@ -69,6 +79,23 @@ test "a task has seen its own events, and those that it's told of, inherits or o
   expect run.clocks.usage().held_events == 2 and run.clocks.usage().columns == 1
 }
 
+test "no event is settled until the clocks are sealed" {
+  var run = Run { collects: each(false, true) }
+  a = run.start()
+  e = run.record(a)
+  expect run.clocks.tasks_yet_to_see(e).is_empty()
+  expect not run.clocks.is_settled(e) and run.clocks.settled_events().is_empty()
+
+  for _ in 0..2 { run.seal() }
+  expect run.clocks.is_settled(e)
+  expect run.start() fails Sealed {}
+  expect run.clocks.usage().running_tasks == 1
+
+  f = run.record(run.spawn(a))
+  expect run.clocks.settled_events() == [e] and run.clocks.compare(e, f) == :before
+  expect run.clocks.tasks_yet_to_see(f) == [a]
+}
+
 test "a finish can settle an event, and an undelivered message doesn't hold it back" {
   var run = Run { collects: each(false, true) }
   a = run.start()
@@ -84,4 +111,50 @@ test "a finish can settle an event, and an undelivered message doesn't hold it b
   expect run.clocks.is_settled(e)
   run.receive(b, m)
   expect run.clocks.is_settled(e)
+}
+
+// Spawns a child that records an event, sends a message and finishes.
+fn Run.run_child(edit self, parent: Task) -> (Task, Event, Message) {
+  child = @spawn(parent)
+  (event, message) = (@record(child), @send(child))
+  @finish(child)
+  (child, event, message)
+}
+
+test "an undelivered message doesn't count as seen, and all is settled when no task is running" {
+  var run = Run { collects: each(false, true) }
+  a = run.start()
+  run.seal()
+  (_, x, m) = run.run_child(a)
+  (_, y, n) = run.run_child(a)
+  run.receive(a, n)
+  expect run.clocks.settled_events() == [y] and run.clocks.tasks_yet_to_see(x) == [a]
+  run.discard(m)
+  expect run.clocks.settled_events() == [y]
+
+  run.finish(a)
+  settled = run.clocks.settled_events()
+  expect settled.size == 2 and Set.of(settled) == Set.of([x, y])
+  expect run.clocks.compare(x, y) == :concurrent
+}
+
+test "a new task's event isn't seen in place of a released one, and stale handles are refused" {
+  var run = Run { collects: each(false, true) }
+  a = run.start()
+  run.seal()
+  (finished, b, m) = run.run_child(a)
+  run.receive(a, m)
+  expect run.clocks.is_settled(b)
+  run.release(b)
+  run.clocks.collect()
+  expect run.clocks.usage().columns == 0
+
+  c = run.record(run.spawn(a))
+  expect not run.clocks.has_seen(a, c) and run.clocks.settled_events().is_empty()
+
+  expect run.clocks.has_seen(finished, c) fails :finished_task
+  expect run.clocks.has_seen(finished, b) fails :finished_task
+  expect run.clocks.has_seen(a, b) fails :released_event
+  expect run.clocks.is_settled(b) fails :released_event
+  expect run.clocks.tasks_yet_to_see(b) fails :released_event
 }
