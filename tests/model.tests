@@ -356,3 +356,64 @@ fn World.wake(edit self, idle: u8, listener: u8) {
   @apply(:send(idle))
   @apply(:receive(listener, 0))
 }
+
+// Lists the settled events, checks that no earlier one has left the list, and releases some.
+// `settled` has the number of each that has ever been listed.
+fn World.release_some_settled(edit self, edit rng: random.Rng, edit settled: BitSet) {
+  listed = Set.of(@clocks.settled_events())
+  expect listed == Set.of(@seen_by_all().map(event => event.handle))
+  for event in @events {
+    if settled.has(event.number) { expect listed.has(event.handle) }
+    if listed.has(event.handle) { settled.add(event.number) }
+  }
+
+  released = listed.filter(_ => rng.below(4) == 0)
+  for event in released { @clocks.release(event) }
+  @events.retain(event => not released.has(event.handle))
+}
+
+// Has every task record an event, and checks that none of those races with a settled one.
+fn World.expect_no_hidden_race(edit self, settled: BitSet) {
+  for at in 0..@tasks.size {
+    @record(at)
+    newest = @events[@events.size - 1]
+    expect newest.past.has_all(settled)
+    for event in @events {
+      if settled.has(event.number) {
+        expect @clocks.compare(event.handle, newest.handle) == :before
+      }
+    }
+  }
+}
+
+test "a settled event stays settled, and is before every later event" (
+  seed: u32,
+  collection: Collection,
+) {
+  var rng = random.new(seed), world = World { clocks: Clocks.new(collection) }
+  var settled = BitSet.new()
+  task_count = rng.between(2, 8)
+  for _ in 0..task_count { world.apply(:start) }
+  world.clocks.seal()
+
+  for round in 0..100 {
+    // Among many tasks few events would settle by chance, so now and then they all observe one.
+    if round % 10 == 0 {
+      world.record(0)
+      for task in 0..world.tasks.size { world.apply(:observe(u8(task), u8(world.events.size - 1))) }
+      world.release_some_settled(edit rng, edit settled)
+    }
+
+    for _ in 0..rng.below(60) {
+      step = world.busy_step(edit rng, task_count)
+      world.apply(if step is :start { :spawn(0) } else { step })
+    }
+
+    if rng.below(8) == 0 { world.apply(:chore(Chore.all[rng.below(Chore.all.size)])) }
+    if rng.below(2) == 0 { world.expect_no_hidden_race(settled) }
+    world.release_some_settled(edit rng, edit settled)
+  }
+
+  expect settled.count() >= 10
+  world.expect_to_end_empty()
+}
