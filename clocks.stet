@@ -411,8 +411,8 @@ pub fn Clocks.is_settled(self, event: Event) -> Bool fails Stale {
   true
 }
 
-// Lists the settled events, each once, in any order. It takes about as long as a collection at
-// most, which is far less than asking about each event.
+// Lists the settled events, each once, in any order. It takes no longer than a few collections,
+// which is far less than asking about each event.
 pub fn Clocks.settled_events(self) -> List<Event> {
   var events = List<Event>()
   if not @is_sealed { return events }

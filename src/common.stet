@@ -7,25 +7,18 @@ import ./rows { Row, Rows, VectorClock }
 // It has an item for each of the layout's words.
 pub type CommonPast { words: List<u32> }
 
+// A value for one of the words.
+data Entry { word: u32, value: u32 }
+
 // With no clocks, the result has every event.
 pub fn CommonPast.of(rows: Rows, layout: Layout, take clocks: List<VectorClock>) -> CommonPast {
-  // Any order gives the same answer. This one keeps each row's users together, and no row ends
-  // before the last one did.
-  clocks.sort_by_int(clock => clock.row.header())
+  // Any order gives the same answer. In this one a row's users are together, with the fewest
+  // patches first, and no row ends before the last one did.
+  clocks.sort_by_int(clock => Int(clock.row.bits))
   clocks.sort_by_int(clock => rows.end(clock.row))
 
   var past = CommonPast { words: List.filled(layout.word_count(), u32.max_value()) }
-  for at, clock in clocks {
-    // A clock's counters can be ahead of its row, so what they reach is put back afterward.
-    kept = past.lowered(layout, counters_of(rows, layout, clock))
-    if clocks.get(at - 1) is some(last) {
-      past.lower_after(rows, layout, last, clock.row)
-    } else {
-      past.lower_before(rows, layout, layout.end(), clock.row)
-    }
-
-    past.raise(layout, kept)
-  }
+  for at, clock in clocks { past.lower_to(rows, layout, clock, clocks.get(at - 1)) }
 
   past
 }
@@ -34,46 +27,56 @@ pub inline fn CommonPast.has(self, layout: Layout, event: Counter) -> Bool {
   @words[layout.offset(event.word())] & layout.mask_through_lane(event) >= event.value()
 }
 
-// Returns a clock's patches and the counter beside its row, apart from any that say nothing.
-fn counters_of(rows: Rows, layout: Layout, clock: VectorClock) -> List<Counter> {
-  var counters = List.filled_by(clock.row.patch_count(), n => rows.patch_at(clock.row, u8(n)))
-  counters.push(clock.counter)
-  counters.retain(counter => counter.end() > layout.first)
-  counters
-}
-
-// Lowers each counter to the common past's tick in its lane.
-fn CommonPast.lowered(self, layout: Layout, take counters: List<Counter>) -> List<Counter> {
-  for edit counter in counters {
-    word = counter.word()
-    counter = Counter.of(word, layout.minimums(word, @words[layout.offset(word)], counter.value()))
+// Lowers each tick to a clock's. None is above the last clock's, so few of them need a look.
+fn CommonPast.lower_to(
+  edit self,
+  rows: Rows,
+  layout: Layout,
+  clock: VectorClock,
+  last: VectorClock?,
+) {
+  if last is some(earlier) and clock.row.includes(earlier.row) {
+    if @lowered(rows, layout, clock, earlier.counter) is some(entry) { @put(layout, entry) }
+    return
   }
 
-  counters
-}
-
-fn CommonPast.raise(edit self, layout: Layout, counters: [Counter]) {
-  for counter in counters {
-    edit word = @words[layout.offset(counter.word())]
-    word = layout.raised(word, counter)
-  }
-}
-
-// Lowers the words to a row's, given a clock that they're already within. They can only be ahead of
-// that clock's own row where its counters are.
-fn CommonPast.lower_after(edit self, rows: Rows, layout: Layout, last: VectorClock, row: Row) {
-  for counter in counters_of(rows, layout, last) {
-    word = counter.word()
-    if word < rows.first(row) { continue }
-    stored = rows.window(row).get(word - rows.first(row)) else 0
-    @words[layout.offset(word)] = layout.minimums(word, @words[layout.offset(word)], stored)
+  // Where either clock has a counter, the rows don't tell the whole story.
+  var counters = counters_of(rows, clock), end = layout.end()
+  if last is some(earlier) {
+    counters += counters_of(rows, earlier)
+    end = rows.end(earlier.row)
   }
 
-  if row.header() != last.row.header() { @lower_before(rows, layout, rows.end(last.row), row) }
+  entries = counters.filter_map(counter => @lowered(rows, layout, clock, counter))
+  @lower_to_row(rows, layout, clock.row, end)
+  for entry in entries { @put(layout, entry) }
+}
+
+// Returns a clock's patches, and the counter beside its row.
+fn counters_of(rows: Rows, clock: VectorClock) -> List<Counter> {
+  List.filled_by(clock.row.patch_count(), n => rows.patch_at(clock.row, u8(n))) + [clock.counter]
+}
+
+// Returns a counter's word as it would be if it were lowered to a clock's, if there is such a word.
+inline fn CommonPast.lowered(
+  self,
+  rows: Rows,
+  layout: Layout,
+  clock: VectorClock,
+  counter: Counter,
+) -> Entry? {
+  if counter.end() <= layout.first { return none }
+  word = counter.word()
+  value = layout.minimums(word, @words[layout.offset(word)], rows.clock_word(layout, clock, word))
+  Entry { word, value }
+}
+
+inline fn CommonPast.put(edit self, layout: Layout, entry: Entry) {
+  @words[layout.offset(entry.word)] = entry.value
 }
 
 // Lowers the words to a row's, throughout its window and from there up to `end`.
-fn CommonPast.lower_before(edit self, rows: Rows, layout: Layout, end: u32, row: Row) {
+fn CommonPast.lower_to_row(edit self, rows: Rows, layout: Layout, row: Row, end: u32) {
   first = max(rows.first(row), layout.first)
   window = rows.window(row).last_items(rows.end(row).saturating_sub(first))
   start = layout.offset(first)

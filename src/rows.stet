@@ -37,6 +37,11 @@ pub inline fn Row.header(self) -> Size { Int(@bits >> 8) }
 
 pub inline fn Row.patch_count(self) -> u8 { u8.wrap(@bits) }
 
+// Whether a row has the same words as another, and all of its patches.
+pub inline fn Row.includes(self, other: Row) -> Bool {
+  @header() == other.header() and @patch_count() >= other.patch_count()
+}
+
 // Returns the row with as many patches whose header is at another address.
 pub fn Row.at(self, header: Size) -> Row { Row { bits: (u64(header) << 8) | u64(@patch_count()) } }
 
@@ -678,6 +683,21 @@ inline fn counters_within(patches: [u32], low: Counter, range: u64) -> u32 {
   }
 
   found
+}
+
+// Returns one word of a clock, with its patches and its counter. Every bit is set in a word that
+// the row has left out as complete.
+pub fn Rows.clock_word(self, layout: Layout, clock: VectorClock, word: u32) -> u32 {
+  row = clock.row
+  if word < @first(row) { return u32.max_value() }
+
+  var value = if word < @end(row) { @window(row)[word - @first(row)] } else { 0 }
+  for number in 0..row.patch_count() {
+    patch = @patch_at(row, number)
+    if patch.word() == word { value = layout.raised(value, patch) }
+  }
+
+  if clock.counter.word() == word { layout.raised(value, clock.counter) } else { value }
 }
 
 // Returns how many words a row takes in its page, without any unused room.

@@ -1,11 +1,9 @@
-// Times the list of settled events against a collection, with 2,000 tasks running and 100,000
+// Times the list of settled events against a collection, with 2,000 tasks running and up to 100,000
 // events held. It also checks the list against asking about some of the events one by one.
 import clocks { Clocks, Event, Task }
 import random
 
 const running_count = 2000
-const held_count = 100_000
-const rounds = 5
 
 // How the running tasks' clocks relate. They share one long row, or each has a long row of its own,
 // or they pass messages at random. With `one_column` a collection has the least to do, and with
@@ -23,7 +21,7 @@ fn wait_for_children(edit clocks: Clocks, bench: Task, count: Int) -> List<Event
 }
 
 // Returns sealed clocks, and the events that they hold.
-fn build(shape: Shape) -> (Clocks, List<Event>) {
+fn build(shape: Shape, held_count: Int) -> (Clocks, List<Event>) {
   var clocks = Clocks.new(:manual), rng = random.new(1), bench = clocks.start()
   (stranger, peer) = (clocks.start(), clocks.start())
   clocks.seal()
@@ -63,7 +61,7 @@ fn build(shape: Shape) -> (Clocks, List<Event>) {
 }
 
 // Each time is the least of several, so that a busy machine doesn't decide the result.
-fn check(label: Str, clocks: Clocks, events: [Event]) {
+fn check(label: Str, clocks: Clocks, events: [Event], rounds: Int) {
   var listing = 1h, collecting = 1h, settled = List<Event>()
   for _ in 0..rounds {
     var collected = copy clocks
@@ -88,10 +86,12 @@ fn check(label: Str, clocks: Clocks, events: [Event]) {
 }
 
 fn main() {
-  for shape in Shape.all {
-    var (clocks, events) = build(shape)
-    check(shape.name, clocks, events)
-    clocks.collect()
-    check("{shape.name}, collected", clocks, events)
+  for (held_count, rounds) in [(100, 200), (100_000, 5)] {
+    for shape in Shape.all {
+      var (clocks, events) = build(shape, held_count)
+      check(shape.name, clocks, events, rounds)
+      clocks.collect()
+      check("{shape.name}, collected", clocks, events, rounds)
+    }
   }
 }
