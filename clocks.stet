@@ -414,18 +414,62 @@ pub fn Clocks.is_settled(self, event: Event) -> Bool fails Stale {
 // Lists the settled events, each once, in any order. It takes no longer than a few collections,
 // which is far less than asking about each event.
 pub fn Clocks.settled_events(self) -> List<Event> {
+  claim has_no_repeats(result)
+  claim if @is_well_formed() {
+    every event: Event { result.has(event) == @has_settled(event) }
+  }
+
   var events = List<Event>()
   if not @is_sealed { return events }
 
-  past = CommonPast.of(@store.rows, @store.columns.layout, @roots.running_clocks())
+  clocks = @roots.running_clocks()
+  spec running = clocks
+  past = CommonPast.of(@store.rows, @store.columns.layout, clocks)
   for slot in 0..@roots.events.capacity() {
-    stamp = @roots.events.value_at(slot) else continue
-    if past.has(@store.columns.layout, stamp.counter) {
-      events.push(Event { handle: @roots.events.handle_at(slot) })
+    invariant has_no_repeats(events) and every listed in events { listed.handle.slot() < slot }
+    invariant if @is_well_formed() {
+      every event: Event {
+        events.has(event) == (event.handle.slot() < slot and @has_settled(event))
+      }
     }
+
+    stamp = @roots.events.value_at(slot) else continue
+    event = Event { handle: @roots.events.handle_at(slot) }
+    proof {
+      if @is_well_formed() { common_events_are_settled(self, running, past, event, stamp) }
+    }
+
+    if past.has(@store.columns.layout, stamp.counter) { events.push(event) }
   }
 
   events
+}
+
+proof fn common_events_are_settled(
+  clocks: Clocks,
+  running: [VectorClock],
+  past: CommonPast,
+  event: Event,
+  stamp: VectorClock,
+) {
+  spec layout = clocks.store.columns.layout
+
+  require clocks.is_sealed, clocks.roots.events.get(event.handle) == stamp
+  require clocks.roots.lists_running(running), past.is_common_to(clocks.store.rows, layout, running)
+
+  claim if past.can_tell(layout, stamp.counter) {
+    past.has_event(layout, stamp.counter) == clocks.has_settled(event)
+  }
+
+  prove every handle: Handle {
+    if clocks.roots.tasks.get(handle) is some(task) {
+      clocks.is_running(Task { handle })
+        and clocks.has_reached(Task { handle }, event)
+          == clocks.store.is_after(task.vector(), stamp)
+    }
+  }
+
+  prove clocks.has_settled(event) == every clock in running { clocks.store.is_after(clock, stamp) }
 }
 
 // Retires the columns of finished tasks that have no held event, renumbers the ticks that are left,

@@ -1,8 +1,10 @@
 // Works out what all of some clocks have reached, by keeping the smallest of their ticks in each
 // lane. Thousands of tasks may share one long row, so like a collection, this reads each row once.
-import ./lanes { Counter }
+part proofs/common
+
+import ./lanes { Counter, Lane, full_word_has_every_tick, low_bits_compare_ticks }
 import ./layout { Layout }
-import ./rows { Row, Rows, VectorClock }
+import ./rows { Row, Rows, VectorClock, event_is_a_tick, is_event }
 
 // It has an item for each of the layout's words.
 pub type CommonPast { words: List<u32> }
@@ -10,20 +12,84 @@ pub type CommonPast { words: List<u32> }
 // A value for one of the words.
 data Entry { word: u32, value: u32 }
 
+pub spec fn CommonPast.tick_in(self, layout: Layout, lane: Lane) -> u32 {
+  lane.tick_in(@words.get(lane.word - layout.first) else 0)
+}
+
+// Whether a lane is in one of the words that it has.
+pub spec fn CommonPast.covers(self, layout: Layout, lane: Lane) -> Bool {
+  layout.is_lane(lane) and lane.word - layout.first < @words.size
+}
+
+// Whether it has just the ticks that all of some clocks have reached.
+pub spec fn CommonPast.is_common_to(
+  self,
+  rows: Rows,
+  layout: Layout,
+  clocks: [VectorClock],
+) -> Bool {
+  every lane: Lane {
+    every tick in 1..=lane.width.largest {
+      if @covers(layout, lane) {
+        (@tick_in(layout, lane) >= tick) == every clock in clocks { rows.knows(clock, lane, tick) }
+      }
+    }
+  }
+}
+
+// Whether an event is a tick of a lane that it covers.
+pub spec fn CommonPast.can_tell(self, layout: Layout, event: Counter) -> Bool {
+  lane = layout.lane_for(event)
+  @covers(layout, lane) and 1 <= layout.tick_of(event) <= lane.width.largest
+}
+
+pub spec fn CommonPast.has_event(self, layout: Layout, event: Counter) -> Bool {
+  @tick_in(layout, layout.lane_for(event)) >= layout.tick_of(event)
+}
+
 // With no clocks, the result has every event.
 pub fn CommonPast.of(rows: Rows, layout: Layout, take clocks: List<VectorClock>) -> CommonPast {
+  spec are_well_formed = every clock in old clocks { rows.is_well_formed(layout, clock) }
+  claim if are_well_formed { result.is_common_to(rows, layout, old clocks) }
+
   // Any order gives the same answer. In this one a row's users are together, with the fewest
   // patches first, and no row ends before the last one did.
   clocks.sort_by_int(clock => Int(clock.row.bits))
   clocks.sort_by_int(clock => rows.end(clock.row))
 
   var past = CommonPast { words: List.filled(layout.word_count(), u32.max_value()) }
-  for at, clock in clocks { past.lower_to(rows, layout, clock, clocks.get(at - 1)) }
+  prove every lane: Lane {
+    if past.covers(layout, lane) { past.tick_in(layout, lane) == lane.width.largest }
+  } by {
+    full_word_has_every_tick(lane)
+  }
+
+  for at, clock in clocks {
+    invariant past.words.size == layout.word_count()
+    invariant if are_well_formed { past.is_common_to(rows, layout, clocks[..at]) }
+
+    past.lower_to(rows, layout, clock, clocks.get(at - 1))
+  }
 
   past
 }
 
 pub inline fn CommonPast.has(self, layout: Layout, event: Counter) -> Bool {
+  claim if is_event(layout, event) {
+    @can_tell(layout, event) and result == @has_event(layout, event)
+  }
+
+  proof {
+    if is_event(layout, event) {
+      event_is_a_tick(layout, event)
+      low_bits_compare_ticks(
+        layout.lane_for(event),
+        layout.tick_of(event),
+        @words.get(event.word() - layout.first) else 0,
+      )
+    }
+  }
+
   @words[layout.offset(event.word())] & layout.mask_through_lane(event) >= event.value()
 }
 
@@ -35,6 +101,14 @@ fn CommonPast.lower_to(
   clock: VectorClock,
   last: VectorClock?,
 ) {
+  claim @words.size == old @words.size
+  spec is_ready = (old self).is_ready(rows, layout, clock, last)
+  claim every lane: Lane {
+    if is_ready and @covers(layout, lane) {
+      (old self).lowers_to(rows, layout, clock, lane, @tick_in(layout, lane))
+    }
+  }
+
   if last is some(earlier) and clock.row.includes(earlier.row) {
     if @lowered(rows, layout, clock, earlier.counter) is some(entry) { @put(layout, entry) }
     return
@@ -48,12 +122,41 @@ fn CommonPast.lower_to(
   }
 
   entries = counters.filter_map(counter => @lowered(rows, layout, clock, counter))
+  prove every counter in counters {
+    if counter.word() >= layout.first and counter.value() != 0 {
+      any entry in entries { entry.word == counter.word() }
+    }
+  }
+
+  prove every entry in entries { not is_ready or @is_lowered_by(rows, layout, clock, entry) }
   @lower_to_row(rows, layout, clock.row, end)
-  for entry in entries { @put(layout, entry) }
+  prove every lane: Lane {
+    if is_ready and @covers(layout, lane) and not any entry in entries { entry.word == lane.word } {
+      (old self).lowers_to(rows, layout, clock, lane, @tick_in(layout, lane))
+    }
+  } by {
+    rows_decide_other_words(old self, self, rows, layout, clock, last, end, lane)
+  }
+
+  for done, entry in entries {
+    invariant @words.size == old @words.size
+    invariant every lane: Lane {
+      if is_ready
+          and @covers(layout, lane)
+          and not any at in done..entries.size { entries[at].word == lane.word } {
+        (old self).lowers_to(rows, layout, clock, lane, @tick_in(layout, lane))
+      }
+    }
+
+    @put(layout, entry)
+  }
 }
 
 // Returns a clock's patches, and the counter beside its row.
 fn counters_of(rows: Rows, clock: VectorClock) -> List<Counter> {
+  claim result.has(clock.counter)
+    and every number in 0..clock.row.patch_count() { result.has(rows.patch_of(clock.row, number)) }
+
   List.filled_by(clock.row.patch_count(), n => rows.patch_at(clock.row, u8(n))) + [clock.counter]
 }
 
@@ -65,6 +168,14 @@ inline fn CommonPast.lowered(
   clock: VectorClock,
   counter: Counter,
 ) -> Entry? {
+  claim if counter.word() >= layout.first and counter.value() != 0 {
+    result is some(entry) and entry.word == counter.word()
+  }
+
+  claim if result is some(entry) and rows.is_well_formed(layout, clock) {
+    @is_lowered_by(rows, layout, clock, entry)
+  }
+
   if counter.end() <= layout.first { return none }
   word = counter.word()
   value = layout.minimums(word, @words[layout.offset(word)], rows.clock_word(layout, clock, word))
@@ -77,6 +188,11 @@ inline fn CommonPast.put(edit self, layout: Layout, entry: Entry) {
 
 // Lowers the words to a row's, throughout its window and from there up to `end`.
 fn CommonPast.lower_to_row(edit self, rows: Rows, layout: Layout, row: Row, end: u32) {
+  claim @words.size == old @words.size
+  claim if rows.first_of(row) <= rows.end_of(row) {
+    @has_lowered_to_row(old self, rows, layout, row, end)
+  }
+
   first = max(rows.first(row), layout.first)
   window = rows.window(row).last_items(rows.end(row).saturating_sub(first))
   start = layout.offset(first)

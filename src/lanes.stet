@@ -100,6 +100,15 @@ pub spec fn has_maximums(width: Width, merged: u32, a: u32, b: u32) -> Bool {
   }
 }
 
+// Whether a word has the smaller of a's and b's ticks in each lane of a width.
+pub spec fn has_minimums(width: Width, lowered: u32, a: u32, b: u32) -> Bool {
+  every lane: Lane {
+    if lane.width == width and lane.is_aligned() {
+      lane.tick_in(lowered) == min(lane.tick_in(a), lane.tick_in(b))
+    }
+  }
+}
+
 // Returns the larger of a's and b's counters in each lane.
 pub inline fn lane_maximums(a: u32, b: u32, top_bits: u32, top_shift: Shift) -> u32 {
   // With a's top bits set and b's cleared, no lane borrows from the next. A top bit survives if

@@ -1,8 +1,8 @@
 // Says how each word of a clock is divided into lanes, and how far each lane has counted. Lanes are
 // only added at the end, or in a word's spare room, so adding one never touches a stored clock.
 import ./lanes {
-  Counter, Lane, Shift, Width, has_maximums, lane_maximums, lane_minimums, merging_gives_maximums,
-  no_counter, masks_are_apart, setting_a_lane,
+  Counter, Lane, Shift, Width, has_maximums, has_minimums, lowering_gives_minimums, lane_maximums,
+  lane_minimums, merging_gives_maximums, no_counter, masks_are_apart, setting_a_lane,
 }
 
 // A task starts in a short lane, which is enough for most.
@@ -437,6 +437,9 @@ pub inline fn Layout.block_maximums(
 
 // Returns the smaller of each counter, given two values of one word.
 pub inline fn Layout.minimums(self, word: u32, a: u32, b: u32) -> u32 {
+  claim has_minimums(@width_of(word), result, a, b)
+
+  proof lowering_gives_minimums(a, b, @width_of(word))
   lane_minimums(a, b, @top_bits[@offset(word)], @top_shifts[@offset(word)])
 }
 
@@ -445,10 +448,23 @@ pub inline fn Layout.minimums(self, word: u32, a: u32, b: u32) -> u32 {
 pub simd fn Layout.lower(self, first: u32, edit words: [u32], other: [u32]) {
   require other.size == words.size
 
+  claim every at, word in words {
+    has_minimums(@width_of(first + at), word, (old words)[at], other[at])
+  }
+
   start = @offset(first)
   top_bits = @top_bits[start..start + words.size]
   top_shifts = @top_shifts[start..start + words.size]
   for i in 0..words.size {
+    invariant every at, word in words {
+      if at < i {
+        has_minimums(@width_of(first + at), word, (old words)[at], other[at])
+      } else {
+        word == (old words)[at]
+      }
+    }
+
+    proof lowering_gives_minimums(words[i], other[i], @width_of(first + i))
     words[i] = lane_minimums(words[i], other[i], top_bits[i], top_shifts[i])
   }
 }

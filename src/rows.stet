@@ -12,8 +12,9 @@ part proofs/reaches, proofs/merges
 
 import ./blocks { block_maximums, block_of, blocks_in_reach, words_in_common }
 import ./lanes {
-  Counter, Lane, bits_stay_in_mask, has_maximums, masks_are_apart, merging_gives_maximums,
-  tick_is_under_mask, low_bits_compare_ticks, range_compares_ticks, nibble_raised, no_counter,
+  Counter, Lane, bits_stay_in_mask, full_word_has_every_tick, has_maximums, masks_are_apart,
+  merging_gives_maximums, tick_is_under_mask, low_bits_compare_ticks, range_compares_ticks,
+  nibble_raised, no_counter,
 }
 import ./layout { Layout, block_size }
 import ./pages { Pages, reach }
@@ -688,11 +689,44 @@ inline fn counters_within(patches: [u32], low: Counter, range: u64) -> u32 {
 // Returns one word of a clock, with its patches and its counter. Every bit is set in a word that
 // the row has left out as complete.
 pub fn Rows.clock_word(self, layout: Layout, clock: VectorClock, word: u32) -> u32 {
+  claim every lane: Lane {
+    every tick in 1..=lane.width.largest {
+      if @is_well_formed(layout, clock) and layout.is_lane(lane) and lane.word == word {
+        (lane.tick_in(result) >= tick) == @knows(clock, lane, tick)
+      }
+    }
+  }
+
+  prove every lane: Lane {
+    if layout.is_lane(lane) { lane.tick_in(u32.max_value()) == lane.width.largest }
+  } by {
+    full_word_has_every_tick(lane)
+  }
+
+  prove every lane: Lane {
+    every counter: Counter {
+      if layout.is_lane(lane) and layout.is_in_one_lane(counter) {
+        lane.has(counter) or lane.tick_from(counter) == 0
+      }
+    }
+  } by {
+    counter_has_one_tick(layout, counter, lane)
+  }
+
   row = clock.row
   if word < @first(row) { return u32.max_value() }
 
   var value = if word < @end(row) { @window(row)[word - @first(row)] } else { 0 }
   for number in 0..row.patch_count() {
+    invariant every lane: Lane {
+      every tick in 1..=lane.width.largest {
+        if layout.is_lane(lane) and lane.word == word {
+          (lane.tick_in(value) >= tick)
+            == (lane.tick_in(@word_of(row, word)) >= tick or @patches_have(row, number, lane, tick))
+        }
+      }
+    }
+
     patch = @patch_at(row, number)
     if patch.word() == word { value = layout.raised(value, patch) }
   }

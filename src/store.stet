@@ -53,9 +53,34 @@ pub fn Roots.each_running_counter(self, visit: fn(Counter)) {
   @tasks.each(task => if task.cursor.has_lane() { visit(task.cursor.counter) })
 }
 
+// Whether a list has just the running tasks' clocks.
+pub spec fn Roots.lists_running(self, clocks: [VectorClock]) -> Bool {
+  (every handle: Handle {
+    if @tasks.get(handle) is some(task) { clocks.has(task.vector()) }
+  })
+    and every clock in clocks {
+      any handle: Handle { @tasks.get(handle) is some(task) and task.vector() == clock }
+    }
+}
+
 pub fn Roots.running_clocks(self) -> List<VectorClock> {
+  claim @lists_running(result)
+
   var clocks = List<VectorClock>()
-  @tasks.each(task => clocks.push(task.vector()))
+  for slot in 0..@tasks.capacity() {
+    invariant every handle: Handle {
+      if handle.slot() < slot and @tasks.get(handle) is some(task) { clocks.has(task.vector()) }
+    }
+
+    invariant every clock in clocks {
+      any handle: Handle { @tasks.get(handle) is some(task) and task.vector() == clock }
+    }
+
+    task = @tasks.value_at(slot) else continue
+    prove @tasks.get(@tasks.handle_at(slot)) == task
+    clocks.push(task.vector())
+  }
+
   clocks
 }
 

@@ -14,6 +14,36 @@ pub proof fn merging_gives_maximums(a: u32, b: u32, width: Width) {
   }
 }
 
+pub proof fn lowering_gives_minimums(a: u32, b: u32, width: Width) {
+  spec lowered = lane_minimums(a, b, width.top_bits, u8(width.bits - 1))
+  claim has_minimums(width, lowered, a, b)
+
+  prove every lane: Lane {
+    if lane.width == width and lane.is_aligned() {
+      lane.tick_in(lowered) == min(lane.tick_in(a), lane.tick_in(b))
+    }
+  } by {
+    every_lane_gets_its_maximum(a, b, width, lane.shift)
+    other_tick_is_left(lane, a, b, lane_maximums(a, b, width.top_bits, u8(width.bits - 1)))
+  }
+}
+
+proof fn other_tick_is_left(lane: Lane, a: u32, b: u32, chosen: u32) {
+  claim if lane.tick_in(chosen) == lane.tick_in(a) {
+    lane.tick_in(a ^ b ^ chosen) == lane.tick_in(b)
+  }
+
+  claim if lane.tick_in(chosen) == lane.tick_in(b) {
+    lane.tick_in(a ^ b ^ chosen) == lane.tick_in(a)
+  }
+}
+
+pub proof fn full_word_has_every_tick(lane: Lane) {
+  require lane.is_aligned()
+
+  claim lane.tick_in(u32.max_value()) == lane.width.largest
+}
+
 pub proof fn masks_are_apart(width: Width, a: Shift, b: Shift) {
   require a % width.bits == 0, b % width.bits == 0
 

@@ -1,7 +1,7 @@
 // Lemmas about the tricks with bits that compare a clock with an event.
 part of rows
 
-proof fn event_is_a_tick(layout: Layout, event: Counter) {
+pub proof fn event_is_a_tick(layout: Layout, event: Counter) {
   require is_event(layout, event)
 
   spec lane = layout.lane_for(event)
