@@ -477,9 +477,10 @@ proof fn common_events_are_settled(
 pub fn Clocks.collect(edit self) {
   claim @keeps_handles(old self, :nothing)
   claim collector.counts_just_needed_ticks(@store.columns, @roots)
-  claim collector.leaves_new_lanes_blank(@store.columns.layout, @roots)
+  claim collector.leaves_new_lanes_blank(@store.columns, @roots)
   claim if are_chains(old @store.columns.links) {
     collector.keeps_order(old @store.columns, old @roots, @store.columns, @roots)
+      and are_chains(@store.columns.links)
   }
 
   @carry_out(:repack)

@@ -8,8 +8,8 @@ import ./live { LiveLanes }
 import ./mover { move_rows, rows_in_use }
 import ./pacer { Chore, Load }
 import ./plan {
-  Plan, destination_is_in_use, links_keep_order, needed_tick_stays, new_tick_is_needed,
-  plan_keeps_order,
+  Plan, destination_is_in_use, links_keep_order, links_stay_chains, needed_tick_stays,
+  new_tick_is_needed, plan_keeps_order,
 }
 import ./rows { Row }
 import ./slots { Handle }
@@ -30,17 +30,21 @@ pub spec fn counts_just_needed_ticks(columns: Columns, roots: Roots) -> Bool {
     }
 }
 
-// Whether no root's counter is in a lane that a new task could be given.
-pub spec fn leaves_new_lanes_blank(layout: Layout, roots: Roots) -> Bool {
-  every root: Root {
-    if roots.counter_of(root) is some(counter) { layout.is_whole(counter) }
-  }
+// Whether no root's counter, and no link, is in a lane that a new task could be given.
+pub spec fn leaves_new_lanes_blank(columns: Columns, roots: Roots) -> Bool {
+  (every root: Root {
+    if roots.counter_of(root) is some(counter) { columns.layout.is_whole(counter) }
+  })
+    and every link in columns.links {
+      columns.layout.is_in_use(link.from) and columns.layout.is_in_use(link.to)
+    }
 }
 
 // Whether each root's counter has reached just the needed events that it had before, and is in the
 // same column as just those that it was. That leaves out counters whose lanes weren't needed.
-// One may be dropped if it had reached no needed event in its own lane, which is all that a
-// comparison reads it for.
+//
+// A comparison only reads a counter for the events in its own lane, so it has to go on reaching
+// each of those with no help from the links. If there are none, it may be dropped.
 pub spec fn keeps_order(was: Columns, old_roots: Roots, now: Columns, roots: Roots) -> Bool {
   every root: Root {
     every needed: Root {
@@ -65,7 +69,12 @@ spec fn is_same_order(
   new_counter: Counter,
   new_event: Counter,
 ) -> Bool {
-  if new_counter == no_counter { return not has_reached(was.layout, [], counter, event) }
+  if has_reached(was.layout, [], counter, event)
+      and not has_reached(now.layout, [], new_counter, new_event) {
+    return false
+  }
+
+  if new_counter == no_counter { return true }
   has_reached(now.layout, now.links, new_counter, new_event)
       == has_reached(was.layout, was.links, counter, event)
     and share_column(now.layout, now.links, new_counter, new_event)
@@ -79,11 +88,11 @@ pub fn carry_out(chore: Chore, edit store: Store, edit roots: Roots, load: Load)
     and (result == chore or chore is :compact and result is :repack)
   claim if are_chains(old store.columns.links) {
     keeps_order(old store.columns, old roots, store.columns, roots)
+      and are_chains(store.columns.links)
   }
 
   claim if result is :repack {
-    counts_just_needed_ticks(store.columns, roots)
-      and leaves_new_lanes_blank(store.columns.layout, roots)
+    counts_just_needed_ticks(store.columns, roots) and leaves_new_lanes_blank(store.columns, roots)
   }
 
   live = retire(edit store, roots)
@@ -129,7 +138,7 @@ fn retire(edit store: Store, roots: Roots) -> LiveLanes {
   }
 
   claim if are_chains(old store.columns.links) {
-    keeps_columns(old store.columns, store.columns, roots)
+    keeps_columns(old store.columns, store.columns, roots) and are_chains(store.columns.links)
   }
 
   live = LiveLanes.trace(store.columns.layout, roots)
@@ -162,7 +171,9 @@ fn repack(
   claim roots.keeps_handles(old roots)
     and keeps_order(old store.columns, old roots, store.columns, roots)
   claim counts_just_needed_ticks(store.columns, roots)
-    and leaves_new_lanes_blank(store.columns.layout, roots)
+    and leaves_new_lanes_blank(store.columns, roots)
+
+  claim if are_chains(old store.columns.links) { are_chains(store.columns.links) }
 
   joins = is_worth_joining(store, live, rows)
   (plan, layout) = Plan.new(store.columns, live, roots, joins)

@@ -171,6 +171,7 @@ pub fn Columns.renew(edit self, edit cursor: Cursor) {
 pub fn Columns.retire(edit self, live_count: Int, is_live: fn(Lane) -> Bool) {
   claim every link in @links { is_live(link.from) and is_live(link.to) }
   claim @layout == old @layout
+  claim if are_chains(old @links) { are_chains(@links) }
 
   // No column is split, and no two are joined.
   claim if are_chains(old @links) {
@@ -220,6 +221,21 @@ pub fn Columns.retire(edit self, live_count: Int, is_live: fn(Lane) -> Bool) {
               and ends_column(links, done, end) {
             column_of(before, end) != column_of(before, live)
           }
+        }
+      }
+    }
+
+    // The links that are kept are chains too, since each leads on from its column's last live lane.
+    invariant if are_chains(links) { are_chains(@links) }
+    invariant every kept in @links {
+      not ends_column(links, done, kept.from) and any i in 0..done { links[i].to == kept.to }
+    }
+
+    invariant every _, live in live_before { not ends_column(links, done, live) }
+    invariant if are_chains(links) {
+      every dead, live in live_before {
+        if ends_column(links, done, dead) {
+          every kept in @links { kept.from != live }
         }
       }
     }

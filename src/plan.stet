@@ -8,7 +8,9 @@
 // as if it were a column, and the links move with the lanes.
 part proofs/plan, proofs/order, proofs/sums
 
-import ./columns { Columns, Link, column_of, has_reached, share_column, width_after_collection }
+import ./columns {
+  Columns, Link, are_chains, column_of, has_reached, share_column, width_after_collection,
+}
 import ./lanes { Counter, Lane, counter_fits_lane, counter_has_a_tick, no_counter }
 import ./layout { Layout }
 import ./live { LiveLanes, places_keep_order }

@@ -83,8 +83,10 @@ proof fn moving_keeps_the_rules(
 
   claim keeps_order(was, old_roots, now, roots)
   claim counts_just_needed_ticks(now, roots)
-  claim leaves_new_lanes_blank(now.layout, roots)
+  claim leaves_new_lanes_blank(now, roots)
+  claim if are_chains(was.links) { are_chains(now.links) }
 
+  if not now.links.is_empty() { links_stay_chains(plan, was.links, old_roots, planned) }
   needed_roots_have_the_needed_counters(old_roots)
   needed_roots_have_the_needed_counters(roots)
   closing_keeps_plan(plan, plan.columns, old_roots, planned, now.layout)

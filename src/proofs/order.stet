@@ -84,6 +84,20 @@ pub proof fn links_keep_order(
   columns_move_whole(plan, links, links.size, event_lane)
 }
 
+// The links that are kept are as sound as they were, so the next collection can follow them too.
+pub proof fn links_stay_chains(plan: Plan, links: [Link], roots: Roots, new_layout: Layout) {
+  require plan.is_right(plan.columns, roots, new_layout),
+    plan.columns.links.is_empty(),
+    plan.keeps_links(links)
+
+  claim if are_chains(links) { are_chains(plan.new_links) }
+  claim every link in plan.new_links {
+    new_layout.is_in_use(link.from) and new_layout.is_in_use(link.to)
+  }
+
+  lanes_stay_apart(plan, roots, new_layout)
+}
+
 spec fn Plan.keeps_lanes_apart(self) -> Bool {
   every a: Lane {
     every b: Lane {
