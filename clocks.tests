@@ -1,4 +1,5 @@
 import random
+import ./src/lanes { no_counter }
 import ./src/store { expect_sound_store }
 
 // These let the model's tests look inside, and do any of the collector's chores at any time.
@@ -207,6 +208,44 @@ test "a long task's lanes are kept apart among short clocks, and joined when tho
   clocks.collect()
   expect clocks.store.columns.links.is_empty() and clocks.usage().columns == 1
   for i in 1..own.size { expect clocks.compare(own[i - 1], own[i]) == :before }
+}
+
+// The message's counter and the child's patch are in the bench's second lane, short of the one
+// event that's held there. So both are dropped, and only their rows have the first lane's event.
+test "a counter that's dropped from a column in pieces loses no order, even once they're joined" {
+  var clocks = Clocks.new(:manual), others = List<Event>()
+  bench = clocks.start()
+  early = clocks.record(bench)
+  for _ in 0..3000 {
+    other = clocks.spawn(bench)
+    others.push(clocks.record(other))
+    clocks.receive(bench, clocks.send(other))
+    clocks.finish(other)
+  }
+
+  clocks.release(clocks.record(bench))
+  (message, child) = (clocks.send(bench), clocks.spawn(bench))
+  late = clocks.record(bench)
+  expect clocks.roots.messages.get(message.handle)?.clock.counter != no_counter
+  clocks.collect()
+  expect clocks.roots.messages.get(message.handle)?.clock.counter == no_counter
+  expect clocks.store.columns.links.size == 1
+  expect_sound(clocks)
+
+  if each(false, true) {
+    // The first of these collections brings the pieces into the rows' windows, so the second joins.
+    for event in others { clocks.release(event) }
+    for _ in 0..2 { clocks.collect() }
+    expect clocks.store.columns.links.is_empty()
+  }
+
+  receiver = clocks.start()
+  clocks.receive(receiver, message)
+  for task in [receiver, child] {
+    expect clocks.has_seen(task, early) and not clocks.has_seen(task, late)
+    next = clocks.record(task)
+    expect clocks.compare(early, next) == :before and clocks.compare(late, next) == :concurrent
+  }
 }
 
 // Runs tasks one after another, and returns an event from each.

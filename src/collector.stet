@@ -44,7 +44,8 @@ pub spec fn leaves_new_lanes_blank(columns: Columns, roots: Roots) -> Bool {
 // same column as just those that it was. That leaves out counters whose lanes weren't needed.
 //
 // A comparison only reads a counter for the events in its own lane, so it has to go on reaching
-// each of those with no help from the links. If there are none, it may be dropped.
+// each of those with no help from the links. If there are none, it may be dropped. Its column's
+// earlier lanes are read from the row, and `translator.keeps_clock` covers the two together.
 pub spec fn keeps_order(was: Columns, old_roots: Roots, now: Columns, roots: Roots) -> Bool {
   every root: Root {
     every needed: Root {

@@ -70,6 +70,14 @@ pub spec fn has_reached(layout: Layout, links: [Link], counter: Counter, event: 
       or event_lane == lane and layout.tick_of(event) <= layout.tick_of(counter))
 }
 
+// Whether two lanes are in the same column, in this order.
+pub spec fn are_pieces(layout: Layout, links: [Link], earlier: Lane, later: Lane) -> Bool {
+  layout.is_lane(earlier)
+    and layout.is_lane(later)
+    and earlier.precedes(later)
+    and column_of(links, earlier) == column_of(links, later)
+}
+
 // Whether the links make chains, each in order, that never fork or join.
 pub spec fn are_chains(links: [Link]) -> Bool {
   every j, later in links {

@@ -122,6 +122,11 @@ pub spec fn Layout.has_counted(self, counter: Counter) -> Bool {
     and @tick_of(counter) <= @last_tick(@lane_for(counter))
 }
 
+// Whether a counter names such an event, or says nothing.
+pub spec fn Layout.is_recorded(self, counter: Counter) -> Bool {
+  counter.word() < @first or counter.value() == 0 or @has_counted(counter)
+}
+
 // Whether a lane has been given out, or passed over.
 pub spec fn Layout.is_in_use(self, lane: Lane) -> Bool {
   is_spare =

@@ -9,7 +9,8 @@
 part proofs/plan, proofs/order, proofs/sums
 
 import ./columns {
-  Columns, Link, are_chains, column_of, has_reached, share_column, width_after_collection,
+  Columns, Link, are_chains, are_pieces, unlinked_lane_is_alone, column_of, has_reached,
+  share_column, width_after_collection,
 }
 import ./lanes { Counter, Lane, counter_fits_lane, counter_has_a_tick, no_counter }
 import ./layout { Layout }
@@ -38,6 +39,9 @@ pub type Plan {
   pub readonly columns: ProofOnly<Columns>,
   pub readonly roots: ProofOnly<Roots>,
   pub readonly new_layout: ProofOnly<Layout>,
+
+  // All the links that there were, whether it joins them or keeps them.
+  pub readonly old_links: ProofOnly<List<Link>>,
 }
 
 // Returns how many ticks are needed in those of the first `end` lanes that belong to a column.
@@ -106,6 +110,14 @@ pub spec fn Plan.keeps_links(self, links: [Link]) -> Bool {
     }
 }
 
+// Whether it either joins all of the old links or keeps them all.
+pub spec fn Plan.follows_links(self) -> Bool {
+  opaque
+
+  @columns.links == @old_links and @new_links.is_empty()
+    or @columns.links.is_empty() and @keeps_links(@old_links)
+}
+
 spec fn has_counted(layout: Layout, roots: Roots) -> Bool {
   every counter: Counter {
     if roots.needs(counter) { layout.has_counted(counter) }
@@ -143,6 +155,7 @@ pub fn Plan.new(
   claim result.0.is_right(counted, roots, result.1)
   claim result.0.columns == counted and result.0.roots == roots and result.0.new_layout == result.1
   claim if joins { result.0.new_links.is_empty() } else { result.0.keeps_links(columns.links) }
+  claim result.0.old_links == columns.links and result.0.follows_links()
 
   joined_links: [Link] = if joins { columns.links } else { [] }
   kept_links: [Link] = if joins { [] } else { columns.links }
@@ -179,6 +192,7 @@ pub fn Plan.new(
       columns: proof_only(counted),
       roots: proof_only(roots),
       new_layout: proof_only(new_layout),
+      old_links: proof_only(columns.links),
     },
     new_layout,
   )

@@ -1,12 +1,13 @@
 // Rewrites rows in a plan's new layout. Rows of about the same age mostly agree, so each is made
 // from the one before, by translating just the counters that differ.
-part proofs/translator
+part proofs/translator, proofs/clocks
 
+import ./columns { Link, are_pieces }
 import ./lanes { Counter, Lane, adding_to_a_lane, no_counter, tick_is_under_mask }
 import ./layout { Layout }
 import ./plan {
-  Move, Plan, changing_one_rank, moves_are_in_order, rank_is_a_count, sum_fits, sum_keeps_order,
-  sum_stays_level,
+  Move, Plan, changing_one_rank, counter_keeps_order, needed_tick_stays, pieces_have_needed_ends,
+  moves_are_in_order, rank_is_a_count, sum_fits, sum_keeps_order, sum_stays_level,
 }
 import ./rows { Row, Rows, VectorClock, empty_row, shortest_window }
 
@@ -116,6 +117,53 @@ pub spec fn is_translation(plan: Plan, old_rows: Rows, old_row: Row, rows: Rows,
     }
 }
 
+// Whether a clock's words have all of a column's earlier lanes, wherever the clock has reached any
+// event of a later one. That's why a comparison needs no links.
+pub spec fn has_earlier_lanes(
+  layout: Layout,
+  links: [Link],
+  rows: Rows,
+  clock: VectorClock,
+) -> Bool {
+  every earlier: Lane {
+    every later: Lane {
+      if are_pieces(layout, links, earlier, later) and rows.knows(clock, later, 1) {
+        row_tick(rows, layout, clock.row, earlier) >= layout.last_tick(earlier)
+      }
+    }
+  }
+}
+
+// Whether a clock's counters are at recorded events, and its words have their earlier lanes.
+pub spec fn is_real_clock(plan: Plan, rows: Rows, clock: VectorClock) -> Bool {
+  layout = plan.columns.layout
+  layout.is_recorded(clock.counter)
+    and (every number in 0..clock.row.patch_count() {
+      layout.is_recorded(rows.patch_of(clock.row, number))
+    })
+    and has_earlier_lanes(layout, plan.old_links, rows, clock)
+}
+
+// Whether a whole clock, read as a comparison reads it, has reached just the needed events that it
+// had before. There's no exception for a counter that's dropped, or a column that's left in pieces.
+// It also has those pieces in order, as the next repacking will need if it joins them.
+pub spec fn keeps_clock(
+  plan: Plan,
+  old_rows: Rows,
+  old_clock: VectorClock,
+  rows: Rows,
+  row: Row,
+) -> Bool {
+  (was, now) = (plan.columns.layout, plan.new_layout)
+  clock = VectorClock { row, counter: plan.destination(was, old_clock.counter) }
+  has_earlier_lanes(now, plan.new_links, rows, clock) and every event: Counter {
+    if plan.roots.needs(event) {
+      rows.knows_event(now, clock, plan.destination(was, event))
+        == old_rows.knows_event(was, old_clock, event)
+    }
+  }
+}
+
 spec fn row_tick(rows: Rows, layout: Layout, row: Row, lane: Lane) -> u32 {
   lane.tick_in(rows.full_word(layout, row, lane.word))
 }
@@ -137,6 +185,16 @@ pub fn Translator.translate(
   claim @new_layout.has_only_closed(old @new_layout)
   claim if is_ready {
     is_translation(plan, old rows, row, rows, result) and rows.keeps_rows(old rows)
+  }
+
+  // No user of the row loses any order, whichever counter it keeps beside it.
+  claim every counter: Counter {
+    clock = VectorClock { row, counter }
+    if is_ready and is_real_clock(plan, old rows, clock) {
+      keeps_clock(plan, old rows, clock, rows, result)
+    }
+  } by {
+    translation_keeps_clock(plan, old rows, VectorClock { row, counter }, rows, result)
   }
 
   claim if is_ready {

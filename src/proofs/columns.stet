@@ -22,7 +22,7 @@ proof fn link_adds_one_lane(links: [Link], at: Int) {
   }
 }
 
-proof fn unlinked_lane_is_alone(links: [Link], alone: Lane, lane: Lane) {
+pub proof fn unlinked_lane_is_alone(links: [Link], alone: Lane, lane: Lane) {
   require every link in links { link.from != alone and link.to != alone }
 
   claim (column_of(links, lane) == alone) == (lane == alone)

@@ -84,6 +84,109 @@ pub proof fn links_keep_order(
   columns_move_whole(plan, links, links.size, event_lane)
 }
 
+// This reads a counter as a comparison does, in the event's own lane. It loses no event, and only
+// gains those of its column's earlier lanes, when they're joined to its own.
+pub proof fn counter_keeps_order(plan: Plan, counter: Counter, event: Counter) {
+  spec was = plan.columns.layout
+  spec now = plan.new_layout
+
+  require plan.is_sound(), plan.roots.needs(event), was.is_recorded(counter)
+
+  spec moved = plan.destination(was, event)
+  spec had = was.lane_for(event).is_reached_by(counter, was.tick_of(event))
+  spec has = now.lane_for(moved).is_reached_by(plan.destination(was, counter), now.tick_of(moved))
+  claim if had { has }
+  claim if has and not had {
+    are_pieces(was, plan.old_links, was.lane_for(event), was.lane_for(counter))
+      and was.lane_for(counter).is_reached_by(counter, 1)
+  }
+
+  needed_tick_stays(plan, plan.columns, plan.roots, now, event)
+  if was.has_counted(counter) and plan.roots.needs_lane(was.lane_for(counter)) {
+    plan_keeps_order(plan, plan.columns, plan.roots, now, counter, event)
+    counter_has_a_tick(was.lane_for(counter), counter)
+  } else {
+    prove plan.destination(was, counter) == no_counter
+  }
+}
+
+// Two pieces of a column were its pieces before too, in the same order. The last tick of the one
+// and the first of the other are those of needed events.
+pub proof fn pieces_have_needed_ends(plan: Plan, earlier: Lane, later: Lane) {
+  spec was = plan.columns.layout
+  spec now = plan.new_layout
+
+  require plan.is_sound(), are_pieces(now, plan.new_links, earlier, later)
+
+  claim any last: Counter { plan.takes(last, earlier, now.last_tick(earlier)) }
+  claim any first: Counter { plan.takes(first, later, 1) }
+  claim every last: Counter {
+    every first: Counter {
+      if plan.takes(last, earlier, now.last_tick(earlier)) and plan.takes(first, later, 1) {
+        are_pieces(was, plan.old_links, was.lane_for(last), was.lane_for(first))
+      }
+    }
+  } by {
+    pieces_were_pieces(plan, last, first)
+  }
+
+  linked_lane_has_a_tick(plan, earlier, later)
+  linked_lane_has_a_tick(plan, later, earlier)
+  new_tick_is_needed(plan, plan.columns, plan.roots, now, earlier, now.last_tick(earlier))
+  new_tick_is_needed(plan, plan.columns, plan.roots, now, later, 1)
+}
+
+// Whether an event is needed, and goes to a tick of a new lane.
+pub spec fn Plan.takes(self, event: Counter, lane: Lane, tick: Int) -> Bool {
+  moved = @destination(@columns.layout, event)
+  @roots.needs(event) and lane.has(moved) and lane.tick_in(moved.value()) == tick
+}
+
+proof fn linked_lane_has_a_tick(plan: Plan, lane: Lane, other: Lane) {
+  require plan.is_sound(),
+    lane != other,
+    column_of(plan.new_links, lane) == column_of(plan.new_links, other)
+
+  claim plan.new_layout.last_tick(lane) >= 1
+
+  if plan.new_links.find_where(link => link.from == lane or link.to == lane) is some(at) {
+    spec link = plan.old_links[at]
+    spec source = if plan.new_links[at].from == lane { link.from } else { link.to }
+    prove plan.live.is_listed(plan.lanes, source) and plan.new_lane(source) == lane
+    prove plan.roots.needs_lane(source)
+    prove every event: Counter {
+      if plan.roots.needs(event) and source.has(event) { plan.new_layout.last_tick(lane) >= 1 }
+    } by {
+      needed_tick_stays(plan, plan.columns, plan.roots, plan.new_layout, event)
+      new_tick_is_a_count(plan, plan.columns, plan.roots, plan.new_layout, event)
+    }
+  } else {
+    unlinked_lane_is_alone(plan.new_links, lane, lane)
+    unlinked_lane_is_alone(plan.new_links, lane, other)
+  }
+}
+
+proof fn pieces_were_pieces(plan: Plan, a: Counter, b: Counter) {
+  spec was = plan.columns.layout
+  spec now = plan.new_layout
+
+  require plan.is_sound(), plan.roots.needs(a), plan.roots.needs(b)
+  require are_pieces(
+    now,
+    plan.new_links,
+    now.lane_for(plan.destination(was, a)),
+    now.lane_for(plan.destination(was, b)),
+  )
+
+  claim are_pieces(was, plan.old_links, was.lane_for(a), was.lane_for(b))
+
+  needed_tick_stays(plan, plan.columns, plan.roots, now, a)
+  needed_tick_stays(plan, plan.columns, plan.roots, now, b)
+  prove plan.columns.links.is_empty() and plan.keeps_links(plan.old_links)
+  links_keep_order(plan, plan.old_links, plan.roots, now, b, a)
+  plan_keeps_order(plan, plan.columns, plan.roots, now, b, a)
+}
+
 // The links that are kept are as sound as they were, so the next collection can follow them too.
 pub proof fn links_stay_chains(plan: Plan, links: [Link], roots: Roots, new_layout: Layout) {
   require plan.is_right(plan.columns, roots, new_layout),

@@ -1,7 +1,9 @@
 // Why a column's new counter in a row is the sum of its lanes' ranks.
 part of plan
 
-pub spec fn Plan.is_sound(self) -> Bool { @is_right(@columns, @roots, @new_layout) }
+pub spec fn Plan.is_sound(self) -> Bool {
+  @is_right(@columns, @roots, @new_layout) and @follows_links()
+}
 
 // Adds up the ranks of those of the first `end` moves that go to a lane.
 pub spec fn Plan.sum_in(self, ranks: [u32], lane: Lane, end: Int) -> Int {
