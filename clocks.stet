@@ -397,12 +397,6 @@ pub fn Clocks.is_settled(self, event: Event) -> Bool fails Stale {
   stamp = @roots.events.get(event.handle) else fail :released_event
   if not @is_sealed { return false }
   for slot in 0..@roots.tasks.capacity() {
-    invariant every task: Task {
-      if @is_well_formed() and @is_running(task) and task.handle.slot() < slot {
-        @has_reached(task, event)
-      }
-    }
-
     clock = @roots.tasks.value_at(slot) else continue
     prove @is_running(Task { handle: @roots.tasks.handle_at(slot) })
     if not @store.has_seen(clock, stamp) { return false }

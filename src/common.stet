@@ -65,7 +65,6 @@ pub fn CommonPast.of(rows: Rows, layout: Layout, take clocks: List<VectorClock>)
   }
 
   for at, clock in clocks {
-    invariant past.words.size == layout.word_count()
     invariant if are_well_formed { past.is_common_to(rows, layout, clocks[..at]) }
 
     past.lower_to(rows, layout, clock, clocks.get(at - 1))

@@ -461,14 +461,6 @@ pub simd fn Layout.lower(self, first: u32, edit words: [u32], other: [u32]) {
   top_bits = @top_bits[start..start + words.size]
   top_shifts = @top_shifts[start..start + words.size]
   for i in 0..words.size {
-    invariant every at, word in words {
-      if at < i {
-        has_minimums(@width_of(first + at), word, (old words)[at], other[at])
-      } else {
-        word == (old words)[at]
-      }
-    }
-
     proof lowering_gives_minimums(words[i], other[i], @width_of(first + i))
     words[i] = lane_minimums(words[i], other[i], top_bits[i], top_shifts[i])
   }

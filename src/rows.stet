@@ -12,9 +12,8 @@ part proofs/reaches, proofs/merges
 
 import ./blocks { block_maximums, block_of, blocks_in_reach, words_in_common }
 import ./lanes {
-  Counter, Lane, bits_stay_in_mask, full_word_has_every_tick, has_maximums, masks_are_apart,
-  merging_gives_maximums, tick_is_under_mask, low_bits_compare_ticks, range_compares_ticks,
-  nibble_raised, no_counter,
+  Counter, Lane, bits_stay_in_mask, has_maximums, masks_are_apart, merging_gives_maximums,
+  tick_is_under_mask, low_bits_compare_ticks, range_compares_ticks, nibble_raised, no_counter,
 }
 import ./layout { Layout, block_size }
 import ./pages { Pages, reach }
@@ -699,8 +698,6 @@ pub fn Rows.clock_word(self, layout: Layout, clock: VectorClock, word: u32) -> u
 
   prove every lane: Lane {
     if layout.is_lane(lane) { lane.tick_in(u32.max_value()) == lane.width.largest }
-  } by {
-    full_word_has_every_tick(lane)
   }
 
   prove every lane: Lane {

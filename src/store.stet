@@ -68,16 +68,7 @@ pub fn Roots.running_clocks(self) -> List<VectorClock> {
 
   var clocks = List<VectorClock>()
   for slot in 0..@tasks.capacity() {
-    invariant every handle: Handle {
-      if handle.slot() < slot and @tasks.get(handle) is some(task) { clocks.has(task.vector()) }
-    }
-
-    invariant every clock in clocks {
-      any handle: Handle { @tasks.get(handle) is some(task) and task.vector() == clock }
-    }
-
     task = @tasks.value_at(slot) else continue
-    prove @tasks.get(@tasks.handle_at(slot)) == task
     clocks.push(task.vector())
   }
 

@@ -105,8 +105,5 @@ proof fn rows_decide_other_words(
 
   claim was.lowers_to(rows, layout, clock, lane, now.tick_in(layout, lane))
 
-  if last is some(earlier) and lane.word >= end {
-    prove not rows.knows(earlier, lane, 1)
-    prove was.tick_in(layout, lane) == 0
-  }
+  if last is some(earlier) and lane.word >= end { prove not rows.knows(earlier, lane, 1) }
 }

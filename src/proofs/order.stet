@@ -105,8 +105,6 @@ pub proof fn counter_keeps_order(plan: Plan, counter: Counter, event: Counter) {
   if was.has_counted(counter) and plan.roots.needs_lane(was.lane_for(counter)) {
     plan_keeps_order(plan, plan.columns, plan.roots, now, counter, event)
     counter_has_a_tick(was.lane_for(counter), counter)
-  } else {
-    prove plan.destination(was, counter) == no_counter
   }
 }
 
@@ -182,7 +180,6 @@ proof fn pieces_were_pieces(plan: Plan, a: Counter, b: Counter) {
 
   needed_tick_stays(plan, plan.columns, plan.roots, now, a)
   needed_tick_stays(plan, plan.columns, plan.roots, now, b)
-  prove plan.columns.links.is_empty() and plan.keeps_links(plan.old_links)
   links_keep_order(plan, plan.old_links, plan.roots, now, b, a)
   plan_keeps_order(plan, plan.columns, plan.roots, now, b, a)
 }
