@@ -1,7 +1,7 @@
 # Notes
 
 ## Open questions about the spec
-There are none.
+**May a quiet task spawn once the clocks are sealed?** The ticket lets it send, receive and observe, and doesn't mention spawning. Events settle without a quiet task seeing them, so its child could record an event that races with one that has settled and been released, which rule 11 forbids. So for now that `spawn` is refused. That includes a parent that happens to have seen everything, since the clocks can't tell what it has missed among released events. The other safe choice is to let it spawn a child that's quiet too.
 
 ## Rules that must always hold
 1. One event is before another exactly when a chain of steps within tasks, spawns and deliveries leads from the first to the second.
@@ -11,16 +11,20 @@ There are none.
 5. After `collect`, the clocks' size depends on what is retained, and not on how many tasks or events there have been. Automatic collection keeps it within a bound that depends on the same. The exception is that a table of handles can stay as large as it once was until its late handles go, since one late handle keeps every slot before it.
 6. A finished task, a spent message or a released event is refused, and never mistaken for a newer one. A refused call changes nothing.
 7. No event is ever counted in a word that some clock has left out as complete, or that clock would seem to come after it. So the layout is closed before a row's window by the time that the row is made, and a task whose lane is closed goes on in a new one.
-8. A running task has seen a held event exactly when its next event would come after it.
-9. Once the clocks are sealed, they stay sealed, and no task starts without a parent.
-10. A held event is settled exactly when the clocks are sealed and every running task has seen it, even one that has never recorded. Finished tasks and undelivered messages don't count. The list of settled events has each of them once, and no other.
+8. A running task has seen a held event exactly when its next event would come after it. For a quiet task, that's the event that it would record if it could.
+9. Once the clocks are sealed, they stay sealed, and a new task needs a parent that isn't quiet.
+10. A held event is settled exactly when the clocks are sealed and every running task that isn't quiet has seen it, even one that has never recorded. If there's no such task, sealing is enough. Quiet tasks, finished tasks and undelivered messages don't count. The list of settled events has each of them once, and no other.
 11. A settled event is before every event that's recorded afterward, and stays settled until it's released. So releasing it never hides a race with a later event.
 12. No collection changes what's seen or settled. Asking changes nothing: it records no event, takes no column and starts no collection.
+13. A quiet task never records. A task is quiet from when it's marked until it finishes, and no collection changes which tasks are quiet.
+14. Marking a task changes no comparison, and nothing that any task has seen.
 
 ## Other rules that a user would notice
-- A task takes no column until it records an event. It then keeps that column while it runs, even if none of its events is held.
+- A task takes no column until it records an event. It then keeps that column while it runs, even if none of its events is held, or it's quiet.
 - Sending, receiving and spawning aren't events. To compare one, record an event beside it.
 - A task may receive its own message, and messages may be received in any order.
+- A task can be marked quiet before or after sealing, and marking it again does nothing. It still counts as running, but is never listed as yet to see an event, sealed or not.
+- Recording in a quiet task fails with `Quiet`, and so does spawning from it once the clocks are sealed. Before then it can spawn, and its child isn't quiet. After it has finished, it's refused like any finished task.
 - If both of a call's handles are stale, the failure names the first.
 - Asking whether a task has seen an event takes constant time. Listing the settled events takes no longer than a few collections, even with 2,000 tasks running and 100,000 events held. A checker that never asks pays nothing for either.
 - The package starts collections as the clocks grow, unless the caller turns that off. The caller can also collect at any time.
