@@ -46,6 +46,13 @@ Sealed is Shown {
   fn text(self) -> Text { "the clocks are sealed, so a new task needs a parent" }
 }
 
+// A quiet task was asked to record an event. Such a call changes nothing.
+pub data Quiet {}
+
+Quiet is Shown {
+  fn text(self) -> Text { "the task is quiet, so it can't record" }
+}
+
 // What a Clocks holds at one moment.
 pub data Usage {
   running_tasks: Int,
@@ -103,6 +110,10 @@ spec fn Clocks.is_undelivered(self, message: Message) -> Bool {
 }
 
 spec fn Clocks.is_held(self, event: Event) -> Bool { @roots.events.has(event.handle) }
+
+spec fn Clocks.is_quiet(self, task: Task) -> Bool {
+  @roots.tasks.get(task.handle) is some(clock) and clock.is_quiet
+}
 
 spec fn Clocks.has_finished(self, task: Task) -> Bool {
   claim if result { not @is_running(task) }
@@ -203,6 +214,15 @@ pub inline fn Clocks.spawn(edit self, parent: Task) -> Task fails Stale {
   Task { handle: @roots.tasks.insert(child) }
 }
 
+// Says that a task will record no more events, for good. It can still send, receive and observe.
+pub fn Clocks.mark_quiet(edit self, task: Task) fails Stale {
+  claim if (old self).is_running(task) { succeeds } else { fails :finished_task }
+  claim if succeeds { @is_quiet(task) and @keeps_handles(old self, :nothing) }
+
+  edit clock = @roots.tasks.get(task.handle) else fail :finished_task
+  clock.is_quiet = true
+}
+
 // Ends a task. Its held events can still be compared, and its messages can still be received.
 pub inline fn Clocks.finish(edit self, task: Task) fails Stale {
   claim if (old self).is_running(task) { succeeds } else { fails :finished_task }
@@ -215,12 +235,20 @@ pub inline fn Clocks.finish(edit self, task: Task) fails Stale {
 }
 
 // Records a task's next event, and holds it until it's released.
-pub inline fn Clocks.record(edit self, task: Task) -> Event fails Stale {
-  claim if (old self).is_running(task) { succeeds } else { fails :finished_task }
+pub inline fn Clocks.record(edit self, task: Task) -> Event fails Stale | Quiet {
+  claim if not (old self).is_running(task) {
+    fails :finished_task
+  } else if (old self).is_quiet(task) {
+    fails Quiet
+  } else {
+    succeeds
+  }
+
   claim if succeeds { @is_held(result) and not (old self).is_held(result) }
   claim if succeeds { @keeps_handles(old self, :event(result)) }
 
   edit clock = @roots.tasks.get(task.handle) else fail :finished_task
+  if clock.is_quiet { fail Quiet {} }
   handle = @roots.events.insert(@store.advance(edit clock, task.handle))
   @collect_if_due()
   Event { handle }

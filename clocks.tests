@@ -77,6 +77,7 @@ test "stale handles are refused, and change nothing" {
 
   expect clocks.spawn(finished) fails :finished_task
   expect clocks.finish(finished) fails :finished_task
+  expect clocks.mark_quiet(finished) fails :finished_task
   expect clocks.record(finished) fails :finished_task
   expect clocks.send(finished) fails :finished_task
   expect clocks.receive(finished, message) fails :finished_task
@@ -111,6 +112,33 @@ test "sealed clocks refuse a task with no parent, and neither that nor sealing a
   for task in [parent, child] { clocks.finish(task) }
   clocks.collect()
   expect clocks.start() fails Sealed {}
+}
+
+test "a quiet task can't record, and neither trying to nor marking it again changes anything" {
+  var clocks = Clocks.new()
+  task = clocks.start()
+  if each(false, true) { _ = clocks.record(task) }
+  clocks.mark_quiet(task)
+  if each(none, some(Chore.retire), some(Chore.compact), some(Chore.repack)) is some(chore) {
+    clocks.carry_out(chore)
+  }
+
+  untouched = copy clocks
+  clocks.mark_quiet(task)
+  expect clocks.record(task) fails Quiet {}
+  expect clocks == untouched
+}
+
+test "a task that takes over a quiet one's slot isn't quiet" {
+  var clocks = Clocks.new()
+  quiet = clocks.start()
+  clocks.mark_quiet(quiet)
+  clocks.finish(quiet)
+
+  task = clocks.start()
+  expect task.handle.slot() == quiet.handle.slot()
+  expect clocks.has_seen(task, clocks.record(task))
+  expect clocks.record(quiet) fails :finished_task
 }
 
 test "a finished task's column lasts exactly as long as one of its events is held" {

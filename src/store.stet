@@ -17,6 +17,9 @@ pub data TaskClock {
   // instead.
   has_heir: Bool = false,
   stored_for_children: Counter = no_counter,
+
+  // Whether the task has said that it will record no more events.
+  is_quiet: Bool = false,
 }
 
 pub inline fn TaskClock.vector(self) -> VectorClock {
