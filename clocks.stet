@@ -46,11 +46,13 @@ Sealed is Shown {
   fn text(self) -> Text { "the clocks are sealed, so a new task needs a parent" }
 }
 
-// A quiet task was asked to record an event. Such a call changes nothing.
+// A quiet task was asked to record, or to spawn after sealing. Such a call changes nothing.
 pub data Quiet {}
 
 Quiet is Shown {
-  fn text(self) -> Text { "the task is quiet, so it can't record" }
+  fn text(self) -> Text {
+    "the task is quiet, so it can't record, or spawn after sealing"
+  }
 }
 
 // What a Clocks holds at one moment.
@@ -203,13 +205,23 @@ pub fn Clocks.seal(edit self) {
   @is_sealed = true
 }
 
-// Starts a task that comes after all that its parent has done or learned so far.
-pub inline fn Clocks.spawn(edit self, parent: Task) -> Task fails Stale {
-  claim if (old self).is_running(parent) { succeeds } else { fails :finished_task }
+// Starts a task that comes after all that its parent has done or learned so far. Once the clocks
+// are sealed, a quiet parent is refused. It may have missed a settled event, and its child could
+// race with that.
+pub inline fn Clocks.spawn(edit self, parent: Task) -> Task fails Stale | Quiet {
+  claim if not (old self).is_running(parent) {
+    fails :finished_task
+  } else if (old self).is_quiet(parent) and old @is_sealed {
+    fails Quiet
+  } else {
+    succeeds
+  }
+
   claim if succeeds { @is_running(result) and not (old self).is_running(result) }
   claim if succeeds { @keeps_handles(old self, :task(result)) }
 
   edit clock = @roots.tasks.get(parent.handle) else fail :finished_task
+  if clock.is_quiet and @is_sealed { fail Quiet {} }
   child = @store.fork(edit clock, parent.handle)
   Task { handle: @roots.tasks.insert(child) }
 }

@@ -129,6 +129,23 @@ test "a quiet task can't record, and neither trying to nor marking it again chan
   expect clocks == untouched
 }
 
+test "a quiet task can spawn a child that records, but only until the clocks are sealed" {
+  var clocks = Clocks.new()
+  parent = clocks.start()
+  cause = clocks.record(parent)
+  clocks.mark_quiet(parent)
+  child = clocks.spawn(parent)
+  clocks.seal()
+  expect clocks.compare(cause, clocks.record(child)) == :before
+
+  untouched = copy clocks
+  expect clocks.spawn(parent) fails Quiet {}
+  expect clocks == untouched
+
+  clocks.finish(parent)
+  expect clocks.spawn(parent) fails :finished_task
+}
+
 test "a task that takes over a quiet one's slot isn't quiet" {
   var clocks = Clocks.new()
   quiet = clocks.start()
