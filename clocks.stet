@@ -117,6 +117,8 @@ spec fn Clocks.is_quiet(self, task: Task) -> Bool {
   @roots.tasks.get(task.handle) is some(clock) and clock.is_quiet
 }
 
+spec fn Clocks.may_record(self, task: Task) -> Bool { @is_running(task) and not @is_quiet(task) }
+
 spec fn Clocks.has_finished(self, task: Task) -> Bool {
   claim if result { not @is_running(task) }
 
@@ -156,7 +158,7 @@ spec fn Clocks.has_reached(self, task: Task, event: Event) -> Bool {
 
 spec fn Clocks.has_settled(self, event: Event) -> Bool {
   @is_sealed and @is_held(event) and every task: Task {
-    if @is_running(task) { @has_reached(task, event) }
+    if @may_record(task) { @has_reached(task, event) }
   }
 }
 
@@ -226,7 +228,8 @@ pub inline fn Clocks.spawn(edit self, parent: Task) -> Task fails Stale | Quiet 
   Task { handle: @roots.tasks.insert(child) }
 }
 
-// Says that a task will record no more events, for good. It can still send, receive and observe.
+// Says that a task will never record again, so that events can settle without its seeing them. It
+// can still send, receive and observe.
 pub fn Clocks.mark_quiet(edit self, task: Task) fails Stale {
   claim if (old self).is_running(task) { succeeds } else { fails :finished_task }
   claim if succeeds { @is_quiet(task) and @keeps_handles(old self, :nothing) }
@@ -398,13 +401,13 @@ pub fn Clocks.has_seen(self, task: Task, event: Event) -> Bool fails Stale {
   @store.has_seen(clock, stamp)
 }
 
-// Lists the running tasks that haven't seen a held event, each once, in any order.
+// Lists the running tasks that aren't quiet and haven't seen a held event, each once, in any order.
 pub fn Clocks.tasks_yet_to_see(self, event: Event) -> List<Task> fails Stale {
   claim if @is_held(event) { succeeds } else { fails :released_event }
   claim if succeeds { has_no_repeats(result) }
   claim if succeeds and @is_well_formed() {
     every task: Task {
-      result.has(task) == (@is_running(task) and not @has_reached(task, event))
+      result.has(task) == (@may_record(task) and not @has_reached(task, event))
     }
   }
 
@@ -415,12 +418,12 @@ pub fn Clocks.tasks_yet_to_see(self, event: Event) -> List<Task> fails Stale {
     invariant if @is_well_formed() {
       every task: Task {
         tasks.has(task)
-          == (task.handle.slot() < slot and @is_running(task) and not @has_reached(task, event))
+          == (task.handle.slot() < slot and @may_record(task) and not @has_reached(task, event))
       }
     }
 
     clock = @roots.tasks.value_at(slot) else continue
-    if not @store.has_seen(clock, stamp) {
+    if not clock.is_quiet and not @store.has_seen(clock, stamp) {
       tasks.push(Task { handle: @roots.tasks.handle_at(slot) })
     }
   }
@@ -428,8 +431,9 @@ pub fn Clocks.tasks_yet_to_see(self, event: Event) -> List<Task> fails Stale {
   tasks
 }
 
-// Says whether the clocks are sealed and every running task has seen a held event. It's then before
-// every event that's still to be recorded, so releasing it hides no race with those.
+// Says whether the clocks are sealed and every running task that isn't quiet has seen a held event.
+// It's then before every event that's still to be recorded, so releasing it hides no race with
+// those.
 pub fn Clocks.is_settled(self, event: Event) -> Bool fails Stale {
   claim if @is_held(event) { succeeds } else { fails :released_event }
   claim if succeeds and @is_well_formed() { result == @has_settled(event) }
@@ -439,7 +443,7 @@ pub fn Clocks.is_settled(self, event: Event) -> Bool fails Stale {
   for slot in 0..@roots.tasks.capacity() {
     clock = @roots.tasks.value_at(slot) else continue
     prove @is_running(Task { handle: @roots.tasks.handle_at(slot) })
-    if not @store.has_seen(clock, stamp) { return false }
+    if not clock.is_quiet and not @store.has_seen(clock, stamp) { return false }
   }
 
   true
@@ -456,8 +460,8 @@ pub fn Clocks.settled_events(self) -> List<Event> {
   var events = List<Event>()
   if not @is_sealed { return events }
 
-  clocks = @roots.running_clocks()
-  spec running = clocks
+  clocks = @roots.recorder_clocks()
+  spec recorders = clocks
   past = CommonPast.of(@store.rows, @store.columns.layout, clocks)
   for slot in 0..@roots.events.capacity() {
     invariant has_no_repeats(events) and every listed in events { listed.handle.slot() < slot }
@@ -470,7 +474,9 @@ pub fn Clocks.settled_events(self) -> List<Event> {
     stamp = @roots.events.value_at(slot) else continue
     event = Event { handle: @roots.events.handle_at(slot) }
     proof {
-      if @is_well_formed() { common_events_are_settled(self, running, past, event, stamp) }
+      if @is_well_formed() {
+        common_events_are_settled(self, recorders, past, event, stamp)
+      }
     }
 
     if past.has(@store.columns.layout, stamp.counter) { events.push(event) }
@@ -481,7 +487,7 @@ pub fn Clocks.settled_events(self) -> List<Event> {
 
 proof fn common_events_are_settled(
   clocks: Clocks,
-  running: [VectorClock],
+  recorders: [VectorClock],
   past: CommonPast,
   event: Event,
   stamp: VectorClock,
@@ -489,7 +495,8 @@ proof fn common_events_are_settled(
   spec layout = clocks.store.columns.layout
 
   require clocks.is_sealed, clocks.roots.events.get(event.handle) == stamp
-  require clocks.roots.lists_running(running), past.is_common_to(clocks.store.rows, layout, running)
+  require clocks.roots.lists_recorders(recorders),
+    past.is_common_to(clocks.store.rows, layout, recorders)
 
   claim if past.can_tell(layout, stamp.counter) {
     past.has_event(layout, stamp.counter) == clocks.has_settled(event)
@@ -503,7 +510,8 @@ proof fn common_events_are_settled(
     }
   }
 
-  prove clocks.has_settled(event) == every clock in running { clocks.store.is_after(clock, stamp) }
+  prove clocks.has_settled(event)
+    == every clock in recorders { clocks.store.is_after(clock, stamp) }
 }
 
 // Retires the columns of finished tasks that have no held event, renumbers the ticks that are left,

@@ -56,23 +56,26 @@ pub fn Roots.each_running_counter(self, visit: fn(Counter)) {
   @tasks.each(task => if task.cursor.has_lane() { visit(task.cursor.counter) })
 }
 
-// Whether a list has just the running tasks' clocks.
-pub spec fn Roots.lists_running(self, clocks: [VectorClock]) -> Bool {
+// Whether a list has just the clocks of the recorders, which are the running tasks that aren't
+// quiet.
+pub spec fn Roots.lists_recorders(self, clocks: [VectorClock]) -> Bool {
   (every handle: Handle {
-    if @tasks.get(handle) is some(task) { clocks.has(task.vector()) }
+    if @tasks.get(handle) is some(task) and not task.is_quiet { clocks.has(task.vector()) }
   })
     and every clock in clocks {
-      any handle: Handle { @tasks.get(handle) is some(task) and task.vector() == clock }
+      any handle: Handle {
+        @tasks.get(handle) is some(task) and not task.is_quiet and task.vector() == clock
+      }
     }
 }
 
-pub fn Roots.running_clocks(self) -> List<VectorClock> {
-  claim @lists_running(result)
+pub fn Roots.recorder_clocks(self) -> List<VectorClock> {
+  claim @lists_recorders(result)
 
   var clocks = List<VectorClock>()
   for slot in 0..@tasks.capacity() {
     task = @tasks.value_at(slot) else continue
-    clocks.push(task.vector())
+    if not task.is_quiet { clocks.push(task.vector()) }
   }
 
   clocks

@@ -1,5 +1,5 @@
 // Which tasks have seen an event, and when it can no longer race.
-import clocks { Clocks, Event, Message, Sealed, Task }
+import clocks { Clocks, Event, Message, Quiet, Sealed, Task }
 
 // Makes calls, with a collection after each or with none.
 type Run { clocks: Clocks = Clocks.new(), collects: Bool }
@@ -22,6 +22,11 @@ fn Run.spawn(edit self, parent: Task) -> Task {
 
 fn Run.seal(edit self) {
   @clocks.seal()
+  @after_call()
+}
+
+fn Run.mark_quiet(edit self, task: Task) {
+  @clocks.mark_quiet(task)
   @after_call()
 }
 
@@ -157,4 +162,91 @@ test "a new task's event isn't seen in place of a released one, and stale handle
   expect run.clocks.has_seen(a, b) fails :released_event
   expect run.clocks.is_settled(b) fails :released_event
   expect run.clocks.tasks_yet_to_see(b) fails :released_event
+}
+
+fn Run.expect_settled(self, events: [Event]) {
+  settled = @clocks.settled_events()
+  expect settled.size == events.size and Set.of(settled) == Set.of(events)
+  expect events.all(event => @clocks.is_settled(event))
+}
+
+test "marking the last task that has yet to see an event settles it, and the task runs on" {
+  var run = Run { collects: each(false, true) }
+  (a, w) = (run.start(), run.start())
+  run.seal()
+  e = run.record(a)
+  expect not run.clocks.is_settled(e) and run.clocks.tasks_yet_to_see(e) == [w]
+  run.mark_quiet(w)
+  run.expect_settled([e])
+  expect run.clocks.tasks_yet_to_see(e).is_empty()
+  expect not run.clocks.has_seen(w, e) and run.clocks.usage().running_tasks == 2
+
+  run.mark_quiet(w)
+  expect run.record(w) fails Quiet {}
+  run.after_call()
+  expect run.clocks.usage().held_events == 1 and run.clocks.usage().columns == 1
+  run.finish(w)
+  expect run.record(w) fails :finished_task
+  expect run.mark_quiet(w) fails :finished_task
+
+  f = run.record(run.spawn(a))
+  expect run.clocks.compare(e, f) == :before and run.clocks.tasks_yet_to_see(f) == [a]
+}
+
+test "order passes through a quiet task" {
+  var run = Run { collects: each(false, true) }
+  (a, r, b) = (run.start(), run.start(), run.start())
+  run.mark_quiet(r)
+  (first, m) = (run.record(a), run.send(a))
+  expect run.clocks.tasks_yet_to_see(first) == [b]
+
+  run.seal()
+  run.receive(r, m)
+  expect run.clocks.has_seen(r, first) and not run.clocks.is_settled(first)
+  run.receive(b, run.send(r))
+  expect run.clocks.is_settled(first)
+
+  second = run.record(b)
+  expect run.clocks.compare(second, first) == :after and run.clocks.tasks_yet_to_see(second) == [a]
+}
+
+test "a quiet task's earlier events stay held, and settle like any others" {
+  var run = Run { collects: each(false, true) }
+  (a, q) = (run.start(), run.start())
+  run.seal()
+  earlier = run.record(q)
+  run.mark_quiet(q)
+  other = run.record(a)
+  expect run.clocks.compare(other, earlier) == :concurrent
+  run.expect_settled([other])
+  expect run.clocks.tasks_yet_to_see(earlier) == [a]
+
+  run.observe(a, earlier)
+  run.expect_settled([earlier, other])
+  run.observe(q, other)
+  expect run.clocks.has_seen(q, other)
+}
+
+test "when every task is quiet, sealing settles every event" {
+  var run = Run { collects: each(false, true) }
+  (a, b) = (run.start(), run.start())
+  (x, y) = (run.record(a), run.record(b))
+  for task in [a, b] { run.mark_quiet(task) }
+  expect run.clocks.tasks_yet_to_see(x).is_empty() and run.clocks.settled_events().is_empty()
+
+  run.seal()
+  run.expect_settled([x, y])
+  expect run.clocks.compare(x, y) == :concurrent
+  expect not run.clocks.has_seen(a, y) and not run.clocks.has_seen(b, x)
+}
+
+test "a quiet task can't spawn a child that would race with a settled event, held or released" {
+  var run = Run { collects: each(false, true) }
+  (a, w) = (run.start(), run.start())
+  run.seal()
+  run.mark_quiet(w)
+  e = run.record(a)
+  run.expect_settled([e])
+  if each(false, true) { run.release(e) }
+  expect run.spawn(w) fails Quiet {}
 }
