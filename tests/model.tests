@@ -1,12 +1,12 @@
 // Compares the package with a model that has no clocks and never forgets. In the model, each task,
 // message and event just has the set of all the events that came before it.
 import bitset { BitSet }
-import clocks { Clocks, Collection, Event, Message, Order, Task, expect_sound, force }
+import clocks { Clocks, Collection, Event, Message, Order, Quiet, Task, expect_sound, force }
 import random
 import /src/pacer { Chore }
 
 // A task is named by its first event, so one that has recorded nothing has no name.
-data RunningTask { handle: Task, past: BitSet, name: Size? = none }
+data RunningTask { handle: Task, past: BitSet, name: Size? = none, is_quiet: Bool = false }
 data SentMessage { handle: Message, past: BitSet }
 data HeldEvent { handle: Event, number: Size, past: BitSet, task_name: Size }
 
@@ -16,6 +16,7 @@ type World {
   messages: List<SentMessage> = [],
   events: List<HeldEvent> = [],
   events_recorded: Size = 0,
+  is_sealed: Bool = false,
 }
 
 // A step's numbers pick from the tasks, messages or events that there are. If there are none to
@@ -24,6 +25,7 @@ type World {
 type Step =
   | start
   | spawn(u8)
+  | mark_quiet(u8)
   | finish(u8)
   | record(u8)
   | burst(u8, u8)
@@ -44,13 +46,26 @@ fn World.apply(edit self, step: Step) {
     :start => @tasks.push(RunningTask { handle: @clocks.start(), past: BitSet.new() })
     :spawn(task) => {
       parent = @tasks[pick(task, @tasks.size) else return]
+      if parent.is_quiet and @is_sealed {
+        expect @clocks.spawn(parent.handle) fails Quiet {}
+        return
+      }
+
       @tasks.push(RunningTask { handle: @clocks.spawn(parent.handle), past: parent.past })
+    }
+    :mark_quiet(task) => {
+      edit marked = @tasks[pick(task, @tasks.size) else return]
+      @clocks.mark_quiet(marked.handle)
+      marked.is_quiet = true
     }
     :finish(task) => @clocks.finish(@tasks.remove(pick(task, @tasks.size) else return).handle)
     :record(task) => @record(pick(task, @tasks.size) else return)
     :burst(task, count) => {
       at = pick(task, @tasks.size) else return
-      for _ in 0..count { @clocks.release(@clocks.record(@tasks[at].handle)) }
+      if not @tasks[at].is_quiet {
+        for _ in 0..count { @clocks.release(@clocks.record(@tasks[at].handle)) }
+      }
+
       @record(at)
     }
     :release(event) => {
@@ -89,6 +104,11 @@ fn World.apply(edit self, step: Step) {
 
 fn World.record(edit self, at: Int) {
   edit task = @tasks[at]
+  if task.is_quiet {
+    expect @clocks.record(task.handle) fails Quiet {}
+    return
+  }
+
   number = @events_recorded
   @events_recorded += 1
   task_name = task.name else number
@@ -125,23 +145,26 @@ fn World.expect_true_orders(self) {
 fn World.expect_true_sightings(self) {
   var sealed = copy @clocks
   sealed.seal()
+  recorders = @recorders()
   for event in @events {
     for task in @tasks {
       expect @clocks.has_seen(task.handle, event.handle) == task.past.has(event.number)
     }
 
-    unaware = @tasks.filter(task => not task.past.has(event.number)).map(task => task.handle)
+    unaware = recorders.filter(task => not task.past.has(event.number)).map(task => task.handle)
     expect_same_handles(@clocks.tasks_yet_to_see(event.handle), unaware)
     expect not @clocks.is_settled(event.handle)
     expect sealed.is_settled(event.handle) == unaware.is_empty()
   }
 
   expect @clocks.settled_events().is_empty()
-  expect_same_handles(sealed.settled_events(), @seen_by_all().map(event => event.handle))
+  expect_same_handles(sealed.settled_events(), @seen_by_recorders().map(event => event.handle))
 }
 
-fn World.seen_by_all(self) -> List<HeldEvent> {
-  @events.filter(event => @tasks.all(task => task.past.has(event.number)))
+fn World.recorders(self) -> List<RunningTask> { @tasks.filter(task => not task.is_quiet) }
+
+fn World.seen_by_recorders(self) -> List<HeldEvent> {
+  @events.filter(event => @tasks.all(task => task.is_quiet or task.past.has(event.number)))
 }
 
 fn expect_same_handles<T: Key + Copy + Owned>(listed: [T], expected: [T]) {
@@ -169,8 +192,15 @@ fn World.expect_to_end_empty(edit self) {
   expect @clocks.usage() == Clocks.new().usage()
 }
 
-// Turns all that the tasks and messages know into events, where a comparison can see it.
+// Turns all that the tasks and messages know into events, where a comparison can see it. A quiet
+// task's knowledge goes by way of a message.
 fn World.expose_knowledge(edit self) {
+  for task in @tasks {
+    if task.is_quiet {
+      @messages.push(SentMessage { handle: @clocks.send(task.handle), past: task.past })
+    }
+  }
+
   for at in 0..@tasks.size { @record(at) }
   while @messages.pop() is some(sent) {
     receiver = @clocks.start()
@@ -219,10 +249,11 @@ fn World.busy_step(self, edit rng: random.Rng, task_count: Int) -> Step {
 
 test "a long, busy run gives the model's answers" (seed: u32, collection: Collection) {
   var rng = random.new(seed), world = World { clocks: Clocks.new(collection) }
-  task_count = rng.between(2, 24)
+  (task_count, marks) = (rng.between(2, 24), each(false, true))
   for _ in 0..10 {
     for _ in 0..400 {
       world.apply(world.busy_step(edit rng, task_count))
+      if marks and rng.below(20) == 0 { world.apply(:mark_quiet(u8(rng.below(256)))) }
       if collection is :manual and rng.below(100) == 0 { world.apply(:collect) }
       if collection is :manual and rng.below(100) == 0 {
         world.apply(:chore(Chore.all[rng.below(Chore.all.size)]))
@@ -361,7 +392,7 @@ fn World.wake(edit self, idle: u8, listener: u8) {
 // `settled` has the number of each that has ever been listed.
 fn World.release_some_settled(edit self, edit rng: random.Rng, edit settled: BitSet) {
   listed = Set.of(@clocks.settled_events())
-  expect listed == Set.of(@seen_by_all().map(event => event.handle))
+  expect listed == Set.of(@seen_by_recorders().map(event => event.handle))
   for event in @events {
     if settled.has(event.number) { expect listed.has(event.handle) }
     if listed.has(event.handle) { settled.add(event.number) }
@@ -372,10 +403,11 @@ fn World.release_some_settled(edit self, edit rng: random.Rng, edit settled: Bit
   @events.retain(event => not released.has(event.handle))
 }
 
-// Has every task record an event, and checks that none of those races with a settled one.
+// Has every task try to record an event, and checks that none of those races with a settled one.
 fn World.expect_no_hidden_race(edit self, settled: BitSet) {
   for at in 0..@tasks.size {
     @record(at)
+    if @tasks[at].is_quiet { continue }
     newest = @events[@events.size - 1]
     expect newest.past.has_all(settled)
     for event in @events {
@@ -392,15 +424,26 @@ test "a settled event stays settled, and is before every later event" (
 ) {
   var rng = random.new(seed), world = World { clocks: Clocks.new(collection) }
   var settled = BitSet.new()
-  task_count = rng.between(2, 8)
+  (task_count, marks) = (rng.between(2, 8), each(false, true))
   for _ in 0..task_count { world.apply(:start) }
   world.clocks.seal()
+  world.is_sealed = true
 
   for round in 0..100 {
-    // Among many tasks few events would settle by chance, so now and then they all observe one.
+    // If every task were quiet, nothing more could happen. One may be just about to finish.
+    if marks and world.recorders().size > 1 + world.tasks.size - task_count {
+      world.apply(:mark_quiet(u8(rng.below(256))))
+    }
+
+    // Among many tasks few events would settle by chance, so now and then all those that aren't
+    // quiet observe one.
     if round % 10 == 0 {
-      world.record(0)
-      for task in 0..world.tasks.size { world.apply(:observe(u8(task), u8(world.events.size - 1))) }
+      world.record(world.tasks.find_where(task => not task.is_quiet) else panic("all are quiet"))
+      for task in 0..world.tasks.size {
+        if world.tasks[task].is_quiet { continue }
+        world.apply(:observe(u8(task), u8(world.events.size - 1)))
+      }
+
       world.release_some_settled(edit rng, edit settled)
     }
 
