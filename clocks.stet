@@ -104,6 +104,14 @@ pub type Clocks {
   // Sealing can't be undone, and nothing else seals the clocks.
   claim every pub method except [seal] { @is_sealed == old @is_sealed }
 
+  // A quiet task stays quiet until it finishes, and only marking makes one quiet. That goes for the
+  // calls that collect too.
+  claim every pub method except [mark_quiet] {
+    every task: Task {
+      @is_quiet(task) == (@is_running(task) and (old self).is_quiet(task))
+    }
+  }
+
 // These are for the claims. A handle that's in use is never one whose life is over.
 spec fn Clocks.is_running(self, task: Task) -> Bool { @roots.tasks.has(task.handle) }
 
@@ -113,9 +121,7 @@ spec fn Clocks.is_undelivered(self, message: Message) -> Bool {
 
 spec fn Clocks.is_held(self, event: Event) -> Bool { @roots.events.has(event.handle) }
 
-spec fn Clocks.is_quiet(self, task: Task) -> Bool {
-  @roots.tasks.get(task.handle) is some(clock) and clock.is_quiet
-}
+spec fn Clocks.is_quiet(self, task: Task) -> Bool { @roots.is_quiet(task.handle) }
 
 spec fn Clocks.may_record(self, task: Task) -> Bool { @is_running(task) and not @is_quiet(task) }
 
@@ -183,6 +189,16 @@ spec fn Clocks.keeps_handles(self, earlier: Clocks, changed: Changed) -> Bool {
     })
 }
 
+// Whether each task, message and event has just the clock that it had before.
+spec fn Clocks.keeps_clocks(self, earlier: Clocks) -> Bool {
+  identical(@store, earlier.store)
+    and identical(@roots.messages, earlier.roots.messages)
+    and identical(@roots.events, earlier.roots.events)
+    and every handle: Handle {
+      @roots.tasks.get(handle)?.vector() == earlier.roots.tasks.get(handle)?.vector()
+    }
+}
+
 pub fn Clocks.new(collection: Collection = :automatic) -> Clocks {
   claim not result.is_sealed
 
@@ -232,7 +248,19 @@ pub inline fn Clocks.spawn(edit self, parent: Task) -> Task fails Stale | Quiet 
 // can still send, receive and observe.
 pub fn Clocks.mark_quiet(edit self, task: Task) fails Stale {
   claim if (old self).is_running(task) { succeeds } else { fails :finished_task }
-  claim if succeeds { @is_quiet(task) and @keeps_handles(old self, :nothing) }
+  claim if succeeds {
+    @keeps_handles(old self, :nothing) and every other: Task {
+      @is_quiet(other) == (other == task or (old self).is_quiet(other))
+    }
+  }
+
+  claim if (old self).is_quiet(task) { identical(self, old self) }
+
+  // No clock changes, so no comparison does, and nor does what any task has seen.
+  claim @keeps_clocks(old self)
+  claim every event: Event {
+    if (old self).has_settled(event) { @has_settled(event) }
+  }
 
   edit clock = @roots.tasks.get(task.handle) else fail :finished_task
   clock.is_quiet = true
@@ -546,7 +574,7 @@ inline fn Clocks.collect_if_due(edit self) {
 }
 
 fn Clocks.check_pacer(edit self) {
-  claim @roots.keeps_handles(old @roots)
+  claim @roots.keeps_handles(old @roots) and @roots.keeps_quiet_tasks(old @roots)
 
   // Whichever chores are done, they leave the size within its limit.
   claim if @collection is :automatic { not @pacer.is_over_limit(@load()) }

@@ -87,6 +87,7 @@ spec fn is_same_order(
 pub fn carry_out(chore: Chore, edit store: Store, edit roots: Roots, load: Load) -> Chore {
   claim roots.keeps_handles(old roots)
     and (result == chore or chore is :compact and result is :repack)
+  claim roots.keeps_quiet_tasks(old roots)
   claim if are_chains(old store.columns.links) {
     keeps_order(old store.columns, old roots, store.columns, roots)
       and are_chains(store.columns.links)
@@ -171,6 +172,7 @@ fn repack(
 
   claim roots.keeps_handles(old roots)
     and keeps_order(old store.columns, old roots, store.columns, roots)
+  claim roots.keeps_quiet_tasks(old roots)
   claim counts_just_needed_ticks(store.columns, roots)
     and leaves_new_lanes_blank(store.columns, roots)
 
@@ -217,7 +219,7 @@ fn move_counters(edit roots: Roots, plan: Plan, old_layout: Layout, new_layout: 
     new_layout.is_whole(plan.destination(old_layout, counter))
   }
 
-  claim roots.keeps_handles(old roots)
+  claim roots.keeps_handles(old roots) and roots.keeps_quiet_tasks(old roots)
   claim have_moved(plan, old_layout, old roots, roots)
 
   // No task remembers a counter in the old numbering.
@@ -271,6 +273,7 @@ fn move_counters(edit roots: Roots, plan: Plan, old_layout: Layout, new_layout: 
         roots.tasks.get(handle) is some(now)
           and if handle.slot() < slot {
             now.stored_for_children == no_counter
+              and now.is_quiet == was.is_quiet
               and now.cursor.has_lane() == was.cursor.has_lane()
               and now.cursor.counter == plan.destination(old_layout, was.cursor.counter)
           } else {

@@ -24,6 +24,7 @@ pub fn move_rows(
   rewrite: fn(edit Rows, Row) -> Row,
 ) {
   claim roots.keeps_handles(old roots) and roots.keeps_counters(old roots)
+  claim roots.keeps_quiet_tasks(old roots)
 
   // While the rows move, the list is their only user, and a root has a row's place in the list,
   // counting from 1. The empty row's header already says 0.

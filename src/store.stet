@@ -43,6 +43,15 @@ pub spec fn Roots.keeps_handles(self, earlier: Roots) -> Bool {
     and @events.keeps_handles(earlier.events)
 }
 
+// Whether each task is quiet just if it was before.
+pub spec fn Roots.keeps_quiet_tasks(self, earlier: Roots) -> Bool {
+  every handle: Handle { @is_quiet(handle) == earlier.is_quiet(handle) }
+}
+
+pub spec fn Roots.is_quiet(self, handle: Handle) -> Bool {
+  @tasks.get(handle) is some(task) and task.is_quiet
+}
+
 pub fn Roots.count(self) -> Int {
   Int(@tasks.count) + Int(@messages.count) + Int(@events.count)
 }
@@ -157,7 +166,7 @@ pub fn Roots.each_row(self, visit: fn(Row)) {
 }
 
 pub fn Roots.edit_each_row(edit self, change: fn(edit Row)) {
-  claim @keeps_handles(old self) and @keeps_counters(old self)
+  claim @keeps_handles(old self) and @keeps_counters(old self) and @keeps_quiet_tasks(old self)
 
   @tasks.edit_each((edit task) => change(edit task.row))
   @messages.edit_each((edit sent) => change(edit sent.clock.row))
@@ -165,7 +174,7 @@ pub fn Roots.edit_each_row(edit self, change: fn(edit Row)) {
 }
 
 pub fn Roots.trim(edit self) {
-  claim @keeps_handles(old self) and @keeps_counters(old self)
+  claim @keeps_handles(old self) and @keeps_counters(old self) and @keeps_quiet_tasks(old self)
 
   @tasks.trim()
   @messages.trim()
