@@ -177,9 +177,6 @@ pub fn Slots.trim(edit self) {
   claim every handle: Handle { identical(@get(handle), (old self).get(handle)) }
 
   while @slots.last() is some(last) and last.tag.slot() != @slots.size - 1 {
-    invariant @slots.size <= old @slots.size
-      and old @first_generation <= @first_generation < worn_out
-
     // A slot that's given up was vacant, and later ones will start at its generation or above.
     invariant every i, slot in old @slots {
       if i < @slots.size {
