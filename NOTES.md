@@ -1,8 +1,5 @@
 # Notes
 
-## Open questions about the spec
-**May a quiet task spawn once the clocks are sealed?** The ticket lets it send, receive and observe, and doesn't mention spawning. Events settle without a quiet task seeing them, so its child could record an event that races with one that has settled and been released, which rule 11 forbids. So for now that `spawn` is refused. That includes a parent that happens to have seen everything, since the clocks can't tell what it has missed among released events. The other safe choice is to let it spawn a child that's quiet too.
-
 ## Rules that must always hold
 1. One event is before another exactly when a chain of steps within tasks, spawns and deliveries leads from the first to the second.
 2. Collection never changes the answer for two held events. That includes events that are recorded later, and order that was still in an undelivered message when it ran.
