@@ -15,6 +15,7 @@
 12. No collection changes what's seen or settled. Asking changes nothing: it records no event, takes no column and starts no collection.
 13. A quiet task never records. A task is quiet from when it's marked until it finishes, and no collection changes which tasks are quiet.
 14. Marking a task changes no comparison, and nothing that any task has seen.
+15. Each question about settling costs according to what's running and held now. A peak that has passed doesn't slow it, collected or not.
 
 ## Other rules that a user would notice
 - A task takes no column until it records an event. It then keeps that column while it runs, even if none of its events is held, or it's quiet.
@@ -37,5 +38,5 @@
 ## Limits
 - A handle from another `Clocks` isn't refused, and can give a wrong answer with no warning, since every `Clocks` numbers its handles alike.
 - n held events can take n² bits when one of them is never heard of, as when a child isn't waited for.
-- A table of handles only shrinks as far as its last slot in use, or one that has been reused about 2^31 times. After a million events are released but the last, that's 24 MB, and each `collect` takes 15 ms.
+- A table of handles only shrinks as far as its last slot in use, or one that has been reused about 2^31 times. After a million events are released but the last, that's 28 MB, and each `collect` takes 15 ms.
 - Slots are numbered in 32 bits, so 2^32 tasks, messages or events at one time panic. So may more than 2^32 columns, or moves of a counter, between two manual collections. There's no practical limit on how many there are over time.

@@ -15,6 +15,10 @@ import ./src/store { Roots, SentClock, Store }
 // Roughly what a task, a message or an event takes, apart from its row.
 const words_per_slot = 6
 
+// Asking whether one task has seen one event takes about as long as reading this many words of
+// rows.
+const words_per_pair = 32
+
 // A handle stays valid across collections. Use it only with the Clocks that it came from.
 pub type Task { handle: Handle }
 pub type Message { handle: Handle }
@@ -446,19 +450,20 @@ pub fn Clocks.tasks_yet_to_see(self, event: Event) -> List<Task> fails Stale {
 
   stamp = @roots.events.get(event.handle) else fail :released_event
   var tasks = List<Task>()
-  for slot in 0..@roots.tasks.capacity() {
-    invariant has_no_repeats(tasks) and every task in tasks { task.handle.slot() < slot }
+  for place in 0..@roots.tasks.count {
+    invariant has_no_repeats(tasks)
+      and every task in tasks { @roots.tasks.place_of(task.handle) < place }
     invariant if @is_well_formed() {
       every task: Task {
         tasks.has(task)
-          == (task.handle.slot() < slot and @may_record(task) and not @has_reached(task, event))
+          == (@roots.tasks.place_of(task.handle) < place
+            and @may_record(task)
+            and not @has_reached(task, event))
       }
     }
 
-    clock = @roots.tasks.value_at(slot) else continue
-    if not clock.is_quiet and not @store.has_seen(clock, stamp) {
-      tasks.push(Task { handle: @roots.tasks.handle_at(slot) })
-    }
+    (handle, clock) = @roots.tasks.entry_at(place)
+    if not clock.is_quiet and not @store.has_seen(clock, stamp) { tasks.push(Task { handle }) }
   }
 
   tasks
@@ -476,9 +481,9 @@ pub fn Clocks.is_settled(self, event: Event) -> Bool fails Stale {
 
   stamp = @roots.events.get(event.handle) else fail :released_event
   if not @is_sealed { return false }
-  for slot in 0..@roots.tasks.capacity() {
-    clock = @roots.tasks.value_at(slot) else continue
-    prove @is_running(Task { handle: @roots.tasks.handle_at(slot) })
+  for place in 0..@roots.tasks.count {
+    (_handle, clock) = @roots.tasks.entry_at(place)
+    prove @is_running(Task { handle: _handle })
     if not clock.is_quiet and not @store.has_seen(clock, stamp) { return false }
   }
 
@@ -496,46 +501,58 @@ pub fn Clocks.settled_events(self) -> List<Event> {
   var events = List<Event>()
   if not @is_sealed { return events }
 
-  clocks = @roots.recorder_clocks()
-  spec recorders = clocks
-  past = CommonPast.of(@store.rows, @store.columns.layout, clocks)
-  for slot in 0..@roots.events.capacity() {
-    invariant has_no_repeats(events) and every listed in events { listed.handle.slot() < slot }
+  recorders = @roots.recorder_clocks()
+
+  // The layout and the rows may still be long from a peak. If so, it's quicker to ask about each
+  // pair.
+  pairs = recorders.size * Int(@roots.events.count)
+  past = CommonPast.of(@store.rows, @store.columns.layout, recorders, words_per_pair * pairs)
+  for place in 0..@roots.events.count {
+    invariant has_no_repeats(events)
+      and every listed in events { @roots.events.place_of(listed.handle) < place }
     invariant if @is_well_formed() {
       every event: Event {
-        events.has(event) == (event.handle.slot() < slot and @has_settled(event))
+        events.has(event) == (@roots.events.place_of(event.handle) < place and @has_settled(event))
       }
     }
 
-    stamp = @roots.events.value_at(slot) else continue
-    event = Event { handle: @roots.events.handle_at(slot) }
+    (handle, stamp) = @roots.events.entry_at(place)
     proof {
       if @is_well_formed() {
-        common_events_are_settled(self, recorders, past, event, stamp)
+        recorders_decide_what_is_settled(self, recorders, Event { handle }, stamp)
       }
     }
 
-    if past.has(@store.columns.layout, stamp.counter) { events.push(event) }
+    is_settled = if past is some(common) {
+      common.has(@store.columns.layout, stamp.counter)
+    } else {
+      @store.have_all_seen(recorders, stamp)
+    }
+
+    if is_settled { events.push(Event { handle }) }
   }
 
   events
 }
 
-proof fn common_events_are_settled(
+proof fn recorders_decide_what_is_settled(
   clocks: Clocks,
   recorders: [VectorClock],
-  past: CommonPast,
   event: Event,
   stamp: VectorClock,
 ) {
   spec layout = clocks.store.columns.layout
 
   require clocks.is_sealed, clocks.roots.events.get(event.handle) == stamp
-  require clocks.roots.lists_recorders(recorders),
-    past.is_common_to(clocks.store.rows, layout, recorders)
+  require clocks.roots.lists_recorders(recorders)
 
-  claim if past.can_tell(layout, stamp.counter) {
-    past.has_event(layout, stamp.counter) == clocks.has_settled(event)
+  claim clocks.has_settled(event)
+    == every clock in recorders { clocks.store.is_after(clock, stamp) }
+  claim every past: CommonPast {
+    if past.is_common_to(clocks.store.rows, layout, recorders)
+        and past.can_tell(layout, stamp.counter) {
+      past.has_event(layout, stamp.counter) == clocks.has_settled(event)
+    }
   }
 
   prove every handle: Handle {
@@ -545,9 +562,6 @@ proof fn common_events_are_settled(
           == clocks.store.is_after(task.vector(), stamp)
     }
   }
-
-  prove clocks.has_settled(event)
-    == every clock in recorders { clocks.store.is_after(clock, stamp) }
 }
 
 // Retires the columns of finished tasks that have no held event, renumbers the ticks that are left,

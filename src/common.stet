@@ -4,7 +4,7 @@ part proofs/common
 
 import ./lanes { Counter, Lane, full_word_has_every_tick, low_bits_compare_ticks }
 import ./layout { Layout }
-import ./rows { Row, Rows, VectorClock, event_is_a_tick, is_event }
+import ./rows { Row, Rows, VectorClock, empty_row, event_is_a_tick, is_event }
 
 // It has an item for each of the layout's words.
 pub type CommonPast { words: List<u32> }
@@ -47,15 +47,22 @@ pub spec fn CommonPast.has_event(self, layout: Layout, event: Counter) -> Bool {
   @tick_in(layout, layout.lane_for(event)) >= layout.tick_of(event)
 }
 
-// With no clocks, the result has every event.
-pub fn CommonPast.of(rows: Rows, layout: Layout, take clocks: List<VectorClock>) -> CommonPast {
+// With no clocks, the result has every event. It's none if finding it would mean going through more
+// than `most_words` of the layout and the rows.
+pub fn CommonPast.of(
+  rows: Rows,
+  layout: Layout,
+  take clocks: List<VectorClock>,
+  most_words: Int,
+) -> CommonPast? {
   spec are_well_formed = every clock in old clocks { rows.is_well_formed(layout, clock) }
-  claim if are_well_formed { result.is_common_to(rows, layout, old clocks) }
+  claim if are_well_formed and result is some(past) { past.is_common_to(rows, layout, old clocks) }
 
   // Any order gives the same answer. In this one a row's users are together, with the fewest
   // patches first, and no row ends before the last one did.
   clocks.sort_by_int(clock => Int(clock.row.bits))
   clocks.sort_by_int(clock => rows.end(clock.row))
+  if layout.word_count() + words_in_rows(rows, clocks) > most_words { return none }
 
   var past = CommonPast { words: List.filled(layout.word_count(), u32.max_value()) }
   prove every lane: Lane {
@@ -71,6 +78,17 @@ pub fn CommonPast.of(rows: Rows, layout: Layout, take clocks: List<VectorClock>)
   }
 
   past
+}
+
+// Counts the words of each row once, given its users together.
+fn words_in_rows(rows: Rows, clocks: [VectorClock]) -> Int {
+  var words = 0, last = empty_row
+  for clock in clocks {
+    if clock.row.header() != last.header() { words += rows.window(clock.row).size }
+    last = clock.row
+  }
+
+  words
 }
 
 pub inline fn CommonPast.has(self, layout: Layout, event: Counter) -> Bool {

@@ -41,7 +41,7 @@ test "the common past has just the events that every clock has reached" (seed: u
   })
 
   if rng.below(2) == 0 { layout.drop_before(u32(rng.below(layout.end()))) }
-  past = CommonPast.of(rows, layout, clocks)
+  past = CommonPast.of(rows, layout, clocks, Int.max_value()) else panic("there was no limit")
   for lane in lanes.filter(lane => lane.word >= layout.first) {
     for below in 0..min(lane.width.largest, 4) {
       event = lane.counter(lane.width.largest - below)

@@ -21,22 +21,26 @@ pub inline fn Handle.slot(self) -> u32 { u32.wrap(@bits) }
 
 inline fn Handle.generation(self) -> u32 { u32(@bits >> 32) }
 
-// A filled slot's tag is its value's handle. A vacant one's has the generation that it will use
-// next, and the index of the next vacant slot, which is never its own.
-type Slot<T: Plain> { tag: Handle, value: T }
+// A vacant slot has the generation that it will use next. `place` says where the table's order has
+// the slot, unless it's worn out.
+type Slot<T: Plain> { generation: u32, place: u32, value: T }
+
+const no_place = 0xffff_ffff
 
 pub type Slots<T: Plain> {
   slots: List<Slot<T>> = [],
   pub readonly count: u32 = 0,
 
-  // The list of vacant slots ends at the table's size.
-  first_vacant: u32 = 0,
+  // The indexes of the `count` filled slots, and then of the vacant ones in the order to fill them.
+  // So the values can be visited without a look at the slots that a peak has left vacant.
+  order: List<u32> = [],
 
   // A slot that's added starts here, above all that was used by the slots that were given up.
   first_generation: u32 = 0,
 }
   claim @first_generation < worn_out
-  claim lists_vacant_slots(@slots, @first_vacant, 0)
+  claim @count <= @order.size and has_true_places(@slots, @order)
+  claim every index, slot in @slots { has_place(slot, index, @order) }
 
   // A handle that has expired always will have.
   claim every method except [get] {
@@ -45,24 +49,20 @@ pub type Slots<T: Plain> {
     }
   }
 
-// From an index on, the list of vacant slots has only ones that can be filled, and none twice.
-spec fn lists_vacant_slots<T: Plain>(slots: [Slot<T>], first: Int, from: Int) -> Bool {
-  from <= first and is_fillable(slots, first) and every i, slot in slots {
-    if i >= from and is_fillable(slots, i) {
-      next = slot.tag.slot()
-      from <= next and is_fillable(slots, next) and next != first and every j, other in slots {
-        if j > i and is_fillable(slots, j) { other.tag.slot() != next }
-      }
-    }
+// Whether each slot in an order can be filled, and knows its place there.
+spec fn has_true_places<T: Plain>(slots: [Slot<T>], order: [u32]) -> Bool {
+  every place, index in order {
+    slots.get(index) is some(slot) and slot.place == place and slot.generation != worn_out
   }
 }
 
-// Whether a slot is vacant and not worn out, or is the next to be added.
-spec fn is_fillable<T: Plain>(slots: [Slot<T>], index: Int) -> Bool {
-  index == slots.size
-    or 0 <= index < slots.size
-      and slots[index].tag.slot() != index
-      and slots[index].tag.generation() != worn_out
+// Whether an order has the slot at an index where it says, unless it's worn out.
+spec fn has_place<T: Plain>(slot: Slot<T>, index: Int, order: [u32]) -> Bool {
+  if slot.generation == worn_out {
+    slot.place == no_place
+  } else {
+    order.get(slot.place) is some(listed) and listed == index
+  }
 }
 
 pub spec fn Slots.has(self, handle: Handle) -> Bool { @get(handle) is not none }
@@ -72,11 +72,7 @@ pub spec fn Slots.has_expired(self, handle: Handle) -> Bool {
   claim if result { not @has(handle) }
 
   handle.generation()
-    < if handle.slot() < @slots.size {
-      @slots[handle.slot()].tag.generation()
-    } else {
-      @first_generation
-    }
+    < if handle.slot() < @slots.size { @slots[handle.slot()].generation } else { @first_generation }
 }
 
 // Whether just the same handles are in use as in an earlier table, and none has been revived.
@@ -99,25 +95,25 @@ pub inline fn Slots.insert(edit self, value: T) -> Handle {
     other == result or identical(@get(other), (old self).get(other))
   }
 
-  index = @first_vacant
-  if index >= @slots.size { @add_slot(value) }
+  if @count == @order.size { @add_slot(value) }
 
-  edit slot = @slots[index]
-  handle = Handle.of(index, slot.tag.generation())
-  @first_vacant = slot.tag.slot()
+  index = @order[@count]
   @count += 1
-  slot = Slot { tag: handle, value }
-  handle
+  edit slot = @slots[index]
+  slot.value = value
+  Handle.of(index, slot.generation)
 }
 
 // Adds a vacant slot, whose value doesn't matter.
 fn Slots.add_slot(edit self, value: T) {
-  @slots.push(Slot { tag: Handle.of(u32(@slots.size + 1), @first_generation), value })
+  place = u32(@order.size)
+  @order.push(u32(@slots.size))
+  @slots.push(Slot { generation: @first_generation, place, value })
 }
 
 pub inline fn Slots.get(self, handle: Handle) -> edit T? {
   edit slot = try @slots.get(handle.slot())
-  if slot.tag == handle { slot.value } else { none }
+  if slot.generation == handle.generation() and slot.place < @count { slot.value } else { none }
 }
 
 pub inline fn Slots.remove(edit self, handle: Handle) -> T? {
@@ -127,23 +123,54 @@ pub inline fn Slots.remove(edit self, handle: Handle) -> T? {
     other == handle or identical(@get(other), (old self).get(other))
   }
 
-  edit slot = try @slots.get(handle.slot())
-  if slot.tag != handle { return none }
-  generation = handle.generation() + 1
-  slot.tag = Handle.of(@first_vacant, generation)
-  if generation != worn_out { @first_vacant = handle.slot() }
+  value = try @get(handle)
+  index = handle.slot()
+  place = @slots[index].place
+
+  // It changes places with the last filled slot, and so is the next to be filled.
   @count -= 1
-  slot.value
+  last = @order[@count]
+  @order[place] = last
+  @slots[last].place = place
+  @order[@count] = index
+  @slots[index].place = @count
+  @slots[index].generation += 1
+  if @slots[index].generation == worn_out {
+    @slots[@order[@order.size - 1]].place = @count
+    @slots[index].place = no_place
+    _ = @order.swap_remove(@count)
+  }
+
+  value
+}
+
+// Returns where a handle that's in use comes among the values, which is below their count.
+pub spec fn Slots.place_of(self, handle: Handle) -> Int {
+  @slots.get(handle.slot())?.place else no_place
+}
+
+// Returns one of the values, with its handle.
+pub inline fn Slots.entry_at(self, place: u32) -> (Handle, T) {
+  require place < @count
+
+  claim identical(@get(result.0), some(result.1))
+  claim every handle: Handle {
+    (@has(handle) and @place_of(handle) == place) == (handle == result.0)
+  }
+
+  index = @order[place]
+  (Handle.of(index, @slots[index].generation), @slots[index].value)
 }
 
 // Returns the value in a slot, if it's filled.
 pub inline fn Slots.value_at(self, index: Int) -> T? {
-  slot = try @slots.get(index)
-  if slot.tag.slot() == index { slot.value } else { none }
-}
+  claim result is none
+    or any handle: Handle { handle.slot() == index and identical(@get(handle), result) }
 
-// Returns the handle of a slot that's filled.
-pub inline fn Slots.handle_at(self, index: Size) -> Handle { @slots[index].tag }
+  slot = try @slots.get(index)
+  prove slot.place >= @count or @has(Handle.of(u32(index), slot.generation))
+  if slot.place < @count { slot.value } else { none }
+}
 
 // Replaces the value in a slot that's filled.
 pub inline fn Slots.set_at(edit self, index: Size, value: T) {
@@ -158,16 +185,16 @@ pub inline fn Slots.set_at(edit self, index: Size, value: T) {
 }
 
 pub fn Slots.each(self, visit: fn(T)) {
-  for index, slot in @slots {
-    if slot.tag.slot() == index { visit(slot.value) }
+  for slot in @slots {
+    if slot.place < @count { visit(slot.value) }
   }
 }
 
 pub fn Slots.edit_each(edit self, change: fn(edit T)) {
   claim @keeps_handles(old self)
 
-  for index, edit slot in @slots {
-    if slot.tag.slot() == index { change(edit slot.value) }
+  for edit slot in @slots {
+    if slot.place < @count { change(edit slot.value) }
   }
 }
 
@@ -176,31 +203,36 @@ pub fn Slots.edit_each(edit self, change: fn(edit T)) {
 pub fn Slots.trim(edit self) {
   claim every handle: Handle { identical(@get(handle), (old self).get(handle)) }
 
-  while @slots.last() is some(last) and last.tag.slot() != @slots.size - 1 {
+  while @slots.last() is some(last) and last.place >= @count {
     // A slot that's given up was vacant, and later ones will start at its generation or above.
     invariant every i, slot in old @slots {
       if i < @slots.size {
         identical(@slots[i], slot)
       } else {
-        slot.tag.slot() != i and slot.tag.generation() <= @first_generation
+        slot.place >= @count and slot.generation <= @first_generation
       }
     }
 
     // A slot that's half worn is kept, or every slot that's added later would be too.
-    if last.tag.generation() > worn_out / 2 { break }
-    @first_generation = max(@first_generation, last.tag.generation())
+    if last.generation > worn_out / 2 { break }
+    @first_generation = max(@first_generation, last.generation)
     @slots.pop()
   }
 
   @slots.shrink_to_fit()
-  @first_vacant = u32(@slots.size)
+  @order.truncate(@count)
   spec kept = @slots
-  for index in reverse 0..@slots.size {
-    invariant @slots.size == kept.size and lists_vacant_slots(@slots, @first_vacant, index)
+  for index, edit slot in @slots {
+    invariant @slots.size == kept.size and @count <= @order.size and has_true_places(@slots, @order)
+    invariant every place, listed in @order { place < @count or listed < index }
+    invariant every at, other in @slots {
+      if at < index { has_place(other, at, @order) } else { identical(other, kept[at]) }
+    }
 
-    edit tag = @slots[index].tag
-    if tag.slot() == index or tag.generation() == worn_out { continue }
-    tag = Handle.of(@first_vacant, tag.generation())
-    @first_vacant = u32(index)
+    if slot.place < @count or slot.generation == worn_out { continue }
+    slot.place = u32(@order.size)
+    @order.push(u32(index))
   }
+
+  @order.shrink_to_fit()
 }

@@ -61,6 +61,7 @@ test "it behaves like a Map whose keys are never reused" (steps: List<Step>) {
 
     expect slots.count == model.size
     expect handles.all(handle => slots.get(handle) == model.get(handle))
+    expect Map.of_pairs(List.filled_by(slots.count, place => slots.entry_at(u32(place)))) == model
   }
 
   var visited = List<u8>()

@@ -82,8 +82,8 @@ pub fn Roots.recorder_clocks(self) -> List<VectorClock> {
   claim @lists_recorders(result)
 
   var clocks = List<VectorClock>()
-  for slot in 0..@tasks.capacity() {
-    task = @tasks.value_at(slot) else continue
+  for place in 0..@tasks.count {
+    (_, task) = @tasks.entry_at(place)
     if not task.is_quiet { clocks.push(task.vector()) }
   }
 
@@ -296,6 +296,20 @@ pub fn Store.has_seen(self, task: TaskClock, event: VectorClock) -> Bool {
   }
 
   @reaches(task.vector(), event.counter)
+}
+
+// Whether each of some clocks has reached an event.
+pub simd fn Store.have_all_seen(self, clocks: [VectorClock], event: VectorClock) -> Bool {
+  claim if @can_compare(event)
+      and every clock in clocks { @rows.is_well_formed(@columns.layout, clock) } {
+    result == every clock in clocks { @is_after(clock, event) }
+  }
+
+  for clock in clocks {
+    if not @reaches(clock, event.counter) { return false }
+  }
+
+  true
 }
 
 pub spec fn Store.can_compare(self, event: VectorClock) -> Bool {

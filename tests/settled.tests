@@ -250,3 +250,24 @@ test "a quiet task can't spawn a child that would race with a settled event, hel
   if each(false, true) { run.release(e) }
   expect run.spawn(w) fails Quiet {}
 }
+
+// Until a collection, the peak's lanes make it quicker to ask each task about each event.
+test "just the right events are settled after a peak that hasn't been collected" {
+  var run = Run { clocks: Clocks.new(:manual), collects: false }
+  a = run.start()
+  run.seal()
+  for _ in 0..each(0, 5000) {
+    (_, forgotten, unheard) = run.run_child(a)
+    run.release(forgotten)
+    run.discard(unheard)
+  }
+
+  (b, q) = (run.spawn(a), run.spawn(a))
+  run.mark_quiet(q)
+  (e, f, _) = (run.record(a), run.record(b), run.record(b))
+  run.expect_settled([])
+  run.observe(b, e)
+  run.expect_settled([e])
+  run.observe(a, f)
+  run.expect_settled([e, f])
+}
