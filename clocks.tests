@@ -1,5 +1,6 @@
 import random
 import ./src/lanes { no_counter }
+import ./src/mover { rows_in_use }
 import ./src/store { expect_sound_store }
 
 // These let the model's tests look inside, and do any of the collector's chores at any time.
@@ -10,6 +11,11 @@ pub fn force(edit clocks: Clocks, chore: Chore) { clocks.carry_out(chore) }
 // Unlike `usage`, this counts the vacant pages, the tables of handles and the layout.
 pub fn bytes_kept(clocks: Clocks) -> Int {
   4 * (clocks.load().size - clocks.store.rows.word_count() + clocks.store.rows.capacity())
+}
+
+// Unlike `usage`, this leaves out the rest of the pages that hold the rows.
+pub fn words_in_rows(clocks: Clocks) -> Int {
+  rows_in_use(clocks.roots).sum(row => clocks.store.rows.size_of(row))
 }
 
 test "a task's own events are in order, and separate tasks' are concurrent" {

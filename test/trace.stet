@@ -30,6 +30,13 @@ pub fn Trace.record(edit self, task: Task) {
   if @held.size > @most_held and @held.pop_front() is some(oldest) { @clocks.release(oldest) }
 }
 
+// Releases the event at a position in `held`, whose newest event takes its place.
+pub fn Trace.release(edit self, at: Int) {
+  @clocks.release(@held[at])
+  newest = @held.pop_back() else panic("an event was just released")
+  if at < @held.size { @held[at] = newest }
+}
+
 pub fn Trace.tell(edit self, sender: Task, receiver: Task) {
   @clocks.receive(receiver, @clocks.send(sender))
   @check_size()

@@ -1,0 +1,105 @@
+// Holds the size of the clocks to NOTES.md, for long tasks that talk in regular patterns at drawn
+// scales.
+import clocks { Collection, Task, force, words_in_rows }
+import random
+import /src/pacer { Chore }
+import /test/trace { Trace }
+
+// Whom a worker talks to after it has recorded. In a `tree` and a `pipeline` that's one other
+// worker, who never answers. At a `barrier` the bench answers them all, once in a few rounds.
+type Pattern = silent | reports | pipeline | tree | ring | server | barrier | gossip
+
+type Team { pattern: Pattern, bench: Task, workers: List<Task>, rng: random.Rng, steps: Int = 0 }
+
+fn Team.new(edit run: Trace, pattern: Pattern, bench: Task, size: Int, seed: u32) -> Team {
+  workers = List.filled_by(size, _ => run.clocks.spawn(bench))
+  Team { pattern, bench, workers, rng: random.new(seed) }
+}
+
+// The next worker in turn records an event, and talks.
+fn Team.step(edit self, edit run: Trace) {
+  (at, size) = (@steps % @workers.size, @workers.size)
+  worker = @workers[at]
+  @steps += 1
+  run.record(worker)
+  match @pattern {
+    :silent => {}
+    :reports => run.tell(worker, @bench)
+    :pipeline => if at + 1 < size { run.tell(worker, @workers[at + 1]) }
+    :tree => run.tell(worker, if at == 0 { @bench } else { @workers[(at - 1) / 4] })
+    :ring => run.tell(worker, @workers[(at + 1) % size])
+    :server => {
+      run.tell(worker, @bench)
+      run.record(@bench)
+      run.tell(@bench, worker)
+    }
+    :barrier => {
+      run.tell(worker, @bench)
+      if @steps % (3 * size) == 0 {
+        for waiting in @workers { run.tell(@bench, waiting) }
+      }
+    }
+    :gossip => run.tell(worker, @workers[@rng.below(size)])
+  }
+}
+
+// The first bound is on the clocks themselves, and the second on the pages that hold them.
+fn expect_no_stretch(edit run: Trace, chore: Chore = :repack) {
+  (words, bytes) = (words_in_rows(run.clocks), run.clocks.usage().clock_bytes)
+  force(edit run.clocks, chore)
+  expect words_in_rows(run.clocks) <= words
+  expect run.clocks.usage().clock_bytes <= bytes + bytes / 7 + 8192
+}
+
+test "no collection stretches the clocks, whatever the tasks have done" (
+  seed: u32,
+  collection: Collection,
+) {
+  var rng = random.new(seed), run = Trace.new(collection)
+  bench = run.clocks.start()
+  for _ in 0..3 {
+    run.run_children(bench, rng.below(2) * rng.below(500))
+    size = rng.between(2, 4 << rng.below(7))
+    var team = Team.new(edit run, Pattern.all[rng.below(Pattern.all.size)], bench, size, seed)
+    for _ in 0..rng.between(1, 3) {
+      for _ in 0..rng.below(3000) { team.step(edit run) }
+
+      // Uneven gaps give a column's lanes different widths.
+      for _ in 0..rng.below(2) * rng.below(run.held.size + 1) {
+        run.release(rng.below(run.held.size))
+      }
+
+      for _ in 0..rng.below(3) { expect_no_stretch(edit run) }
+      expect_no_stretch(edit run, Chore.all[rng.below(Chore.all.size)])
+    }
+
+    for worker in team.workers { run.clocks.finish(worker) }
+  }
+}
+
+// A column's lanes keep their order, so each of these would start a new word if it were narrowed.
+test "lanes that would narrow to alternate widths don't stretch the clocks" {
+  var run = Trace.new(:manual)
+  (bench, unheard) = (run.clocks.start(), run.clocks.start())
+
+  // The bench's column can't be joined across these children, and the later rows are long.
+  run.record(bench)
+  run.run_children(bench, 20_000)
+  run.record(bench)
+  run.record(unheard)
+  for _ in 0..300 {
+    child = run.clocks.spawn(bench)
+    for number in 0..45 {
+      if number is 0 | 15 | 16 | 30 {
+        run.record(child)
+      } else {
+        run.clocks.release(run.clocks.record(child))
+      }
+    }
+
+    run.tell(child, bench)
+    run.clocks.finish(child)
+  }
+
+  for _ in 0..2 { expect_no_stretch(edit run) }
+}
