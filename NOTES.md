@@ -16,6 +16,7 @@
 13. A quiet task never records. A task is quiet from when it's marked until it finishes, and no collection changes which tasks are quiet.
 14. Marking a task changes no comparison, and nothing that any task has seen.
 15. Each question about settling costs according to what's running and held now. A peak that has passed doesn't slow it, collected or not.
+16. Collecting doesn't stretch the clocks. Together, the stored clocks are never longer after a collection than before it.
 
 ## Other rules that a user would notice
 - A task takes no column until it records an event. It then keeps that column while it runs, even if none of its events is held, or it's quiet.
@@ -30,7 +31,7 @@
 - `collect` always renumbers and repacks. An automatic collection always traces and retires columns, but only repacks as below, since clocks that leave out the columns they've completed often stay small without it.
 - An automatic collection retires columns when there are four new ones for each slot in the tables of handles, plus 256. A retired column's bits stay in `usage().bytes_per_clock` until no older column is left, or until the next repacking.
 - It also renumbers and repacks when the stored size has doubled since it last did, plus 32 kB, or when the calls since then have done 64 times as much work as that size. Growth is ignored below 320 bytes for each task, message and event, or 8 MB if that's less. If over a quarter of the size is dead clocks in pages that are still in use, it first moves the live ones together, and only repacks if that isn't enough. Either way it retires columns too.
-- A repacking only joins a long task's lanes if the clocks are long anyway. Otherwise `usage().bytes_per_clock` counts each lane that has a held event, though no stored clock has them all.
+- A repacking only joins a long task's lanes, or narrows lanes, if that doesn't lengthen the clocks. `usage().bytes_per_clock` counts each lane that has a held event, though no stored clock need have them all.
 - Repacking briefly needs two bits for each event that was recorded since the last time, held or not, by the tasks whose columns stay. That only matters if collection is manual and rare.
 - If collection is manual, memory can grow with each event as well as each task, by up to 16 bytes, since a long task's counter may move on to a new place. `collect` gives that back.
 - `usage().clock_bytes` counts the pages that hold the clocks, which are 8 kB or more, so it includes dead clocks that share a page with a live one. Each handle also takes a few words.

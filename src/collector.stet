@@ -12,6 +12,7 @@ import ./plan {
   new_tick_is_needed, plan_keeps_order,
 }
 import ./rows { Row }
+import ./shortest { shortest_plan }
 import ./slots { Handle }
 import ./store { Root, Roots, Store }
 import ./translator { Translator }
@@ -164,7 +165,7 @@ fn retire(edit store: Store, roots: Roots) -> LiveLanes {
 fn repack(
   edit store: Store,
   edit roots: Roots,
-  take live: LiveLanes,
+  live: LiveLanes,
   take rows: List<Row>,
   spare_words: Int,
 ) {
@@ -178,8 +179,7 @@ fn repack(
 
   claim if are_chains(old store.columns.links) { are_chains(store.columns.links) }
 
-  joins = is_worth_joining(store, live, rows)
-  (plan, layout) = Plan.new(store.columns, live, roots, joins)
+  (plan, layout) = shortest_plan(store, live, roots, rows)
   prove every counter: Counter {
     layout.is_whole(plan.destination(store.columns.layout, counter))
   } by {
@@ -202,16 +202,6 @@ fn repack(
   store.rows.words_merged = 0
   roots.trim()
   proof moving_keeps_the_rules(plan, old store.columns, old roots, planned, store.columns, roots)
-}
-
-// A joined column goes where its last lane was, so each row that has any of its events has to reach
-// that far, however short it was. That only pays if the rows are long anyway: on average, each has
-// as many live lanes in its window as there are columns.
-fn is_worth_joining(store: Store, live: LiveLanes, rows: [Row]) -> Bool {
-  stored_lanes = rows.sum(
-    row => live.count_before(store.rows.end(row)) - live.count_before(store.rows.first(row))
-  )
-  stored_lanes >= store.columns.count * rows.size
 }
 
 fn move_counters(edit roots: Roots, plan: Plan, old_layout: Layout, new_layout: Layout) {

@@ -15,7 +15,7 @@ pub fn rows_in_use(roots: Roots) -> List<Row> {
 
 // `list` has the rows in use, in the order to rewrite them. `rewrite` returns a row with as many
 // patches, and a user for it. If the pages end up mostly empty, and have over `spare_words` to
-// spare, they're given back.
+// spare, they're given back. So are any that a long new row has left part empty, by enlarging them.
 pub fn move_rows(
   edit rows: Rows,
   edit roots: Roots,
@@ -38,13 +38,17 @@ pub fn move_rows(
     row = row.at(Int(rows.header_bits(row)))
   })
 
+  most_words = rows.word_count() * 8 / 7
   rows.close_page()
   for index, edit row in list {
     _ = rows.swap_header(row, headers[index])
     rows.release(replace(edit row, rewrite(edit rows, row)))
   }
 
-  if rows.capacity() > 4 * rows.word_count() + spare_words { rows = copy_out(rows, edit list) }
+  if rows.word_count() > most_words or rows.capacity() > 4 * rows.word_count() + spare_words {
+    rows = copy_out(rows, edit list)
+  }
+
   roots.edit_each_row((edit row) => {
     row = rows.share(if row == empty_row { row } else { row.at(list[row.header() - 1].header()) })
   })

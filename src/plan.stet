@@ -12,12 +12,17 @@ import ./columns {
   Columns, Link, are_chains, are_pieces, unlinked_lane_is_alone, column_of, has_reached,
   share_column, width_after_collection,
 }
-import ./lanes { Counter, Lane, counter_fits_lane, counter_has_a_tick, no_counter }
+import ./lanes { Counter, Lane, Width, counter_fits_lane, counter_has_a_tick, no_counter }
 import ./layout { Layout }
 import ./live { LiveLanes, places_keep_order }
 import ./ranks { Ranks, blank_bitmap, is_marked, mark, marks_below }
 import ./rows { shortest_window }
 import ./store { Roots, tracing_finds_what_is_needed }
+
+// With `joined`, each column becomes one lane, as narrow as it can be, where its last lane was.
+// With `narrowed`, the lanes stay apart, and all but the running tasks' are narrowed. With
+// `unchanged`, they keep their widths and their neighbors, so no row can get longer.
+pub type Packing = joined | narrowed | unchanged
 
 // Where a live lane goes. Its tick t is at position first_tick + t - 1 of the bitmap of needed
 // ticks, and needed_before counts the marks there that belong to other lanes. `earlier` is the
@@ -118,6 +123,17 @@ pub spec fn Plan.follows_links(self) -> Bool {
     or @columns.links.is_empty() and @keeps_links(@old_links)
 }
 
+// Whether it's a right plan for some columns, whichever way it treats their links.
+pub spec fn Plan.is_for(self, columns: Columns, roots: Roots, new_layout: Layout) -> Bool {
+  @is_right(@columns, roots, new_layout)
+    and @roots == roots
+    and @new_layout == new_layout
+    and @old_links == columns.links
+    and @follows_links()
+    and (@columns == columns and @new_links.is_empty()
+      or @columns == columns.without_links() and @keeps_links(columns.links))
+}
+
 spec fn has_counted(layout: Layout, roots: Roots) -> Bool {
   every counter: Counter {
     if roots.needs(counter) { layout.has_counted(counter) }
@@ -147,16 +163,22 @@ pub fn Plan.new(
   columns: Columns,
   take live: LiveLanes,
   roots: Roots,
-  joins: Bool,
+  packing: Packing,
 ) -> (Plan, Layout) {
   proved require live.is_exact(columns.layout, roots)
 
-  spec counted = if joins { columns } else { columns.without_links() }
+  spec counted = if packing is :joined { columns } else { columns.without_links() }
   claim result.0.is_right(counted, roots, result.1)
   claim result.0.columns == counted and result.0.roots == roots and result.0.new_layout == result.1
-  claim if joins { result.0.new_links.is_empty() } else { result.0.keeps_links(columns.links) }
+  claim if packing is :joined {
+    result.0.new_links.is_empty()
+  } else {
+    result.0.keeps_links(columns.links)
+  }
+
   claim result.0.old_links == columns.links and result.0.follows_links()
 
+  joins = packing is :joined
   joined_links: [Link] = if joins { columns.links } else { [] }
   kept_links: [Link] = if joins { [] } else { columns.links }
   lanes = live.list(columns.layout)
@@ -176,7 +198,16 @@ pub fn Plan.new(
   tallies = add_up_ticks(edit moves, columns.layout, needed_ticks, names)
   is_running = find_running(columns.layout, live, moves.size, roots)
   chains = name_columns(kept_links, live, lanes)
-  new_layout = place_columns(edit moves, names, tallies, is_running, chains)
+  new_layout = place_columns(edit moves, names, tallies, is_running, chains, packing)
+  prove every at, name in names { joins or name == at and is_last_lane(names, tallies, at) }
+  prove every j, later in moves {
+    every i in 0..j {
+      if not joins and column_of(kept_links, moves[i].from) == column_of(kept_links, later.from) {
+        chains[i] == chains[j] and moves[i].to.precedes(later.to)
+      }
+    }
+  }
+
   new_links = kept_links.map(link => Link {
     from: moves[live.index_of(link.from)].to,
     to: moves[live.index_of(link.to)].to,
@@ -323,6 +354,7 @@ fn place_columns(
   tallies: [Tally],
   is_running: [Bool],
   chains: [Size],
+  packing: Packing,
 ) -> Layout {
   proved require names.size == moves.size and have_last_lanes(names, tallies, names.size)
   proved require chains.size == moves.size
@@ -371,10 +403,11 @@ fn place_columns(
     tally = tallies[name]
     if tally.last != index { continue }
 
-    // No row can leave a word out until it has all of its lanes, so they have to be of one age.
-    recent_word = layout.end().saturating_sub(shortest_window)
-    width = width_after_collection(is_running[index], tally.ticks)
-    lane = layout.add_lane(width, max(recent_word, last_words[chains[index]]))
+    from = moves[index].from
+    starts_word = moves.get(index - 1)?.from.word != from.word
+    width = packing.new_width(from.width, is_running[index], tally.ticks)
+    lowest_word = layout.end().saturating_sub(packing.words_to_fill(starts_word))
+    lane = layout.add_lane(width, max(lowest_word, last_words[chains[index]]))
     last_words[chains[index]] = lane.word
     layout.set_last_tick(lane, tally.ticks)
     moves[index].to = lane
@@ -383,6 +416,25 @@ fn place_columns(
   for index, name in names { moves[index].to = moves[tallies[name].last].to }
 
   layout
+}
+
+// If a running task's piece were narrowed, it would soon fill, and each collection would add
+// another.
+fn Packing.new_width(self, was: Width, is_running: Bool, ticks: u32) -> Width {
+  match self {
+    :joined => width_after_collection(is_running, ticks)
+    :narrowed => if is_running { was } else { width_after_collection(false, ticks) }
+    :unchanged => was
+  }
+}
+
+// Returns how many of the newest words a lane may go in. No row can leave a word out until it has
+// all of its lanes, so they have to be of one age.
+fn Packing.words_to_fill(self, starts_old_word: Bool) -> u32 {
+  match self {
+    :joined | :narrowed => shortest_window
+    :unchanged => if starts_old_word { 0 } else { 1 }
+  }
 }
 
 inline fn Move.rank(self, needed_ticks: Ranks, word: u32) -> u32 {
@@ -423,4 +475,29 @@ pub fn Plan.moved(self, old_layout: Layout, counter: Counter) -> Counter {
   move = @moves[@live.index_of(lane)]
   tick = move.earlier + @rank(move, counter.value())
   if tick == 0 { no_counter } else { move.to.counter(tick) }
+}
+
+// Returns, for each old word and for their end, the first new word that has a lane from there on.
+pub fn Plan.new_firsts(self, old_layout: Layout, new_layout: Layout) -> List<u32> {
+  var firsts = List.filled(old_layout.word_count() + 1, new_layout.end())
+  for move in @moves {
+    edit first = firsts[old_layout.offset(move.from.word)]
+    first = min(first, move.to.word)
+  }
+
+  for at in reverse 1..firsts.size { firsts[at - 1] = min(firsts[at - 1], firsts[at]) }
+  firsts
+}
+
+// Returns, for each old word and for their end, where the new words that have the earlier lanes
+// end.
+pub fn Plan.new_ends(self, old_layout: Layout) -> List<u32> {
+  var ends = List.filled(old_layout.word_count() + 1, u32(0))
+  for move in @moves {
+    edit end = ends[old_layout.offset(move.from.word) + 1]
+    end = max(end, move.to.word + 1)
+  }
+
+  for at in 1..ends.size { ends[at] = max(ends[at], ends[at - 1]) }
+  ends
 }

@@ -1,0 +1,55 @@
+// Chooses the plan that leaves the rows shortest.
+//
+// Joining or narrowing lanes can lengthen a row. A joined column is wider than its pieces, and each
+// row that has any of its events has to reach as far as its last piece. Lanes that were in one word
+// may narrow to several widths, which take a word each. So each plan is measured before it's used.
+import ./layout { Layout }
+import ./live { LiveLanes }
+import ./plan { Packing, Plan }
+import ./rows { Row, Rows, shortest_window }
+import ./store { Roots, Store }
+
+// A row has every event of the words before `first`, and none from `end` on. Both count from the
+// layout's first word.
+data Span { first: u32, end: u32 }
+
+// Returns a plan that doesn't lengthen the rows in all, and the layout that it leads to.
+pub fn shortest_plan(store: Store, live: LiveLanes, roots: Roots, rows: [Row]) -> (Plan, Layout) {
+  proved require live.is_exact(store.columns.layout, roots)
+
+  claim result.0.is_for(store.columns, roots, result.1)
+
+  layout = store.columns.layout
+  spans = rows.map(row => span_of(store.rows, layout, row))
+  words_now = rows.sum(row => store.rows.window(row).size)
+  var best = Plan.new(store.columns, live, roots, :joined)
+  var least = most_words_after(best.0, layout, best.1, spans)
+  for packing in [Packing.narrowed, :unchanged] {
+    invariant best.0.is_for(store.columns, roots, best.1)
+
+    if packing is :narrowed and store.columns.links.is_empty() { continue }
+    if packing is :unchanged and least <= words_now { continue }
+    other = Plan.new(store.columns, live, roots, packing)
+    words = most_words_after(other.0, layout, other.1, spans)
+    if words < least { (best, least) = (other, words) }
+  }
+
+  best
+}
+
+fn span_of(rows: Rows, layout: Layout, row: Row) -> Span {
+  first = max(rows.first(row), layout.first)
+  window = rows.window(row).last_items(rows.end(row).saturating_sub(first))
+  complete = window.common_prefix(layout.latest_words(first, window.size)).size
+  start = layout.offset(first)
+  Span { first: u32(start + complete), end: u32(start + window.size) }
+}
+
+// Returns a bound on the words in the rows' windows, once a plan has been carried out.
+fn most_words_after(plan: Plan, old_layout: Layout, new_layout: Layout, spans: [Span]) -> Int {
+  (firsts, ends) = (plan.new_firsts(old_layout, new_layout), plan.new_ends(old_layout))
+  spans.sum(span => {
+    end = Int(ends[span.end])
+    max(end - Int(firsts[span.first]), min(end, shortest_window))
+  })
+}
