@@ -103,3 +103,35 @@ test "lanes that would narrow to alternate widths don't stretch the clocks" {
 
   for _ in 0..2 { expect_no_stretch(edit run) }
 }
+
+// Each task may take a new row for each lane that it fills, and one for every few children.
+test "a task that has heard nothing costs little, however many came before it" (
+  seed: u32,
+  collection: Collection,
+) {
+  var rng = random.new(seed), run = Trace.new(collection)
+  bench = run.clocks.start()
+  run.run_children(bench, 5000 << rng.below(3))
+  earlier_words = words_in_rows(run.clocks)
+
+  (at_once, events_each) = (1 << rng.below(6), rng.between(1, 8 << rng.below(7)))
+  (spawns, collects) = (rng.below(2) == 0, rng.below(2) == 0)
+  for batch in 1..=3 {
+    tasks = List.filled_by(at_once, _ => run.clocks.start())
+    for _ in 0..events_each {
+      for task in tasks {
+        run.record(task)
+        if spawns { _ = run.clocks.spawn(task) }
+      }
+    }
+
+    for task in tasks {
+      run.tell(task, bench)
+      run.clocks.finish(task)
+    }
+
+    if collects { run.collect() }
+    words_each = 50 + if spawns { 4 * events_each } else { 0 }
+    expect words_in_rows(run.clocks) <= earlier_words + 200 + batch * at_once * words_each
+  }
+}
