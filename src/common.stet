@@ -132,9 +132,9 @@ fn CommonPast.lower_to(
   }
 
   // Where either clock has a counter, the rows don't tell the whole story.
-  var counters = counters_of(rows, clock), end = layout.end()
+  var counters = rows.counters_of(clock), end = layout.end()
   if last is some(earlier) {
-    counters += counters_of(rows, earlier)
+    counters += rows.counters_of(earlier)
     end = rows.end(earlier.row)
   }
 
@@ -167,14 +167,6 @@ fn CommonPast.lower_to(
 
     @put(layout, entry)
   }
-}
-
-// Returns a clock's patches, and the counter beside its row.
-fn counters_of(rows: Rows, clock: VectorClock) -> List<Counter> {
-  claim result.has(clock.counter)
-    and every number in 0..clock.row.patch_count() { result.has(rows.patch_of(clock.row, number)) }
-
-  List.filled_by(clock.row.patch_count(), n => rows.patch_at(clock.row, u8(n))) + [clock.counter]
 }
 
 // Returns a counter's word as it would be if it were lowered to a clock's, if there is such a word.

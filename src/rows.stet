@@ -51,8 +51,6 @@ inline fn Row.patch_address(self, number: u8) -> Size { @header() + header_size 
 // copy the row. An event's counter names the event.
 pub data VectorClock { row: Row, counter: Counter }
 
-pub const blank_clock = VectorClock { row: empty_row, counter: no_counter }
-
 pub type Rows {
   pages: Pages,
 
@@ -245,6 +243,42 @@ pub inline fn Rows.patch(edit self, row: Row, counter: Counter) -> Row {
 pub inline fn Rows.patch_at(self, row: Row, number: u8) -> Counter {
   at = row.patch_address(number)
   Counter.of(@pages.words[at + 1], @pages.words[at])
+}
+
+// Whether bringing a counter into a row's window would more than double it, and take more words
+// than a full set of patches.
+pub inline fn Rows.is_far_from(self, layout: Layout, row: Row, counter: Counter) -> Bool {
+  gap = Int(counter.word()) - Int(max(@end(row), layout.first))
+  gap > Int(@end(row) - @first(row)) + 2 * most_patches
+}
+
+// Returns the latest of a row's patches, and of one more counter, in each lane that's still there.
+pub fn Rows.patches_with(self, layout: Layout, row: Row, counter: Counter) -> List<Counter> {
+  var counters = @counters_of(VectorClock { row, counter })
+  counters.retain(patch => patch.end() > layout.first)
+  counters.sort_by(patch => ~patch.bits)
+  counters.dedup_by(patch => layout.lane_of(patch))
+  counters
+}
+
+// Returns a clock's patches, and the counter beside its row.
+pub fn Rows.counters_of(self, clock: VectorClock) -> List<Counter> {
+  claim result.has(clock.counter)
+    and every number in 0..clock.row.patch_count() { result.has(@patch_of(clock.row, number)) }
+
+  List.filled_by(clock.row.patch_count(), n => @patch_at(clock.row, u8(n))) + [clock.counter]
+}
+
+// Returns a new row that has another's window, these patches and room for more, and one user.
+pub fn Rows.with_patches(edit self, row: Row, patches: [Counter], patch_room: u8) -> Row {
+  require patches.size + patch_room <= most_patches
+
+  size = @window(row).size
+  start = @pages.allocate(size + header_size + 2 * (patches.size + Int(patch_room)))
+  @pages.words.copy_items(row.header() - size, start, size + header_size)
+  var patched = empty_row.at(start + size)
+  for counter in patches { patched = @patch(patched, counter) }
+  patched
 }
 
 // Returns a new row that has all that two clocks know, no patches, and one user.

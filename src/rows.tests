@@ -2,6 +2,8 @@ import random
 import ./lanes { Lane, Width }
 import ./pages { expect_page_users }
 
+const blank_clock = VectorClock { row: empty_row, counter: no_counter }
+
 // A lane, with its counter in each of two rows.
 data Column { width: Width, a: u32, b: u32 }
 

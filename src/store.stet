@@ -1,8 +1,11 @@
 // Vector clocks, stored as packed rows.
 import ./columns { Columns, Cursor }
 import ./lanes { Counter, Lane, no_counter }
-import ./rows { Row, Rows, VectorClock, blank_clock, empty_row, is_event, most_patches }
+import ./rows { Row, Rows, VectorClock, empty_row, is_event, most_patches }
 import ./slots { Handle, Slots, no_handle }
+
+// A new row starts with no more patches than this, so that it has room for several others.
+const most_carried_patches = most_patches * 3 / 4
 
 // What a task knows. The counter beside its row is the cursor's.
 pub data TaskClock {
@@ -229,7 +232,8 @@ pub inline fn Store.advance(edit self, edit task: TaskClock, handle: Handle) -> 
 fn Store.unblock(edit self, edit task: TaskClock, handle: Handle) {
   claim not @columns.is_blocked(task.cursor)
 
-  @merge(edit task, handle, blank_clock, 0)
+  @extend(edit task, handle, task.cursor.counter, 0)
+  task.cursor.drop_inherited()
   if task.cursor.has_lane() { @columns.renew(edit task.cursor) }
 }
 
@@ -248,11 +252,28 @@ pub inline fn Store.learn(edit self, edit task: TaskClock, handle: Handle, other
 inline fn Store.patch(edit self, edit task: TaskClock, handle: Handle, counter: Counter) {
   if counter == no_counter { return }
   if task.patch_room == 0 {
-    @merge(edit task, handle, VectorClock { row: empty_row, counter }, most_patches)
+    @extend(edit task, handle, counter, most_patches)
   } else {
     task.patch_room -= 1
     task.row = @rows.patch(task.row, counter)
   }
+}
+
+// Gives a task a new row, which also reaches a counter. If that's the task's own, and far beyond
+// the window, it stays a patch, or the window would have to store a zero for every task in between.
+fn Store.extend(edit self, edit task: TaskClock, handle: Handle, counter: Counter, patch_room: u8) {
+  if task.cursor.has_counted(counter) and @rows.is_far_from(@columns.layout, task.row, counter) {
+    patches = @rows.patches_with(@columns.layout, task.row, counter)
+    if patches.size <= most_carried_patches {
+      task.author = handle
+      task.patch_room = patch_room.saturating_sub(u8(patches.size))
+      copied = @rows.with_patches(task.row, patches, task.patch_room)
+      @rows.release(replace(edit task.row, copied))
+      return
+    }
+  }
+
+  @merge(edit task, handle, VectorClock { row: empty_row, counter }, patch_room)
 }
 
 // Gives a task a new row, which has all that it and another clock know.

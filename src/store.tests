@@ -77,12 +77,15 @@ fn Store.expect_no_future_event(self, clock: VectorClock) {
   }
 }
 
-// A clock that has reached any event of a lane has all of its column's earlier ones in its row's
-// words. Repacking relies on that when it adds up a column's lanes, or drops a counter or a patch.
+// A clock that has reached any event of a lane has all of its column's earlier ones in its row, and
+// in the row's words if the later one is there. Repacking relies on that when it adds up a column's
+// lanes, or drops a counter or a patch.
 fn Store.expect_earlier_lanes(self, clock: VectorClock) {
+  row = VectorClock { row: clock.row, counter: no_counter }
   words = VectorClock { row: Row { bits: clock.row.bits & ~0xff }, counter: no_counter }
   for link in @columns.links {
     (earlier, later) = (last_event(@columns.layout, link.from), link.to.counter(1))
-    if @reaches(clock, later) { expect @reaches(clock, earlier) and @reaches(words, earlier) }
+    if @reaches(clock, later) { expect @reaches(row, earlier) }
+    if @reaches(words, later) { expect @reaches(words, earlier) }
   }
 }

@@ -117,7 +117,7 @@ pub spec fn is_translation(plan: Plan, old_rows: Rows, old_row: Row, rows: Rows,
     }
 }
 
-// Whether a clock's words have all of a column's earlier lanes, wherever the clock has reached any
+// Whether a clock's row has all of a column's earlier lanes, wherever the clock has reached any
 // event of a later one. That's why a comparison needs no links.
 pub spec fn has_earlier_lanes(
   layout: Layout,
@@ -128,13 +128,21 @@ pub spec fn has_earlier_lanes(
   every earlier: Lane {
     every later: Lane {
       if are_pieces(layout, links, earlier, later) and rows.knows(clock, later, 1) {
-        row_tick(rows, layout, clock.row, earlier) >= layout.last_tick(earlier)
+        has_earlier_lane(layout, rows, clock.row, earlier, later)
       }
     }
   }
 }
 
-// Whether a clock's counters are at recorded events, and its words have their earlier lanes.
+// It may be in a patch, unless the later lane is in the row's words.
+spec fn has_earlier_lane(layout: Layout, rows: Rows, row: Row, earlier: Lane, later: Lane) -> Bool {
+  row_tick(rows, layout, row, earlier) >= layout.last_tick(earlier)
+    or row_tick(rows, layout, row, later) == 0 and any number in 0..row.patch_count() {
+      earlier.is_reached_by(rows.patch_of(row, number), layout.last_tick(earlier))
+    }
+}
+
+// Whether a clock's counters are at recorded events, and its row has their earlier lanes.
 pub spec fn is_real_clock(plan: Plan, rows: Rows, clock: VectorClock) -> Bool {
   layout = plan.columns.layout
   layout.is_recorded(clock.counter)

@@ -21,7 +21,8 @@ type World {
 
 // A step's numbers pick from the tasks, messages or events that there are. If there are none to
 // pick from, it does nothing. A burst records many events, so that a column outgrows its lane, and
-// holds only the last. A chore is one that automatic collection might have chosen.
+// holds only the last. A chore is one that automatic collection might have chosen. A crowd
+// of tasks comes and goes unheard, so that the next lanes are far from the last ones.
 type Step =
   | start
   | spawn(u8)
@@ -34,8 +35,11 @@ type Step =
   | receive(u8, u8)
   | discard(u8)
   | observe(u8, u8)
+  | crowd
   | collect
   | chore(Chore)
+
+const crowd_size = 300
 
 fn pick(choice: u8, size: Size) -> Int? {
   if size > 0 { Int(choice) % size } else { none }
@@ -90,6 +94,13 @@ fn World.apply(edit self, step: Step) {
       @clocks.observe(observer.handle, held.handle)
       observer.past.add_all(held.past)
       observer.past.add(held.number)
+    }
+    :crowd => {
+      for _ in 0..crowd_size {
+        task = @clocks.start()
+        @clocks.release(@clocks.record(task))
+        @clocks.finish(task)
+      }
     }
     :collect => {
       @clocks.collect()
@@ -260,6 +271,29 @@ test "a long, busy run gives the model's answers" (seed: u32, collection: Collec
       }
     }
 
+    world.expect_true_orders()
+  }
+
+  world.expose_knowledge()
+  world.expect_true_orders()
+  world.expect_to_end_empty()
+}
+
+// Tasks seldom talk here, so their rows stay short, and what they add to them is far away.
+test "a run among crowds gives the model's answers" (seed: u32) {
+  var rng = random.new(seed), world = World { clocks: Clocks.new(:manual) }
+  (task_count, talk_odds) = (rng.between(2, 12), 1 << rng.below(6))
+  for _ in 0..12 {
+    world.apply(:crowd)
+    for _ in 0..rng.below(120) {
+      step = world.busy_step(edit rng, task_count)
+      if step is not :receive(_, _) | :observe(_, _) or rng.below(talk_odds) == 0 {
+        world.apply(step)
+      }
+    }
+
+    world.expect_true_orders()
+    if rng.below(2) == 0 { world.apply(:chore(Chore.all[rng.below(Chore.all.size)])) }
     world.expect_true_orders()
   }
 
