@@ -135,3 +135,30 @@ test "a task that has heard nothing costs little, however many came before it" (
     expect words_in_rows(run.clocks) <= earlier_words + 200 + batch * at_once * words_each
   }
 }
+
+// A plain vector clock has a word for each worker, and each event has its own.
+test "long tasks never cost much more than plain vector clocks, however they talk" (
+  seed: u32,
+  pattern: Pattern,
+  collection: Collection,
+) {
+  var rng = random.new(seed), run = Trace.new(collection)
+  bench = run.clocks.start()
+  run.run_children(bench, rng.below(2) * rng.below(3000))
+  (earlier_words, earlier_events) = (words_in_rows(run.clocks), run.held.size)
+
+  size = rng.between(10, 150)
+  var team = Team.new(edit run, pattern, bench, size, seed)
+  collect_every = [1000, 3, 20][rng.below(3)]
+  for round in 1..=100 {
+    for _ in 0..size { team.step(edit run) }
+    if round % collect_every == 0 { run.collect() }
+  }
+
+  plain_words = (run.held.size - earlier_events) * (size + 10)
+  words = words_in_rows(run.clocks) - earlier_words
+  expect words <= 2 * plain_words
+
+  // These workers learn nothing, so most of their events share a clock.
+  if pattern is :silent | :reports { expect words <= plain_words / 20 }
+}
