@@ -18,6 +18,7 @@
 15. Each question about settling costs according to what's running and held now. A peak that has passed doesn't slow it, collected or not.
 16. Collecting doesn't stretch the clocks. Together, the stored clocks are never longer after a collection than before it.
 17. A task that has heard nothing costs little, however many came before it.
+18. Long tasks that never hear back, such as workers that report to a bench, cost about what plain vector clocks would at most. So a task that lags isn't moved to a new lane over and over.
 
 ## Other rules that a user would notice
 - A task takes no column until it records an event. It then keeps that column while it runs, even if none of its events is held, or it's quiet.

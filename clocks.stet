@@ -279,7 +279,7 @@ pub inline fn Clocks.finish(edit self, task: Task) fails Stale {
   }
 
   clock = @roots.tasks.remove(task.handle) else fail :finished_task
-  @store.rows.release(clock.row)
+  @store.finish(clock)
 }
 
 // Records a task's next event, and holds it until it's released.

@@ -2,6 +2,7 @@
 part proofs/collector
 
 import ./columns { Columns, Cursor, are_chains, has_reached, share_column }
+import ./laggards { Laggards }
 import ./lanes { Counter, Lane, no_counter }
 import ./layout { Layout }
 import ./live { LiveLanes }
@@ -187,11 +188,13 @@ fn repack(
   }
 
   move_counters(edit roots, plan, store.columns.layout, layout)
+  renumber_lags(edit store.laggards, edit roots, plan, store.columns.layout, layout)
   spec planned = layout
 
   // This is roughly their order of age.
   rows.sort_by_int(row => store.rows.end(row))
-  var translator = Translator.new(plan, store.columns.layout, layout)
+  first_kept = store.laggards.first_kept_word(layout.end())
+  var translator = Translator.new(plan, store.columns.layout, layout, first_kept)
   move_rows(edit store.rows, edit roots, rows, spare_words, (edit stored, row) => {
     invariant translator.new_layout.has_only_closed(planned)
 
@@ -202,6 +205,24 @@ fn repack(
   store.rows.words_merged = 0
   roots.trim()
   proof moving_keeps_the_rules(plan, old store.columns, old roots, planned, store.columns, roots)
+}
+
+fn renumber_lags(
+  edit laggards: Laggards,
+  edit roots: Roots,
+  plan: Plan,
+  old_layout: Layout,
+  new_layout: Layout,
+) {
+  claim roots.keeps_handles(old roots)
+    and roots.keeps_counters(old roots)
+    and roots.keeps_quiet_tasks(old roots)
+
+  firsts = plan.new_firsts(old_layout, new_layout)
+  laggards.renumber(old_layout.end(), word => firsts[word.saturating_sub(old_layout.first)])
+  roots.tasks.edit_each((edit task) => {
+    task.lag.renumber(word => firsts[word.saturating_sub(old_layout.first)])
+  })
 }
 
 fn move_counters(edit roots: Roots, plan: Plan, old_layout: Layout, new_layout: Layout) {

@@ -32,6 +32,8 @@ pub inline fn Cursor.new(inherited: Counter = no_counter) -> Cursor {
 
 pub inline fn Cursor.has_lane(self) -> Bool { @step != 0 }
 
+pub fn Cursor.is_full(self) -> Bool { @counter == @last }
+
 // Whether a counter is one that the cursor has passed in its present lane.
 pub inline fn Cursor.has_counted(self, counter: Counter) -> Bool {
   @has_lane() and Counter.of(@counter.word(), @step).bits <= counter.bits <= @counter.bits
@@ -145,8 +147,9 @@ pub inline fn Columns.advance(edit self, edit cursor: Cursor) {
   @layout.count_events(Counter.of(cursor.counter.word(), cursor.step))
 }
 
-// Moves a cursor on to a new lane. Its task's clock has to keep the old counter somewhere else.
-pub fn Columns.renew(edit self, edit cursor: Cursor) {
+// Moves a cursor on to a new lane. Its task's clock has to keep the old counter somewhere else. A
+// column that's known to be long widens as soon as it fills a lane.
+pub fn Columns.renew(edit self, edit cursor: Cursor, is_long: Bool = false) {
   claim not @is_blocked(cursor)
 
   // The new link leads from the task's old lane to one that nobody has had.
@@ -157,11 +160,11 @@ pub fn Columns.renew(edit self, edit cursor: Cursor) {
     and cursor.counter == link.to.counter(0)
 
   from = @layout.lane_of(cursor.counter)
-  is_full = cursor.counter == cursor.last
+  is_full = cursor.is_full()
   cursor.lanes_filled = min(cursor.lanes_filled + u8(is_full), lanes_before_widening)
 
   // The new lane has room for as many events as the old one counted.
-  widens = is_full and cursor.lanes_filled == lanes_before_widening
+  widens = is_full and (is_long or cursor.lanes_filled == lanes_before_widening)
   room = from.tick_in(cursor.counter.value()).saturating_add(u32(widens))
   width = Width.holding(max(room, short_width.largest))
   to = if width == short_width {

@@ -281,13 +281,15 @@ pub fn Rows.with_patches(edit self, row: Row, patches: [Counter], patch_room: u8
   patched
 }
 
-// Returns a new row that has all that two clocks know, no patches, and one user.
+// Returns a new row that has all that two clocks know, no patches, and one user. It leaves out no
+// more words from `first_kept` on than they did.
 pub inline fn Rows.merge(
   edit self,
   edit layout: Layout,
   a: VectorClock,
   b: VectorClock,
   patch_room: u8 = 0,
+  first_kept: u32 = u32.max_value(),
 ) -> Row {
   claim layout.has_only_closed(old layout)
   claim if (old self).can_merge(old layout, a) and (old self).can_merge(old layout, b) {
@@ -313,13 +315,14 @@ pub inline fn Rows.merge(
     }
   }
 
-  complete = if size > reach or first < layout.first_all_short {
+  droppable = if size > reach or first < layout.first_all_short {
     @merge_any(layout, start, first, size, a, b)
   } else {
     @merge_short(layout, start, first, size, a, b)
   }
 
   spec filled = self
+  complete = min(droppable, Int(first_kept.saturating_sub(first)))
   layout.close_before(first + u32(complete))
   row = @write_header(layout, start + size, first + u32(complete), end)
   proof {

@@ -6,10 +6,10 @@
 import ./layout { Layout }
 import ./live { LiveLanes }
 import ./plan { Packing, Plan }
-import ./rows { Row, Rows, shortest_window }
+import ./rows { Row, shortest_window }
 import ./store { Roots, Store }
 
-// A row has every event of the words before `first`, and none from `end` on. Both count from the
+// A row may leave out the words before `first`, and has no event from `end` on. Both count from the
 // layout's first word.
 data Span { first: u32, end: u32 }
 
@@ -20,7 +20,7 @@ pub fn shortest_plan(store: Store, live: LiveLanes, roots: Roots, rows: [Row]) -
   claim result.0.is_for(store.columns, roots, result.1)
 
   layout = store.columns.layout
-  spans = rows.map(row => span_of(store.rows, layout, row))
+  spans = rows.map(row => span_of(store, row))
   words_now = rows.sum(row => store.rows.window(row).size)
   var best = Plan.new(store.columns, live, roots, :joined)
   var least = most_words_after(best.0, layout, best.1, spans)
@@ -37,10 +37,12 @@ pub fn shortest_plan(store: Store, live: LiveLanes, roots: Roots, rows: [Row]) -
   best
 }
 
-fn span_of(rows: Rows, layout: Layout, row: Row) -> Span {
+fn span_of(store: Store, row: Row) -> Span {
+  (rows, layout) = (store.rows, store.columns.layout)
   first = max(rows.first(row), layout.first)
   window = rows.window(row).last_items(rows.end(row).saturating_sub(first))
-  complete = window.common_prefix(layout.latest_words(first, window.size)).size
+  droppable = window.first_items(store.first_kept_word().saturating_sub(first))
+  complete = droppable.common_prefix(layout.latest_words(first, droppable.size)).size
   start = layout.offset(first)
   Span { first: u32(start + complete), end: u32(start + window.size) }
 }

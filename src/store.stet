@@ -1,5 +1,6 @@
 // Vector clocks, stored as packed rows.
 import ./columns { Columns, Cursor }
+import ./laggards { Lag, Laggards, Renewal }
 import ./lanes { Counter, Lane, no_counter }
 import ./rows { Row, Rows, VectorClock, empty_row, is_event, most_patches }
 import ./slots { Handle, Slots, no_handle }
@@ -23,6 +24,7 @@ pub data TaskClock {
 
   // Whether the task has said that it will record no more events.
   is_quiet: Bool = false,
+  lag: Lag = Lag.new(),
 }
 
 pub inline fn TaskClock.vector(self) -> VectorClock {
@@ -184,13 +186,18 @@ pub fn Roots.trim(edit self) {
   @events.trim()
 }
 
-pub data Store { columns: Columns, rows: Rows }
+pub data Store { columns: Columns, rows: Rows, laggards: Laggards = Laggards.new() }
 
 pub fn Store.new() -> Store { Store { columns: Columns.new(), rows: Rows.new() } }
 
 // Returns roughly how many words the store takes.
 pub fn Store.size(self) -> Int {
   @rows.word_count() + 3 * (@columns.layout.word_count() + @columns.links.size)
+}
+
+// Returns the first word that no new row may leave out.
+pub inline fn Store.first_kept_word(self) -> u32 {
+  @laggards.first_kept_word(@columns.layout.end())
 }
 
 // Returns a clock that knows nothing.
@@ -216,6 +223,11 @@ pub inline fn Store.fork(edit self, edit parent: TaskClock, handle: Handle) -> T
   TaskClock { row: @rows.share(parent.row), cursor: Cursor.new(inherited), author: parent.author }
 }
 
+pub inline fn Store.finish(edit self, task: TaskClock) {
+  @rows.release(task.row)
+  @laggards.forget(task.lag)
+}
+
 // Returns a copy of what a task knows.
 pub inline fn Store.snapshot(edit self, task: TaskClock) -> VectorClock {
   VectorClock { row: @rows.share(task.row), counter: task.cursor.counter }
@@ -234,7 +246,19 @@ fn Store.unblock(edit self, edit task: TaskClock, handle: Handle) {
 
   @extend(edit task, handle, task.cursor.counter, 0)
   task.cursor.drop_inherited()
-  if task.cursor.has_lane() { @columns.renew(edit task.cursor) }
+  if not task.cursor.has_lane() { return }
+
+  left = task.cursor
+  @columns.renew(edit task.cursor, is_long: task.lag.is_lagging)
+  renewal = Renewal {
+    from: left.counter.word(),
+    to: task.cursor.counter.word(),
+    was_closed: not left.is_full(),
+    window_first: @rows.first(task.row),
+    row_size: @rows.size_of(task.row),
+  }
+
+  @laggards.note_renewal(edit task.lag, renewal, @columns.layout.end())
 }
 
 // Teaches a task all that another clock knows. If the task already has that clock's row, as when it
@@ -302,7 +326,7 @@ simd fn Store.merge(
   task.author = handle
   task.patch_room = patch_room
   task.cursor.drop_inherited()
-  task.row = @rows.merge(edit @columns.layout, own, other, patch_room)
+  task.row = @rows.merge(edit @columns.layout, own, other, patch_room, @first_kept_word())
   @rows.release(own.row)
 }
 

@@ -25,11 +25,16 @@ pub fn expect_sound_store(store: Store, roots: Roots) {
     }
   })
 
+  var lagging = 0
+  roots.tasks.each(task => { lagging += Int(task.lag.is_lagging) })
+  expect store.laggards.count == lagging
+
   store.expect_links_in_order(running_lanes)
   expect_row_users(store.rows, clocks.map(clock => clock.row))
   for clock in clocks {
     // Otherwise an event could be counted in a word that the row has left out as complete.
     expect store.rows.first(clock.row) <= layout.first_open
+    expect store.rows.first(clock.row) <= max(store.first_kept_word(), layout.first)
 
     store.expect_no_future_event(clock)
     store.expect_earlier_lanes(clock)

@@ -17,6 +17,9 @@ const block_size = 32
 pub type Translator {
   pub new_layout: Layout,
 
+  // No row leaves out this new word, or a later one.
+  first_kept: u32,
+
   // These have an item for each old word. live_bits covers its live lanes.
   words: List<OldWord>,
   live_bits: List<u32>,
@@ -41,7 +44,12 @@ pub type Translator {
 // live_tops has the top bit of each of a word's live lanes, whose moves start at first_move.
 type OldWord { top_bits: u32 = 0, live_tops: u32 = 0, first_move: u32 = 0 }
 
-pub fn Translator.new(plan: Plan, old_layout: Layout, take new_layout: Layout) -> Translator {
+pub fn Translator.new(
+  plan: Plan,
+  old_layout: Layout,
+  take new_layout: Layout,
+  first_kept: u32,
+) -> Translator {
   proved require plan.is_sound()
     and old_layout == plan.columns.layout
     and new_layout == plan.new_layout
@@ -86,6 +94,7 @@ pub fn Translator.new(plan: Plan, old_layout: Layout, take new_layout: Layout) -
     packed: List.filled(new_layout.word_count(), u32(0)),
     changed: List.filled(plan.moves.size + 1, u32(0)),
     new_layout,
+    first_kept,
   }
 }
 
@@ -286,7 +295,7 @@ inline fn Translator.store(edit self, edit rows: Rows, patch_room: u8) {
 
   while @end > 0 and @packed[@end - 1] == 0 { @end -= 1 }
 
-  last_first = max(@end - shortest_window, 0)
+  last_first = min(max(@end - shortest_window, 0), Int(@first_kept))
   @first = min(@first, last_first)
   while @first < last_first and @packed[@first] == @new_layout.latest_word(u32(@first)) {
     invariant if (old self).has_packed_ends() { @has_packed_ends() }

@@ -303,8 +303,8 @@ test "a run among crowds gives the model's answers" (seed: u32) {
 }
 
 // How tasks learn from each other. With `joins` they only report to the first task as they end.
-// With `lock` each one observes the newest event.
-type Pattern = joins | gossip | lock
+// With `reports` they do so at every step, and with `lock` each one observes the newest event.
+type Pattern = joins | reports | gossip | lock
 
 // Unlike a busy run, a shaped one tells every event to every task in the end, except where a stray
 // step gets in the way.
@@ -324,6 +324,10 @@ fn World.shaped_step(edit self, edit rng: random.Rng, shape: Shape) {
   task = u8(rng.between(1, shape.task_count))
   match shape.pattern {
     :joins => {}
+    :reports => {
+      @apply(:send(task))
+      @apply(:receive(0, u8(@messages.size - 1)))
+    }
     :gossip => {
       @apply(:send(u8(rng.below(256))))
       if @messages.size > shape.task_count { @apply(:receive(task, u8(rng.below(256)))) }
