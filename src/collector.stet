@@ -32,6 +32,22 @@ pub spec fn counts_just_needed_ticks(columns: Columns, roots: Roots) -> Bool {
     }
 }
 
+// Whether each tick that the layout counts is a held event's. Any other would be one that a row
+// might never reach, and so could never leave out.
+pub spec fn counts_only_held_events(columns: Columns, roots: Roots) -> Bool {
+  every lane: Lane {
+    every tick in 1..=columns.layout.last_tick(lane) {
+      if columns.layout.is_lane(lane) {
+        any handle: Handle {
+          roots.events.get(handle) is some(event)
+            and lane.has(event.counter)
+            and lane.tick_in(event.counter.value()) == tick
+        }
+      }
+    }
+  }
+}
+
 // Whether no root's counter, and no link, is in a lane that a new task could be given.
 pub spec fn leaves_new_lanes_blank(columns: Columns, roots: Roots) -> Bool {
   (every root: Root {

@@ -162,3 +162,38 @@ test "long tasks never cost much more than plain vector clocks, however they tal
   // These workers learn nothing, so most of their events share a clock.
   if pattern is :silent | :reports { expect words <= plain_words / 20 }
 }
+
+// Returns the words in the rows after a bench has run its children beside some watchdogs. The bench
+// hears of each event that a watchdog holds, and of none that it releases.
+fn words_beside_watchdogs(seed: u32, collection: Collection, has_released: Bool) -> Int {
+  var rng = random.new(seed), run = Trace.new(collection)
+  bench = run.clocks.start()
+  watchdogs = List.filled_by(rng.between(1, 20), _ => run.clocks.start())
+  for _ in 0..4 {
+    for watchdog in watchdogs {
+      if rng.below(4) == 0 {
+        run.record(watchdog)
+        run.tell(watchdog, bench)
+      }
+
+      released_count = [0, 1, 1, 20][rng.below(4)]
+      for _ in 0..released_count * Int(has_released) {
+        run.clocks.release(run.clocks.record(watchdog))
+      }
+    }
+
+    run.run_children(bench, 2500)
+    if rng.below(2) == 0 { run.collect() }
+  }
+
+  run.collect()
+  words_in_rows(run.clocks)
+}
+
+test "released events don't enlarge the clocks that a collection leaves" (
+  seed: u32,
+  collection: Collection,
+) {
+  expect words_beside_watchdogs(seed, collection, true)
+    <= words_beside_watchdogs(seed, collection, false) * 3 / 2
+}
