@@ -19,6 +19,7 @@
 16. Collecting doesn't stretch the clocks. Together, the stored clocks are never longer after a collection than before it.
 17. A task that has heard nothing costs little, however many came before it.
 18. Long tasks that never hear back, such as workers that report to a bench, cost about what plain vector clocks would at most. So a task that lags isn't moved to a new lane over and over.
+19. A repacking keeps no tick for a released event, even a running task's last.
 
 ## Other rules that a user would notice
 - A task takes no column until it records an event. It then keeps that column while it runs, even if none of its events is held, or it's quiet.
@@ -41,5 +42,6 @@
 ## Limits
 - A handle from another `Clocks` isn't refused, and can give a wrong answer with no warning, since every `Clocks` numbers its handles alike.
 - n held events can take n² bits when one of them is never heard of, as when a child isn't waited for.
+- Until the next repacking, so can a released event that's never heard of. If its task holds another event by then, the clocks in between stay long while that one is held.
 - A table of handles only shrinks as far as its last slot in use, or one that has been reused about 2^31 times. After a million events are released but the last, that's 28 MB, and each `collect` takes 15 ms.
 - Slots are numbered in 32 bits, so 2^32 tasks, messages or events at one time panic. So may more than 2^32 columns, or moves of a counter, between two manual collections. There's no practical limit on how many there are over time.

@@ -190,6 +190,20 @@ test "a running task keeps its column, even with no held event" {
   expect clocks.compare(clocks.record(task), clocks.record(watcher)) == :concurrent
 }
 
+test "a running task whose latest events are released goes on from the last that's held" {
+  var clocks = Clocks.new(:manual)
+  (task, watcher) = (clocks.start(), clocks.start())
+  held = clocks.record(task)
+  for _ in 0..each(1, 14, 15, 100) { clocks.release(clocks.record(task)) }
+  clocks.receive(watcher, clocks.send(task))
+  for _ in 0..each(1, 2) { clocks.collect() }
+
+  next = clocks.record(task)
+  expect_sound(clocks)
+  expect clocks.usage().columns == 1 and clocks.compare(held, next) == :before
+  expect clocks.has_seen(watcher, held) and not clocks.has_seen(watcher, next)
+}
+
 test "a new task doesn't inherit the ordering of its column's previous owner" {
   var clocks = Clocks.new()
   old_owner = clocks.start()

@@ -1,7 +1,7 @@
 // Shrinks the clocks to what can still be compared.
 part proofs/collector
 
-import ./columns { Columns, Cursor, are_chains, has_reached, share_column }
+import ./columns { Columns, are_chains, has_reached, share_column }
 import ./laggards { Laggards }
 import ./lanes { Counter, Lane, no_counter }
 import ./layout { Layout }
@@ -14,13 +14,12 @@ import ./plan {
 }
 import ./rows { Row }
 import ./shortest { shortest_plan }
-import ./slots { Handle }
-import ./store { Root, Roots, Store }
+import ./slots { Handle, Slots }
+import ./store { Root, Roots, Store, TaskClock }
 import ./translator { Translator }
 
-// Whether the layout counts just the ticks of the held events, and each running task's last. So a
-// column is there exactly when its task is running or one of its events is held, and has a tick for
-// each of those.
+// Whether the layout counts just the ticks of the held events. Any other would be one that a row
+// might never reach, and so could never leave out.
 pub spec fn counts_just_needed_ticks(columns: Columns, roots: Roots) -> Bool {
   (every counter: Counter {
     if roots.needs(counter) { columns.layout.has_counted(counter) }
@@ -30,22 +29,6 @@ pub spec fn counts_just_needed_ticks(columns: Columns, roots: Roots) -> Bool {
         every tick in 1..=columns.layout.last_tick(lane) { roots.needs_tick(lane, tick) }
       }
     }
-}
-
-// Whether each tick that the layout counts is a held event's. Any other would be one that a row
-// might never reach, and so could never leave out.
-pub spec fn counts_only_held_events(columns: Columns, roots: Roots) -> Bool {
-  every lane: Lane {
-    every tick in 1..=columns.layout.last_tick(lane) {
-      if columns.layout.is_lane(lane) {
-        any handle: Handle {
-          roots.events.get(handle) is some(event)
-            and lane.has(event.counter)
-            and lane.tick_in(event.counter.value()) == tick
-        }
-      }
-    }
-  }
 }
 
 // Whether no root's counter, and no link, is in a lane that a new task could be given.
@@ -115,13 +98,19 @@ pub fn carry_out(chore: Chore, edit store: Store, edit roots: Roots, load: Load)
     counts_just_needed_ticks(store.columns, roots) and leaves_new_lanes_blank(store.columns, roots)
   }
 
-  live = retire(edit store, roots)
+  rows = if chore is :retire { [] } else { rows_in_use(roots) }
+  dead_words = store.rows.word_count() - rows.sum(row => store.rows.size_of(row))
+  repacks = chore is :repack or chore is :compact and dead_words <= load.worth_compacting()
+
+  // Until the rows are rewritten they still wait for a running task's released events, so it has to
+  // keep its lane and pass them on.
+  var live = LiveLanes.trace(store.columns.layout, roots)
+  if not repacks { live.add_running(store.columns.layout, roots) }
+  retire(edit store, edit roots, live)
   if chore is :retire { return :retire }
 
-  rows = rows_in_use(roots)
   spare_words = load.allowance()
-  dead_words = store.rows.word_count() - rows.sum(row => store.rows.size_of(row))
-  if chore is :compact and dead_words > load.worth_compacting() {
+  if not repacks {
     move_rows(
       edit store.rows,
       edit roots,
@@ -132,11 +121,12 @@ pub fn carry_out(chore: Chore, edit store: Store, edit roots: Roots, load: Load)
     return :compact
   }
 
+  spec stepped_back = roots
   spec retired = store.columns
   repack(edit store, edit roots, live, rows, spare_words)
   proof {
     if are_chains(old store.columns.links) {
-      both_keep_order(old store.columns, retired, store.columns, old roots, roots)
+      both_keep_order(old store.columns, retired, store.columns, old roots, stepped_back, roots)
     }
   }
 
@@ -145,11 +135,17 @@ pub fn carry_out(chore: Chore, edit store: Store, edit roots: Roots, load: Load)
 
 // Retires the columns that aren't needed. No row is rewritten, so their lanes only leave the layout
 // if they're older than every live one. The others keep their room until the next repacking.
-fn retire(edit store: Store, roots: Roots) -> LiveLanes {
-  claim result.is_exact(old store.columns.layout, roots)
+fn retire(edit store: Store, edit roots: Roots, live: LiveLanes) {
+  proved require live.covers(store.columns.layout, roots)
+
+  claim roots.keeps_handles(old roots) and roots.keeps_quiet_tasks(old roots)
+  claim keeps_needed_counters(old store.columns.layout, old roots, roots)
 
   // No lane that's needed is dropped or changed.
-  claim result.is_exact(store.columns.layout, roots)
+  claim if live.is_exact(old store.columns.layout, old roots) {
+    live.is_exact(store.columns.layout, roots)
+  }
+
   claim every word: u32 {
     if word >= store.columns.layout.first {
       store.columns.layout.width_of(word) == (old store.columns.layout).width_of(word)
@@ -158,24 +154,59 @@ fn retire(edit store: Store, roots: Roots) -> LiveLanes {
   }
 
   claim if are_chains(old store.columns.links) {
-    keeps_columns(old store.columns, store.columns, roots) and are_chains(store.columns.links)
+    keeps_columns(old store.columns, store.columns, old roots) and are_chains(store.columns.links)
   }
 
-  live = LiveLanes.trace(store.columns.layout, roots)
-  store.columns.retire(live.count(), lane => live.has(lane))
+  live_before = store.columns.retire(live.count(), lane => live.has(lane))
+  store.columns.add_laneless(
+    leave_dead_lanes(edit roots.tasks, store.columns.layout, live, live_before)
+  )
   store.columns.layout.drop_before(live.oldest_word())
   prove every counter: Counter {
     lane = (old store.columns.layout).lane_for(counter)
-    if (old store.columns.layout).has_counted(counter) and roots.needs_lane(lane)
-        or roots.needs(counter) {
+    if (old store.columns.layout).has_counted(counter) and (old roots).needs_lane(lane)
+        or (old roots).needs(counter) {
       live.has_mark(lane)
         and live.has(lane)
         and counter.word() >= store.columns.layout.first
         and store.columns.layout.lane_for(counter) == lane
     }
   }
+}
 
-  live
+// Takes each task whose lane is dead back to the end of its column's last live one, which its row
+// already has, or else leaves it with no lane. Returns how many have a column but no lane.
+fn leave_dead_lanes(
+  edit tasks: Slots<TaskClock>,
+  layout: Layout,
+  live: LiveLanes,
+  live_before: Map<Lane, Lane>,
+) -> Int {
+  claim tasks.keeps_handles(old tasks)
+  claim every handle: Handle {
+    if (old tasks).get(handle) is some(was) {
+      tasks.get(handle) is some(now)
+        and now.is_quiet == was.is_quiet
+        and (now == was or not live.has_mark(layout.lane_for(was.cursor.counter)))
+    }
+  }
+
+  var laneless = 0
+  tasks.edit_each((edit task) => {
+    if task.cursor.has_lane() {
+      lane = layout.lane_of(task.cursor.counter)
+      if live.has(lane) { return }
+      if live_before.get(lane) is some(earlier) {
+        task.cursor.move_to(earlier, earlier.tick_in(layout.latest_word(earlier.word)))
+      } else {
+        task.cursor.leave_lane(no_counter)
+      }
+    }
+
+    laneless += Int(task.cursor.has_column and not task.cursor.has_lane())
+  })
+
+  laneless
 }
 
 // Renumbers the ticks of the columns that weren't retired, and rewrites every clock to match.
@@ -316,7 +347,7 @@ fn move_counters(edit roots: Roots, plan: Plan, old_layout: Layout, new_layout: 
       lane = new_layout.lane_of(counter)
       task.cursor.move_to(lane, lane.tick_in(counter.value()))
     } else {
-      task.cursor = Cursor.new(counter)
+      task.cursor.leave_lane(counter)
     }
 
     roots.tasks.set_at(slot, task)

@@ -13,7 +13,7 @@ import ./layout { Layout, short_width }
 const lanes_before_widening = 3
 
 // Where a task counts its events. It has no lane until the first one, and meanwhile its counter may
-// be one that it inherited.
+// be one that it inherited. It has none again after a repacking, if none of its events is held.
 pub type Cursor {
   pub readonly counter: Counter,
 
@@ -23,6 +23,9 @@ pub type Cursor {
   // What an event adds to the counter, or zero if there's no lane.
   step: u32,
   lanes_filled: u8 = 0,
+
+  // Whether the task has ever recorded.
+  pub readonly has_column: Bool = false,
 }
   claim @step != 0 or @last == no_counter
 
@@ -46,6 +49,12 @@ pub fn Cursor.move_to(edit self, lane: Lane, tick: u32) {
   @counter = lane.counter(tick)
   @last = lane.counter(lane.width.largest)
   @step = lane.counter(1).value()
+  @has_column = true
+}
+
+// Leaves the cursor with a counter but no lane. Its task keeps its column, if it has one.
+pub fn Cursor.leave_lane(edit self, counter: Counter) {
+  self = Cursor { ..Cursor.new(counter), has_column: @has_column }
 }
 
 // Says that two lanes are in the same column. The second is always the later in the layout.
@@ -140,7 +149,8 @@ pub inline fn Columns.advance(edit self, edit cursor: Cursor) {
 
   is_first = not cursor.has_lane()
   first = @layout.take_short_lane(is_first)
-  @count += Int(is_first)
+  @count += Int(not cursor.has_column)
+  cursor.has_column = true
   cursor.counter.bits = (cursor.counter.bits + u64(cursor.step)) | first.bits
   cursor.last.bits |= first.bits | (u64(first.value()) * short_width.largest)
   cursor.step |= first.value()
@@ -178,8 +188,9 @@ pub fn Columns.renew(edit self, edit cursor: Cursor, is_long: Bool = false) {
 }
 
 // Retires every column that has none of the live lanes, of which there are `live_count`. Afterward
-// the links join just the live lanes.
-pub fn Columns.retire(edit self, live_count: Int, is_live: fn(Lane) -> Bool) {
+// the links join just the live lanes. For each dead lane, it returns the nearest live one before it
+// in its column, if there is one.
+pub fn Columns.retire(edit self, live_count: Int, is_live: fn(Lane) -> Bool) -> Map<Lane, Lane> {
   claim every link in @links { is_live(link.from) and is_live(link.to) }
   claim @layout == old @layout
   claim if are_chains(old @links) { are_chains(@links) }
@@ -196,7 +207,6 @@ pub fn Columns.retire(edit self, live_count: Int, is_live: fn(Lane) -> Bool) {
     }
   }
 
-  // For a dead lane, the nearest live one before it in its column.
   var live_before = Map<Lane, Lane>()
   links = @links.take()
   for done, link in links {
@@ -271,4 +281,8 @@ pub fn Columns.retire(edit self, live_count: Int, is_live: fn(Lane) -> Bool) {
   }
 
   @count = live_count - @links.size
+  live_before
 }
+
+// Counts the columns of running tasks that have no lane, which retiring has left out.
+pub fn Columns.add_laneless(edit self, count: Int) { @count += count }

@@ -38,7 +38,7 @@ test "a column stays while any of its lanes is live" (is_live: [Bool; 4]) {
   for _ in 0..50 { lanes.push_unique(columns.record(edit cursor).0) }
   live = [0, 1, 2, 3].filter(i => is_live[i]).map(i => lanes[i])
 
-  columns.retire(live.size, lane => live.has(lane))
+  _ = columns.retire(live.size, lane => live.has(lane))
   expect columns.count == Int(not live.is_empty())
   expect columns.links
     == List.filled_by(max(live.size - 1, 0), i => Link { from: live[i], to: live[i + 1] })

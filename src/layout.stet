@@ -466,6 +466,19 @@ pub simd fn Layout.lower(self, first: u32, edit words: [u32], other: [u32]) {
   }
 }
 
+// Returns how many words a clock starts with in which no counter is below the other's. Both start
+// at `first`.
+pub fn Layout.words_covering(self, first: u32, words: [u32], other: [u32]) -> Size {
+  start = @offset(first)
+  for i, word in words {
+    if lane_maximums(word, other[i], @top_bits[start + i], @top_shifts[start + i]) != word {
+      return i
+    }
+  }
+
+  words.size
+}
+
 simd fn merge_words(edit words: [u32], other: [u32], top_bits: [u32], top_shifts: [Shift]) {
   require other.size == words.size, top_bits.size == words.size, top_shifts.size == words.size
 

@@ -1,4 +1,4 @@
-// Finds the lanes that have a held event, or a running task's last one.
+// Finds the lanes that have a held event.
 part proofs/live
 
 import ./lanes { Counter, Lane }
@@ -43,13 +43,22 @@ pub spec fn LiveLanes.fits(self, layout: Layout) -> Bool {
   }
 }
 
-// Whether the marks are at just those lanes that have a held event or a running task, and the
-// layout has them all.
+// Whether the marks are at just those lanes that have a held event, and the layout has them all.
 pub spec fn LiveLanes.is_exact(self, layout: Layout, roots: Roots) -> Bool {
   (every lane: Lane {
     if lane.width == layout.width_of(lane.word) {
       @has_mark(lane) == (layout.is_lane(lane) and roots.needs_lane(lane))
     }
+  })
+    and every counter: Counter {
+      if roots.needs(counter) { counter.word() >= layout.first and counter.value() != 0 }
+    }
+}
+
+// Like `is_exact`, but other lanes may be marked too.
+pub spec fn LiveLanes.covers(self, layout: Layout, roots: Roots) -> Bool {
+  (every lane: Lane {
+    if layout.is_lane(lane) and roots.needs_lane(lane) { @has_mark(lane) }
   })
     and every counter: Counter {
       if roots.needs(counter) { counter.word() >= layout.first and counter.value() != 0 }
@@ -82,6 +91,24 @@ pub fn LiveLanes.trace(layout: Layout, roots: Roots) -> LiveLanes {
   }
 
   LiveLanes { marks: Ranks.of(bitmap), first_word: layout.first }
+}
+
+// Marks the running tasks' lanes as well.
+pub fn LiveLanes.add_running(edit self, layout: Layout, roots: Roots) {
+  claim every lane: Lane {
+    if (old self).has_mark(lane) { @has_mark(lane) }
+  }
+
+  var bitmap = @marks.words
+  roots.each_running_counter(counter => {
+    invariant bitmap.size == @marks.words.size and every at in 0..64 * bitmap.size {
+      if is_marked(@marks.words, at) { is_marked(bitmap, at) }
+    }
+
+    mark(edit bitmap, position(layout.lane_of(counter), @first_word))
+  })
+
+  @marks = Ranks.of(bitmap)
 }
 
 inline fn position(lane: Lane, first_word: u32) -> Size {

@@ -1,8 +1,8 @@
 // Works out where each counter goes in a collection, and what its new value is.
 //
-// A comparison only asks whether a clock has reached the tick of a held event, and a running task
-// counts on from its last tick. Those ticks are the needed ones. A lane is live if it has any, and
-// a counter matters only for how many of its column's it has reached. That count is its new value.
+// A comparison only asks whether a clock has reached the tick of a held event, so those ticks are
+// the needed ones. A lane is live if it has any, and a counter matters only for how many of its
+// column's it has reached. That count is its new value, and a running task counts on from there.
 //
 // A plan either joins each column's lanes into one, or keeps them apart. Then it counts each lane
 // as if it were a column, and the links move with the lanes.
@@ -475,6 +475,18 @@ pub fn Plan.moved(self, old_layout: Layout, counter: Counter) -> Counter {
   move = @moves[@live.index_of(lane)]
   tick = move.earlier + @rank(move, counter.value())
   if tick == 0 { no_counter } else { move.to.counter(tick) }
+}
+
+// Returns the old words of a clock that has reached each lane's last needed tick, and no more.
+pub fn Plan.needed_words(self, old_layout: Layout) -> List<u32> {
+  var words = List.filled(old_layout.word_count(), u32(0))
+  for move in @moves {
+    var tick = move.from.tick_in(old_layout.latest_word(move.from.word))
+    while not is_marked(@needed_ticks.words, move.first_tick + tick - 1) { tick -= 1 }
+    words[old_layout.offset(move.from.word)] |= move.from.counter(tick).value()
+  }
+
+  words
 }
 
 // Returns, for each old word and for their end, the first new word that has a lane from there on.

@@ -20,9 +20,10 @@ pub fn shortest_plan(store: Store, live: LiveLanes, roots: Roots, rows: [Row]) -
   claim result.0.is_for(store.columns, roots, result.1)
 
   layout = store.columns.layout
-  spans = rows.map(row => span_of(store, row))
   words_now = rows.sum(row => store.rows.window(row).size)
   var best = Plan.new(store.columns, live, roots, :joined)
+  needed = best.0.needed_words(layout)
+  spans = rows.map(row => span_of(store, needed, row))
   var least = most_words_after(best.0, layout, best.1, spans)
   for packing in [Packing.narrowed, :unchanged] {
     invariant best.0.is_for(store.columns, roots, best.1)
@@ -37,13 +38,13 @@ pub fn shortest_plan(store: Store, live: LiveLanes, roots: Roots, rows: [Row]) -
   best
 }
 
-fn span_of(store: Store, row: Row) -> Span {
+fn span_of(store: Store, needed: [u32], row: Row) -> Span {
   (rows, layout) = (store.rows, store.columns.layout)
   first = max(rows.first(row), layout.first)
   window = rows.window(row).last_items(rows.end(row).saturating_sub(first))
   droppable = window.first_items(store.first_kept_word().saturating_sub(first))
-  complete = droppable.common_prefix(layout.latest_words(first, droppable.size)).size
   start = layout.offset(first)
+  complete = layout.words_covering(first, droppable, needed[start..start + droppable.size])
   Span { first: u32(start + complete), end: u32(start + window.size) }
 }
 

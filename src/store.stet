@@ -65,7 +65,7 @@ pub fn Roots.capacity(self) -> Int {
   @tasks.capacity() + @messages.capacity() + @events.capacity()
 }
 
-// Visits the last event of each running task that has recorded any.
+// Visits the counter of each running task that has a lane.
 pub fn Roots.each_running_counter(self, visit: fn(Counter)) {
   @tasks.each(task => if task.cursor.has_lane() { visit(task.cursor.counter) })
 }
@@ -106,13 +106,9 @@ pub spec fn Roots.counter_of(self, root: Root) -> Counter? {
   }
 }
 
-// Whether a root is a held event, or a running task that has recorded any.
+// Whether a root is a held event.
 pub spec fn Roots.is_needed(self, root: Root) -> Bool {
-  match root {
-    :task(handle) => @tasks.get(handle) is some(task) and task.cursor.has_lane()
-    :message(_) => false
-    :event(handle) => @events.has(handle)
-  }
+  root is :event(handle) and @events.has(handle)
 }
 
 // Whether nothing about the roots has changed but their rows.
@@ -122,14 +118,11 @@ pub spec fn Roots.keeps_counters(self, earlier: Roots) -> Bool {
   }
 }
 
-// Whether a counter is that of a held event, or of a running task's last event.
+// Whether a counter is that of a held event. No comparison can ask about any other.
 pub spec fn Roots.needs(self, counter: Counter) -> Bool {
-  (any handle: Handle {
+  any handle: Handle {
     @events.get(handle) is some(event) and event.counter == counter
-  })
-    or any handle: Handle {
-      @tasks.get(handle) is some(task) and task.cursor.has_lane() and task.cursor.counter == counter
-    }
+  }
 }
 
 pub spec fn Roots.needs_lane(self, lane: Lane) -> Bool {
@@ -149,14 +142,10 @@ pub spec fn Roots.needed_ticks(self, lane: Lane, last: Int) -> Int {
   if last <= 0 { 0 } else { @needed_ticks(lane, last - 1) + Int(@needs_tick(lane, last)) }
 }
 
-// The collector looks for needed counters in this many slots, the events' and then the tasks'.
-pub inline fn Roots.traced_slots(self) -> Int { @events.capacity() + @tasks.capacity() }
+// The collector looks for needed counters in this many slots.
+pub inline fn Roots.traced_slots(self) -> Int { @events.capacity() }
 
-pub inline fn Roots.needed_at(self, slot: Size) -> Counter? {
-  if slot < @events.capacity() { return @events.value_at(slot)?.counter }
-  task = try @tasks.value_at(slot - @events.capacity())
-  if task.cursor.has_lane() { task.cursor.counter } else { none }
-}
+pub inline fn Roots.needed_at(self, slot: Size) -> Counter? { @events.value_at(slot)?.counter }
 
 pub proof fn tracing_finds_what_is_needed(roots: Roots) {
   claim every counter: Counter {

@@ -170,8 +170,11 @@ fn words_beside_watchdogs(seed: u32, collection: Collection, has_released: Bool)
   bench = run.clocks.start()
   watchdogs = List.filled_by(rng.between(1, 20), _ => run.clocks.start())
   for _ in 0..4 {
+    // Without this a held event could share an old lane with released ones, a limit in NOTES.md.
+    may_hold = rng.below(2) == 0
+    if may_hold { run.collect() }
     for watchdog in watchdogs {
-      if rng.below(4) == 0 {
+      if may_hold and rng.below(3) == 0 {
         run.record(watchdog)
         run.tell(watchdog, bench)
       }
@@ -183,7 +186,6 @@ fn words_beside_watchdogs(seed: u32, collection: Collection, has_released: Bool)
     }
 
     run.run_children(bench, 2500)
-    if rng.below(2) == 0 { run.collect() }
   }
 
   run.collect()

@@ -18,6 +18,17 @@ spec fn keeps_columns(was: Columns, now: Columns, roots: Roots) -> Bool {
   }
 }
 
+// Whether the same events are held, and no counter that was in one of their lanes has changed.
+spec fn keeps_needed_counters(layout: Layout, old_roots: Roots, roots: Roots) -> Bool {
+  identical(roots.events, old_roots.events) and every root: Root {
+    if old_roots.counter_of(root) is some(counter)
+        and layout.has_counted(counter)
+        and old_roots.needs_lane(layout.lane_for(counter)) {
+      roots.counter_of(root) == counter
+    }
+  }
+}
+
 spec fn have_moved(plan: Plan, old_layout: Layout, old_roots: Roots, roots: Roots) -> Bool {
   every root: Root {
     roots.is_needed(root) == old_roots.is_needed(root)
@@ -47,12 +58,6 @@ proof fn needed_roots_have_the_needed_counters(roots: Roots) {
       roots.is_needed(:event(handle)) and roots.counter_of(:event(handle)) == event.counter
     }
   }
-
-  prove every handle: Handle {
-    if roots.tasks.get(handle) is some(task) and task.cursor.has_lane() {
-      roots.is_needed(:task(handle)) and roots.counter_of(:task(handle)) == task.cursor.counter
-    }
-  }
 }
 
 proof fn both_keep_order(
@@ -60,9 +65,12 @@ proof fn both_keep_order(
   retired: Columns,
   now: Columns,
   old_roots: Roots,
+  stepped_back: Roots,
   roots: Roots,
 ) {
-  require keeps_columns(was, retired, old_roots), keeps_order(retired, old_roots, now, roots)
+  require keeps_columns(was, retired, old_roots),
+    keeps_needed_counters(was.layout, old_roots, stepped_back)
+  require keeps_order(retired, stepped_back, now, roots)
 
   claim keeps_order(was, old_roots, now, roots)
 }
