@@ -10,8 +10,8 @@ import ./rows { Row, shortest_window }
 import ./store { Roots, Store }
 
 // A row may leave out the words before `first`, and has no event from `end` on. Both count from the
-// layout's first word.
-data Span { first: u32, end: u32 }
+// layout's first word. `size` is how many words it stores now.
+data Span { first: u32, end: u32, size: u32 }
 
 // Returns a plan that doesn't lengthen the rows in all, and the layout that it leads to.
 pub fn shortest_plan(store: Store, live: LiveLanes, roots: Roots, rows: [Row]) -> (Plan, Layout) {
@@ -20,16 +20,18 @@ pub fn shortest_plan(store: Store, live: LiveLanes, roots: Roots, rows: [Row]) -
   claim result.0.is_for(store.columns, roots, result.1)
 
   layout = store.columns.layout
-  words_now = rows.sum(row => store.rows.window(row).size)
   var best = Plan.new(store.columns, live, roots, :joined)
   needed = best.0.needed_words(layout)
   spans = rows.map(row => span_of(store, needed, row))
+  words_now = spans.sum(span => Int(span.size))
   var least = most_words_after(best.0, layout, best.1, spans)
   for packing in [Packing.narrowed, :unchanged] {
     invariant best.0.is_for(store.columns, roots, best.1)
 
-    if packing is :narrowed and store.columns.links.is_empty() { continue }
-    if packing is :unchanged and least <= words_now { continue }
+    // Keeping the lanes apart gains little if there's nothing to join, or the rows are short
+    // anyway.
+    gains_little = store.columns.links.is_empty() or least <= shortest_window * rows.size
+    if least <= words_now and (gains_little or packing is :unchanged) { break }
     other = Plan.new(store.columns, live, roots, packing)
     words = most_words_after(other.0, layout, other.1, spans)
     if words < least { (best, least) = (other, words) }
@@ -45,7 +47,7 @@ fn span_of(store: Store, needed: [u32], row: Row) -> Span {
   droppable = window.first_items(store.first_kept_word().saturating_sub(first))
   start = layout.offset(first)
   complete = layout.words_covering(first, droppable, needed[start..start + droppable.size])
-  Span { first: u32(start + complete), end: u32(start + window.size) }
+  Span { first: u32(start + complete), end: u32(start + window.size), size: u32(window.size) }
 }
 
 // Returns a bound on the words in the rows' windows, once a plan has been carried out.
