@@ -19,7 +19,7 @@
 16. Collecting doesn't stretch the clocks. Together, the stored clocks are never longer after a collection than before it.
 17. A task that has heard nothing costs little, however many came before it.
 18. Long tasks that never hear back, such as workers that report to a bench, cost about what plain vector clocks would at most. So a task that lags isn't moved to a new lane over and over.
-19. A repacking keeps no tick for a released event, even a running task's last.
+19. A repacking keeps no tick for a released event, even a running task's last. That task still counts as having a column.
 
 ## Other rules that a user would notice
 - A task takes no column until it records an event. It then keeps that column while it runs, even if none of its events is held, or it's quiet.
@@ -35,13 +35,16 @@
 - An automatic collection retires columns when there are four new ones for each slot in the tables of handles, plus 256. A retired column's bits stay in `usage().bytes_per_clock` until no older column is left, or until the next repacking.
 - It also renumbers and repacks when the stored size has doubled since it last did, plus 32 kB, or when the calls since then have done 64 times as much work as that size. Growth is ignored below 320 bytes for each task, message and event, or 8 MB if that's less. If over a quarter of the size is dead clocks in pages that are still in use, it first moves the live ones together, and only repacks if that isn't enough. Either way it retires columns too.
 - A repacking only joins a long task's lanes, or narrows lanes, if that doesn't lengthen the clocks. `usage().bytes_per_clock` counts each lane that has a held event, though no stored clock need have them all.
-- Repacking briefly needs two bits for each event that was recorded since the last time, held or not, by the tasks whose columns stay. That only matters if collection is manual and rare.
+- Repacking briefly needs up to four bits for each event that was recorded since the last time, held or not, by the tasks whose columns stay. That only matters if collection is manual and rare.
 - If collection is manual, memory can grow with each event as well as each task, by up to 16 bytes, since a long task's counter may move on to a new place. `collect` gives that back.
 - `usage().clock_bytes` counts the pages that hold the clocks, which are 8 kB or more, so it includes dead clocks that share a page with a live one. Each handle also takes a few words.
 
 ## Limits
 - A handle from another `Clocks` isn't refused, and can give a wrong answer with no warning, since every `Clocks` numbers its handles alike.
+- Held events are costly where two benches never talk, or a producer runs ahead of its consumers. Each clock then has a counter for every task since, and a step can take microseconds.
 - n held events can take n² bits when one of them is never heard of, as when a child isn't waited for.
-- Until the next repacking, so can a released event that's never heard of. If its task holds another event by then, the clocks in between stay long while that one is held.
+- Until the next repacking, a released event that's never heard of costs as much as a held one. If its task records an event by then that stays held, the clocks in between stay long until that one is released.
+- A task that has heard from a much newer task stores a zero for each task in between that it hasn't heard of. So does one that has heard nothing, once its own column is in more than 12 lanes, as when it reports for a long time to a bench that keeps running children.
+- After 2^31 messages, a collection may not recover from a peak of them. Their table then stays as large as it was, and each `collect` goes through it.
 - A table of handles only shrinks as far as its last slot in use, or one that has been reused about 2^31 times. After a million events are released but the last, that's 28 MB, and each `collect` takes 15 ms.
 - Slots are numbered in 32 bits, so 2^32 tasks, messages or events at one time panic. So may more than 2^32 columns, or moves of a counter, between two manual collections. There's no practical limit on how many there are over time.
