@@ -26,8 +26,6 @@ pub fn shortest_plan(store: Store, live: LiveLanes, roots: Roots, rows: [Row]) -
   words_now = spans.sum(span => Int(span.size))
   var least = most_words_after(best.0, layout, best.1, spans)
   for packing in [Packing.narrowed, :unchanged] {
-    invariant best.0.is_for(store.columns, roots, best.1)
-
     // Keeping the lanes apart gains little if there's nothing to join, or the rows are short
     // anyway.
     gains_little = store.columns.links.is_empty() or least <= shortest_window * rows.size

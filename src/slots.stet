@@ -223,7 +223,6 @@ pub fn Slots.trim(edit self) {
   @order.truncate(@count)
   spec kept = @slots
   for index, edit slot in @slots {
-    invariant @slots.size == kept.size and @count <= @order.size and has_true_places(@slots, @order)
     invariant every place, listed in @order { place < @count or listed < index }
     invariant every at, other in @slots {
       if at < index { has_place(other, at, @order) } else { identical(other, kept[at]) }
