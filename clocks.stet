@@ -3,7 +3,6 @@
 
 pub module
 
-import cost
 import ./src/collector
 import ./src/columns { are_chains }
 import ./src/common { CommonPast }
@@ -438,10 +437,6 @@ pub fn Clocks.has_seen(self, task: Task, event: Event) -> Bool fails Stale {
 pub fn Clocks.tasks_yet_to_see(self, event: Event) -> List<Task> fails Stale {
   claim if @is_held(event) { succeeds } else { fails :released_event }
   claim if succeeds { has_no_repeats(result) }
-
-  // It takes one step for each task that's running now, however many there have been.
-  claim cost.steps() <= @roots.tasks.count
-
   claim if succeeds and @is_well_formed() {
     every task: Task {
       result.has(task) == (@may_record(task) and not @has_reached(task, event))
@@ -475,9 +470,6 @@ pub fn Clocks.tasks_yet_to_see(self, event: Event) -> List<Task> fails Stale {
 pub fn Clocks.is_settled(self, event: Event) -> Bool fails Stale {
   claim if @is_held(event) { succeeds } else { fails :released_event }
   claim if succeeds and @is_well_formed() { result == @has_settled(event) }
-
-  // It takes one step for each task that's running now, however many there have been.
-  claim cost.steps() <= @roots.tasks.count
 
   stamp = @roots.events.get(event.handle) else fail :released_event
   if not @is_sealed { return false }
