@@ -17,7 +17,7 @@
 14. Marking a task changes no comparison, and nothing that any task has seen.
 15. Each question about settling costs according to what's running and held now. A peak that has passed doesn't slow it, collected or not.
 16. Collecting doesn't stretch the clocks. Together, the stored clocks are never longer after a collection than before it.
-17. A task that has heard nothing costs little, however many came before it.
+17. A task that has heard nothing costs little, however many came before it, up to the limit on its lanes below.
 18. Long tasks that never hear back, such as workers that report to a bench, cost about what plain vector clocks would at most. So a task that lags isn't moved to a new lane over and over.
 19. A repacking keeps no tick for a released event, even a running task's last. That task still counts as having a column.
 
@@ -28,7 +28,7 @@
 - A task can be marked quiet before or after sealing, and marking it again does nothing. It still counts as running, but is never listed as yet to see an event, sealed or not.
 - Recording in a quiet task fails with `Quiet`, and so does spawning from it once the clocks are sealed. Before then it can spawn, and its child isn't quiet. After it has finished, it's refused like any finished task.
 - If both of a call's handles are stale, the failure names the first.
-- Asking whether a task has seen an event takes constant time. Listing the settled events takes no longer than a few collections, even with 2,000 tasks running and 100,000 events held. A checker that never asks pays nothing for either.
+- Asking whether a task has seen an event takes constant time. Listing the settled events takes no longer than a few collections, even with 2,000 tasks running and 100,000 events held. A checker that never asks pays only for a list of the handles in use, which is four bytes each.
 - The package starts collections as the clocks grow, unless the caller turns that off. The caller can also collect at any time.
 - Only `record`, `receive` and `observe` collect automatically, and they check once in 256 calls.
 - `collect` always renumbers and repacks. An automatic collection always traces and retires columns, but only repacks as below, since clocks that leave out the columns they've completed often stay small without it.

@@ -24,6 +24,8 @@ pub data TaskClock {
 
   // Whether the task has said that it will record no more events.
   is_quiet: Bool = false,
+
+  // Whether its window keeps up as it moves from lane to lane.
   lag: Lag = Lag.new(),
 }
 
