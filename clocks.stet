@@ -5,7 +5,7 @@ pub module
 
 import ./src/collector
 import ./src/columns { are_chains }
-import ./src/common { CommonPast }
+import ./src/common { CommonPast, CommonWords }
 import ./src/pacer { Chore, Load, Pacer }
 import ./src/rows { VectorClock }
 import ./src/slots { Handle, no_handle }
@@ -14,7 +14,7 @@ import ./src/store { Roots, SentClock, Store }
 // Roughly what a task, a message or an event takes, apart from its row.
 const words_per_slot = 6
 
-// Asking whether one task has seen one event takes about as long as reading this many words of
+// Looking up one event's word in one task's clock takes about as long as reading this many words of
 // rows.
 const words_per_pair = 32
 
@@ -495,13 +495,18 @@ pub fn Clocks.settled_events(self) -> List<Event> {
 
   recorders = @roots.recorder_clocks()
 
-  // The layout and the rows may still be long from a peak. If so, it's quicker to ask about each
-  // pair.
+  // The layout and the rows may still be long from a peak. If so, it's quicker to work out just the
+  // words that have held events.
   pairs = recorders.size * Int(@roots.events.count)
   past = CommonPast.of(@store.rows, @store.columns.layout, recorders, words_per_pair * pairs)
+  var words = CommonWords.new()
   for place in 0..@roots.events.count {
     invariant has_no_repeats(events)
       and every listed in events { @roots.events.place_of(listed.handle) < place }
+    invariant if @is_well_formed() {
+      words.are_common_to(@store.rows, @store.columns.layout, recorders)
+    }
+
     invariant if @is_well_formed() {
       every event: Event {
         events.has(event) == (@roots.events.place_of(event.handle) < place and @has_settled(event))
@@ -518,7 +523,7 @@ pub fn Clocks.settled_events(self) -> List<Event> {
     is_settled = if past is some(common) {
       common.has(@store.columns.layout, stamp.counter)
     } else {
-      @store.have_all_seen(recorders, stamp)
+      words.has(@store.rows, @store.columns.layout, recorders, stamp.counter)
     }
 
     if is_settled { events.push(Event { handle }) }
@@ -539,7 +544,7 @@ proof fn recorders_decide_what_is_settled(
   require clocks.roots.lists_recorders(recorders)
 
   claim clocks.has_settled(event)
-    == every clock in recorders { clocks.store.is_after(clock, stamp) }
+    == every clock in recorders { clocks.store.rows.knows_event(layout, clock, stamp.counter) }
   claim every past: CommonPast {
     if past.is_common_to(clocks.store.rows, layout, recorders)
         and past.can_tell(layout, stamp.counter) {
@@ -554,6 +559,9 @@ proof fn recorders_decide_what_is_settled(
           == clocks.store.is_after(task.vector(), stamp)
     }
   }
+
+  prove clocks.has_settled(event)
+    == every clock in recorders { clocks.store.is_after(clock, stamp) }
 }
 
 // Retires the columns of finished tasks that have no held event, renumbers the ticks that are left,

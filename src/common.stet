@@ -208,3 +208,81 @@ fn CommonPast.lower_to_row(edit self, rows: Rows, layout: Layout, row: Row, end:
   layout.lower(first, edit @words[start..start + window.size], window)
   @words[start + window.size..max(layout.offset(end), start + window.size)].fill(0)
 }
+
+// Like CommonPast, but it works out just the words that it's asked about, from every clock. So its
+// cost doesn't depend on the length of the layout or the rows.
+pub type CommonWords { found: Map<u32, u32> = Map() }
+
+pub fn CommonWords.new() -> CommonWords { CommonWords {} }
+
+pub spec fn CommonWords.are_common_to(
+  self,
+  rows: Rows,
+  layout: Layout,
+  clocks: [VectorClock],
+) -> Bool {
+  every word, value in @found { is_common_word(rows, layout, clocks, word, value) }
+}
+
+spec fn is_common_word(
+  rows: Rows,
+  layout: Layout,
+  clocks: [VectorClock],
+  word: u32,
+  value: u32,
+) -> Bool {
+  every lane: Lane {
+    every tick in 1..=lane.width.largest {
+      if layout.is_lane(lane) and lane.word == word {
+        (lane.tick_in(value) >= tick) == every clock in clocks { rows.knows(clock, lane, tick) }
+      }
+    }
+  }
+}
+
+// Whether every clock has reached an event. It has to be given the same clocks each time.
+pub fn CommonWords.has(
+  edit self,
+  rows: Rows,
+  layout: Layout,
+  clocks: [VectorClock],
+  event: Counter,
+) -> Bool {
+  spec is_ready = (old self).are_common_to(rows, layout, clocks)
+    and every clock in clocks { rows.is_well_formed(layout, clock) }
+  claim if is_ready { @are_common_to(rows, layout, clocks) }
+  claim if is_ready and is_event(layout, event) {
+    result == every clock in clocks { rows.knows_event(layout, clock, event) }
+  }
+
+  value =
+    @found.get_or_insert_by(event.word(), () => common_word(rows, layout, clocks, event.word()))
+  proof {
+    if is_event(layout, event) {
+      event_is_a_tick(layout, event)
+      low_bits_compare_ticks(layout.lane_for(event), layout.tick_of(event), value)
+    }
+  }
+
+  value & layout.mask_through_lane(event) >= event.value()
+}
+
+fn common_word(rows: Rows, layout: Layout, clocks: [VectorClock], word: u32) -> u32 {
+  spec are_well_formed = every clock in clocks { rows.is_well_formed(layout, clock) }
+  claim if are_well_formed { is_common_word(rows, layout, clocks, word, result) }
+
+  var value = u32.max_value()
+  prove every lane: Lane {
+    if layout.is_lane(lane) { lane.tick_in(value) == lane.width.largest }
+  } by {
+    full_word_has_every_tick(lane)
+  }
+
+  for at, clock in clocks {
+    invariant if are_well_formed { is_common_word(rows, layout, clocks[..at], word, value) }
+
+    value = layout.minimums(word, value, rows.clock_word(layout, clock, word))
+  }
+
+  value
+}

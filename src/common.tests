@@ -42,10 +42,13 @@ test "the common past has just the events that every clock has reached" (seed: u
 
   if rng.below(2) == 0 { layout.drop_before(u32(rng.below(layout.end()))) }
   past = CommonPast.of(rows, layout, clocks, Int.max_value()) else panic("there was no limit")
+  var words = CommonWords.new()
   for lane in lanes.filter(lane => lane.word >= layout.first) {
     for below in 0..min(lane.width.largest, 4) {
       event = lane.counter(lane.width.largest - below)
-      expect past.has(layout, event) == clocks.all(clock => rows.reaches(layout, clock, event))
+      is_common = clocks.all(clock => rows.reaches(layout, clock, event))
+      expect past.has(layout, event) == is_common
+      expect words.has(rows, layout, clocks, event) == is_common
     }
   }
 }

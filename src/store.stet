@@ -334,20 +334,6 @@ pub fn Store.has_seen(self, task: TaskClock, event: VectorClock) -> Bool {
   @reaches(task.vector(), event.counter)
 }
 
-// Whether each of some clocks has reached an event.
-pub simd fn Store.have_all_seen(self, clocks: [VectorClock], event: VectorClock) -> Bool {
-  claim if @can_compare(event)
-      and every clock in clocks { @rows.is_well_formed(@columns.layout, clock) } {
-    result == every clock in clocks { @is_after(clock, event) }
-  }
-
-  for clock in clocks {
-    if not @reaches(clock, event.counter) { return false }
-  }
-
-  true
-}
-
 pub spec fn Store.can_compare(self, event: VectorClock) -> Bool {
   @rows.is_well_formed(@columns.layout, event) and is_event(@columns.layout, event.counter)
 }

@@ -251,7 +251,7 @@ test "a quiet task can't spawn a child that would race with a settled event, hel
   expect run.spawn(w) fails Quiet {}
 }
 
-// Until a collection, the peak's lanes make it quicker to ask each task about each event.
+// Until a collection, the peak's lanes make it quicker to work out just the held events' words.
 test "just the right events are settled after a peak that hasn't been collected" {
   var run = Run { clocks: Clocks.new(:manual), collects: false }
   a = run.start()
