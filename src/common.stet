@@ -274,8 +274,6 @@ fn common_word(rows: Rows, layout: Layout, clocks: [VectorClock], word: u32) -> 
   var value = u32.max_value()
   prove every lane: Lane {
     if layout.is_lane(lane) { lane.tick_in(value) == lane.width.largest }
-  } by {
-    full_word_has_every_tick(lane)
   }
 
   for at, clock in clocks {
