@@ -20,15 +20,23 @@ pub fn shortest_plan(store: Store, live: LiveLanes, roots: Roots, rows: [Row]) -
   claim result.0.is_for(store.columns, roots, result.1)
 
   layout = store.columns.layout
-  var best = Plan.new(store.columns, live, roots, :joined)
+
+  // The likelier of the two goes first. That's joining, unless just a few columns are in pieces.
+  link_count = store.columns.links.size
+  (first, second) = if 0 < 8 * link_count < store.columns.count {
+    (Packing.narrowed, Packing.joined)
+  } else {
+    (Packing.joined, Packing.narrowed)
+  }
+
+  var best = Plan.new(store.columns, live, roots, first)
   needed = best.0.needed_words(layout)
   spans = rows.map(row => span_of(store, needed, row))
   words_now = spans.sum(span => Int(span.size))
   var least = most_words_after(best.0, layout, best.1, spans)
-  for packing in [Packing.narrowed, :unchanged] {
-    // Keeping the lanes apart gains little if there's nothing to join, or the rows are short
-    // anyway.
-    gains_little = store.columns.links.is_empty() or least <= shortest_window * rows.size
+  for packing in [second, :unchanged] {
+    // The second gains little if there's nothing to join, or the rows are short already.
+    gains_little = link_count == 0 or least <= shortest_window * rows.size
     if least <= words_now and (gains_little or packing is :unchanged) { break }
     other = Plan.new(store.columns, live, roots, packing)
     words = most_words_after(other.0, layout, other.1, spans)
