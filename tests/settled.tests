@@ -1,71 +1,6 @@
 // Which tasks have seen an event, and when it can no longer race.
 import clocks { Clocks, Event, Message, Quiet, Sealed, Task }
-
-// Makes calls, with a collection after each or with none.
-type Run { clocks: Clocks = Clocks.new(), collects: Bool }
-
-fn Run.after_call(edit self) {
-  if @collects { @clocks.collect() }
-}
-
-fn Run.start(edit self) -> Task {
-  task = @clocks.start()
-  @after_call()
-  task
-}
-
-fn Run.spawn(edit self, parent: Task) -> Task {
-  task = @clocks.spawn(parent)
-  @after_call()
-  task
-}
-
-fn Run.seal(edit self) {
-  @clocks.seal()
-  @after_call()
-}
-
-fn Run.mark_quiet(edit self, task: Task) {
-  @clocks.mark_quiet(task)
-  @after_call()
-}
-
-fn Run.finish(edit self, task: Task) {
-  @clocks.finish(task)
-  @after_call()
-}
-
-fn Run.record(edit self, task: Task) -> Event {
-  event = @clocks.record(task)
-  @after_call()
-  event
-}
-
-fn Run.release(edit self, event: Event) {
-  @clocks.release(event)
-  @after_call()
-}
-
-fn Run.send(edit self, task: Task) -> Message {
-  message = @clocks.send(task)
-  @after_call()
-  message
-}
-
-fn Run.receive(edit self, task: Task, message: Message) {
-  @clocks.receive(task, message)
-  @after_call()
-}
-
-fn Run.discard(edit self, message: Message) {
-  @clocks.discard(message)
-  @after_call()
-}
-
-fn Run.observe(edit self, task: Task, event: Event) {
-  @clocks.observe(task, event)
-  @after_call()
-}
+import ./helpers { Run }
 
 test "a task has seen its own events, and those that it's told of, inherits or observes" {
   var run = Run { collects: each(false, true) }
@@ -162,12 +97,6 @@ test "a new task's event isn't seen in place of a released one, and stale handle
   expect run.clocks.has_seen(a, b) fails :released_event
   expect run.clocks.is_settled(b) fails :released_event
   expect run.clocks.tasks_yet_to_see(b) fails :released_event
-}
-
-fn Run.expect_settled(self, events: [Event]) {
-  settled = @clocks.settled_events()
-  expect settled.size == events.size and Set.of(settled) == Set.of(events)
-  expect events.all(event => @clocks.is_settled(event))
 }
 
 test "marking the last task that has yet to see an event settles it, and the task runs on" {
