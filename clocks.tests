@@ -2,6 +2,7 @@ import random
 import ./src/lanes { no_counter }
 import ./src/mover { rows_in_use }
 import ./src/store { expect_sound_store }
+import ./test/trace { Trace }
 
 // These let the model's tests look inside, and do any of the collector's chores at any time.
 pub fn expect_sound(clocks: Clocks) { expect_sound_store(clocks.store, clocks.roots) }
@@ -252,64 +253,55 @@ test "a column is as narrow as its number of held events allows" {
 }
 
 test "a long task's lanes are kept apart among short clocks, and joined when those are gone" {
-  var clocks = Clocks.new(:manual), own = List<Event>(), others = List<Event>()
-  bench = clocks.start()
+  var run = Trace.new(:manual), own = List<Event>()
+  bench = run.clocks.start()
   for round in 0..30 {
     // The lanes get different widths, which mustn't change their order.
-    for _ in 0..[4, 1, 2][round % 3] { own.push(clocks.record(bench)) }
-    for _ in 0..100 {
-      child = clocks.spawn(bench)
-      others.push(clocks.record(child))
-      clocks.receive(bench, clocks.send(child))
-      clocks.finish(child)
-    }
+    for _ in 0..[4, 1, 2][round % 3] { own.push(run.clocks.record(bench)) }
+    run.run_children(bench, 100)
   }
 
-  clocks.collect()
-  expect clocks.store.columns.links.size > 20 and clocks.usage().columns == 3001
-  expect_sound(clocks)
+  run.collect()
+  expect run.clocks.store.columns.links.size > 20 and run.clocks.usage().columns == 3001
+  expect_sound(run.clocks)
 
-  for event in others { clocks.release(event) }
-  clocks.collect()
-  expect clocks.store.columns.links.is_empty() and clocks.usage().columns == 1
-  for i in 1..own.size { expect clocks.compare(own[i - 1], own[i]) == :before }
+  run.release_all()
+  run.collect()
+  expect run.clocks.store.columns.links.is_empty() and run.clocks.usage().columns == 1
+  for i in 1..own.size { expect run.clocks.compare(own[i - 1], own[i]) == :before }
 }
 
 // The message's counter and the child's patch are in the bench's second lane, short of the one
 // event that's held there. So both are dropped, and only their rows have the first lane's event.
 test "a counter that's dropped from a column in pieces loses no order, even once they're joined" {
-  var clocks = Clocks.new(:manual), others = List<Event>()
-  bench = clocks.start()
-  early = clocks.record(bench)
-  for _ in 0..3000 {
-    other = clocks.spawn(bench)
-    others.push(clocks.record(other))
-    clocks.receive(bench, clocks.send(other))
-    clocks.finish(other)
-  }
+  var run = Trace.new(:manual)
+  bench = run.clocks.start()
+  early = run.clocks.record(bench)
+  run.run_children(bench, 3000)
 
-  clocks.release(clocks.record(bench))
-  (message, child) = (clocks.send(bench), clocks.spawn(bench))
-  late = clocks.record(bench)
-  expect clocks.roots.messages.get(message.handle)?.clock.counter != no_counter
-  clocks.collect()
-  expect clocks.roots.messages.get(message.handle)?.clock.counter == no_counter
-  expect clocks.store.columns.links.size == 1
-  expect_sound(clocks)
+  run.clocks.release(run.clocks.record(bench))
+  (message, child) = (run.clocks.send(bench), run.clocks.spawn(bench))
+  late = run.clocks.record(bench)
+  expect run.clocks.roots.messages.get(message.handle)?.clock.counter != no_counter
+  run.collect()
+  expect run.clocks.roots.messages.get(message.handle)?.clock.counter == no_counter
+  expect run.clocks.store.columns.links.size == 1
+  expect_sound(run.clocks)
 
   if each(false, true) {
     // The first of these collections brings the pieces into the rows' windows, so the second joins.
-    for event in others { clocks.release(event) }
-    for _ in 0..2 { clocks.collect() }
-    expect clocks.store.columns.links.is_empty()
+    run.release_all()
+    for _ in 0..2 { run.collect() }
+    expect run.clocks.store.columns.links.is_empty()
   }
 
-  receiver = clocks.start()
-  clocks.receive(receiver, message)
+  receiver = run.clocks.start()
+  run.clocks.receive(receiver, message)
   for task in [receiver, child] {
-    expect clocks.has_seen(task, early) and not clocks.has_seen(task, late)
-    next = clocks.record(task)
-    expect clocks.compare(early, next) == :before and clocks.compare(late, next) == :concurrent
+    expect run.clocks.has_seen(task, early) and not run.clocks.has_seen(task, late)
+    next = run.clocks.record(task)
+    expect run.clocks.compare(early, next) == :before
+      and run.clocks.compare(late, next) == :concurrent
   }
 }
 
@@ -415,20 +407,16 @@ test "each of many children comes after just what its parent had recorded, and t
 }
 
 test "a task that waits for its children doesn't take a new clock for each" {
-  var clocks = Clocks.new(:manual), events = List<Event>()
-  _ = clocks.record(clocks.start())
-  bench = clocks.start()
-  for _ in 0..1600 {
-    child = clocks.spawn(bench)
-    events.push(clocks.record(child))
-    clocks.receive(bench, clocks.send(child))
-    clocks.finish(child)
-  }
+  var run = Trace.new(:manual)
+  _ = run.clocks.record(run.clocks.start())
+  run.run_children(run.clocks.start(), 1600)
 
   // The first event is never heard of, so each clock has a counter for every task before it.
-  expect clocks.usage().clock_bytes < 1600 * clocks.usage().bytes_per_clock / 16
-  if each(false, true) { clocks.collect() }
-  for i in 1..events.size { expect clocks.compare(events[i - 1], events[i]) == :before }
+  expect run.clocks.usage().clock_bytes < 1600 * run.clocks.usage().bytes_per_clock / 16
+  if each(false, true) { run.collect() }
+  for i in 1..1600 {
+    expect run.clocks.compare(run.held[i - 1], run.held[i]) == :before
+  }
 }
 
 test "a few held events don't keep the pages of many dead clocks" {

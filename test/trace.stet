@@ -37,16 +37,20 @@ pub fn Trace.release(edit self, at: Int) {
   if at < @held.size { @held[at] = newest }
 }
 
+pub fn Trace.release_all(edit self) {
+  while @held.pop_front() is some(oldest) { @clocks.release(oldest) }
+}
+
 pub fn Trace.tell(edit self, sender: Task, receiver: Task) {
   @clocks.receive(receiver, @clocks.send(sender))
   @check_size()
 }
 
-// Each child records an event, tells the bench and finishes.
-pub fn Trace.run_children(edit self, bench: Task, count: Int) {
+// Each child in turn records, tells the bench and finishes.
+pub fn Trace.run_children(edit self, bench: Task, count: Int, events_each: Int = 1) {
   for _ in 0..count {
     child = @clocks.spawn(bench)
-    @record(child)
+    for _ in 0..events_each { @record(child) }
     @tell(child, bench)
     @clocks.finish(child)
   }

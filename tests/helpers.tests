@@ -1,5 +1,15 @@
 // Helpers that the other tests in this folder share.
-import clocks { Clocks, Event, Message, Task }
+import clocks { Clocks, Event, Message, Task, force, words_in_rows }
+import /src/pacer { Chore }
+import /test/trace { Trace }
+
+// The first bound is on the clocks themselves, and the second on the pages that hold them.
+pub fn expect_no_stretch(edit run: Trace, chore: Chore = :repack) {
+  (words, bytes) = (words_in_rows(run.clocks), run.clocks.usage().clock_bytes)
+  force(edit run.clocks, chore)
+  expect words_in_rows(run.clocks) <= words
+  expect run.clocks.usage().clock_bytes <= bytes + bytes / 7 + 8192
+}
 
 // Makes calls, with a collection after each or with none.
 pub data Run { clocks: Clocks = Clocks.new(), collects: Bool }

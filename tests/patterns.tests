@@ -1,9 +1,10 @@
 // Holds the size of the clocks to NOTES.md, for long tasks that talk in regular patterns at drawn
 // scales.
-import clocks { Collection, Task, force, words_in_rows }
+import clocks { Collection, Task, words_in_rows }
 import random
 import /src/pacer { Chore }
 import /test/trace { Trace }
+import ./helpers { expect_no_stretch }
 
 // Whom a worker talks to after it has recorded. In a `tree` and a `pipeline` that's one other
 // worker, who never answers. At a `barrier` the bench answers them all, once in a few rounds.
@@ -41,14 +42,6 @@ fn Team.step(edit self, edit run: Trace) {
     }
     :gossip => run.tell(worker, @workers[@rng.below(size)])
   }
-}
-
-// The first bound is on the clocks themselves, and the second on the pages that hold them.
-fn expect_no_stretch(edit run: Trace, chore: Chore = :repack) {
-  (words, bytes) = (words_in_rows(run.clocks), run.clocks.usage().clock_bytes)
-  force(edit run.clocks, chore)
-  expect words_in_rows(run.clocks) <= words
-  expect run.clocks.usage().clock_bytes <= bytes + bytes / 7 + 8192
 }
 
 test "no collection stretches the clocks, whatever the tasks have done" (

@@ -2,6 +2,8 @@
 // tasks and events there have been.
 import clocks { Clocks, Collection, Event, Message, Task, bytes_kept }
 import random
+import /test/trace as traces { Trace }
+import ./helpers { expect_no_stretch }
 
 // How each short task starts and ends. An `unjoined` child ends without telling its parent.
 type Work = handover | joined | unjoined | gossip | unrelated
@@ -219,56 +221,40 @@ test "columns are retired even while there are always dead clocks to clear" {
   expect clocks.usage().columns < 1000 and bytes_kept(clocks) < 256_000
 }
 
-// A bench task waits for each child in turn, so each clock has heard of all the tasks before it.
-fn run_children(edit clocks: Clocks, bench: Task, count: Int, events_each: Int = 1) {
-  for _ in 0..count {
-    child = clocks.spawn(bench)
-    for _ in 0..events_each { _ = clocks.record(child) }
-    clocks.receive(bench, clocks.send(child))
-    clocks.finish(child)
-  }
-}
-
-fn expect_no_growth_in_collect(edit clocks: Clocks) {
-  before = clocks.usage().clock_bytes
-  clocks.collect()
-  expect clocks.usage().clock_bytes < 2 * before
-}
-
 test "clocks stay short when the first task and the last have columns of one width" {
-  var clocks = Clocks.new()
-  bench = clocks.start()
-  run_children(edit clocks, bench, 1, events_each: 2)
-  run_children(edit clocks, bench, 20_000)
-  run_children(edit clocks, bench, 1, events_each: 2)
-  expect_no_growth_in_collect(edit clocks)
+  var run = Trace.new()
+  bench = run.clocks.start()
+  run.run_children(bench, 1, events_each: 2)
+  run.run_children(bench, 20_000)
+  run.run_children(bench, 1, events_each: 2)
+  expect_no_stretch(edit run)
 }
 
 test "clocks stay short when a long task has an event at each end of the history" {
-  var clocks = Clocks.new()
-  bench = clocks.start()
-  _ = clocks.record(bench)
-  run_children(edit clocks, bench, 20_000)
-  _ = clocks.record(bench)
-  expect_no_growth_in_collect(edit clocks)
+  var run = Trace.new()
+  bench = run.clocks.start()
+  run.record(bench)
+  run.run_children(bench, 20_000)
+  run.record(bench)
+  expect_no_stretch(edit run)
 }
 
 // Runs a history in which every task soon hears of every event, and returns the size of its clocks.
 // A few long tasks take turns to wait for a child, and they and the children record at drawn rates.
 fn size_of_known_history(seed: u32, collect_every: Int?) -> Int {
-  var clocks = Clocks.new(:manual), rng = random.new(seed)
-  benches = List.filled_by(rng.between(1, 3), _ => clocks.start())
+  var run = Trace.new(:manual), rng = random.new(seed)
+  benches = List.filled_by(rng.between(1, 3), _ => run.clocks.start())
   (bench_odds, busy_child_odds) = (1 << rng.below(13), 1 << rng.below(13))
   for turn in 1..=6000 {
     bench = benches[turn % benches.size]
-    clocks.receive(bench, clocks.send(benches[(turn - 1) % benches.size]))
-    if rng.below(bench_odds) == 0 { _ = clocks.record(bench) }
+    run.tell(benches[(turn - 1) % benches.size], bench)
+    if rng.below(bench_odds) == 0 { run.record(bench) }
     events_each = if rng.below(busy_child_odds) == 0 { [2, 4, 20][rng.below(3)] } else { 1 }
-    run_children(edit clocks, bench, 1, events_each)
-    if collect_every is some(period) and turn % period == 0 { clocks.collect() }
+    run.run_children(bench, 1, events_each)
+    if collect_every is some(period) and turn % period == 0 { run.collect() }
   }
 
-  clocks.usage().clock_bytes
+  run.clocks.usage().clock_bytes
 }
 
 // Collecting often matters too, since a little stretching each time would add up.
