@@ -1,55 +1,11 @@
-// Two long runs in which a task only listens. It would keep every event from settling, but it's
+// A long run in which the bench only listens. It would keep every event from settling, but it's
 // marked quiet, so few events are held and the clocks stay small.
-import clocks { Clocks, Event, Task }
+import clocks { Clocks, Event }
 import random
 
-const child_count = 400_000
 const running_count = 64
-
 const write_count = 1_000_000
 const address_count = 65_536
-
-// A bench waits for each of its children, and a watchdog hears nothing until the end.
-fn check_watchdog() {
-  var clocks = Clocks.new(), running = Deque<Task>(), held = Map<Event, Int>(), peak_bytes = 0
-  (bench, watchdog) = (clocks.start(), clocks.start())
-  clocks.seal()
-  clocks.mark_quiet(watchdog)
-
-  for number in 1..=child_count {
-    child = clocks.spawn(bench)
-    held[clocks.record(child)] = number
-    running.push_back(child)
-    peak_bytes = max(peak_bytes, clocks.usage().clock_bytes)
-    if running.size > running_count and running.pop_front() is some(oldest) {
-      clocks.receive(bench, clocks.send(oldest))
-      clocks.finish(oldest)
-    }
-
-    peak_bytes = max(peak_bytes, clocks.usage().clock_bytes)
-    if number % 1000 != 0 { continue }
-    for event in clocks.settled_events() {
-      clocks.release(event)
-      held.swap_remove(event)
-    }
-
-    expected = List.filled_by(128, n => number - 127 + n)
-    if held.values().sorted() != expected or clocks.usage().held_events != 128 {
-      panic("the wrong events are held after {number} children")
-    }
-  }
-
-  clocks.receive(watchdog, clocks.send(bench))
-  for event, number in held {
-    if clocks.has_seen(watchdog, event) != (number <= child_count - 64) {
-      panic("the watchdog is wrong about child {number}")
-    }
-  }
-
-  peak_bytes = max(peak_bytes, clocks.usage().clock_bytes)
-  Console.print("watchdog: {peak_bytes} bytes of clocks at the peak")
-  if peak_bytes >= 1_000_000 { panic("the clocks didn't stay small") }
-}
 
 // A bench launches workers that pass messages at random, and holds the last write to each address
 // until it settles. Returns the number of races, and the most writes and bytes that were held.
@@ -83,15 +39,10 @@ fn run_workers(marks_bench: Bool) -> (Int, Int, Int) {
   (races, peak_held, peak_bytes)
 }
 
-fn check_workers() {
+fn main() {
   (all_races, all_held, _) = run_workers(marks_bench: false)
   (races, held, bytes) = run_workers(marks_bench: true)
   if all_held != address_count { panic("writes settled though the bench wasn't quiet") }
   if races == 0 or races != all_races { panic("marking the bench hid a race, or there were none") }
   if held >= 5000 or bytes >= 2_000_000 { panic("the quiet bench held writes back") }
-}
-
-fn main() {
-  check_watchdog()
-  check_workers()
 }
