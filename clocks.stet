@@ -568,7 +568,7 @@ proof fn recorders_decide_what_is_settled(
 // and repacks every clock. No handle and no answer changes.
 pub fn Clocks.collect(edit self) {
   claim @keeps_handles(old self, :nothing)
-  claim collector.counts_just_needed_ticks(@store.columns, @roots)
+  claim collector.counts_just_held_ticks(@store.columns, @roots)
   claim collector.leaves_new_lanes_blank(@store.columns, @roots)
   claim if are_chains(old @store.columns.links) {
     collector.keeps_order(old @store.columns, old @roots, @store.columns, @roots)

@@ -9,8 +9,8 @@ import ./live { LiveLanes }
 import ./mover { move_rows, rows_in_use }
 import ./pacer { Chore, Load }
 import ./plan {
-  Plan, destination_is_in_use, links_keep_order, links_stay_chains, needed_tick_stays,
-  new_tick_is_needed, plan_keeps_order,
+  Plan, destination_is_in_use, links_keep_order, links_stay_chains, held_tick_stays,
+  new_tick_is_held, plan_keeps_order,
 }
 import ./rows { Row }
 import ./shortest { shortest_plan }
@@ -20,13 +20,13 @@ import ./translator { Translator }
 
 // Whether the layout counts just the ticks of the held events. Any other would be one that a row
 // might never reach, and so could never leave out.
-pub spec fn counts_just_needed_ticks(columns: Columns, roots: Roots) -> Bool {
+pub spec fn counts_just_held_ticks(columns: Columns, roots: Roots) -> Bool {
   (every counter: Counter {
-    if roots.needs(counter) { columns.layout.has_counted(counter) }
+    if roots.holds(counter) { columns.layout.has_counted(counter) }
   })
     and every lane: Lane {
       if columns.layout.is_lane(lane) {
-        every tick in 1..=columns.layout.last_tick(lane) { roots.needs_tick(lane, tick) }
+        every tick in 1..=columns.layout.last_tick(lane) { roots.holds_tick(lane, tick) }
       }
     }
 }
@@ -41,21 +41,21 @@ pub spec fn leaves_new_lanes_blank(columns: Columns, roots: Roots) -> Bool {
     }
 }
 
-// Whether each root's counter has reached just the needed events that it had before, and is in the
-// same column as just those that it was. That leaves out counters whose lanes weren't needed.
+// Whether each root's counter has reached just the held events that it had before, and is in the
+// same column as just those that it was. That leaves out counters whose lanes had no held event.
 //
 // A comparison only reads a counter for the events in its own lane, so it has to go on reaching
 // each of those with no help from the links. If there are none, it may be dropped. Its column's
 // earlier lanes are read from the row, and `translator.keeps_clock` covers the two together.
 pub spec fn keeps_order(was: Columns, old_roots: Roots, now: Columns, roots: Roots) -> Bool {
   every root: Root {
-    every needed: Root {
-      if old_roots.is_needed(needed)
-          and old_roots.counter_of(needed) is some(event)
+    every held: Root {
+      if old_roots.is_held(held)
+          and old_roots.counter_of(held) is some(event)
           and old_roots.counter_of(root) is some(counter)
           and was.layout.has_counted(counter)
-          and old_roots.needs_lane(was.layout.lane_for(counter)) {
-        roots.counter_of(needed) is some(new_event)
+          and old_roots.holds_lane(was.layout.lane_for(counter)) {
+        roots.counter_of(held) is some(new_event)
           and roots.counter_of(root) is some(new_counter)
           and is_same_order(was, counter, event, now, new_counter, new_event)
       }
@@ -95,7 +95,7 @@ pub fn carry_out(chore: Chore, edit store: Store, edit roots: Roots, load: Load)
   }
 
   claim if result is :repack {
-    counts_just_needed_ticks(store.columns, roots) and leaves_new_lanes_blank(store.columns, roots)
+    counts_just_held_ticks(store.columns, roots) and leaves_new_lanes_blank(store.columns, roots)
   }
 
   rows = if chore is :retire { [] } else { rows_in_use(roots) }
@@ -133,15 +133,15 @@ pub fn carry_out(chore: Chore, edit store: Store, edit roots: Roots, load: Load)
   :repack
 }
 
-// Retires the columns that aren't needed. No row is rewritten, so their lanes only leave the layout
-// if they're older than every live one. The others keep their room until the next repacking.
+// Retires the columns that have no live lane. No row is rewritten, so their lanes only leave the
+// layout if they're older than every live one. The others keep their room until the next repacking.
 fn retire(edit store: Store, edit roots: Roots, live: LiveLanes) {
   proved require live.covers(store.columns.layout, roots)
 
   claim roots.keeps_handles(old roots) and roots.keeps_quiet_tasks(old roots)
-  claim keeps_needed_counters(old store.columns.layout, old roots, roots)
+  claim keeps_held_counters(old store.columns.layout, old roots, roots)
 
-  // No lane that's needed is dropped or changed.
+  // No live lane is dropped or changed.
   claim if live.is_exact(old store.columns.layout, old roots) {
     live.is_exact(store.columns.layout, roots)
   }
@@ -164,8 +164,8 @@ fn retire(edit store: Store, edit roots: Roots, live: LiveLanes) {
   store.columns.layout.drop_before(live.oldest_word())
   prove every counter: Counter {
     lane = (old store.columns.layout).lane_for(counter)
-    if (old store.columns.layout).has_counted(counter) and (old roots).needs_lane(lane)
-        or (old roots).needs(counter) {
+    if (old store.columns.layout).has_counted(counter) and (old roots).holds_lane(lane)
+        or (old roots).holds(counter) {
       live.has_mark(lane)
         and live.has(lane)
         and counter.word() >= store.columns.layout.first
@@ -222,7 +222,7 @@ fn repack(
   claim roots.keeps_handles(old roots)
     and keeps_order(old store.columns, old roots, store.columns, roots)
   claim roots.keeps_quiet_tasks(old roots)
-  claim counts_just_needed_ticks(store.columns, roots)
+  claim counts_just_held_ticks(store.columns, roots)
     and leaves_new_lanes_blank(store.columns, roots)
 
   claim if are_chains(old store.columns.links) { are_chains(store.columns.links) }

@@ -192,9 +192,9 @@ pub fn Layout.word_count(self) -> Size { @end() - @first }
 // Returns a word's place in a table that starts at the layout's first word.
 pub inline fn Layout.offset(self, word: u32) -> Int { Int(word) - Int(@first) }
 
-// Drops the words before one that's still needed. If there's none, it drops all that are full.
-pub fn Layout.drop_before(edit self, needed: u32?) {
-  claim if needed is some(word) { @first == word }
+// Drops the words before the oldest that's live. If there's none, it drops all that are full.
+pub fn Layout.drop_before(edit self, oldest_live: u32?) {
+  claim if oldest_live is some(word) { @first == word }
   claim @first >= old @first
   claim every word: u32 {
     if word >= @first {
@@ -203,7 +203,7 @@ pub fn Layout.drop_before(edit self, needed: u32?) {
     }
   }
 
-  word = needed else @next_short.word()
+  word = oldest_live else @next_short.word()
   @close_before(word)
   count = @offset(word)
   @top_bits.remove_range(0, count)

@@ -3,8 +3,8 @@ part proofs/live
 
 import ./lanes { Counter, Lane }
 import ./layout { Layout }
-import ./ranks { Ranks, blank_bitmap, counts_rise, is_marked, mark, marks_below }
-import ./store { Roots, tracing_finds_what_is_needed }
+import ./ranks { Ranks, blank_bitmap, is_marked, mark, marks_below }
+import ./store { Roots, slots_have_every_held_event }
 
 // A mark at the lowest bit of each live lane, counting from the layout's first word.
 pub type LiveLanes { marks: Ranks, first_word: u32 }
@@ -47,46 +47,46 @@ pub spec fn LiveLanes.fits(self, layout: Layout) -> Bool {
 pub spec fn LiveLanes.is_exact(self, layout: Layout, roots: Roots) -> Bool {
   (every lane: Lane {
     if lane.width == layout.width_of(lane.word) {
-      @has_mark(lane) == (layout.is_lane(lane) and roots.needs_lane(lane))
+      @has_mark(lane) == (layout.is_lane(lane) and roots.holds_lane(lane))
     }
   })
     and every counter: Counter {
-      if roots.needs(counter) { counter.word() >= layout.first and counter.value() != 0 }
+      if roots.holds(counter) { counter.word() >= layout.first and counter.value() != 0 }
     }
 }
 
 // Like `is_exact`, but other lanes may be marked too.
 pub spec fn LiveLanes.covers(self, layout: Layout, roots: Roots) -> Bool {
   (every lane: Lane {
-    if layout.is_lane(lane) and roots.needs_lane(lane) { @has_mark(lane) }
+    if layout.is_lane(lane) and roots.holds_lane(lane) { @has_mark(lane) }
   })
     and every counter: Counter {
-      if roots.needs(counter) { counter.word() >= layout.first and counter.value() != 0 }
+      if roots.holds(counter) { counter.word() >= layout.first and counter.value() != 0 }
     }
 }
 
 pub fn LiveLanes.trace(layout: Layout, roots: Roots) -> LiveLanes {
   claim result.is_exact(layout, roots)
 
-  proof tracing_finds_what_is_needed(roots)
+  proof slots_have_every_held_event(roots)
   var bitmap = blank_bitmap(32 * layout.word_count())
-  for slot in 0..roots.traced_slots() {
+  for slot in 0..roots.events.capacity() {
     invariant every lane: Lane {
       if lane.width == layout.width_of(lane.word) {
         is_marked(bitmap, 32 * (lane.word - layout.first) + lane.shift)
           == (layout.is_lane(lane) and any done in 0..slot {
-            roots.needed_at(done) is some(counter) and lane.has(counter)
+            roots.events.value_at(done)?.counter is some(counter) and lane.has(counter)
           })
       }
     }
 
     invariant every done in 0..slot {
-      if roots.needed_at(done) is some(counter) {
+      if roots.events.value_at(done)?.counter is some(counter) {
         counter.word() >= layout.first and counter.value() != 0
       }
     }
 
-    counter = roots.needed_at(slot) else continue
+    counter = roots.events.value_at(slot)?.counter else continue
     mark(edit bitmap, position(layout.lane_of(counter), layout.first))
   }
 
@@ -127,11 +127,6 @@ pub inline fn LiveLanes.index_of(self, lane: Lane) -> Int {
   claim result == @place_of(lane)
 
   @marks.below(position(lane, @first_word))
-}
-
-// Returns the number of live lanes before a word.
-pub fn LiveLanes.count_before(self, word: u32) -> Int {
-  @marks.below(32 * Int(word.saturating_sub(@first_word)))
 }
 
 // Returns the first word that has a live lane.

@@ -1,8 +1,8 @@
 // Works out where each counter goes in a collection, and what its new value is.
 //
-// A comparison only asks whether a clock has reached the tick of a held event, so those ticks are
-// the needed ones. A lane is live if it has any, and a counter matters only for how many of its
-// column's it has reached. That count is its new value, and a running task counts on from there.
+// A comparison only asks whether a clock has reached the tick of a held event. So a lane is live if
+// it has any held ticks, and a counter matters only for how many of its column's it has reached.
+// That count is its new value, and a running task counts on from there.
 //
 // A plan either joins each column's lanes into one, or keeps them apart. Then it counts each lane
 // as if it were a column, and the links move with the lanes.
@@ -17,17 +17,17 @@ import ./layout { Layout }
 import ./live { LiveLanes, places_keep_order }
 import ./ranks { Ranks, blank_bitmap, is_marked, mark, marks_below }
 import ./rows { shortest_window }
-import ./store { Roots, tracing_finds_what_is_needed }
+import ./store { Roots, slots_have_every_held_event }
 
 // With `joined`, each column becomes one lane, as narrow as it can be, where its last lane was.
 // With `narrowed`, the lanes stay apart, and all but the running tasks' are narrowed. With
 // `unchanged`, they keep their widths and their neighbors, so no row can get longer.
 pub type Packing = joined | narrowed | unchanged
 
-// Where a live lane goes. Its tick t is at position first_tick + t - 1 of the bitmap of needed
-// ticks, and needed_before counts the marks there that belong to other lanes. `earlier` is the
-// number of needed ticks in its column's earlier lanes.
-pub data Move { from: Lane, to: Lane, first_tick: Size, needed_before: Int = 0, earlier: u32 = 0 }
+// Where a live lane goes. Its tick t is at position first_tick + t - 1 of the bitmap of held
+// ticks, and held_before counts the marks there that belong to other lanes. `earlier` is the
+// number of held ticks in its column's earlier lanes.
+pub data Move { from: Lane, to: Lane, first_tick: Size, held_before: Int = 0, earlier: u32 = 0 }
 
 pub type Plan {
   pub readonly live: LiveLanes,
@@ -35,7 +35,7 @@ pub type Plan {
 
   // There's one for each live lane.
   pub readonly moves: List<Move>,
-  needed_ticks: Ranks,
+  held_ticks: Ranks,
 
   // The links between the new lanes.
   pub readonly new_links: List<Link>,
@@ -49,7 +49,7 @@ pub type Plan {
   pub readonly old_links: ProofOnly<List<Link>>,
 }
 
-// Returns how many ticks are needed in those of the first `end` lanes that belong to a column.
+// Returns how many ticks are held in those of the first `end` lanes that belong to a column.
 pub spec fn column_ticks(
   columns: Columns,
   roots: Roots,
@@ -61,7 +61,7 @@ pub spec fn column_ticks(
 
   lane = lanes.get(end - 1) else return 0
   own = if column_of(columns.links, lane) == column {
-    roots.needed_ticks(lane, columns.layout.last_tick(lane))
+    roots.held_ticks(lane, columns.layout.last_tick(lane))
   } else {
     0
   }
@@ -69,8 +69,8 @@ pub spec fn column_ticks(
   column_ticks(columns, roots, lanes, column, end - 1) + own
 }
 
-// Whether the plan has a move for just the lanes that are needed, and takes each column to a new
-// lane of its own. A column's last tick there is its count of needed ticks.
+// Whether the plan has a move for just the live lanes, and takes each column to a new
+// lane of its own. A column's last tick there is its count of held ticks.
 pub spec fn Plan.is_right(self, columns: Columns, roots: Roots, new_layout: Layout) -> Bool {
   @live.is_exact(columns.layout, roots)
     and @live.lists(columns.layout, @lanes)
@@ -81,8 +81,8 @@ pub spec fn Plan.is_right(self, columns: Columns, roots: Roots, new_layout: Layo
     and every at, move in @moves {
       column = column_of(columns.links, move.from)
       move.from == @lanes[at]
-        and move.has_marks(@needed_ticks, columns.layout, roots)
-        and move.needed_before == marks_below(@needed_ticks.words, move.first_tick)
+        and move.has_marks(@held_ticks, columns.layout, roots)
+        and move.held_before == marks_below(@held_ticks.words, move.first_tick)
         and move.earlier == column_ticks(columns, roots, @lanes, column, at)
         and new_layout.is_in_use(move.to)
         and new_layout.last_tick(move.to)
@@ -136,7 +136,7 @@ pub spec fn Plan.is_for(self, columns: Columns, roots: Roots, new_layout: Layout
 
 spec fn has_counted(layout: Layout, roots: Roots) -> Bool {
   every counter: Counter {
-    if roots.needs(counter) { layout.has_counted(counter) }
+    if roots.holds(counter) { layout.has_counted(counter) }
   }
 }
 
@@ -148,14 +148,14 @@ spec fn counts_only_in(new_layout: Layout, moves: [Move]) -> Bool {
   }
 }
 
-// Whether a lane's marks are those of its needed ticks.
+// Whether a lane's marks are those of its held ticks.
 spec fn Move.has_marks(self, marks: Ranks, layout: Layout, roots: Roots) -> Bool {
   every tick in 1..=layout.last_tick(@from) {
-    is_marked(marks.words, @first_tick + tick - 1) == roots.needs_tick(@from, tick)
+    is_marked(marks.words, @first_tick + tick - 1) == roots.holds_tick(@from, tick)
   }
 }
 
-// A column's needed ticks, and the index of its last move.
+// A column's held ticks, and the index of its last move.
 type Tally { ticks: u32 = 0, last: Size = 0 }
 
 // Returns a plan, and the layout that it leads to.
@@ -183,19 +183,18 @@ pub fn Plan.new(
   kept_links: [Link] = if joins { [] } else { columns.links }
   lanes = live.list(columns.layout)
   var (moves, tick_count) = line_up_ticks(columns.layout, lanes)
-  needed_ticks =
-    mark_needed_ticks(columns.layout, live, proof_only(lanes), moves, tick_count, roots)
+  held_ticks = mark_held_ticks(columns.layout, live, proof_only(lanes), moves, tick_count, roots)
   names = name_columns(joined_links, live, lanes)
   prove every at, name in names {
     every end in 0..=lanes.size {
-      ticks_named(moves, columns.layout, needed_ticks, names, name, end)
+      ticks_named(moves, columns.layout, held_ticks, names, name, end)
         == column_ticks(counted, roots, lanes, lanes[name], end)
     }
   } by {
-    names_add_up(counted, roots, lanes, moves, needed_ticks, names, at, lanes.size)
+    names_add_up(counted, roots, lanes, moves, held_ticks, names, at, lanes.size)
   }
 
-  tallies = add_up_ticks(edit moves, columns.layout, needed_ticks, names)
+  tallies = add_up_ticks(edit moves, columns.layout, held_ticks, names)
   is_running = find_running(columns.layout, live, moves.size, roots)
   chains = name_columns(kept_links, live, lanes)
   new_layout = place_columns(edit moves, names, tallies, is_running, chains, packing)
@@ -218,7 +217,7 @@ pub fn Plan.new(
       live,
       lanes: proof_only(lanes),
       moves,
-      needed_ticks,
+      held_ticks,
       new_links,
       columns: proof_only(counted),
       roots: proof_only(roots),
@@ -242,7 +241,7 @@ fn line_up_ticks(layout: Layout, lanes: [Lane]) -> (List<Move>, Size) {
   (moves, tick_count)
 }
 
-fn mark_needed_ticks(
+fn mark_held_ticks(
   layout: Layout,
   live: LiveLanes,
   lanes: ProofOnly<List<Lane>>,
@@ -257,13 +256,13 @@ fn mark_needed_ticks(
   claim every move in moves { move.has_marks(result, layout, roots) }
   claim has_counted(layout, roots)
 
-  proof tracing_finds_what_is_needed(roots)
+  proof slots_have_every_held_event(roots)
   var bitmap = blank_bitmap(tick_count)
-  for slot in 0..roots.traced_slots() {
+  for slot in 0..roots.events.capacity() {
     invariant every move in moves {
       every tick in 1..=layout.last_tick(move.from) {
         is_marked(bitmap, move.first_tick + tick - 1) == any done in 0..slot {
-          roots.needed_at(done) is some(counter)
+          roots.events.value_at(done)?.counter is some(counter)
             and move.from.has(counter)
             and move.from.tick_in(counter.value()) == tick
         }
@@ -271,13 +270,13 @@ fn mark_needed_ticks(
     }
 
     invariant every done in 0..slot {
-      if roots.needed_at(done) is some(counter) { layout.has_counted(counter) }
+      if roots.events.value_at(done)?.counter is some(counter) { layout.has_counted(counter) }
     }
 
-    counter = roots.needed_at(slot) else continue
+    counter = roots.events.value_at(slot)?.counter else continue
     lane = layout.lane_of(counter)
     tick = lane.tick_in(counter.value())
-    prove roots.needs(counter) and live.has_mark(lane) and lane == layout.lane_for(counter)
+    prove roots.holds(counter) and live.has_mark(lane) and lane == layout.lane_for(counter)
     proof counter_has_a_tick(lane, counter)
 
     // Its mark would be among another lane's.
@@ -312,25 +311,25 @@ fn name_columns(links: [Link], live: LiveLanes, lanes: [Lane]) -> List<Size> {
   names
 }
 
-// Tells each move how many needed ticks come before its own. Returns a tally for each name.
+// Tells each move how many held ticks come before its own. Returns a tally for each name.
 fn add_up_ticks(
   edit moves: [Move],
   layout: Layout,
-  needed_ticks: Ranks,
+  held_ticks: Ranks,
   names: [Size],
 ) -> List<Tally> {
   proved require names.size == moves.size
 
-  claim have_added_up(old moves, moves, layout, needed_ticks, names, result, moves.size)
+  claim have_added_up(old moves, moves, layout, held_ticks, names, result, moves.size)
 
   var tallies = List.filled(moves.size, Tally {})
   for index, edit move in moves {
-    invariant have_added_up(old moves, moves, layout, needed_ticks, names, tallies, index)
+    invariant have_added_up(old moves, moves, layout, held_ticks, names, tallies, index)
 
     edit tally = tallies[names[index]]
-    move.needed_before = needed_ticks.below(move.first_tick)
+    move.held_before = held_ticks.below(move.first_tick)
     move.earlier = tally.ticks
-    tally.ticks += move.rank(needed_ticks, layout.latest_word(move.from.word))
+    tally.ticks += move.rank(held_ticks, layout.latest_word(move.from.word))
     tally.last = index
   }
 
@@ -437,19 +436,19 @@ fn Packing.words_to_fill(self, starts_old_word: Bool) -> u32 {
   }
 }
 
-inline fn Move.rank(self, needed_ticks: Ranks, word: u32) -> u32 {
-  u32(needed_ticks.below(@first_tick + Int(@from.tick_in(word))) - @needed_before)
+inline fn Move.rank(self, held_ticks: Ranks, word: u32) -> u32 {
+  u32(held_ticks.below(@first_tick + Int(@from.tick_in(word))) - @held_before)
 }
 
 pub spec fn Plan.rank_of(self, move: Move, tick: Int) -> Int {
-  marks_below(@needed_ticks.words, move.first_tick + tick) - move.needed_before
+  marks_below(@held_ticks.words, move.first_tick + tick) - move.held_before
 }
 
-// Returns how many of a lane's needed ticks a word has reached.
+// Returns how many of a lane's held ticks a word has reached.
 pub inline fn Plan.rank(self, move: Move, word: u32) -> u32 {
   claim result == @rank_of(move, move.from.tick_in(word))
 
-  move.rank(@needed_ticks, word)
+  move.rank(@held_ticks, word)
 }
 
 pub spec fn Plan.destination(self, old_layout: Layout, counter: Counter) -> Counter {
@@ -460,8 +459,8 @@ pub spec fn Plan.destination(self, old_layout: Layout, counter: Counter) -> Coun
 
   move = @moves.get(@live.place_of(lane)) else return no_counter
   tick = move.earlier
-    + marks_below(@needed_ticks.words, move.first_tick + move.from.tick_in(counter.value()))
-    - move.needed_before
+    + marks_below(@held_ticks.words, move.first_tick + move.from.tick_in(counter.value()))
+    - move.held_before
   if 0 < tick <= move.to.width.largest { move.to.counter(u32(tick)) } else { no_counter }
 }
 
@@ -477,12 +476,12 @@ pub fn Plan.moved(self, old_layout: Layout, counter: Counter) -> Counter {
   if tick == 0 { no_counter } else { move.to.counter(tick) }
 }
 
-// Returns the old words of a clock that has reached each lane's last needed tick, and no more.
-pub fn Plan.needed_words(self, old_layout: Layout) -> List<u32> {
+// Returns the old words of a clock that has reached each lane's last held tick, and no more.
+pub fn Plan.held_words(self, old_layout: Layout) -> List<u32> {
   var words = List.filled(old_layout.word_count(), u32(0))
   for move in @moves {
     var tick = move.from.tick_in(old_layout.latest_word(move.from.word))
-    while not is_marked(@needed_ticks.words, move.first_tick + tick - 1) { tick -= 1 }
+    while not is_marked(@held_ticks.words, move.first_tick + tick - 1) { tick -= 1 }
     words[old_layout.offset(move.from.word)] |= move.from.counter(tick).value()
   }
 

@@ -30,8 +30,8 @@ pub fn shortest_plan(store: Store, live: LiveLanes, roots: Roots, rows: [Row]) -
   }
 
   var best = Plan.new(store.columns, live, roots, first)
-  needed = best.0.needed_words(layout)
-  spans = rows.map(row => span_of(store, needed, row))
+  held = best.0.held_words(layout)
+  spans = rows.map(row => span_of(store, held, row))
   words_now = spans.sum(span => Int(span.size))
   var least = most_words_after(best.0, layout, best.1, spans)
   for packing in [second, :unchanged] {
@@ -46,13 +46,13 @@ pub fn shortest_plan(store: Store, live: LiveLanes, roots: Roots, rows: [Row]) -
   best
 }
 
-fn span_of(store: Store, needed: [u32], row: Row) -> Span {
+fn span_of(store: Store, held: [u32], row: Row) -> Span {
   (rows, layout) = (store.rows, store.columns.layout)
   first = max(rows.first(row), layout.first)
   window = rows.window(row).last_items(rows.end(row).saturating_sub(first))
   droppable = window.first_items(store.first_kept_word().saturating_sub(first))
   start = layout.offset(first)
-  complete = layout.words_covering(first, droppable, needed[start..start + droppable.size])
+  complete = layout.words_covering(first, droppable, held[start..start + droppable.size])
   Span { first: u32(start + complete), end: u32(start + window.size), size: u32(window.size) }
 }
 

@@ -108,50 +108,46 @@ pub spec fn Roots.counter_of(self, root: Root) -> Counter? {
   }
 }
 
-// Whether a root is a held event.
-pub spec fn Roots.is_needed(self, root: Root) -> Bool {
+pub spec fn Roots.is_held(self, root: Root) -> Bool {
   root is :event(handle) and @events.has(handle)
 }
 
 // Whether nothing about the roots has changed but their rows.
 pub spec fn Roots.keeps_counters(self, earlier: Roots) -> Bool {
   every root: Root {
-    @counter_of(root) == earlier.counter_of(root) and @is_needed(root) == earlier.is_needed(root)
+    @counter_of(root) == earlier.counter_of(root) and @is_held(root) == earlier.is_held(root)
   }
 }
 
 // Whether a counter is that of a held event. No comparison can ask about any other.
-pub spec fn Roots.needs(self, counter: Counter) -> Bool {
+pub spec fn Roots.holds(self, counter: Counter) -> Bool {
   any handle: Handle {
     @events.get(handle) is some(event) and event.counter == counter
   }
 }
 
-pub spec fn Roots.needs_lane(self, lane: Lane) -> Bool {
-  any counter: Counter { @needs(counter) and lane.has(counter) }
+// Whether any held event is in a lane.
+pub spec fn Roots.holds_lane(self, lane: Lane) -> Bool {
+  any counter: Counter { @holds(counter) and lane.has(counter) }
 }
 
-pub spec fn Roots.needs_tick(self, lane: Lane, tick: Int) -> Bool {
+pub spec fn Roots.holds_tick(self, lane: Lane, tick: Int) -> Bool {
   any counter: Counter {
-    @needs(counter) and lane.has(counter) and lane.tick_in(counter.value()) == tick
+    @holds(counter) and lane.has(counter) and lane.tick_in(counter.value()) == tick
   }
 }
 
-// Returns how many of a lane's ticks are needed, up to and including `last`.
-pub spec fn Roots.needed_ticks(self, lane: Lane, last: Int) -> Int {
+// Returns how many of a lane's ticks are held, up to and including `last`.
+pub spec fn Roots.held_ticks(self, lane: Lane, last: Int) -> Int {
   claim result >= 0
 
-  if last <= 0 { 0 } else { @needed_ticks(lane, last - 1) + Int(@needs_tick(lane, last)) }
+  if last <= 0 { 0 } else { @held_ticks(lane, last - 1) + Int(@holds_tick(lane, last)) }
 }
 
-// The collector looks for needed counters in this many slots.
-pub inline fn Roots.traced_slots(self) -> Int { @events.capacity() }
-
-pub inline fn Roots.needed_at(self, slot: Size) -> Counter? { @events.value_at(slot)?.counter }
-
-pub proof fn tracing_finds_what_is_needed(roots: Roots) {
+pub proof fn slots_have_every_held_event(roots: Roots) {
   claim every counter: Counter {
-    roots.needs(counter) == any slot in 0..roots.traced_slots() { roots.needed_at(slot) == counter }
+    roots.holds(counter)
+      == any slot in 0..roots.events.capacity() { roots.events.value_at(slot)?.counter == counter }
   }
 }
 

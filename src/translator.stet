@@ -6,7 +6,7 @@ import ./columns { Link, are_pieces }
 import ./lanes { Counter, Lane, adding_to_a_lane, no_counter, tick_is_under_mask }
 import ./layout { Layout }
 import ./plan {
-  Move, Plan, changing_one_rank, counter_keeps_order, needed_tick_stays, pieces_have_needed_ends,
+  Move, Plan, changing_one_rank, counter_keeps_order, held_tick_stays, pieces_have_held_ends,
   moves_are_in_order, rank_is_a_count, sum_fits, sum_keeps_order, sum_stays_level,
 }
 import ./rows { Row, Rows, VectorClock, empty_row, shortest_window }
@@ -106,13 +106,13 @@ pub spec fn can_translate(plan: Plan, rows: Rows, row: Row) -> Bool {
     and plan.is_possible(plan.moves.map(move => row_tick(rows, layout, row, move.from)))
 }
 
-// Whether a new row's words have reached just the needed events that an old row's had, and are zero
+// Whether a new row's words have reached just the held events that an old row's had, and are zero
 // in any lane that a new task could be given. Its patches have moved like any other counters.
 pub spec fn is_translation(plan: Plan, old_rows: Rows, old_row: Row, rows: Rows, row: Row) -> Bool {
   (was, now) = (plan.columns.layout, plan.new_layout)
   (every event: Counter {
     moved = plan.destination(was, event)
-    if plan.roots.needs(event) {
+    if plan.roots.holds(event) {
       (row_tick(rows, now, row, now.lane_for(moved)) >= now.tick_of(moved))
         == (row_tick(old_rows, was, old_row, was.lane_for(event)) >= was.tick_of(event))
     }
@@ -161,7 +161,7 @@ pub spec fn is_real_clock(plan: Plan, rows: Rows, clock: VectorClock) -> Bool {
     and has_earlier_lanes(layout, plan.old_links, rows, clock)
 }
 
-// Whether a whole clock, read as a comparison reads it, has reached just the needed events that it
+// Whether a whole clock, read as a comparison reads it, has reached just the held events that it
 // had before. There's no exception for a counter that's dropped, or a column that's left in pieces.
 // It also has those pieces in order, as the next repacking will need if it joins them.
 pub spec fn keeps_clock(
@@ -174,7 +174,7 @@ pub spec fn keeps_clock(
   (was, now) = (plan.columns.layout, plan.new_layout)
   clock = VectorClock { row, counter: plan.destination(was, old_clock.counter) }
   has_earlier_lanes(now, plan.new_links, rows, clock) and every event: Counter {
-    if plan.roots.needs(event) {
+    if plan.roots.holds(event) {
       rows.knows_event(now, clock, plan.destination(was, event))
         == old_rows.knows_event(was, old_clock, event)
     }

@@ -19,7 +19,7 @@ proof fn translation_keeps_clock(
   claim keeps_clock(plan, old_rows, old_clock, rows, row)
 
   prove every event: Counter {
-    if plan.roots.needs(event) {
+    if plan.roots.holds(event) {
       rows.knows_event(now, clock, plan.destination(was, event))
         == old_rows.knows_event(was, old_clock, event)
     }
@@ -34,7 +34,7 @@ proof fn translation_keeps_clock(
       }
     }
   } by {
-    pieces_have_needed_ends(plan, earlier, later)
+    pieces_have_held_ends(plan, earlier, later)
     prove every last: Counter {
       every first: Counter {
         if plan.takes(last, earlier, now.last_tick(earlier)) and plan.takes(first, later, 1) {
@@ -42,8 +42,8 @@ proof fn translation_keeps_clock(
         }
       }
     } by {
-      needed_tick_stays(plan, plan.columns, plan.roots, now, last)
-      needed_tick_stays(plan, plan.columns, plan.roots, now, first)
+      held_tick_stays(plan, plan.columns, plan.roots, now, last)
+      held_tick_stays(plan, plan.columns, plan.roots, now, first)
       prove now.lane_for(plan.destination(was, first)) == later
         and now.lane_for(plan.destination(was, last)) == earlier
       prove old_rows.knows_event(was, old_clock, first)
@@ -53,7 +53,7 @@ proof fn translation_keeps_clock(
   }
 }
 
-// The old row had the earlier piece's last needed event, in its words or in a patch, and the new
+// The old row had the earlier piece's last held event, in its words or in a patch, and the new
 // row has it in the same place.
 proof fn translation_keeps_earlier_lane(
   plan: Plan,
@@ -77,8 +77,8 @@ proof fn translation_keeps_earlier_lane(
 
   claim has_earlier_lane(now, rows, row, earlier, later)
 
-  needed_tick_stays(plan, plan.columns, plan.roots, now, last)
-  needed_tick_stays(plan, plan.columns, plan.roots, now, first)
+  held_tick_stays(plan, plan.columns, plan.roots, now, last)
+  held_tick_stays(plan, plan.columns, plan.roots, now, first)
   prove every number in 0..row.patch_count() {
     if was.lane_for(last)
         .is_reached_by(old_rows.patch_of(old_clock.row, number), was.tick_of(last)) {
@@ -106,12 +106,12 @@ proof fn translation_keeps_event(
   require plan.is_sound(),
     is_real_clock(plan, old_rows, old_clock),
     is_translation(plan, old_rows, old_clock.row, rows, row),
-    plan.roots.needs(event)
+    plan.roots.holds(event)
 
   spec knew = old_rows.knows_event(was, old_clock, event)
   claim rows.knows_event(now, clock, moved) == knew
 
-  needed_tick_stays(plan, plan.columns, plan.roots, now, event)
+  held_tick_stays(plan, plan.columns, plan.roots, now, event)
   spec in_row = row_tick(old_rows, was, old_clock.row, was.lane_for(event)) >= was.tick_of(event)
   prove in_row == (row_tick(rows, now, row, now.lane_for(moved)) >= now.tick_of(moved))
   prove every later: Lane {

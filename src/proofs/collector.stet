@@ -1,14 +1,14 @@
 // Puts together what tracing, retiring and planning have each been proved to do.
 part of collector
 
-// Whether the needed lanes, and their columns, are as they were.
+// Whether the held events' lanes, and their columns, are as they were.
 spec fn keeps_columns(was: Columns, now: Columns, roots: Roots) -> Bool {
   every counter: Counter {
-    if was.layout.has_counted(counter) and roots.needs_lane(was.layout.lane_for(counter)) {
+    if was.layout.has_counted(counter) and roots.holds_lane(was.layout.lane_for(counter)) {
       now.layout.has_counted(counter)
         and now.layout.lane_for(counter) == was.layout.lane_for(counter)
         and every event: Counter {
-          if roots.needs(event) {
+          if roots.holds(event) {
             now.layout.lane_for(event) == was.layout.lane_for(event)
               and share_column(now.layout, now.links, counter, event)
                 == share_column(was.layout, was.links, counter, event)
@@ -19,11 +19,11 @@ spec fn keeps_columns(was: Columns, now: Columns, roots: Roots) -> Bool {
 }
 
 // Whether the same events are held, and no counter that was in one of their lanes has changed.
-spec fn keeps_needed_counters(layout: Layout, old_roots: Roots, roots: Roots) -> Bool {
+spec fn keeps_held_counters(layout: Layout, old_roots: Roots, roots: Roots) -> Bool {
   identical(roots.events, old_roots.events) and every root: Root {
     if old_roots.counter_of(root) is some(counter)
         and layout.has_counted(counter)
-        and old_roots.needs_lane(layout.lane_for(counter)) {
+        and old_roots.holds_lane(layout.lane_for(counter)) {
       roots.counter_of(root) == counter
     }
   }
@@ -31,7 +31,7 @@ spec fn keeps_needed_counters(layout: Layout, old_roots: Roots, roots: Roots) ->
 
 spec fn have_moved(plan: Plan, old_layout: Layout, old_roots: Roots, roots: Roots) -> Bool {
   every root: Root {
-    roots.is_needed(root) == old_roots.is_needed(root)
+    roots.is_held(root) == old_roots.is_held(root)
       and if old_roots.counter_of(root) is some(counter) {
         roots.counter_of(root) == plan.destination(old_layout, counter)
       } else {
@@ -40,22 +40,22 @@ spec fn have_moved(plan: Plan, old_layout: Layout, old_roots: Roots, roots: Root
   }
 }
 
-proof fn needed_roots_have_the_needed_counters(roots: Roots) {
+proof fn held_roots_have_the_held_counters(roots: Roots) {
   claim every root: Root {
-    if roots.is_needed(root) {
-      roots.counter_of(root) is some(counter) and roots.needs(counter)
+    if roots.is_held(root) {
+      roots.counter_of(root) is some(counter) and roots.holds(counter)
     }
   }
 
   claim every counter: Counter {
-    if roots.needs(counter) {
-      any root: Root { roots.is_needed(root) and roots.counter_of(root) == counter }
+    if roots.holds(counter) {
+      any root: Root { roots.is_held(root) and roots.counter_of(root) == counter }
     }
   }
 
   prove every handle: Handle {
     if roots.events.get(handle) is some(event) {
-      roots.is_needed(:event(handle)) and roots.counter_of(:event(handle)) == event.counter
+      roots.is_held(:event(handle)) and roots.counter_of(:event(handle)) == event.counter
     }
   }
 }
@@ -69,7 +69,7 @@ proof fn both_keep_order(
   roots: Roots,
 ) {
   require keeps_columns(was, retired, old_roots),
-    keeps_needed_counters(was.layout, old_roots, stepped_back)
+    keeps_held_counters(was.layout, old_roots, stepped_back)
   require keeps_order(retired, stepped_back, now, roots)
 
   claim keeps_order(was, old_roots, now, roots)
@@ -90,40 +90,40 @@ proof fn moving_keeps_the_rules(
     or plan.columns == was.without_links() and plan.keeps_links(was.links)
 
   claim keeps_order(was, old_roots, now, roots)
-  claim counts_just_needed_ticks(now, roots)
+  claim counts_just_held_ticks(now, roots)
   claim leaves_new_lanes_blank(now, roots)
   claim if are_chains(was.links) { are_chains(now.links) }
 
   if not now.links.is_empty() { links_stay_chains(plan, was.links, old_roots, planned) }
-  needed_roots_have_the_needed_counters(old_roots)
-  needed_roots_have_the_needed_counters(roots)
+  held_roots_have_the_held_counters(old_roots)
+  held_roots_have_the_held_counters(roots)
   closing_keeps_plan(plan, plan.columns, old_roots, planned, now.layout)
   prove every counter: Counter { now.layout.is_whole(plan.destination(was.layout, counter)) } by {
     destination_is_in_use(plan, plan.columns, old_roots, now.layout, counter)
   }
 
   prove every event: Counter {
-    if old_roots.needs(event) {
+    if old_roots.holds(event) {
       now.layout.has_counted(plan.destination(was.layout, event))
-        and roots.needs(plan.destination(was.layout, event))
+        and roots.holds(plan.destination(was.layout, event))
     }
   } by {
-    needed_tick_stays(plan, plan.columns, old_roots, now.layout, event)
+    held_tick_stays(plan, plan.columns, old_roots, now.layout, event)
   }
 
   prove every lane: Lane {
     every tick in 1..=now.layout.last_tick(lane) {
-      if now.layout.is_lane(lane) { roots.needs_tick(lane, tick) }
+      if now.layout.is_lane(lane) { roots.holds_tick(lane, tick) }
     }
   } by {
-    new_tick_is_needed(plan, plan.columns, old_roots, now.layout, lane, tick)
+    new_tick_is_held(plan, plan.columns, old_roots, now.layout, lane, tick)
   }
 
   prove every counter: Counter {
     every event: Counter {
-      if old_roots.needs(event)
+      if old_roots.holds(event)
           and was.layout.has_counted(counter)
-          and old_roots.needs_lane(was.layout.lane_for(counter)) {
+          and old_roots.holds_lane(was.layout.lane_for(counter)) {
         is_same_order(
           was,
           counter,
@@ -150,9 +150,9 @@ proof fn moving_keeps_order(
   require plan.is_right(plan.columns, roots, now.layout), now.links == plan.new_links
   require plan.columns == was and now.links.is_empty()
     or plan.columns == was.without_links() and plan.keeps_links(was.links)
-  require roots.needs(event),
+  require roots.holds(event),
     was.layout.has_counted(counter),
-    roots.needs_lane(was.layout.lane_for(counter))
+    roots.holds_lane(was.layout.lane_for(counter))
 
   claim is_same_order(
     was,

@@ -1,7 +1,7 @@
 // Why a plan keeps the order of events.
 part of plan
 
-// A counter in a needed lane has reached a needed event after the move exactly when it had before.
+// A counter in a live lane has reached a held event after the move exactly when it had before.
 // The two also share a column exactly when they did, unless the counter has nothing left to say.
 pub proof fn plan_keeps_order(
   plan: Plan,
@@ -11,8 +11,8 @@ pub proof fn plan_keeps_order(
   counter: Counter,
   event: Counter,
 ) {
-  require plan.is_right(columns, roots, new_layout), roots.needs(event)
-  require columns.layout.has_counted(counter), roots.needs_lane(columns.layout.lane_for(counter))
+  require plan.is_right(columns, roots, new_layout), roots.holds(event)
+  require columns.layout.has_counted(counter), roots.holds_lane(columns.layout.lane_for(counter))
 
   spec new_counter = plan.destination(columns.layout, counter)
   spec new_event = plan.destination(columns.layout, event)
@@ -28,7 +28,7 @@ pub proof fn plan_keeps_order(
   spec column = column_of(columns.links, event_lane)
   spec at = plan.live.place_of(lane)
   spec event_at = plan.live.place_of(event_lane)
-  needed_tick_stays(plan, columns, roots, new_layout, event)
+  held_tick_stays(plan, columns, roots, new_layout, event)
   new_tick_is_a_count(plan, columns, roots, new_layout, counter)
   new_tick_is_a_count(plan, columns, roots, new_layout, event)
   places_keep_order(plan.live, event_lane, lane)
@@ -60,9 +60,9 @@ pub proof fn links_keep_order(
   require plan.is_right(plan.columns, roots, new_layout),
     plan.columns.links.is_empty(),
     plan.keeps_links(links)
-  require roots.needs(event),
+  require roots.holds(event),
     layout.has_counted(counter),
-    roots.needs_lane(layout.lane_for(counter))
+    roots.holds_lane(layout.lane_for(counter))
 
   spec new_counter = plan.destination(layout, counter)
   spec new_event = plan.destination(layout, event)
@@ -75,7 +75,7 @@ pub proof fn links_keep_order(
   spec lane = layout.lane_for(counter)
   spec event_lane = layout.lane_for(event)
   plan_keeps_order(plan, plan.columns, roots, new_layout, counter, event)
-  needed_tick_stays(plan, plan.columns, roots, new_layout, event)
+  held_tick_stays(plan, plan.columns, roots, new_layout, event)
   new_tick_is_a_count(plan, plan.columns, roots, new_layout, counter)
   new_tick_is_a_count(plan, plan.columns, roots, new_layout, event)
   places_keep_order(plan.live, event_lane, lane)
@@ -90,7 +90,7 @@ pub proof fn counter_keeps_order(plan: Plan, counter: Counter, event: Counter) {
   spec was = plan.columns.layout
   spec now = plan.new_layout
 
-  require plan.is_sound(), plan.roots.needs(event), was.is_recorded(counter)
+  require plan.is_sound(), plan.roots.holds(event), was.is_recorded(counter)
 
   spec moved = plan.destination(was, event)
   spec had = was.lane_for(event).is_reached_by(counter, was.tick_of(event))
@@ -101,16 +101,16 @@ pub proof fn counter_keeps_order(plan: Plan, counter: Counter, event: Counter) {
       and was.lane_for(counter).is_reached_by(counter, 1)
   }
 
-  needed_tick_stays(plan, plan.columns, plan.roots, now, event)
-  if was.has_counted(counter) and plan.roots.needs_lane(was.lane_for(counter)) {
+  held_tick_stays(plan, plan.columns, plan.roots, now, event)
+  if was.has_counted(counter) and plan.roots.holds_lane(was.lane_for(counter)) {
     plan_keeps_order(plan, plan.columns, plan.roots, now, counter, event)
     counter_has_a_tick(was.lane_for(counter), counter)
   }
 }
 
 // Two pieces of a column were its pieces before too, in the same order. The last tick of the one
-// and the first of the other are those of needed events.
-pub proof fn pieces_have_needed_ends(plan: Plan, earlier: Lane, later: Lane) {
+// and the first of the other are those of held events.
+pub proof fn pieces_have_held_ends(plan: Plan, earlier: Lane, later: Lane) {
   spec was = plan.columns.layout
   spec now = plan.new_layout
 
@@ -130,14 +130,14 @@ pub proof fn pieces_have_needed_ends(plan: Plan, earlier: Lane, later: Lane) {
 
   linked_lane_has_a_tick(plan, earlier, later)
   linked_lane_has_a_tick(plan, later, earlier)
-  new_tick_is_needed(plan, plan.columns, plan.roots, now, earlier, now.last_tick(earlier))
-  new_tick_is_needed(plan, plan.columns, plan.roots, now, later, 1)
+  new_tick_is_held(plan, plan.columns, plan.roots, now, earlier, now.last_tick(earlier))
+  new_tick_is_held(plan, plan.columns, plan.roots, now, later, 1)
 }
 
-// Whether an event is needed, and goes to a tick of a new lane.
+// Whether an event is held, and goes to a tick of a new lane.
 pub spec fn Plan.takes(self, event: Counter, lane: Lane, tick: Int) -> Bool {
   moved = @destination(@columns.layout, event)
-  @roots.needs(event) and lane.has(moved) and lane.tick_in(moved.value()) == tick
+  @roots.holds(event) and lane.has(moved) and lane.tick_in(moved.value()) == tick
 }
 
 proof fn linked_lane_has_a_tick(plan: Plan, lane: Lane, other: Lane) {
@@ -151,11 +151,11 @@ proof fn linked_lane_has_a_tick(plan: Plan, lane: Lane, other: Lane) {
     spec link = plan.old_links[at]
     spec source = if plan.new_links[at].from == lane { link.from } else { link.to }
     prove plan.live.is_listed(plan.lanes, source) and plan.new_lane(source) == lane
-    prove plan.roots.needs_lane(source)
+    prove plan.roots.holds_lane(source)
     prove every event: Counter {
-      if plan.roots.needs(event) and source.has(event) { plan.new_layout.last_tick(lane) >= 1 }
+      if plan.roots.holds(event) and source.has(event) { plan.new_layout.last_tick(lane) >= 1 }
     } by {
-      needed_tick_stays(plan, plan.columns, plan.roots, plan.new_layout, event)
+      held_tick_stays(plan, plan.columns, plan.roots, plan.new_layout, event)
       new_tick_is_a_count(plan, plan.columns, plan.roots, plan.new_layout, event)
     }
   } else {
@@ -168,7 +168,7 @@ proof fn pieces_were_pieces(plan: Plan, a: Counter, b: Counter) {
   spec was = plan.columns.layout
   spec now = plan.new_layout
 
-  require plan.is_sound(), plan.roots.needs(a), plan.roots.needs(b)
+  require plan.is_sound(), plan.roots.holds(a), plan.roots.holds(b)
   require are_pieces(
     now,
     plan.new_links,
@@ -178,8 +178,8 @@ proof fn pieces_were_pieces(plan: Plan, a: Counter, b: Counter) {
 
   claim are_pieces(was, plan.old_links, was.lane_for(a), was.lane_for(b))
 
-  needed_tick_stays(plan, plan.columns, plan.roots, now, a)
-  needed_tick_stays(plan, plan.columns, plan.roots, now, b)
+  held_tick_stays(plan, plan.columns, plan.roots, now, a)
+  held_tick_stays(plan, plan.columns, plan.roots, now, b)
   links_keep_order(plan, plan.old_links, plan.roots, now, b, a)
   plan_keeps_order(plan, plan.columns, plan.roots, now, b, a)
 }
@@ -231,11 +231,11 @@ proof fn columns_move_whole(plan: Plan, links: [Link], count: Int, lane: Lane) {
   }
 }
 
-// Returns how many of its column's needed ticks a counter has reached.
+// Returns how many of its column's held ticks a counter has reached.
 spec fn Plan.new_tick(self, columns: Columns, roots: Roots, counter: Counter) -> Int {
   lane = columns.layout.lane_for(counter)
   column_ticks(columns, roots, @lanes, column_of(columns.links, lane), @live.place_of(lane))
-    + roots.needed_ticks(lane, columns.layout.tick_of(counter))
+    + roots.held_ticks(lane, columns.layout.tick_of(counter))
 }
 
 proof fn new_tick_is_a_count(
@@ -246,7 +246,7 @@ proof fn new_tick_is_a_count(
   counter: Counter,
 ) {
   require plan.is_right(columns, roots, new_layout)
-  require columns.layout.has_counted(counter), roots.needs_lane(columns.layout.lane_for(counter))
+  require columns.layout.has_counted(counter), roots.holds_lane(columns.layout.lane_for(counter))
 
   spec lane = columns.layout.lane_for(counter)
   spec at = plan.live.place_of(lane)
@@ -266,14 +266,14 @@ proof fn new_tick_is_a_count(
 
   prove plan.live.has_mark(lane) and plan.lanes.get(at) == lane
   spec move = plan.moves[at]
-  ranks_count_needed_ticks(
+  ranks_count_held_ticks(
     move,
-    plan.needed_ticks,
+    plan.held_ticks,
     columns.layout,
     roots,
     columns.layout.tick_of(counter),
   )
-  needed_ticks_rise(roots, lane, columns.layout.tick_of(counter), columns.layout.last_tick(lane))
+  held_ticks_rise(roots, lane, columns.layout.tick_of(counter), columns.layout.last_tick(lane))
   column_ticks_rise(
     columns,
     roots,
@@ -286,19 +286,19 @@ proof fn new_tick_is_a_count(
   counter_fits_lane(move.to, u32(tick))
 }
 
-// A held event, or a running task's last one, is still there after the move.
-pub proof fn needed_tick_stays(
+// A held event is still there after the move.
+pub proof fn held_tick_stays(
   plan: Plan,
   columns: Columns,
   roots: Roots,
   new_layout: Layout,
   event: Counter,
 ) {
-  require plan.is_right(columns, roots, new_layout), roots.needs(event)
+  require plan.is_right(columns, roots, new_layout), roots.holds(event)
 
   spec lane = columns.layout.lane_for(event)
-  claim columns.layout.has_counted(event) and roots.needs_lane(lane)
-  claim columns.layout.tick_of(event) >= 1 and roots.needs_tick(lane, columns.layout.tick_of(event))
+  claim columns.layout.has_counted(event) and roots.holds_lane(lane)
+  claim columns.layout.tick_of(event) >= 1 and roots.holds_tick(lane, columns.layout.tick_of(event))
   claim new_layout.has_counted(plan.destination(columns.layout, event))
 
   counter_has_a_tick(lane, event)
@@ -330,8 +330,8 @@ pub proof fn destination_is_in_use(
   }
 }
 
-// Each tick of the new layout is that of some needed event.
-pub proof fn new_tick_is_needed(
+// Each tick of the new layout is that of some held event.
+pub proof fn new_tick_is_held(
   plan: Plan,
   columns: Columns,
   roots: Roots,
@@ -345,14 +345,14 @@ pub proof fn new_tick_is_needed(
 
   claim any event: Counter {
     moved = plan.destination(columns.layout, event)
-    roots.needs(event) and lane.has(moved) and lane.tick_in(moved.value()) == tick
+    roots.holds(event) and lane.has(moved) and lane.tick_in(moved.value()) == tick
   }
 
   if plan.moves.first_where(move => move.to == lane) is some(move) {
     spec column = column_of(columns.links, move.from)
     some_event_has_count(plan, columns, roots, column, plan.lanes.size, tick)
     prove every event: Counter {
-      if roots.needs(event)
+      if roots.holds(event)
           and column_of(columns.links, columns.layout.lane_for(event)) == column
           and plan.new_tick(columns, roots, event) == tick {
         lane.has(plan.destination(columns.layout, event))
@@ -376,7 +376,7 @@ proof fn some_event_has_count(
   require 1 <= count <= column_ticks(columns, roots, plan.lanes, column, end)
 
   claim any event: Counter {
-    roots.needs(event)
+    roots.holds(event)
       and column_of(columns.links, columns.layout.lane_for(event)) == column
       and plan.new_tick(columns, roots, event) == count
   }
@@ -391,17 +391,15 @@ proof fn some_event_has_count(
 }
 
 proof fn some_tick_has_count(roots: Roots, lane: Lane, last: Int, count: Int) {
-  require 1 <= count <= roots.needed_ticks(lane, last)
+  require 1 <= count <= roots.held_ticks(lane, last)
 
   claim any event: Counter {
-    roots.needs(event)
+    roots.holds(event)
       and lane.has(event)
-      and roots.needed_ticks(lane, lane.tick_in(event.value())) == count
+      and roots.held_ticks(lane, lane.tick_in(event.value())) == count
   }
 
-  if count <= roots.needed_ticks(lane, last - 1) {
-    some_tick_has_count(roots, lane, last - 1, count)
-  }
+  if count <= roots.held_ticks(lane, last - 1) { some_tick_has_count(roots, lane, last - 1, count) }
 }
 
 // The event's own tick is counted, so a counter that fell short of it gets a smaller count.
@@ -417,32 +415,32 @@ proof fn counts_keep_order(
   require 0 <= at < lanes.size, 0 <= event_at < lanes.size
   require 0 <= tick <= columns.layout.last_tick(lanes[at]),
     1 <= event_tick <= columns.layout.last_tick(lanes[event_at])
-  require roots.needs_tick(lanes[event_at], event_tick)
+  require roots.holds_tick(lanes[event_at], event_tick)
   require column_of(columns.links, lanes[at]) == column_of(columns.links, lanes[event_at])
 
   spec column = column_of(columns.links, lanes[at])
-  spec count = column_ticks(columns, roots, lanes, column, at) + roots.needed_ticks(lanes[at], tick)
+  spec count = column_ticks(columns, roots, lanes, column, at) + roots.held_ticks(lanes[at], tick)
   spec event_count = column_ticks(columns, roots, lanes, column, event_at)
-    + roots.needed_ticks(lanes[event_at], event_tick)
+    + roots.held_ticks(lanes[event_at], event_tick)
   claim (count >= event_count) == (at > event_at or at == event_at and tick >= event_tick)
 
   if at > event_at {
-    needed_ticks_rise(roots, lanes[event_at], event_tick, columns.layout.last_tick(lanes[event_at]))
+    held_ticks_rise(roots, lanes[event_at], event_tick, columns.layout.last_tick(lanes[event_at]))
     column_ticks_rise(columns, roots, lanes, column, event_at + 1, at)
   } else if at < event_at {
-    needed_ticks_rise(roots, lanes[at], tick, columns.layout.last_tick(lanes[at]))
+    held_ticks_rise(roots, lanes[at], tick, columns.layout.last_tick(lanes[at]))
     column_ticks_rise(columns, roots, lanes, column, at + 1, event_at)
   } else if tick < event_tick {
-    needed_ticks_rise(roots, lanes[at], tick, event_tick - 1)
+    held_ticks_rise(roots, lanes[at], tick, event_tick - 1)
   }
 }
 
-proof fn needed_ticks_rise(roots: Roots, lane: Lane, low: Int, high: Int) {
+proof fn held_ticks_rise(roots: Roots, lane: Lane, low: Int, high: Int) {
   require 0 <= low <= high
 
-  claim roots.needed_ticks(lane, low) <= roots.needed_ticks(lane, high)
+  claim roots.held_ticks(lane, low) <= roots.held_ticks(lane, high)
 
-  if low < high { needed_ticks_rise(roots, lane, low, high - 1) }
+  if low < high { held_ticks_rise(roots, lane, low, high - 1) }
 }
 
 proof fn column_ticks_rise(

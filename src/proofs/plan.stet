@@ -77,27 +77,19 @@ spec fn have_added_up(
       move.from == before[at].from
         and move.first_tick == before[at].first_tick
         and (at >= end
-          or move.needed_before == marks_below(marks.words, move.first_tick)
+          or move.held_before == marks_below(marks.words, move.first_tick)
             and move.earlier == ticks_named(before, layout, marks, names, names[at], at))
     }
 }
 
 // This ties the ranks in the bitmap to the roots.
-proof fn ranks_count_needed_ticks(
-  move: Move,
-  marks: Ranks,
-  layout: Layout,
-  roots: Roots,
-  tick: Int,
-) {
+proof fn ranks_count_held_ticks(move: Move, marks: Ranks, layout: Layout, roots: Roots, tick: Int) {
   require move.has_marks(marks, layout, roots), 0 <= tick <= layout.last_tick(move.from)
 
   claim marks_below(marks.words, move.first_tick + tick) - marks_below(marks.words, move.first_tick)
-    == roots.needed_ticks(move.from, tick)
+    == roots.held_ticks(move.from, tick)
 
-  if tick > 0 {
-    ranks_count_needed_ticks(move, marks, layout, roots, tick - 1)
-  }
+  if tick > 0 { ranks_count_held_ticks(move, marks, layout, roots, tick - 1) }
 }
 
 proof fn names_add_up(
@@ -130,7 +122,7 @@ proof fn names_add_up(
 
   if count > 0 {
     names_add_up(columns, roots, lanes, moves, marks, names, at, count - 1)
-    ranks_count_needed_ticks(
+    ranks_count_held_ticks(
       moves[count - 1],
       marks,
       columns.layout,

@@ -13,14 +13,14 @@ pub spec fn Plan.sum_in(self, ranks: [u32], lane: Lane, end: Int) -> Int {
   @sum_in(ranks, lane, end - 1) + if move.to == lane { Int(ranks.get(end - 1) else 0) } else { 0 }
 }
 
-// Whether there's a rank for each move, and none is more than its lane's number of needed ticks.
+// Whether there's a rank for each move, and none is more than its lane's number of held ticks.
 pub spec fn Plan.allows(self, ranks: [u32]) -> Bool {
   ranks.size == @moves.size and every at, move in @moves {
     ranks[at] <= @rank_of(move, @columns.layout.last_tick(move.from))
   }
 }
 
-// The moves are in the order of their lanes, and rank their ticks by the needed ones.
+// The moves are in the order of their lanes, and rank their ticks by the held ones.
 pub proof fn moves_are_in_order(plan: Plan) {
   require plan.is_sound()
 
@@ -45,7 +45,7 @@ pub proof fn rank_is_a_count(plan: Plan, at: Int, tick: Int) {
 
   spec move = plan.moves[at]
   spec last = plan.columns.layout.last_tick(move.from)
-  claim plan.rank_of(move, tick) == plan.roots.needed_ticks(move.from, tick)
+  claim plan.rank_of(move, tick) == plan.roots.held_ticks(move.from, tick)
   claim plan.rank_of(move, tick) <= plan.rank_of(move, last)
 }
 
@@ -71,7 +71,7 @@ pub proof fn sum_stays_level(plan: Plan, ranks: [u32], lane: Lane, low: Int, hig
   if low < high { sum_stays_level(plan, ranks, lane, low, high - 1) }
 }
 
-// A sum is at most the column's count of needed ticks, and is all of it if each lane is complete.
+// A sum is at most the column's count of held ticks, and is all of it if each lane is complete.
 proof fn sum_is_within_column(plan: Plan, ranks: [u32], at: Int, end: Int) {
   require plan.is_sound(),
     plan.allows(ranks),
@@ -123,9 +123,9 @@ pub spec fn Plan.is_possible(self, ticks: [u32]) -> Bool {
   }
 }
 
-// The sum has reached a needed event's new tick exactly when the clock had reached the event.
+// The sum has reached a held event's new tick exactly when the clock had reached the event.
 pub proof fn sum_keeps_order(plan: Plan, ticks: [u32], ranks: [u32], event: Counter) {
-  require plan.is_sound(), plan.is_possible(ticks), plan.roots.needs(event)
+  require plan.is_sound(), plan.is_possible(ticks), plan.roots.holds(event)
   require ranks.size == ticks.size,
     every at, move in plan.moves { ranks[at] == plan.rank_of(move, ticks[at]) }
 
@@ -141,7 +141,7 @@ pub proof fn sum_keeps_order(plan: Plan, ticks: [u32], ranks: [u32], event: Coun
   claim (plan.sum_in(ranks, plan.moves[at].to, ticks.size) >= plan.new_layout.tick_of(moved))
     == (ticks[at] >= layout.tick_of(event))
 
-  needed_tick_stays(plan, plan.columns, plan.roots, plan.new_layout, event)
+  held_tick_stays(plan, plan.columns, plan.roots, plan.new_layout, event)
   new_tick_is_a_count(plan, plan.columns, plan.roots, plan.new_layout, event)
   prove plan.allows(ranks) by {
     prove every i, move in plan.moves {

@@ -182,7 +182,7 @@ proof fn sums_are_a_translation(translator: Translator, plan: Plan, rows: Rows, 
 
   claim every event: Counter {
     moved = plan.destination(was, event)
-    if plan.roots.needs(event) {
+    if plan.roots.holds(event) {
       (now.lane_for(moved).tick_in(translator.packed_word(moved.word())) >= now.tick_of(moved))
         == (row_tick(rows, was, row, was.lane_for(event)) >= was.tick_of(event))
     }
