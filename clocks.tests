@@ -1,5 +1,5 @@
 import random
-import ./src/lanes { no_counter }
+import ./src/lanes { Counter, no_counter }
 import ./src/mover { rows_in_use }
 import ./src/store { expect_sound_store }
 import ./test/trace { Trace }
@@ -189,6 +189,32 @@ test "a running task keeps its column, even with no held event" {
 
   // This is the column's tick 1 again, and the watcher only saw the earlier one.
   expect clocks.compare(clocks.record(task), clocks.record(watcher)) == :concurrent
+}
+
+// Forty tasks' lanes take five words.
+test "retiring or compacting keeps each running task's lane, however far along the layout it is" {
+  var clocks = Clocks.new(:manual)
+  tasks = List.filled_by(40, _ => clocks.start())
+  for task in tasks { clocks.release(clocks.record(task)) }
+  for task in tasks[..each(0, 20)] { clocks.finish(task) }
+
+  // A held event keeps a page that's otherwise dead, so that compacting is worth doing.
+  (left, right) = (clocks.start(), clocks.start())
+  for _ in 0..20 {
+    _ = clocks.record(left)
+    for _ in 0..300 {
+      clocks.receive(left, clocks.send(right))
+      clocks.receive(right, clocks.send(left))
+    }
+  }
+
+  chore = each(Chore.retire, Chore.compact)
+  var before = List<Counter>(), after = List<Counter>()
+  clocks.roots.each_running_counter(counter => before.push(counter))
+  expect collector.carry_out(chore, edit clocks.store, edit clocks.roots, clocks.load()) == chore
+  clocks.roots.each_running_counter(counter => after.push(counter))
+  expect after == before and clocks.usage().columns == before.size
+  expect_sound(clocks)
 }
 
 test "a running task whose latest events are released goes on from the last that's held" {

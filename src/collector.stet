@@ -1,18 +1,20 @@
 // Shrinks the clocks to what can still be compared.
 part proofs/collector
 
-import ./columns { Columns, are_chains, has_reached, share_column }
+import ./columns {
+  Columns, Link, are_chains, column_of, has_reached, share_column, skip_dead_lanes,
+}
 import ./laggards { Laggards }
 import ./lanes { Counter, Lane, no_counter }
 import ./layout { Layout }
-import ./live { LiveLanes }
+import ./live { LiveLanes, is_held_or_running }
 import ./mover { move_rows, rows_in_use }
 import ./pacer { Chore, Load }
 import ./plan {
   Plan, destination_is_in_use, links_keep_order, links_stay_chains, held_tick_stays,
   new_tick_is_held, plan_keeps_order,
 }
-import ./rows { Row }
+import ./rows { Row, Rows }
 import ./shortest { shortest_plan }
 import ./slots { Handle, Slots }
 import ./store { Root, Roots, Store, TaskClock }
@@ -83,6 +85,21 @@ spec fn is_same_order(
       == share_column(was.layout, was.links, counter, event)
 }
 
+// Whether the lanes of held events and running tasks are all still there, each in the column that
+// it was, and no other lane is still linked into a column.
+spec fn keeps_held_and_running_lanes(was: Columns, now: Columns, roots: Roots) -> Bool {
+  (every lane: Lane {
+    if is_held_or_running(was.layout, roots, lane) { now.layout.is_lane(lane) }
+  })
+    and (every link in now.links {
+      every lane in [link.from, link.to] {
+        if was.layout.is_lane(lane) { is_held_or_running(was.layout, roots, lane) }
+      }
+    })
+    and (not are_chains(was.links)
+      or keeps_grouping(was.links, now.links, lane => is_held_or_running(was.layout, roots, lane)))
+}
+
 // Returns the chore that it did, since repacking takes the place of compacting if that frees too
 // little.
 pub fn carry_out(chore: Chore, edit store: Store, edit roots: Roots, load: Load) -> Chore {
@@ -98,90 +115,135 @@ pub fn carry_out(chore: Chore, edit store: Store, edit roots: Roots, load: Load)
     counts_just_held_ticks(store.columns, roots) and leaves_new_lanes_blank(store.columns, roots)
   }
 
-  rows = if chore is :retire { [] } else { rows_in_use(roots) }
-  dead_words = store.rows.word_count() - rows.sum(row => store.rows.size_of(row))
-  repacks = chore is :repack or chore is :compact and dead_words <= load.worth_compacting()
-
-  // Until the rows are rewritten they still wait for a running task's released events, so it has to
-  // keep its lane and pass them on.
-  var live = LiveLanes.trace(store.columns.layout, roots)
-  if not repacks { live.add_running(store.columns.layout, roots) }
-  retire(edit store, edit roots, live)
-  if chore is :retire { return :retire }
-
-  spare_words = load.allowance()
-  if not repacks {
-    move_rows(
-      edit store.rows,
-      edit roots,
-      rows,
-      spare_words,
-      (edit stored, row) => stored.duplicate(row),
-    )
-    return :compact
+  claim if result is not :repack {
+    keeps_held_and_running_lanes(old store.columns, store.columns, old roots)
+      and roots.keeps_counters(old roots)
   }
 
-  spec stepped_back = roots
-  spec retired = store.columns
-  repack(edit store, edit roots, live, rows, spare_words)
-  proof {
-    if are_chains(old store.columns.links) {
-      both_keep_order(old store.columns, retired, store.columns, old roots, stepped_back, roots)
+  match chore {
+    :retire => retire(edit store.columns, roots)
+    :compact => {
+      rows = rows_in_use(roots)
+      if dead_words(store.rows, rows) <= load.worth_compacting() {
+        repack(edit store, edit roots, rows, load.allowance())
+        return :repack
+      }
+
+      compact(edit store, edit roots, rows, load.allowance())
     }
+    :repack => repack(edit store, edit roots, rows_in_use(roots), load.allowance())
   }
 
-  :repack
+  chore
 }
 
-// Retires the columns that have no live lane. No row is rewritten, so their lanes only leave the
-// layout if they're older than every live one. The others keep their room until the next repacking.
-fn retire(edit store: Store, edit roots: Roots, live: LiveLanes) {
-  proved require live.covers(store.columns.layout, roots)
+// Returns how many words of the pages belong to no row that's in use.
+fn dead_words(stored: Rows, in_use: [Row]) -> Int {
+  stored.word_count() - in_use.sum(row => stored.size_of(row))
+}
 
-  claim roots.keeps_handles(old roots) and roots.keeps_quiet_tasks(old roots)
-  claim keeps_held_counters(old store.columns.layout, old roots, roots)
-
-  // No live lane is dropped or changed.
-  claim if live.is_exact(old store.columns.layout, old roots) {
-    live.is_exact(store.columns.layout, roots)
+// Retires the columns of finished tasks that have no held event, and changes no clock. The rows
+// still wait for a running task's released events, so it has to keep its lane and pass them on.
+fn retire(edit columns: Columns, roots: Roots) {
+  claim keeps_held_and_running_lanes(old columns, columns, roots)
+  claim if are_chains(old columns.links) {
+    keeps_columns(old columns, columns, roots) and are_chains(columns.links)
   }
 
+  live = LiveLanes.held_or_running(columns.layout, roots)
+  (live_links, _) = skip_dead_lanes(columns.links, lane => live.has(lane))
+  drop_dead_lanes(edit columns, roots, live, live_links)
+}
+
+// Retires columns, and copies the rows together as they are.
+fn compact(edit store: Store, edit roots: Roots, take rows: List<Row>, spare_words: Int) {
+  retire(edit store.columns, roots)
+  move_rows(
+    edit store.rows,
+    edit roots,
+    rows,
+    spare_words,
+    (edit stored, row) => stored.duplicate(row),
+  )
+}
+
+// Keeps just the lanes and the ticks of the held events, and rewrites every clock to match.
+fn repack(edit store: Store, edit roots: Roots, take rows: List<Row>, spare_words: Int) {
+  claim roots.keeps_handles(old roots) and roots.keeps_quiet_tasks(old roots)
+  claim counts_just_held_ticks(store.columns, roots)
+    and leaves_new_lanes_blank(store.columns, roots)
+  claim if are_chains(old store.columns.links) {
+    keeps_order(old store.columns, old roots, store.columns, roots)
+      and are_chains(store.columns.links)
+  }
+
+  live = LiveLanes.held(store.columns.layout, roots)
+  (live_links, live_before) = skip_dead_lanes(store.columns.links, lane => live.has(lane))
+  take_tasks_back(edit roots.tasks, store.columns.layout, live, live_before)
+  prove keeps_held_counters(old store.columns.layout, old roots, roots)
+  drop_dead_lanes(edit store.columns, roots, live, live_links)
+
+  spec taken_back = roots
+  spec retired = store.columns
+  renumber(edit store, edit roots, live, rows, spare_words)
+  proof {
+    if are_chains(old store.columns.links) {
+      both_keep_order(old store.columns, retired, store.columns, old roots, taken_back, roots)
+    }
+  }
+}
+
+// Takes the dead lanes out of their columns. No row is rewritten, so they only leave the layout if
+// they're older than every live one. The others keep their room until they're renumbered.
+fn drop_dead_lanes(
+  edit columns: Columns,
+  roots: Roots,
+  live: LiveLanes,
+  take live_links: List<Link>,
+) {
+  proved require live.are_held(columns.layout, roots)
+    or live.are_held_or_running(columns.layout, roots)
+
+  claim columns.links == old live_links
+
+  // No live lane is dropped or changed.
+  claim every lane: Lane {
+    if live.has_mark(lane) { lane.word >= columns.layout.first }
+  }
+
+  claim if live.are_held(old columns.layout, roots) { live.are_held(columns.layout, roots) }
   claim every word: u32 {
-    if word >= store.columns.layout.first {
-      store.columns.layout.width_of(word) == (old store.columns.layout).width_of(word)
-        and store.columns.layout.latest_of(word) == (old store.columns.layout).latest_of(word)
+    if word >= columns.layout.first {
+      columns.layout.width_of(word) == (old columns.layout).width_of(word)
+        and columns.layout.latest_of(word) == (old columns.layout).latest_of(word)
     }
   }
 
-  claim if are_chains(old store.columns.links) {
-    keeps_columns(old store.columns, store.columns, old roots) and are_chains(store.columns.links)
+  claim if keeps_grouping(old columns.links, columns.links, lane => live.has_mark(lane)) {
+    keeps_columns(old columns, columns, roots)
   }
 
-  live_before = store.columns.retire(live.count(), lane => live.has(lane))
-  store.columns.add_laneless(
-    leave_dead_lanes(edit roots.tasks, store.columns.layout, live, live_before)
-  )
-  store.columns.layout.drop_before(live.oldest_word())
+  columns.retire(live_links, live.count(), roots.count_laneless_tasks())
+  columns.layout.drop_before(live.oldest_word())
   prove every counter: Counter {
-    lane = (old store.columns.layout).lane_for(counter)
-    if (old store.columns.layout).has_counted(counter) and (old roots).holds_lane(lane)
-        or (old roots).holds(counter) {
+    lane = (old columns.layout).lane_for(counter)
+    if (old columns.layout).has_counted(counter) and roots.holds_lane(lane)
+        or roots.holds(counter) {
       live.has_mark(lane)
-        and live.has(lane)
-        and counter.word() >= store.columns.layout.first
-        and store.columns.layout.lane_for(counter) == lane
+        and counter.word() >= columns.layout.first
+        and columns.layout.lane_for(counter) == lane
     }
   }
 }
 
 // Takes each task whose lane is dead back to the end of its column's last live one, which its row
-// already has, or else leaves it with no lane. Returns how many have a column but no lane.
-fn leave_dead_lanes(
+// already has, or else leaves it with no lane.
+fn take_tasks_back(
   edit tasks: Slots<TaskClock>,
   layout: Layout,
   live: LiveLanes,
   live_before: Map<Lane, Lane>,
-) -> Int {
+) {
   claim tasks.keeps_handles(old tasks)
   claim every handle: Handle {
     if (old tasks).get(handle) is some(was) {
@@ -191,33 +253,27 @@ fn leave_dead_lanes(
     }
   }
 
-  var laneless = 0
   tasks.edit_each((edit task) => {
-    if task.cursor.has_lane() {
-      lane = layout.lane_of(task.cursor.counter)
-      if live.has(lane) { return }
-      if live_before.get(lane) is some(earlier) {
-        task.cursor.move_to(earlier, earlier.tick_in(layout.latest_word(earlier.word)))
-      } else {
-        task.cursor.leave_lane(no_counter)
-      }
+    if not task.cursor.has_lane() { return }
+    lane = layout.lane_of(task.cursor.counter)
+    if live.has(lane) { return }
+    if live_before.get(lane) is some(earlier) {
+      task.cursor.move_to(earlier, earlier.tick_in(layout.latest_word(earlier.word)))
+    } else {
+      task.cursor.leave_lane(no_counter)
     }
-
-    laneless += Int(task.cursor.has_column and not task.cursor.has_lane())
   })
-
-  laneless
 }
 
-// Renumbers the ticks of the columns that weren't retired, and rewrites every clock to match.
-fn repack(
+// Renumbers the ticks of the live lanes, and rewrites every clock to match.
+fn renumber(
   edit store: Store,
   edit roots: Roots,
   live: LiveLanes,
   take rows: List<Row>,
   spare_words: Int,
 ) {
-  proved require live.is_exact(store.columns.layout, roots)
+  proved require live.are_held(store.columns.layout, roots)
 
   claim roots.keeps_handles(old roots)
     and keeps_order(old store.columns, old roots, store.columns, roots)

@@ -35,6 +35,8 @@ pub inline fn Cursor.new(inherited: Counter = no_counter) -> Cursor {
 
 pub inline fn Cursor.has_lane(self) -> Bool { @step != 0 }
 
+pub spec fn Cursor.is_in(self, lane: Lane) -> Bool { @has_lane() and lane.has(@counter) }
+
 pub fn Cursor.is_full(self) -> Bool { @counter == @last }
 
 // Whether a counter is one that the cursor has passed in its present lane.
@@ -187,32 +189,41 @@ pub fn Columns.renew(edit self, edit cursor: Cursor, is_long: Bool = false) {
   cursor.move_to(to, 0)
 }
 
-// Retires every column that has none of the live lanes, of which there are `live_count`. Afterward
-// the links join just the live lanes. For each dead lane, it returns the nearest live one before it
-// in its column, if there is one.
-pub fn Columns.retire(edit self, live_count: Int, is_live: fn(Lane) -> Bool) -> Map<Lane, Lane> {
-  claim every link in @links { is_live(link.from) and is_live(link.to) }
-  claim @layout == old @layout
-  claim if are_chains(old @links) { are_chains(@links) }
+// Retires every column but those that have a live lane, and those of running tasks that have no
+// lane at all. `live_links` are the links between the live lanes.
+pub fn Columns.retire(
+  edit self,
+  take live_links: List<Link>,
+  live_lanes: Int,
+  laneless_tasks: Int,
+) {
+  @count = live_lanes - live_links.size + laneless_tasks
+  @links = live_links
+}
+
+// Returns links that join just the live lanes of each column. It also returns, for each dead lane,
+// the nearest live one before it in its column, if there is one.
+pub fn skip_dead_lanes(links: [Link], is_live: fn(Lane) -> Bool) -> (List<Link>, Map<Lane, Lane>) {
+  claim every link in result.0 { is_live(link.from) and is_live(link.to) }
+  claim if are_chains(links) { are_chains(result.0) }
 
   // No column is split, and no two are joined.
-  claim if are_chains(old @links) {
+  claim if are_chains(links) {
     every a: Lane {
       every b: Lane {
         if is_live(a) and is_live(b) {
-          (column_of(@links, a) == column_of(@links, b))
-            == (column_of(old @links, a) == column_of(old @links, b))
+          (column_of(result.0, a) == column_of(result.0, b))
+            == (column_of(links, a) == column_of(links, b))
         }
       }
     }
   }
 
-  var live_before = Map<Lane, Lane>()
-  links = @links.take()
+  var live_links = List<Link>(), live_before = Map<Lane, Lane>()
   for done, link in links {
     spec before = links[..done]
 
-    invariant every kept in @links { is_live(kept.from) and is_live(kept.to) }
+    invariant every kept in live_links { is_live(kept.from) and is_live(kept.to) }
     invariant every _, live in live_before { is_live(live) }
     invariant if are_chains(links) {
       every dead, live in live_before {
@@ -225,7 +236,7 @@ pub fn Columns.retire(edit self, live_count: Int, is_live: fn(Lane) -> Bool) -> 
       every a: Lane {
         every b: Lane {
           if is_live(a) and is_live(b) {
-            (column_of(@links, a) == column_of(@links, b))
+            (column_of(live_links, a) == column_of(live_links, b))
               == (column_of(before, a) == column_of(before, b))
           }
         }
@@ -247,8 +258,8 @@ pub fn Columns.retire(edit self, live_count: Int, is_live: fn(Lane) -> Bool) -> 
     }
 
     // The links that are kept are chains too, since each leads on from its column's last live lane.
-    invariant if are_chains(links) { are_chains(@links) }
-    invariant every kept in @links {
+    invariant if are_chains(links) { are_chains(live_links) }
+    invariant every kept in live_links {
       not ends_column(links, done, kept.from) and any i in 0..done { links[i].to == kept.to }
     }
 
@@ -256,7 +267,7 @@ pub fn Columns.retire(edit self, live_count: Int, is_live: fn(Lane) -> Bool) -> 
     invariant if are_chains(links) {
       every dead, live in live_before {
         if ends_column(links, done, dead) {
-          every kept in @links { kept.from != live }
+          every kept in live_links { kept.from != live }
         }
       }
     }
@@ -268,21 +279,17 @@ pub fn Columns.retire(edit self, live_count: Int, is_live: fn(Lane) -> Bool) -> 
       }
     }
 
-    spec kept = @links
+    spec kept = live_links
     from = if is_live(link.from) { link.from } else { live_before.get(link.from) else continue }
     if is_live(link.to) {
-      @links.push(Link { from, to: link.to })
+      live_links.push(Link { from, to: link.to })
       prove every lane: Lane {
-        column_of(@links, lane) == column_of(kept, if lane == link.to { from } else { lane })
+        column_of(live_links, lane) == column_of(kept, if lane == link.to { from } else { lane })
       }
     } else {
       live_before[link.to] = from
     }
   }
 
-  @count = live_count - @links.size
-  live_before
+  (live_links, live_before)
 }
-
-// Counts the columns of running tasks that have no lane, which retiring has left out.
-pub fn Columns.add_laneless(edit self, count: Int) { @count += count }

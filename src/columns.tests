@@ -38,8 +38,10 @@ test "a column stays while any of its lanes is live" (is_live: [Bool; 4]) {
   for _ in 0..50 { lanes.push_unique(columns.record(edit cursor).0) }
   live = [0, 1, 2, 3].filter(i => is_live[i]).map(i => lanes[i])
 
-  _ = columns.retire(live.size, lane => live.has(lane))
-  expect columns.count == Int(not live.is_empty())
+  (live_links, _) = skip_dead_lanes(columns.links, lane => live.has(lane))
+  laneless_tasks = each(0, 2)
+  columns.retire(live_links, live.size, laneless_tasks)
+  expect columns.count == Int(not live.is_empty()) + laneless_tasks
   expect columns.links
     == List.filled_by(max(live.size - 1, 0), i => Link { from: live[i], to: live[i + 1] })
 }

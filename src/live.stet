@@ -1,9 +1,10 @@
-// Finds the lanes that have a held event.
+// Finds the lanes that a collection keeps, which are called live. The others are dead.
 part proofs/live
 
 import ./lanes { Counter, Lane }
 import ./layout { Layout }
 import ./ranks { Ranks, blank_bitmap, is_marked, mark, marks_below }
+import ./slots { Handle }
 import ./store { Roots, slots_have_every_held_event }
 
 // A mark at the lowest bit of each live lane, counting from the layout's first word.
@@ -44,75 +45,101 @@ pub spec fn LiveLanes.fits(self, layout: Layout) -> Bool {
 }
 
 // Whether the marks are at just those lanes that have a held event, and the layout has them all.
-pub spec fn LiveLanes.is_exact(self, layout: Layout, roots: Roots) -> Bool {
-  (every lane: Lane {
+pub spec fn LiveLanes.are_held(self, layout: Layout, roots: Roots) -> Bool {
+  has_held_events(layout, roots) and every lane: Lane {
     if lane.width == layout.width_of(lane.word) {
       @has_mark(lane) == (layout.is_lane(lane) and roots.holds_lane(lane))
     }
-  })
-    and every counter: Counter {
-      if roots.holds(counter) { counter.word() >= layout.first and counter.value() != 0 }
-    }
+  }
 }
 
-// Like `is_exact`, but other lanes may be marked too.
-pub spec fn LiveLanes.covers(self, layout: Layout, roots: Roots) -> Bool {
-  (every lane: Lane {
-    if layout.is_lane(lane) and roots.holds_lane(lane) { @has_mark(lane) }
-  })
-    and every counter: Counter {
-      if roots.holds(counter) { counter.word() >= layout.first and counter.value() != 0 }
+// Like `are_held`, for the lanes that have a held event or a running task.
+pub spec fn LiveLanes.are_held_or_running(self, layout: Layout, roots: Roots) -> Bool {
+  has_held_events(layout, roots) and every lane: Lane {
+    if lane.width == layout.width_of(lane.word) {
+      @has_mark(lane) == is_held_or_running(layout, roots, lane)
     }
+  }
 }
 
-pub fn LiveLanes.trace(layout: Layout, roots: Roots) -> LiveLanes {
-  claim result.is_exact(layout, roots)
+pub spec fn is_held_or_running(layout: Layout, roots: Roots, lane: Lane) -> Bool {
+  layout.is_lane(lane) and (roots.holds_lane(lane) or roots.runs_in(lane))
+}
 
-  proof slots_have_every_held_event(roots)
-  var bitmap = blank_bitmap(32 * layout.word_count())
-  for slot in 0..roots.events.capacity() {
-    invariant every lane: Lane {
-      if lane.width == layout.width_of(lane.word) {
-        is_marked(bitmap, 32 * (lane.word - layout.first) + lane.shift)
-          == (layout.is_lane(lane) and any done in 0..slot {
-            roots.events.value_at(done)?.counter is some(counter) and lane.has(counter)
-          })
+// Whether each held event is in one of the layout's lanes.
+spec fn has_held_events(layout: Layout, roots: Roots) -> Bool {
+  every counter: Counter {
+    if roots.holds(counter) { counter.word() >= layout.first and counter.value() != 0 }
+  }
+}
+
+// Returns the lanes that a repacking keeps.
+pub fn LiveLanes.held(layout: Layout, roots: Roots) -> LiveLanes {
+  claim result.are_held(layout, roots)
+
+  LiveLanes { marks: Ranks.of(mark_held_lanes(layout, roots)), first_word: layout.first }
+}
+
+// Returns the lanes that any other collection keeps.
+pub fn LiveLanes.held_or_running(layout: Layout, roots: Roots) -> LiveLanes {
+  claim result.are_held_or_running(layout, roots)
+
+  var bitmap = mark_held_lanes(layout, roots)
+  for place in 0..roots.tasks.count {
+    invariant marks_just(bitmap, layout, lane => {
+      roots.holds_lane(lane) or any handle: Handle {
+        roots.tasks.get(handle) is some(task)
+          and roots.tasks.place_of(handle) < place
+          and task.cursor.is_in(lane)
       }
-    }
+    })
 
-    invariant every done in 0..slot {
-      if roots.events.value_at(done)?.counter is some(counter) {
-        counter.word() >= layout.first and counter.value() != 0
-      }
+    (_, task) = roots.tasks.entry_at(place)
+    if task.cursor.has_lane() {
+      mark(edit bitmap, position(layout.lane_of(task.cursor.counter), layout.first))
     }
-
-    counter = roots.events.value_at(slot)?.counter else continue
-    mark(edit bitmap, position(layout.lane_of(counter), layout.first))
   }
 
   LiveLanes { marks: Ranks.of(bitmap), first_word: layout.first }
 }
 
-// Marks the running tasks' lanes as well.
-pub fn LiveLanes.add_running(edit self, layout: Layout, roots: Roots) {
-  claim every lane: Lane {
-    if (old self).has_mark(lane) { @has_mark(lane) }
-  }
+fn mark_held_lanes(layout: Layout, roots: Roots) -> List<u64> {
+  claim marks_just(result, layout, lane => roots.holds_lane(lane))
+  claim has_held_events(layout, roots)
 
-  var bitmap = @marks.words
-  roots.each_running_counter(counter => {
-    invariant bitmap.size == @marks.words.size and every at in 0..64 * bitmap.size {
-      if is_marked(@marks.words, at) { is_marked(bitmap, at) }
+  proof slots_have_every_held_event(roots)
+  var bitmap = blank_bitmap(32 * layout.word_count())
+  for slot in 0..roots.events.capacity() {
+    invariant marks_just(bitmap, layout, lane => any done in 0..slot {
+      roots.events.value_at(done) is some(event) and lane.has(event.counter)
+    })
+
+    invariant every done in 0..slot {
+      if roots.events.value_at(done) is some(event) {
+        event.counter.word() >= layout.first and event.counter.value() != 0
+      }
     }
 
-    mark(edit bitmap, position(layout.lane_of(counter), @first_word))
-  })
+    event = roots.events.value_at(slot) else continue
+    mark(edit bitmap, position(layout.lane_of(event.counter), layout.first))
+  }
 
-  @marks = Ranks.of(bitmap)
+  bitmap
 }
 
-inline fn position(lane: Lane, first_word: u32) -> Size {
-  32 * Int(lane.word - first_word) + Int(lane.shift)
+// Whether a bitmap has a mark for just those of the layout's lanes that pass a test.
+spec fn marks_just(bitmap: [u64], layout: Layout, is_live: fn(Lane) -> Bool) -> Bool {
+  every lane: Lane {
+    if lane.width == layout.width_of(lane.word) {
+      is_marked(bitmap, 32 * (lane.word - layout.first) + lane.shift)
+        == (layout.is_lane(lane) and is_live(lane))
+    }
+  }
+}
+
+// It's negative for a lane that has been dropped from the layout.
+inline fn position(lane: Lane, first_word: u32) -> Int {
+  32 * (Int(lane.word) - Int(first_word)) + Int(lane.shift)
 }
 
 pub fn LiveLanes.count(self) -> Int { @marks.below(64 * @marks.words.size - 1) }

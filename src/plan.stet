@@ -72,7 +72,7 @@ pub spec fn column_ticks(
 // Whether the plan has a move for just the live lanes, and takes each column to a new
 // lane of its own. A column's last tick there is its count of held ticks.
 pub spec fn Plan.is_right(self, columns: Columns, roots: Roots, new_layout: Layout) -> Bool {
-  @live.is_exact(columns.layout, roots)
+  @live.are_held(columns.layout, roots)
     and @live.lists(columns.layout, @lanes)
     and @moves.size == @lanes.size
     and has_counted(columns.layout, roots)
@@ -165,7 +165,7 @@ pub fn Plan.new(
   roots: Roots,
   packing: Packing,
 ) -> (Plan, Layout) {
-  proved require live.is_exact(columns.layout, roots)
+  proved require live.are_held(columns.layout, roots)
 
   spec counted = if packing is :joined { columns } else { columns.without_links() }
   claim result.0.is_right(counted, roots, result.1)
@@ -249,7 +249,7 @@ fn mark_held_ticks(
   tick_count: Size,
   roots: Roots,
 ) -> Ranks {
-  proved require live.is_exact(layout, roots)
+  proved require live.are_held(layout, roots)
     and live.lists(layout, lanes)
     and are_lined_up(layout, lanes, moves)
 

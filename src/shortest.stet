@@ -15,7 +15,7 @@ data Span { first: u32, end: u32, size: u32 }
 
 // Returns a plan that doesn't lengthen the rows in all, and the layout that it leads to.
 pub fn shortest_plan(store: Store, live: LiveLanes, roots: Roots, rows: [Row]) -> (Plan, Layout) {
-  proved require live.is_exact(store.columns.layout, roots)
+  proved require live.are_held(store.columns.layout, roots)
 
   claim result.0.is_for(store.columns, roots, result.1)
 

@@ -72,6 +72,17 @@ pub fn Roots.each_running_counter(self, visit: fn(Counter)) {
   @tasks.each(task => if task.cursor.has_lane() { visit(task.cursor.counter) })
 }
 
+// Returns how many running tasks have a column, but no lane for it.
+pub fn Roots.count_laneless_tasks(self) -> Int {
+  var count = 0
+  for place in 0..@tasks.count {
+    (_, task) = @tasks.entry_at(place)
+    count += Int(task.cursor.has_column and not task.cursor.has_lane())
+  }
+
+  count
+}
+
 // Whether a list has just the clocks of the recorders, which are the running tasks that aren't
 // quiet.
 pub spec fn Roots.lists_recorders(self, clocks: [VectorClock]) -> Bool {
@@ -129,6 +140,11 @@ pub spec fn Roots.holds(self, counter: Counter) -> Bool {
 // Whether any held event is in a lane.
 pub spec fn Roots.holds_lane(self, lane: Lane) -> Bool {
   any counter: Counter { @holds(counter) and lane.has(counter) }
+}
+
+// Whether a running task counts its events in a lane.
+pub spec fn Roots.runs_in(self, lane: Lane) -> Bool {
+  any handle: Handle { @tasks.get(handle) is some(task) and task.cursor.is_in(lane) }
 }
 
 pub spec fn Roots.holds_tick(self, lane: Lane, tick: Int) -> Bool {

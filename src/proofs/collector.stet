@@ -1,6 +1,17 @@
 // Puts together what tracing, retiring and planning have each been proved to do.
 part of collector
 
+// Whether any two of the chosen lanes share a column just if they did before.
+spec fn keeps_grouping(was: [Link], now: [Link], is_chosen: fn(Lane) -> Bool) -> Bool {
+  every a: Lane {
+    every b: Lane {
+      if is_chosen(a) and is_chosen(b) {
+        (column_of(now, a) == column_of(now, b)) == (column_of(was, a) == column_of(was, b))
+      }
+    }
+  }
+}
+
 // Whether the held events' lanes, and their columns, are as they were.
 spec fn keeps_columns(was: Columns, now: Columns, roots: Roots) -> Bool {
   every counter: Counter {
@@ -65,12 +76,12 @@ proof fn both_keep_order(
   retired: Columns,
   now: Columns,
   old_roots: Roots,
-  stepped_back: Roots,
+  taken_back: Roots,
   roots: Roots,
 ) {
   require keeps_columns(was, retired, old_roots),
-    keeps_held_counters(was.layout, old_roots, stepped_back)
-  require keeps_order(retired, stepped_back, now, roots)
+    keeps_held_counters(was.layout, old_roots, taken_back)
+  require keeps_order(retired, taken_back, now, roots)
 
   claim keeps_order(was, old_roots, now, roots)
 }
