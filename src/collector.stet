@@ -1,6 +1,7 @@
 // Shrinks the clocks to what can still be compared.
 part proofs/collector
 
+import ./choice { choose_plan }
 import ./columns {
   Columns, Link, are_chains, column_of, has_reached, share_column, skip_dead_lanes,
 }
@@ -15,7 +16,6 @@ import ./plan {
   new_tick_is_held, plan_keeps_order,
 }
 import ./rows { Row, Rows }
-import ./shortest { shortest_plan }
 import ./slots { Handle, Slots }
 import ./store { Root, Roots, Store, TaskClock }
 import ./translator { Translator }
@@ -283,7 +283,7 @@ fn renumber(
 
   claim if are_chains(old store.columns.links) { are_chains(store.columns.links) }
 
-  (plan, layout) = shortest_plan(store, live, roots, rows)
+  (plan, layout) = choose_plan(store, live, roots, rows)
   prove every counter: Counter {
     layout.is_whole(plan.destination(store.columns.layout, counter))
   } by {

@@ -4,8 +4,9 @@
 // it has any held ticks, and a counter matters only for how many of its column's it has reached.
 // That count is its new value, and a running task counts on from there.
 //
-// A plan either joins each column's lanes into one, or keeps them apart. Then it counts each lane
-// as if it were a column, and the links move with the lanes.
+// A plan packs the live lanes in one of the three ways that `Packing` lists. The first joins each
+// column's lanes into one. The other two keep them apart, so they count each lane as if it were a
+// column, and the links move with the lanes.
 part proofs/plan, proofs/order, proofs/sums
 
 import ./columns {
@@ -178,9 +179,7 @@ pub fn Plan.new(
 
   claim result.0.old_links == columns.links and result.0.follows_links()
 
-  joins = packing is :joined
-  joined_links: [Link] = if joins { columns.links } else { [] }
-  kept_links: [Link] = if joins { [] } else { columns.links }
+  (joined_links, kept_links) = packing.split_links(columns.links)
   lanes = live.list(columns.layout)
   var (moves, tick_count) = line_up_ticks(columns.layout, lanes)
   held_ticks = mark_held_ticks(columns.layout, live, proof_only(lanes), moves, tick_count, roots)
@@ -198,10 +197,14 @@ pub fn Plan.new(
   is_running = find_running(columns.layout, live, moves.size, roots)
   chains = name_columns(kept_links, live, lanes)
   new_layout = place_columns(edit moves, names, tallies, is_running, chains, packing)
-  prove every at, name in names { joins or name == at and is_last_lane(names, tallies, at) }
+  prove every at, name in names {
+    packing is :joined or name == at and is_last_lane(names, tallies, at)
+  }
+
   prove every j, later in moves {
     every i in 0..j {
-      if not joins and column_of(kept_links, moves[i].from) == column_of(kept_links, later.from) {
+      if packing is not :joined
+          and column_of(kept_links, moves[i].from) == column_of(kept_links, later.from) {
         chains[i] == chains[j] and moves[i].to.precedes(later.to)
       }
     }
@@ -415,6 +418,14 @@ fn place_columns(
   for index, name in names { moves[index].to = moves[tallies[name].last].to }
 
   layout
+}
+
+// Returns the links that it joins, and those that it keeps.
+fn Packing.split_links(self, links: [Link]) -> ([Link], [Link]) {
+  match self {
+    :joined => (links, [])
+    :narrowed | :unchanged => ([], links)
+  }
 }
 
 // If a running task's piece were narrowed, it would soon fill, and each collection would add
