@@ -24,7 +24,10 @@ pub inline fn block_of(words: [u32], size: Int, number: Int) -> [u32; block_size
 }
 
 // Merges two blocks of short lanes. Going between words and bytes takes no instructions.
-pub inline fn block_maximums(a: [u32; block_size], b: [u32; block_size]) -> [u32; block_size] {
+pub inline fn short_block_maximums(
+  a: [u32; block_size],
+  b: [u32; block_size],
+) -> [u32; block_size] {
   claim every k in 0..block_size { has_maximums(:bits4, result[k], a[k], b[k]) }
 
   var bytes = [u8(0); 4 * block_size], words = [u32(0); block_size]

@@ -74,9 +74,8 @@ fn Candidate.try_packing(
 }
 
 fn span_of(store: Store, held: [u32], row: Row) -> Span {
-  (rows, layout) = (store.rows, store.columns.layout)
-  first = max(rows.first(row), layout.first)
-  window = rows.window(row).last_items(rows.end(row).saturating_sub(first))
+  layout = store.columns.layout
+  (first, window) = store.rows.window_within(layout, row)
   droppable = window.first_items(store.first_kept_word().saturating_sub(first))
   start = layout.offset(first)
   complete = layout.words_covering(first, droppable, held[start..start + droppable.size])

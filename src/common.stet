@@ -202,8 +202,7 @@ fn CommonPast.lower_to_row(edit self, rows: Rows, layout: Layout, row: Row, end:
     @has_lowered_to_row(old self, rows, layout, row, end)
   }
 
-  first = max(rows.first(row), layout.first)
-  window = rows.window(row).last_items(rows.end(row).saturating_sub(first))
+  (first, window) = rows.window_within(layout, row)
   start = layout.offset(first)
   layout.lower(first, edit @words[start..start + window.size], window)
   @words[start + window.size..max(layout.offset(end), start + window.size)].fill(0)

@@ -416,7 +416,7 @@ pub fn Layout.merge(self, first: u32, edit words: [u32], other: [u32]) {
 
   start = @offset(first)
   end = start + other.size
-  merge_words(edit words[..other.size], other, @top_bits[start..end], @top_shifts[start..end])
+  raise_words(edit words[..other.size], other, @top_bits[start..end], @top_shifts[start..end])
 }
 
 // Returns the larger of two blocks' counters. Both start at `first`.
@@ -479,7 +479,7 @@ pub fn Layout.words_covering(self, first: u32, words: [u32], other: [u32]) -> Si
   words.size
 }
 
-simd fn merge_words(edit words: [u32], other: [u32], top_bits: [u32], top_shifts: [Shift]) {
+simd fn raise_words(edit words: [u32], other: [u32], top_bits: [u32], top_shifts: [Shift]) {
   require other.size == words.size, top_bits.size == words.size, top_shifts.size == words.size
 
   claim every i, word in words {

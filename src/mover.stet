@@ -1,5 +1,6 @@
 // Replaces every row with another in the same pages. Each old row is released as soon as it's done
 // with, so its page can take the new ones, and there are never two full sets.
+import ./pages { most_words_to_hold }
 import ./rows { Row, Rows, empty_row }
 import ./store { Roots }
 
@@ -38,7 +39,8 @@ pub fn move_rows(
     row = row.at(Int(rows.header_bits(row)))
   })
 
-  most_words = rows.word_count() * 8 / 7
+  // The new rows are no longer than the old, so only pages that were enlarged can take more.
+  most_words = most_words_to_hold(rows.word_count())
   rows.close_page()
   for index, edit row in list {
     _ = rows.swap_header(row, headers[index])

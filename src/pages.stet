@@ -75,6 +75,10 @@ pub fn Pages.words_in_use(self) -> Int {
   whole - if is_used { @limit - @next } else { @page_size() }
 }
 
+// Returns the most words that whole pages take to hold some words of runs. A page is only left when
+// the next run doesn't fit, so it loses less than one of the `runs_per_page` that it has room for.
+pub fn most_words_to_hold(words: Int) -> Int { words * runs_per_page / (runs_per_page - 1) }
+
 // Returns the address of a new run, which has one user. Its words may hold anything.
 pub inline fn Pages.allocate(edit self, size: Size) -> Size {
   claim if (old self).is_sound() {

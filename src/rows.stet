@@ -10,7 +10,7 @@
 // user knows how many of them apply to it, so one can be added without disturbing the others.
 part proofs/reaches, proofs/merges
 
-import ./blocks { block_maximums, block_of, blocks_in_reach, words_in_common }
+import ./blocks { block_of, blocks_in_reach, short_block_maximums, words_in_common }
 import ./lanes {
   Counter, Lane, bits_stay_in_mask, has_maximums, masks_are_apart, merging_gives_maximums,
   tick_is_under_mask, low_bits_compare_ticks, range_compares_ticks, nibble_raised, no_counter,
@@ -192,6 +192,13 @@ pub inline fn Rows.window(self, row: Row) -> [u32] {
   @pages.words[row.header() - Int(@end(row) - @first(row))..row.header()]
 }
 
+// Returns the part of a row's window that the layout hasn't dropped, and the word that it starts
+// at.
+pub inline fn Rows.window_within(self, layout: Layout, row: Row) -> (u32, [u32]) {
+  first = max(@first(row), layout.first)
+  (first, @window(row).last_items(@end(row).saturating_sub(first)))
+}
+
 // Returns a new row, which has one user.
 pub fn Rows.add(edit self, layout: Layout, first: u32, window: [u32], patch_room: u8 = 0) -> Row {
   proved require first <= layout.first_open
@@ -365,7 +372,7 @@ inline fn Rows.merge_short(
   spec is_ready = (old self).is_ready(layout, window, a) and (old self).is_ready(layout, window, b)
   claim if is_ready { @has_filled(old self, layout, window, a, b, result) }
 
-  first_block = @merge_blocks(start, first, a.row, b.row)
+  first_block = @merge_short_blocks(start, first, a.row, b.row)
   spec merged = self
   @raise_short(proof_only(layout), start, first, size, a.counter)
   @raise_short(proof_only(layout), start, first, size, b.counter)
@@ -393,7 +400,7 @@ inline fn Rows.merge_short(
 
 // Fills the words in reach with the larger of two rows' short counters, and returns the first
 // block.
-inline fn Rows.merge_blocks(
+inline fn Rows.merge_short_blocks(
   edit self,
   start: Size,
   first: u32,
@@ -428,7 +435,7 @@ inline fn Rows.merge_blocks(
       }
     }
 
-    blocks[n] = block_maximums(block_of(a_words, a_size, n), block_of(b_words, b_size, n))
+    blocks[n] = short_block_maximums(block_of(a_words, a_size, n), block_of(b_words, b_size, n))
   }
 
   edit window = @pages.words[start..start + reach]

@@ -11,8 +11,8 @@ import ./plan {
 }
 import ./rows { Row, Rows, VectorClock, empty_row, shortest_window }
 
-// Words are compared this many at a time.
-const block_size = 32
+// Words are compared this many at a time, so that a u32 has a bit for each.
+const batch_size = 32
 
 pub type Translator {
   pub new_layout: Layout,
@@ -276,10 +276,9 @@ inline fn Translator.read_row(edit self, plan: Plan, layout: Layout, rows: Rows,
     if plan.is_sound() { moves_are_in_order(plan) }
   }
 
-  first = max(rows.first(row), layout.first)
+  (first, window) = rows.window_within(layout, row)
   complete = layout.latest_words(@source_first, first.saturating_sub(@source_first))
   @read_words(proof_only(plan), layout.offset(@source_first), complete)
-  window = rows.window(row).last_items(rows.end(row).saturating_sub(first))
   @read_words(proof_only(plan), layout.offset(first), window)
   @source_first = first
 }
@@ -317,43 +316,43 @@ simd fn Translator.read_words(edit self, plan: ProofOnly<Plan>, offset: Size, wo
   claim if (old self).lists_changes(plan) { @has_read(old self, plan, offset, words, words.size) }
 
   var at: Size = 0
-  while at + block_size <= words.size {
+  while at + batch_size <= words.size {
     invariant @has_only_read(old self) and at <= words.size
     invariant if (old self).lists_changes(plan) { @has_read(old self, plan, offset, words, at) }
 
     start = offset + at
-    block = words[at..at + block_size]
-    source = @source[start..start + block_size]
-    live_bits = @live_bits[start..start + block_size]
+    batch = words[at..at + batch_size]
+    source = @source[start..start + batch_size]
+    live_bits = @live_bits[start..start + batch_size]
     var differing: u32 = 0
-    for k in 0..block_size {
-      invariant every done in 0..block_size {
+    for k in 0..batch_size {
+      invariant every done in 0..batch_size {
         has_bit32(differing, done)
-          == (done < k and (block[done] ^ source[done]) & live_bits[done] != 0)
+          == (done < k and (batch[done] ^ source[done]) & live_bits[done] != 0)
       }
 
-      differing |= if (block[k] ^ source[k]) & live_bits[k] != 0 { u32(1) << k } else { 0 }
+      differing |= if (batch[k] ^ source[k]) & live_bits[k] != 0 { u32(1) << k } else { 0 }
     }
 
     spec before = self
     proof {
       if (old self).lists_changes(plan) {
-        unflagged_words_are_read(self, plan, start, block, differing)
+        unflagged_words_are_read(self, plan, start, batch, differing)
       }
     }
 
     while differing != 0 {
       invariant @has_only_read(old self)
       invariant if (old self).lists_changes(plan) {
-        @has_read_block(before, plan, start, block, differing)
+        @has_read_batch(before, plan, start, batch, differing)
       }
 
       proof clearing_lowest_bit(differing)
-      @read_word(plan, start + differing.trailing_zeros(), block[differing.trailing_zeros()])
+      @read_word(plan, start + differing.trailing_zeros(), batch[differing.trailing_zeros()])
       differing &= differing - 1
     }
 
-    at += block_size
+    at += batch_size
   }
 
   for rest in at..words.size {

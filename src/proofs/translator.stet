@@ -103,18 +103,18 @@ spec fn Translator.has_read(
   }
 }
 
-// The same for a block, apart from the words that have a bit in `unread`.
-spec fn Translator.has_read_block(
+// The same for a batch, apart from the words that have a bit in `unread`.
+spec fn Translator.has_read_batch(
   self,
   earlier: Translator,
   plan: Plan,
   offset: Int,
-  block: [u32],
+  batch: [u32],
   unread: u32,
 ) -> Bool {
   @lists_changes(plan) and every move in plan.moves {
     at = offset_of(plan, move) - offset
-    if block.get(at) is some(word) {
+    if batch.get(at) is some(word) {
       has_bit32(unread, at) or @source_tick(plan, move) == move.from.tick_in(word)
     } else {
       @source_tick(plan, move) == earlier.source_tick(plan, move)
@@ -226,29 +226,29 @@ proof fn unflagged_words_are_read(
   translator: Translator,
   plan: Plan,
   start: Int,
-  block: [u32],
+  batch: [u32],
   differing: u32,
 ) {
-  require translator.lists_changes(plan), block.size == block_size
-  require 0 <= start, start + block_size <= min(translator.source.size, translator.live_bits.size)
-  require every k in 0..block_size {
+  require translator.lists_changes(plan), batch.size == batch_size
+  require 0 <= start, start + batch_size <= min(translator.source.size, translator.live_bits.size)
+  require every k in 0..batch_size {
     has_bit32(differing, k)
-      or (block[k] ^ translator.source[start + k]) & translator.live_bits[start + k] == 0
+      or (batch[k] ^ translator.source[start + k]) & translator.live_bits[start + k] == 0
   }
 
-  claim translator.has_read_block(translator, plan, start, block, differing)
+  claim translator.has_read_batch(translator, plan, start, batch, differing)
 
   prove every move in plan.moves {
     at = offset_of(plan, move)
-    if start <= at < start + block_size and not has_bit32(differing, at - start) {
-      translator.source_tick(plan, move) == move.from.tick_in(block[at - start])
+    if start <= at < start + batch_size and not has_bit32(differing, at - start) {
+      translator.source_tick(plan, move) == move.from.tick_in(batch[at - start])
     }
   } by {
     spec at = offset_of(plan, move)
-    if start <= at < start + block_size and not has_bit32(differing, at - start) {
+    if start <= at < start + batch_size and not has_bit32(differing, at - start) {
       same_live_bits_have_same_tick(
         move.from,
-        block[at - start],
+        batch[at - start],
         translator.source[at],
         translator.live_bits[at],
       )
