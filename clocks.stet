@@ -3,9 +3,11 @@
 
 pub module
 
+part src/settled
+
 import ./src/collector
 import ./src/columns { are_chains }
-import ./src/common { CommonPast, CommonWords }
+import ./src/common { CommonPast, CommonWords, sort_by_row, words_to_read }
 import ./src/pacer { Chore, Load, Pacer }
 import ./src/rows { VectorClock }
 import ./src/slots { Handle, no_handle }
@@ -13,10 +15,6 @@ import ./src/store { Roots, SentClock, Store }
 
 // Roughly what a task, a message or an event takes, apart from its row.
 const words_per_slot = 6
-
-// Looking up one event's word in one task's clock takes about as long as reading this many words of
-// rows.
-const words_per_pair = 32
 
 // A handle stays valid across collections. Use it only with the Clocks that it came from.
 pub type Task { handle: Handle }
@@ -490,78 +488,7 @@ pub fn Clocks.settled_events(self) -> List<Event> {
     every event: Event { result.has(event) == @has_settled(event) }
   }
 
-  var events = List<Event>()
-  if not @is_sealed { return events }
-
-  recorders = @roots.recorder_clocks()
-
-  // The layout and the rows may still be long from a peak. If so, it's quicker to work out just the
-  // words that have held events.
-  pairs = recorders.size * Int(@roots.events.count)
-  past = CommonPast.of(@store.rows, @store.columns.layout, recorders, words_per_pair * pairs)
-  var words = CommonWords.new()
-  for place in 0..@roots.events.count {
-    invariant has_no_repeats(events)
-      and every listed in events { @roots.events.place_of(listed.handle) < place }
-    invariant if @is_well_formed() {
-      words.are_common_to(@store.rows, @store.columns.layout, recorders)
-    }
-
-    invariant if @is_well_formed() {
-      every event: Event {
-        events.has(event) == (@roots.events.place_of(event.handle) < place and @has_settled(event))
-      }
-    }
-
-    (handle, stamp) = @roots.events.entry_at(place)
-    proof {
-      if @is_well_formed() {
-        recorders_decide_what_is_settled(self, recorders, Event { handle }, stamp)
-      }
-    }
-
-    is_settled = if past is some(common) {
-      common.has(@store.columns.layout, stamp.counter)
-    } else {
-      words.has(@store.rows, @store.columns.layout, recorders, stamp.counter)
-    }
-
-    if is_settled { events.push(Event { handle }) }
-  }
-
-  events
-}
-
-proof fn recorders_decide_what_is_settled(
-  clocks: Clocks,
-  recorders: [VectorClock],
-  event: Event,
-  stamp: VectorClock,
-) {
-  spec layout = clocks.store.columns.layout
-
-  require clocks.is_sealed, clocks.roots.events.get(event.handle) == stamp
-  require clocks.roots.lists_recorders(recorders)
-
-  claim clocks.has_settled(event)
-    == every clock in recorders { clocks.store.rows.knows_event(layout, clock, stamp.counter) }
-  claim every past: CommonPast {
-    if past.is_common_to(clocks.store.rows, layout, recorders)
-        and past.can_tell(layout, stamp.counter) {
-      past.has_event(layout, stamp.counter) == clocks.has_settled(event)
-    }
-  }
-
-  prove every handle: Handle {
-    if clocks.roots.tasks.get(handle) is some(task) {
-      clocks.is_running(Task { handle })
-        and clocks.has_reached(Task { handle }, event)
-          == clocks.store.is_after(task.vector(), stamp)
-    }
-  }
-
-  prove clocks.has_settled(event)
-    == every clock in recorders { clocks.store.is_after(clock, stamp) }
+  if @is_sealed { @events_seen_by_recorders() } else { [] }
 }
 
 // Retires the columns of finished tasks that have no held event, renumbers the ticks that are left,

@@ -47,22 +47,20 @@ pub spec fn CommonPast.has_event(self, layout: Layout, event: Counter) -> Bool {
   @tick_in(layout, layout.lane_for(event)) >= layout.tick_of(event)
 }
 
-// With no clocks, the result has every event. It's none if finding it would mean going through more
-// than `most_words` of the layout and the rows.
-pub fn CommonPast.of(
-  rows: Rows,
-  layout: Layout,
-  take clocks: List<VectorClock>,
-  most_words: Int,
-) -> CommonPast? {
-  spec are_well_formed = every clock in old clocks { rows.is_well_formed(layout, clock) }
-  claim if are_well_formed and result is some(past) { past.is_common_to(rows, layout, old clocks) }
+// Puts each row's users together, with the fewest patches first, so that no row ends before the
+// last one did.
+pub fn sort_by_row(edit clocks: [VectorClock], rows: Rows) {
+  claim every clock: VectorClock { clocks.has(clock) == (old clocks).has(clock) }
 
-  // Any order gives the same answer. In this one a row's users are together, with the fewest
-  // patches first, and no row ends before the last one did.
   clocks.sort_by_int(clock => Int(clock.row.bits))
   clocks.sort_by_int(clock => rows.end(clock.row))
-  if layout.word_count() + words_in_rows(rows, clocks) > most_words { return none }
+}
+
+// With no clocks, the result has every event. Any order gives the same answer, but it's quickest
+// after `sort_by_row`.
+pub fn CommonPast.of(rows: Rows, layout: Layout, clocks: [VectorClock]) -> CommonPast {
+  spec are_well_formed = every clock in clocks { rows.is_well_formed(layout, clock) }
+  claim if are_well_formed { result.is_common_to(rows, layout, clocks) }
 
   var past = CommonPast { words: List.filled(layout.word_count(), u32.max_value()) }
   prove every lane: Lane {
@@ -80,9 +78,10 @@ pub fn CommonPast.of(
   past
 }
 
-// Counts the words of each row once, given its users together.
-fn words_in_rows(rows: Rows, clocks: [VectorClock]) -> Int {
-  var words = 0, last = empty_row
+// Returns how many words of the layout and the rows `CommonPast.of` goes through, for clocks that
+// are sorted by row.
+pub fn words_to_read(rows: Rows, layout: Layout, clocks: [VectorClock]) -> Int {
+  var words: Int = layout.word_count(), last = empty_row
   for clock in clocks {
     if clock.row.header() != last.header() { words += rows.window(clock.row).size }
     last = clock.row

@@ -34,20 +34,22 @@ test "the common past has just the events that every clock has reached" (seed: u
 
   // Clocks share rows, each with its own number of the patches.
   shared = List.filled_by(rng.between(1, 3), _ => draw_row(edit rng, edit rows, layout, lanes))
-  clocks = List.filled_by(rng.below(7), _ => {
+  var clocks = List.filled_by(rng.below(7), _ => {
     patched = Row { bits: shared[rng.below(shared.size)].bits - u64(rng.below(most_patches + 1)) }
     row = if rng.below(20) == 0 { empty_row } else { patched }
     VectorClock { row, counter: draw_counter(edit rng, lanes) }
   })
 
   if rng.below(2) == 0 { layout.drop_before(u32(rng.below(layout.end()))) }
-  past = CommonPast.of(rows, layout, clocks, Int.max_value()) else panic("there was no limit")
+  unsorted_past = CommonPast.of(rows, layout, clocks)
+  sort_by_row(edit clocks, rows)
+  past = CommonPast.of(rows, layout, clocks)
   var words = CommonWords.new()
   for lane in lanes.filter(lane => lane.word >= layout.first) {
     for below in 0..min(lane.width.largest, 4) {
       event = lane.counter(lane.width.largest - below)
       is_common = clocks.all(clock => rows.reaches(layout, clock, event))
-      expect past.has(layout, event) == is_common
+      expect past.has(layout, event) == is_common and unsorted_past.has(layout, event) == is_common
       expect words.has(rows, layout, clocks, event) == is_common
     }
   }
