@@ -30,7 +30,10 @@ fn Clocks.list_by_reading_rows(self, recorders: [VectorClock]) -> List<Event> {
 
   layout = @store.columns.layout
   past = CommonPast.of(@store.rows, layout, recorders)
+
+  // Often most events are settled, and growing the list would then be a tenth of the time.
   var events = List<Event>()
+  events.reserve(@roots.events.count)
   for place in 0..@roots.events.count {
     invariant @lists_settled(events, place)
 
