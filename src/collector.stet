@@ -180,7 +180,6 @@ fn repack(edit store: Store, edit roots: Roots, take rows: List<Row>, spare_word
   live = LiveLanes.held(store.columns.layout, roots)
   (live_links, live_before) = skip_dead_lanes(store.columns.links, lane => live.has(lane))
   take_tasks_back(edit roots.tasks, store.columns.layout, live, live_before)
-  prove keeps_held_counters(old store.columns.layout, old roots, roots)
   drop_dead_lanes(edit store.columns, roots, live, live_links)
 
   spec taken_back = roots

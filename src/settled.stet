@@ -35,6 +35,7 @@ fn Clocks.list_by_reading_rows(self, recorders: [VectorClock]) -> List<Event> {
   var events = List<Event>()
   events.reserve(@roots.events.count)
   for place in 0..@roots.events.count {
+    // The list is right for the events so far.
     invariant @lists_settled(events, place)
 
     (handle, stamp) = @roots.events.entry_at(place)
